@@ -8,12 +8,22 @@
 pub module
 
 import ./core/census { take_census }
+import ./core/rules { Rules }
 import ./core/structure { Cell, Field, Structure }
+import ./core/survey { Survey }
 import ./report
 
 pub type Role = structure.Role
 pub type Report = report.Report
+pub type Finding = report.Finding
+pub type Fault = report.Fault
+pub type Kind = report.Kind
+pub type Slot = report.Slot
+pub type Place = report.Place
 pub type SlotClass = report.SlotClass
+
+// An index, together with the generation that its slot had when the handle was made.
+pub data Handle { index: i128, generation: i128 }
 
 // One of your arrays. Use it only with the snapshot that it came from.
 pub type Pool { id: Size }
@@ -25,7 +35,7 @@ pub type LinkField { id: Size, from: Pool, to: Pool, role: Role }
 // such as the root, the length and the head of the free list.
 pub const header: Pool = Pool { id: 0 }
 
-pub type Snapshot { structure: Structure }
+pub type Snapshot { structure: Structure, rules: Rules = Rules {} }
 
 // The name is what reports call the header, as in "tree.root".
 pub fn Snapshot.new(name: Str) -> Snapshot { Snapshot { structure: Structure.new(name) } }
@@ -34,6 +44,20 @@ pub fn Snapshot.new(name: Str) -> Snapshot { Snapshot { structure: Structure.new
 // in range, then that slot is a sentinel, which counts as reachable and whose fields aren't read.
 pub fn Snapshot.pool(edit self, name: Str, size: Size, null: i128? = none) -> Pool {
   Pool { id: @structure.add_pool(name, size, null) }
+}
+
+// Declares an array whose slots have generations, which the handles that lead to them have to
+// match.
+pub fn Snapshot.pool_with_generations(
+  edit self,
+  name: Str,
+  size: Size,
+  generation: fn(Size) -> i128,
+  null: i128? = none,
+) -> Pool {
+  pool = @pool(name, size, null)
+  @structure.pools[pool.id].generations = List.filled_by(size, index => generation(index))
+  pool
 }
 
 // Makes each slot of the pool that isn't free a root, as the faces of a mesh are.
@@ -61,9 +85,7 @@ pub fn Snapshot.link(
 ) -> ignorable LinkField {
   field = @add_link_field(from, name, role, to)
   @each_slot(from, (edit structure, slot, index) => {
-    if target(index) is some(held) {
-      structure.add_link(Cell { slot, field: field.id }, role, to.id, held)
-    }
+    if target(index) is some(held) { structure.add_link(Cell { slot, field: field.id }, held) }
   })
 
   field
@@ -81,20 +103,69 @@ pub fn Snapshot.link_list(
 ) -> ignorable LinkField {
   field = @add_link_field(from, name, role, to)
   @each_slot(from, (edit structure, slot, index) => {
-    for held in targets(index) {
-      structure.add_link(Cell { slot, field: field.id }, role, to.id, held)
+    for held in targets(index) { structure.add_link(Cell { slot, field: field.id }, held) }
+  })
+
+  field
+}
+
+// Declares a field that holds a handle, or none. A stale handle is a fault, and isn't followed.
+pub fn Snapshot.handle(
+  edit self,
+  from: Pool,
+  name: Str,
+  role: Role,
+  to: Pool,
+  target: fn(Size) -> Handle?,
+) -> ignorable LinkField {
+  @need_generations(to)
+  field = @add_link_field(from, name, role, to)
+  @each_slot(from, (edit structure, slot, index) => {
+    if target(index) is some(held) {
+      structure.add_link(Cell { slot, field: field.id }, held.index, held.generation)
     }
   })
 
   field
 }
 
+// Declares a field that holds any number of handles.
+pub fn Snapshot.handle_list(
+  edit self,
+  from: Pool,
+  name: Str,
+  role: Role,
+  to: Pool,
+  targets: fn(Size) -> List<Handle>,
+) -> ignorable LinkField {
+  @need_generations(to)
+  field = @add_link_field(from, name, role, to)
+  @each_slot(from, (edit structure, slot, index) => {
+    for held in targets(index) {
+      structure.add_link(Cell { slot, field: field.id }, held.index, held.generation)
+    }
+  })
+
+  field
+}
+
+// The field is never empty.
+pub fn Snapshot.required(edit self, field: LinkField) { @rules.required.push_unique(field.id) }
+
 // Checks everything that was declared.
 pub fn Snapshot.inspect(take self) -> Report {
   claim terminates
 
   census = take_census(@structure)
-  Report.new(take @structure, census)
+  survey = Survey { structure: take @structure, census }
+  faults = @rules.check(survey)
+  Report.new(survey, faults)
+}
+
+fn Snapshot.need_generations(self, pool: Pool) {
+  if @structure.pools[pool.id].generations is none {
+    panic("a handle needs a pool with generations")
+  }
 }
 
 fn Snapshot.add_link_field(edit self, from: Pool, name: Str, role: Role, to: Pool) -> LinkField {

@@ -14,11 +14,39 @@ pub data Cell { slot: Size, field: Size }
 // A link whose target exists.
 pub data Link { field: Size, role: Role, to: Size }
 
+// A link that leads nowhere, and so is never followed.
+pub type BrokenLink = out_of_range(i128) | stale(Stale)
+
+pub data Stale { slot: Size, held: i128, current: i128 }
+
+// A slot as its user knows it. The header has no index.
+pub data Slot { pool: Text, index: Size? }
+
+Slot is Shown {
+  fn text(self) -> Text {
+    if @index is some(index) { "{@pool}[{index}]" } else { @pool }
+  }
+}
+
+// A field of a slot, as its user knows it.
+pub data Place { slot: Slot, field: Text }
+
+Place is Shown {
+  fn text(self) -> Text { "{@slot}.{@field}" }
+}
+
 // Whether a slot is in use even if nothing links to it.
 pub type Anchor = loose | fixed | unless_free
 
-pub data Pool { name: Text, first: Size, size: Size, null: i128? = none }
+pub data Pool {
+  name: Text,
+  first: Size,
+  size: Size,
+  null: i128? = none,
+  generations: List<i128>? = none,
+}
 
+// A field of links has their role, and the number of the pool that they lead to.
 pub type Content = links(Role, Size) | free_marks
 
 pub data Field { name: Text, pool: Size, content: Content }
@@ -33,6 +61,7 @@ pub data Structure {
   links: List<List<Link>>,
   anchors: List<Anchor>,
   is_marked_free: List<Bool>,
+  broken: Map<Cell, List<BrokenLink>> = Map(),
 }
 
 pub fn Structure.new(name: Str) -> Structure {
@@ -67,20 +96,72 @@ pub fn Structure.add_field(edit self, take field: Field) -> Size {
   @fields.size - 1
 }
 
-// Records that a cell holds this index.
-pub fn Structure.add_link(edit self, cell: Cell, role: Role, pool: Size, index: i128) {
-  if @pools[pool].slot_at(index) is some(to) {
-    @links[cell.slot].push(Link { field: cell.field, role, to })
+// Records that a cell holds this index, or a handle if there's a generation too.
+pub fn Structure.add_link(edit self, cell: Cell, index: i128, generation: i128? = none) {
+  (role, target_pool) = @link_type(cell.field)
+  pool = @pools[target_pool]
+  if pool.is_null(index) { return }
+  to = pool.slot_at(index) else return @add_broken(cell, :out_of_range(index))
+  if generation is some(held) {
+    generations = pool.generations else panic("a handle's pool has generations")
+    current = generations[to - pool.first]
+    if held != current {
+      return @add_broken(cell, :stale(Stale { slot: to, held, current }))
+    }
   }
+
+  @links[cell.slot].push(Link { field: cell.field, role, to })
 }
+
+fn Structure.add_broken(edit self, cell: Cell, link: BrokenLink) {
+  @broken.get_or_insert(cell, []).push(link)
+}
+
+// Returns the role of a field of links, and the pool that they lead to.
+pub fn Structure.link_type(self, field: Size) -> (Role, Size) {
+  :links(role, pool) = @fields[field].content else panic("the field holds links")
+  (role, pool)
+}
+
+// Returns the links in a cell that lead somewhere.
+pub fn Structure.links_in(self, cell: Cell) -> [Link] {
+  links = @links[cell.slot][..]
+  start = links.partition_point(link => link.field < cell.field)
+  links[start..links.partition_point(link => link.field <= cell.field)]
+}
+
+// Whether a cell has no link, not even a broken one.
+pub fn Structure.is_empty(self, cell: Cell) -> Bool {
+  @links_in(cell).is_empty() and not @broken.has(cell)
+}
+
+pub fn Structure.pool_named(self, name: Str) -> read Pool {
+  @pools.first_where(pool => pool.name == name) else panic("no pool has that name")
+}
+
+// Returns the number of the pool that a slot is in.
+pub fn Structure.pool_of(self, slot: Size) -> Size {
+  @pools.find_where(pool => pool.has(slot)) else panic("every slot is in a pool")
+}
+
+pub fn Structure.name(self, slot: Size) -> Slot {
+  pool = @pools[@pool_of(slot)]
+  Slot { pool: pool.name, index: if slot == header_slot { none } else { slot - pool.first } }
+}
+
+pub fn Structure.place(self, cell: Cell) -> Place {
+  Place { slot: @name(cell.slot), field: @fields[cell.field].name }
+}
+
+pub fn Pool.has(self, slot: Size) -> Bool { @first <= slot < @first + @size }
 
 pub fn Pool.is_null(self, index: i128) -> Bool { @null == index }
 
 // Returns the slot that an index leads to. Every link that a check follows has passed this test.
 pub fn Pool.slot_at(self, index: i128) -> Size? {
-  claim (result is not none) == (0 <= index < @size and @null != index)
+  claim (result is not none) == (0 <= index < @size)
   claim if result is some(slot) { slot == @first + index }
 
-  if index < 0 or index >= @size or @is_null(index) { return none }
+  if index < 0 or index >= @size { return none }
   @first + Int(index)
 }

@@ -1,0 +1,41 @@
+// Finds links that lead nowhere.
+import /core/faults { Fault, Faults, Kind }
+import /core/structure { BrokenLink, Cell, Pool, Structure }
+import /core/survey { Survey }
+
+pub fn check_targets(survey: Survey, edit faults: Faults) {
+  structure = survey.structure
+  for cell, broken_links in structure.broken {
+    (role, pool) = structure.link_type(cell.field)
+    if not survey.holders(role).has(cell.slot) { continue }
+
+    place = structure.place(cell)
+    for broken in broken_links {
+      (kind, problem) = describe(broken, structure.pools[pool], structure)
+      faults.add(Fault { kind, slot: cell.slot, message: "{place} {problem}", suspects: [cell] })
+    }
+  }
+}
+
+fn describe(broken: BrokenLink, pool: Pool, structure: Structure) -> (Kind, Text) {
+  match broken {
+    :out_of_range(index) => {
+      (:out_of_range, "is {index}, but {pool.name} has {pool.size.with_noun("slot", "slots")}")
+    }
+    :stale(stale) => {
+      held = "generation {stale.held} of {structure.name(stale.slot)}"
+      (:stale_handle, "is a handle to {held}, which is at generation {stale.current}")
+    }
+  }
+}
+
+pub fn check_required(survey: Survey, field: Size, edit faults: Faults) {
+  structure = survey.structure
+  for slot in survey.slots_with(field) {
+    cell = Cell { slot, field }
+    if structure.is_empty(cell) {
+      message = "{structure.place(cell)} has to lead somewhere, but it's empty"
+      faults.add(Fault { kind: :missing_link, slot, message, suspects: [cell] })
+    }
+  }
+}

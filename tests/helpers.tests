@@ -1,0 +1,9 @@
+import inspector { Report }
+
+// Returns a line for each finding: its kind and slot, and then its suspects.
+pub fn outline(report: Report) -> List<Text> {
+  report.findings.map(finding => {
+    suspects = finding.suspects.map(place => "{place}").join(" or ")
+    "{finding.cause.kind.name} at {finding.cause.slot}: {suspects}"
+  })
+}

@@ -1,0 +1,56 @@
+import inspector { Handle, Report, Snapshot, header }
+import ./helpers { outline }
+
+fn inspect_chain(next: [i128?]) -> Report {
+  var snapshot = Snapshot("list")
+  nodes = snapshot.pool("node", next.size)
+  snapshot.link(header, "head", :owns, nodes, _ => 0)
+  snapshot.link(nodes, "next", :owns, nodes, at => next[at])
+  snapshot.inspect()
+}
+
+test "a chain whose links are in range is sound" { expect inspect_chain([1, none]).is_sound() }
+
+test "an index that's out of range is reported, however far" {
+  index: i128 = each(-1, 2, i128(Int.min_value()), i128(u64.max_value()))
+  report = inspect_chain([1, index])
+  expect outline(report) == ["out_of_range at node[1]: node[1].next"]
+  expect report.findings[0].cause.message == "node[1].next is {index}, but node has 2 slots"
+}
+
+test "every index is out of range for an empty pool" {
+  expect outline(inspect_chain([])) == ["out_of_range at list: list.head"]
+}
+
+test "leftovers are ignored: a free slot's children, and a used slot's place in the free list" {
+  var snapshot = Snapshot("tree")
+  nodes = snapshot.pool("node", 2, null: -1)
+  snapshot.link(header, "root", :owns, nodes, _ => 0)
+  snapshot.link(header, "free", :frees, nodes, _ => 1)
+  snapshot.link(nodes, "child", :owns, nodes, at => [-1, 99][at])
+  snapshot.link(nodes, "next_free", :frees, nodes, at => [99, -1][at])
+  expect snapshot.inspect().is_sound()
+}
+
+test "a stale handle is reported, and isn't followed" {
+  var snapshot = Snapshot("world")
+  ships = snapshot.pool_with_generations("ship", 2, at => [4, 7][at])
+  snapshot.free_mark(ships, "is_vacant", at => at == 1)
+  snapshot.handle_list(header, "fleet", :owns, ships, _ => [Handle { index: 0, generation: 4 }])
+  snapshot.handle(ships, "boat", :owns, ships, _ => Handle { index: 1, generation: 6 })
+  report = snapshot.inspect()
+  expect outline(report) == ["stale_handle at ship[0]: ship[0].boat"]
+  expect report.findings[0].cause.message
+    == "ship[0].boat is a handle to generation 6 of ship[1], which is at generation 7"
+  expect report.classes("ship") == [:reachable, :free]
+}
+
+test "a required link is missing only if it's empty in a slot that's in use" {
+  var snapshot = Snapshot("mesh")
+  faces = snapshot.pool("face", 4, null: -1)
+  snapshot.all_in_use(faces)
+  snapshot.free_mark(faces, "is_deleted", at => at == 3)
+  snapshot.required(snapshot.link(faces, "neighbor", :refers, faces, at => [1, -1, 9, -1][at]))
+  expect outline(snapshot.inspect())
+    == ["out_of_range at face[2]: face[2].neighbor", "missing_link at face[1]: face[1].neighbor"]
+}
