@@ -68,7 +68,9 @@ pub fn Snapshot.all_in_use(edit self, pool: Pool) {
 // Declares a flag or a tag that says that a slot is free.
 pub fn Snapshot.free_mark(edit self, pool: Pool, name: Str, is_free: fn(Size) -> Bool) {
   if pool == header { panic("the header can't be free") }
-  _ = @structure.add_field(Field { name, pool: pool.id, content: :free_marks })
+  if @structure.pools[pool.id].mark_field is not none { panic("a pool has only one free mark") }
+  field = @structure.add_field(Field { name, pool: pool.id, content: :free_marks })
+  @structure.pools[pool.id].mark_field = field
   @each_slot(pool, (edit structure, slot, index) => {
     if is_free(index) { structure.is_marked_free[slot] = true }
   })

@@ -1,10 +1,16 @@
-// What the checks find.
+// What the checks find, and the evidence of which field is to blame.
+//
+// One damaged field usually breaks several rules. Each fault names the cells that could explain it,
+// and gives each a vote, so the damaged one tends to get the most.
 import ./structure { Cell }
 
 pub type Kind =
-  | out_of_range  // A link holds an index that isn't in its pool.
-  | stale_handle  // A handle's generation isn't that of its slot.
-  | missing_link  // A link that's required holds none.
+  | reachable_and_free  // A slot is free, but a link keeps it in use.
+  | out_of_range        // A link holds an index that isn't in its pool.
+  | stale_handle        // A handle's generation isn't that of its slot.
+  | missing_link        // A link that's required holds none.
+  | freed_twice         // A slot is on a free list twice, as when the list loops.
+  | not_marked_free     // A slot is on a free list, but its mark says that it's in use.
 
 pub data Fault {
   kind: Kind,
@@ -12,14 +18,46 @@ pub data Fault {
   message: Text,
   // Each of these cells would explain the fault, if it were the damaged one.
   suspects: List<Cell> = [],
+  // The number of an earlier fault that this one is known to follow from. If there's one, then
+  // this fault is no new evidence, and doesn't vote.
+  cause: Size? = none,
 }
 
-pub type Faults { pub readonly all: List<Fault> = [] }
+pub type Faults { pub readonly all: List<Fault> = [], votes: Map<Cell, Int> = Map() }
+  claim every number, fault in @all {
+    if fault.cause is some(cause) { cause < number }
+  }
 
 pub fn Faults.new() -> Faults { Faults {} }
 
 // Returns the fault's number.
 pub fn Faults.add(edit self, take fault: Fault) -> ignorable Size {
+  require if fault.cause is some(cause) { cause < @all.size } else { true }
+
+  fault.suspects = Set.of(fault.suspects).keys()
+  if fault.cause is none {
+    for cell in fault.suspects { @votes.increment(cell) }
+  }
+
   @all.push(fault)
   @all.size - 1
+}
+
+pub fn Faults.votes_for(self, cell: Cell) -> Int { @votes.get(cell) else 0 }
+
+// Returns those of a fault's suspects that have the most votes.
+pub fn Faults.likeliest(self, fault: Fault) -> List<Cell> {
+  most = fault.suspects.map(cell => @votes_for(cell)).max()
+  fault.suspects.filter(cell => most == @votes_for(cell))
+}
+
+// Returns each cell that's among some fault's likeliest suspects, with the first such fault.
+pub fn Faults.accused(self) -> Map<Cell, Size> {
+  var accused = Map<Cell, Size>()
+  for number, fault in @all {
+    if fault.cause is not none { continue }
+    for cell in @likeliest(fault) { _ = accused.get_or_insert(cell, number) }
+  }
+
+  accused
 }

@@ -1,4 +1,5 @@
 // The rules that a user has declared, and the order in which they're checked.
+import /checks/free_slots
 import /checks/links
 import ./faults { Faults }
 import ./survey { Survey }
@@ -6,9 +7,13 @@ import ./survey { Survey }
 // Fields are given by their numbers.
 pub data Rules { required: List<Size> = [] }
 
+// A fault can only be a consequence of an earlier one, so the checks go from the deepest kind of
+// damage to the shallowest.
 pub fn Rules.check(self, survey: Survey) -> Faults {
   var faults = Faults.new()
+  free_slots.check_contested(survey, edit faults)
   links.check_targets(survey, edit faults)
   for field in @required { links.check_required(survey, field, edit faults) }
+  free_slots.check_lists(survey, edit faults)
   faults
 }

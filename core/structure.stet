@@ -44,6 +44,7 @@ pub data Pool {
   size: Size,
   null: i128? = none,
   generations: List<i128>? = none,
+  mark_field: Size? = none,
 }
 
 // A field of links has their role, and the number of the pool that they lead to.
@@ -133,6 +134,11 @@ pub fn Structure.links_in(self, cell: Cell) -> [Link] {
 // Whether a cell has no link, not even a broken one.
 pub fn Structure.is_empty(self, cell: Cell) -> Bool {
   @links_in(cell).is_empty() and not @broken.has(cell)
+}
+
+// Returns the cell that says whether a slot is free, if its pool has such a field.
+pub fn Structure.free_mark(self, slot: Size) -> Cell? {
+  Cell { slot, field: try @pools[@pool_of(slot)].mark_field }
 }
 
 pub fn Structure.pool_named(self, name: Str) -> read Pool {

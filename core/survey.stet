@@ -17,3 +17,7 @@ pub fn Survey.slots_with(self, field: Size) -> List<Size> {
   role = if @structure.fields[field].content is :links(role, _) { role } else { :refers }
   @holders(role).order.filter(slot => pool.has(slot) and not pool.is_null(slot - pool.first))
 }
+
+pub fn Survey.is_contested(self, slot: Size) -> Bool {
+  @census.classes[slot] == :reachable_and_free
+}

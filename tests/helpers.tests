@@ -7,3 +7,8 @@ pub fn outline(report: Report) -> List<Text> {
     "{finding.cause.kind.name} at {finding.cause.slot}: {suspects}"
   })
 }
+
+// Returns the kind and slot of each consequence of the first finding.
+pub fn consequences(report: Report) -> List<Text> {
+  report.findings[0].consequences.map(fault => "{fault.kind.name} at {fault.slot}")
+}
