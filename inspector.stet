@@ -85,7 +85,7 @@ pub fn Snapshot.link(
   to: Pool,
   target: fn(Size) -> i128?,
 ) -> ignorable LinkField {
-  field = @add_link_field(from, name, role, to)
+  field = @add_link_field(from, name, role, to, is_list: false)
   @each_slot(from, (edit structure, slot, index) => {
     if target(index) is some(held) { structure.add_link(Cell { slot, field: field.id }, held) }
   })
@@ -103,7 +103,7 @@ pub fn Snapshot.link_list(
   to: Pool,
   targets: fn(Size) -> List<Int>,
 ) -> ignorable LinkField {
-  field = @add_link_field(from, name, role, to)
+  field = @add_link_field(from, name, role, to, is_list: true)
   @each_slot(from, (edit structure, slot, index) => {
     for held in targets(index) { structure.add_link(Cell { slot, field: field.id }, held) }
   })
@@ -121,7 +121,7 @@ pub fn Snapshot.handle(
   target: fn(Size) -> Handle?,
 ) -> ignorable LinkField {
   @need_generations(to)
-  field = @add_link_field(from, name, role, to)
+  field = @add_link_field(from, name, role, to, is_list: false)
   @each_slot(from, (edit structure, slot, index) => {
     if target(index) is some(held) {
       structure.add_link(Cell { slot, field: field.id }, held.index, held.generation)
@@ -141,7 +141,7 @@ pub fn Snapshot.handle_list(
   targets: fn(Size) -> List<Handle>,
 ) -> ignorable LinkField {
   @need_generations(to)
-  field = @add_link_field(from, name, role, to)
+  field = @add_link_field(from, name, role, to, is_list: true)
   @each_slot(from, (edit structure, slot, index) => {
     for held in targets(index) {
       structure.add_link(Cell { slot, field: field.id }, held.index, held.generation)
@@ -154,6 +154,15 @@ pub fn Snapshot.handle_list(
 // The field is never empty.
 pub fn Snapshot.required(edit self, field: LinkField) { @rules.required.push_unique(field.id) }
 
+// Following the field from any slot leads back to that slot. If the field owns, then a whole ring
+// may have one owner from outside.
+pub fn Snapshot.ring(edit self, next: LinkField) {
+  require @is_chain(next)
+
+  @required(next)
+  @rules.rings.push_unique(next.id)
+}
+
 // Checks everything that was declared.
 pub fn Snapshot.inspect(take self) -> Report {
   claim terminates
@@ -164,15 +173,27 @@ pub fn Snapshot.inspect(take self) -> Report {
   Report.new(survey, faults)
 }
 
+// Whether a field holds at most one link, which leads into its own pool.
+fn Snapshot.is_chain(self, field: LinkField) -> Bool {
+  field.from == field.to and not @structure.fields[field.id].is_list
+}
+
 fn Snapshot.need_generations(self, pool: Pool) {
   if @structure.pools[pool.id].generations is none {
     panic("a handle needs a pool with generations")
   }
 }
 
-fn Snapshot.add_link_field(edit self, from: Pool, name: Str, role: Role, to: Pool) -> LinkField {
+fn Snapshot.add_link_field(
+  edit self,
+  from: Pool,
+  name: Str,
+  role: Role,
+  to: Pool,
+  is_list: Bool,
+) -> LinkField {
   if to == header { panic("a link can't lead to the header") }
-  id = @structure.add_field(Field { name, pool: from.id, content: :links(role, to.id) })
+  id = @structure.add_field(Field { name, pool: from.id, content: :links(role, to.id), is_list })
   LinkField { id, from, to, role }
 }
 

@@ -1,4 +1,4 @@
-// Checks the free lists, against each other and against what's in use.
+// Checks the free lists, against what's in use and against the marks.
 import /core/clusters { clusters }
 import /core/faults { Fault, Faults }
 import /core/structure { Cell }
@@ -42,31 +42,15 @@ fn contest(survey: Survey, slot: Size) -> Fault {
   Fault { kind: :reachable_and_free, slot, message: "{structure.name(slot)} is {reasons}" }
 }
 
-pub fn check_lists(survey: Survey, edit faults: Faults) {
+// Finds the slots that are on a free list, but aren't marked free.
+pub fn check_marks(survey: Survey, edit faults: Faults) {
   structure = survey.structure
-  var first_entry = List<Cell?>.filled(structure.links.size, none)
   for slot in survey.census.free_list.order {
-    for link in structure.links[slot] {
-      if link.role != :frees { continue }
-
-      cell = Cell { slot, field: link.field }
-      if first_entry[link.to] is some(first) {
-        places = "{structure.place(first)} and again by {structure.place(cell)}"
-        message = "{structure.name(link.to)} is listed as free by {places}"
-        faults.add(Fault { kind: :freed_twice, slot: link.to, message, suspects: [cell, first] })
-      } else {
-        first_entry[link.to] = cell
-        check_mark(survey, link.to, cell, edit faults)
-      }
-    }
+    if structure.is_marked_free[slot] { continue }
+    mark = structure.free_mark(slot) else continue
+    entry = survey.census.free_list.via(slot) else panic("only the header starts a free list")
+    listing = "{structure.name(slot)} is listed as free by {structure.place(entry)}"
+    message = "{listing}, but {structure.place(mark)} says that it isn't"
+    faults.add(Fault { kind: :not_marked_free, slot, message, suspects: [entry, mark] })
   }
-}
-
-fn check_mark(survey: Survey, slot: Size, entry: Cell, edit faults: Faults) {
-  structure = survey.structure
-  if structure.is_marked_free[slot] { return }
-  mark = structure.free_mark(slot) else return
-  listing = "{structure.name(slot)} is listed as free by {structure.place(entry)}"
-  message = "{listing}, but {structure.place(mark)} says that it isn't"
-  faults.add(Fault { kind: :not_marked_free, slot, message, suspects: [entry, mark] })
 }

@@ -9,6 +9,9 @@ pub type Kind =
   | out_of_range        // A link holds an index that isn't in its pool.
   | stale_handle        // A handle's generation isn't that of its slot.
   | missing_link        // A link that's required holds none.
+  | cycle               // A slot owns itself, directly or through others.
+  | second_owner        // Two links own the same slot, or the same ring.
+  | broken_ring         // Two slots have the same successor in a ring.
   | freed_twice         // A slot is on a free list twice, as when the list loops.
   | not_marked_free     // A slot is on a free list, but its mark says that it's in use.
 

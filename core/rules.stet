@@ -1,11 +1,12 @@
 // The rules that a user has declared, and the order in which they're checked.
 import /checks/free_slots
 import /checks/links
+import /checks/ownership
 import ./faults { Faults }
 import ./survey { Survey }
 
 // Fields are given by their numbers.
-pub data Rules { required: List<Size> = [] }
+pub data Rules { required: List<Size> = [], rings: List<Size> = [] }
 
 // A fault can only be a consequence of an earlier one, so the checks go from the deepest kind of
 // damage to the shallowest.
@@ -14,6 +15,9 @@ pub fn Rules.check(self, survey: Survey) -> Faults {
   free_slots.check_contested(survey, edit faults)
   links.check_targets(survey, edit faults)
   for field in @required { links.check_required(survey, field, edit faults) }
-  free_slots.check_lists(survey, edit faults)
+  ownership.check_exclusive(survey, :owns, @rings, edit faults)
+  ownership.check_exclusive(survey, :frees, @rings, edit faults)
+  for field in @rings { ownership.check_ring(survey, field, edit faults) }
+  free_slots.check_marks(survey, edit faults)
   faults
 }

@@ -50,7 +50,7 @@ pub data Pool {
 // A field of links has their role, and the number of the pool that they lead to.
 pub type Content = links(Role, Size) | free_marks
 
-pub data Field { name: Text, pool: Size, content: Content }
+pub data Field { name: Text, pool: Size, content: Content, is_list: Bool = false }
 
 // The slot that holds the fields of the structure as a whole, such as its root.
 pub const header_slot = 0

@@ -1,6 +1,7 @@
 // A structure together with its census, which is all that a check needs to know.
+import graph { Graph }
 import ./census { Census }
-import ./structure { Role, Structure }
+import ./structure { Link, Role, Structure }
 import ./walk { Walk }
 
 pub data Survey { structure: Structure, census: Census }
@@ -20,4 +21,19 @@ pub fn Survey.slots_with(self, field: Size) -> List<Size> {
 
 pub fn Survey.is_contested(self, slot: Size) -> Bool {
   @census.classes[slot] == :reachable_and_free
+}
+
+// Returns the links of these fields, as a graph with a node for each slot. Leftovers are left out,
+// and so are links that refer to a slot that isn't in use.
+pub fn Survey.graph_of(self, fields: [Size]) -> Graph {
+  Graph.filled_by(@structure.links.size, (edit edges, slot) => {
+    for link in @structure.links[slot] {
+      if fields.has(link.field) and @is_current(slot, link) { edges.add(link.to) }
+    }
+  })
+}
+
+// Whether both ends of a link are in use, or else both are on a free list, as its role says.
+pub fn Survey.is_current(self, slot: Size, link: Link) -> Bool {
+  @holders(link.role).has(slot) and @holders(link.role).has(link.to)
 }

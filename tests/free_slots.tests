@@ -44,8 +44,7 @@ test "what a contested slot holds is a consequence" {
 }
 
 test "a free list that loops frees a slot twice" {
-  expect outline(inspect_list(-1, 0, [1, 2, 1]))
-    == ["freed_twice at node[1]: node[2].next_free or node[0].next_free"]
+  expect outline(inspect_list(-1, 0, [1, 2, 1])) == ["freed_twice at node[2]: node[2].next_free"]
 }
 
 test "separate damage in a stack of free slots gives separate findings" {

@@ -1,0 +1,91 @@
+// Checks the links that want their targets to themselves, which are those that own and those that
+// free, and checks rings.
+import graph { Graph }
+import /core/descent { children_first }
+import /core/faults { Fault, Faults, Kind }
+import /core/structure { Cell, Role, Structure }
+import /core/survey { Survey }
+
+// A link that has its target to itself. It's between two units, each a whole ring or a single slot.
+data Hold { cell: Cell, target: Size, from_unit: Size, to_unit: Size }
+
+// No unit may be held twice, or hold itself at any distance.
+pub fn check_exclusive(survey: Survey, role: Role, rings: [Size], edit faults: Faults) {
+  structure = survey.structure
+  slots = survey.holders(role).order
+  own_rings = rings.filter(field => structure.link_type(field).0 == role)
+  units = survey.graph_of(own_rings).strongly_connected_components()
+
+  var holds = List<Hold>()
+  for slot in slots {
+    for link in structure.links[slot] {
+      if link.role != role or rings.has(link.field) { continue }
+      cell = Cell { slot, field: link.field }
+      holds.push(Hold {
+        cell,
+        target: link.to,
+        from_unit: units.labels[slot],
+        to_unit: units.labels[link.to],
+      })
+    }
+  }
+
+  height = heights(units.count, holds, slots.map(slot => units.labels[slot]))
+  var first_hold = List<Size?>.filled(units.count, none)
+  for number, hold in holds {
+    if height[hold.to_unit] >= height[hold.from_unit] {
+      faults.add(cycle(structure, role, hold))
+    } else if first_hold[hold.to_unit] is some(first) {
+      faults.add(held_twice(structure, role, holds[first], hold))
+    } else {
+      first_hold[hold.to_unit] = number
+    }
+  }
+}
+
+// Numbers the units so that every hold goes down, unless it closes a cycle.
+fn heights(unit_count: Size, holds: [Hold], units: [Size]) -> List<Size> {
+  edges = Graph.from_edges(unit_count, holds.map(hold => (hold.from_unit, hold.to_unit)))
+    else panic("a snapshot has at most 2^30 slots and links")
+  var height = List<Size>.filled(unit_count, 0)
+  for position, unit in children_first(edges, units) { height[unit] = position }
+  height
+}
+
+fn cycle(structure: Structure, role: Role, hold: Hold) -> Fault {
+  kind: Kind = if role == :frees { :freed_twice } else { :cycle }
+  link = "{structure.place(hold.cell)} leads back to {structure.name(hold.target)}"
+  outcome = if role == :frees { "the free list loops" } else { "that slot owns itself" }
+  Fault { kind, slot: hold.cell.slot, message: "{link}, so {outcome}", suspects: [hold.cell] }
+}
+
+fn held_twice(structure: Structure, role: Role, first: Hold, second: Hold) -> Fault {
+  kind: Kind = if role == :frees { :freed_twice } else { :second_owner }
+  name = structure.name(second.target)
+  subject = if first.target == second.target { "{name}" } else { "the ring of {name}" }
+  verb = if role == :frees { "listed as free" } else { "owned" }
+  places = "{structure.place(first.cell)} and again by {structure.place(second.cell)}"
+  message = "{subject} is {verb} by {places}"
+  Fault { kind, slot: second.target, message, suspects: [first.cell, second.cell] }
+}
+
+// If every slot has a successor, which `required` checks, and no two have the same one, then each
+// is on a ring.
+pub fn check_ring(survey: Survey, field: Size, edit faults: Faults) {
+  structure = survey.structure
+  var previous = List<Size?>.filled(structure.links.size, none)
+  for slot in survey.slots_with(field) {
+    cell = Cell { slot, field }
+    for link in structure.links_in(cell) {
+      other = previous[link.to] else {
+        previous[link.to] = slot
+        continue
+      }
+
+      rival = Cell { slot: other, field }
+      places = "{structure.place(rival)} and {structure.place(cell)}"
+      message = "{places} both lead to {structure.name(link.to)}, so one of them isn't on a ring"
+      faults.add(Fault { kind: :broken_ring, slot: link.to, message, suspects: [rival, cell] })
+    }
+  }
+}
