@@ -7,6 +7,7 @@
 
 pub module
 
+import ./checks/back_links { Agreement, Answer }
 import ./core/census { take_census }
 import ./core/rules { Rules }
 import ./core/structure { Cell, Field, Structure }
@@ -163,6 +164,28 @@ pub fn Snapshot.ring(edit self, next: LinkField) {
   @rules.rings.push_unique(next.id)
 }
 
+// `back` leads from b to a exactly when one of `forwards` leads from a to b. So `parent` mirrors
+// `left` and `right`, `prev` mirrors `next`, and `twin` mirrors itself.
+pub fn Snapshot.mirror(edit self, back: LinkField, forwards: [LinkField]) {
+  require not forwards.is_empty(), forwards.all(forward => can_answer(back, forward))
+
+  @rules.answers.push_unique(Answer { forwards: ids(forwards), backs: [back.id] })
+  @rules.answers.push_unique(Answer { forwards: [back.id], backs: ids(forwards) })
+}
+
+// In the slot that `entry` leads to, and in all those that `along` leads to from there, `back`
+// leads to the slot that holds `entry`. So each edge around a face names that face.
+pub fn Snapshot.points_back(edit self, back: LinkField, entry: LinkField, along: [LinkField] = []) {
+  require can_answer(back, entry), all_stay_in(entry.to, along)
+  require along.is_empty() or not @structure.fields[back.id].is_list
+  require along.all(field => field.role != :frees)
+
+  @rules.answers.push_unique(Answer { forwards: [entry.id], backs: [back.id] })
+  for field in along {
+    @rules.agreements.push_unique(Agreement { back: back.id, along: field.id })
+  }
+}
+
 // Checks everything that was declared.
 pub fn Snapshot.inspect(take self) -> Report {
   claim terminates
@@ -204,3 +227,17 @@ fn Snapshot.each_slot(edit self, pool: Pool, visit: fn(edit Structure, Size, Siz
     if not @structure.pools[pool.id].is_null(index) { visit(edit @structure, first + index, index) }
   }
 }
+
+fn can_answer(back: LinkField, forward: LinkField) -> Bool {
+  back.from == forward.to
+    and back.to == forward.from
+    and back.role != :frees
+    and forward.role != :frees
+}
+
+fn all_stay_in(pool: Pool, fields: [LinkField]) -> Bool {
+  fields.all(field => field.from == pool and field.to == pool)
+}
+
+// A field that's named twice counts once.
+fn ids(fields: [LinkField]) -> List<Size> { Set.of(fields.map(field => field.id)).keys() }

@@ -39,3 +39,17 @@ pub fn check_required(survey: Survey, field: Size, edit faults: Faults) {
     }
   }
 }
+
+// Finds the links that refer to a slot that's free.
+pub fn check_references(survey: Survey, edit faults: Faults) {
+  structure = survey.structure
+  for slot in survey.census.in_use.order {
+    for link in structure.links[slot] {
+      if link.role != :refers or survey.census.classes[link.to] != :free { continue }
+
+      cell = Cell { slot, field: link.field }
+      message = "{structure.place(cell)} refers to {structure.name(link.to)}, which is free"
+      faults.add(Fault { kind: :dangling_link, slot, message, suspects: [cell] })
+    }
+  }
+}

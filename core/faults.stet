@@ -8,10 +8,12 @@ pub type Kind =
   | reachable_and_free  // A slot is free, but a link keeps it in use.
   | out_of_range        // A link holds an index that isn't in its pool.
   | stale_handle        // A handle's generation isn't that of its slot.
+  | dangling_link       // A link refers to a slot that isn't in use.
   | missing_link        // A link that's required holds none.
   | cycle               // A slot owns itself, directly or through others.
   | second_owner        // Two links own the same slot, or the same ring.
   | broken_ring         // Two slots have the same successor in a ring.
+  | wrong_back_link     // A link isn't answered by the one that should lead back.
   | freed_twice         // A slot is on a free list twice, as when the list loops.
   | not_marked_free     // A slot is on a free list, but its mark says that it's in use.
 

@@ -1,4 +1,5 @@
 // The rules that a user has declared, and the order in which they're checked.
+import /checks/back_links { Agreement, Answer }
 import /checks/free_slots
 import /checks/links
 import /checks/ownership
@@ -6,7 +7,12 @@ import ./faults { Faults }
 import ./survey { Survey }
 
 // Fields are given by their numbers.
-pub data Rules { required: List<Size> = [], rings: List<Size> = [] }
+pub data Rules {
+  required: List<Size> = [],
+  rings: List<Size> = [],
+  answers: List<Answer> = [],
+  agreements: List<Agreement> = [],
+}
 
 // A fault can only be a consequence of an earlier one, so the checks go from the deepest kind of
 // damage to the shallowest.
@@ -14,10 +20,13 @@ pub fn Rules.check(self, survey: Survey) -> Faults {
   var faults = Faults.new()
   free_slots.check_contested(survey, edit faults)
   links.check_targets(survey, edit faults)
+  links.check_references(survey, edit faults)
   for field in @required { links.check_required(survey, field, edit faults) }
   ownership.check_exclusive(survey, :owns, @rings, edit faults)
   ownership.check_exclusive(survey, :frees, @rings, edit faults)
   for field in @rings { ownership.check_ring(survey, field, edit faults) }
   free_slots.check_marks(survey, edit faults)
+  for rule in @answers { back_links.check_answer(survey, rule, edit faults) }
+  for rule in @agreements { back_links.check_agreement(survey, rule, edit faults) }
   faults
 }

@@ -131,6 +131,9 @@ pub fn Structure.links_in(self, cell: Cell) -> [Link] {
   links[start..links.partition_point(link => link.field <= cell.field)]
 }
 
+// Returns the slot that a cell with a single link leads to.
+pub fn Structure.target(self, cell: Cell) -> Size? { @links_in(cell).first()?.to }
+
 // Whether a cell has no link, not even a broken one.
 pub fn Structure.is_empty(self, cell: Cell) -> Bool {
   @links_in(cell).is_empty() and not @broken.has(cell)

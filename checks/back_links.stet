@@ -1,0 +1,65 @@
+// Checks that links are answered by the links that should lead back.
+import /core/faults { Fault, Faults }
+import /core/structure { Cell, Structure }
+import /core/survey { Survey }
+
+// If one of `forwards` leads from a to b, then one of `backs` leads from b to a.
+pub data Answer { forwards: List<Size>, backs: List<Size> }
+
+// The link in `back` is the same at both ends of each link in `along`.
+pub data Agreement { back: Size, along: Size }
+
+pub fn check_answer(survey: Survey, rule: Answer, edit faults: Faults) {
+  structure = survey.structure
+
+  // Searching each target's links would take quadratic time around a slot that has very many.
+  incoming = survey.graph_of(rule.backs).reversed()
+  var last_answered = List<Size?>.filled(structure.links.size, none)
+  for slot in survey.census.in_use.order {
+    for source in incoming.successors(slot) { last_answered[source] = slot }
+    for link in structure.links[slot] {
+      is_due = rule.forwards.has(link.field) and survey.is_current(slot, link)
+      if not is_due or last_answered[link.to] == slot { continue }
+
+      cell = Cell { slot, field: link.field }
+      backs = rule.backs.map(field => Cell { slot: link.to, field })
+      suspects = [cell] + if backs.size == 1 { backs } else { doubtful(backs, structure, faults) }
+      answers = backs.map(back => contents(structure, back)).join(" and ")
+      message = "{structure.place(cell)} leads to {structure.name(link.to)}, but {answers}"
+      faults.add(Fault { kind: :wrong_back_link, slot, message, suspects })
+    }
+  }
+}
+
+// Returns those of the cells that could have lost a link. One that holds a single link, which
+// nothing has been found wrong with, hasn't.
+pub fn doubtful(cells: [Cell], structure: Structure, faults: Faults) -> List<Cell> {
+  cells.filter(cell => {
+    structure.fields[cell.field].is_list or structure.is_empty(cell) or faults.votes_for(cell) > 0
+  })
+}
+
+pub fn check_agreement(survey: Survey, rule: Agreement, edit faults: Faults) {
+  structure = survey.structure
+  for slot in survey.slots_with(rule.along) {
+    step = Cell { slot, field: rule.along }
+    for link in structure.links_in(step) {
+      here = Cell { slot, field: rule.back }
+      there = Cell { slot: link.to, field: rule.back }
+      if not survey.is_current(slot, link) { continue }
+      if structure.target(here) == structure.target(there) { continue }
+
+      difference = "{contents(structure, here)} and {contents(structure, there)}"
+      message = "{structure.place(step)} leads to {structure.name(link.to)}, but {difference}"
+      faults.add(Fault { kind: :wrong_back_link, slot, message, suspects: [there, here, step] })
+    }
+  }
+}
+
+fn contents(structure: Structure, cell: Cell) -> Text {
+  place = structure.place(cell)
+  if structure.is_empty(cell) { return "{place} is empty" }
+  if structure.fields[cell.field].is_list { return "{place} doesn't lead back" }
+  target = structure.target(cell) else return "{place} leads nowhere"
+  "{place} is {structure.name(target)}"
+}

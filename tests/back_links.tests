@@ -1,0 +1,80 @@
+import inspector { Report, Snapshot, header }
+import ./helpers { consequences, outline }
+
+// Each node is its left child, its right child and its parent. Node 4 is free.
+fn inspect_tree(tree: [(Int, Int, Int)]) -> Report {
+  var snapshot = Snapshot("tree")
+  nodes = snapshot.pool("node", 5, null: -1)
+  snapshot.free_mark(nodes, "is_vacant", at => at >= tree.size)
+  snapshot.link(header, "root", :owns, nodes, _ => 0)
+  left = snapshot.link(nodes, "left", :owns, nodes, at => tree.get(at)?.0)
+  right = snapshot.link(nodes, "right", :owns, nodes, at => tree.get(at)?.1)
+  parent = snapshot.link(nodes, "parent", :refers, nodes, at => tree.get(at)?.2)
+  snapshot.mirror(parent, [left, right])
+  snapshot.inspect()
+}
+
+fn with_parent_of_last(parent: Int) -> Report {
+  inspect_tree([(1, 2, -1), (3, -1, 0), (-1, -1, 0), (-1, -1, parent)])
+}
+
+test "parents that mirror their children are sound" { expect with_parent_of_last(1).is_sound() }
+
+test "a wrong parent breaks the rule both ways, which singles it out" {
+  report = with_parent_of_last(2)
+  expect outline(report) == ["wrong_back_link at node[1]: node[3].parent"]
+  expect report.findings[0].cause.message
+    == "node[1].left leads to node[3], but node[3].parent is node[2]"
+  expect consequences(report) == ["wrong_back_link at node[3]"]
+}
+
+test "a parent that's out of range or free is the cause of the mismatch" {
+  expect outline(with_parent_of_last(9)) == ["out_of_range at node[3]: node[3].parent"]
+  expect outline(with_parent_of_last(4)) == ["dangling_link at node[3]: node[3].parent"]
+}
+
+test "the root can't have a parent" {
+  expect outline(inspect_tree([(1, -1, 1), (-1, -1, 0)]))
+    == ["wrong_back_link at node[0]: node[0].parent or node[1].left or node[1].right"]
+}
+
+test "a back link says which of two owners is the false one" {
+  expect outline(inspect_tree([(1, 2, -1), (3, -1, 0), (-1, 3, 0), (-1, -1, 2)]))
+    == ["second_owner at node[3]: node[1].left"]
+}
+
+fn inspect_graph(neighbors: [List<Int>]) -> Report {
+  var snapshot = Snapshot("graph")
+  nodes = snapshot.pool("node", neighbors.size)
+  snapshot.all_in_use(nodes)
+  field = snapshot.link_list(nodes, "neighbors", :refers, nodes, at => neighbors[at])
+  snapshot.mirror(field, [field])
+  snapshot.inspect()
+}
+
+test "a list of links can mirror itself" {
+  expect inspect_graph([[1, 2], [0], [0]]).is_sound()
+  report = inspect_graph([[1, 2], [0, 2], [0]])
+  expect outline(report) == ["wrong_back_link at node[1]: node[1].neighbors or node[2].neighbors"]
+  expect consequences(report).is_empty()
+}
+
+fn inspect_faces(face_of: [Int]) -> Report {
+  var snapshot = Snapshot("mesh")
+  faces = snapshot.pool("face", 2)
+  edges = snapshot.pool("edge", 4)
+  snapshot.all_in_use(faces)
+  entry = snapshot.link(faces, "edge", :owns, edges, at => [0, 3][at])
+  next = snapshot.link(edges, "next", :owns, edges, at => [1, 2, 0, 3][at])
+  face = snapshot.link(edges, "face", :refers, faces, at => face_of[at])
+  snapshot.ring(next)
+  snapshot.points_back(face, entry, along: [next])
+  snapshot.inspect()
+}
+
+test "each edge around a face has to name it" {
+  expect inspect_faces([0, 0, 0, 1]).is_sound()
+  expect outline(inspect_faces([0, 1, 0, 1])) == ["wrong_back_link at edge[0]: edge[1].face"]
+  expect outline(inspect_faces([1, 1, 1, 1]))
+    == ["wrong_back_link at face[0]: face[0].edge or edge[0].face"]
+}
