@@ -169,8 +169,8 @@ pub fn Snapshot.ring(edit self, next: LinkField) {
 pub fn Snapshot.mirror(edit self, back: LinkField, forwards: [LinkField]) {
   require not forwards.is_empty(), forwards.all(forward => can_answer(back, forward))
 
-  @rules.answers.push_unique(Answer { forwards: ids(forwards), backs: [back.id] })
-  @rules.answers.push_unique(Answer { forwards: [back.id], backs: ids(forwards) })
+  @rules.answers.push_unique(Answer { forwards: ids(forwards), backs: [back.id], is_mutual: true })
+  @rules.answers.push_unique(Answer { forwards: [back.id], backs: ids(forwards), is_mutual: true })
 }
 
 // In the slot that `entry` leads to, and in all those that `along` leads to from there, `back`

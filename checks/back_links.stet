@@ -4,7 +4,11 @@ import /core/structure { Cell, Structure }
 import /core/survey { Survey }
 
 // If one of `forwards` leads from a to b, then one of `backs` leads from b to a.
-pub data Answer { forwards: List<Size>, backs: List<Size> }
+pub data Answer {
+  forwards: List<Size>,
+  backs: List<Size>,
+  is_mutual: Bool = false,  // There's also a rule for the other direction.
+}
 
 // The link in `back` is the same at both ends of each link in `along`.
 pub data Agreement { back: Size, along: Size }

@@ -16,6 +16,8 @@ pub type Kind =
   | wrong_back_link     // A link isn't answered by the one that should lead back.
   | freed_twice         // A slot is on a free list twice, as when the list loops.
   | not_marked_free     // A slot is on a free list, but its mark says that it's in use.
+  | not_listed_free     // A slot is marked free, but its pool's free lists don't have it.
+  | leaked              // A slot is neither reachable nor free.
 
 pub data Fault {
   kind: Kind,
@@ -27,6 +29,8 @@ pub data Fault {
   // this fault is no new evidence, and doesn't vote.
   cause: Size? = none,
 }
+
+pub fn Fault.is_loss(self) -> Bool { @kind is :leaked | :not_listed_free }
 
 pub type Faults { pub readonly all: List<Fault> = [], votes: Map<Cell, Int> = Map() }
   claim every number, fault in @all {
@@ -46,6 +50,23 @@ pub fn Faults.add(edit self, take fault: Fault) -> ignorable Size {
 
   @all.push(fault)
   @all.size - 1
+}
+
+// Gives one more suspect to a fault that has no known cause.
+pub fn Faults.add_suspect(edit self, number: Size, cell: Cell) {
+  if @all[number].suspects.has(cell) { return }
+  @all[number].suspects.push(cell)
+  @votes.increment(cell)
+}
+
+// Returns the number of each slot's fault of this kind.
+pub fn Faults.by_slot(self, kind: Kind) -> Map<Size, Size> {
+  var numbers = Map<Size, Size>()
+  for number, fault in @all {
+    if fault.kind == kind { numbers[fault.slot] = number }
+  }
+
+  numbers
 }
 
 pub fn Faults.votes_for(self, cell: Cell) -> Int { @votes.get(cell) else 0 }

@@ -18,7 +18,7 @@ pub fn group(faults: Faults) -> List<Group> {
   }
 
   accused = faults.accused()
-  contests = contests_by_slot(faults)
+  contests = faults.by_slot(:reachable_and_free)
   var groups = List<Group>(), group_of = List<Size>()
   for number, fault in faults.all {
     cause = fault.cause else likely_cause(fault, faults, accused, contests)
@@ -48,13 +48,4 @@ fn likely_cause(
   // These show for certain that a link is damaged, even if another in the same list is too.
   if fault.kind is :out_of_range | :stale_handle { return none }
   faults.likeliest(fault).filter_map(cell => accused.get(cell)).min()
-}
-
-fn contests_by_slot(faults: Faults) -> Map<Size, Size> {
-  var contests = Map<Size, Size>()
-  for number, fault in faults.all {
-    if fault.kind == :reachable_and_free { contests[fault.slot] = number }
-  }
-
-  contests
 }

@@ -1,9 +1,11 @@
 // The rules that a user has declared, and the order in which they're checked.
 import /checks/back_links { Agreement, Answer }
 import /checks/free_slots
+import /checks/leaks
 import /checks/links
 import /checks/ownership
 import ./faults { Faults }
+import ./pairing { pair_losses }
 import ./survey { Survey }
 
 // Fields are given by their numbers.
@@ -28,5 +30,8 @@ pub fn Rules.check(self, survey: Survey) -> Faults {
   free_slots.check_marks(survey, edit faults)
   for rule in @answers { back_links.check_answer(survey, rule, edit faults) }
   for rule in @agreements { back_links.check_agreement(survey, rule, edit faults) }
+  leaks.check_leaks(survey, @answers, @rings, edit faults)
+  leaks.check_unlisted(survey, edit faults)
+  pair_losses(survey.structure, edit faults)
   faults
 }

@@ -37,3 +37,12 @@ pub fn Survey.graph_of(self, fields: [Size]) -> Graph {
 pub fn Survey.is_current(self, slot: Size, link: Link) -> Bool {
   @holders(link.role).has(slot) and @holders(link.role).has(link.to)
 }
+
+pub fn Survey.slots_where(self, is_wanted: fn(Size) -> Bool) -> List<Size> {
+  var slots = List<Size>()
+  for slot in 0..@structure.links.size {
+    if is_wanted(slot) { slots.push(slot) }
+  }
+
+  slots
+}

@@ -1,0 +1,135 @@
+// Finds the slots that were lost, from use or from a free list, and looks for the link that lost
+// them.
+import /core/clusters { clusters }
+import /core/faults { Fault, Faults }
+import /core/structure { Cell, Link }
+import /core/survey { Survey }
+import ./back_links { Answer, doubtful }
+
+// What a lost slot's old links can be compared with.
+data Clues {
+  answers: [Answer],
+  // For a slot and a ring's field, the cell that leads to that slot.
+  ring_entries: Map<Cell, Cell>,
+}
+
+pub fn check_leaks(survey: Survey, answers: [Answer], rings: [Size], edit faults: Faults) {
+  structure = survey.structure
+  leaked = survey.slots_where(slot => survey.census.classes[slot] == :leaked)
+  if leaked.is_empty() { return }
+
+  clues = Clues { answers, ring_entries: ring_entries(survey, rings) }
+  for cluster in clusters(
+    leaked,
+    slot => targets(structure.links[slot], link => link.role != :refers),
+  ) {
+    var suspects = List<Cell>()
+    for slot in cluster {
+      for link in structure.links[slot] {
+        suspects.append(former_holders(survey, clues, link, faults))
+      }
+    }
+
+    head = structure.name(cluster[0])
+    message = "{head} is leaked: nothing keeps it in use, and it isn't free"
+    first = faults.add(Fault { kind: :leaked, slot: cluster[0], message, suspects })
+    for slot in cluster[1..] {
+      along = "{structure.name(slot)} is leaked along with {head}"
+      faults.add(Fault { kind: :leaked, slot, message: along, cause: first })
+    }
+  }
+
+  check_references(survey, edit faults)
+}
+
+fn targets(links: [Link], keep: fn(Link) -> Bool) -> List<Size> {
+  links.filter(keep).map(link => link.to)
+}
+
+fn ring_entries(survey: Survey, rings: [Size]) -> Map<Cell, Cell> {
+  var entries = Map<Cell, Cell>()
+  for field in rings {
+    for slot in survey.slots_with(field) {
+      cell = Cell { slot, field }
+      if survey.structure.target(cell) is some(next) { entries[Cell { slot: next, field }] = cell }
+    }
+  }
+
+  entries
+}
+
+// Returns the cells that may once have led to a lost slot, going by one of the links in that slot.
+fn former_holders(survey: Survey, clues: Clues, link: Link, faults: Faults) -> List<Cell> {
+  if not survey.holders(link.role).has(link.to) { return [] }
+
+  // A back link still names the slot that held it.
+  var cells = List<Cell>()
+  for answer in clues.answers {
+    if not answer.backs.has(link.field) { continue }
+    keepers = answer.forwards.filter(field => survey.structure.link_type(field).0 != :refers)
+    cells.append(
+      doubtful(keepers.map(field => Cell { slot: link.to, field }), survey.structure, faults)
+    )
+  }
+
+  // Whatever now holds its old successor may have skipped it. But if the back link there was
+  // changed to match, then the slot was taken out on purpose, and just wasn't freed.
+  var rivals = List<Cell>()
+  if clues.ring_entries.get(Cell { slot: link.to, field: link.field }) is some(cell) {
+    rivals.push(cell)
+  }
+
+  if link.role is :owns | :frees and survey.holders(link.role).via(link.to) is some(cell) {
+    rivals.push(cell)
+  }
+
+  for rival in rivals {
+    is_mirrored = clues.answers.any(answer => answer.is_mutual and answer.forwards.has(rival.field))
+    if not is_mirrored or faults.votes_for(rival) > 0 { cells.push(rival) }
+  }
+
+  cells
+}
+
+// A link that refers to a leaked slot was probably right until that slot was lost.
+fn check_references(survey: Survey, edit faults: Faults) {
+  structure = survey.structure
+  leaks = faults.by_slot(:leaked)
+  for slot in survey.census.in_use.order {
+    for link in structure.links[slot] {
+      if link.role != :refers { continue }
+      leak = leaks.get(link.to) else continue
+      place = structure.place(Cell { slot, field: link.field })
+      message = "{place} refers to {structure.name(link.to)}, which is leaked"
+      faults.add(Fault { kind: :dangling_link, slot, message, cause: leak })
+    }
+  }
+}
+
+// Finds the slots that are marked free, but that their pool's free lists have lost.
+pub fn check_unlisted(survey: Survey, edit faults: Faults) {
+  structure = survey.structure
+  unlisted = survey.slots_where(slot => {
+    survey.census.classes[slot] == :free
+      and not survey.census.free_list.has(slot)
+      and structure.fields.any(field => field.content == :links(:frees, structure.pool_of(slot)))
+  })
+
+  for cluster in clusters(
+    unlisted,
+    slot => targets(structure.links[slot], link => link.role == :frees),
+  ) {
+    successors =
+      cluster.flat_map(slot => targets(structure.links[slot], link => link.role == :frees))
+    suspects = successors.filter_map(slot => survey.census.free_list.via(slot))
+    first = faults.add(Fault { ..unlisted_fault(survey, cluster[0]), suspects })
+    for slot in cluster[1..] {
+      faults.add(Fault { ..unlisted_fault(survey, slot), cause: first })
+    }
+  }
+}
+
+fn unlisted_fault(survey: Survey, slot: Size) -> Fault {
+  message = "{survey.structure.name(slot)} is marked free, but it isn't on a free list"
+  Fault { kind: :not_listed_free, slot, message }
+}
