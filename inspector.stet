@@ -8,6 +8,7 @@
 pub module
 
 import ./checks/back_links { Agreement, Answer }
+import ./checks/totals { Total }
 import ./core/census { take_census }
 import ./core/rules { Rules }
 import ./core/structure { Cell, Field, Structure }
@@ -15,6 +16,7 @@ import ./core/survey { Survey }
 import ./report
 
 pub type Role = structure.Role
+pub type Combine = totals.Combine
 pub type Report = report.Report
 pub type Finding = report.Finding
 pub type Fault = report.Fault
@@ -31,6 +33,9 @@ pub type Pool { id: Size }
 
 // A field that holds links. Use it only with the snapshot that it came from.
 pub type LinkField { id: Size, from: Pool, to: Pool, role: Role }
+
+// A field that holds a number. Use it only with the snapshot that it came from.
+pub type NumberField { id: Size, pool: Pool }
 
 // A pool of one slot, which is always in use. Its fields are those of the structure as a whole,
 // such as the root, the length and the head of the free list.
@@ -152,6 +157,20 @@ pub fn Snapshot.handle_list(
   field
 }
 
+// Declares a field that holds an integer of any type.
+pub fn Snapshot.number(
+  edit self,
+  pool: Pool,
+  name: Str,
+  value: fn(Size) -> i128,
+) -> ignorable NumberField {
+  // A sentinel keeps the 0, which no rule looks at.
+  var values = List<i128>.filled(@structure.pools[pool.id].size, 0)
+  @each_slot(pool, (edit _, _, index) => { values[index] = value(index) })
+  id = @structure.add_field(Field { name, pool: pool.id, content: :numbers(values) })
+  NumberField { id, pool }
+}
+
 // The field is never empty.
 pub fn Snapshot.required(edit self, field: LinkField) { @rules.required.push_unique(field.id) }
 
@@ -184,6 +203,26 @@ pub fn Snapshot.points_back(edit self, back: LinkField, entry: LinkField, along:
   for field in along {
     @rules.agreements.push_unique(Agreement { back: back.id, along: field.id })
   }
+}
+
+// Each slot caches a total of its subtree: its size, unless you say otherwise. `own` is what the
+// slot itself contributes, which is 1 if it's left out. A child that's shared counts each time.
+pub fn Snapshot.total(
+  edit self,
+  total: NumberField,
+  children: [LinkField],
+  combine: Combine = :sum,
+  own: NumberField? = none,
+) {
+  require all_stay_in(total.pool, children), children.all(field => field.role != :frees)
+  require if own is some(field) { field.pool == total.pool } else { combine is :sum | :height }
+
+  @rules.totals.push_unique(Total {
+    field: total.id,
+    children: ids(children),
+    combine,
+    own: own?.id,
+  })
 }
 
 // Checks everything that was declared.

@@ -18,6 +18,7 @@ pub type Kind =
   | not_marked_free     // A slot is on a free list, but its mark says that it's in use.
   | not_listed_free     // A slot is marked free, but its pool's free lists don't have it.
   | leaked              // A slot is neither reachable nor free.
+  | wrong_total         // A cached total of a subtree is wrong.
 
 pub data Fault {
   kind: Kind,
@@ -25,6 +26,8 @@ pub data Fault {
   message: Text,
   // Each of these cells would explain the fault, if it were the damaged one.
   suspects: List<Cell> = [],
+  // These links become suspects if a slot was lost from their pool, and nothing else explains it.
+  loose_ends: List<Cell> = [],
   // The number of an earlier fault that this one is known to follow from. If there's one, then
   // this fault is no new evidence, and doesn't vote.
   cause: Size? = none,

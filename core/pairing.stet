@@ -25,12 +25,13 @@ pub fn pair_losses(structure: Structure, edit faults: Faults) {
   var waiting = Map<(Size, Bool), Deque<List<Cell>>>()
   for fault in faults.all {
     if fault.is_loss() or fault.cause is not none { continue }
-    cut = cut_by(faults.likeliest(fault), structure) else continue
+    cut = cut_by(faults.likeliest(fault) + fault.loose_ends, structure) else continue
     if cut.cells.any(cell => taken.has(cell)) { continue }
     taken.extend(cut.cells)
     waiting.get_or_insert((cut.pool, cut.is_in_free_list), Deque()).push_back(cut.cells)
   }
 
+  var paired = Set<Cell>()
   for number in unexplained {
     loss = faults.all[number]
     pool = structure.pool_of(loss.slot)
@@ -45,7 +46,16 @@ pub fn pair_losses(structure: Structure, edit faults: Faults) {
       cells = waiting.get_or_insert((pool, true), Deque()).pop_front()
     }
 
-    for cell in cells else [] { faults.add_suspect(number, cell) }
+    for cell in cells else [] {
+      faults.add_suspect(number, cell)
+      paired.add(cell)
+    }
+  }
+
+  for number in 0..faults.all.size {
+    for cell in faults.all[number].loose_ends.filter(end => paired.has(end)) {
+      faults.add_suspect(number, cell)
+    }
   }
 }
 

@@ -4,9 +4,11 @@ import /checks/free_slots
 import /checks/leaks
 import /checks/links
 import /checks/ownership
+import /checks/totals { Total }
 import ./faults { Faults }
 import ./pairing { pair_losses }
 import ./survey { Survey }
+import ./trail { Accused }
 
 // Fields are given by their numbers.
 pub data Rules {
@@ -14,6 +16,7 @@ pub data Rules {
   rings: List<Size> = [],
   answers: List<Answer> = [],
   agreements: List<Agreement> = [],
+  totals: List<Total> = [],
 }
 
 // A fault can only be a consequence of an earlier one, so the checks go from the deepest kind of
@@ -32,6 +35,10 @@ pub fn Rules.check(self, survey: Survey) -> Faults {
   for rule in @agreements { back_links.check_agreement(survey, rule, edit faults) }
   leaks.check_leaks(survey, @answers, @rings, edit faults)
   leaks.check_unlisted(survey, edit faults)
+
+  accused = Accused { faults: faults.accused() }
+  for rule in @totals { totals.check_total(survey, rule, accused, edit faults) }
+
   pair_losses(survey.structure, edit faults)
   faults
 }

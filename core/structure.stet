@@ -48,7 +48,7 @@ pub data Pool {
 }
 
 // A field of links has their role, and the number of the pool that they lead to.
-pub type Content = links(Role, Size) | free_marks
+pub type Content = links(Role, Size) | free_marks | numbers(List<i128>)
 
 pub data Field { name: Text, pool: Size, content: Content, is_list: Bool = false }
 
@@ -122,6 +122,16 @@ fn Structure.add_broken(edit self, cell: Cell, link: BrokenLink) {
 pub fn Structure.link_type(self, field: Size) -> (Role, Size) {
   :links(role, pool) = @fields[field].content else panic("the field holds links")
   (role, pool)
+}
+
+// Returns the values of a field of numbers, by their index in its pool.
+pub fn Structure.numbers(self, field: Size) -> [i128] {
+  :numbers(values) = @fields[field].content else panic("the field holds numbers")
+  values
+}
+
+pub fn Structure.number(self, cell: Cell) -> i128 {
+  @numbers(cell.field)[cell.slot - @pools[@fields[cell.field].pool].first]
 }
 
 // Returns the links in a cell that lead somewhere.

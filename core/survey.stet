@@ -1,6 +1,7 @@
 // A structure together with its census, which is all that a check needs to know.
 import graph { Graph }
 import ./census { Census }
+import ./descent
 import ./structure { Link, Role, Structure }
 import ./walk { Walk }
 
@@ -45,4 +46,21 @@ pub fn Survey.slots_where(self, is_wanted: fn(Size) -> Bool) -> List<Size> {
   }
 
   slots
+}
+
+// Returns the slots that have `field`, each after the children that `edges` gives it, which are the
+// links of `children`. A ring is cut just before the slot that owns it from outside.
+pub fn Survey.children_first(self, edges: Graph, children: [Size], field: Size) -> List<u32> {
+  pool = @structure.pools[@structure.fields[field].pool]
+  var starts = List<Size>()
+  for slot in @census.in_use.order {
+    for link in @structure.links[slot] {
+      if link.role == :owns and pool.has(link.to) and not children.has(link.field) {
+        starts.push(link.to)
+      }
+    }
+  }
+
+  starts.append(@slots_with(field))
+  descent.children_first(edges, starts)
 }
