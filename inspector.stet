@@ -8,6 +8,7 @@
 pub module
 
 import ./checks/back_links { Agreement, Answer }
+import ./checks/chains { Count, Tail }
 import ./checks/totals { Total }
 import ./core/census { take_census }
 import ./core/rules { Rules }
@@ -225,6 +226,37 @@ pub fn Snapshot.total(
   })
 }
 
+// `count` is the number of slots that `entry` leads to, together with those that `along` leads to
+// from there: the length of a list, a ring or a free list, or the size of a whole tree. With
+// `amount`, it's the sum of that field over those slots instead.
+pub fn Snapshot.count(
+  edit self,
+  count: NumberField,
+  entry: LinkField,
+  along: [LinkField] = [],
+  amount: NumberField? = none,
+) {
+  require count.pool == entry.from, all_stay_in(entry.to, along)
+  require along.all(field => (field.role == :frees) == (entry.role == :frees))
+  require if amount is some(field) { field.pool == entry.to } else { true }
+
+  @rules.counts.push_unique(Count {
+    field: count.id,
+    entry: entry.id,
+    along: ids(along),
+    amount: amount?.id,
+  })
+}
+
+// `tail` leads to the last slot of the chain that starts at `head`, and is empty if `head` is.
+pub fn Snapshot.tail(edit self, tail: LinkField, head: LinkField, next: LinkField) {
+  require tail.from == head.from, tail.to == head.to, next.from == head.to, @is_chain(next)
+  require not @structure.fields[tail.id].is_list, not @structure.fields[head.id].is_list
+  require [tail, head, next].all(field => field.role != :frees)
+
+  @rules.tails.push_unique(Tail { field: tail.id, entry: head.id, next: next.id })
+}
+
 // Checks everything that was declared.
 pub fn Snapshot.inspect(take self) -> Report {
   claim terminates
@@ -254,6 +286,10 @@ fn Snapshot.add_link_field(
   to: Pool,
   is_list: Bool,
 ) -> LinkField {
+  if role == :frees and from != header and from != to {
+    panic("a free list starts in the header, and then stays in one pool")
+  }
+
   if to == header { panic("a link can't lead to the header") }
   id = @structure.add_field(Field { name, pool: from.id, content: :links(role, to.id), is_list })
   LinkField { id, from, to, role }

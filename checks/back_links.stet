@@ -28,7 +28,7 @@ pub fn check_answer(survey: Survey, rule: Answer, edit faults: Faults) {
       cell = Cell { slot, field: link.field }
       backs = rule.backs.map(field => Cell { slot: link.to, field })
       suspects = [cell] + if backs.size == 1 { backs } else { doubtful(backs, structure, faults) }
-      answers = backs.map(back => contents(structure, back)).join(" and ")
+      answers = backs.map(back => structure.contents(back)).join(" and ")
       message = "{structure.place(cell)} leads to {structure.name(link.to)}, but {answers}"
       faults.add(Fault { kind: :wrong_back_link, slot, message, suspects })
     }
@@ -53,17 +53,9 @@ pub fn check_agreement(survey: Survey, rule: Agreement, edit faults: Faults) {
       if not survey.is_current(slot, link) { continue }
       if structure.target(here) == structure.target(there) { continue }
 
-      difference = "{contents(structure, here)} and {contents(structure, there)}"
+      difference = "{structure.contents(here)} and {structure.contents(there)}"
       message = "{structure.place(step)} leads to {structure.name(link.to)}, but {difference}"
       faults.add(Fault { kind: :wrong_back_link, slot, message, suspects: [there, here, step] })
     }
   }
-}
-
-fn contents(structure: Structure, cell: Cell) -> Text {
-  place = structure.place(cell)
-  if structure.is_empty(cell) { return "{place} is empty" }
-  if structure.fields[cell.field].is_list { return "{place} doesn't lead back" }
-  target = structure.target(cell) else return "{place} leads nowhere"
-  "{place} is {structure.name(target)}"
 }

@@ -19,6 +19,8 @@ pub type Kind =
   | not_listed_free     // A slot is marked free, but its pool's free lists don't have it.
   | leaked              // A slot is neither reachable nor free.
   | wrong_total         // A cached total of a subtree is wrong.
+  | wrong_count         // A length or a sum that a list's holder keeps is wrong.
+  | wrong_tail          // A link to the last slot of a chain leads somewhere else.
 
 pub data Fault {
   kind: Kind,

@@ -1,5 +1,6 @@
 // The rules that a user has declared, and the order in which they're checked.
 import /checks/back_links { Agreement, Answer }
+import /checks/chains { Count, Tail }
 import /checks/free_slots
 import /checks/leaks
 import /checks/links
@@ -17,6 +18,8 @@ pub data Rules {
   answers: List<Answer> = [],
   agreements: List<Agreement> = [],
   totals: List<Total> = [],
+  counts: List<Count> = [],
+  tails: List<Tail> = [],
 }
 
 // A fault can only be a consequence of an earlier one, so the checks go from the deepest kind of
@@ -37,7 +40,9 @@ pub fn Rules.check(self, survey: Survey) -> Faults {
   leaks.check_unlisted(survey, edit faults)
 
   accused = Accused { faults: faults.accused() }
+  for rule in @tails { chains.check_tail(survey, rule, accused, edit faults) }
   for rule in @totals { totals.check_total(survey, rule, accused, edit faults) }
+  for rule in @counts { chains.check_count(survey, rule, accused, edit faults) }
 
   pair_losses(survey.structure, edit faults)
   faults

@@ -6,7 +6,7 @@ pub type Role =
   | owns    // It keeps the target in use, and no other link may own it.
   | shares  // It keeps the target in use, and others may too.
   | refers  // It keeps nothing in use, so something else has to keep the target.
-  | frees   // It puts the target on a free list.
+  | frees   // It puts the target on a free list, which starts in the header and stays in one pool.
 
 // One field of one slot.
 pub data Cell { slot: Size, field: Size }
@@ -170,6 +170,15 @@ pub fn Structure.name(self, slot: Size) -> Slot {
 
 pub fn Structure.place(self, cell: Cell) -> Place {
   Place { slot: @name(cell.slot), field: @fields[cell.field].name }
+}
+
+// Says what a cell of links holds, as in "node[2].left is node[5]".
+pub fn Structure.contents(self, cell: Cell) -> Text {
+  place = @place(cell)
+  if @is_empty(cell) { return "{place} is empty" }
+  if @fields[cell.field].is_list { return "{place} leads elsewhere" }
+  target = @target(cell) else return "{place} leads nowhere"
+  "{place} is {@name(target)}"
 }
 
 pub fn Pool.has(self, slot: Size) -> Bool { @first <= slot < @first + @size }

@@ -1,0 +1,139 @@
+// Checks what the holder of a list, a ring or a tree records about it: its length and its last
+// slot.
+import /core/faults { Fault, Faults }
+import /core/structure { Cell }
+import /core/survey { Survey }
+import /core/trail { Accused, Trail }
+import ./totals { correction }
+
+// `field` counts the slots that `entry` leads to, and those that `along` leads to from there. With
+// `amount`, it adds up that field of theirs instead.
+pub data Count { field: Size, entry: Size, along: List<Size>, amount: Size? }
+
+// `field` leads to the last slot of the chain that starts at `entry`.
+pub data Tail { field: Size, entry: Size, next: Size }
+
+// What's found by following links from a slot.
+data Summary {
+  sum: i128? = 0,  // It's none after an overflow.
+  trail: Trail = :clear,
+  last: Size? = none,  // Only a single chain with no cycle has a last slot.
+}
+
+fn Summary.add(edit self, sum: i128?, trail: Trail) {
+  @sum = if @sum is some(mine) and sum is some(more) { mine.checked_add(more) } else { none }
+  @trail = @trail.join(trail)
+}
+
+// The slots of a cycle share one summary.
+data Summaries { cycle_of: List<u32>, of_cycles: List<Summary> }
+
+fn Summaries.at(self, slot: Size) -> Summary { @of_cycles[@cycle_of[slot]] }
+
+// It's all worked out from the far end, since walking each list would take quadratic time if many
+// of them had run into one.
+fn summarize(
+  survey: Survey,
+  entry: Size,
+  along: [Size],
+  amount: Size?,
+  accused: Accused,
+) -> Summaries {
+  structure = survey.structure
+  pool = structure.pools[structure.link_type(entry).1]
+  is_chain = along is [next] and not structure.fields[next].is_list
+  edges = survey.graph_of(along)
+  cycles = edges.strongly_connected_components()
+  var summaries = List<Summary>()
+  for cycle in 0..cycles.count {
+    var summary = Summary {}
+    for slot in cycles.members(cycle) {
+      if not pool.has(slot) { continue }
+      own = if amount is some(field) { structure.number(Cell { slot, field }) } else { 1 }
+      summary.add(own, accused.trail(slot, along))
+      if is_chain and edges.successors(slot).is_empty() { summary.last = slot }
+      for target in edges.successors(slot) {
+        if cycles.labels[target] == cycle { continue }
+        rest = summaries[cycles.labels[target]]
+        summary.add(rest.sum, rest.trail)
+        summary.last = rest.last
+      }
+    }
+
+    summaries.push(summary)
+  }
+
+  Summaries { cycle_of: cycles.labels, of_cycles: summaries }
+}
+
+fn Summaries.from_entry(self, survey: Survey, entry: Cell, accused: Accused) -> Summary {
+  var whole = Summary { trail: accused.trail(entry.slot, [entry.field]) }
+  for link in survey.structure.links_in(entry) {
+    if not survey.is_current(entry.slot, link) { continue }
+    part = @at(link.to)
+    whole.add(part.sum, part.trail)
+    whole.last = part.last
+  }
+
+  whole
+}
+
+pub fn check_count(survey: Survey, rule: Count, accused: Accused, edit faults: Faults) {
+  structure = survey.structure
+  summaries = summarize(survey, rule.entry, rule.along, rule.amount, accused)
+  pool = structure.pools[structure.link_type(rule.entry).1]
+  first_loss = faults.all.find_where(fault => fault.is_loss() and pool.has(fault.slot))
+  for slot in survey.slots_with(rule.field) {
+    cell = Cell { slot, field: rule.field }
+    entry = Cell { slot, field: rule.entry }
+    found = summaries.from_entry(survey, entry, accused)
+    stored = structure.number(cell)
+    if found.sum == stored { continue }
+
+    message = "{structure.place(cell)} is {stored}, but {correction(found.sum)}"
+    var fault = Fault { kind: :wrong_count, slot, message, suspects: [cell] }
+    if found.sum is some(sum) and sum < stored {
+      // Slots are missing. A chain was cut where it ends, but a tree could have been cut anywhere.
+      if structure.fields[rule.entry].is_list or structure.is_empty(entry) {
+        fault.loose_ends = [entry]
+      } else if found.last is some(last) {
+        fault.loose_ends = [Cell { slot: last, field: rule.along[0] }]
+      } else if found.trail == :clear {
+        fault.cause = first_loss
+      }
+    }
+
+    faults.add(found.trail.explain(fault))
+  }
+}
+
+pub fn check_tail(survey: Survey, rule: Tail, accused: Accused, edit faults: Faults) {
+  structure = survey.structure
+  summaries = summarize(survey, rule.entry, [rule.next], none, accused)
+  for slot in survey.slots_with(rule.field) {
+    cell = Cell { slot, field: rule.field }
+    entry = Cell { slot, field: rule.entry }
+    found = summaries.from_entry(survey, entry, accused)
+    is_endless = found.last is none and found.sum != 0
+    tail = structure.target(cell)
+    if tail == found.last and not is_endless { continue }
+
+    ending = if found.last is some(last) {
+      "ends at {structure.name(last)}"
+    } else if is_endless {
+      "never ends"
+    } else {
+      "is empty"
+    }
+
+    message = "{structure.contents(cell)}, but the chain from {structure.place(entry)} {ending}"
+    var fault = Fault { kind: :wrong_tail, slot, message, suspects: [cell] }
+    if tail is some(lost) and survey.census.classes[lost] == :leaked and not is_endless {
+      fault.loose_ends = [
+        if found.last is some(last) { Cell { slot: last, field: rule.next } } else { entry },
+      ]
+    }
+
+    faults.add(found.trail.explain(fault))
+  }
+}
