@@ -9,6 +9,7 @@ pub module
 
 import ./checks/back_links { Agreement, Answer }
 import ./checks/chains { Count, Tail }
+import ./checks/ref_counts { RefCount }
 import ./checks/totals { Total }
 import ./core/census { take_census }
 import ./core/rules { Rules }
@@ -255,6 +256,13 @@ pub fn Snapshot.tail(edit self, tail: LinkField, head: LinkField, next: LinkFiel
   require [tail, head, next].all(field => field.role != :frees)
 
   @rules.tails.push_unique(Tail { field: tail.id, entry: head.id, next: next.id })
+}
+
+// `count` is the number of these links that lead to its slot, from slots that are in use.
+pub fn Snapshot.ref_count(edit self, count: NumberField, links: [LinkField]) {
+  require links.all(field => field.to == count.pool and field.role != :frees)
+
+  @rules.ref_counts.push_unique(RefCount { field: count.id, links: ids(links) })
 }
 
 // Checks everything that was declared.

@@ -20,6 +20,7 @@ pub type Kind =
   | leaked              // A slot is neither reachable nor free.
   | wrong_total         // A cached total of a subtree is wrong.
   | wrong_count         // A length or a sum that a list's holder keeps is wrong.
+  | wrong_ref_count     // A slot's count of the links that lead to it is wrong.
   | wrong_tail          // A link to the last slot of a chain leads somewhere else.
 
 pub data Fault {

@@ -5,6 +5,7 @@ import /checks/free_slots
 import /checks/leaks
 import /checks/links
 import /checks/ownership
+import /checks/ref_counts { RefCount }
 import /checks/totals { Total }
 import ./faults { Faults }
 import ./pairing { pair_losses }
@@ -20,6 +21,7 @@ pub data Rules {
   totals: List<Total> = [],
   counts: List<Count> = [],
   tails: List<Tail> = [],
+  ref_counts: List<RefCount> = [],
 }
 
 // A fault can only be a consequence of an earlier one, so the checks go from the deepest kind of
@@ -43,6 +45,9 @@ pub fn Rules.check(self, survey: Survey) -> Faults {
   for rule in @tails { chains.check_tail(survey, rule, accused, edit faults) }
   for rule in @totals { totals.check_total(survey, rule, accused, edit faults) }
   for rule in @counts { chains.check_count(survey, rule, accused, edit faults) }
+  for rule in @ref_counts {
+    ref_counts.check_ref_count(survey, rule, accused, edit faults)
+  }
 
   pair_losses(survey.structure, edit faults)
   faults
