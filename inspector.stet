@@ -7,8 +7,10 @@
 
 pub module
 
+import printf
 import ./checks/back_links { Agreement, Answer }
 import ./checks/chains { Count, Tail }
+import ./checks/ordering { Ordering }
 import ./checks/ref_counts { RefCount }
 import ./checks/totals { Total }
 import ./core/census { take_census }
@@ -19,6 +21,7 @@ import ./report
 
 pub type Role = structure.Role
 pub type Combine = totals.Combine
+pub type Order = ordering.Order
 pub type Report = report.Report
 pub type Finding = report.Finding
 pub type Fault = report.Fault
@@ -173,6 +176,30 @@ pub fn Snapshot.number(
   NumberField { id, pool }
 }
 
+// Declares a key that isn't an integer, such as a text or a tuple. The field that's returned holds
+// each key's rank, so it's for the rules about order.
+pub fn Snapshot.key<K: Ordered + Shown + Owned>(
+  edit self,
+  pool: Pool,
+  name: Str,
+  key: fn(Size) -> K,
+) -> ignorable NumberField {
+  var keys = List<(K, Size)>()
+  @each_slot(pool, (edit _, _, index) => keys.push((key(index), index)))
+  keys.sort_with((a, b) => comes_before(a.0, b.0))
+
+  size = @structure.pools[pool.id].size
+  var ranks = List<i128>.filled(size, 0), labels = List<Text>.filled(size, ""), rank = 0
+  for at, (value, index) in keys {
+    if at > 0 and comes_before(keys[at - 1].0, value) { rank += 1 }
+    ranks[index] = rank
+    labels[index] = printf.replace_control_chars("{value}")
+  }
+
+  id = @structure.add_field(Field { name, pool: pool.id, content: :numbers(ranks), labels })
+  NumberField { id, pool }
+}
+
 // The field is never empty.
 pub fn Snapshot.required(edit self, field: LinkField) { @rules.required.push_unique(field.id) }
 
@@ -265,6 +292,39 @@ pub fn Snapshot.ref_count(edit self, count: NumberField, links: [LinkField]) {
   @rules.ref_counts.push_unique(RefCount { field: count.id, links: ids(links) })
 }
 
+// Each of the links leads to a later key, as in a sorted list or a heap. A ring's last link is let
+// off, and its first slot is the one that's owned from outside, or else the nearest to a root.
+pub fn Snapshot.ordered(
+  edit self,
+  key: NumberField,
+  links: [LinkField],
+  order: Order = :non_decreasing,
+) {
+  require all_stay_in(key.pool, links), links.all(field => field.role != :frees)
+
+  @rules.orderings.push_unique(Ordering { key: key.id, order, shape: :along(ids(links)) })
+}
+
+// All the keys under `left` come before a slot's own, and all those under `right` come after it.
+pub fn Snapshot.search_tree(
+  edit self,
+  key: NumberField,
+  left: LinkField,
+  right: LinkField,
+  order: Order = :increasing,
+) {
+  require left != right
+  require [left, right].all(
+    field => field.from == key.pool and @is_chain(field) and field.role != :frees
+  )
+
+  @rules.orderings.push_unique(Ordering {
+    key: key.id,
+    order,
+    shape: :search_tree(left.id, right.id),
+  })
+}
+
 // Checks everything that was declared.
 pub fn Snapshot.inspect(take self) -> Report {
   claim terminates
@@ -310,6 +370,9 @@ fn Snapshot.each_slot(edit self, pool: Pool, visit: fn(edit Structure, Size, Siz
     if not @structure.pools[pool.id].is_null(index) { visit(edit @structure, first + index, index) }
   }
 }
+
+// A NaN comes last. It isn't equal to itself, and left to `<`, one would spoil the whole sort.
+fn comes_before<K: Ordered>(a: K, b: K) -> Bool { a < b or (a == a and b != b) }
 
 fn can_answer(back: LinkField, forward: LinkField) -> Bool {
   back.from == forward.to

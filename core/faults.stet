@@ -22,6 +22,7 @@ pub type Kind =
   | wrong_count         // A length or a sum that a list's holder keeps is wrong.
   | wrong_ref_count     // A slot's count of the links that lead to it is wrong.
   | wrong_tail          // A link to the last slot of a chain leads somewhere else.
+  | out_of_order        // Two keys are in the wrong order.
 
 pub data Fault {
   kind: Kind,

@@ -4,6 +4,7 @@ import /checks/chains { Count, Tail }
 import /checks/free_slots
 import /checks/leaks
 import /checks/links
+import /checks/ordering { Ordering }
 import /checks/ownership
 import /checks/ref_counts { RefCount }
 import /checks/totals { Total }
@@ -22,6 +23,7 @@ pub data Rules {
   counts: List<Count> = [],
   tails: List<Tail> = [],
   ref_counts: List<RefCount> = [],
+  orderings: List<Ordering> = [],
 }
 
 // A fault can only be a consequence of an earlier one, so the checks go from the deepest kind of
@@ -47,6 +49,10 @@ pub fn Rules.check(self, survey: Survey) -> Faults {
   for rule in @counts { chains.check_count(survey, rule, accused, edit faults) }
   for rule in @ref_counts {
     ref_counts.check_ref_count(survey, rule, accused, edit faults)
+  }
+
+  for rule in @orderings {
+    ordering.check_order(survey, rule, @rings, accused, edit faults)
   }
 
   pair_losses(survey.structure, edit faults)

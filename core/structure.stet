@@ -50,7 +50,14 @@ pub data Pool {
 // A field of links has their role, and the number of the pool that they lead to.
 pub type Content = links(Role, Size) | free_marks | numbers(List<i128>)
 
-pub data Field { name: Text, pool: Size, content: Content, is_list: Bool = false }
+pub data Field {
+  name: Text,
+  pool: Size,
+  content: Content,
+  is_list: Bool = false,
+  // For keys that aren't integers, the numbers are their ranks, and these are what's shown.
+  labels: List<Text>? = none,
+}
 
 // The slot that holds the fields of the structure as a whole, such as its root.
 pub const header_slot = 0
@@ -130,8 +137,19 @@ pub fn Structure.numbers(self, field: Size) -> [i128] {
   values
 }
 
-pub fn Structure.number(self, cell: Cell) -> i128 {
-  @numbers(cell.field)[cell.slot - @pools[@fields[cell.field].pool].first]
+pub fn Structure.number(self, cell: Cell) -> i128 { @numbers(cell.field)[@index_in_pool(cell)] }
+
+// Returns a number or a key as it's shown.
+pub fn Structure.value(self, cell: Cell) -> Text {
+  if @fields[cell.field].labels is some(labels) {
+    labels[@index_in_pool(cell)]
+  } else {
+    "{@number(cell)}"
+  }
+}
+
+fn Structure.index_in_pool(self, cell: Cell) -> Size {
+  cell.slot - @pools[@fields[cell.field].pool].first
 }
 
 // Returns the links in a cell that lead somewhere.

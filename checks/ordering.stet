@@ -1,0 +1,147 @@
+// Checks the order of keys, in lists, heaps and search trees.
+import /core/faults { Fault, Faults }
+import /core/structure { Cell }
+import /core/survey { Survey }
+import /core/trail { Accused, Trail }
+
+pub table Order  | wording: Str {
+  increasing     | "less than"
+  non_decreasing | "at most"
+  decreasing     | "greater than"
+  non_increasing | "at least"
+}
+
+fn Order.allows(self, earlier: i128, later: i128) -> Bool {
+  match self {
+    :increasing => earlier < later
+    :non_decreasing => earlier <= later
+    :decreasing => earlier > later
+    :non_increasing => earlier >= later
+  }
+}
+
+// Either each link leads to a later key, or the two fields are a search tree's left and right.
+pub type Shape = along(List<Size>) | search_tree(Size, Size)
+
+pub data Ordering { key: Size, order: Order, shape: Shape }
+
+// Two slots whose keys have to be in order, and the suspect links between them.
+data Pair { earlier: Size, later: Size, trail: Trail }
+
+pub fn check_order(
+  survey: Survey,
+  rule: Ordering,
+  rings: [Size],
+  accused: Accused,
+  edit faults: Faults,
+) {
+  structure = survey.structure
+  pairs = match rule.shape {
+    :along(fields) => linked_pairs(survey, rule.key, fields, rings, accused)
+    :search_tree(left, right) => neighbors_in_tree(survey, rule.key, left, right, accused)
+  }
+
+  wrong = pairs.filter(pair => {
+    not rule.order.allows(rule.key_of(survey, pair.earlier), rule.key_of(survey, pair.later))
+  })
+
+  if wrong.is_empty() { return }
+  has_room = room_for_keys(survey, rule, pairs)
+  for pair in wrong {
+    earlier = Cell { slot: pair.earlier, field: rule.key }
+    later = Cell { slot: pair.later, field: rule.key }
+    found = "{structure.place(earlier)} is {structure.value(earlier)}"
+    bound = "{rule.order.wording} {structure.place(later)}, which is {structure.value(later)}"
+    mendable = [earlier, later].filter(cell => has_room[cell.slot])
+    faults.add(pair.trail.explain(Fault {
+      kind: :out_of_order,
+      slot: pair.earlier,
+      message: "{found}, but has to be {bound}",
+      suspects: if mendable.is_empty() { [earlier, later] } else { mendable },
+    }))
+  }
+}
+
+fn Ordering.key_of(self, survey: Survey, slot: Size) -> i128 {
+  survey.structure.number(Cell { slot, field: @key })
+}
+
+// Says for each slot whether the keys on either side of it are in order. If they aren't, then
+// changing its own key couldn't mend anything.
+fn room_for_keys(survey: Survey, rule: Ordering, pairs: [Pair]) -> List<Bool> {
+  var floors = List<i128?>.filled(survey.structure.links.size, none)
+  for pair in pairs {
+    key = rule.key_of(survey, pair.earlier)
+    if rule.order.allows(floors[pair.later] else key, key) or floors[pair.later] is none {
+      floors[pair.later] = key
+    }
+  }
+
+  var has_room = List.filled(floors.size, true)
+  for pair in pairs {
+    floor = floors[pair.earlier] else continue
+    if not rule.order.allows(floor, rule.key_of(survey, pair.later)) {
+      has_room[pair.earlier] = false
+    }
+  }
+
+  has_room
+}
+
+// Returns the two ends of each link, apart from one that closes a ring.
+fn linked_pairs(
+  survey: Survey,
+  key: Size,
+  fields: [Size],
+  rings: [Size],
+  accused: Accused,
+) -> List<Pair> {
+  var pairs = List<Pair>(), is_done = List.filled(survey.structure.links.size, false)
+  for slot in survey.children_first(survey.graph_of(fields), fields, key) {
+    for link in survey.structure.links[slot] {
+      if not fields.has(link.field) or not survey.is_current(slot, link) { continue }
+      if rings.has(link.field) and not is_done[link.to] { continue }
+      pairs.push(Pair { earlier: slot, later: link.to, trail: accused.trail(slot, [link.field]) })
+    }
+
+    is_done[slot] = true
+  }
+
+  pairs
+}
+
+// The first or the last slot of a subtree, and the suspect links on the way down to it.
+data Extreme { slot: Size, trail: Trail = :clear }
+
+// Returns the slots that are next to each other from left to right. Comparing only those makes one
+// bad key one fault, where bounds that were passed down would fault all that's below it.
+fn neighbors_in_tree(
+  survey: Survey,
+  key: Size,
+  left: Size,
+  right: Size,
+  accused: Accused,
+) -> List<Pair> {
+  var firsts = List.filled_by(survey.structure.links.size, slot => Extreme { slot })
+  var lasts = copy firsts, pairs = List<Pair>()
+  for slot in survey.children_first(survey.graph_of([left, right]), [left, right], key) {
+    for link in survey.structure.links[slot] {
+      if (link.field != left and link.field != right) or not survey.is_current(slot, link) {
+        continue
+      }
+
+      step = accused.trail(slot, [link.field])
+      first = Extreme { slot: firsts[link.to].slot, trail: step.join(firsts[link.to].trail) }
+      last = Extreme { slot: lasts[link.to].slot, trail: step.join(lasts[link.to].trail) }
+      if link.field == left {
+        pairs.push(Pair { earlier: last.slot, later: slot, trail: last.trail })
+        firsts[slot] = first
+      } else {
+        pairs.push(Pair { earlier: slot, later: first.slot, trail: first.trail })
+        lasts[slot] = last
+      }
+    }
+  }
+
+  pairs
+}
