@@ -44,7 +44,7 @@ pub type NumberField { id: Size, pool: Pool }
 
 // A pool of one slot, which is always in use. Its fields are those of the structure as a whole,
 // such as the root, the length and the head of the free list.
-pub const header: Pool = Pool { id: 0 }
+pub const header: Pool = Pool { id: structure.header_pool }
 
 pub type Snapshot { structure: Structure, rules: Rules = Rules {} }
 

@@ -2,7 +2,7 @@
 // them.
 import /core/clusters { clusters }
 import /core/faults { Fault, Faults }
-import /core/structure { Cell, Link }
+import /core/structure { Cell, Link, header_pool, header_slot }
 import /core/survey { Survey }
 import ./back_links { Answer, doubtful }
 
@@ -19,15 +19,16 @@ pub fn check_leaks(survey: Survey, answers: [Answer], rings: [Size], edit faults
   if leaked.is_empty() { return }
 
   clues = Clues { answers, ring_entries: ring_entries(survey, rings) }
-  for cluster in clusters(
-    leaked,
-    slot => targets(structure.links[slot], link => link.role != :refers),
-  ) {
+  for cluster in clusters(leaked, slot => held_by(structure.links[slot])) {
     var suspects = List<Cell>()
     for slot in cluster {
       for link in structure.links[slot] {
-        suspects.append(former_holders(survey, clues, link, faults))
+        suspects.append(former_holders(survey, clues, slot, link, faults))
       }
+    }
+
+    if suspects.is_empty() {
+      suspects = emptied_roots(survey, structure.pool_of(cluster[0]))
     }
 
     head = structure.name(cluster[0])
@@ -42,8 +43,24 @@ pub fn check_leaks(survey: Survey, answers: [Answer], rings: [Size], edit faults
   check_references(survey, edit faults)
 }
 
-fn targets(links: [Link], keep: fn(Link) -> Bool) -> List<Size> {
-  links.filter(keep).map(link => link.to)
+// Returns the header's fields that keep slots of a pool in use, if they're all empty.
+fn emptied_roots(survey: Survey, pool: Size) -> List<Cell> {
+  var cells = List<Cell>()
+  for field, declared in survey.structure.fields {
+    cell = Cell { slot: header_slot, field }
+    :links(:owns | :shares, target) = declared.content else continue
+    if declared.pool == header_pool and target == pool { cells.push(cell) }
+  }
+
+  if cells.all(cell => survey.structure.is_empty(cell)) { cells } else { [] }
+}
+
+fn held_by(links: [Link]) -> List<Size> {
+  links.filter(link => link.role != :refers).map(link => link.to)
+}
+
+fn freed_by(links: [Link]) -> List<Size> {
+  links.filter(link => link.role == :frees).map(link => link.to)
 }
 
 fn ring_entries(survey: Survey, rings: [Size]) -> Map<Cell, Cell> {
@@ -59,7 +76,13 @@ fn ring_entries(survey: Survey, rings: [Size]) -> Map<Cell, Cell> {
 }
 
 // Returns the cells that may once have led to a lost slot, going by one of the links in that slot.
-fn former_holders(survey: Survey, clues: Clues, link: Link, faults: Faults) -> List<Cell> {
+fn former_holders(
+  survey: Survey,
+  clues: Clues,
+  slot: Size,
+  link: Link,
+  faults: Faults,
+) -> List<Cell> {
   if not survey.holders(link.role).has(link.to) { return [] }
 
   // A back link still names the slot that held it.
@@ -71,6 +94,11 @@ fn former_holders(survey: Survey, clues: Clues, link: Link, faults: Faults) -> L
       doubtful(keepers.map(field => Cell { slot: link.to, field }), survey.structure, faults)
     )
   }
+
+  // If that link now leads to a contested slot, then the lost slot may instead have come from the
+  // free list that leads there too, and its back link be a leftover.
+  held = cells.filter_map(cell => survey.structure.target(cell))
+  cells.append(held.filter_map(target => survey.census.free_list.via(target)))
 
   // Whatever now holds its old successor may have skipped it. But if the back link there was
   // changed to match, then the slot was taken out on purpose, and just wasn't freed.
@@ -84,8 +112,9 @@ fn former_holders(survey: Survey, clues: Clues, link: Link, faults: Faults) -> L
   }
 
   for rival in rivals {
-    is_mirrored = clues.answers.any(answer => answer.is_mutual and answer.forwards.has(rival.field))
-    if not is_mirrored or faults.votes_for(rival) > 0 { cells.push(rival) }
+    mirrors = clues.answers.filter(answer => answer.is_mutual and answer.forwards.has(rival.field))
+    backs = mirrors.flat_map(answer => answer.backs.map(field => Cell { slot: link.to, field }))
+    if backs.all(back => survey.structure.target(back) == slot) { cells.push(rival) }
   }
 
   cells
@@ -115,18 +144,32 @@ pub fn check_unlisted(survey: Survey, edit faults: Faults) {
       and structure.fields.any(field => field.content == :links(:frees, structure.pool_of(slot)))
   })
 
-  for cluster in clusters(
-    unlisted,
-    slot => targets(structure.links[slot], link => link.role == :frees),
-  ) {
-    successors =
-      cluster.flat_map(slot => targets(structure.links[slot], link => link.role == :frees))
-    suspects = successors.filter_map(slot => survey.census.free_list.via(slot))
+  if unlisted.is_empty() { return }
+  ends = list_ends(survey)
+  for cluster in clusters(unlisted, slot => freed_by(structure.links[slot])) {
+    successors = cluster.flat_map(slot => freed_by(structure.links[slot]))
+    var suspects = successors.filter_map(slot => survey.census.free_list.via(slot))
+    if suspects.is_empty() and ends[structure.pool_of(cluster[0])] is [only] { suspects = [only] }
     first = faults.add(Fault { ..unlisted_fault(survey, cluster[0]), suspects })
     for slot in cluster[1..] {
       faults.add(Fault { ..unlisted_fault(survey, slot), cause: first })
     }
   }
+}
+
+// Returns the cells at which each pool's free lists stop, and so may have been cut.
+fn list_ends(survey: Survey) -> List<List<Cell>> {
+  structure = survey.structure
+  var ends = List<List<Cell>>.filled(structure.pools.size, [])
+  for field, declared in structure.fields {
+    :links(:frees, pool) = declared.content else continue
+    for slot in survey.slots_with(field) {
+      cell = Cell { slot, field }
+      if declared.is_list or structure.is_empty(cell) { ends[pool].push(cell) }
+    }
+  }
+
+  ends
 }
 
 fn unlisted_fault(survey: Survey, slot: Size) -> Fault {

@@ -84,12 +84,14 @@ pub fn Faults.likeliest(self, fault: Fault) -> List<Cell> {
   fault.suspects.filter(cell => most == @votes_for(cell))
 }
 
-// Returns each cell that's among some fault's likeliest suspects, with the first such fault.
+// Returns each cell that's among some fault's likeliest suspects, with the first such fault. Both
+// sides of a contested slot stay accused, since leftovers in free slots can sway the vote on those.
 pub fn Faults.accused(self) -> Map<Cell, Size> {
   var accused = Map<Cell, Size>()
   for number, fault in @all {
     if fault.cause is not none { continue }
-    for cell in @likeliest(fault) { _ = accused.get_or_insert(cell, number) }
+    cells = if fault.kind == :reachable_and_free { fault.suspects } else { @likeliest(fault) }
+    for cell in cells { _ = accused.get_or_insert(cell, number) }
   }
 
   accused

@@ -3,50 +3,27 @@
 // A link that was overwritten has usually dropped its old target. So if a pool has a loss that no
 // other fault explains, and a bad link that explains no loss, they're taken to be the same damage.
 import ./faults { Fault, Faults }
-import ./structure { Cell, Role, Structure }
+import ./structure { Cell, Structure }
+import ./survey { Survey }
 
-// The links that one fault may have cut. They lead into the same pool, and all or none of them
-// free.
-data Cut { cells: List<Cell>, pool: Size, is_in_free_list: Bool }
+// The cuts in the links that lead into one pool. A cut is the cells that one fault suspects.
+data Cuts { in_use: Deque<List<Cell>> = Deque(), in_free_list: Deque<List<Cell>> = Deque() }
 
-pub fn pair_losses(structure: Structure, edit faults: Faults) {
+pub fn pair_losses(survey: Survey, edit faults: Faults) {
+  structure = survey.structure
   var taken = Set<Cell>(), unexplained = List<Size>()
   for number, fault in faults.all {
     if not fault.is_loss() or fault.cause is not none { continue }
-    shared_suspects = fault.suspects.filter(cell => faults.votes_for(cell) > 1)
-    if shared_suspects.is_empty() {
-      unexplained.push(number)
-    } else {
-      taken.extend(shared_suspects)
-    }
+    known =
+      fault.suspects.filter(cell => faults.votes_for(cell) > 1 or survey.is_contested(cell.slot))
+    if known.is_empty() { unexplained.push(number) } else { taken.extend(known) }
   }
 
   if unexplained.is_empty() { return }
-  var waiting = Map<(Size, Bool), Deque<List<Cell>>>()
-  for fault in faults.all {
-    if fault.is_loss() or fault.cause is not none { continue }
-    cut = cut_by(faults.likeliest(fault) + fault.loose_ends, structure) else continue
-    if cut.cells.any(cell => taken.has(cell)) { continue }
-    taken.extend(cut.cells)
-    waiting.get_or_insert((cut.pool, cut.is_in_free_list), Deque()).push_back(cut.cells)
-  }
-
-  var paired = Set<Cell>()
+  var cuts = spare_cuts(structure, faults, taken), paired = Set<Cell>()
   for number in unexplained {
     loss = faults.all[number]
-    pool = structure.pool_of(loss.slot)
-
-    // A leak's own clues are better than a guess, unless the slot was free, when they're leftovers.
-    var cells: List<Cell>? = none
-    if loss.kind == :leaked and loss.suspects.is_empty() {
-      cells = waiting.get_or_insert((pool, false), Deque()).pop_front()
-    }
-
-    if cells is none {
-      cells = waiting.get_or_insert((pool, true), Deque()).pop_front()
-    }
-
-    for cell in cells else [] {
+    for cell in cuts[structure.pool_of(loss.slot)].take_for(loss, structure) {
       faults.add_suspect(number, cell)
       paired.add(cell)
     }
@@ -59,14 +36,41 @@ pub fn pair_losses(structure: Structure, edit faults: Faults) {
   }
 }
 
-fn cut_by(suspects: [Cell], structure: Structure) -> Cut? {
-  first = try suspects.filter_map(cell => holding_type(cell, structure)).first()
-  cells = suspects.filter(cell => holding_type(cell, structure) == first)
-  Cut { cells, pool: first.1, is_in_free_list: first.0 == :frees }
+// Returns each pool's cuts, apart from those with a cell that already explains a loss.
+fn spare_cuts(structure: Structure, faults: Faults, take taken: Set<Cell>) -> List<Cuts> {
+  var cuts = List.filled(structure.pools.size, Cuts {})
+  for fault in faults.all {
+    if fault.is_loss() or fault.cause is not none { continue }
+    suspects = faults.likeliest(fault) + fault.loose_ends
+    pool = suspects.filter_map(cell => held_pool(cell, structure)).first() else continue
+    cells = suspects.filter(cell => held_pool(cell, structure) == pool)
+    if cells.any(cell => taken.has(cell)) { continue }
+
+    taken.extend(cells)
+    if cells.any(cell => frees(cell, structure)) {
+      cuts[pool].in_free_list.push_back(cells)
+    } else {
+      cuts[pool].in_use.push_back(cells)
+    }
+  }
+
+  cuts
 }
 
-// Returns a cell's role and its targets' pool, if it holds links that a slot could be lost from.
-fn holding_type(cell: Cell, structure: Structure) -> (Role, Size)? {
-  :links(role, pool) = structure.fields[cell.field].content else return none
-  if role == :refers { none } else { (role, pool) }
+fn Cuts.take_for(edit self, loss: Fault, structure: Structure) -> List<Cell> {
+  if loss.kind == :leaked and loss.suspects.is_empty() {
+    return @in_use.pop_front() else @in_free_list.pop_front() else []
+  }
+
+  // A loss's own clues are better than a guess, unless the slot was free, when they're leftovers.
+  cells = @in_free_list.pop_front() else return []
+  cells.filter(cell => frees(cell, structure))
 }
+
+// Returns the pool that a cell leads into, if it holds links that a slot could be lost from.
+fn held_pool(cell: Cell, structure: Structure) -> Size? {
+  :links(role, pool) = structure.fields[cell.field].content else return none
+  if role == :refers { none } else { pool }
+}
+
+fn frees(cell: Cell, structure: Structure) -> Bool { structure.link_type(cell.field).0 == :frees }

@@ -55,6 +55,6 @@ pub fn Rules.check(self, survey: Survey) -> Faults {
     ordering.check_order(survey, rule, @rings, accused, edit faults)
   }
 
-  pair_losses(survey.structure, edit faults)
+  pair_losses(survey, edit faults)
   faults
 }

@@ -61,6 +61,7 @@ pub data Field {
 
 // The slot that holds the fields of the structure as a whole, such as its root.
 pub const header_slot = 0
+pub const header_pool = 0
 
 pub data Structure {
   pools: List<Pool>,
