@@ -11,6 +11,7 @@ import printf
 import ./checks/back_links { Agreement, Answer }
 import ./checks/chains { Count, Tail }
 import ./checks/ordering { Ordering }
+import ./checks/paths { Meeting }
 import ./checks/ref_counts { RefCount }
 import ./checks/totals { Total }
 import ./core/census { take_census }
@@ -234,6 +235,16 @@ pub fn Snapshot.points_back(edit self, back: LinkField, entry: LinkField, along:
   }
 }
 
+// From any slot, the two paths end at the same place, unless one meets an empty link. In a mesh,
+// `[next, origin]` meets `[twin, origin]`. An empty `second` stays where it starts.
+pub fn Snapshot.paths_meet(edit self, first: [LinkField], second: [LinkField]) {
+  require not first.is_empty()
+  require @path_end(first[0].from, first) is some(end) and @path_end(first[0].from, second) == end
+
+  meeting = Meeting { first: first.map(field => field.id), second: second.map(field => field.id) }
+  @rules.meetings.push_unique(meeting)
+}
+
 // Each slot caches a total of its subtree: its size, unless you say otherwise. `own` is what the
 // slot itself contributes, which is 1 if it's left out. A child that's shared counts each time.
 pub fn Snapshot.total(
@@ -338,6 +349,20 @@ pub fn Snapshot.inspect(take self) -> Report {
 // Whether a field holds at most one link, which leads into its own pool.
 fn Snapshot.is_chain(self, field: LinkField) -> Bool {
   field.from == field.to and not @structure.fields[field.id].is_list
+}
+
+// Returns the pool that a path ends in, or none if its steps aren't single links that join up.
+fn Snapshot.path_end(self, start: Pool, path: [LinkField]) -> Pool? {
+  var pool = start
+  for field in path {
+    if field.from != pool or field.role == :frees or @structure.fields[field.id].is_list {
+      return none
+    }
+
+    pool = field.to
+  }
+
+  pool
 }
 
 fn Snapshot.need_generations(self, pool: Pool) {

@@ -14,6 +14,7 @@ pub type Kind =
   | second_owner        // Two links own the same slot, or the same ring.
   | broken_ring         // Two slots have the same successor in a ring.
   | wrong_back_link     // A link isn't answered by the one that should lead back.
+  | paths_differ        // Two paths that should end at the same slot don't.
   | freed_twice         // A slot is on a free list twice, as when the list loops.
   | not_marked_free     // A slot is on a free list, but its mark says that it's in use.
   | not_listed_free     // A slot is marked free, but its pool's free lists don't have it.

@@ -6,6 +6,7 @@ import /checks/leaks
 import /checks/links
 import /checks/ordering { Ordering }
 import /checks/ownership
+import /checks/paths { Meeting }
 import /checks/ref_counts { RefCount }
 import /checks/totals { Total }
 import ./faults { Faults }
@@ -19,6 +20,7 @@ pub data Rules {
   rings: List<Size> = [],
   answers: List<Answer> = [],
   agreements: List<Agreement> = [],
+  meetings: List<Meeting> = [],
   totals: List<Total> = [],
   counts: List<Count> = [],
   tails: List<Tail> = [],
@@ -40,6 +42,7 @@ pub fn Rules.check(self, survey: Survey) -> Faults {
   free_slots.check_marks(survey, edit faults)
   for rule in @answers { back_links.check_answer(survey, rule, edit faults) }
   for rule in @agreements { back_links.check_agreement(survey, rule, edit faults) }
+  for rule in @meetings { paths.check_meeting(survey, rule, edit faults) }
   leaks.check_leaks(survey, @answers, @rings, edit faults)
   leaks.check_unlisted(survey, edit faults)
 

@@ -1,7 +1,7 @@
-// Structures of the kinds that the package is for, which tests can damage a field at a time.
+// Three structures of the kinds that the package is for, which tests can damage a field at a time.
 import inspector { LinkField, NumberField, Pool, Report, Role, Snapshot, header }
 
-pub type Species = tree | lists
+pub type Species = tree | lists | mesh
 
 // Each column is one field of one pool, as in ("node", "left"). The header is called "top".
 pub data Specimen { species: Species, columns: Map<(Text, Text), List<Int>> }
@@ -10,6 +10,7 @@ pub fn Specimen.new(species: Species) -> Specimen {
   columns = match species {
     :tree => tree
     :lists => lists
+    :mesh => mesh
   }
 
   Specimen { species, columns: Map.of(columns, ((pool, field, values)) => ((pool, field), values)) }
@@ -44,6 +45,18 @@ const lists: List<(Text, Text, List<Int>)> = [
   ("item", "is_vacant", [0, 0, 0, 0, 0, 0, 1, 1]),
 ]
 
+// A tetrahedron, as half-edges.
+const mesh: List<(Text, Text, List<Int>)> = [
+  ("face", "edge", [0, 3, 6, 9]),
+  ("edge", "next", [1, 2, 0, 4, 5, 3, 7, 8, 6, 10, 11, 9]),
+  ("edge", "prev", [2, 0, 1, 5, 3, 4, 8, 6, 7, 11, 9, 10]),
+  ("edge", "twin", [3, 6, 9, 0, 11, 7, 1, 5, 10, 2, 8, 4]),
+  ("edge", "face", [0, 0, 0, 1, 1, 1, 2, 2, 2, 3, 3, 3]),
+  ("edge", "origin", [0, 1, 2, 1, 0, 3, 2, 1, 3, 0, 2, 3]),
+  ("vertex", "edge", [0, 1, 2, 5]),
+  ("vertex", "degree", [3, 3, 3, 3]),
+]
+
 pub fn Specimen.inspect(self) -> Report {
   var builder = Builder { specimen: self, snapshot: Snapshot("top") }
   for (pool, _), values in @columns {
@@ -54,6 +67,7 @@ pub fn Specimen.inspect(self) -> Report {
   match @species {
     :tree => builder.declare_tree()
     :lists => builder.declare_lists()
+    :mesh => builder.declare_mesh()
   }
 
   builder.snapshot.inspect()
@@ -113,4 +127,24 @@ fn Builder.declare_lists(edit self) {
   @snapshot.points_back(holder, head, along: [next])
   @snapshot.tail(tail, head, next)
   @snapshot.count(length, head, along: [next])
+}
+
+fn Builder.declare_mesh(edit self) {
+  entry = @link("face", "edge", :owns, "edge")
+  next = @link("edge", "next", :owns, "edge")
+  prev = @link("edge", "prev", :refers, "edge")
+  twin = @link("edge", "twin", :refers, "edge")
+  face = @link("edge", "face", :refers, "face")
+  origin = @link("edge", "origin", :shares, "vertex")
+  leaving = @link("vertex", "edge", :refers, "edge")
+  degree = @number("vertex", "degree")
+  @snapshot.all_in_use(@pool("face"))
+  for field in [entry, twin, origin, leaving] { @snapshot.required(field) }
+  @snapshot.ring(next)
+  @snapshot.mirror(prev, [next])
+  @snapshot.mirror(twin, [twin])
+  @snapshot.points_back(face, entry, along: [next])
+  @snapshot.points_back(origin, leaving)
+  @snapshot.paths_meet([next, origin], [twin, origin])
+  @snapshot.ref_count(degree, [origin])
 }
