@@ -55,6 +55,8 @@ pub fn Snapshot.new(name: Str) -> Snapshot { Snapshot { structure: Structure.new
 // Declares an array. `null` is the index that means "no slot", such as -1, if you use one. If it's
 // in range, then that slot is a sentinel, which counts as reachable and whose fields aren't read.
 pub fn Snapshot.pool(edit self, name: Str, size: Size, null: i128? = none) -> Pool {
+  require @is_new_pool(name)
+
   Pool { id: @structure.add_pool(name, size, null) }
 }
 
@@ -67,6 +69,8 @@ pub fn Snapshot.pool_with_generations(
   generation: fn(Size) -> i128,
   null: i128? = none,
 ) -> Pool {
+  require @is_new_pool(name)
+
   pool = @pool(name, size, null)
   @structure.pools[pool.id].generations = List.filled_by(size, index => generation(index))
   pool
@@ -79,8 +83,8 @@ pub fn Snapshot.all_in_use(edit self, pool: Pool) {
 
 // Declares a flag or a tag that says that a slot is free.
 pub fn Snapshot.free_mark(edit self, pool: Pool, name: Str, is_free: fn(Size) -> Bool) {
-  if pool == header { panic("the header can't be free") }
-  if @structure.pools[pool.id].mark_field is not none { panic("a pool has only one free mark") }
+  require pool != header, @is_new_field(pool, name), @structure.pools[pool.id].mark_field is none
+
   field = @structure.add_field(Field { name, pool: pool.id, content: :free_marks })
   @structure.pools[pool.id].mark_field = field
   @each_slot(pool, (edit structure, slot, index) => {
@@ -97,6 +101,8 @@ pub fn Snapshot.link(
   to: Pool,
   target: fn(Size) -> i128?,
 ) -> ignorable LinkField {
+  require @is_new_field(from, name), can_link(from, role, to)
+
   field = @add_link_field(from, name, role, to, is_list: false)
   @each_slot(from, (edit structure, slot, index) => {
     if target(index) is some(held) { structure.add_link(Cell { slot, field: field.id }, held) }
@@ -115,6 +121,8 @@ pub fn Snapshot.link_list(
   to: Pool,
   targets: fn(Size) -> List<Int>,
 ) -> ignorable LinkField {
+  require @is_new_field(from, name), can_link(from, role, to)
+
   field = @add_link_field(from, name, role, to, is_list: true)
   @each_slot(from, (edit structure, slot, index) => {
     for held in targets(index) { structure.add_link(Cell { slot, field: field.id }, held) }
@@ -132,7 +140,8 @@ pub fn Snapshot.handle(
   to: Pool,
   target: fn(Size) -> Handle?,
 ) -> ignorable LinkField {
-  @need_generations(to)
+  require @is_new_field(from, name), can_link(from, role, to), @has_generations(to)
+
   field = @add_link_field(from, name, role, to, is_list: false)
   @each_slot(from, (edit structure, slot, index) => {
     if target(index) is some(held) {
@@ -152,7 +161,8 @@ pub fn Snapshot.handle_list(
   to: Pool,
   targets: fn(Size) -> List<Handle>,
 ) -> ignorable LinkField {
-  @need_generations(to)
+  require @is_new_field(from, name), can_link(from, role, to), @has_generations(to)
+
   field = @add_link_field(from, name, role, to, is_list: true)
   @each_slot(from, (edit structure, slot, index) => {
     for held in targets(index) {
@@ -170,6 +180,8 @@ pub fn Snapshot.number(
   name: Str,
   value: fn(Size) -> i128,
 ) -> ignorable NumberField {
+  require @is_new_field(pool, name)
+
   // A sentinel keeps the 0, which no rule looks at.
   var values = List<i128>.filled(@structure.pools[pool.id].size, 0)
   @each_slot(pool, (edit _, _, index) => { values[index] = value(index) })
@@ -185,6 +197,8 @@ pub fn Snapshot.key<K: Ordered + Shown + Owned>(
   name: Str,
   key: fn(Size) -> K,
 ) -> ignorable NumberField {
+  require @is_new_field(pool, name)
+
   var keys = List<(K, Size)>()
   @each_slot(pool, (edit _, _, index) => keys.push((key(index), index)))
   keys.sort_with((a, b) => comes_before(a.0, b.0))
@@ -365,10 +379,15 @@ fn Snapshot.path_end(self, start: Pool, path: [LinkField]) -> Pool? {
   pool
 }
 
-fn Snapshot.need_generations(self, pool: Pool) {
-  if @structure.pools[pool.id].generations is none {
-    panic("a handle needs a pool with generations")
-  }
+fn Snapshot.has_generations(self, pool: Pool) -> Bool {
+  @structure.pools[pool.id].generations is not none
+}
+
+// Reports go by names, so two that were the same couldn't be told apart.
+fn Snapshot.is_new_pool(self, name: Str) -> Bool { @structure.pools.all(pool => pool.name != name) }
+
+fn Snapshot.is_new_field(self, pool: Pool, name: Str) -> Bool {
+  @structure.fields.all(field => field.pool != pool.id or field.name != name)
 }
 
 fn Snapshot.add_link_field(
@@ -379,11 +398,6 @@ fn Snapshot.add_link_field(
   to: Pool,
   is_list: Bool,
 ) -> LinkField {
-  if role == :frees and from != header and from != to {
-    panic("a free list starts in the header, and then stays in one pool")
-  }
-
-  if to == header { panic("a link can't lead to the header") }
   id = @structure.add_field(Field { name, pool: from.id, content: :links(role, to.id), is_list })
   LinkField { id, from, to, role }
 }
@@ -398,6 +412,11 @@ fn Snapshot.each_slot(edit self, pool: Pool, visit: fn(edit Structure, Size, Siz
 
 // A NaN comes last. It isn't equal to itself, and left to `<`, one would spoil the whole sort.
 fn comes_before<K: Ordered>(a: K, b: K) -> Bool { a < b or (a == a and b != b) }
+
+// A free list starts in the header, and then stays in one pool. No other would ever be followed.
+fn can_link(from: Pool, role: Role, to: Pool) -> Bool {
+  to != header and (role != :frees or from == header or from == to)
+}
 
 fn can_answer(back: LinkField, forward: LinkField) -> Bool {
   back.from == forward.to

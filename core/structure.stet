@@ -84,8 +84,6 @@ pub fn Structure.new(name: Str) -> Structure {
 
 // Returns the new pool's number.
 pub fn Structure.add_pool(edit self, name: Str, size: Size, null: i128?) -> Size {
-  require @pools.all(pool => pool.name != name), "two pools have the same name"
-
   pool = Pool { name, first: @links.size, size, null }
   for index in 0..size {
     @links.push([])
@@ -99,8 +97,6 @@ pub fn Structure.add_pool(edit self, name: Str, size: Size, null: i128?) -> Size
 
 // Returns the new field's number.
 pub fn Structure.add_field(edit self, take field: Field) -> Size {
-  is_new = @fields.all(other => other.pool != field.pool or other.name != field.name)
-  if not is_new { panic("a pool has two fields with the same name") }
   @fields.push(field)
   @fields.size - 1
 }
