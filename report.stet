@@ -3,9 +3,10 @@
 pub module
 
 import ./core/census
+import ./core/drawing
 import ./core/faults { Faults }
-import ./core/grouping { group }
-import ./core/structure { Structure }
+import ./core/grouping { Group, group }
+import ./core/structure { Cell, Structure }
 import ./core/survey { Survey }
 
 pub type SlotClass = census.SlotClass
@@ -13,28 +14,52 @@ pub type Kind = faults.Kind
 pub type Slot = structure.Slot
 pub type Place = structure.Place
 
+const consequences_drawn = 2
+const suspects_listed = 4
+
 // One broken rule.
 pub data Fault { kind: Kind, slot: Slot, message: Text }
 
 // A fault, with the others that it probably led to.
-pub data Finding {
-  cause: Fault,
-  consequences: List<Fault>,
-  // The fields that are likeliest to be damaged. There are several if the evidence is even.
-  suspects: List<Place>,
+pub type Finding {
+  pub readonly cause: Fault,
+  pub readonly consequences: List<Fault>,
+  // The fields that are likeliest to be damaged. There are several if the evidence is even, and
+  // none if there isn't any, as for a slot that was never freed.
+  pub readonly suspects: List<Place>,
+  focus: List<Size>,
+  suspect_cells: List<Cell>,
 }
 
 // The findings begin with the earliest damage: faults in links come before faults in values.
 pub type Report { pub readonly findings: List<Finding>, survey: Survey }
 
 internal fn Report.new(take survey: Survey, found: Faults) -> Report {
-  findings = group(found).map(group => Finding {
-    cause: named(found.all[group.cause], survey.structure),
-    consequences: group.consequences.map(number => named(found.all[number], survey.structure)),
-    suspects: found.likeliest(found.all[group.cause]).map(cell => survey.structure.place(cell)),
-  })
-
+  findings = group(found).map(group => finding_for(group, found, survey.structure))
   Report { findings, survey }
+}
+
+fn finding_for(group: Group, found: Faults, structure: Structure) -> Finding {
+  cause = found.all[group.cause]
+  suspect_cells = found.likeliest(cause)
+  var focus: List<Size> = [cause.slot]
+  if cause.other_slot is some(slot) { focus.push(slot) }
+  for cell in cause.suspects { focus.push(cell.slot) }
+  if group.consequences.first_where(number => found.all[number].is_loss()) is some(number) {
+    focus.push(found.all[number].slot)
+  }
+
+  for number in group.consequences.first_items(consequences_drawn) {
+    focus.push(found.all[number].slot)
+  }
+
+  Finding {
+    cause: named(cause, structure),
+    consequences: group.consequences.map(number => named(found.all[number], structure)),
+    suspects: suspect_cells.map(cell => structure.place(cell)),
+    focus,
+    suspect_cells,
+  }
 }
 
 fn named(fault: faults.Fault, structure: Structure) -> Fault {
@@ -48,4 +73,64 @@ pub fn Report.is_sound(self) -> Bool { @findings.is_empty() }
 pub fn Report.classes(self, pool_name: Str) -> [SlotClass] {
   pool = @survey.structure.pool_named(pool_name)
   @survey.census.classes[pool.first..pool.first + pool.size]
+}
+
+// Draws the slots around one of this report's findings, as lines of text.
+pub fn Report.draw(self, finding: Finding) -> Text {
+  drawing.draw(@survey, finding.focus, finding.suspect_cells)
+}
+
+// Returns a count of each pool's classes, and then the findings with their drawings. It says how
+// much the limits have left out. `"{report}"` gives the same, with the default limits.
+pub fn Report.describe(self, max_findings: Size = 10, max_consequences: Size = 5) -> Text {
+  pools = @survey.structure.pools
+  verdict = if @is_sound() { "sound" } else { @findings.size.with_noun("finding", "findings") }
+  var lines: List<Text> = ["{pools[0].name}: {verdict}"]
+  for pool in pools[1..] {
+    lines.push("  {pool.name}: {class_counts(@classes(pool.name))}")
+  }
+
+  for number, finding in @findings.first_items(max_findings) {
+    lines.append(["", "{number + 1}. {finding.cause.message}"])
+    for line in details(finding, max_consequences) { lines.push("   {line}") }
+    lines.push("")
+    for line in @draw(finding).lines() { lines.push("   {line}".trim_end()) }
+  }
+
+  if @findings.size > max_findings {
+    lines.append(["", "… and {(@findings.size - max_findings).with_commas()} more"])
+  }
+
+  lines.join("\n")
+}
+
+pub Report is Shown {
+  fn text(self) -> Text { @describe() }
+}
+
+fn class_counts(classes: [SlotClass]) -> Text {
+  counts = SlotClass.all.filter_map(class => {
+    count = classes.count(each => each == class)
+    if count == 0 { none } else { "{count.with_commas()} {class.name.replace("_", " ")}" }
+  })
+
+  if counts.is_empty() { "no slots" } else { counts.join(", ") }
+}
+
+fn details(finding: Finding, limit: Size) -> List<Text> {
+  var lines = List<Text>()
+  if not finding.suspects.is_empty() {
+    shown = finding.suspects.first_items(suspects_listed).map(place => "{place}").join(" or ")
+    others = finding.suspects.size - suspects_listed
+    rest = if others > 0 { " or {others.with_noun("other", "others")}" } else { "" }
+    lines.push("Likely damage: {shown}{rest}")
+  }
+
+  if not finding.consequences.is_empty() { lines.push("Consequences:") }
+  for fault in finding.consequences.first_items(limit) { lines.push("- {fault.message}") }
+  if finding.consequences.size > limit {
+    lines.push("- … and {(finding.consequences.size - limit).with_commas()} more")
+  }
+
+  lines
 }

@@ -56,6 +56,7 @@ pub fn check_order(
     faults.add(pair.trail.explain(Fault {
       kind: :out_of_order,
       slot: pair.earlier,
+      other_slot: pair.later,
       message: "{found}, but has to be {bound}",
       suspects: if mendable.is_empty() { [earlier, later] } else { mendable },
     }))

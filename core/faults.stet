@@ -29,6 +29,7 @@ pub data Fault {
   kind: Kind,
   slot: Size,
   message: Text,
+  other_slot: Size? = none,  // One that the message names, and that a drawing should show.
   // Each of these cells would explain the fault, if it were the damaged one.
   suspects: List<Cell> = [],
   // These links become suspects if a slot was lost from their pool, and nothing else explains it.

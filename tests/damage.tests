@@ -11,7 +11,7 @@ test "damage to any one field is one finding, which suspects that field" {
     for index in 0..values.size {
       for value in -2..=15 {
         var damaged = copy sound
-        damaged.columns.get_or_insert((pool, field), [])[index] = value
+        damaged.set(pool, field, index, value)
         report = damaged.inspect()
         if report.is_sound() { continue }
 

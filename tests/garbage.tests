@@ -86,6 +86,7 @@ fn inspect(garbage: Garbage) -> Report {
 
 test "garbage is inspected, and each slot of a bad class is reported once" (garbage: Garbage) {
   report = inspect(garbage)
+  expect report.findings.all(finding => report.draw(finding).contains("{finding.cause.slot}"))
   faults = report.findings.flat_map(finding => [finding.cause] + finding.consequences)
   classes = report.classes("node")
   expect classes.size == garbage.nodes.size

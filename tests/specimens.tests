@@ -20,6 +20,10 @@ pub fn Specimen.column(self, pool: Text, field: Text) -> [Int] {
   @columns.get((pool, field)) else panic("there's no such column")
 }
 
+pub fn Specimen.set(edit self, pool: Text, field: Text, index: Size, value: Int) {
+  @columns.get_or_insert((pool, field), [])[index] = value
+}
+
 // A search tree with sizes. Nodes 7 to 9 are free, and chained through `left`. Their other fields
 // are leftovers.
 const tree: List<(Text, Text, List<Int>)> = [

@@ -1,0 +1,94 @@
+import inspector { Handle, Snapshot, header }
+import ./specimens { Specimen }
+
+test "a sound structure's report just counts its slots" {
+  expect "{Specimen(:lists).inspect()}" == """
+    top: sound
+      list: 3 reachable
+      item: 6 reachable, 2 free
+    """
+}
+
+test "a finding is shown with its consequences and its neighborhood" {
+  var tree = Specimen(:tree)
+  tree.set("node", "right", 0, 77)
+  expect tree.inspect().describe(max_consequences: 3) == """
+    top: 1 finding
+      node: 5 reachable, 3 free, 2 leaked
+
+    1. node[0].right is 77, but node has 10 slots
+       Likely damage: node[0].right
+       Consequences:
+       - node[1] is leaked: nothing keeps it in use, and it isn't free
+       - node[5] is leaked along with node[1]
+       - node[0].size is 4, but should be 2
+       - … and 1 more
+
+       node[2]  (parent: none, size: 7, key: 8)
+       ├─ left ─▶ node[0]  (parent: node[2], size: 4, key: 2)
+       │  ├─ left ─▶ node[4] …
+       │  └─ right ─✗ 77, out of range  ◀━━ suspect
+       └─ right ─▶ node[3] …
+
+       node[1] LEAKED  (left: none, parent: node[0], size: 2, key: 4)
+       └─ right ─▶ node[5] LEAKED  (left: none, right: none, parent: node[1], size: 1, key: 6)
+    """
+}
+
+test "a slot that two links lead to is drawn once" {
+  var lists = Specimen(:lists)
+  lists.set("item", "next", 2, 4)
+  report = lists.inspect()
+  expect report.draw(report.findings[0]) == """
+    list[2]  (tail: item[4], length: 2)
+    └─ head ─▶ item[1]  (prev: none, list: list[2])
+       └─ next ─▶ item[4]  (next: none, prev: item[1], list: list[2])
+
+    item[5]  (prev: item[0], list: list[0])
+    └─ next ─▶ item[2]  (prev: item[5], list: list[0])
+       └─ next ─▶ item[4], drawn above  ◀━━ suspect
+    """
+}
+
+test "a suspect number gets a line of its own" {
+  var tree = Specimen(:tree)
+  tree.set("node", "size", 5, 9)
+  report = tree.inspect()
+  expect report.draw(report.findings[0]) == """
+    node[1]  (left: none, parent: node[0], size: 2, key: 4)
+    └─ right ─▶ node[5]  (left: none, right: none, parent: node[1], key: 6)
+       └─ size: 9  ◀━━ suspect
+    """
+}
+
+test "a long list of links is cut down to those that matter" {
+  var snapshot = Snapshot("world")
+  ships = snapshot.pool_with_generations("ship", 2000, _ => 1)
+  snapshot.handle_list(header, "fleet", :owns, ships, _ => {
+    List.filled_by(2000, index => Handle { index, generation: if index == 700 { 0 } else { 1 } })
+  })
+
+  report = snapshot.inspect()
+  expect report.draw(report.findings[0]) == """
+    world
+    ├─ fleet ─✗ ship[700], stale  ◀━━ suspect
+    └─ fleet … 1,999 more
+
+    ship[700] LEAKED
+    """
+}
+
+test "the findings that are left out are counted" {
+  var snapshot = Snapshot("arena")
+  _ = snapshot.pool("block", 3)
+  expect snapshot.inspect().describe(max_findings: 1) == """
+    arena: 3 findings
+      block: 3 leaked
+
+    1. block[0] is leaked: nothing keeps it in use, and it isn't free
+
+       block[0] LEAKED
+
+    … and 2 more
+    """
+}
