@@ -55,8 +55,7 @@ pub fn Snapshot.new(name: Str) -> Snapshot { Snapshot { structure: Structure.new
 // Declares an array. `null` is the index that means "no slot", such as -1, if you use one. If it's
 // in range, then that slot is a sentinel, which counts as reachable and whose fields aren't read.
 pub fn Snapshot.pool(edit self, name: Str, size: Size, null: i128? = none) -> Pool {
-  require @is_new_pool(name)
-
+  need(@structure.pools.all(pool => pool.name != name), "each pool needs a name of its own")
   Pool { id: @structure.add_pool(name, size, null) }
 }
 
@@ -69,8 +68,6 @@ pub fn Snapshot.pool_with_generations(
   generation: fn(Size) -> i128,
   null: i128? = none,
 ) -> Pool {
-  require @is_new_pool(name)
-
   pool = @pool(name, size, null)
   @structure.pools[pool.id].generations = List.filled_by(size, index => generation(index))
   pool
@@ -83,9 +80,10 @@ pub fn Snapshot.all_in_use(edit self, pool: Pool) {
 
 // Declares a flag or a tag that says that a slot is free.
 pub fn Snapshot.free_mark(edit self, pool: Pool, name: Str, is_free: fn(Size) -> Bool) {
-  require pool != header, @is_new_field(pool, name), @structure.pools[pool.id].mark_field is none
+  need(pool != header, "the header can't be free")
+  need(@structure.pools[pool.id].mark_field is none, "a pool has only one free mark")
 
-  field = @structure.add_field(Field { name, pool: pool.id, content: :free_marks })
+  field = @add_field(Field { name, pool: pool.id, content: :free_marks })
   @structure.pools[pool.id].mark_field = field
   @each_slot(pool, (edit structure, slot, index) => {
     if is_free(index) { structure.is_marked_free[slot] = true }
@@ -101,8 +99,6 @@ pub fn Snapshot.link(
   to: Pool,
   target: fn(Size) -> i128?,
 ) -> ignorable LinkField {
-  require @is_new_field(from, name), can_link(from, role, to)
-
   field = @add_link_field(from, name, role, to, is_list: false)
   @each_slot(from, (edit structure, slot, index) => {
     if target(index) is some(held) { structure.add_link(Cell { slot, field: field.id }, held) }
@@ -121,8 +117,6 @@ pub fn Snapshot.link_list(
   to: Pool,
   targets: fn(Size) -> List<Int>,
 ) -> ignorable LinkField {
-  require @is_new_field(from, name), can_link(from, role, to)
-
   field = @add_link_field(from, name, role, to, is_list: true)
   @each_slot(from, (edit structure, slot, index) => {
     for held in targets(index) { structure.add_link(Cell { slot, field: field.id }, held) }
@@ -140,8 +134,7 @@ pub fn Snapshot.handle(
   to: Pool,
   target: fn(Size) -> Handle?,
 ) -> ignorable LinkField {
-  require @is_new_field(from, name), can_link(from, role, to), @has_generations(to)
-
+  need(@has_generations(to), "a handle needs a pool with generations")
   field = @add_link_field(from, name, role, to, is_list: false)
   @each_slot(from, (edit structure, slot, index) => {
     if target(index) is some(held) {
@@ -161,8 +154,7 @@ pub fn Snapshot.handle_list(
   to: Pool,
   targets: fn(Size) -> List<Handle>,
 ) -> ignorable LinkField {
-  require @is_new_field(from, name), can_link(from, role, to), @has_generations(to)
-
+  need(@has_generations(to), "a handle needs a pool with generations")
   field = @add_link_field(from, name, role, to, is_list: true)
   @each_slot(from, (edit structure, slot, index) => {
     for held in targets(index) {
@@ -180,12 +172,10 @@ pub fn Snapshot.number(
   name: Str,
   value: fn(Size) -> i128,
 ) -> ignorable NumberField {
-  require @is_new_field(pool, name)
-
   // A sentinel keeps the 0, which no rule looks at.
   var values = List<i128>.filled(@structure.pools[pool.id].size, 0)
   @each_slot(pool, (edit _, _, index) => { values[index] = value(index) })
-  id = @structure.add_field(Field { name, pool: pool.id, content: :numbers(values) })
+  id = @add_field(Field { name, pool: pool.id, content: :numbers(values) })
   NumberField { id, pool }
 }
 
@@ -197,8 +187,6 @@ pub fn Snapshot.key<K: Ordered + Shown + Owned>(
   name: Str,
   key: fn(Size) -> K,
 ) -> ignorable NumberField {
-  require @is_new_field(pool, name)
-
   var keys = List<(K, Size)>()
   @each_slot(pool, (edit _, _, index) => keys.push((key(index), index)))
   keys.sort_with((a, b) => comes_before(a.0, b.0))
@@ -211,7 +199,7 @@ pub fn Snapshot.key<K: Ordered + Shown + Owned>(
     labels[index] = printf.replace_control_chars("{value}")
   }
 
-  id = @structure.add_field(Field { name, pool: pool.id, content: :numbers(ranks), labels })
+  id = @add_field(Field { name, pool: pool.id, content: :numbers(ranks), labels })
   NumberField { id, pool }
 }
 
@@ -221,8 +209,7 @@ pub fn Snapshot.required(edit self, field: LinkField) { @rules.required.push_uni
 // Following the field from any slot leads back to that slot. If the field owns, then a whole ring
 // may have one owner from outside.
 pub fn Snapshot.ring(edit self, next: LinkField) {
-  require @is_chain(next)
-
+  need(@is_chain(next), "a ring is made of single links that stay in one pool")
   @required(next)
   @rules.rings.push_unique(next.id)
 }
@@ -230,7 +217,8 @@ pub fn Snapshot.ring(edit self, next: LinkField) {
 // `back` leads from b to a exactly when one of `forwards` leads from a to b. So `parent` mirrors
 // `left` and `right`, `prev` mirrors `next`, and `twin` mirrors itself.
 pub fn Snapshot.mirror(edit self, back: LinkField, forwards: [LinkField]) {
-  require not forwards.is_empty(), forwards.all(forward => can_answer(back, forward))
+  need(not forwards.is_empty(), "a mirror needs a link to mirror")
+  for forward in forwards { need_opposite(back, forward) }
 
   @rules.answers.push_unique(Answer { forwards: ids(forwards), backs: [back.id], is_mutual: true })
   @rules.answers.push_unique(Answer { forwards: [back.id], backs: ids(forwards), is_mutual: true })
@@ -239,9 +227,9 @@ pub fn Snapshot.mirror(edit self, back: LinkField, forwards: [LinkField]) {
 // In the slot that `entry` leads to, and in all those that `along` leads to from there, `back`
 // leads to the slot that holds `entry`. So each edge around a face names that face.
 pub fn Snapshot.points_back(edit self, back: LinkField, entry: LinkField, along: [LinkField] = []) {
-  require can_answer(back, entry), all_stay_in(entry.to, along)
-  require along.is_empty() or not @structure.fields[back.id].is_list
-  require along.all(field => field.role != :frees)
+  need_opposite(back, entry)
+  need_within(entry.to, along)
+  need(along.is_empty() or not @is_list(back), "`back` has to be a single link to go with `along`")
 
   @rules.answers.push_unique(Answer { forwards: [entry.id], backs: [back.id] })
   for field in along {
@@ -252,8 +240,10 @@ pub fn Snapshot.points_back(edit self, back: LinkField, entry: LinkField, along:
 // From any slot, the two paths end at the same place, unless one meets an empty link. In a mesh,
 // `[next, origin]` meets `[twin, origin]`. An empty `second` stays where it starts.
 pub fn Snapshot.paths_meet(edit self, first: [LinkField], second: [LinkField]) {
-  require not first.is_empty()
-  require @path_end(first[0].from, first) is some(end) and @path_end(first[0].from, second) == end
+  need(not first.is_empty(), "the first path can't be empty")
+  end = @path_end(first[0].from, first)
+  need(end is not none, "a path is made of single links that join up")
+  need(@path_end(first[0].from, second) == end, "both paths have to go between the same pools")
 
   meeting = Meeting { first: first.map(field => field.id), second: second.map(field => field.id) }
   @rules.meetings.push_unique(meeting)
@@ -268,8 +258,9 @@ pub fn Snapshot.total(
   combine: Combine = :sum,
   own: NumberField? = none,
 ) {
-  require all_stay_in(total.pool, children), children.all(field => field.role != :frees)
-  require if own is some(field) { field.pool == total.pool } else { combine is :sum | :height }
+  need_within(total.pool, children)
+  need(own is none or own?.pool == total.pool, "`own` has to be in the total's pool")
+  need(own is not none or combine is :sum | :height, "a greatest or least value needs `own`")
 
   @rules.totals.push_unique(Total {
     field: total.id,
@@ -289,9 +280,12 @@ pub fn Snapshot.count(
   along: [LinkField] = [],
   amount: NumberField? = none,
 ) {
-  require count.pool == entry.from, all_stay_in(entry.to, along)
-  require along.all(field => (field.role == :frees) == (entry.role == :frees))
-  require if amount is some(field) { field.pool == entry.to } else { true }
+  need(count.pool == entry.from, "a count has to be in the same pool as its entry")
+  need(all_stay_in(entry.to, along), "`along` has to stay in the pool that's counted")
+  need(amount is none or amount?.pool == entry.to, "`amount` has to be in the pool that's counted")
+  for field in along {
+    need((field.role == :frees) == (entry.role == :frees), "a count is of free slots or used ones")
+  }
 
   @rules.counts.push_unique(Count {
     field: count.id,
@@ -303,16 +297,21 @@ pub fn Snapshot.count(
 
 // `tail` leads to the last slot of the chain that starts at `head`, and is empty if `head` is.
 pub fn Snapshot.tail(edit self, tail: LinkField, head: LinkField, next: LinkField) {
-  require tail.from == head.from, tail.to == head.to, next.from == head.to, @is_chain(next)
-  require not @structure.fields[tail.id].is_list, not @structure.fields[head.id].is_list
-  require [tail, head, next].all(field => field.role != :frees)
+  need(
+    tail.from == head.from and tail.to == head.to,
+    "a tail and its head go between the same pools",
+  )
+  need([tail, head, next].all(field => not @is_list(field)), "a chain is made of single links")
+  need_in_use([tail, head])
+  need_within(head.to, [next])
 
   @rules.tails.push_unique(Tail { field: tail.id, entry: head.id, next: next.id })
 }
 
 // `count` is the number of these links that lead to its slot, from slots that are in use.
 pub fn Snapshot.ref_count(edit self, count: NumberField, links: [LinkField]) {
-  require links.all(field => field.to == count.pool and field.role != :frees)
+  need(links.all(field => field.to == count.pool), "the links have to lead to the count's pool")
+  need_in_use(links)
 
   @rules.ref_counts.push_unique(RefCount { field: count.id, links: ids(links) })
 }
@@ -325,8 +324,7 @@ pub fn Snapshot.ordered(
   links: [LinkField],
   order: Order = :non_decreasing,
 ) {
-  require all_stay_in(key.pool, links), links.all(field => field.role != :frees)
-
+  need_within(key.pool, links)
   @rules.orderings.push_unique(Ordering { key: key.id, order, shape: :along(ids(links)) })
 }
 
@@ -338,10 +336,8 @@ pub fn Snapshot.search_tree(
   right: LinkField,
   order: Order = :increasing,
 ) {
-  require left != right
-  require [left, right].all(
-    field => field.from == key.pool and @is_chain(field) and field.role != :frees
-  )
+  need(left != right and @is_chain(left) and @is_chain(right), "a search tree has two single links")
+  need_within(key.pool, [left, right])
 
   @rules.orderings.push_unique(Ordering {
     key: key.id,
@@ -362,16 +358,16 @@ pub fn Snapshot.inspect(take self) -> Report {
 
 // Whether a field holds at most one link, which leads into its own pool.
 fn Snapshot.is_chain(self, field: LinkField) -> Bool {
-  field.from == field.to and not @structure.fields[field.id].is_list
+  field.from == field.to and not @is_list(field)
 }
+
+fn Snapshot.is_list(self, field: LinkField) -> Bool { @structure.fields[field.id].is_list }
 
 // Returns the pool that a path ends in, or none if its steps aren't single links that join up.
 fn Snapshot.path_end(self, start: Pool, path: [LinkField]) -> Pool? {
   var pool = start
   for field in path {
-    if field.from != pool or field.role == :frees or @structure.fields[field.id].is_list {
-      return none
-    }
+    if field.from != pool or field.role == :frees or @is_list(field) { return none }
 
     pool = field.to
   }
@@ -383,11 +379,10 @@ fn Snapshot.has_generations(self, pool: Pool) -> Bool {
   @structure.pools[pool.id].generations is not none
 }
 
-// Reports go by names, so two that were the same couldn't be told apart.
-fn Snapshot.is_new_pool(self, name: Str) -> Bool { @structure.pools.all(pool => pool.name != name) }
-
-fn Snapshot.is_new_field(self, pool: Pool, name: Str) -> Bool {
-  @structure.fields.all(field => field.pool != pool.id or field.name != name)
+fn Snapshot.add_field(edit self, take field: Field) -> Size {
+  is_new = @structure.fields.all(other => other.pool != field.pool or other.name != field.name)
+  need(is_new, "each field of a pool needs a name of its own")
+  @structure.add_field(field)
 }
 
 fn Snapshot.add_link_field(
@@ -398,7 +393,13 @@ fn Snapshot.add_link_field(
   to: Pool,
   is_list: Bool,
 ) -> LinkField {
-  id = @structure.add_field(Field { name, pool: from.id, content: :links(role, to.id), is_list })
+  need(to != header, "a link can't lead to the header")
+  need(
+    role != :frees or from == header or from == to,
+    "a free list starts in the header, and then stays in one pool",
+  )
+
+  id = @add_field(Field { name, pool: from.id, content: :links(role, to.id), is_list })
   LinkField { id, from, to, role }
 }
 
@@ -413,16 +414,23 @@ fn Snapshot.each_slot(edit self, pool: Pool, visit: fn(edit Structure, Size, Siz
 // A NaN comes last. It isn't equal to itself, and left to `<`, one would spoil the whole sort.
 fn comes_before<K: Ordered>(a: K, b: K) -> Bool { a < b or (a == a and b != b) }
 
-// A free list starts in the header, and then stays in one pool. No other would ever be followed.
-fn can_link(from: Pool, role: Role, to: Pool) -> Bool {
-  to != header and (role != :frees or from == header or from == to)
+// These aren't `require` lines, since those would give a warning at each of a user's declarations.
+fn need(holds: Bool, rule: Str) {
+  if not holds { panic("a wrong declaration: {rule}") }
 }
 
-fn can_answer(back: LinkField, forward: LinkField) -> Bool {
-  back.from == forward.to
-    and back.to == forward.from
-    and back.role != :frees
-    and forward.role != :frees
+fn need_in_use(fields: [LinkField]) {
+  need(fields.all(field => field.role != :frees), "this rule isn't for a free list's links")
+}
+
+fn need_within(pool: Pool, fields: [LinkField]) {
+  need(all_stay_in(pool, fields), "the links have to stay in the pool that the rule is about")
+  need_in_use(fields)
+}
+
+fn need_opposite(back: LinkField, forward: LinkField) {
+  need(back.from == forward.to and back.to == forward.from, "a back link has to go the other way")
+  need_in_use([back, forward])
 }
 
 fn all_stay_in(pool: Pool, fields: [LinkField]) -> Bool {

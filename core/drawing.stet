@@ -150,7 +150,6 @@ fn Drawing.link_branches(self, cell: Cell) -> List<Branch> {
   branches
 }
 
-// Each slot is drawn once, so this goes no deeper than `max_slots`.
 fn Drawing.add_branches(edit self, slot: Size, indent: Str) {
   @drawn.push(slot)
   branches = @cells(slot).filter(cell => @brief(cell) is none).flat_map(cell => @branches(cell))
@@ -167,6 +166,8 @@ fn Drawing.add_branches(edit self, slot: Size, indent: Str) {
       @lines.push("{start}{@name(target)}, drawn above{mark}")
     } else if @slots.has(target) {
       @lines.push("{start}{@heading(target)}{mark}")
+
+      // allow(may-not-terminate): Each call draws another of at most `max_slots` slots.
       @add_branches(target, "{indent}{if is_last { "   " } else { "│  " }}")
     } else {
       @lines.push("{start}{@name(target)} …{mark}")
