@@ -31,16 +31,18 @@ pub fn check_exclusive(survey: Survey, role: Role, rings: [Size], edit faults: F
   }
 
   height = heights(units.count, holds, slots.map(slot => units.labels[slot]))
-  var first_hold = List<Size?>.filled(units.count, none)
+  var first_hold = List<Size?>.filled(units.count, none), rivals = Map<Size, List<Hold>>()
   for number, hold in holds {
     if height[hold.to_unit] >= height[hold.from_unit] {
       faults.add(cycle(structure, role, hold))
     } else if first_hold[hold.to_unit] is some(first) {
-      faults.add(held_twice(structure, role, holds[first], hold))
+      rivals.get_or_insert(hold.to_unit, [holds[first]]).push(hold)
     } else {
       first_hold[hold.to_unit] = number
     }
   }
+
+  for _, unit_holds in rivals { faults.add(held_twice(structure, role, unit_holds)) }
 }
 
 // Numbers the units so that every hold goes down, unless it closes a cycle.
@@ -59,33 +61,41 @@ fn cycle(structure: Structure, role: Role, hold: Hold) -> Fault {
   Fault { kind, slot: hold.cell.slot, message: "{link}, so {outcome}", suspects: [hold.cell] }
 }
 
-fn held_twice(structure: Structure, role: Role, first: Hold, second: Hold) -> Fault {
+// However many rivals there are, they make one fault, so that each of them gets one vote.
+fn held_twice(structure: Structure, role: Role, rivals: [Hold]) -> Fault {
   kind: Kind = if role == :frees { :freed_twice } else { :second_owner }
-  name = structure.name(second.target)
-  subject = if first.target == second.target { "{name}" } else { "the ring of {name}" }
+  slot = rivals[1].target
+  subject = if rivals[0].target == slot { "" } else { "the ring of " }
   verb = if role == :frees { "listed as free" } else { "owned" }
-  places = "{structure.place(first.cell)} and again by {structure.place(second.cell)}"
-  message = "{subject} is {verb} by {places}"
-  Fault { kind, slot: second.target, message, suspects: [first.cell, second.cell] }
+  suspects = rivals.map(hold => hold.cell)
+  places = "{structure.place(suspects[0])} and again by {structure.place(suspects[1])}"
+  message = "{subject}{structure.name(slot)} is {verb} by {places}{others(suspects)}"
+  Fault { kind, slot, message, suspects }
+}
+
+// Counts the cells after the two that a message names.
+fn others(cells: [Cell]) -> Text {
+  if cells.size == 2 { "" } else { " (and {(cells.size - 2).with_noun("other", "others")})" }
 }
 
 // If every slot has a successor, which `required` checks, and no two have the same one, then each
 // is on a ring.
 pub fn check_ring(survey: Survey, field: Size, edit faults: Faults) {
   structure = survey.structure
-  var previous = List<Size?>.filled(structure.links.size, none)
+  var previous = List<Size?>.filled(structure.links.size, none), rivals = Map<Size, List<Cell>>()
   for slot in survey.slots_with(field) {
     cell = Cell { slot, field }
-    for link in structure.links_in(cell) {
-      other = previous[link.to] else {
-        previous[link.to] = slot
-        continue
-      }
-
-      rival = Cell { slot: other, field }
-      places = "{structure.place(rival)} and {structure.place(cell)}"
-      message = "{places} both lead to {structure.name(link.to)}, so one of them isn't on a ring"
-      faults.add(Fault { kind: :broken_ring, slot: link.to, message, suspects: [rival, cell] })
+    next = structure.target(cell) else continue
+    if previous[next] is some(other) {
+      rivals.get_or_insert(next, [Cell { slot: other, field }]).push(cell)
+    } else {
+      previous[next] = slot
     }
+  }
+
+  for slot, suspects in rivals {
+    places = "{structure.place(suspects[0])} and {structure.place(suspects[1])}{others(suspects)}"
+    message = "{places} lead to {structure.name(slot)}, but on a ring only one can"
+    faults.add(Fault { kind: :broken_ring, slot, message, suspects })
   }
 }

@@ -61,11 +61,17 @@ pub fn Faults.add(edit self, take fault: Fault) -> ignorable Size {
   @all.size - 1
 }
 
-// Gives one more suspect to a fault that has no known cause.
-pub fn Faults.add_suspect(edit self, number: Size, cell: Cell) {
-  if @all[number].suspects.has(cell) { return }
-  @all[number].suspects.push(cell)
-  @votes.increment(cell)
+// Gives more suspects to a fault that has no known cause.
+pub fn Faults.add_suspects(edit self, number: Size, cells: [Cell]) {
+  if cells.is_empty() { return }
+  var suspects = Set.of(@all[number].suspects)
+  for cell in cells {
+    if suspects.has(cell) { continue }
+    suspects.add(cell)
+    @votes.increment(cell)
+  }
+
+  @all[number].suspects = suspects.keys()
 }
 
 // Returns the number of each slot's fault of this kind.

@@ -23,16 +23,13 @@ pub fn pair_losses(survey: Survey, edit faults: Faults) {
   var cuts = spare_cuts(structure, faults, taken), paired = Set<Cell>()
   for number in unexplained {
     loss = faults.all[number]
-    for cell in cuts[structure.pool_of(loss.slot)].take_for(loss, structure) {
-      faults.add_suspect(number, cell)
-      paired.add(cell)
-    }
+    cells = cuts[structure.pool_of(loss.slot)].take_for(loss, structure)
+    faults.add_suspects(number, cells)
+    paired.extend(cells)
   }
 
   for number in 0..faults.all.size {
-    for cell in faults.all[number].loose_ends.filter(end => paired.has(end)) {
-      faults.add_suspect(number, cell)
-    }
+    faults.add_suspects(number, faults.all[number].loose_ends.filter(end => paired.has(end)))
   }
 }
 

@@ -14,6 +14,14 @@ test "a slot with two owners is found, and either may be to blame" {
     == ["second_owner at node[3]: node[1].children or node[2].children"]
 }
 
+test "of three owners, the first is no likelier to be the false one than the others" {
+  report = inspect_tree([[1, 2, 3], [4], [4], [4], []])
+  expect outline(report)
+    == ["second_owner at node[4]: node[1].children or node[2].children or node[3].children"]
+  expect report.findings[0].cause.message
+    == "node[4] is owned by node[1].children and again by node[2].children (and 1 other)"
+}
+
 test "a cycle is blamed on the link that leads back up" {
   expect outline(inspect_tree([[1], [2], [each(0, 1, 2)]]))
     == ["cycle at node[2]: node[2].children"]

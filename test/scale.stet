@@ -1,0 +1,119 @@
+// Inspects structures of a million slots, in the shapes that would overflow a stack or take
+// quadratic time. It prints how long each took.
+import inspector { Report, Snapshot, header }
+import random
+
+const size = 1_000_000
+
+data Node { left: Int = -1, right: Int = -1, parent: Int = -1, size: Int = 1, key: Int = 0 }
+
+data Unexpected { name: Text, findings: Size }
+
+fn inspect_tree(nodes: [Node], root: Int) -> Report {
+  var snapshot = Snapshot("tree")
+  pool = snapshot.pool("node", nodes.size, null: -1)
+  top = snapshot.link(header, "root", :owns, pool, _ => root)
+  left = snapshot.link(pool, "left", :owns, pool, at => nodes[at].left)
+  right = snapshot.link(pool, "right", :owns, pool, at => nodes[at].right)
+  snapshot.mirror(snapshot.link(pool, "parent", :refers, pool, at => nodes[at].parent), [
+    left,
+    right,
+  ])
+  snapshot.total(snapshot.number(pool, "size", at => nodes[at].size), [left, right])
+  snapshot.search_tree(snapshot.number(pool, "key", at => nodes[at].key), left, right)
+  snapshot.count(snapshot.number(header, "length", _ => nodes.size), top, along: [left, right])
+  snapshot.inspect()
+}
+
+// Makes a balanced tree of the nodes in from..to, and returns its root.
+fn balance(edit nodes: [Node], from: Int, to: Int, parent: Int) -> Int {
+  if from == to { return -1 }
+  at = (from + to) / 2
+
+  // allow(may-not-terminate): Each call has half of the range.
+  left = balance(edit nodes, from, at, at)
+  right = balance(edit nodes, at + 1, to, at)
+  nodes[at] = Node { left, right, parent, size: to - from, key: at }
+  at
+}
+
+fn spine() -> List<Node> {
+  List.filled_by(size, at => {
+    Node {
+      right: if at + 1 < size { at + 1 } else { -1 },
+      parent: at - 1,
+      size: size - at,
+      key: at,
+    }
+  })
+}
+
+// One node has all the others as its children, and each of them names `parent` as its parent.
+fn inspect_star(parent: Int) -> Report {
+  var snapshot = Snapshot("star")
+  pool = snapshot.pool("node", size, null: -1)
+  snapshot.link(header, "root", :owns, pool, _ => 0)
+  children = snapshot.link_list(pool, "children", :owns, pool, at => {
+    if at == 0 { List.filled_by(size - 1, child => child + 1) } else { [] }
+  })
+
+  up = snapshot.link(pool, "parent", :refers, pool, at => if at == 0 { -1 } else { parent })
+  snapshot.mirror(up, [children])
+  snapshot.inspect()
+}
+
+// Every list has run into the same long chain.
+fn inspect_merged_lists() -> Report {
+  var snapshot = Snapshot("lists")
+  lists = snapshot.pool("list", size / 2)
+  items = snapshot.pool("item", size / 2)
+  snapshot.all_in_use(lists)
+  head = snapshot.link(lists, "head", :owns, items, _ => 0)
+  next =
+    snapshot.link(items, "next", :owns, items, at => if at + 1 < size / 2 { at + 1 } else { none })
+  snapshot.count(snapshot.number(lists, "length", _ => 1), head, along: [next])
+  snapshot.inspect()
+}
+
+fn run(name: Text, is_expected: fn(Size) -> Bool, inspect: fn() -> Report) {
+  start = Clock.monotonic()
+  report = inspect()
+  lines = "{report}".lines().size
+  Console.print(
+    "{name}: {report.findings.size} findings, {lines} lines, {Clock.monotonic() - start}"
+  )
+  if not is_expected(report.findings.size) or lines > 1000 {
+    fail Unexpected { name, findings: report.findings.size }
+  }
+}
+
+fn main() {
+  var tree = List.filled(size, Node {})
+  root = balance(edit tree, 0, size, -1)
+  run("balanced tree", count => count == 0, () => inspect_tree(tree, root))
+  tree[root].left = size
+  run("half of it lost", count => count == 1, () => inspect_tree(tree, root))
+
+  var deep = spine()
+  run("deep tree", count => count == 0, () => inspect_tree(deep, 0))
+  deep[size - 1].left = 0
+  run("deep cycle", count => count == 1, () => inspect_tree(deep, 0))
+
+  run("wide tree", count => count == 0, () => inspect_star(0))
+
+  // One list of children has too many, and another has too few.
+  run("wide tree, wrong parents", count => count == 2, () => inspect_star(1))
+  run("merged lists", count => count == 1, () => inspect_merged_lists())
+
+  zeroed = List.filled(size, Node { left: 0, right: 0, parent: 0, size: 0 })
+  run("zeroed memory", count => count > 0, () => inspect_tree(zeroed, 0))
+
+  // Noise breaks several rules in each slot, and every fault takes memory, so there's less of it.
+  var rng = random.new(1)
+  part = size / 5
+  noise = List.filled_by(part, at => {
+    Node { left: rng.below(part), right: rng.below(part + 99), parent: rng.below(part), key: at }
+  })
+
+  run("noise", count => count > 0, () => inspect_tree(noise, 0))
+}
