@@ -1,7 +1,7 @@
 // Checks that links are answered by the links that should lead back.
-import /core/faults { Fault, Faults }
-import /core/structure { Cell, Structure }
-import /core/survey { Survey }
+import ../core/faults { Fault, Faults }
+import ../core/structure { Cell, Structure }
+import ../core/survey { Survey }
 
 // If one of `forwards` leads from a to b, then one of `backs` leads from b to a.
 pub data Answer {

@@ -1,9 +1,9 @@
 // Checks what the holder of a list, a ring or a tree records about it: its length and its last
 // slot.
-import /core/faults { Fault, Faults }
-import /core/structure { Cell }
-import /core/survey { Survey }
-import /core/trail { Accused, Trail }
+import ../core/faults { Fault, Faults }
+import ../core/structure { Cell }
+import ../core/survey { Survey }
+import ../core/trail { Accused, Trail }
 import ./totals { correction }
 
 // `field` counts the slots that `entry` leads to, and those that `along` leads to from there. With

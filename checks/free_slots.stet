@@ -1,8 +1,8 @@
 // Checks the free lists, against what's in use and against the marks.
-import /core/clusters { clusters }
-import /core/faults { Fault, Faults }
-import /core/structure { Cell }
-import /core/survey { Survey }
+import ../core/clusters { clusters }
+import ../core/faults { Fault, Faults }
+import ../core/structure { Cell }
+import ../core/survey { Survey }
 
 // Finds the slots that are both reachable and free. One bad link can make a whole chain so.
 pub fn check_contested(survey: Survey, edit faults: Faults) {

@@ -1,9 +1,9 @@
 // Finds the slots that were lost, from use or from a free list, and looks for the link that lost
 // them.
-import /core/clusters { clusters }
-import /core/faults { Fault, Faults }
-import /core/structure { Cell, Link, header_pool, header_slot }
-import /core/survey { Survey }
+import ../core/clusters { clusters }
+import ../core/faults { Fault, Faults }
+import ../core/structure { Cell, Link, header_pool, header_slot }
+import ../core/survey { Survey }
 import ./back_links { Answer, doubtful }
 
 // What a lost slot's old links can be compared with.

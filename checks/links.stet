@@ -1,7 +1,7 @@
 // Finds links that lead nowhere.
-import /core/faults { Fault, Faults, Kind }
-import /core/structure { BrokenLink, Cell, Pool, Structure }
-import /core/survey { Survey }
+import ../core/faults { Fault, Faults, Kind }
+import ../core/structure { BrokenLink, Cell, Pool, Structure }
+import ../core/survey { Survey }
 
 pub fn check_targets(survey: Survey, edit faults: Faults) {
   structure = survey.structure

@@ -1,8 +1,8 @@
 // Checks the order of keys, in lists, heaps and search trees.
-import /core/faults { Fault, Faults }
-import /core/structure { Cell }
-import /core/survey { Survey }
-import /core/trail { Accused, Trail }
+import ../core/faults { Fault, Faults }
+import ../core/structure { Cell }
+import ../core/survey { Survey }
+import ../core/trail { Accused, Trail }
 
 pub table Order  | wording: Str {
   increasing     | "less than"

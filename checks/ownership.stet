@@ -1,10 +1,10 @@
 // Checks the links that want their targets to themselves, which are those that own and those that
 // free, and checks rings.
 import graph { Graph }
-import /core/descent { children_first }
-import /core/faults { Fault, Faults, Kind }
-import /core/structure { Cell, Role, Structure }
-import /core/survey { Survey }
+import ../core/descent { children_first }
+import ../core/faults { Fault, Faults, Kind }
+import ../core/structure { Cell, Role, Structure }
+import ../core/survey { Survey }
 
 // A link that has its target to itself. It's between two units, each a whole ring or a single slot.
 data Hold { cell: Cell, target: Size, from_unit: Size, to_unit: Size }

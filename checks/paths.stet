@@ -1,7 +1,7 @@
 // Checks that two ways of following links end at the same slot.
-import /core/faults { Fault, Faults }
-import /core/structure { Cell, Structure }
-import /core/survey { Survey }
+import ../core/faults { Fault, Faults }
+import ../core/structure { Cell, Structure }
+import ../core/survey { Survey }
 
 // Each path is a list of fields that hold one link. The first isn't empty.
 pub data Meeting { first: List<Size>, second: List<Size> }

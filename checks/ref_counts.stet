@@ -1,8 +1,8 @@
 // Checks that a slot knows how many links lead to it.
-import /core/faults { Fault, Faults }
-import /core/structure { Cell }
-import /core/survey { Survey }
-import /core/trail { Accused, Trail }
+import ../core/faults { Fault, Faults }
+import ../core/structure { Cell }
+import ../core/survey { Survey }
+import ../core/trail { Accused, Trail }
 
 // Only the links of slots that are in use count.
 pub data RefCount { field: Size, links: List<Size> }

@@ -1,8 +1,8 @@
 // Checks the totals that each slot caches of its subtree, such as sizes and heights.
-import /core/faults { Fault, Faults }
-import /core/structure { Cell }
-import /core/survey { Survey }
-import /core/trail { Accused }
+import ../core/faults { Fault, Faults }
+import ../core/structure { Cell }
+import ../core/survey { Survey }
+import ../core/trail { Accused }
 import ./back_links { doubtful }
 
 // How a total comes from a slot's own amount and its children's totals.

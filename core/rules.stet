@@ -1,14 +1,14 @@
 // The rules that a user has declared, and the order in which they're checked.
-import /checks/back_links { Agreement, Answer }
-import /checks/chains { Count, Tail }
-import /checks/free_slots
-import /checks/leaks
-import /checks/links
-import /checks/ordering { Ordering }
-import /checks/ownership
-import /checks/paths { Meeting }
-import /checks/ref_counts { RefCount }
-import /checks/totals { Total }
+import ../checks/back_links { Agreement, Answer }
+import ../checks/chains { Count, Tail }
+import ../checks/free_slots
+import ../checks/leaks
+import ../checks/links
+import ../checks/ordering { Ordering }
+import ../checks/ownership
+import ../checks/paths { Meeting }
+import ../checks/ref_counts { RefCount }
+import ../checks/totals { Total }
 import ./faults { Faults }
 import ./pairing { pair_losses }
 import ./survey { Survey }
