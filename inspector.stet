@@ -3,7 +3,8 @@
 // Make a Snapshot, describe your arrays and fields to it, and call `inspect`. Each accessor is
 // called straight away, and only with its own pool's indexes, so nothing that a link holds ever
 // reaches your code. Declaring something that makes no sense, such as a rule about the fields of
-// the wrong pool, is a mistake in the caller, and panics.
+// the wrong pool, is a mistake in the caller, and panics. (A `require` would give a warning at each
+// of the caller's declarations.)
 
 pub module
 
@@ -55,7 +56,7 @@ pub fn Snapshot.new(name: Str) -> Snapshot { Snapshot { structure: Structure.new
 // Declares an array. `null` is the index that means "no slot", such as -1, if you use one. If it's
 // in range, then that slot is a sentinel, which counts as reachable and whose fields aren't read.
 pub fn Snapshot.pool(edit self, name: Str, size: Size, null: i128? = none) -> Pool {
-  need(@structure.pools.all(pool => pool.name != name), "each pool needs a name of its own")
+  if @structure.pools.any(pool => pool.name == name) { panic("each pool needs a name of its own") }
   Pool { id: @structure.add_pool(name, size, null) }
 }
 
@@ -80,8 +81,8 @@ pub fn Snapshot.all_in_use(edit self, pool: Pool) {
 
 // Declares a flag or a tag that says that a slot is free.
 pub fn Snapshot.free_mark(edit self, pool: Pool, name: Str, is_free: fn(Size) -> Bool) {
-  need(pool != header, "the header can't be free")
-  need(@structure.pools[pool.id].mark_field is none, "a pool has only one free mark")
+  if pool == header { panic("the header can't be free") }
+  if @structure.pools[pool.id].mark_field is not none { panic("a pool has only one free mark") }
 
   field = @add_field(Field { name, pool: pool.id, content: :free_marks })
   @structure.pools[pool.id].mark_field = field
@@ -134,7 +135,7 @@ pub fn Snapshot.handle(
   to: Pool,
   target: fn(Size) -> Handle?,
 ) -> ignorable LinkField {
-  need(@has_generations(to), "a handle needs a pool with generations")
+  if not @has_generations(to) { panic("a handle needs a pool with generations") }
   field = @add_link_field(from, name, role, to, is_list: false)
   @each_slot(from, (edit structure, slot, index) => {
     if target(index) is some(held) {
@@ -154,7 +155,7 @@ pub fn Snapshot.handle_list(
   to: Pool,
   targets: fn(Size) -> List<Handle>,
 ) -> ignorable LinkField {
-  need(@has_generations(to), "a handle needs a pool with generations")
+  if not @has_generations(to) { panic("a handle needs a pool with generations") }
   field = @add_link_field(from, name, role, to, is_list: true)
   @each_slot(from, (edit structure, slot, index) => {
     for held in targets(index) {
@@ -209,7 +210,10 @@ pub fn Snapshot.required(edit self, field: LinkField) { @rules.required.push_uni
 // Following the field from any slot leads back to that slot. If the field owns, then a whole ring
 // may have one owner from outside.
 pub fn Snapshot.ring(edit self, next: LinkField) {
-  need(@is_chain(next), "a ring is made of single links that stay in one pool")
+  if not @is_chain(next) {
+    panic("a ring is made of single links that stay in one pool")
+  }
+
   @required(next)
   @rules.rings.push_unique(next.id)
 }
@@ -217,7 +221,7 @@ pub fn Snapshot.ring(edit self, next: LinkField) {
 // `back` leads from b to a exactly when one of `forwards` leads from a to b. So `parent` mirrors
 // `left` and `right`, `prev` mirrors `next`, and `twin` mirrors itself.
 pub fn Snapshot.mirror(edit self, back: LinkField, forwards: [LinkField]) {
-  need(not forwards.is_empty(), "a mirror needs a link to mirror")
+  if forwards.is_empty() { panic("a mirror needs a link to mirror") }
   for forward in forwards { need_opposite(back, forward) }
 
   @rules.answers.push_unique(Answer { forwards: ids(forwards), backs: [back.id], is_mutual: true })
@@ -229,7 +233,9 @@ pub fn Snapshot.mirror(edit self, back: LinkField, forwards: [LinkField]) {
 pub fn Snapshot.points_back(edit self, back: LinkField, entry: LinkField, along: [LinkField] = []) {
   need_opposite(back, entry)
   need_within(entry.to, along)
-  need(along.is_empty() or not @is_list(back), "`back` has to be a single link to go with `along`")
+  if not along.is_empty() and @is_list(back) {
+    panic("`back` has to be a single link to go with `along`")
+  }
 
   @rules.answers.push_unique(Answer { forwards: [entry.id], backs: [back.id] })
   for field in along {
@@ -240,10 +246,12 @@ pub fn Snapshot.points_back(edit self, back: LinkField, entry: LinkField, along:
 // From any slot, the two paths end at the same place, unless one meets an empty link. In a mesh,
 // `[next, origin]` meets `[twin, origin]`. An empty `second` stays where it starts.
 pub fn Snapshot.paths_meet(edit self, first: [LinkField], second: [LinkField]) {
-  need(not first.is_empty(), "the first path can't be empty")
+  if first.is_empty() { panic("the first path can't be empty") }
   end = @path_end(first[0].from, first)
-  need(end is not none, "a path is made of single links that join up")
-  need(@path_end(first[0].from, second) == end, "both paths have to go between the same pools")
+  if end is none { panic("a path is made of single links that join up") }
+  if @path_end(first[0].from, second) != end {
+    panic("both paths have to go between the same pools")
+  }
 
   meeting = Meeting { first: first.map(field => field.id), second: second.map(field => field.id) }
   @rules.meetings.push_unique(meeting)
@@ -259,8 +267,11 @@ pub fn Snapshot.total(
   own: NumberField? = none,
 ) {
   need_within(total.pool, children)
-  need(own is none or own?.pool == total.pool, "`own` has to be in the total's pool")
-  need(own is not none or combine is :sum | :height, "a greatest or least value needs `own`")
+  if own is some(field) and field.pool != total.pool {
+    panic("`own` has to be in the total's pool")
+  }
+
+  if own is none and combine is :max | :min { panic("a greatest or least value needs `own`") }
 
   @rules.totals.push_unique(Total {
     field: total.id,
@@ -280,11 +291,16 @@ pub fn Snapshot.count(
   along: [LinkField] = [],
   amount: NumberField? = none,
 ) {
-  need(count.pool == entry.from, "a count has to be in the same pool as its entry")
-  need(all_stay_in(entry.to, along), "`along` has to stay in the pool that's counted")
-  need(amount is none or amount?.pool == entry.to, "`amount` has to be in the pool that's counted")
+  if count.pool != entry.from { panic("a count has to be in the same pool as its entry") }
+  if not all_stay_in(entry.to, along) { panic("`along` has to stay in the pool that's counted") }
+  if amount is some(field) and field.pool != entry.to {
+    panic("`amount` has to be in the pool that's counted")
+  }
+
   for field in along {
-    need((field.role == :frees) == (entry.role == :frees), "a count is of free slots or used ones")
+    if (field.role == :frees) != (entry.role == :frees) {
+      panic("a count is of free slots or used ones")
+    }
   }
 
   @rules.counts.push_unique(Count {
@@ -297,11 +313,11 @@ pub fn Snapshot.count(
 
 // `tail` leads to the last slot of the chain that starts at `head`, and is empty if `head` is.
 pub fn Snapshot.tail(edit self, tail: LinkField, head: LinkField, next: LinkField) {
-  need(
-    tail.from == head.from and tail.to == head.to,
-    "a tail and its head go between the same pools",
-  )
-  need([tail, head, next].all(field => not @is_list(field)), "a chain is made of single links")
+  if tail.from != head.from or tail.to != head.to {
+    panic("a tail and its head go between the same pools")
+  }
+
+  if [tail, head, next].any(field => @is_list(field)) { panic("a chain is made of single links") }
   need_in_use([tail, head])
   need_within(head.to, [next])
 
@@ -310,7 +326,10 @@ pub fn Snapshot.tail(edit self, tail: LinkField, head: LinkField, next: LinkFiel
 
 // `count` is the number of these links that lead to its slot, from slots that are in use.
 pub fn Snapshot.ref_count(edit self, count: NumberField, links: [LinkField]) {
-  need(links.all(field => field.to == count.pool), "the links have to lead to the count's pool")
+  if links.any(field => field.to != count.pool) {
+    panic("the links have to lead to the count's pool")
+  }
+
   need_in_use(links)
 
   @rules.ref_counts.push_unique(RefCount { field: count.id, links: ids(links) })
@@ -336,7 +355,10 @@ pub fn Snapshot.search_tree(
   right: LinkField,
   order: Order = :increasing,
 ) {
-  need(left != right and @is_chain(left) and @is_chain(right), "a search tree has two single links")
+  if left == right or not @is_chain(left) or not @is_chain(right) {
+    panic("a search tree has two single links")
+  }
+
   need_within(key.pool, [left, right])
 
   @rules.orderings.push_unique(Ordering {
@@ -381,7 +403,7 @@ fn Snapshot.has_generations(self, pool: Pool) -> Bool {
 
 fn Snapshot.add_field(edit self, take field: Field) -> Size {
   is_new = @structure.fields.all(other => other.pool != field.pool or other.name != field.name)
-  need(is_new, "each field of a pool needs a name of its own")
+  if not is_new { panic("each field of a pool needs a name of its own") }
   @structure.add_field(field)
 }
 
@@ -393,11 +415,10 @@ fn Snapshot.add_link_field(
   to: Pool,
   is_list: Bool,
 ) -> LinkField {
-  need(to != header, "a link can't lead to the header")
-  need(
-    role != :frees or from == header or from == to,
-    "a free list starts in the header, and then stays in one pool",
-  )
+  if to == header { panic("a link can't lead to the header") }
+  if role == :frees and from != header and from != to {
+    panic("a free list starts in the header, and then stays in one pool")
+  }
 
   id = @add_field(Field { name, pool: from.id, content: :links(role, to.id), is_list })
   LinkField { id, from, to, role }
@@ -414,22 +435,23 @@ fn Snapshot.each_slot(edit self, pool: Pool, visit: fn(edit Structure, Size, Siz
 // A NaN comes last. It isn't equal to itself, and left to `<`, one would spoil the whole sort.
 fn comes_before<K: Ordered>(a: K, b: K) -> Bool { a < b or (a == a and b != b) }
 
-// These aren't `require` lines, since those would give a warning at each of a user's declarations.
-fn need(holds: Bool, rule: Str) {
-  if not holds { panic("a wrong declaration: {rule}") }
-}
-
 fn need_in_use(fields: [LinkField]) {
-  need(fields.all(field => field.role != :frees), "this rule isn't for a free list's links")
+  if fields.any(field => field.role == :frees) { panic("this rule isn't for a free list's links") }
 }
 
 fn need_within(pool: Pool, fields: [LinkField]) {
-  need(all_stay_in(pool, fields), "the links have to stay in the pool that the rule is about")
+  if not all_stay_in(pool, fields) {
+    panic("the links have to stay in the pool that the rule is about")
+  }
+
   need_in_use(fields)
 }
 
 fn need_opposite(back: LinkField, forward: LinkField) {
-  need(back.from == forward.to and back.to == forward.from, "a back link has to go the other way")
+  if back.from != forward.to or back.to != forward.from {
+    panic("a back link has to go the other way")
+  }
+
   need_in_use([back, forward])
 }
 
