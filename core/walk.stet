@@ -9,6 +9,12 @@ pub table follows(purpose: Purpose, role: Role) -> Bool {
   _          | _                => false
 }
 
+// The claims below go by `follows`, so this says what it has to mean.
+claim every role: Role {
+  follows(:in_use, role) == (role is :owns | :shares)
+    and follows(:free_list, role) == (role == :frees)
+}
+
 // How a slot was first reached. `via` is none for a slot that the search started from.
 pub data Visit { depth: Size, via: Cell? }
 
