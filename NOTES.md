@@ -15,3 +15,25 @@
 4. A structure that keeps its rules gets no findings, and one that breaks a rule always gets one.
 5. Grouping loses no fault: each is in exactly one finding.
 6. My accessors are only called with indexes that are in their array.
+
+## Other rules
+- Rules apply to the slots that are reachable, and links that free to the slots on a free list.
+  What other slots hold is a leftover, and is only used as a clue. So a free list's back links can't
+  be checked.
+- A link that's out of range or stale leads nowhere. A stale handle is always a fault, so leave out
+  a field whose handles are allowed to expire.
+- A slot that's marked free but is missing from its pool's free list is classed as free, and is a
+  fault. So is a slot that's on the list without its mark.
+- A fault in the fields of a slot that's both reachable and free is a consequence of that.
+- A total is wrong if it differs from the true total of its subtree. A right total above a wrong one
+  isn't reported. A wrong one that its children's cached totals don't give is a cause of its own.
+- A slot on a cycle has no true total, so the link that closes the cycle counts its target's cached
+  total. A total that overflows 128 bits is reported, and its parent is judged by the cached one.
+- `total` and `count` count a shared slot once for each way to it, but `count` goes round a cycle
+  only once.
+- A field that holds a list of links is suspected as a whole, so separate faults in one list may be
+  grouped. An index that's out of range, or a stale handle, still gets a finding of its own.
+- A leak that has no clues is put under a bad link into its pool that explains no other leak.
+- `mirror` doesn't count repeats in a list, and lets a slot mirror itself.
+- A `key` that's NaN comes after all others.
+- A drawing has at most 12 slots, and lists at most 4 good and 4 bad links of a field.
