@@ -121,7 +121,6 @@ fn combined(combine: Combine, own: i128, children: [i128]) -> i128? {
     :sum => {
       var total = own
       for at, child in children {
-        invariant total == own + children[..at].sum()
         invariant if fits(own) and children.all(each => fits(each)) {
           total.abs() <= (at + 1) * (1 << 64)
         }

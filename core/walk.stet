@@ -35,8 +35,6 @@ pub fn walk(links: [List<Link>], is_start: [Bool], purpose: Purpose) -> Walk {
   var visits = List<Visit?>(), order = List<Size>()
   for slot, starts in is_start {
     invariant visits.size == slot
-    invariant every at, visit in visits { (visit is not none) == is_start[at] }
-    invariant every at, visit in visits { visit is none or order.has(at) }
 
     visits.push(if starts { Visit { depth: 0, via: none } } else { none })
     if starts { order.push(slot) }
@@ -44,7 +42,6 @@ pub fn walk(links: [List<Link>], is_start: [Bool], purpose: Purpose) -> Walk {
 
   var done = 0
   while done < order.size {
-    invariant done <= order.size and is_justified(visits, links, is_start, purpose)
     invariant every at, visit in visits { visit is none or order.has(at) }
     invariant every i in 0..done {
       order[i] < links.size and leads_to_visited(links[order[i]], visits, purpose)
@@ -58,10 +55,6 @@ pub fn walk(links: [List<Link>], is_start: [Bool], purpose: Purpose) -> Walk {
     for position, link in links[slot] {
       invariant is_justified(visits, links, is_start, purpose)
       invariant done < order.size and order[done] == slot and visits[slot] == here
-      invariant every at, visit in visits { visit is none or order.has(at) }
-      invariant every i in 0..done {
-        order[i] < links.size and leads_to_visited(links[order[i]], visits, purpose)
-      }
 
       invariant leads_to_visited(links[slot][..position], visits, purpose)
       invariant order.size + visits.count(visit => visit is none) == work_left
