@@ -37,3 +37,5 @@
 - `mirror` doesn't count repeats in a list, and lets a slot mirror itself.
 - A `key` that's NaN comes after all others.
 - A drawing has at most 12 slots, and lists at most 4 good and 4 bad links of a field.
+- Reports go by names, so the header and each pool need different ones, and so do a pool's fields.
+  A repeated name panics, and so does asking for the classes of a pool that wasn't declared.
