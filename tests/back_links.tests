@@ -78,3 +78,31 @@ test "each edge around a face has to name it" {
   expect outline(inspect_faces([1, 1, 1, 1]))
     == ["wrong_back_link at face[0]: face[0].edge or edge[0].face"]
 }
+
+// Tasks 0 and 1 are on the ready list, which has no rule, and tasks 2 and 3 wait on queue 0.
+fn inspect_scheduler(queue_of: [Int]) -> Report {
+  var snapshot = Snapshot("scheduler")
+  tasks = snapshot.pool("task", 4, null: -1)
+  queues = snapshot.pool("queue", 2, null: -1)
+  snapshot.all_in_use(queues)
+  snapshot.link(header, "ready", :owns, tasks, _ => 0)
+  head = snapshot.link(queues, "head", :owns, tasks, at => [2, -1][at])
+  next = snapshot.link(tasks, "next", :owns, tasks, at => [1, -1, 3, -1][at])
+  queue = snapshot.link(tasks, "queue", :refers, queues, at => queue_of[at])
+  snapshot.points_back(queue, head, along: [next])
+  snapshot.inspect()
+}
+
+test "a task on the ready list may name any queue" {
+  report = inspect_scheduler([1, -1, 0, 0])
+  expect outline(report) == []
+  expect report.classes("task").all(class => class == :reachable)
+  expect report.classes("queue").all(class => class == :reachable)
+}
+
+test "a waiting task that names the wrong queue, or none, is the only one reported" {
+  report = inspect_scheduler([1, -1, 0, each(1, -1)])
+  expect outline(report)
+    == ["wrong_back_link at task[2]: task[3].queue or task[2].queue or task[2].next"]
+  expect consequences(report).is_empty()
+}
