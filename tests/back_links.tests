@@ -106,3 +106,45 @@ test "a waiting task that names the wrong queue, or none, is the only one report
     == ["wrong_back_link at task[2]: task[3].queue or task[2].queue or task[2].next"]
   expect consequences(report).is_empty()
 }
+
+type Queue = Int where -1 <= it <= 1
+
+// A task joins the end of a queue, or of the ready list if that's -1, by one of two links.
+data Task { queue: Queue, named: Queue, is_child: Bool }
+
+fn inspect_tasks(tasks: [Task]) -> Report {
+  var snapshot = Snapshot("scheduler")
+  pool = snapshot.pool("task", tasks.size, null: -1)
+  queues = snapshot.pool("queue", 2, null: -1)
+  snapshot.all_in_use(queues)
+  snapshot.link(header, "ready", :owns, pool, _ => tasks.find_where(task => task.queue == -1))
+  head =
+    snapshot.link(queues, "head", :owns, pool, at => { tasks.find_where(task => task.queue == at) })
+
+  next = snapshot.link(pool, "next", :owns, pool, at => follower(tasks, at, is_child: false))
+  child = snapshot.link(pool, "child", :owns, pool, at => follower(tasks, at, is_child: true))
+  named = snapshot.link(pool, "queue", :refers, queues, at => tasks[at].named)
+  snapshot.points_back(named, head, along: [next, child])
+  snapshot.inspect()
+}
+
+fn follower(tasks: [Task], at: Size, is_child: Bool) -> Int? {
+  after = at + 1 + (try tasks[at + 1..].find_where(task => task.queue == tasks[at].queue))
+  if tasks[after].is_child == is_child { after } else { none }
+}
+
+test "a holder has to be named by all of its members, and by nothing else" (drawn: List<Task>) {
+  // Most draws break the rule, so each is also tried with only its last task left as it was.
+  mended = List.filled_by(drawn.size, at => {
+    task = drawn[at]
+    if task.queue == -1 or at == drawn.size - 1 { task } else { Task { ..task, named: task.queue } }
+  })
+
+  for tasks in [drawn, mended] {
+    report = inspect_tasks(tasks)
+    expect report.is_sound() == tasks.all(task => task.queue == -1 or task.named == task.queue)
+    for fault in report.findings.flat_map(finding => [finding.cause] + finding.consequences) {
+      expect fault.slot.pool == "queue" or (fault.slot.index is some(at) and tasks[at].queue != -1)
+    }
+  }
+}
