@@ -229,7 +229,8 @@ pub fn Snapshot.mirror(edit self, back: LinkField, forwards: [LinkField]) {
 }
 
 // In the slot that `entry` leads to, and in all those that `along` leads to from there, `back`
-// leads to the slot that holds `entry`. So each edge around a face names that face.
+// leads to the slot that holds `entry`. So each edge around a face names that face. The rule says
+// nothing of the pool's other slots.
 pub fn Snapshot.points_back(edit self, back: LinkField, entry: LinkField, along: [LinkField] = []) {
   need_opposite(back, entry)
   need_within(entry.to, along)
@@ -238,8 +239,8 @@ pub fn Snapshot.points_back(edit self, back: LinkField, entry: LinkField, along:
   }
 
   @rules.answers.push_unique(Answer { forwards: [entry.id], backs: [back.id] })
-  for field in along {
-    @rules.agreements.push_unique(Agreement { back: back.id, along: field.id })
+  if not along.is_empty() {
+    @rules.agreements.push_unique(Agreement { back: back.id, entry: entry.id, along: ids(along) })
   }
 }
 

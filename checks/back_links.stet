@@ -10,8 +10,9 @@ pub data Answer {
   is_mutual: Bool = false,  // There's also a rule for the other direction.
 }
 
-// The link in `back` is the same at both ends of each link in `along`.
-pub data Agreement { back: Size, along: Size }
+// Among the slots that `entry` leads to, and those that `along` leads to from there, the link in
+// `back` is the same at both ends of each link in `along`.
+pub data Agreement { back: Size, entry: Size, along: List<Size> }
 
 pub fn check_answer(survey: Survey, rule: Answer, edit faults: Faults) {
   structure = survey.structure
@@ -43,19 +44,45 @@ pub fn doubtful(cells: [Cell], structure: Structure, faults: Faults) -> List<Cel
   })
 }
 
-pub fn check_agreement(survey: Survey, rule: Agreement, edit faults: Faults) {
-  structure = survey.structure
-  for slot in survey.slots_with(rule.along) {
-    step = Cell { slot, field: rule.along }
-    for link in structure.links_in(step) {
-      here = Cell { slot, field: rule.back }
-      there = Cell { slot: link.to, field: rule.back }
-      if not survey.is_current(slot, link) { continue }
-      if structure.target(here) == structure.target(there) { continue }
-
-      difference = "{structure.contents(here)} and {structure.contents(there)}"
-      message = "{structure.place(step)} leads to {structure.name(link.to)}, but {difference}"
-      faults.add(Fault { kind: :wrong_back_link, slot, message, suspects: [there, here, step] })
+pub fn check_agreements(survey: Survey, rules: [Agreement], edit faults: Faults) {
+  // Two entries may lead to the same slots, and a link between those is still one fault.
+  var reported = Set<List<Cell>>()
+  for rule in rules {
+    is_member = members(survey, rule)
+    for field in rule.along {
+      for slot in survey.slots_with(field) {
+        if not is_member[slot] { continue }
+        step = Cell { slot, field }
+        for link in survey.structure.links_in(step) {
+          if not survey.is_current(slot, link) { continue }
+          fault = disagreement(survey.structure, rule.back, step, link.to) else continue
+          if reported.add(fault.suspects) { faults.add(fault) }
+        }
+      }
     }
   }
+}
+
+// Says for each slot whether the rule is about it.
+fn members(survey: Survey, rule: Agreement) -> List<Bool> {
+  var firsts = List<Int>()
+  for slot in survey.slots_with(rule.entry) {
+    for link in survey.structure.links_in(Cell { slot, field: rule.entry }) { firsts.push(link.to) }
+  }
+
+  var is_member = List.filled(survey.structure.links.size, false)
+
+  // allow(slow-guard): The nodes are checked once for the whole search.
+  _ = survey.graph_of(rule.along).mark_reached(edit is_member, firsts, (_, _) => true)
+  is_member
+}
+
+fn disagreement(structure: Structure, back: Size, step: Cell, target: Size) -> Fault? {
+  here = Cell { slot: step.slot, field: back }
+  there = Cell { slot: target, field: back }
+  if structure.target(here) == structure.target(there) { return none }
+
+  difference = "{structure.contents(here)} and {structure.contents(there)}"
+  message = "{structure.place(step)} leads to {structure.name(target)}, but {difference}"
+  Fault { kind: :wrong_back_link, slot: step.slot, message, suspects: [there, here, step] }
 }

@@ -41,7 +41,7 @@ pub fn Rules.check(self, survey: Survey) -> Faults {
   for field in @rings { ownership.check_ring(survey, field, edit faults) }
   free_slots.check_marks(survey, edit faults)
   for rule in @answers { back_links.check_answer(survey, rule, edit faults) }
-  for rule in @agreements { back_links.check_agreement(survey, rule, edit faults) }
+  back_links.check_agreements(survey, @agreements, edit faults)
   for rule in @meetings { paths.check_meeting(survey, rule, edit faults) }
   leaks.check_leaks(survey, @answers, @rings, edit faults)
   leaks.check_unlisted(survey, edit faults)

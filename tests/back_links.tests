@@ -148,3 +148,18 @@ test "a holder has to be named by all of its members, and by nothing else" (draw
     }
   }
 }
+
+test "a wrong member that two entries lead to is one fault" {
+  var snapshot = Snapshot("scheduler")
+  tasks = snapshot.pool("task", 2, null: -1)
+  queues = snapshot.pool("queue", 1, null: -1)
+  snapshot.all_in_use(queues)
+  head = snapshot.link(queues, "head", :owns, tasks, _ => 0)
+  cursor = snapshot.link(queues, "cursor", :refers, tasks, _ => 0)
+  next = snapshot.link(tasks, "next", :owns, tasks, at => [1, -1][at])
+  queue = snapshot.link(tasks, "queue", :refers, queues, at => [0, -1][at])
+  for entry in [head, cursor] { snapshot.points_back(queue, entry, along: [next]) }
+  report = snapshot.inspect()
+  expect report.findings.size == 1
+  expect consequences(report).is_empty()
+}
