@@ -1,11 +1,7 @@
 # Notes
 
 ## Open questions about the spec
-- **What is "the earliest damage"?** A snapshot has no history. It's taken to mean the fault that
-  starts a chain of faults, with faults in links put before faults in the values that depend on them.
-- **Is a slot reachable if the only way to it goes through a free slot?** Yes, since the program
-  would get there. So one link into a free list can make many slots both reachable and free.
-- **What is drawn?** Plain text, which can go wherever a failed test or a log prints.
+None.
 
 ## Rules that must always hold
 1. Inspection always finishes, whatever my links hold: cycles, or handles that are out of range.
@@ -17,6 +13,11 @@
 6. My accessors are only called with indexes that are in their array.
 
 ## Other rules
+- The earliest damage is the fault that starts a chain of faults. Faults in links come before faults
+  in the values that depend on them.
+- A slot is reachable even if the only way to it goes through a free slot. So one link into a free
+  list can make many slots both reachable and free.
+- Drawings are plain text.
 - Rules apply to the slots that are reachable, and links that free to the slots on a free list.
   What other slots hold is a leftover, and is only used as a clue. So a free list's back links can't
   be checked.
