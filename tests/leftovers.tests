@@ -1,0 +1,84 @@
+// A slot that's taken from a free list usually keeps its old link, which mustn't mislead the blame.
+import inspector { Report, Snapshot, header }
+import ./helpers { consequences, outline }
+
+// Items 0 to 2 are on the list, and 3 and 4 are free.
+data ItemList {
+  head: Int = 0,
+  tail: Int = 2,
+  length: Int = 3,
+  free: Int = 3,
+  next: [Int; 5] = [1, 2, -1, -1, -1],
+  prev: [Int; 5] = [-1, 0, 1, -1, -1],
+}
+
+fn inspect_list(list: ItemList) -> Report {
+  var snapshot = Snapshot("list")
+  items = snapshot.pool("item", 5, null: -1)
+  head = snapshot.link(header, "head", :owns, items, _ => list.head)
+  tail = snapshot.link(header, "tail", :refers, items, _ => list.tail)
+  length = snapshot.number(header, "length", _ => list.length)
+  snapshot.link(header, "free", :frees, items, _ => list.free)
+  next = snapshot.link(items, "next", :owns, items, at => list.next[at])
+  prev = snapshot.link(items, "prev", :refers, items, at => list.prev[at])
+  snapshot.link(items, "next_free", :frees, items, at => [1, 2, 3, 4, -1][at])
+  snapshot.mirror(prev, [next])
+  snapshot.tail(tail, head, next)
+  snapshot.count(length, head, along: [next])
+  snapshot.inspect()
+}
+
+test "leftovers are no fault" { expect inspect_list(ItemList {}).is_sound() }
+
+test "an emptied head is the only suspect for its leaks, its tail and its length" {
+  report = inspect_list(ItemList { head: -1 })
+  expect report.classes("item") == [:leaked, :leaked, :leaked, :free, :free]
+  expect outline(report) == ["leaked at item[0]: list.head"]
+  expect consequences(report) == [
+    "leaked at item[1]",
+    "leaked at item[2]",
+    "dangling_link at list",
+    "wrong_tail at list",
+    "wrong_count at list",
+  ]
+}
+
+test "a head that's out of range is the cause of its leaks" {
+  report = inspect_list(ItemList { head: 99 })
+  expect report.classes("item") == [:leaked, :leaked, :leaked, :free, :free]
+  expect outline(report) == ["out_of_range at list: list.head"]
+}
+
+test "a free list that skips a slot is the only suspect" {
+  report = inspect_list(ItemList { free: 4 })
+  expect report.classes("item") == [:reachable, :reachable, :reachable, :leaked, :free]
+  expect outline(report) == ["leaked at item[3]: list.free"]
+}
+
+const all_free_but_one = ItemList {
+  head: -1,
+  tail: -1,
+  length: 0,
+  free: 1,
+  next: [-1; 5],
+  prev: [-1; 5],
+}
+
+test "a free list that skips a slot is suspected beside an empty list" {
+  report = inspect_list(all_free_but_one)
+  expect report.classes("item") == [:leaked, :free, :free, :free, :free]
+  expect report.findings.size == 1
+  expect report.findings[0].suspects.any(place => "{place}" == "list.free")
+}
+
+test "a free list that skips a slot isn't let off by a bad link that can't have lost it" {
+  for list in [
+    ItemList { free: 4, length: 4 },
+    ItemList { free: 4, next: [1, 2, 99, -1, -1] },
+    ItemList { ..all_free_but_one, head: 99 },
+  ] {
+    findings = outline(inspect_list(list))
+    expect findings.size == 2
+    expect findings.any(finding => finding.starts_with("leaked") and finding.ends_with("list.free"))
+  }
+}
