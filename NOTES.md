@@ -35,6 +35,8 @@ None.
 - A field that holds a list of links is suspected as a whole, so separate faults in one list may be
   grouped. An index that's out of range, or a stale handle, still gets a finding of its own.
 - A leak that has no clues is put under a bad link into its pool that explains no other leak.
+- A leaked slot's old free link is no clue if something shows that the slot was lost from use: a
+  tail, a length, a total, a link that refers to it, or a bad link that could have held it.
 - `mirror` doesn't count repeats in a list, and lets a slot mirror itself.
 - A `key` that's NaN comes after all others.
 - A drawing has at most 12 slots, and lists at most 4 good and 4 bad links of a field.

@@ -88,11 +88,17 @@ pub fn check_count(survey: Survey, rule: Count, accused: Accused, edit faults: F
     entry = Cell { slot, field: rule.entry }
     found = summaries.from_entry(survey, entry, accused)
     stored = structure.number(cell)
-    if found.sum == stored { continue }
+    if found.sum == stored {
+      if rule.amount is none and found.trail is :one(link, _) { faults.vouch_for(link) }
+      continue
+    }
 
     message = "{structure.place(cell)} is {stored}, but {correction(found.sum)}"
     var fault = Fault { kind: :wrong_count, slot, message, suspects: [cell] }
-    if found.sum is some(sum) and sum < stored {
+
+    // Amounts may be negative, so any sum but 0 says that an empty list had members.
+    had_members = rule.amount is not none and structure.is_empty(entry)
+    if had_members or (found.sum is some(sum) and sum < stored) {
       // Slots are missing. A chain was cut where it ends, but a tree could have been cut anywhere.
       if structure.fields[rule.entry].is_list or structure.is_empty(entry) {
         fault.loose_ends = [entry]
@@ -116,7 +122,10 @@ pub fn check_tail(survey: Survey, rule: Tail, accused: Accused, edit faults: Fau
     found = summaries.from_entry(survey, entry, accused)
     is_endless = found.last is none and found.sum != 0
     tail = structure.target(cell)
-    if tail == found.last and not is_endless { continue }
+    if tail == found.last and not is_endless {
+      if found.trail is :one(link, _) { faults.vouch_for(link) }
+      continue
+    }
 
     ending = if found.last is some(last) {
       "ends at {structure.name(last)}"

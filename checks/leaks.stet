@@ -2,7 +2,7 @@
 // them.
 import ../core/clusters { clusters }
 import ../core/faults { Fault, Faults }
-import ../core/structure { Cell, Link, header_pool, header_slot }
+import ../core/structure { Cell, Link }
 import ../core/survey { Survey }
 import ./back_links { Answer, doubtful }
 
@@ -13,22 +13,25 @@ data Clues {
   ring_entries: Map<Cell, Cell>,
 }
 
-pub fn check_leaks(survey: Survey, answers: [Answer], rings: [Size], edit faults: Faults) {
+// The free links of the slots in `is_from_use` are leftovers, and so are those that lead to them.
+pub fn check_leaks(
+  survey: Survey,
+  answers: [Answer],
+  rings: [Size],
+  is_from_use: [Bool],
+  edit faults: Faults,
+) {
   structure = survey.structure
-  leaked = survey.slots_where(slot => survey.census.classes[slot] == :leaked)
+  leaked = survey.leaked()
   if leaked.is_empty() { return }
 
   clues = Clues { answers, ring_entries: ring_entries(survey, rings) }
-  for cluster in clusters(leaked, slot => held_by(structure.links[slot])) {
+  for cluster in clusters(leaked, slot => held_by(trusted_links(survey, slot, is_from_use))) {
     var suspects = List<Cell>()
     for slot in cluster {
-      for link in structure.links[slot] {
+      for link in trusted_links(survey, slot, is_from_use) {
         suspects.append(former_holders(survey, clues, slot, link, faults))
       }
-    }
-
-    if suspects.is_empty() {
-      suspects = emptied_roots(survey, structure.pool_of(cluster[0]))
     }
 
     head = structure.name(cluster[0])
@@ -43,16 +46,10 @@ pub fn check_leaks(survey: Survey, answers: [Answer], rings: [Size], edit faults
   check_references(survey, edit faults)
 }
 
-// Returns the header's fields that keep slots of a pool in use, if they're all empty.
-fn emptied_roots(survey: Survey, pool: Size) -> List<Cell> {
-  var cells = List<Cell>()
-  for field, declared in survey.structure.fields {
-    cell = Cell { slot: header_slot, field }
-    :links(:owns | :shares, target) = declared.content else continue
-    if declared.pool == header_pool and target == pool { cells.push(cell) }
-  }
-
-  if cells.all(cell => survey.structure.is_empty(cell)) { cells } else { [] }
+fn trusted_links(survey: Survey, slot: Size, is_from_use: [Bool]) -> List<Link> {
+  survey.structure.links[slot].filter(link => {
+    link.role != :frees or not (is_from_use[slot] or is_from_use[link.to])
+  })
 }
 
 fn held_by(links: [Link]) -> List<Size> {

@@ -41,7 +41,12 @@ pub data Fault {
 
 pub fn Fault.is_loss(self) -> Bool { @kind is :leaked | :not_listed_free }
 
-pub type Faults { pub readonly all: List<Fault> = [], votes: Map<Cell, Int> = Map() }
+pub type Faults {
+  pub readonly all: List<Fault> = [],
+  votes: Map<Cell, Int> = Map(),
+  // Suspect links that seem to have lost no slots, since a tail or a length beyond them is right.
+  pub readonly vouched: Set<Cell> = Set(),
+}
   claim every number, fault in @all {
     if fault.cause is some(cause) { cause < number }
   }
@@ -73,6 +78,8 @@ pub fn Faults.add_suspects(edit self, number: Size, cells: [Cell]) {
 
   @all[number].suspects = suspects.keys()
 }
+
+pub fn Faults.vouch_for(edit self, cell: Cell) { @vouched.add(cell) }
 
 // Returns the number of each slot's fault of this kind.
 pub fn Faults.by_slot(self, kind: Kind) -> Map<Size, Size> {

@@ -44,7 +44,7 @@ fn spare_cuts(structure: Structure, faults: Faults, take taken: Set<Cell>) -> Li
     if cells.any(cell => taken.has(cell)) { continue }
 
     taken.extend(cells)
-    if cells.any(cell => frees(cell, structure)) {
+    if cells.any(cell => structure.frees(cell)) {
       cuts[pool].in_free_list.push_back(cells)
     } else {
       cuts[pool].in_use.push_back(cells)
@@ -61,7 +61,7 @@ fn Cuts.take_for(edit self, loss: Fault, structure: Structure) -> List<Cell> {
 
   // A loss's own clues are better than a guess, unless the slot was free, when they're leftovers.
   cells = @in_free_list.pop_front() else return []
-  cells.filter(cell => frees(cell, structure))
+  cells.filter(cell => structure.frees(cell))
 }
 
 // Returns the pool that a cell leads into, if it holds links that a slot could be lost from.
@@ -69,5 +69,3 @@ fn held_pool(cell: Cell, structure: Structure) -> Size? {
   :links(role, pool) = structure.fields[cell.field].content else return none
   if role == :refers { none } else { pool }
 }
-
-fn frees(cell: Cell, structure: Structure) -> Bool { structure.link_type(cell.field).0 == :frees }

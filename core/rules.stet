@@ -10,6 +10,8 @@ import ../checks/paths { Meeting }
 import ../checks/ref_counts { RefCount }
 import ../checks/totals { Total }
 import ./faults { Faults }
+import ./heads { suspect_empty_heads }
+import ./leftovers
 import ./pairing { pair_losses }
 import ./survey { Survey }
 import ./trail { Accused }
@@ -43,7 +45,24 @@ pub fn Rules.check(self, survey: Survey) -> Faults {
   for rule in @answers { back_links.check_answer(survey, rule, edit faults) }
   back_links.check_agreements(survey, @agreements, edit faults)
   for rule in @meetings { paths.check_meeting(survey, rule, edit faults) }
-  leaks.check_leaks(survey, @answers, @rings, edit faults)
+  @check_losses_and_values(survey, @lost_from_use(survey, faults), edit faults)
+  suspect_empty_heads(survey, edit faults)
+  faults
+}
+
+// Says for each slot whether it's known to have been lost from use, given the faults in links.
+fn Rules.lost_from_use(self, survey: Survey, faults: Faults) -> List<Bool> {
+  size = survey.structure.links.size
+  if not leftovers.needs_trial(survey) { return List.filled(size, false) }
+
+  counts = @counts.filter(rule => survey.structure.link_type(rule.entry).0 != :frees)
+  var trial = copy faults
+  Rules { ..self, counts }.check_losses_and_values(survey, List.filled(size, true), edit trial)
+  leftovers.lost_from_use(survey, @answers, trial)
+}
+
+fn Rules.check_losses_and_values(self, survey: Survey, is_from_use: [Bool], edit faults: Faults) {
+  leaks.check_leaks(survey, @answers, @rings, is_from_use, edit faults)
   leaks.check_unlisted(survey, edit faults)
 
   accused = Accused { faults: faults.accused() }
@@ -59,5 +78,4 @@ pub fn Rules.check(self, survey: Survey) -> Faults {
   }
 
   pair_losses(survey, edit faults)
-  faults
 }

@@ -164,6 +164,10 @@ pub fn Structure.is_empty(self, cell: Cell) -> Bool {
   @links_in(cell).is_empty() and not @broken.has(cell)
 }
 
+pub fn Structure.frees(self, cell: Cell) -> Bool {
+  @fields[cell.field].content is :links(:frees, _)
+}
+
 // Returns the cell that says whether a slot is free, if its pool has such a field.
 pub fn Structure.free_mark(self, slot: Size) -> Cell? {
   Cell { slot, field: try @pools[@pool_of(slot)].mark_field }

@@ -90,7 +90,10 @@ pub fn Allocator.inspect(self) -> Report {
   queues = snapshot.pool("queue", 2, null: -1)
   snapshot.all_in_use(queues)
   next = snapshot.link(items, "next", :owns, items, at => @next[at])
-  for list in 0..2 { _ = @declare_lists(edit snapshot, header, "{list}", list, items, next) }
+  for list in 0..2 {
+    _ = @declare_lists(edit snapshot, header, "{list}", list, items, next)
+  }
+
   _ = @declare_lists(edit snapshot, queues, "", 2, items, next)
 
   if design.has_prev {

@@ -80,3 +80,12 @@ test "the size of a whole tree is a consequence of a leak from it" {
   expect outline(report) == ["leaked at node[2]: "]
   expect consequences(report) == ["wrong_count at tree"]
 }
+
+test "a sum of negative amounts shows that an empty head lost them" {
+  var snapshot = Snapshot("ledger")
+  debts = snapshot.pool("debt", 1)
+  head = snapshot.link(header, "head", :owns, debts, _ => none)
+  amount = snapshot.number(debts, "amount", _ => -5)
+  snapshot.count(snapshot.number(header, "balance", _ => -5), head, amount: amount)
+  expect outline(snapshot.inspect()) == ["leaked at debt[0]: ledger.head"]
+}
