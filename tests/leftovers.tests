@@ -82,3 +82,34 @@ test "a free list that skips a slot isn't let off by a bad link that can't have 
     expect findings.any(finding => finding.starts_with("leaked") and finding.ends_with("list.free"))
   }
 }
+
+// Nodes 0 to 2 were the tree, and 3 and 4 were free.
+fn inspect_rootless_tree(next_free: [Int], free: Int = 3) -> Report {
+  var snapshot = Snapshot("tree")
+  nodes = snapshot.pool("node", 5, null: -1)
+  snapshot.link(header, "root", :owns, nodes, _ => -1)
+  snapshot.link(header, "free", :frees, nodes, _ => free)
+  left = snapshot.link(nodes, "left", :owns, nodes, at => [1, -1, -1, -1, -1][at])
+  right = snapshot.link(nodes, "right", :owns, nodes, at => [2, -1, -1, -1, -1][at])
+  parent = snapshot.link(nodes, "parent", :refers, nodes, at => [-1, 0, 0, -1, -1][at])
+  snapshot.link(nodes, "next_free", :frees, nodes, at => next_free[at])
+  snapshot.mirror(parent, [left, right])
+  snapshot.inspect()
+}
+
+test "where nothing shows which lost the slots, both the root and the free list are suspected" {
+  report = inspect_rootless_tree([1, 2, 3, 4, -1])
+  expect report.classes("node") == [:leaked, :leaked, :leaked, :free, :free]
+  expect outline(report) == ["leaked at node[0]: tree.free or tree.root"]
+  expect outline(inspect_rootless_tree([1, 2, -1, 4, -1]))
+    == ["leaked at node[0]: tree.root or node[4].next_free"]
+}
+
+test "a root is the only suspect for slots that weren't chained as free" {
+  expect outline(inspect_rootless_tree([-1, -1, -1, 4, -1])) == ["leaked at node[0]: tree.root"]
+}
+
+test "an emptied root is suspected even if the free list is damaged too" {
+  expect outline(inspect_rootless_tree([1, 2, 3, 4, -1], free: 99))
+    == ["out_of_range at tree: tree.free or tree.root"]
+}
