@@ -33,3 +33,60 @@ test "a free list that skips a slot is suspected" (design: Design) {
     expect found.size == 1 and found[0].has(link)
   }
 }
+
+test "an emptied head is suspected, and so is the free list just if it may be to blame" (
+  design: Design,
+) {
+  for list in 0..list_count {
+    if design.members(list).is_empty() { continue }
+    var allocator = Allocator(design)
+    head = allocator.cut(list, 0, -1)
+    found = suspects(allocator.inspect())
+    expect found.size == 1 and found[0].has(head)
+
+    suspects_free_list = found[0].any(link => link.ends_with("free"))
+    if design.keeps_record(list) or design.has_free_count {
+      expect not suspects_free_list
+    } else if design.members(list).any(at => design.free_slots().has(design.items[at].next_free)) {
+      expect suspects_free_list
+    }
+  }
+}
+
+test "no old free link hides a head that lost its slots, whatever else is damaged" (
+  design: Design,
+  is_emptied: [Bool; list_count],
+) {
+  var allocator = Allocator(design), heads = List<Text>()
+  for list in 0..list_count {
+    if is_emptied[list] and not design.members(list).is_empty() {
+      heads.push(allocator.cut(list, 0, -1))
+    }
+  }
+
+  expect suspected(allocator).has_all(Set.of(heads))
+
+  for damaged in with_free_list_damaged(allocator) {
+    var cleared = copy damaged
+    for list in 0..list_count {
+      for item in design.members(list) { cleared.next_free[item] = -1 }
+    }
+
+    expect suspected(damaged).has_all(suspected(cleared).intersection(Set.of(heads)))
+  }
+}
+
+fn suspected(allocator: Allocator) -> Set<Text> {
+  Set.of(suspects(allocator.inspect()).flat_map(links => links))
+}
+
+fn with_free_list_damaged(allocator: Allocator) -> List<Allocator> {
+  var damaged: List<Allocator> = [Allocator { ..allocator, free: 99 }]
+  for position in 0..allocator.design.free_slots().size {
+    var skipping = copy allocator
+    _ = skipping.skip_free(position)
+    damaged.push(skipping)
+  }
+
+  damaged
+}
