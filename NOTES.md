@@ -11,6 +11,8 @@ None.
 4. A structure that keeps its rules gets no findings, and one that breaks a rule always gets one.
 5. Grouping loses no fault: each is in exactly one finding.
 6. My accessors are only called with indexes that are in their array.
+7. What a lost slot's old free-list link holds never keeps the emptied head or root that lost it
+   from being suspected.
 
 ## Other rules
 - The earliest damage is the fault that starts a chain of faults. Faults in links come before faults
@@ -36,7 +38,14 @@ None.
   grouped. An index that's out of range, or a stale handle, still gets a finding of its own.
 - A leak that has no clues is put under a bad link into its pool that explains no other leak.
 - A leaked slot's old free link is no clue if something shows that the slot was lost from use: a
-  tail, a length, a total, a link that refers to it, or a bad link that could have held it.
+  tail, a length, a total, a link that refers to it, a bad link that could have held it, its free
+  mark, or a right count of the free list.
+- A head or a root is a link that owns or shares a slot of another pool. For a leak that no link in
+  use is known to have caused, each empty head into its pool is suspected, unless its tail, its
+  length or its slots' back links would have shown the loss. If the header keeps nothing in the
+  pool, its roots are suspected even then. Such leaks make one finding for each pool.
+- Damage to a free list only clears an empty head if the free list's count is short of every slot
+  that was lost.
 - `mirror` doesn't count repeats in a list, and lets a slot mirror itself.
 - A `key` that's NaN comes after all others.
 - A drawing has at most 12 slots, and lists at most 4 good and 4 bad links of a field.

@@ -41,10 +41,11 @@ internal fn Report.new(take survey: Survey, found: Faults) -> Report {
 
 fn finding_for(group: Group, found: Faults, structure: Structure) -> Finding {
   cause = found.all[group.cause]
-  suspect_cells = found.likeliest(cause)
+  guesses = cause.guesses + group.consequences.flat_map(number => found.all[number].guesses)
+  suspect_cells = Set.of(found.likeliest(cause) + guesses).keys()
   var focus: List<Size> = [cause.slot]
   if cause.other_slot is some(slot) { focus.push(slot) }
-  for cell in cause.suspects { focus.push(cell.slot) }
+  for cell in cause.suspects + guesses { focus.push(cell.slot) }
   if group.consequences.first_where(number => found.all[number].is_loss()) is some(number) {
     focus.push(found.all[number].slot)
   }

@@ -13,7 +13,8 @@ data Clues {
   ring_entries: Map<Cell, Cell>,
 }
 
-// The free links of the slots in `is_from_use` are leftovers, and so are those that lead to them.
+// The free links of the slots in `is_from_use` are leftovers, and no cluster mixes those slots
+// with others.
 pub fn check_leaks(
   survey: Survey,
   answers: [Answer],
@@ -26,7 +27,12 @@ pub fn check_leaks(
   if leaked.is_empty() { return }
 
   clues = Clues { answers, ring_entries: ring_entries(survey, rings) }
-  for cluster in clusters(leaked, slot => held_by(trusted_links(survey, slot, is_from_use))) {
+  lost = clusters(leaked, slot => {
+    held_by(trusted_links(survey, slot, is_from_use))
+      .filter(to => is_from_use[to] == is_from_use[slot])
+  })
+
+  for cluster in lost {
     var suspects = List<Cell>()
     for slot in cluster {
       for link in trusted_links(survey, slot, is_from_use) {
@@ -47,16 +53,14 @@ pub fn check_leaks(
 }
 
 fn trusted_links(survey: Survey, slot: Size, is_from_use: [Bool]) -> List<Link> {
-  survey.structure.links[slot].filter(link => {
-    link.role != :frees or not (is_from_use[slot] or is_from_use[link.to])
-  })
+  survey.structure.links[slot].filter(link => link.role != :frees or not is_from_use[slot])
 }
 
 fn held_by(links: [Link]) -> List<Size> {
   links.filter(link => link.role != :refers).map(link => link.to)
 }
 
-fn freed_by(links: [Link]) -> List<Size> {
+pub fn freed_by(links: [Link]) -> List<Size> {
   links.filter(link => link.role == :frees).map(link => link.to)
 }
 
@@ -142,7 +146,7 @@ pub fn check_unlisted(survey: Survey, edit faults: Faults) {
   })
 
   if unlisted.is_empty() { return }
-  ends = list_ends(survey)
+  ends = free_list_ends(survey)
   for cluster in clusters(unlisted, slot => freed_by(structure.links[slot])) {
     successors = cluster.flat_map(slot => freed_by(structure.links[slot]))
     var suspects = successors.filter_map(slot => survey.census.free_list.via(slot))
@@ -155,7 +159,7 @@ pub fn check_unlisted(survey: Survey, edit faults: Faults) {
 }
 
 // Returns the cells at which each pool's free lists stop, and so may have been cut.
-fn list_ends(survey: Survey) -> List<List<Cell>> {
+pub fn free_list_ends(survey: Survey) -> List<List<Cell>> {
   structure = survey.structure
   var ends = List<List<Cell>>.filled(structure.pools.size, [])
   for field, declared in structure.fields {

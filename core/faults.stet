@@ -34,6 +34,8 @@ pub data Fault {
   suspects: List<Cell> = [],
   // These links become suspects if a slot was lost from their pool, and nothing else explains it.
   loose_ends: List<Cell> = [],
+  // These cells are suspected in the fault's finding, however the votes fall.
+  guesses: List<Cell> = [],
   // The number of an earlier fault that this one is known to follow from. If there's one, then
   // this fault is no new evidence, and doesn't vote.
   cause: Size? = none,
@@ -79,6 +81,20 @@ pub fn Faults.add_suspects(edit self, number: Size, cells: [Cell]) {
   @all[number].suspects = suspects.keys()
 }
 
+pub fn Faults.add_guesses(edit self, number: Size, cells: [Cell]) {
+  @all[number].guesses.extend(cells)
+}
+
+// Gives a cause to a fault that had none. Its suspects lose its vote, and become guesses.
+pub fn Faults.put_under(edit self, number: Size, cause: Size) {
+  require cause < number
+
+  suspects = replace(edit @all[number].suspects, [])
+  for cell in suspects { @votes.get_or_insert(cell, 0) -= 1 }
+  @all[number].guesses.append(suspects)
+  @all[number].cause = cause
+}
+
 pub fn Faults.vouch_for(edit self, cell: Cell) { @vouched.add(cell) }
 
 // Returns the number of each slot's fault of this kind.
@@ -89,6 +105,16 @@ pub fn Faults.by_slot(self, kind: Kind) -> Map<Size, Size> {
   }
 
   numbers
+}
+
+// Returns, for each fault, the number of the one that starts its chain of known causes.
+pub fn Faults.origins(self) -> List<Size> {
+  var origins = List<Size>()
+  for number, fault in @all {
+    origins.push(if fault.cause is some(cause) { origins[cause] } else { number })
+  }
+
+  origins
 }
 
 pub fn Faults.votes_for(self, cell: Cell) -> Int { @votes.get(cell) else 0 }

@@ -1,25 +1,159 @@
-// Suspects the roots that are empty, for the leaks that nothing else explains.
+// Suspects the heads that are empty, for the leaks that no link in use is known to have caused. A
+// head, or a root, is a link that keeps slots of another pool in use.
+//
+// An empty head usually looks just as it would if it had never held anything. So it gets no votes,
+// and is added to a finding as a guess, beside whatever the votes chose.
+import ../checks/leaks { free_list_ends, freed_by }
+import ./clusters { clusters }
 import ./faults { Faults }
 import ./structure { Cell, Structure, header_pool, header_slot }
 import ./survey { Survey }
 
-pub fn suspect_empty_heads(survey: Survey, edit faults: Faults) {
+// What the declared rules would show, if a head or a free list had lost slots.
+pub data Records {
+  measured: Set<Size>,  // The fields of the heads that have a tail or a length.
+  named: Set<Size>,     // The fields of the heads whose slots have a link back.
+  // For each pool, how many leaked slots its free lists are short of, if that's known.
+  free_shortfalls: List<Int?>,
+}
+
+// A cluster of leaked slots.
+data Leak {
+  number: Size,  // That of its first fault.
+  top: Size,     // The slot that its first slot would be put under, if there were no free links.
+  slots: List<Size> = [],
+  is_mixed: Bool = false,  // Without free links, some of its slots would be under another.
+  is_referred_to: Bool = false,
+}
+
+pub fn suspect_empty_heads(survey: Survey, records: Records, edit faults: Faults) {
   structure = survey.structure
-  for number in 0..faults.all.size {
-    leak = faults.all[number]
-    if leak.kind != :leaked or leak.cause is not none or not leak.suspects.is_empty() { continue }
-    faults.add_suspects(number, emptied_roots(structure, structure.pool_of(leak.slot)))
+  leaked = survey.leaked()
+  if leaked.is_empty() { return }
+
+  // The cells that are suspected for something other than a loss.
+  var faulty = Set<Cell>()
+  for fault in faults.all {
+    if not fault.is_loss() { faulty.extend(fault.suspects) }
+  }
+
+  by_pool = open_leaks(survey, faults, faulty).group_by(leak => structure.pool_of(leak.top))
+  for pool, leaks in by_pool {
+    shortfall = records.free_shortfalls[pool]
+    lost = leaked.count(slot => structure.pools[pool].has(slot))
+    if shortfall is some(count) and count >= lost { continue }
+
+    // A head that its old slots still name mustn't be outvoted by a free link.
+    for leak in leaks {
+      named = faults.all[leak.number].suspects.filter(cell => {
+        structure.is_empty_head(cell) and not records.measured.has(cell.field)
+      })
+
+      faults.add_guesses(leak.number, named)
+    }
+
+    heads = unrecorded_heads(survey, pool, records)
+    unexplained =
+      leaks.filter(leak => not faults.all[leak.number].suspects.any(cell => faulty.has(cell)))
+    if unexplained.is_empty() {
+      faults.add_guesses(leaks[0].number, heads)
+    } else {
+      guess_heads(survey, unexplained, heads, faulty, shortfall is none, edit faults)
+    }
   }
 }
 
-// Returns the header's fields that keep slots of a pool in use, if they're all empty.
-fn emptied_roots(structure: Structure, pool: Size) -> List<Cell> {
-  var cells = List<Cell>()
-  for field, declared in structure.fields {
-    cell = Cell { slot: header_slot, field }
-    :links(:owns | :shares, target) = declared.content else continue
-    if declared.pool == header_pool and target == pool { cells.push(cell) }
+// Makes one finding of leaks that no other fault explains, if an empty head might. A finding for
+// each would take quadratic time with many leaks and many heads.
+fn guess_heads(
+  survey: Survey,
+  leaks: [Leak],
+  take heads: List<Cell>,
+  faulty: Set<Cell>,
+  may_be_free: Bool,
+  edit faults: Faults,
+) {
+  structure = survey.structure
+  first = leaks[0].number
+  clues = leaks.flat_map(leak => faults.all[leak.number].suspects)
+
+  // If the header keeps nothing in the pool, its roots are suspected whatever their records say.
+  roots = emptied_roots(structure, structure.pool_of(leaks[0].top))
+  faulty_roots = roots.filter(cell => faulty.has(cell))
+  if faulty_roots.is_empty() and clues.all(cell => structure.frees(cell)) { heads.extend(roots) }
+  goes_under_root = clues.is_empty() and not faulty_roots.is_empty()
+  if heads.is_empty() and not goes_under_root { return }
+
+  for leak in leaks[1..] { faults.put_under(leak.number, first) }
+  faults.add_guesses(first, heads)
+  if goes_under_root {
+    faults.add_suspects(first, faulty_roots)
+  } else if may_be_free and clues.is_empty() {
+    faults.add_guesses(first, cut_free_list(survey, leaks))
+  }
+}
+
+// Returns the leaks that may have begun at a head.
+fn open_leaks(survey: Survey, faults: Faults, faulty: Set<Cell>) -> List<Leak> {
+  structure = survey.structure
+  var leaks = Map<Size, Leak>(), counted = Set<Size>()
+  var top_of = List<Size>.filled(structure.links.size, 0)
+  for part in clusters(survey.leaked(), slot => kept_by(structure, slot)) {
+    for slot in part { top_of[slot] = part[0] }
   }
 
+  for number, first in faults.origins() {
+    fault = faults.all[number]
+    if faults.all[first].kind != :leaked { continue }
+    edit leak = leaks.get_or_insert(first, Leak { number: first, top: top_of[fault.slot] })
+    match fault.kind {
+      :leaked => {
+        leak.slots.push(fault.slot)
+        if top_of[fault.slot] != leak.top { leak.is_mixed = true }
+      }
+      :dangling_link => leak.is_referred_to = true
+      // Such a count is of a tree that has lost a branch, and still has its root.
+      :wrong_count if faults.all[first].suspects.is_empty() => counted.add(first)
+      else => {}
+    }
+  }
+
+  leaks.values().filter(leak => {
+    holders = faults.all[leak.number].suspects.filter(cell => not structure.frees(cell))
+    is_traced = counted.has(leak.number)
+      or holders.any(cell => faulty.has(cell) or not structure.is_empty_head(cell))
+
+    // One link can only have lost one of the parts that free links join.
+    not is_traced or leak.is_mixed
+  })
+}
+
+fn kept_by(structure: Structure, slot: Size) -> List<Size> {
+  structure.links[slot].filter(link => link.role is :owns | :shares).map(link => link.to)
+}
+
+// Returns the empty heads into a pool that could have lost slots without breaking another rule.
+fn unrecorded_heads(survey: Survey, pool: Size, records: Records) -> List<Cell> {
+  survey.structure.head_fields(pool)
+    .filter(field => not records.measured.has(field) and not records.named.has(field))
+    .flat_map(field => survey.slots_with(field).map(slot => Cell { slot, field }))
+    .filter(cell => survey.structure.is_empty(cell))
+}
+
+// Returns the header's heads into a pool, if they're all empty.
+fn emptied_roots(structure: Structure, pool: Size) -> List<Cell> {
+  cells = structure.head_fields(pool)
+    .filter(field => structure.fields[field].pool == header_pool)
+    .map(field => Cell { slot: header_slot, field })
   if cells.all(cell => structure.is_empty(cell)) { cells } else { [] }
+}
+
+// Returns the end of the pool's only free list, if all of these slots could have been cut from it.
+fn cut_free_list(survey: Survey, leaks: [Leak]) -> List<Cell> {
+  structure = survey.structure
+  ends = free_list_ends(survey)[structure.pool_of(leaks[0].top)]
+  if ends.size != 1 or leaks.any(leak => leak.is_referred_to) { return [] }
+
+  chains = clusters(leaks.flat_map(leak => leak.slots), slot => freed_by(structure.links[slot]))
+  if chains.size == 1 or structure.fields[ends[0].field].is_list { ends } else { [] }
 }

@@ -4,62 +4,98 @@
 // makes it look as if the free list had skipped it. So the leaks are first put to a trial in which
 // their free links are ignored, and those that other faults bear out go on being treated so.
 import ../checks/back_links { Answer }
-import ./faults { Faults }
-import ./structure { Cell, Structure }
+import ../checks/chains { Count }
+import ./faults { Fault, Faults }
+import ./structure { Cell, Structure, header_pool, header_slot }
 import ./survey { Survey }
 
 pub fn needs_trial(survey: Survey) -> Bool {
   survey.leaked().any(slot => survey.structure.links[slot].any(link => link.role == :frees))
 }
 
-// Says for each slot whether the trial's faults show that it was lost from use.
-pub fn lost_from_use(survey: Survey, answers: [Answer], trial: Faults) -> List<Bool> {
+// Says for each slot whether the trial's faults show that it was lost from use, or its pool's free
+// lists are known to be short of none.
+pub fn lost_from_use(
+  survey: Survey,
+  answers: [Answer],
+  free_shortfalls: [Int?],
+  trial: Faults,
+) -> List<Bool> {
   structure = survey.structure
   cuts = cuts_in_use(structure, trial)
-
-  // This has the number of the first leak in each cluster that's borne out.
-  var borne_out = Set<Size>()
+  origins = trial.origins()
+  var is_borne_out = List.filled(origins.size, false)
   for number, fault in trial.all {
-    first = fault.cause else number
-    if trial.all[first].kind != :leaked { continue }
-
     // A fault of another kind only follows from a leak if something in use misses the slots.
-    is_missed = fault.kind != :leaked
-    suspects = trial.all[first].suspects
-    if is_missed or suspects.any(cell => {
-      cuts.has(cell) and could_have_held(structure, answers, cell, fault.slot)
-    }) {
-      borne_out.add(first)
+    if fault.kind != :leaked or fell_from_cut(structure, answers, cuts, fault) {
+      is_borne_out[origins[number]] = true
     }
   }
 
   var is_from_use = List.filled(structure.links.size, false)
   for number, fault in trial.all {
-    if fault.kind == :leaked {
-      is_from_use[fault.slot] = borne_out.has(fault.cause else number)
-    }
+    if fault.kind != :leaked { continue }
+    first = origins[number]
+    none_is_missing = free_shortfalls[structure.pool_of(trial.all[first].slot)] == 0
+    is_from_use[fault.slot] = none_is_missing or is_borne_out[first]
   }
 
   is_from_use
 }
 
-// Returns the cells that are suspected for something other than a leak, and may have lost slots.
+// Returns the links that are suspected for something other than a leak, and may have lost slots.
 fn cuts_in_use(structure: Structure, trial: Faults) -> Set<Cell> {
   var cuts = Set<Cell>()
   for fault in trial.all {
     if fault.is_loss() or fault.suspects.any(cell => structure.frees(cell)) { continue }
     shows_loss = fault.kind is :wrong_tail | :wrong_count
-    cuts.extend(fault.suspects.filter(cell => shows_loss or not trial.vouched.has(cell)))
+    for cell in fault.suspects {
+      :links(:owns | :shares, _) = structure.fields[cell.field].content else continue
+      if shows_loss or not trial.vouched.has(cell) { cuts.add(cell) }
+    }
   }
 
   cuts
 }
 
-// If a link has a back link, then the slot that it lost still names its holder.
-fn could_have_held(structure: Structure, answers: [Answer], cell: Cell, slot: Size) -> Bool {
-  answers.all(answer => {
-    not answer.forwards.has(cell.field) or structure.links[slot].any(link => {
-      answer.backs.has(link.field) and link.to == cell.slot
+// Whether a leaked slot was held by one of the cuts. If that link has a back link, then the slot
+// still names its holder, and otherwise it's enough that the link is suspected for the leak.
+fn fell_from_cut(structure: Structure, answers: [Answer], cuts: Set<Cell>, leak: Fault) -> Bool {
+  is_named = structure.links[leak.slot].any(link => {
+    answers.any(answer => {
+      answer.backs.has(link.field)
+        and answer.forwards.any(field => cuts.has(Cell { slot: link.to, field }))
     })
   })
+
+  is_named or leak.suspects.any(cell => {
+    cuts.has(cell) and not answers.any(answer => answer.forwards.has(cell.field))
+  })
+}
+
+// Returns how many of a pool's leaked slots its free lists are short of, if marks or counts say.
+pub fn free_shortfall(survey: Survey, counts: [Count], pool: Size) -> Int? {
+  structure = survey.structure
+
+  // A slot that's marked free isn't leaked, even if its list has lost it.
+  if structure.pools[pool].mark_field is not none { return 0 }
+
+  fields = structure.fields_where(field => field.content == :links(:frees, pool))
+  steps = fields.filter(field => structure.fields[field].pool != header_pool)
+  var counted = 0
+  for entry in fields {
+    if steps.has(entry) { continue }
+    rule = try counts.first_where(rule => {
+      rule.entry == entry and rule.amount is none and steps.all(field => rule.along.has(field))
+    })
+
+    stored = try Size.of(structure.number(Cell { slot: header_slot, field: rule.field }))
+    counted = try counted.checked_add(stored)
+  }
+
+  listed = survey.census.free_list.order.count(slot => {
+    structure.pools[pool].has(slot) and not survey.is_contested(slot)
+  })
+
+  if counted >= listed { counted - listed } else { none }
 }

@@ -10,7 +10,7 @@ import ../checks/paths { Meeting }
 import ../checks/ref_counts { RefCount }
 import ../checks/totals { Total }
 import ./faults { Faults }
-import ./heads { suspect_empty_heads }
+import ./heads { Records, suspect_empty_heads }
 import ./leftovers
 import ./pairing { pair_losses }
 import ./survey { Survey }
@@ -45,20 +45,32 @@ pub fn Rules.check(self, survey: Survey) -> Faults {
   for rule in @answers { back_links.check_answer(survey, rule, edit faults) }
   back_links.check_agreements(survey, @agreements, edit faults)
   for rule in @meetings { paths.check_meeting(survey, rule, edit faults) }
-  @check_losses_and_values(survey, @lost_from_use(survey, faults), edit faults)
-  suspect_empty_heads(survey, edit faults)
+  records = @records(survey)
+  @check_losses_and_values(survey, @lost_from_use(survey, records, faults), edit faults)
+  suspect_empty_heads(survey, records, edit faults)
   faults
 }
 
+fn Rules.records(self, survey: Survey) -> Records {
+  lengths = @counts.filter(rule => rule.amount is none)
+  Records {
+    measured: Set.of(@tails.map(rule => rule.entry) + lengths.map(rule => rule.entry)),
+    named: Set.of(@answers.flat_map(rule => rule.forwards)),
+    free_shortfalls: List.filled_by(survey.structure.pools.size, pool => {
+      leftovers.free_shortfall(survey, @counts, pool)
+    }),
+  }
+}
+
 // Says for each slot whether it's known to have been lost from use, given the faults in links.
-fn Rules.lost_from_use(self, survey: Survey, faults: Faults) -> List<Bool> {
+fn Rules.lost_from_use(self, survey: Survey, records: Records, faults: Faults) -> List<Bool> {
   size = survey.structure.links.size
   if not leftovers.needs_trial(survey) { return List.filled(size, false) }
 
   counts = @counts.filter(rule => survey.structure.link_type(rule.entry).0 != :frees)
   var trial = copy faults
   Rules { ..self, counts }.check_losses_and_values(survey, List.filled(size, true), edit trial)
-  leftovers.lost_from_use(survey, @answers, trial)
+  leftovers.lost_from_use(survey, @answers, records.free_shortfalls, trial)
 }
 
 fn Rules.check_losses_and_values(self, survey: Survey, is_from_use: [Bool], edit faults: Faults) {

@@ -168,6 +168,27 @@ pub fn Structure.frees(self, cell: Cell) -> Bool {
   @fields[cell.field].content is :links(:frees, _)
 }
 
+// Whether a field keeps slots of another pool in use, as the head of a list or a root does.
+fn Field.is_head(self) -> Bool { @content is :links(:owns | :shares, to) and to != @pool }
+
+pub fn Structure.is_empty_head(self, cell: Cell) -> Bool {
+  @fields[cell.field].is_head() and @is_empty(cell)
+}
+
+// Returns the fields of the heads that lead into a pool.
+pub fn Structure.head_fields(self, pool: Size) -> List<Size> {
+  @fields_where(field => field.is_head()).filter(field => @link_type(field).1 == pool)
+}
+
+pub fn Structure.fields_where(self, is_wanted: fn(Field) -> Bool) -> List<Size> {
+  var fields = List<Size>()
+  for number, field in @fields {
+    if is_wanted(field) { fields.push(number) }
+  }
+
+  fields
+}
+
 // Returns the cell that says whether a slot is free, if its pool has such a field.
 pub fn Structure.free_mark(self, slot: Size) -> Cell? {
   Cell { slot, field: try @pools[@pool_of(slot)].mark_field }

@@ -1,6 +1,7 @@
 // Loses slots from drawn lists and free lists, whose unused fields hold any leftovers.
+import arrays
 import inspector { Report }
-import ./allocators { Allocator, Design, list_count }
+import ./allocators { Allocator, Design, Item, Records, list_count }
 import ./helpers { outline }
 
 // Returns each finding's suspects.
@@ -74,6 +75,46 @@ test "no old free link hides a head that lost its slots, whatever else is damage
 
     expect suspected(damaged).has_all(suspected(cleared).intersection(Set.of(heads)))
   }
+}
+
+// Each item is its home, its rank, and the leftovers in its `next_free` and its `next`.
+fn plain_design(rows: [(Int, u8, Int, Int)], with_length: Int? = none) -> Design {
+  items = rows.map(((home, rank, next_free, next)) => Item { home, rank, next_free, next, prev: 3 })
+  records =
+    arrays.map([0, 1, 2], list => Records { has_tail: false, has_length: with_length == list })
+  Design { items, records, has_prev: false, has_free_count: false }
+}
+
+// These took long searches to find.
+test "a head is suspected where leftovers tangle its slots with others that were lost" {
+  // The free count is short of some of the leaked slots, but not of all.
+  skipped = plain_design([(4, 0, 0, 0), (4, 0, 0, 0), (2, 0, 0, 0), (4, 0, 0, 0)])
+  expect_suspected(Design { ..skipped, has_free_count: true }, [2])
+  shared_out = plain_design([(0, 0, 2, 0), (1, 0, 0, 0), (4, 0, 0, 0)], with_length: 0)
+  expect_suspected(Design { ..shared_out, has_free_count: true }, [0, 1])
+
+  // Free links join what two heads lost.
+  rows: List<(Int, u8, Int, Int)> = [
+    (0, 1, 5, 0),
+    (0, 1, 0, 0),
+    (4, 0, 0, 0),
+    (0, 0, 0, 0),
+    (0, 0, 0, 0),
+    (2, 0, 3, 0),
+  ]
+  expect_suspected(plain_design(rows, with_length: 2), [0, 2])
+
+  // A lost free slot still leads into the lost list, or names a slot in use.
+  leading = plain_design([(3, 0, 0, 0), (0, 0, 0, 0), (4, 1, 0, 0), (4, 0, 0, 4), (3, 0, 3, 0)], 2)
+  expect_suspected(leading, [3])
+  naming = plain_design([(4, 1, 0, 0), (0, 1, 0, 0), (4, 0, 0, 0), (1, 0, 0, 0), (0, 0, 0, 0)])
+  expect_suspected(Design { ..naming, has_prev: true }, [0])
+}
+
+fn expect_suspected(design: Design, emptied: [Int]) {
+  var allocator = Allocator(design), heads = Set<Text>()
+  for list in emptied { heads.add(allocator.cut(list, 0, -1)) }
+  for damaged in with_free_list_damaged(allocator) { expect suspected(damaged).has_all(heads) }
 }
 
 fn suspected(allocator: Allocator) -> Set<Text> {
