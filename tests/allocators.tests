@@ -19,6 +19,7 @@ pub data Design {
   records: [Records; 3],  // The queues share the last of these.
   has_prev: Bool,
   has_free_count: Bool,
+  names_queue: Bool = false,  // An item that's on no queue names any of them, or none.
 }
 
 pub fn Design.members(self, home: Int) -> List<Int> {
@@ -94,12 +95,21 @@ pub fn Allocator.inspect(self) -> Report {
     _ = @declare_lists(edit snapshot, header, "{list}", list, items, next)
   }
 
-  _ = @declare_lists(edit snapshot, queues, "", 2, items, next)
+  head = @declare_lists(edit snapshot, queues, "", 2, items, next)
 
   if design.has_prev {
     var prev: List<Int> = design.items.map(item => item.prev)
     for list in 0..list_count { _ = chain(design.members(list).reversed(), edit prev) }
     snapshot.mirror(snapshot.link(items, "prev", :refers, items, at => prev[at]), [next])
+  }
+
+  if design.names_queue {
+    queue = snapshot.link(items, "queue", :refers, queues, at => {
+      item = design.items[at]
+      if item.home is 2 | 3 { item.home - 2 } else { Int(item.rank) % 3 - 1 }
+    })
+
+    snapshot.points_back(queue, head, along: [next])
   }
 
   free = snapshot.link(header, "free", :frees, items, _ => @free)

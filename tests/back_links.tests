@@ -80,12 +80,12 @@ test "each edge around a face has to name it" {
 }
 
 // Tasks 0 and 1 are on the ready list, which has no rule, and tasks 2 and 3 wait on queue 0.
-fn inspect_scheduler(queue_of: [Int]) -> Report {
+fn inspect_scheduler(queue_of: [Int], ready: Int = 0) -> Report {
   var snapshot = Snapshot("scheduler")
   tasks = snapshot.pool("task", 4, null: -1)
   queues = snapshot.pool("queue", 2, null: -1)
   snapshot.all_in_use(queues)
-  snapshot.link(header, "ready", :owns, tasks, _ => 0)
+  snapshot.link(header, "ready", :owns, tasks, _ => ready)
   head = snapshot.link(queues, "head", :owns, tasks, at => [2, -1][at])
   next = snapshot.link(tasks, "next", :owns, tasks, at => [1, -1, 3, -1][at])
   queue = snapshot.link(tasks, "queue", :refers, queues, at => queue_of[at])
@@ -162,4 +162,11 @@ test "a wrong member that two entries lead to is one fault" {
   report = snapshot.inspect()
   expect report.findings.size == 1
   expect consequences(report).is_empty()
+}
+
+test "the queue that a ready task last waited on doesn't hide a lost ready list" {
+  expect outline(inspect_scheduler([1, -1, 0, 0], ready: -1))
+    == ["leaked at task[0]: queue[1].head or scheduler.ready"]
+  expect outline(inspect_scheduler([1, -1, 0, 0], ready: 99))
+    == ["out_of_range at scheduler: scheduler.ready"]
 }

@@ -113,3 +113,8 @@ test "an emptied root is suspected even if the free list is damaged too" {
   expect outline(inspect_rootless_tree([1, 2, 3, 4, -1], free: 99))
     == ["out_of_range at tree: tree.free or tree.root"]
 }
+
+test "a lost head and a skipped free slot are two findings" {
+  expect outline(inspect_list(ItemList { head: -1, free: 4 }))
+    == ["leaked at item[0]: list.head", "leaked at item[3]: list.free"]
+}
