@@ -89,10 +89,21 @@ pub fn Faults.add_guesses(edit self, number: Size, cells: [Cell]) {
 pub fn Faults.put_under(edit self, number: Size, cause: Size) {
   require cause < number
 
-  suspects = replace(edit @all[number].suspects, [])
-  for cell in suspects { @votes.get_or_insert(cell, 0) -= 1 }
+  suspects = @withdraw_suspects(number)
   @all[number].guesses.append(suspects)
   @all[number].cause = cause
+}
+
+// Gives a fault better suspects than it had. The old ones become loose ends.
+pub fn Faults.replace_suspects(edit self, number: Size, cells: [Cell]) {
+  suspects = @withdraw_suspects(number)
+  @all[number].loose_ends.append(suspects)
+  @add_suspects(number, cells)
+}
+
+fn Faults.withdraw_suspects(edit self, number: Size) -> List<Cell> {
+  for cell in @all[number].suspects { @votes.get_or_insert(cell, 0) -= 1 }
+  replace(edit @all[number].suspects, [])
 }
 
 pub fn Faults.vouch_for(edit self, cell: Cell) { @vouched.add(cell) }
@@ -115,6 +126,16 @@ pub fn Faults.origins(self) -> List<Size> {
   }
 
   origins
+}
+
+// Returns the cells that are suspected for something other than a loss.
+pub fn Faults.faulty_cells(self) -> Set<Cell> {
+  var cells = Set<Cell>()
+  for fault in @all {
+    if not fault.is_loss() { cells.extend(fault.suspects) }
+  }
+
+  cells
 }
 
 pub fn Faults.votes_for(self, cell: Cell) -> Int { @votes.get(cell) else 0 }

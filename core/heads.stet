@@ -31,28 +31,24 @@ pub fn suspect_empty_heads(survey: Survey, records: Records, edit faults: Faults
   leaked = survey.leaked()
   if leaked.is_empty() { return }
 
-  // The cells that are suspected for something other than a loss.
-  var faulty = Set<Cell>()
-  for fault in faults.all {
-    if not fault.is_loss() { faulty.extend(fault.suspects) }
-  }
-
+  faulty = faults.faulty_cells()
   by_pool = open_leaks(survey, faults, faulty).group_by(leak => structure.pool_of(leak.top))
   for pool, leaks in by_pool {
     shortfall = records.free_shortfalls[pool]
     lost = leaked.count(slot => structure.pools[pool].has(slot))
     if shortfall is some(count) and count >= lost { continue }
 
-    // A head that its old slots still name mustn't be outvoted by a free link.
+    // A head that its old slots still name mustn't be outvoted, unless its records clear it.
     for leak in leaks {
       named = faults.all[leak.number].suspects.filter(cell => {
-        structure.is_empty_head(cell) and not records.measured.has(cell.field)
+        structure.is_empty_head(cell) and (faulty.has(cell) or not records.measured.has(cell.field))
       })
 
       faults.add_guesses(leak.number, named)
     }
 
-    heads = unrecorded_heads(survey, pool, records)
+    heads =
+      unpaired_heads(structure, pool, faults, faulty) + unrecorded_heads(survey, pool, records)
     unexplained =
       leaks.filter(leak => not faults.all[leak.number].suspects.any(cell => faulty.has(cell)))
     if unexplained.is_empty() {
@@ -118,18 +114,41 @@ fn open_leaks(survey: Survey, faults: Faults, faulty: Set<Cell>) -> List<Leak> {
     }
   }
 
+  var leaks_blamed_on = Map<Cell, Int>()
+  for first, _ in leaks {
+    for cell in faults.all[first].suspects { leaks_blamed_on.increment(cell) }
+  }
+
   leaks.values().filter(leak => {
     holders = faults.all[leak.number].suspects.filter(cell => not structure.frees(cell))
     is_traced = counted.has(leak.number)
       or holders.any(cell => faulty.has(cell) or not structure.is_empty_head(cell))
 
-    // One link can only have lost one of the parts that free links join.
-    not is_traced or leak.is_mixed
+    // One link can only have lost one part, however many name it or are joined by free links.
+    has_rival = holders.any(cell => {
+      is_single = not structure.fields[cell.field].is_list
+      is_single and structure.is_empty_head(cell) and leaks_blamed_on.get(cell) != 1
+    })
+
+    not is_traced or leak.is_mixed or has_rival
   })
 }
 
 fn kept_by(structure: Structure, slot: Size) -> List<Size> {
   structure.links[slot].filter(link => link.role is :owns | :shares).map(link => link.to)
+}
+
+// Returns the empty heads into a pool that are loose ends, and were paired with no leak.
+fn unpaired_heads(
+  structure: Structure,
+  pool: Size,
+  faults: Faults,
+  faulty: Set<Cell>,
+) -> List<Cell> {
+  faults.all
+    .flat_map(fault => fault.loose_ends)
+    .filter(cell => structure.is_empty_head(cell) and not faulty.has(cell))
+    .filter(cell => structure.link_type(cell.field).1 == pool)
 }
 
 // Returns the empty heads into a pool that could have lost slots without breaking another rule.

@@ -11,15 +11,26 @@ data Cuts { in_use: Deque<List<Cell>> = Deque(), in_free_list: Deque<List<Cell>>
 
 pub fn pair_losses(survey: Survey, edit faults: Faults) {
   structure = survey.structure
-  var taken = Set<Cell>(), unexplained = List<Size>()
+  if not faults.all.any(fault => fault.is_loss()) { return }
+
+  faulty = faults.faulty_cells()
+  var taken = Set<Cell>(), unexplained = List<Size>(), named_only = List<Size>()
   for number, fault in faults.all {
     if not fault.is_loss() or fault.cause is not none { continue }
+    names = fault.suspects.filter(cell => may_be_old_holder(cell, structure))
+    if not names.is_empty()
+        and names == fault.suspects
+        and names.all(cell => not faulty.has(cell)) {
+      named_only.push(number)
+      continue
+    }
+
     known =
       fault.suspects.filter(cell => faults.votes_for(cell) > 1 or survey.is_contested(cell.slot))
     if known.is_empty() { unexplained.push(number) } else { taken.extend(known) }
   }
 
-  if unexplained.is_empty() { return }
+  if unexplained.is_empty() and named_only.is_empty() { return }
   var cuts = spare_cuts(structure, faults, taken), paired = Set<Cell>()
   for number in unexplained {
     loss = faults.all[number]
@@ -28,9 +39,22 @@ pub fn pair_losses(survey: Survey, edit faults: Faults) {
     paired.extend(cells)
   }
 
+  for number in named_only {
+    cells = cuts[structure.pool_of(faults.all[number].slot)].in_use.pop_front() else continue
+    faults.replace_suspects(number, cells)
+    paired.extend(cells)
+  }
+
   for number in 0..faults.all.size {
     faults.add_suspects(number, faults.all[number].loose_ends.filter(end => paired.has(end)))
   }
+}
+
+// Whether an empty head may only be a former holder of a slot that names it. A slot can keep that
+// name when it moves to another kind of list.
+fn may_be_old_holder(cell: Cell, structure: Structure) -> Bool {
+  structure.is_empty_head(cell)
+    and structure.head_fields(structure.link_type(cell.field).1).size > 1
 }
 
 // Returns each pool's cuts, apart from those with a cell that already explains a loss.

@@ -111,6 +111,17 @@ test "a head is suspected where leftovers tangle its slots with others that were
   expect_suspected(Design { ..naming, has_prev: true }, [0])
 }
 
+test "a head is suspected even if its slots name other queues that are empty" {
+  lengths = [Records { has_tail: false, has_length: true }; 3]
+  one = Design { ..plain_design([(3, 0, 0, 0), (1, 2, 0, 0)], with_length: 2), names_queue: true }
+  expect_suspected(one, [1, 3])
+  expect_suspected(Design { ..one, records: lengths }, [1, 3])
+  alike = plain_design([(0, 1, 0, 0), (1, 1, 0, 0)])
+  expect_suspected(Design { ..alike, records: lengths, names_queue: true }, [0, 1])
+  both = plain_design([(2, 0, 0, 0), (0, 1, 0, 0), (0, 2, 0, 0), (3, 0, 0, 0)], with_length: 2)
+  expect_suspected(Design { ..both, names_queue: true }, [0, 2, 3])
+}
+
 fn expect_suspected(design: Design, emptied: [Int]) {
   var allocator = Allocator(design), heads = Set<Text>()
   for list in emptied { heads.add(allocator.cut(list, 0, -1)) }
