@@ -1,5 +1,5 @@
 // A slot that's taken from a free list usually keeps its old link, which mustn't mislead the blame.
-import inspector { Report, Snapshot, header }
+import inspector { Handle, Pool, Report, Snapshot, header }
 import ./helpers { consequences, outline }
 
 // Items 0 to 2 are on the list, and 3 and 4 are free.
@@ -117,4 +117,84 @@ test "an emptied root is suspected even if the free list is damaged too" {
 test "a lost head and a skipped free slot are two findings" {
   expect outline(inspect_list(ItemList { head: -1, free: 4 }))
     == ["leaked at item[0]: list.head", "leaked at item[3]: list.free"]
+}
+
+// Nodes 3 and 4 are free, and nodes 0 to 2 still lead there. `declare` adds what held those.
+fn inspect_heap(declare: fn(edit Snapshot, Pool)) -> Report {
+  var snapshot = Snapshot("heap")
+  nodes = snapshot.pool_with_generations("node", 5, _ => 1, null: -1)
+  snapshot.link(header, "free", :frees, nodes, _ => 3)
+  snapshot.link(nodes, "next_free", :frees, nodes, at => [3, 4, 3, 4, -1][at])
+  declare(edit snapshot, nodes)
+  snapshot.inspect()
+}
+
+test "an emptied list of roots is one finding" {
+  report = inspect_heap((edit snapshot, nodes) => {
+    roots = snapshot.link_list(header, "roots", :owns, nodes, _ => [])
+    snapshot.count(snapshot.number(header, "size", _ => 3), roots)
+  })
+
+  expect outline(report) == ["leaked at node[0]: heap.roots"]
+}
+
+test "a stale handle to a ring is the cause of its leaks" {
+  report = inspect_heap((edit snapshot, nodes) => {
+    snapshot.handle(header, "head", :owns, nodes, _ => Handle { index: 1, generation: 0 })
+    snapshot.ring(snapshot.link(nodes, "next", :owns, nodes, at => [1, 2, 0, -1, -1][at]))
+  })
+
+  expect outline(report) == ["stale_handle at heap: heap.head"]
+}
+
+test "marks show that leaked slots weren't lost from the free list" {
+  report = inspect_heap((edit snapshot, nodes) => {
+    snapshot.link(header, "head", :owns, nodes, _ => -1)
+    snapshot.link(nodes, "next", :owns, nodes, at => [1, 2, -1, -1, -1][at])
+    snapshot.free_mark(nodes, "is_vacant", at => at >= 3)
+  })
+
+  expect outline(report) == ["leaked at node[0]: heap.head"]
+}
+
+test "a total shows that a lost branch wasn't lost from the free list" {
+  report = inspect_heap((edit snapshot, nodes) => {
+    snapshot.link(header, "root", :owns, nodes, _ => 0)
+    child = snapshot.link(nodes, "child", :owns, nodes, at => [-1, 2, -1, -1, -1][at])
+    snapshot.total(snapshot.number(nodes, "size", at => 3 - at), [child])
+  })
+
+  expect outline(report) == ["leaked at node[1]: node[0].child"]
+}
+
+test "an emptied head is suspected when its tail keeps the last slot in use" {
+  report = inspect_heap((edit snapshot, nodes) => {
+    head = snapshot.link(header, "head", :owns, nodes, _ => -1)
+    tail = snapshot.link(header, "tail", :shares, nodes, _ => 2)
+    next = snapshot.link(nodes, "next", :owns, nodes, at => [1, 2, -1, -1, -1][at])
+    snapshot.tail(tail, head, next)
+    snapshot.count(snapshot.number(header, "length", _ => 3), head, along: [next])
+  })
+
+  expect outline(report) == ["leaked at node[0]: heap.head"]
+}
+
+test "an emptied root is suspected when free links close a cycle through another pool" {
+  var snapshot = Snapshot("disk")
+  entries = snapshot.pool("entry", 1)
+  folders = snapshot.pool("folder", 2, null: -1)
+  snapshot.link(header, "root", :owns, folders, _ => -1)
+  snapshot.link(folders, "first", :owns, entries, at => if at == 0 { 0 } else { none })
+  snapshot.link(entries, "target", :owns, folders, _ => 1)
+  snapshot.link(header, "free", :frees, folders, _ => -1)
+  snapshot.link(folders, "next_free", :frees, folders, at => [-1, 0][at])
+  expect outline(snapshot.inspect()) == ["leaked at entry[0]: disk.root"]
+}
+
+test "an empty root and a stack of free slots are both suspected" {
+  var snapshot = Snapshot("arena")
+  blocks = snapshot.pool("block", 3)
+  snapshot.link(header, "root", :owns, blocks, _ => none)
+  snapshot.link_list(header, "free", :frees, blocks, _ => [2])
+  expect outline(snapshot.inspect()) == ["leaked at block[0]: arena.root or arena.free"]
 }

@@ -142,3 +142,26 @@ fn with_free_list_damaged(allocator: Allocator) -> List<Allocator> {
 
   damaged
 }
+
+test "each of several emptied heads gets its own leaks, if its tail or its length tells" (
+  design: Design,
+) {
+  var allocator = Allocator(Design { ..design, names_queue: false }), heads = List<Text>()
+  var lost = List<List<Int>>()
+  for list in 0..list_count {
+    members = design.members(list)
+    is_told_apart =
+      design.records[min(list, 2)].has_tail or lost.all(other => other.size != members.size)
+    if members.is_empty() or not design.keeps_record(list) or not is_told_apart { continue }
+    heads.push(allocator.cut(list, 0, -1))
+    lost.push(members.sorted())
+  }
+
+  findings = allocator.inspect().findings
+  expect findings.size == heads.size
+  for finding in findings {
+    list = heads.find("{finding.suspects[0]}") else panic("a finding suspects an emptied head")
+    leaks = ([finding.cause] + finding.consequences).filter(fault => fault.kind == :leaked)
+    expect leaks.map(leak => Int(leak.slot.index else -1)).sorted() == lost[list]
+  }
+}
