@@ -44,6 +44,8 @@ None.
   use is known to have caused, each empty head into its pool is suspected, unless its tail, its
   length or its slots' back links would have shown the loss. If the header keeps nothing in the
   pool, its roots are suspected even then. Such leaks make one finding for each pool.
+- A head that leads to no slot gets the leak that has its tail, or else one that's as long as its
+  length. An emptied list of roots that has a count gets every leak that has no other explanation.
 - If a pool has more than one kind of head, a leaked slot's link back to an empty one may be a
   leftover, so a bad link that explains no other leak is preferred to it.
 - Damage to a free list only clears an empty head if the free list's count is short of every slot

@@ -5,6 +5,8 @@ import ../core/faults { Fault, Faults }
 import ../core/structure { Cell, Link }
 import ../core/survey { Survey }
 import ./back_links { Answer, doubtful }
+import ./chains { Count, Tail }
+import ./lost_lists { LostLists }
 
 // What a lost slot's old links can be compared with.
 data Clues {
@@ -19,6 +21,8 @@ pub fn check_leaks(
   survey: Survey,
   answers: [Answer],
   rings: [Size],
+  tails: [Tail],
+  counts: [Count],
   is_from_use: [Bool],
   edit faults: Faults,
 ) {
@@ -27,6 +31,7 @@ pub fn check_leaks(
   if leaked.is_empty() { return }
 
   clues = Clues { answers, ring_entries: ring_entries(survey, rings) }
+  var lists = LostLists(survey, tails, counts, answers)
   lost = clusters(leaked, slot => {
     held_by(trusted_links(survey, slot, is_from_use))
       .filter(to => is_from_use[to] == is_from_use[slot])
@@ -37,7 +42,17 @@ pub fn check_leaks(
     for slot in cluster {
       for link in trusted_links(survey, slot, is_from_use) {
         suspects.append(former_holders(survey, clues, slot, link, faults))
+
+        // A tail that shares its slot has kept that one from leaking.
+        if link.role == :owns and survey.census.in_use.has(link.to) {
+          suspects.append(lists.ending_in([link.to]))
+        }
       }
+    }
+
+    suspects.append(lists.ending_in(cluster))
+    if suspects.is_empty() and lists.take_as_long_as(cluster, structure) is some(cell) {
+      suspects = [cell]
     }
 
     head = structure.name(cluster[0])

@@ -75,18 +75,19 @@ fn guess_heads(
 
   // If the header keeps nothing in the pool, its roots are suspected whatever their records say.
   roots = emptied_roots(structure, structure.pool_of(leaks[0].top))
-  faulty_roots = roots.filter(cell => faulty.has(cell))
-  if faulty_roots.is_empty() and clues.all(cell => structure.frees(cell)) { heads.extend(roots) }
-  goes_under_root = clues.is_empty() and not faulty_roots.is_empty()
-  if heads.is_empty() and not goes_under_root { return }
+  faulty_root = roots.first_where(cell => faulty.has(cell))
+  if faulty_root is none and clues.all(cell => structure.frees(cell)) { heads.extend(roots) }
+  if heads.is_empty() {
+    if faulty_root is some(root) and clues.is_empty() {
+      for leak in leaks { faults.add_suspects(leak.number, [root]) }
+    }
+
+    return
+  }
 
   for leak in leaks[1..] { faults.put_under(leak.number, first) }
   faults.add_guesses(first, heads)
-  if goes_under_root {
-    faults.add_suspects(first, faulty_roots)
-  } else if may_be_free and clues.is_empty() {
-    faults.add_guesses(first, cut_free_list(survey, leaks))
-  }
+  if may_be_free and clues.is_empty() { faults.add_guesses(first, cut_free_list(survey, leaks)) }
 }
 
 // Returns the leaks that may have begun at a head.

@@ -7,7 +7,12 @@ import ./structure { Cell, Structure }
 import ./survey { Survey }
 
 // The cuts in the links that lead into one pool. A cut is the cells that one fault suspects.
-data Cuts { in_use: Deque<List<Cell>> = Deque(), in_free_list: Deque<List<Cell>> = Deque() }
+data Cuts {
+  in_use: Deque<List<Cell>> = Deque(),
+  in_free_list: Deque<List<Cell>> = Deque(),
+  // An empty list of links that a count disagrees with. It can have lost any number of clusters.
+  emptied_list: List<Cell> = [],
+}
 
 pub fn pair_losses(survey: Survey, edit faults: Faults) {
   structure = survey.structure
@@ -65,6 +70,10 @@ fn spare_cuts(structure: Structure, faults: Faults, take taken: Set<Cell>) -> Li
     suspects = faults.likeliest(fault) + fault.loose_ends
     pool = suspects.filter_map(cell => held_pool(cell, structure)).first() else continue
     cells = suspects.filter(cell => held_pool(cell, structure) == pool)
+    if fault.kind == :wrong_count and cells is [cell] and is_emptied_list(cell, structure) {
+      cuts[pool].emptied_list = cells
+    }
+
     if cells.any(cell => taken.has(cell)) { continue }
 
     taken.extend(cells)
@@ -78,9 +87,13 @@ fn spare_cuts(structure: Structure, faults: Faults, take taken: Set<Cell>) -> Li
   cuts
 }
 
+fn is_emptied_list(cell: Cell, structure: Structure) -> Bool {
+  structure.fields[cell.field].is_list and structure.is_empty_head(cell)
+}
+
 fn Cuts.take_for(edit self, loss: Fault, structure: Structure) -> List<Cell> {
   if loss.kind == :leaked and loss.suspects.is_empty() {
-    return @in_use.pop_front() else @in_free_list.pop_front() else []
+    return @in_use.pop_front() else @in_free_list.pop_front() else @emptied_list
   }
 
   // A loss's own clues are better than a guess, unless the slot was free, when they're leftovers.

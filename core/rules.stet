@@ -74,7 +74,7 @@ fn Rules.lost_from_use(self, survey: Survey, records: Records, faults: Faults) -
 }
 
 fn Rules.check_losses_and_values(self, survey: Survey, is_from_use: [Bool], edit faults: Faults) {
-  leaks.check_leaks(survey, @answers, @rings, is_from_use, edit faults)
+  leaks.check_leaks(survey, @answers, @rings, @tails, @counts, is_from_use, edit faults)
   leaks.check_unlisted(survey, edit faults)
 
   accused = Accused { faults: faults.accused() }

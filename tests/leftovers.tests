@@ -198,3 +198,14 @@ test "an empty root and a stack of free slots are both suspected" {
   snapshot.link_list(header, "free", :frees, blocks, _ => [2])
   expect outline(snapshot.inspect()) == ["leaked at block[0]: arena.root or arena.free"]
 }
+
+test "slots that were unlinked from each other too go under the emptied head" {
+  report = inspect_heap((edit snapshot, nodes) => {
+    head = snapshot.link(header, "head", :owns, nodes, _ => -1)
+    next = snapshot.link(nodes, "next", :owns, nodes, _ => -1)
+    snapshot.count(snapshot.number(header, "length", _ => 3), head, along: [next])
+    snapshot.free_mark(nodes, "is_vacant", at => at >= 3)
+  })
+
+  expect outline(report) == ["leaked at node[0]: heap.head"]
+}

@@ -122,6 +122,13 @@ test "a head is suspected even if its slots name other queues that are empty" {
   expect_suspected(Design { ..both, names_queue: true }, [0, 2, 3])
 }
 
+test "a leak that's left over doesn't join the findings of two emptied heads" {
+  bare = Records { has_tail: false, has_length: false }
+  records = [Records { ..bare, has_length: true }, Records { ..bare, has_tail: true }, bare]
+  design = plain_design([(2, 0, 0, 0), (0, 0, 0, 0), (1, 0, 0, 0)])
+  expect_suspected(Design { ..design, records }, [0, 1, 2])
+}
+
 fn expect_suspected(design: Design, emptied: [Int]) {
   var allocator = Allocator(design), heads = Set<Text>()
   for list in emptied { heads.add(allocator.cut(list, 0, -1)) }
