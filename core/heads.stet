@@ -29,7 +29,7 @@ data Leak {
 pub fn suspect_empty_heads(survey: Survey, records: Records, edit faults: Faults) {
   structure = survey.structure
   leaked = survey.leaked()
-  if leaked.is_empty() { return }
+  if leaked.is_empty() or not has_empty_head(survey) { return }
 
   faulty = faults.faulty_cells()
   by_pool = open_leaks(survey, faults, faulty).group_by(leak => structure.pool_of(leak.top))
@@ -57,6 +57,12 @@ pub fn suspect_empty_heads(survey: Survey, records: Records, edit faults: Faults
       guess_heads(survey, unexplained, heads, faulty, shortfall is none, edit faults)
     }
   }
+}
+
+fn has_empty_head(survey: Survey) -> Bool {
+  survey.structure.fields_where(field => field.is_head()).any(field => {
+    survey.slots_with(field).any(slot => survey.structure.is_empty(Cell { slot, field }))
+  })
 }
 
 // Makes one finding of leaks that no other fault explains, if an empty head might. A finding for

@@ -16,16 +16,12 @@ data Cuts {
 
 pub fn pair_losses(survey: Survey, edit faults: Faults) {
   structure = survey.structure
-  if not faults.all.any(fault => fault.is_loss()) { return }
-
-  faulty = faults.faulty_cells()
+  has_names = faults.all.any(fault => has_only_names(fault, structure))
+  faulty = if has_names { faults.faulty_cells() } else { Set<Cell>() }
   var taken = Set<Cell>(), unexplained = List<Size>(), named_only = List<Size>()
   for number, fault in faults.all {
     if not fault.is_loss() or fault.cause is not none { continue }
-    names = fault.suspects.filter(cell => may_be_old_holder(cell, structure))
-    if not names.is_empty()
-        and names == fault.suspects
-        and names.all(cell => not faulty.has(cell)) {
+    if has_only_names(fault, structure) and not fault.suspects.any(cell => faulty.has(cell)) {
       named_only.push(number)
       continue
     }
@@ -55,11 +51,13 @@ pub fn pair_losses(survey: Survey, edit faults: Faults) {
   }
 }
 
-// Whether an empty head may only be a former holder of a slot that names it. A slot can keep that
-// name when it moves to another kind of list.
-fn may_be_old_holder(cell: Cell, structure: Structure) -> Bool {
-  structure.is_empty_head(cell)
-    and structure.head_fields(structure.link_type(cell.field).1).size > 1
+// Whether a leak's only clues are the empty heads that its slots name. Those may be leftovers, if a
+// slot can move to another kind of list.
+fn has_only_names(fault: Fault, structure: Structure) -> Bool {
+  fault.kind == :leaked and not fault.suspects.is_empty() and fault.suspects.all(cell => {
+    structure.is_empty_head(cell)
+      and structure.head_fields(structure.link_type(cell.field).1).size > 1
+  })
 }
 
 // Returns each pool's cuts, apart from those with a cell that already explains a loss.

@@ -169,7 +169,7 @@ pub fn Structure.frees(self, cell: Cell) -> Bool {
 }
 
 // Whether a field keeps slots of another pool in use, as the head of a list or a root does.
-fn Field.is_head(self) -> Bool { @content is :links(:owns | :shares, to) and to != @pool }
+pub fn Field.is_head(self) -> Bool { @content is :links(:owns | :shares, to) and to != @pool }
 
 pub fn Structure.is_empty_head(self, cell: Cell) -> Bool {
   @fields[cell.field].is_head() and @is_empty(cell)

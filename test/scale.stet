@@ -75,6 +75,33 @@ fn inspect_merged_lists() -> Report {
   snapshot.inspect()
 }
 
+// The first half of the items is on the first of many queues, and the second half is free. Each
+// item that was taken still leads to a free one of its own. If they aren't `chained`, the queue
+// has no rules, and each was lost by itself.
+fn inspect_queues(first: Int, chained: Bool) -> Report {
+  half = size / 2
+  var snapshot = Snapshot("queues")
+  queues = snapshot.pool("queue", half, null: -1)
+  items = snapshot.pool("item", size, null: -1)
+  snapshot.all_in_use(queues)
+  snapshot.link(header, "free", :frees, items, _ => half)
+  snapshot.link(items, "next_free", :frees, items, at => {
+    if at < half { at + half } else if at + 1 < size { at + 1 } else { -1 }
+  })
+
+  head = snapshot.link(queues, "head", :owns, items, at => if at == 0 { first } else { -1 })
+  if chained {
+    next = snapshot.link(items, "next", :owns, items, at => if at + 1 < half { at + 1 } else { -1 })
+    length = snapshot.number(queues, "length", at => if at == 0 { half } else { 0 })
+    snapshot.count(length, head, along: [next])
+    snapshot.points_back(snapshot.link(items, "queue", :refers, queues, _ => 0), head, along: [
+      next,
+    ])
+  }
+
+  snapshot.inspect()
+}
+
 fn run(name: Text, is_expected: fn(Size) -> Bool, inspect: fn() -> Report) {
   start = Clock.monotonic()
   report = inspect()
@@ -104,6 +131,10 @@ fn main() {
   // One list of children has too many, and another has too few.
   run("wide tree, wrong parents", count => count == 2, () => inspect_star(1))
   run("merged lists", count => count == 1, () => inspect_merged_lists())
+
+  run("long queue", count => count == 0, () => inspect_queues(0, chained: true))
+  run("its head emptied", count => count == 1, () => inspect_queues(-1, chained: true))
+  run("many leaks, many empty heads", count => count == 1, () => inspect_queues(-1, chained: false))
 
   zeroed = List.filled(size, Node { left: 0, right: 0, parent: 0, size: 0 })
   run("zeroed memory", count => count > 0, () => inspect_tree(zeroed, 0))
