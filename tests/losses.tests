@@ -1,5 +1,4 @@
 // Loses slots from drawn lists and free lists, whose unused fields hold any leftovers.
-import arrays
 import inspector { Report }
 import ./allocators { Allocator, Design, Item, Records, list_count }
 import ./helpers { outline }
@@ -80,8 +79,8 @@ test "no old free link hides a head that lost its slots, whatever else is damage
 // Each item is its home, its rank, and the leftovers in its `next_free` and its `next`.
 fn plain_design(rows: [(Int, u8, Int, Int)], with_length: Int? = none) -> Design {
   items = rows.map(((home, rank, next_free, next)) => Item { home, rank, next_free, next, prev: 3 })
-  records =
-    arrays.map([0, 1, 2], list => Records { has_tail: false, has_length: with_length == list })
+  var records = [Records { has_tail: false, has_length: false }; 3]
+  if with_length is some(list) { records[list].has_length = true }
   Design { items, records, has_prev: false, has_free_count: false }
 }
 
