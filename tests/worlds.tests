@@ -1,0 +1,112 @@
+// Any structure together with any rules, as plain data, so that it can be given both to the package
+// and to the model in breaches.tests.
+import inspector { Combine, Handle, LinkField, NumberField, Order, Pool, Report, Role, Snapshot }
+
+// The first array is the header. Arrays and fields are given by their positions.
+pub data World {
+  arrays: List<Array>,
+  links: List<Links> = [],
+  numbers: List<Numbers> = [],
+  rules: List<Rule> = [],
+}
+
+pub data Array {
+  size: Size,
+  null: Int? = none,
+  generations: List<Int> = [],
+  marks: List<Bool>? = none,
+  is_all_in_use: Bool = false,
+}
+
+// A field that isn't a list has at most one index in each cell. Each handle is to generation 0.
+pub data Links {
+  from: Size,
+  to: Size,
+  role: Role,
+  cells: List<List<Int>>,
+  is_list: Bool = false,
+  is_handle: Bool = false,
+}
+
+pub data Numbers { array: Size, values: List<i128> }
+
+// Each has the arguments of the call that declares it.
+pub type Rule =
+  | required(Size)
+  | ring(Size)
+  | mirror(Size, List<Size>)
+  | points_back(Size, Size, List<Size>)
+  | paths_meet(List<Size>, List<Size>)
+  | total(Size, List<Size>, Combine, Size?)
+  | count(Size, Size, List<Size>, Size?)
+  | tail(Size, Size, Size)
+  | ref_count(Size, List<Size>)
+  | ordered(Size, List<Size>, Order)
+  | search_tree(Size, Size, Size, Order)
+
+pub fn pool_name(array: Size) -> Text { "pool{array}" }
+
+pub fn World.inspect(self) -> Report {
+  var snapshot = Snapshot(pool_name(0)), pools: List<Pool> = [inspector.header]
+  for number in 1..@arrays.size {
+    array = @arrays[number]
+    name = pool_name(number)
+    pool = snapshot.pool_with_generations(name, array.size, at => array.generations[at], array.null)
+    if array.is_all_in_use { snapshot.all_in_use(pool) }
+    if array.marks is some(marks) { snapshot.free_mark(pool, "mark", at => marks[at]) }
+    pools.push(pool)
+  }
+
+  var links = List<LinkField>(), numbers = List<NumberField>()
+  for number, field in @links {
+    links.push(field.declare(edit snapshot, "link{number}", pools))
+  }
+
+  for number, field in @numbers {
+    numbers.push(snapshot.number(pools[field.array], "number{number}", at => field.values[at]))
+  }
+
+  for rule in @rules { rule.declare(edit snapshot, links, numbers) }
+  snapshot.inspect()
+}
+
+fn Links.declare(self, edit snapshot: Snapshot, name: Str, pools: [Pool]) -> LinkField {
+  (from, to) = (pools[@from], pools[@to])
+  match (@is_list, @is_handle) {
+    (false, false) => snapshot.link(from, name, @role, to, at => try @cells[at].first())
+    (true, false) => snapshot.link_list(from, name, @role, to, at => @cells[at])
+    (false, true) => snapshot.handle(from, name, @role, to, at => handle(try @cells[at].first()))
+    (true, true) => snapshot.handle_list(from, name, @role, to, at => @cells[at].map(handle))
+  }
+}
+
+fn handle(index: Int) -> Handle { Handle { index, generation: 0 } }
+
+fn Rule.declare(self, edit snapshot: Snapshot, links: [LinkField], numbers: [NumberField]) {
+  match self {
+    :required(link) => snapshot.required(links[link])
+    :ring(next) => snapshot.ring(links[next])
+    :mirror(back, forwards) => snapshot.mirror(links[back], picked(links, forwards))
+    :points_back(back, entry, along) => {
+      snapshot.points_back(links[back], links[entry], picked(links, along))
+    }
+    :paths_meet(first, second) => snapshot.paths_meet(picked(links, first), picked(links, second))
+    :total(total, children, combine, own) => {
+      snapshot.total(numbers[total], picked(links, children), combine, own.map(at => numbers[at]))
+    }
+    :count(count, entry, along, amount) => {
+      amounts = amount.map(at => numbers[at])
+      snapshot.count(numbers[count], links[entry], picked(links, along), amounts)
+    }
+    :tail(tail, head, next) => snapshot.tail(links[tail], links[head], links[next])
+    :ref_count(count, counted) => snapshot.ref_count(numbers[count], picked(links, counted))
+    :ordered(key, along, order) => snapshot.ordered(numbers[key], picked(links, along), order)
+    :search_tree(key, left, right, order) => {
+      snapshot.search_tree(numbers[key], links[left], links[right], order)
+    }
+  }
+}
+
+fn picked(links: [LinkField], positions: [Size]) -> List<LinkField> {
+  positions.map(at => links[at])
+}
