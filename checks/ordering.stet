@@ -97,18 +97,41 @@ fn linked_pairs(
   rings: [Size],
   accused: Accused,
 ) -> List<Pair> {
-  var pairs = List<Pair>(), is_done = List.filled(survey.structure.links.size, false)
+  closing =
+    Set.of(fields.filter(field => rings.has(field)).flat_map(field => ring_ends(survey, field)))
+  var pairs = List<Pair>()
   for slot in survey.children_first(survey.graph_of(fields), fields, key) {
     for link in survey.structure.links[slot] {
       if not fields.has(link.field) or not survey.is_current(slot, link) { continue }
-      if rings.has(link.field) and not is_done[link.to] { continue }
+      if closing.has(Cell { slot, field: link.field }) { continue }
       pairs.push(Pair { earlier: slot, later: link.to, trail: accused.trail(slot, [link.field]) })
     }
-
-    is_done[slot] = true
   }
 
   pairs
+}
+
+// Returns the links that lead from the last slot of a ring to its first, which is the one that's
+// owned from outside, or else the nearest to a root.
+fn ring_ends(survey: Survey, field: Size) -> List<Cell> {
+  ring_of = survey.graph_of([field]).strongly_connected_components().labels
+  var firsts = List<Size?>.filled(ring_of.size, none)
+  for slot in survey.census.in_use.order {
+    for link in survey.structure.links[slot] {
+      ring = ring_of[link.to]
+      if link.role == :owns and ring != ring_of[slot] { firsts[ring] = firsts[ring] else link.to }
+    }
+  }
+
+  var ends = List<Cell>()
+  for slot in survey.slots_with(field) {
+    cell = Cell { slot, field }
+    first = firsts[ring_of[slot]] else slot
+    firsts[ring_of[slot]] = first
+    if survey.structure.target(cell) == first { ends.push(cell) }
+  }
+
+  ends
 }
 
 // The first or the last slot of a subtree, and the suspect links on the way down to it.

@@ -100,3 +100,33 @@ test "a float that isn't a number comes last, and doesn't upset the other keys" 
   )
   expect snapshot.inspect().is_sound()
 }
+
+// The header owns the first slot of each of two rings, and each slot of the upper ring also leads
+// down to the lower one.
+fn inspect_skip_list(keys: [Int]) -> Report {
+  var snapshot = Snapshot("list")
+  nodes = snapshot.pool("node", 5, null: -1)
+  snapshot.link_list(header, "levels", :owns, nodes, _ => [0, 2])
+  next = snapshot.link(nodes, "next", :owns, nodes, at => [1, 0, 3, 4, 2][at])
+  down = snapshot.link(nodes, "down", :refers, nodes, at => [2, 4, -1, -1, -1][at])
+  snapshot.ring(next)
+  snapshot.ordered(snapshot.number(nodes, "key", at => keys[at]), [next, down])
+  snapshot.inspect()
+}
+
+test "a ring starts at the slot that's owned, wherever another ordered link enters it" {
+  expect inspect_skip_list([1, 3, 1, 2, 3]).is_sound()
+  expect inspect_skip_list([1, 1, 1, 4, 1]).findings.map(finding => finding.cause.message)
+    == ["node[3].key is 4, but has to be at most node[4].key, which is 1"]
+}
+
+test "a ring that nothing owns from outside starts at the slot that's nearest to a root" {
+  var snapshot = Snapshot("rota")
+  turns = snapshot.pool("turn", 3)
+  snapshot.link(header, "first", :shares, turns, _ => 0)
+  next = snapshot.link(turns, "next", :refers, turns, at => (at + 1) % 3)
+  snapshot.link_list(turns, "helpers", :owns, turns, at => if at == 0 { [1, 2] } else { [] })
+  snapshot.ring(next)
+  snapshot.ordered(snapshot.number(turns, "hour", at => at), [next])
+  expect snapshot.inspect().is_sound()
+}
