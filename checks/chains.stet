@@ -2,6 +2,7 @@
 // slot.
 import ../core/faults { Fault, Faults }
 import ../core/structure { Cell }
+import ../core/sums { Sum }
 import ../core/survey { Survey }
 import ../core/trail { Accused, Trail }
 import ./totals { correction }
@@ -15,13 +16,13 @@ pub data Tail { field: Size, entry: Size, next: Size }
 
 // What's found by following links from a slot.
 data Summary {
-  sum: i128? = 0,  // It's none after an overflow.
+  sum: Sum? = Sum {},  // It's none after an overflow.
   trail: Trail = :clear,
   last: Size? = none,  // Only a single chain with no cycle has a last slot.
 }
 
-fn Summary.add(edit self, sum: i128?, trail: Trail) {
-  @sum = if @sum is some(mine) and sum is some(more) { mine.checked_add(more) } else { none }
+fn Summary.add(edit self, sum: Sum?, trail: Trail) {
+  @sum = if @sum is some(mine) and sum is some(more) { mine.plus(more) } else { none }
   @trail = @trail.join(trail)
 }
 
@@ -50,7 +51,7 @@ fn summarize(
     for slot in cycles.members(cycle) {
       if not pool.has(slot) { continue }
       own = if amount is some(field) { structure.number(Cell { slot, field }) } else { 1 }
-      summary.add(own, accused.trail(slot, along))
+      summary.add(Sum.of(own), accused.trail(slot, along))
       if is_chain and edges.successors(slot).is_empty() { summary.last = slot }
       for target in edges.successors(slot) {
         if cycles.labels[target] == cycle { continue }
@@ -88,17 +89,18 @@ pub fn check_count(survey: Survey, rule: Count, accused: Accused, edit faults: F
     entry = Cell { slot, field: rule.entry }
     found = summaries.from_entry(survey, entry, accused)
     stored = structure.number(cell)
-    if found.sum == stored {
+    expected = found.sum?.to_i128()
+    if expected == stored {
       if rule.amount is none and found.trail is :one(link, _) { faults.vouch_for(link) }
       continue
     }
 
-    message = "{structure.place(cell)} is {stored}, but {correction(found.sum)}"
+    message = "{structure.place(cell)} is {stored}, but {correction(expected)}"
     var fault = Fault { kind: :wrong_count, slot, message, suspects: [cell] }
 
     // Amounts may be negative, so any sum but 0 says that an empty list had members.
     had_members = rule.amount is not none and structure.is_empty(entry)
-    if had_members or (found.sum is some(sum) and sum < stored) {
+    if had_members or (expected is some(sum) and sum < stored) {
       // Slots are missing. A chain was cut where it ends, but a tree could have been cut anywhere.
       if structure.fields[rule.entry].is_list or structure.is_empty(entry) {
         fault.loose_ends = [entry]
@@ -120,7 +122,7 @@ pub fn check_tail(survey: Survey, rule: Tail, accused: Accused, edit faults: Fau
     cell = Cell { slot, field: rule.field }
     entry = Cell { slot, field: rule.entry }
     found = summaries.from_entry(survey, entry, accused)
-    is_endless = found.last is none and found.sum != 0
+    is_endless = found.last is none and found.sum != Sum {}
     tail = structure.target(cell)
     if tail == found.last and not is_endless {
       if found.trail is :one(link, _) { faults.vouch_for(link) }

@@ -1,6 +1,7 @@
 // Checks the totals that each slot caches of its subtree, such as sizes and heights.
 import ../core/faults { Fault, Faults }
 import ../core/structure { Cell }
+import ../core/sums { Sum, fits }
 import ../core/survey { Survey }
 import ../core/trail { Accused }
 import ./back_links { doubtful }
@@ -76,16 +77,11 @@ pub fn correction(expected: i128?) -> Text {
 fn judge(combine: Combine, stored: i128, own: i128, cached: [i128], actual: [i128]) -> Verdict {
   require cached.size == actual.size
 
-  spec is_in_range =
-    fits(own) and cached.all(total => fits(total)) and actual.all(total => fits(total))
   spec is_wrong = stored != exact(combine, own, actual)
-  claim if is_in_range { (result is not :right) == is_wrong }
+  claim (result is not :right) == is_wrong
 
   // A total that's wrong only because a child's is wrong is blamed on a child, and no other is.
-  claim if is_in_range {
-    (result is :inherited(_)) == (is_wrong and stored == exact(combine, own, cached))
-  }
-
+  claim (result is :inherited(_)) == (is_wrong and stored == exact(combine, own, cached))
   claim if result is :inherited(at) { at < cached.size and cached[at] != actual[at] }
 
   if combined(combine, own, actual) == stored { return :right }
@@ -112,23 +108,22 @@ fn judge(combine: Combine, stored: i128, own: i128, cached: [i128], actual: [i12
   :inherited(culprit else panic("the children's totals differ somewhere"))
 }
 
-// Returns none if a sum overflows.
+// Returns none if the total doesn't fit.
 fn combined(combine: Combine, own: i128, children: [i128]) -> i128? {
   claim if result is some(total) { total == exact(combine, own, children) }
-  claim if fits(own) and children.all(total => fits(total)) { result is not none }
+  claim (result is not none) == fits(exact(combine, own, children))
 
   match combine {
     :sum => {
-      var total = own
+      var total = Sum.of(own)
       for at, child in children {
-        invariant if fits(own) and children.all(each => fits(each)) {
-          total.abs() <= (at + 1) * (1 << 64)
-        }
+        invariant total.value() == own + children[..at].sum()
+        invariant total.value().abs() <= (at + 1) * (1 << 127)
 
-        total = try total.checked_add(child)
+        total = try total.plus(Sum.of(child))
       }
 
-      total
+      total.to_i128()
     }
     :height => own.checked_add(children.max() else 0)
     :max => max(own, children.max() else own)
@@ -169,6 +164,3 @@ spec fn least(numbers: [Int]) -> Int {
     min(least(numbers[..numbers.size - 1]), numbers[numbers.size - 1])
   }
 }
-
-// Whether a number is within the range of the 64-bit types, signed or not.
-spec fn fits(number: Int) -> Bool { -(1 << 64) < number < 1 << 64 }

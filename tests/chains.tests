@@ -89,3 +89,14 @@ test "a sum of negative amounts shows that an empty head lost them" {
   snapshot.count(snapshot.number(header, "balance", _ => -5), head, amount: amount)
   expect outline(snapshot.inspect()) == ["leaked at debt[0]: ledger.head"]
 }
+
+test "a sum that fits is right, even if that of the rest of the list doesn't" {
+  most = i128.max_value()
+  var snapshot = Snapshot("ledger")
+  entries = snapshot.pool("entry", 3, null: 3)
+  head = snapshot.link(header, "head", :owns, entries, _ => 0)
+  next = snapshot.link(entries, "next", :owns, entries, at => at + 1)
+  amount = snapshot.number(entries, "amount", at => [-most, most, most][at])
+  snapshot.count(snapshot.number(header, "balance", _ => most), head, along: [next], amount: amount)
+  expect snapshot.inspect().is_sound()
+}

@@ -133,3 +133,10 @@ test "a wrong total is a consequence exactly if its children's cached totals giv
   expect findings.all(finding => finding.cause.slot.index is some(at) and causes.has(at))
   expect effects.all(fault => fault.slot.index is some(at) and inherited.has(at))
 }
+
+test "a sum that fits is right, even if it overflows part of the way" {
+  most = i128.max_value()
+  expect inspect_tree([[1, 2], [], []], [most, 1, -1], :sum, [most, 1, -1]).is_sound()
+  expect outline(inspect_tree([[1, 2], [], []], [most, 1, 0], :sum, [most, 1, 0]))
+    == ["wrong_total at node[0]: node[0].total or node[0].amount"]
+}
