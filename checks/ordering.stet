@@ -1,4 +1,5 @@
 // Checks the order of keys, in lists, heaps and search trees.
+import graph { Graph }
 import ../core/faults { Fault, Faults }
 import ../core/structure { Cell }
 import ../core/survey { Survey }
@@ -38,13 +39,10 @@ pub fn check_order(
   structure = survey.structure
   pairs = match rule.shape {
     :along(fields) => linked_pairs(survey, rule.key, fields, rings, accused)
-    :search_tree(left, right) => neighbors_in_tree(survey, rule.key, left, right, accused)
+    :search_tree(left, right) => neighbors_in_tree(survey, rule, left, right, accused)
   }
 
-  wrong = pairs.filter(pair => {
-    not rule.order.allows(rule.key_of(survey, pair.earlier), rule.key_of(survey, pair.later))
-  })
-
+  wrong = pairs.filter(pair => not rule.is_kept_by(survey, pair))
   if wrong.is_empty() { return }
   has_room = room_for_keys(survey, rule, pairs)
   for pair in wrong {
@@ -61,6 +59,10 @@ pub fn check_order(
       suspects: if mendable.is_empty() { [earlier, later] } else { mendable },
     }))
   }
+}
+
+fn Ordering.is_kept_by(self, survey: Survey, pair: Pair) -> Bool {
+  @order.allows(@key_of(survey, pair.earlier), @key_of(survey, pair.later))
 }
 
 fn Ordering.key_of(self, survey: Survey, slot: Size) -> i128 {
@@ -141,20 +143,23 @@ data Extreme { slot: Size, trail: Trail = :clear }
 // bad key one fault, where bounds that were passed down would fault all that's below it.
 fn neighbors_in_tree(
   survey: Survey,
-  key: Size,
+  rule: Ordering,
   left: Size,
   right: Size,
   accused: Accused,
 ) -> List<Pair> {
   var firsts = List.filled_by(survey.structure.links.size, slot => Extreme { slot })
   var lasts = copy firsts, pairs = List<Pair>()
-  for slot in survey.children_first(survey.graph_of([left, right]), [left, right], key) {
+  var is_done = List.filled(firsts.size, false), cycles: Trail? = none
+  edges = survey.graph_of([left, right])
+  for slot in survey.children_first(edges, [left, right], rule.key) {
     for link in survey.structure.links[slot] {
       if (link.field != left and link.field != right) or not survey.is_current(slot, link) {
         continue
       }
 
       step = accused.trail(slot, [link.field])
+      if not is_done[link.to] { cycles = step.join(cycles else :clear) }
       first = Extreme { slot: firsts[link.to].slot, trail: step.join(firsts[link.to].trail) }
       last = Extreme { slot: lasts[link.to].slot, trail: step.join(lasts[link.to].trail) }
       if link.field == left {
@@ -163,6 +168,42 @@ fn neighbors_in_tree(
       } else {
         pairs.push(Pair { earlier: slot, later: first.slot, trail: first.trail })
         lasts[slot] = last
+      }
+    }
+
+    is_done[slot] = true
+  }
+
+  trail = cycles else return pairs
+  if not pairs.all(pair => rule.is_kept_by(survey, pair)) { return pairs }
+  extremes_in_tree(survey, rule, left, right, edges, trail)
+}
+
+// Pairs each slot with the latest key under its left and the earliest under its right. This is for
+// a tree with a cycle, where neighbors that have equal keys can hide a key that's on the wrong
+// side.
+fn extremes_in_tree(
+  survey: Survey,
+  rule: Ordering,
+  left: Size,
+  right: Size,
+  edges: Graph,
+  trail: Trail,
+) -> List<Pair> {
+  var slots = survey.slots_with(rule.key)
+  slots.sort_with((a, b) => rule.key_of(survey, a) < rule.key_of(survey, b))
+  if rule.order is :decreasing | :non_increasing { slots.reverse() }
+  backward = slots.reversed()
+
+  // allow(slow-guard): The nodes are checked once for each search.
+  (earliest, latest) = (edges.first_goal(slots), edges.first_goal(backward))
+  var pairs = List<Pair>()
+  for slot in slots {
+    for link in survey.structure.links[slot] {
+      if link.field == left and latest[link.to] is some(at) {
+        pairs.push(Pair { earlier: backward[at], later: slot, trail })
+      } else if link.field == right and earliest[link.to] is some(at) {
+        pairs.push(Pair { earlier: slot, later: slots[at], trail })
       }
     }
   }

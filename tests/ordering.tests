@@ -130,3 +130,20 @@ test "a ring that nothing owns from outside starts at the slot that's nearest to
   snapshot.ordered(snapshot.number(turns, "hour", at => at), [next])
   expect snapshot.inspect().is_sound()
 }
+
+test "a key that a cycle puts on the wrong side is found, even if its neighbors are in order" {
+  last = each(5, 6)
+  var snapshot = Snapshot("tree")
+  nodes = snapshot.pool("node", 3, null: -1)
+  snapshot.link(header, "root", :shares, nodes, _ => 0)
+  left = snapshot.link(nodes, "left", :shares, nodes, at => [1, -1, -1][at])
+  right = snapshot.link(nodes, "right", :shares, nodes, at => [2, 0, -1][at])
+  key = snapshot.number(nodes, "key", at => [5, 5, last][at])
+  snapshot.search_tree(key, left, right, :non_decreasing)
+  expect snapshot.inspect().findings.map(finding => finding.cause.message)
+    == if last == 5 {
+      []
+    } else {
+      ["node[2].key is 6, but has to be at most node[0].key, which is 5"]
+    }
+}
