@@ -1,0 +1,230 @@
+// Garbage is hardly ever sound, and it's nearly sound structures that show a missed fault or a
+// false alarm. So this draws any pools, fields and rules, and mends them a field at a time, keeping
+// each change that the model finds no worse. Every world on the way has to get the model's verdict.
+import inspector { Combine, Order, Role }
+import random { Rng }
+import ./breaches { Model }
+import ./verdicts { disagreements }
+import ./worlds { Array, Links, Numbers, Rule, World }
+
+const max_slots = 5
+const changes = 300
+
+// These make a sum overflow part of the way, or altogether.
+const extremes: [i128] = [i128.max_value(), i128.min_value(), -i128.max_value(), 1, -1, 0]
+
+test "each world on the way from garbage to soundness gets the model's verdict" (seed: u64) {
+  set_time_limit(120s)
+  mend(seed, world => {
+    report = world.inspect()
+    expect disagreements(world, report) == []
+    expect report.describe().lines().size > report.findings.first_items(10).size
+  })
+}
+
+// The test above could pass by only ever seeing wrecks. These runs are known not to.
+test "each rule gets the model's verdict where all are kept, and where it alone is broken" {
+  set_time_limit(120s)
+  var kept = Set<(Text, u64)>(), broken = Set<(Text, u64)>()
+  for seed in u64(0)..500 {
+    mend(seed, world => {
+      expect disagreements(world, world.inspect()) == []
+      model = Model(world)
+      faults = model.breaches().size
+      for rule in world.rules {
+        if faults == 0 {
+          kept.add((name_of(rule), seed))
+        } else if model.breaches_of(rule).size == faults {
+          broken.add((name_of(rule), seed))
+        }
+      }
+    })
+  }
+
+  for runs in [kept, broken] {
+    by_rule = runs.keys().group_by(run => run.0)
+    expect by_rule.size == 11 and by_rule.all((_, seeds) => seeds.size >= 10)
+  }
+}
+
+fn name_of(rule: Rule) -> Text { "{rule}".cut('(').0 }
+
+fn mend(seed: u64, visit: fn(World)) {
+  var rng = random.new(seed)
+  var world = draw_world(edit rng)
+  var faults = Model(world).breaches().size
+  for _ in 0..changes {
+    next = changed(world, edit rng)
+    visit(next)
+    next_faults = Model(next).breaches().size
+    if next_faults <= faults {
+      world = next
+      faults = next_faults
+    }
+  }
+}
+
+fn changed(take world: World, edit rng: Rng) -> World {
+  var next = world
+  if rng.chance(0.6) {
+    edit field = next.links[rng.below(next.links.size)]
+    if not field.cells.is_empty() {
+      field.cells[rng.below(field.cells.size)] = draw_cell(next.arrays[field.to], field, edit rng)
+    }
+  } else if rng.chance(0.8) {
+    edit values = next.numbers[rng.below(next.numbers.size)].values
+    if not values.is_empty() { values[rng.below(values.size)] = draw_number(edit rng) }
+  } else {
+    edit array = next.arrays[1 + rng.below(next.arrays.size - 1)]
+    if array.size > 0 {
+      at = rng.below(array.size)
+      if edit array.marks is some(marks) { marks[at] = rng.chance(0.3) }
+      array.generations[at] = Int(rng.chance(0.2))
+    }
+  }
+
+  next
+}
+
+fn draw_world(edit rng: Rng) -> World {
+  var world = World { arrays: [Array { size: 1 }] }
+  for _ in 0..rng.between(1, 2) {
+    size = if rng.chance(0.03) { 0 } else { rng.between(1, max_slots) }
+    world.arrays.push(Array {
+      size,
+      null: pick([none, -1, -1, 0], edit rng),
+      generations: List.filled(size, 0),
+      marks: if rng.chance(0.25) { List.filled_by(size, _ => rng.chance(0.3)) } else { none },
+      is_all_in_use: rng.chance(0.4),
+    })
+
+    pool = world.arrays.size - 1
+    _ = world.add_links(0, pool, pick([:owns, :shares], edit rng), rng.chance(0.3), edit rng)
+    if rng.chance(0.3) {
+      head = world.add_links(0, pool, :frees, rng.chance(0.3), edit rng)
+      next = world.add_links(pool, pool, :frees, false, edit rng)
+      if rng.chance(0.2) { world.rules.push(:ring(next)) }
+      if rng.chance(0.5) {
+        world.rules.push(:count(world.number(0, edit rng), head, [next], none))
+      }
+    }
+  }
+
+  _ = world.number(1, edit rng)
+  for _ in 0..rng.between(1, 3) { world.rules.append(world.draw_rules(edit rng)) }
+  world
+}
+
+// Adds any fields that the rules need and the world lacks.
+fn World.draw_rules(edit self, edit rng: Rng) -> List<Rule> {
+  pool = 1 + rng.below(@arrays.size - 1)
+  other = 1 + rng.below(@arrays.size - 1)
+  holder = rng.below(@arrays.size)
+  order = pick(Order.all, edit rng)
+  match rng.below(12) {
+    0 => [:required(@link(holder, pool, edit rng))]
+    1 => [:ring(@single(pool, pool, edit rng))]
+    2 => [:mirror(@link(pool, other, edit rng), @some_links(other, pool, 1, edit rng))]
+    3 => {
+      along = @some_links(pool, pool, 0, edit rng)
+      [:points_back(@single(pool, other, edit rng), @link(other, pool, edit rng), along)]
+    }
+    4 => {
+      first: List<Size> = [@single(pool, pool, edit rng), @single(pool, other, edit rng)]
+      is_loop = pool == other and rng.chance(0.5)
+      [:paths_meet(first, if is_loop { [] } else { [@single(pool, other, edit rng)] })]
+    }
+    5 => {
+      own = if rng.chance(0.6) { some(@number(pool, edit rng)) } else { none }
+      combine =
+        pick(if own is none { [Combine.sum, :height][..] } else { Combine.all[..] }, edit rng)
+      [:total(@number(pool, edit rng), @some_links(pool, pool, 1, edit rng), combine, own)]
+    }
+    6 => {
+      amount = if rng.chance(0.4) { some(@number(pool, edit rng)) } else { none }
+      along = @some_links(pool, pool, 0, edit rng)
+      [:count(@number(holder, edit rng), @link(holder, pool, edit rng), along, amount)]
+    }
+    7 => {
+      next = @single(pool, pool, edit rng)
+      [:tail(@single(holder, pool, edit rng), @single(holder, pool, edit rng), next)]
+    }
+    8 => [:ref_count(@number(pool, edit rng), @some_links(holder, pool, 1, edit rng))]
+    9 => [:ordered(@number(pool, edit rng), @some_links(pool, pool, 1, edit rng), order)]
+    10 => {
+      next = @single(pool, pool, edit rng)
+      along = @some_links(pool, pool, 0, edit rng) + [next]
+      [:ring(next), :ordered(@number(pool, edit rng), along, order)]
+    }
+    else => {
+      left = @single(pool, pool, edit rng)
+      right = @add_links(pool, pool, draw_role(edit rng), false, edit rng)
+      [:search_tree(@number(pool, edit rng), left, right, order)]
+    }
+  }
+}
+
+fn World.some_links(edit self, from: Size, to: Size, least: Size, edit rng: Rng) -> List<Size> {
+  var links = List<Size>()
+  for _ in 0..rng.between(least, 2) { links.push(@link(from, to, edit rng)) }
+  links
+}
+
+fn World.link(edit self, from: Size, to: Size, edit rng: Rng) -> Size {
+  if rng.chance(0.75) { return @single(from, to, edit rng) }
+  @add_links(from, to, draw_role(edit rng), true, edit rng)
+}
+
+// Rules often share a field, so that they bear on each other.
+fn World.single(edit self, from: Size, to: Size, edit rng: Rng) -> Size {
+  at = rng.below(@links.size)
+  field = @links[at]
+  if (field.from, field.to) == (from, to) and field.role != :frees and not field.is_list {
+    return at
+  }
+
+  @add_links(from, to, draw_role(edit rng), false, edit rng)
+}
+
+fn World.add_links(
+  edit self,
+  from: Size,
+  to: Size,
+  role: Role,
+  is_list: Bool,
+  edit rng: Rng,
+) -> Size {
+  var field = Links { from, to, role, cells: [], is_list, is_handle: rng.chance(0.2) }
+  field.cells = List.filled_by(@arrays[from].size, _ => draw_cell(@arrays[to], field, edit rng))
+  @links.push(field)
+  @links.size - 1
+}
+
+fn World.number(edit self, array: Size, edit rng: Rng) -> Size {
+  if @numbers.find_where(field => field.array == array) is some(at) and rng.chance(0.2) {
+    return at
+  }
+
+  values = List.filled_by(@arrays[array].size, _ => draw_number(edit rng))
+  @numbers.push(Numbers { array, values })
+  @numbers.size - 1
+}
+
+fn draw_role(edit rng: Rng) -> Role { pick([:owns, :shares, :refers], edit rng) }
+
+fn draw_cell(target: Array, field: Links, edit rng: Rng) -> List<Int> {
+  count = if field.is_list { rng.below(4) } else { Int(rng.chance(0.8)) }
+  List.filled_by(count, _ => {
+    if target.size > 0 and rng.chance(0.9) {
+      rng.below(target.size)
+    } else {
+      pick([-1, 9], edit rng)
+    }
+  })
+}
+
+fn draw_number(edit rng: Rng) -> i128 {
+  if rng.chance(0.15) { pick(extremes, edit rng) } else { rng.below(5) }
+}
+
+fn pick<T: Copy>(choices: [T], edit rng: Rng) -> T { choices[rng.below(choices.size)] }
