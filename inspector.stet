@@ -70,13 +70,13 @@ pub fn Snapshot.pool_with_generations(
   null: i128? = none,
 ) -> Pool {
   pool = @pool(name, size, null)
-  @structure.pools[pool.id].generations = List.filled_by(size, index => generation(index))
+  @structure.set_generations(pool.id, List.filled_by(size, index => generation(index)))
   pool
 }
 
 // Makes each slot of the pool that isn't free a root, as the faces of a mesh are.
 pub fn Snapshot.all_in_use(edit self, pool: Pool) {
-  @each_slot(pool, (edit structure, slot, _) => { structure.anchors[slot] = :unless_free })
+  @each_slot(pool, (edit structure, slot, _) => structure.anchor(slot))
 }
 
 // Declares a flag or a tag that says that a slot is free.
@@ -85,9 +85,9 @@ pub fn Snapshot.free_mark(edit self, pool: Pool, name: Str, is_free: fn(Size) ->
   if @structure.pools[pool.id].mark_field is not none { panic("a pool has only one free mark") }
 
   field = @add_field(Field { name, pool: pool.id, content: :free_marks })
-  @structure.pools[pool.id].mark_field = field
+  @structure.set_mark_field(pool.id, field)
   @each_slot(pool, (edit structure, slot, index) => {
-    if is_free(index) { structure.is_marked_free[slot] = true }
+    if is_free(index) { structure.mark_free(pool.id, slot) }
   })
 }
 
@@ -403,6 +403,8 @@ fn Snapshot.has_generations(self, pool: Pool) -> Bool {
 }
 
 fn Snapshot.add_field(edit self, take field: Field) -> Size {
+  proved require field.fits(@structure.pools)
+
   is_new = @structure.fields.all(other => other.pool != field.pool or other.name != field.name)
   if not is_new { panic("each field of a pool needs a name of its own") }
   @structure.add_field(field)
@@ -416,6 +418,7 @@ fn Snapshot.add_link_field(
   to: Pool,
   is_list: Bool,
 ) -> LinkField {
+  if max(from.id, to.id) >= @structure.pools.size { panic("the pool is from another snapshot") }
   if to == header { panic("a link can't lead to the header") }
   if role == :frees and from != header and from != to {
     panic("a free list starts in the header, and then stays in one pool")

@@ -63,14 +63,73 @@ pub data Field {
 pub const header_slot = 0
 pub const header_pool = 0
 
-pub data Structure {
-  pools: List<Pool>,
-  fields: List<Field> = [],
+// Whatever the user's links held, each number in here is that of a slot, a field or a pool that
+// exists. That's what lets the checks follow links without testing them again.
+pub type Structure {
+  pub readonly pools: List<Pool>,
+  pub readonly fields: List<Field> = [],
   // These have an item for each slot. A slot's links are in the order of their fields.
-  links: List<List<Link>>,
-  anchors: List<Anchor>,
-  is_marked_free: List<Bool>,
-  broken: Map<Cell, List<BrokenLink>> = Map(),
+  pub readonly links: List<List<Link>>,
+  pub readonly anchors: List<Anchor>,
+  pub readonly is_marked_free: List<Bool>,
+  pub readonly broken: Map<Cell, List<BrokenLink>> = Map(),
+}
+  claim @anchors.size == @links.size and @is_marked_free.size == @links.size
+
+  // The pools share out the slots, and the header's comes first.
+  claim @pools.size > 0 and @pools[0].first == 0 and @pools[0].size == 1
+  claim @pools.size > 0 and @pools[0].mark_field is none
+  claim every pool in @pools { pool.first + pool.size <= @links.size }
+  claim every slot in 0..@links.size { @pools.any(pool => pool.has(slot)) }
+  claim every j, later in @pools {
+    every i in 0..j { @pools[i].first + @pools[i].size <= later.first }
+  }
+
+  claim every pool in @pools { (pool.mark_field else -1) < @fields.size }
+  claim every field in @fields { field.fits(@pools) }
+
+  // A link leads into the pool that its field says, and not to the header or a sentinel.
+  claim every links in @links {
+    every link in links {
+      link.field < @fields.size
+        and @fields[link.field].content is :links(role, pool)
+        and role == link.role
+        and pool < @pools.size
+        and @pools[pool].has(link.to)
+        and link.to < @anchors.size
+        and @anchors[link.to] != :fixed
+    }
+  }
+
+  claim every links in @links {
+    every j, later in links {
+      every i in 0..j { links[i].field <= later.field }
+    }
+  }
+
+  // Nor can those be marked free, and only a pool that has a mark has marked slots.
+  claim every slot, is_marked in @is_marked_free { not is_marked or @anchors.get(slot) != :fixed }
+
+  claim every pool in @pools {
+    every slot in pool.first..pool.first + pool.size {
+      pool.mark_field is not none or @is_marked_free.get(slot) != true
+    }
+  }
+
+  claim every cell, links in @broken {
+    cell.slot < @links.size
+      and cell.field < @fields.size
+      and @fields[cell.field].content is :links(_, _)
+      and every link in links { not (link is :stale(stale) and stale.slot >= @links.size) }
+  }
+
+pub spec fn Field.fits(self, pools: [Pool]) -> Bool {
+  @pool < pools.size and match @content {
+    :links(_, to) => to < pools.size
+    :free_marks => true
+    :numbers(values) =>
+      values.size == pools[@pool].size and (@labels?.size else values.size) == values.size
+  }
 }
 
 pub fn Structure.new(name: Str) -> Structure {
@@ -97,12 +156,39 @@ pub fn Structure.add_pool(edit self, name: Str, size: Size, null: i128?) -> Size
 
 // Returns the new field's number.
 pub fn Structure.add_field(edit self, take field: Field) -> Size {
+  proved require field.fits(@pools)
+
   @fields.push(field)
   @fields.size - 1
 }
 
-// Records that a cell holds this index, or a handle if there's a generation too.
+pub fn Structure.set_generations(edit self, pool: Size, take generations: List<i128>) {
+  @pools[pool].generations = generations
+}
+
+pub fn Structure.set_mark_field(edit self, pool: Size, field: Size) {
+  require pool != header_pool, field < @fields.size
+
+  @pools[pool].mark_field = field
+}
+
+// Makes a slot a root unless it's free. The header is one whatever it's told.
+pub fn Structure.anchor(edit self, slot: Size) {
+  if @anchors[slot] == :loose { @anchors[slot] = :unless_free }
+}
+
+pub fn Structure.mark_free(edit self, pool: Size, slot: Size) {
+  require pool < @pools.size, slot < @anchors.size
+  require @pools[pool].has(slot), @pools[pool].mark_field is not none, @anchors[slot] != :fixed
+
+  @is_marked_free[slot] = true
+}
+
+// Records that a cell of the latest field holds this index, or a handle if there's a generation
+// too.
 pub fn Structure.add_link(edit self, cell: Cell, index: i128, generation: i128? = none) {
+  require cell.slot < @links.size, cell.field == @fields.size - 1
+
   (role, target_pool) = @link_type(cell.field)
   pool = @pools[target_pool]
   if pool.is_null(index) { return }
@@ -115,10 +201,14 @@ pub fn Structure.add_link(edit self, cell: Cell, index: i128, generation: i128? 
     }
   }
 
+  if @anchors[to] == :fixed { panic("no link leads to the header or a sentinel") }
   @links[cell.slot].push(Link { field: cell.field, role, to })
 }
 
 fn Structure.add_broken(edit self, cell: Cell, link: BrokenLink) {
+  proved require cell.slot < @links.size and @has_links(cell.field)
+  proved require not (link is :stale(stale) and stale.slot >= @links.size)
+
   @broken.get_or_insert(cell, []).push(link)
 }
 
@@ -232,4 +322,14 @@ pub fn Pool.slot_at(self, index: i128) -> Size? {
 
   if index < 0 or index >= @size { return none }
   @first + Int(index)
+}
+
+// ## Words for claims
+
+pub spec fn Structure.has_cell(self, cell: Cell) -> Bool {
+  cell.slot < @links.size and cell.field < @fields.size
+}
+
+pub spec fn Structure.has_links(self, field: Size) -> Bool {
+  field < @fields.size and @fields[field].content is :links(_, _)
 }
