@@ -49,6 +49,7 @@ pub type NumberField { id: Size, pool: Pool }
 pub const header: Pool = Pool { id: structure.header_pool }
 
 pub type Snapshot { structure: Structure, rules: Rules = Rules {} }
+  claim @rules.fit(@structure)
 
 // The name is what reports call the header, as in "tree.root".
 pub fn Snapshot.new(name: Str) -> Snapshot { Snapshot { structure: Structure.new(name) } }
@@ -205,11 +206,15 @@ pub fn Snapshot.key<K: Ordered + Shown + Owned>(
 }
 
 // The field is never empty.
-pub fn Snapshot.required(edit self, field: LinkField) { @rules.required.push_unique(field.id) }
+pub fn Snapshot.required(edit self, field: LinkField) {
+  @need_own([field])
+  @rules.required.push_unique(field.id)
+}
 
 // Following the field from any slot leads back to that slot. If the field owns, then a whole ring
 // may have one owner from outside.
 pub fn Snapshot.ring(edit self, next: LinkField) {
+  @need_own([next])
   if not @is_chain(next) {
     panic("a ring is made of single links that stay in one pool")
   }
@@ -221,6 +226,7 @@ pub fn Snapshot.ring(edit self, next: LinkField) {
 // `back` leads from b to a exactly when one of `forwards` leads from a to b. So `parent` mirrors
 // `left` and `right`, `prev` mirrors `next`, and `twin` mirrors itself.
 pub fn Snapshot.mirror(edit self, back: LinkField, forwards: [LinkField]) {
+  @need_own([back] + forwards)
   if forwards.is_empty() { panic("a mirror needs a link to mirror") }
   for forward in forwards { need_opposite(back, forward) }
 
@@ -232,6 +238,7 @@ pub fn Snapshot.mirror(edit self, back: LinkField, forwards: [LinkField]) {
 // leads to the slot that holds `entry`. So each edge around a face names that face. The rule says
 // nothing of the pool's other slots.
 pub fn Snapshot.points_back(edit self, back: LinkField, entry: LinkField, along: [LinkField] = []) {
+  @need_own([back, entry] + along)
   need_opposite(back, entry)
   need_within(entry.to, along)
   if not along.is_empty() and @is_list(back) {
@@ -247,6 +254,7 @@ pub fn Snapshot.points_back(edit self, back: LinkField, entry: LinkField, along:
 // From any slot, the two paths end at the same place, unless one meets an empty link. In a mesh,
 // `[next, origin]` meets `[twin, origin]`. An empty `second` stays where it starts.
 pub fn Snapshot.paths_meet(edit self, first: [LinkField], second: [LinkField]) {
+  @need_own(first + second)
   if first.is_empty() { panic("the first path can't be empty") }
   end = @path_end(first[0].from, first)
   if end is none { panic("a path is made of single links that join up") }
@@ -267,6 +275,7 @@ pub fn Snapshot.total(
   combine: Combine = :sum,
   own: NumberField? = none,
 ) {
+  @need_own(children, total, own)
   need_within(total.pool, children)
   if own is some(field) and field.pool != total.pool {
     panic("`own` has to be in the total's pool")
@@ -292,6 +301,7 @@ pub fn Snapshot.count(
   along: [LinkField] = [],
   amount: NumberField? = none,
 ) {
+  @need_own([entry] + along, count, amount)
   if count.pool != entry.from { panic("a count has to be in the same pool as its entry") }
   if not all_stay_in(entry.to, along) { panic("`along` has to stay in the pool that's counted") }
   if amount is some(field) and field.pool != entry.to {
@@ -314,6 +324,7 @@ pub fn Snapshot.count(
 
 // `tail` leads to the last slot of the chain that starts at `head`, and is empty if `head` is.
 pub fn Snapshot.tail(edit self, tail: LinkField, head: LinkField, next: LinkField) {
+  @need_own([tail, head, next])
   if tail.from != head.from or tail.to != head.to {
     panic("a tail and its head go between the same pools")
   }
@@ -327,6 +338,7 @@ pub fn Snapshot.tail(edit self, tail: LinkField, head: LinkField, next: LinkFiel
 
 // `count` is the number of these links that lead to its slot, from slots that are in use.
 pub fn Snapshot.ref_count(edit self, count: NumberField, links: [LinkField]) {
+  @need_own(links, count)
   if links.any(field => field.to != count.pool) {
     panic("the links have to lead to the count's pool")
   }
@@ -344,6 +356,7 @@ pub fn Snapshot.ordered(
   links: [LinkField],
   order: Order = :non_decreasing,
 ) {
+  @need_own(links, key)
   need_within(key.pool, links)
   @rules.orderings.push_unique(Ordering { key: key.id, order, shape: :along(ids(links)) })
 }
@@ -356,6 +369,7 @@ pub fn Snapshot.search_tree(
   right: LinkField,
   order: Order = :increasing,
 ) {
+  @need_own([left, right], key)
   if left == right or not @is_chain(left) or not @is_chain(right) {
     panic("a search tree has two single links")
   }
@@ -377,6 +391,33 @@ pub fn Snapshot.inspect(take self) -> Report {
   survey = Survey { structure: take @structure, census }
   faults = @rules.check(survey)
   Report.new(survey, faults)
+}
+
+// A field from another snapshot is refused here, so that it can't make `inspect` panic later.
+fn Snapshot.need_own(
+  self,
+  links: [LinkField],
+  number: NumberField? = none,
+  other_number: NumberField? = none,
+) {
+  is_own = links.all(field => @has_link_field(field))
+    and @has_number_field(number)
+    and @has_number_field(other_number)
+  if not is_own { panic("the field is from another snapshot") }
+}
+
+fn Snapshot.has_link_field(self, field: LinkField) -> Bool {
+  declared = @structure.fields.get(field.id) else return false
+  declared.pool == field.from.id
+    and declared.content is :links(role, to)
+    and role == field.role
+    and to == field.to.id
+}
+
+fn Snapshot.has_number_field(self, number: NumberField?) -> Bool {
+  field = number else return true
+  declared = @structure.fields.get(field.id) else return false
+  declared.pool == field.pool.id and declared.content is :numbers(_)
 }
 
 // Whether a field holds at most one link, which leads into its own pool.

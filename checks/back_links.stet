@@ -10,9 +10,20 @@ pub data Answer {
   is_mutual: Bool = false,  // There's also a rule for the other direction.
 }
 
+pub spec fn Answer.fits(self, structure: Structure) -> Bool {
+  @forwards.all(field => structure.has_links(field))
+    and @backs.all(field => structure.has_links(field))
+}
+
 // Among the slots that `entry` leads to, and those that `along` leads to from there, the link in
 // `back` is the same at both ends of each link in `along`.
 pub data Agreement { back: Size, entry: Size, along: List<Size> }
+
+pub spec fn Agreement.fits(self, structure: Structure) -> Bool {
+  structure.has_links(@back)
+    and structure.has_links(@entry)
+    and @along.all(field => structure.has_links(field))
+}
 
 pub fn check_answer(survey: Survey, rule: Answer, edit faults: Faults) {
   structure = survey.structure

@@ -1,7 +1,7 @@
 // Checks what the holder of a list, a ring or a tree records about it: its length and its last
 // slot.
 import ../core/faults { Fault, Faults }
-import ../core/structure { Cell }
+import ../core/structure { Cell, Structure }
 import ../core/sums { Sum }
 import ../core/survey { Survey }
 import ../core/trail { Accused, Trail }
@@ -11,8 +11,22 @@ import ./totals { correction }
 // `amount`, it adds up that field of theirs instead.
 pub data Count { field: Size, entry: Size, along: List<Size>, amount: Size? }
 
+pub spec fn Count.fits(self, structure: Structure) -> Bool {
+  structure.has_numbers(@field)
+    and structure.has_links(@entry)
+    and structure.are_in_one_pool(@field, @entry)
+    and @along.all(field => structure.has_links(field))
+    and if @amount is some(amount) {
+      structure.has_numbers(amount) and structure.leads_to(@entry, amount)
+    }
+}
+
 // `field` leads to the last slot of the chain that starts at `entry`.
 pub data Tail { field: Size, entry: Size, next: Size }
+
+pub spec fn Tail.fits(self, structure: Structure) -> Bool {
+  structure.has_links(@field) and structure.has_links(@entry) and structure.has_links(@next)
+}
 
 // What's found by following links from a slot.
 data Summary {

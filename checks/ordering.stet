@@ -1,7 +1,7 @@
 // Checks the order of keys, in lists, heaps and search trees.
 import graph { Graph }
 import ../core/faults { Fault, Faults }
-import ../core/structure { Cell }
+import ../core/structure { Cell, Structure }
 import ../core/survey { Survey }
 import ../core/trail { Accused, Trail }
 
@@ -25,6 +25,13 @@ fn Order.allows(self, earlier: i128, later: i128) -> Bool {
 pub type Shape = along(List<Size>) | search_tree(Size, Size)
 
 pub data Ordering { key: Size, order: Order, shape: Shape }
+
+pub spec fn Ordering.fits(self, structure: Structure) -> Bool {
+  structure.has_numbers(@key) and match @shape {
+    :along(fields) => fields.all(field => structure.leads_to(field, @key))
+    :search_tree(left, right) => structure.leads_to(left, @key) and structure.leads_to(right, @key)
+  }
+}
 
 // Two slots whose keys have to be in order, and the suspect links between them.
 data Pair { earlier: Size, later: Size, trail: Trail }

@@ -6,6 +6,12 @@ import ../core/survey { Survey }
 // Each path is a list of fields that hold one link. The first isn't empty.
 pub data Meeting { first: List<Size>, second: List<Size> }
 
+pub spec fn Meeting.fits(self, structure: Structure) -> Bool {
+  @first.size > 0
+    and @first.all(field => structure.has_links(field))
+    and @second.all(field => structure.has_links(field))
+}
+
 pub fn check_meeting(survey: Survey, rule: Meeting, edit faults: Faults) {
   structure = survey.structure
   var cells = List<Cell>()

@@ -1,11 +1,15 @@
 // Checks that a slot knows how many links lead to it.
 import ../core/faults { Fault, Faults }
-import ../core/structure { Cell }
+import ../core/structure { Cell, Structure }
 import ../core/survey { Survey }
 import ../core/trail { Accused, Trail }
 
 // Only the links of slots that are in use count.
 pub data RefCount { field: Size, links: List<Size> }
+
+pub spec fn RefCount.fits(self, structure: Structure) -> Bool {
+  structure.has_numbers(@field) and @links.all(field => structure.has_links(field))
+}
 
 data Incoming {
   count: Size = 0,

@@ -1,6 +1,6 @@
 // Checks the totals that each slot caches of its subtree, such as sizes and heights.
 import ../core/faults { Fault, Faults }
-import ../core/structure { Cell }
+import ../core/structure { Cell, Structure }
 import ../core/sums { Sum, fits }
 import ../core/survey { Survey }
 import ../core/trail { Accused }
@@ -15,6 +15,14 @@ pub type Combine =
 
 // Without a field for it, each slot's own amount is 1.
 pub data Total { field: Size, children: List<Size>, combine: Combine, own: Size? }
+
+pub spec fn Total.fits(self, structure: Structure) -> Bool {
+  structure.has_numbers(@field)
+    and @children.all(child => structure.leads_to(child, @field))
+    and if @own is some(own) {
+      structure.has_numbers(own) and structure.are_in_one_pool(own, @field)
+    }
+}
 
 // An inherited error has the position of the child that it came from.
 type Verdict = right | inherited(Size) | wrong

@@ -13,6 +13,7 @@ import ./faults { Faults }
 import ./heads { Records, suspect_empty_heads }
 import ./leftovers
 import ./pairing { pair_losses }
+import ./structure { Structure }
 import ./survey { Survey }
 import ./trail { Accused }
 
@@ -28,6 +29,20 @@ pub data Rules {
   tails: List<Tail> = [],
   ref_counts: List<RefCount> = [],
   orderings: List<Ordering> = [],
+}
+
+// Whether each rule is about fields that the structure has, of the kinds that its check reads.
+pub spec fn Rules.fit(self, structure: Structure) -> Bool {
+  @required.all(field => structure.has_links(field))
+    and @rings.all(field => structure.has_links(field))
+    and @answers.all(rule => rule.fits(structure))
+    and @agreements.all(rule => rule.fits(structure))
+    and @meetings.all(rule => rule.fits(structure))
+    and @totals.all(rule => rule.fits(structure))
+    and @counts.all(rule => rule.fits(structure))
+    and @tails.all(rule => rule.fits(structure))
+    and @ref_counts.all(rule => rule.fits(structure))
+    and @orderings.all(rule => rule.fits(structure))
 }
 
 // A fault can only be a consequence of an earlier one, so the checks go from the deepest kind of

@@ -333,3 +333,19 @@ pub spec fn Structure.has_cell(self, cell: Cell) -> Bool {
 pub spec fn Structure.has_links(self, field: Size) -> Bool {
   field < @fields.size and @fields[field].content is :links(_, _)
 }
+
+pub spec fn Structure.has_numbers(self, field: Size) -> Bool {
+  field < @fields.size and @fields[field].content is :numbers(_)
+}
+
+pub spec fn Structure.are_in_one_pool(self, field: Size, other: Size) -> Bool {
+  field < @fields.size and other < @fields.size and @fields[field].pool == @fields[other].pool
+}
+
+// Whether a field's links lead to slots that have the other field.
+pub spec fn Structure.leads_to(self, field: Size, other: Size) -> Bool {
+  field < @fields.size
+    and other < @fields.size
+    and @fields[field].content is :links(_, pool)
+    and pool == @fields[other].pool
+}

@@ -1,0 +1,46 @@
+// A mistake in a declaration panics at once, and so can't make the inspection panic.
+import inspector { Snapshot, header }
+import runtime
+import sim
+import tasks
+
+// Returns the message of the panic that ends `run`, if one does.
+fn panic_in(run: concurrent fn()) -> Text? {
+  sim.allow_panics(1)
+  tasks.isolated(() => run()) catch _ { return runtime.last_stop()?.message }
+  none
+}
+
+test "a field from another snapshot is refused where it's used" {
+  rule = each(0..11)
+  message = panic_in(() => {
+    var other = Snapshot("list")
+    items = other.pool("item", 1)
+    (left, right) = (
+      other.link(items, "left", :refers, items, _ => none),
+      other.link(items, "right", :refers, items, _ => none),
+    )
+
+    size = other.number(items, "size", _ => 1)
+
+    // This one has as many fields, but of other kinds.
+    var snapshot = Snapshot("list")
+    for name in ["a", "b"] { snapshot.number(header, name, _ => 0) }
+    snapshot.link(header, "c", :owns, snapshot.pool("item", 1), _ => 0)
+    match rule {
+      0 => snapshot.required(left)
+      1 => snapshot.ring(left)
+      2 => snapshot.mirror(left, [right])
+      3 => snapshot.points_back(left, right)
+      4 => snapshot.paths_meet([left], [])
+      5 => snapshot.total(size, [])
+      6 => snapshot.count(size, left)
+      7 => snapshot.tail(left, left, right)
+      8 => snapshot.ref_count(size, [])
+      9 => snapshot.ordered(size, [])
+      else => snapshot.search_tree(size, left, right)
+    }
+  })
+
+  expect message == "the field is from another snapshot"
+}
