@@ -1,0 +1,184 @@
+// A graph whose nodes are numbers, with the two searches that the checks are built from.
+//
+// The graph package has these too, but it doesn't claim what they return or that they never panic,
+// so nothing that used its answers could be proved. The tests compare the two.
+
+// The edges of node n lead to targets[offsets[n]..offsets[n + 1]].
+pub type Edges {
+  pub readonly size: Size,
+  pub readonly offsets: List<Size>,
+  pub readonly targets: List<Size>,
+}
+  claim @offsets.size == @size + 1 and divides_up(@offsets, @targets.size)
+  claim every target in @targets { target < @size }
+
+pub spec fn divides_up(offsets: [Size], count: Int) -> Bool {
+  (every offset in offsets { offset <= count })
+    and every i in 1..offsets.size { offsets[i - 1] <= offsets[i] }
+}
+
+pub fn Edges.new(take offsets: List<Size>, take targets: List<Size>) -> Edges {
+  proved require offsets.size > 0 and divides_up(offsets, targets.size)
+  proved require every target in targets { target < offsets.size - 1 }
+
+  Edges { size: offsets.size - 1, offsets, targets }
+}
+
+pub data Edge { from: Size, to: Size }
+
+// Each node's edges keep their order.
+pub fn Edges.of(size: Size, edges: [Edge]) -> Edges {
+  proved require size < 1 << 48
+  proved require every edge in edges { edge.from < size and edge.to < size }
+  claim never panics
+  claim result.size == size
+
+  var counts = List<Size>.filled(size, 0)
+  for at, edge in edges {
+    invariant every node in 0..size { counts[node] == edges[..at].count(each => each.from == node) }
+
+    counts[edge.from] += 1
+  }
+
+  var offsets: List<Size> = [0]
+  for node, count in counts {
+    invariant offsets.size == node + 1 and divides_up(offsets, edges.size)
+    invariant every n in 0..=node { offsets[n] == edges.count(each => each.from < n) }
+
+    offsets.push(offsets[node] + count)
+  }
+
+  var targets = List<Size>.filled(edges.size, 0), next = copy offsets
+  for at, edge in edges {
+    invariant every node in 0..size {
+      next[node] == offsets[node] + edges[..at].count(each => each.from == node)
+    }
+
+    invariant every target in targets { target < size }
+
+    prove edges[..at].count(each => each.from == edge.from)
+      < edges.count(each => each.from == edge.from)
+    prove next[edge.from] < offsets[edge.from + 1]
+    targets[next[edge.from]] = edge.to
+    next[edge.from] += 1
+  }
+
+  Edges { size, offsets, targets }
+}
+
+pub fn Edges.successors(self, node: Size) -> [Size] { @targets[@offsets[node]..@offsets[node + 1]] }
+
+pub fn Edges.reversed(self) -> Edges {
+  claim never panics
+  claim result.size == @size
+
+  var edges = List<Edge>()
+  for node in 0..@size {
+    for target in @successors(node) { edges.push(Edge { from: target, to: node }) }
+  }
+
+  Edges.of(@size, edges)
+}
+
+// A node that a search has entered, and the next of its edges to follow.
+data Step { node: Size, edge: Size }
+
+// Returns the nodes that `starts` lead to, each after its children. The exception is an edge that
+// closes a cycle, whose target comes no earlier than its source.
+pub fn Edges.postorder(self, starts: [Size]) -> List<Size> {
+  proved require every start in starts { start < @size }
+  claim never panics
+  claim terminates
+  claim every node in result { node < @size and (starts.has(node) or @targets.has(node)) }
+
+  var is_seen = List.filled(@size, false), order = List<Size>(), path = List<Step>()
+  for start in starts {
+    if is_seen[start] { continue }
+    is_seen[start] = true
+    path.push(Step { node: start, edge: @offsets[start] })
+    while path.last() is some(step) {
+      decreases (
+        is_seen.count(seen => not seen),
+        path.size,
+        max(@targets.size - (path.last()?.edge else 0), 0),
+      )
+
+      if step.edge >= @offsets[step.node + 1] {
+        order.push(step.node)
+        _ = path.pop()
+        continue
+      }
+
+      target = @targets[step.edge]
+      path[path.size - 1].edge += 1
+      if is_seen[target] { continue }
+      is_seen[target] = true
+      path.push(Step { node: target, edge: @offsets[target] })
+    }
+  }
+
+  order
+}
+
+// The nodes that some starts lead to, divided among those starts.
+pub data Territories {
+  // Each start is followed by the rest of its territory, nearest first.
+  order: List<Size>,
+  // For each node, the first of the starts that leads to it. If none does, it's the node itself.
+  start_of: List<Size>,
+}
+
+pub spec fn Territories.are_within(self, size: Int) -> Bool {
+  @start_of.size == size and @order.all(node => node < size) and @start_of.all(node => node < size)
+}
+
+pub fn Edges.territories(self, starts: [Size]) -> Territories {
+  proved require every start in starts { start < @size }
+  claim never panics
+  claim terminates
+  claim result.are_within(@size)
+  claim every node, start in result.start_of { start == node or starts.has(start) }
+
+  var is_seen = List.filled(@size, false), order = List<Size>(), done = 0
+  var start_of = List<Size>.filled_by(@size, node => node)
+  for start in starts {
+    if is_seen[start] { continue }
+    is_seen[start] = true
+    order.push(start)
+    while done < order.size {
+      decreases order.size - done + is_seen.count(seen => not seen)
+
+      spec work_left = order.size + is_seen.count(seen => not seen)
+      for target in @successors(order[done]) {
+        invariant order.size + is_seen.count(seen => not seen) == work_left
+
+        if is_seen[target] { continue }
+        is_seen[target] = true
+        start_of[target] = start
+        order.push(target)
+      }
+
+      done += 1
+    }
+  }
+
+  Territories { order, start_of }
+}
+
+// Returns the strongly connected components, by Kosaraju's algorithm: each territory is a whole
+// cycle, or a node that's on none. Each comes after all those that it leads to.
+pub fn Edges.cycles(self) -> Territories {
+  claim never panics
+  claim terminates
+  claim result.are_within(@size)
+
+  @territories(@reversed().tops_first())
+}
+
+// Returns all of the nodes, in an order in which the first that's left is one that only its own
+// cycle leads to.
+pub fn Edges.tops_first(self) -> List<Size> {
+  var nodes = @postorder(List.filled_by(@size, node => node))
+  nodes.reverse()
+  nodes
+}
