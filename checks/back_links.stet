@@ -76,15 +76,13 @@ pub fn check_agreements(survey: Survey, rules: [Agreement], edit faults: Faults)
 
 // Says for each slot whether the rule is about it.
 fn members(survey: Survey, rule: Agreement) -> List<Bool> {
-  var firsts = List<Int>()
+  var firsts = List<Size>()
   for slot in survey.slots_with(rule.entry) {
     for link in survey.structure.links_in(Cell { slot, field: rule.entry }) { firsts.push(link.to) }
   }
 
   var is_member = List.filled(survey.structure.links.size, false)
-
-  // allow(slow-guard): The nodes are checked once for the whole search.
-  _ = survey.graph_of(rule.along).mark_reached(edit is_member, firsts, (_, _) => true)
+  for slot in survey.graph_of(rule.along).territories(firsts).order { is_member[slot] = true }
   is_member
 }
 

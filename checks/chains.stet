@@ -40,8 +40,8 @@ fn Summary.add(edit self, sum: Sum?, trail: Trail) {
   @trail = @trail.join(trail)
 }
 
-// The slots of a cycle share one summary.
-data Summaries { cycle_of: List<u32>, of_cycles: List<Summary> }
+// The slots of a cycle share one summary, which is kept under one of them.
+data Summaries { cycle_of: List<Size>, of_cycles: List<Summary> }
 
 fn Summaries.at(self, slot: Size) -> Summary { @of_cycles[@cycle_of[slot]] }
 
@@ -58,27 +58,26 @@ fn summarize(
   pool = structure.pools[structure.link_type(entry).1]
   is_chain = along is [next] and not structure.fields[next].is_list
   edges = survey.graph_of(along)
-  cycles = edges.strongly_connected_components()
-  var summaries = List<Summary>()
-  for cycle in 0..cycles.count {
-    var summary = Summary {}
-    for slot in cycles.members(cycle) {
-      if not pool.has(slot) { continue }
-      own = if amount is some(field) { structure.number(Cell { slot, field }) } else { 1 }
-      summary.add(Sum.of(own), accused.trail(slot, along))
-      if is_chain and edges.successors(slot).is_empty() { summary.last = slot }
-      for target in edges.successors(slot) {
-        if cycles.labels[target] == cycle { continue }
-        rest = summaries[cycles.labels[target]]
-        summary.add(rest.sum, rest.trail)
-        summary.last = rest.last
-      }
+  cycles = edges.cycles()
+  var summaries = List.filled(edges.size, Summary {})
+  for slot in cycles.order {
+    if not pool.has(slot) { continue }
+    cycle = cycles.start_of[slot]
+    var summary = summaries[cycle]
+    own = if amount is some(field) { structure.number(Cell { slot, field }) } else { 1 }
+    summary.add(Sum.of(own), accused.trail(slot, along))
+    if is_chain and edges.successors(slot).is_empty() { summary.last = slot }
+    for target in edges.successors(slot) {
+      if cycles.start_of[target] == cycle { continue }
+      rest = summaries[cycles.start_of[target]]
+      summary.add(rest.sum, rest.trail)
+      summary.last = rest.last
     }
 
-    summaries.push(summary)
+    summaries[cycle] = summary
   }
 
-  Summaries { cycle_of: cycles.labels, of_cycles: summaries }
+  Summaries { cycle_of: cycles.start_of, of_cycles: summaries }
 }
 
 fn Summaries.from_entry(self, survey: Survey, entry: Cell, accused: Accused) -> Summary {

@@ -1,5 +1,5 @@
 // Checks the order of keys, in lists, heaps and search trees.
-import graph { Graph }
+import ../core/edges { Edges }
 import ../core/faults { Fault, Faults }
 import ../core/structure { Cell, Structure }
 import ../core/survey { Survey }
@@ -123,7 +123,7 @@ fn linked_pairs(
 // Returns the links that lead from the last slot of a ring to its first, which is the one that's
 // owned from outside, or else the nearest to a root.
 fn ring_ends(survey: Survey, field: Size) -> List<Cell> {
-  ring_of = survey.graph_of([field]).strongly_connected_components().labels
+  ring_of = survey.graph_of([field]).cycles().start_of
   var firsts = List<Size?>.filled(ring_of.size, none)
   for slot in survey.census.in_use.order {
     for link in survey.structure.links[slot] {
@@ -194,23 +194,25 @@ fn extremes_in_tree(
   rule: Ordering,
   left: Size,
   right: Size,
-  edges: Graph,
+  edges: Edges,
   trail: Trail,
 ) -> List<Pair> {
   var slots = survey.slots_with(rule.key)
   slots.sort_with((a, b) => rule.key_of(survey, a) < rule.key_of(survey, b))
   if rule.order is :decreasing | :non_increasing { slots.reverse() }
-  backward = slots.reversed()
-
-  // allow(slow-guard): The nodes are checked once for each search.
-  (earliest, latest) = (edges.first_goal(slots), edges.first_goal(backward))
+  parents = edges.reversed()
+  earliest = parents.territories(slots).start_of
+  latest = parents.territories(slots.reversed()).start_of
   var pairs = List<Pair>()
   for slot in slots {
     for link in survey.structure.links[slot] {
-      if link.field == left and latest[link.to] is some(at) {
-        pairs.push(Pair { earlier: backward[at], later: slot, trail })
-      } else if link.field == right and earliest[link.to] is some(at) {
-        pairs.push(Pair { earlier: slot, later: slots[at], trail })
+      if not survey.is_current(slot, link) { continue }
+      if link.field == left {
+        pairs.push(Pair { earlier: latest[link.to], later: slot, trail })
+      }
+
+      if link.field == right {
+        pairs.push(Pair { earlier: slot, later: earliest[link.to], trail })
       }
     }
   }

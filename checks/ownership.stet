@@ -1,7 +1,7 @@
 // Checks the links that want their targets to themselves, which are those that own and those that
 // free, and checks rings.
-import graph { Graph }
 import ../core/descent { children_first }
+import ../core/edges { Edge, Edges }
 import ../core/faults { Fault, Faults, Kind }
 import ../core/structure { Cell, Role, Structure }
 import ../core/survey { Survey }
@@ -14,7 +14,11 @@ pub fn check_exclusive(survey: Survey, role: Role, rings: [Size], edit faults: F
   structure = survey.structure
   slots = survey.holders(role).order
   own_rings = rings.filter(field => structure.link_type(field).0 == role)
-  units = survey.graph_of(own_rings).strongly_connected_components()
+  unit_of = if own_rings.is_empty() {
+    List<Size>.filled_by(structure.links.size, slot => slot)
+  } else {
+    survey.graph_of(own_rings).cycles().start_of
+  }
 
   var holds = List<Hold>()
   for slot in slots {
@@ -24,14 +28,14 @@ pub fn check_exclusive(survey: Survey, role: Role, rings: [Size], edit faults: F
       holds.push(Hold {
         cell,
         target: link.to,
-        from_unit: units.labels[slot],
-        to_unit: units.labels[link.to],
+        from_unit: unit_of[slot],
+        to_unit: unit_of[link.to],
       })
     }
   }
 
-  height = heights(units.count, holds, slots.map(slot => units.labels[slot]))
-  var first_hold = List<Size?>.filled(units.count, none), rivals = Map<Size, List<Hold>>()
+  height = heights(unit_of.size, holds, slots.map(slot => unit_of[slot]))
+  var first_hold = List<Size?>.filled(unit_of.size, none), rivals = Map<Size, List<Hold>>()
   for number, hold in holds {
     if height[hold.to_unit] >= height[hold.from_unit] {
       faults.add(cycle(structure, role, hold))
@@ -47,8 +51,7 @@ pub fn check_exclusive(survey: Survey, role: Role, rings: [Size], edit faults: F
 
 // Numbers the units so that every hold goes down, unless it closes a cycle.
 fn heights(unit_count: Size, holds: [Hold], units: [Size]) -> List<Size> {
-  edges = Graph.from_edges(unit_count, holds.map(hold => (hold.from_unit, hold.to_unit)))
-    else panic("a snapshot has at most 2^30 slots and links")
+  edges = Edges.of(unit_count, holds.map(hold => Edge { from: hold.from_unit, to: hold.to_unit }))
   var height = List<Size>.filled(unit_count, 0)
   for position, unit in children_first(edges, units) { height[unit] = position }
   height

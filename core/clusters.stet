@@ -1,5 +1,5 @@
 // Finds where damage that spreads along links began.
-import graph { Graph }
+import ./edges { Edge, Edges }
 
 // Splits the slots into as few clusters as it can, so that the first slot of each leads to the rest
 // of it. `spreads_to` may name other slots too, which are ignored. Where a cycle leaves a choice,
@@ -7,23 +7,16 @@ import graph { Graph }
 pub fn clusters(slots: [Size], spreads_to: fn(Size) -> List<Size>) -> List<List<Size>> {
   var node_of = Map<Size, Size>()
   for node, slot in slots { node_of[slot] = node }
-  spread = Graph.of(slots, (edit edges, slot) => {
+  var steps = List<Edge>()
+  for from, slot in slots {
     for target in spreads_to(slot) {
-      if node_of.get(target) is some(node) { edges.add(node) }
+      if node_of.get(target) is some(to) { steps.push(Edge { from, to }) }
     }
-  })
-
-  // In reverse postorder, the first node that's left is one that only its own cycle leads to.
-  // allow(slow-guard): The nodes are checked once for the whole search.
-  finished = spread.postorder(List.filled_by(slots.size, node => node))
-  var is_taken = List.filled(slots.size, false), found = List<List<u32>>()
-  for node in reverse finished {
-    if is_taken[node] { continue }
-
-    // allow(slow-guard): There's only one node to check.
-    found.push(spread.mark_reached(edit is_taken, [Int(node)], (_, _) => true))
   }
 
+  edges = Edges.of(slots.size, steps)
+  reached = edges.territories(edges.tops_first())
+  var found = reached.order.chunks_by(node => reached.start_of[node]).list()
   found.sort_by_int(nodes => nodes[0])
   found.map(nodes => nodes.map(node => slots[node]))
 }

@@ -28,7 +28,6 @@ pub data Edge { from: Size, to: Size }
 
 // Each node's edges keep their order.
 pub fn Edges.of(size: Size, edges: [Edge]) -> Edges {
-  proved require size < 1 << 48
   proved require every edge in edges { edge.from < size and edge.to < size }
   claim never panics
   claim result.size == size
@@ -41,6 +40,7 @@ pub fn Edges.of(size: Size, edges: [Edge]) -> Edges {
   }
 
   var offsets: List<Size> = [0]
+  offsets.reserve(size)
   for node, count in counts {
     invariant offsets.size == node + 1 and divides_up(offsets, edges.size)
     invariant every n in 0..=node { offsets[n] == edges.count(each => each.from < n) }
@@ -73,6 +73,7 @@ pub fn Edges.reversed(self) -> Edges {
   claim result.size == @size
 
   var edges = List<Edge>()
+  edges.reserve(@targets.size)
   for node in 0..@size {
     for target in @successors(node) { edges.push(Edge { from: target, to: node }) }
   }

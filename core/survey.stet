@@ -1,7 +1,7 @@
 // A structure together with its census, which is all that a check needs to know.
-import graph { Graph }
 import ./census { Census }
 import ./descent
+import ./edges { Edges }
 import ./structure { Link, Role, Structure }
 import ./walk { Walk }
 
@@ -28,12 +28,18 @@ pub fn Survey.is_contested(self, slot: Size) -> Bool {
 
 // Returns the links of these fields, as a graph with a node for each slot. Leftovers are left out,
 // and so are links that refer to a slot that isn't in use.
-pub fn Survey.graph_of(self, fields: [Size]) -> Graph {
-  Graph.filled_by(@structure.links.size, (edit edges, slot) => {
-    for link in @structure.links[slot] {
-      if fields.has(link.field) and @is_current(slot, link) { edges.add(link.to) }
+pub fn Survey.graph_of(self, fields: [Size]) -> Edges {
+  var offsets: List<Size> = [0], targets = List<Size>()
+  offsets.reserve(@structure.links.size)
+  for slot, links in @structure.links {
+    for link in links {
+      if fields.has(link.field) and @is_current(slot, link) { targets.push(link.to) }
     }
-  })
+
+    offsets.push(targets.size)
+  }
+
+  Edges(offsets, targets)
 }
 
 // Whether both ends of a link are in use, or else both are on a free list, as its role says.
@@ -52,7 +58,7 @@ pub fn Survey.slots_where(self, is_wanted: fn(Size) -> Bool) -> List<Size> {
 
 // Returns the slots that have `field`, each after the children that `edges` gives it, which are the
 // links of `children`. A ring is cut just before the slot that owns it from outside.
-pub fn Survey.children_first(self, edges: Graph, children: [Size], field: Size) -> List<u32> {
+pub fn Survey.children_first(self, edges: Edges, children: [Size], field: Size) -> List<Size> {
   pool = @structure.pools[@structure.fields[field].pool]
   var starts = List<Size>()
   for slot in @census.in_use.order {
