@@ -15,7 +15,6 @@ import ./checks/ordering { Ordering }
 import ./checks/paths { Meeting }
 import ./checks/ref_counts { RefCount }
 import ./checks/totals { Total }
-import ./core/census { take_census }
 import ./core/rules { Rules }
 import ./core/structure { Cell, Field, Structure }
 import ./core/survey { Survey }
@@ -387,9 +386,9 @@ pub fn Snapshot.search_tree(
 pub fn Snapshot.inspect(take self) -> Report {
   claim terminates
 
-  census = take_census(@structure)
-  survey = Survey { structure: take @structure, census }
-  faults = @rules.check(survey)
+  Snapshot { structure, rules } = take self
+  survey = Survey(structure)
+  faults = rules.check(survey)
   Report.new(survey, faults)
 }
 

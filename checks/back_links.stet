@@ -26,6 +26,9 @@ pub spec fn Agreement.fits(self, structure: Structure) -> Bool {
 }
 
 pub fn check_answer(survey: Survey, rule: Answer, edit faults: Faults) {
+  proved require faults.are_about(survey.structure) and rule.fits(survey.structure)
+  claim never panics
+
   structure = survey.structure
 
   // Searching each target's links would take quadratic time around a slot that has very many.
@@ -56,6 +59,10 @@ pub fn doubtful(cells: [Cell], structure: Structure, faults: Faults) -> List<Cel
 }
 
 pub fn check_agreements(survey: Survey, rules: [Agreement], edit faults: Faults) {
+  proved require faults.are_about(survey.structure)
+  proved require rules.all(rule => rule.fits(survey.structure))
+  claim never panics
+
   // Two entries may lead to the same slots, and a link between those is still one fault.
   var reported = Set<List<Cell>>()
   for rule in rules {

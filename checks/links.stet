@@ -4,6 +4,9 @@ import ../core/structure { BrokenLink, Cell, Pool, Structure }
 import ../core/survey { Survey }
 
 pub fn check_targets(survey: Survey, edit faults: Faults) {
+  proved require faults.are_about(survey.structure)
+  claim never panics
+
   structure = survey.structure
   for cell, broken_links in structure.broken {
     (role, pool) = structure.link_type(cell.field)
@@ -30,6 +33,9 @@ fn describe(broken: BrokenLink, pool: Pool, structure: Structure) -> (Kind, Text
 }
 
 pub fn check_required(survey: Survey, field: Size, edit faults: Faults) {
+  proved require faults.are_about(survey.structure) and survey.structure.has_links(field)
+  claim never panics
+
   structure = survey.structure
   for slot in survey.slots_with(field) {
     cell = Cell { slot, field }
@@ -42,6 +48,9 @@ pub fn check_required(survey: Survey, field: Size, edit faults: Faults) {
 
 // Finds the links that refer to a slot that's free.
 pub fn check_references(survey: Survey, edit faults: Faults) {
+  proved require faults.are_about(survey.structure)
+  claim never panics
+
   structure = survey.structure
   for slot in survey.census.in_use.order {
     for link in structure.links[slot] {

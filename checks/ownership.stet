@@ -9,34 +9,25 @@ import ../core/survey { Survey }
 // A link that has its target to itself. It's between two units, each a whole ring or a single slot.
 data Hold { cell: Cell, target: Size, from_unit: Size, to_unit: Size }
 
+spec fn Hold.fits(self, structure: Structure) -> Bool {
+  structure.has_cell(@cell) and max(@target, max(@from_unit, @to_unit)) < structure.links.size
+}
+
 // No unit may be held twice, or hold itself at any distance.
 pub fn check_exclusive(survey: Survey, role: Role, rings: [Size], edit faults: Faults) {
+  proved require faults.are_about(survey.structure)
+  proved require every field in rings { survey.structure.has_links(field) }
+  claim never panics
+
   structure = survey.structure
-  slots = survey.holders(role).order
-  own_rings = rings.filter(field => structure.link_type(field).0 == role)
-  unit_of = if own_rings.is_empty() {
-    List<Size>.filled_by(structure.links.size, slot => slot)
-  } else {
-    survey.graph_of(own_rings).cycles().start_of
-  }
-
-  var holds = List<Hold>()
-  for slot in slots {
-    for link in structure.links[slot] {
-      if link.role != role or rings.has(link.field) { continue }
-      cell = Cell { slot, field: link.field }
-      holds.push(Hold {
-        cell,
-        target: link.to,
-        from_unit: unit_of[slot],
-        to_unit: unit_of[link.to],
-      })
-    }
-  }
-
-  height = heights(unit_of.size, holds, slots.map(slot => unit_of[slot]))
+  unit_of = units(survey, role, rings)
+  holds = holds_of(survey, role, rings, unit_of)
+  height = heights(unit_of.size, holds, survey.holders(role).order.map(slot => unit_of[slot]))
   var first_hold = List<Size?>.filled(unit_of.size, none), rivals = Map<Size, List<Hold>>()
   for number, hold in holds {
+    invariant every first in first_hold { (first else -1) < holds.size }
+    invariant every _, list in rivals { list.size >= 2 and list.all(each => each.fits(structure)) }
+
     if height[hold.to_unit] >= height[hold.from_unit] {
       faults.add(cycle(structure, role, hold))
     } else if first_hold[hold.to_unit] is some(first) {
@@ -49,8 +40,50 @@ pub fn check_exclusive(survey: Survey, role: Role, rings: [Size], edit faults: F
   for _, unit_holds in rivals { faults.add(held_twice(structure, role, unit_holds)) }
 }
 
+// Returns each slot's unit, which is known by one of its slots.
+fn units(survey: Survey, role: Role, rings: [Size]) -> List<Size> {
+  proved require every field in rings { survey.structure.has_links(field) }
+  claim never panics
+  claim result.size == survey.structure.links.size and every unit in result { unit < result.size }
+
+  own_rings = rings.filter(field => survey.structure.link_type(field).0 == role)
+  if own_rings.is_empty() {
+    return List.filled_by(survey.structure.links.size, slot => slot)
+  }
+
+  survey.graph_of(own_rings).cycles().start_of
+}
+
+fn holds_of(survey: Survey, role: Role, rings: [Size], unit_of: [Size]) -> List<Hold> {
+  proved require unit_of.size == survey.structure.links.size
+    and every unit in unit_of { unit < unit_of.size }
+  claim never panics
+  claim every hold in result { hold.fits(survey.structure) }
+
+  var holds = List<Hold>()
+  for slot in survey.holders(role).order {
+    for link in survey.structure.links[slot] {
+      if link.role != role or rings.has(link.field) { continue }
+      cell = Cell { slot, field: link.field }
+      holds.push(Hold {
+        cell,
+        target: link.to,
+        from_unit: unit_of[slot],
+        to_unit: unit_of[link.to],
+      })
+    }
+  }
+
+  holds
+}
+
 // Numbers the units so that every hold goes down, unless it closes a cycle.
 fn heights(unit_count: Size, holds: [Hold], units: [Size]) -> List<Size> {
+  proved require holds.all(hold => hold.from_unit < unit_count and hold.to_unit < unit_count)
+  proved require units.all(unit => unit < unit_count)
+  claim never panics
+  claim result.size == unit_count
+
   edges = Edges.of(unit_count, holds.map(hold => Edge { from: hold.from_unit, to: hold.to_unit }))
   var height = List<Size>.filled(unit_count, 0)
   for position, unit in children_first(edges, units) { height[unit] = position }
@@ -84,9 +117,19 @@ fn others(cells: [Cell]) -> Text {
 // If every slot has a successor, which `required` checks, and no two have the same one, then each
 // is on a ring.
 pub fn check_ring(survey: Survey, field: Size, edit faults: Faults) {
+  proved require faults.are_about(survey.structure) and survey.structure.has_links(field)
+  claim never panics
+
   structure = survey.structure
   var previous = List<Size?>.filled(structure.links.size, none), rivals = Map<Size, List<Cell>>()
   for slot in survey.slots_with(field) {
+    invariant every other in previous { (other else -1) < structure.links.size }
+    invariant every next, cells in rivals {
+      next < structure.links.size
+        and cells.size >= 2
+        and cells.all(cell => structure.has_cell(cell))
+    }
+
     cell = Cell { slot, field }
     next = structure.target(cell) else continue
     if previous[next] is some(other) {

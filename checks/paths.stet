@@ -13,6 +13,9 @@ pub spec fn Meeting.fits(self, structure: Structure) -> Bool {
 }
 
 pub fn check_meeting(survey: Survey, rule: Meeting, edit faults: Faults) {
+  proved require faults.are_about(survey.structure) and rule.fits(survey.structure)
+  claim never panics
+
   structure = survey.structure
   var cells = List<Cell>()
   for slot in survey.slots_with(rule.first[0]) {
@@ -40,6 +43,13 @@ pub fn check_meeting(survey: Survey, rule: Meeting, edit faults: Faults) {
 // Adds the cells that the path goes through. Returns none if it stops short, which is either
 // allowed, as at the edge of a mesh, or a fault that another check reports.
 fn follow(survey: Survey, start: Size, path: [Size], edit cells: List<Cell>) -> Size? {
+  proved require start < survey.structure.links.size
+  proved require path.all(field => survey.structure.has_links(field))
+  proved require cells.all(cell => survey.structure.has_cell(cell))
+  claim never panics
+  claim cells.all(cell => survey.structure.has_cell(cell))
+  claim if result is some(end) { end < survey.structure.links.size }
+
   var slot = start
   for field in path {
     cell = Cell { slot, field }

@@ -7,7 +7,9 @@ pub type SlotClass = reachable | free | leaked | reachable_and_free
 pub data Census { in_use: Walk, free_list: Walk, classes: List<SlotClass> }
 
 pub fn take_census(structure: Structure) -> Census {
+  claim never panics
   claim terminates
+  claim result.in_use.is_within(structure.links) and result.free_list.is_within(structure.links)
   claim result.is_right_for(structure)
 
   links = structure.links

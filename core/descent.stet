@@ -5,6 +5,12 @@ import ./edges { Edges }
 // closes a cycle, whose target comes no earlier than its source. A cycle is entered from outside if
 // it can be, and otherwise at the first of `starts` that's on it.
 pub fn children_first(edges: Edges, starts: [Size]) -> List<Size> {
+  proved require every start in starts { start < edges.size }
+  claim never panics
+  claim every node in result {
+    node < edges.size and (starts.has(node) or edges.targets.has(node))
+  }
+
   var has_parent = List.filled(edges.size, false)
   for target in edges.targets { has_parent[target] = true }
   var tops_first = starts.filter(node => not has_parent[node])

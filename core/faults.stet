@@ -2,7 +2,7 @@
 //
 // One damaged field usually breaks several rules. Each fault names the cells that could explain it,
 // and gives each a vote, so the damaged one tends to get the most.
-import ./structure { Cell }
+import ./structure { Cell, Structure }
 
 pub type Kind =
   | reachable_and_free  // A slot is free, but a link keeps it in use.
@@ -43,21 +43,53 @@ pub data Fault {
 
 pub fn Fault.is_loss(self) -> Bool { @kind is :leaked | :not_listed_free }
 
+// How many slots and fields a structure has.
+pub data Extent { slots: Size, fields: Size }
+
+pub spec fn Extent.has_all(self, cells: [Cell]) -> Bool {
+  every cell in cells { cell.slot < @slots and cell.field < @fields }
+}
+
+pub spec fn Extent.has_fault(self, fault: Fault) -> Bool {
+  fault.slot < @slots
+    and (fault.other_slot else fault.slot) < @slots
+    and @has_all(fault.suspects)
+    and @has_all(fault.loose_ends)
+    and @has_all(fault.guesses)
+}
+
 pub type Faults {
   pub readonly all: List<Fault> = [],
   votes: Map<Cell, Int> = Map(),
   // Suspect links that seem to have lost no slots, since a tail or a length beyond them is right.
   pub readonly vouched: Set<Cell> = Set(),
+  pub readonly extent: ProofOnly<Extent>,
 }
   claim every number, fault in @all {
     if fault.cause is some(cause) { cause < number }
   }
 
-pub fn Faults.new() -> Faults { Faults {} }
+  // A fault only names slots and fields that exist.
+  claim every fault in @all { @extent.has_fault(fault) }
+
+pub fn Faults.new(structure: Structure) -> Faults {
+  claim result.all.size == 0 and result.are_about(structure)
+
+  Faults {
+    extent: proof_only(Extent { slots: structure.links.size, fields: structure.fields.size }),
+  }
+}
+
+pub spec fn Faults.are_about(self, structure: Structure) -> Bool {
+  @extent.slots == structure.links.size and @extent.fields == structure.fields.size
+}
 
 // Returns the fault's number.
 pub fn Faults.add(edit self, take fault: Fault) -> ignorable Size {
   require if fault.cause is some(cause) { cause < @all.size } else { true }
+  proved require @extent.has_fault(fault)
+  claim never panics
+  claim result == old @all.size and @all.size == result + 1
 
   fault.suspects = Set.of(fault.suspects).keys()
   if fault.cause is none {
@@ -70,6 +102,8 @@ pub fn Faults.add(edit self, take fault: Fault) -> ignorable Size {
 
 // Gives more suspects to a fault that has no known cause.
 pub fn Faults.add_suspects(edit self, number: Size, cells: [Cell]) {
+  proved require @extent.has_all(cells)
+
   if cells.is_empty() { return }
   var suspects = Set.of(@all[number].suspects)
   for cell in cells {
@@ -82,6 +116,8 @@ pub fn Faults.add_suspects(edit self, number: Size, cells: [Cell]) {
 }
 
 pub fn Faults.add_guesses(edit self, number: Size, cells: [Cell]) {
+  proved require @extent.has_all(cells)
+
   @all[number].guesses.extend(cells)
 }
 
@@ -96,6 +132,8 @@ pub fn Faults.put_under(edit self, number: Size, cause: Size) {
 
 // Gives a fault better suspects than it had. The old ones become loose ends.
 pub fn Faults.replace_suspects(edit self, number: Size, cells: [Cell]) {
+  proved require @extent.has_all(cells)
+
   suspects = @withdraw_suspects(number)
   @all[number].loose_ends.append(suspects)
   @add_suspects(number, cells)
@@ -110,6 +148,8 @@ pub fn Faults.vouch_for(edit self, cell: Cell) { @vouched.add(cell) }
 
 // Returns the number of each slot's fault of this kind.
 pub fn Faults.by_slot(self, kind: Kind) -> Map<Size, Size> {
+  claim every _, number in result { number < @all.size }
+
   var numbers = Map<Size, Size>()
   for number, fault in @all {
     if fault.kind == kind { numbers[fault.slot] = number }
@@ -120,6 +160,8 @@ pub fn Faults.by_slot(self, kind: Kind) -> Map<Size, Size> {
 
 // Returns, for each fault, the number of the one that starts its chain of known causes.
 pub fn Faults.origins(self) -> List<Size> {
+  claim result.size == @all.size and every number, origin in result { origin <= number }
+
   var origins = List<Size>()
   for number, fault in @all {
     origins.push(if fault.cause is some(cause) { origins[cause] } else { number })
@@ -149,6 +191,8 @@ pub fn Faults.likeliest(self, fault: Fault) -> List<Cell> {
 // Returns each cell that's among some fault's likeliest suspects, with the first such fault. Both
 // sides of a contested slot stay accused, since leftovers in free slots can sway the vote on those.
 pub fn Faults.accused(self) -> Map<Cell, Size> {
+  claim every _, number in result { number < @all.size }
+
   var accused = Map<Cell, Size>()
   for number, fault in @all {
     if fault.cause is not none { continue }

@@ -48,7 +48,7 @@ pub spec fn Rules.fit(self, structure: Structure) -> Bool {
 // A fault can only be a consequence of an earlier one, so the checks go from the deepest kind of
 // damage to the shallowest.
 pub fn Rules.check(self, survey: Survey) -> Faults {
-  var faults = Faults.new()
+  var faults = Faults(survey.structure)
   free_slots.check_contested(survey, edit faults)
   links.check_targets(survey, edit faults)
   links.check_references(survey, edit faults)

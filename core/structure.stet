@@ -241,6 +241,12 @@ fn Structure.index_in_pool(self, cell: Cell) -> Size {
 
 // Returns the links in a cell that lead somewhere.
 pub fn Structure.links_in(self, cell: Cell) -> [Link] {
+  require cell.slot < @links.size
+  claim never panics
+  claim every link in result {
+    link.field == cell.field and link.to < @links.size and @can_lead_to(cell.field, link.to)
+  }
+
   links = @links[cell.slot][..]
   start = links.partition_point(link => link.field < cell.field)
   links[start..links.partition_point(link => link.field <= cell.field)]
@@ -271,6 +277,8 @@ pub fn Structure.head_fields(self, pool: Size) -> List<Size> {
 }
 
 pub fn Structure.fields_where(self, is_wanted: fn(Field) -> Bool) -> List<Size> {
+  claim every field in result { field < @fields.size and is_wanted(@fields[field]) }
+
   var fields = List<Size>()
   for number, field in @fields {
     if is_wanted(field) { fields.push(number) }
@@ -281,6 +289,14 @@ pub fn Structure.fields_where(self, is_wanted: fn(Field) -> Bool) -> List<Size> 
 
 // Returns the cell that says whether a slot is free, if its pool has such a field.
 pub fn Structure.free_mark(self, slot: Size) -> Cell? {
+  require slot < @links.size
+  claim never panics
+  claim if result is some(cell) {
+    @has_cell(cell) and slot != header_slot
+  } else {
+    not @is_marked_free[slot]
+  }
+
   Cell { slot, field: try @pools[@pool_of(slot)].mark_field }
 }
 
@@ -290,20 +306,33 @@ pub fn Structure.pool_named(self, name: Str) -> read Pool {
 
 // Returns the number of the pool that a slot is in.
 pub fn Structure.pool_of(self, slot: Size) -> Size {
+  require slot < @links.size
+  claim never panics
+  claim result < @pools.size and @pools[result].has(slot)
+
   @pools.find_where(pool => pool.has(slot)) else panic("every slot is in a pool")
 }
 
 pub fn Structure.name(self, slot: Size) -> Slot {
+  require slot < @links.size
+  claim never panics
+
   pool = @pools[@pool_of(slot)]
   Slot { pool: pool.name, index: if slot == header_slot { none } else { slot - pool.first } }
 }
 
 pub fn Structure.place(self, cell: Cell) -> Place {
+  require @has_cell(cell)
+  claim never panics
+
   Place { slot: @name(cell.slot), field: @fields[cell.field].name }
 }
 
 // Says what a cell of links holds, as in "node[2].left is node[5]".
 pub fn Structure.contents(self, cell: Cell) -> Text {
+  require @has_cell(cell)
+  claim never panics
+
   place = @place(cell)
   if @is_empty(cell) { return "{place} is empty" }
   if @fields[cell.field].is_list { return "{place} leads elsewhere" }
@@ -326,8 +355,24 @@ pub fn Pool.slot_at(self, index: i128) -> Size? {
 
 // ## Words for claims
 
-pub spec fn Structure.has_cell(self, cell: Cell) -> Bool {
+pub fn Structure.has_cell(self, cell: Cell) -> Bool {
   cell.slot < @links.size and cell.field < @fields.size
+}
+
+// Whether a slot is in the pool that has this field.
+pub spec fn Structure.has_field(self, slot: Size, field: Size) -> Bool {
+  slot < @links.size
+    and @fields.get(field) is some(declared)
+    and @pools.get(declared.pool) is some(pool)
+    and pool.has(slot)
+}
+
+// Whether a slot is in the pool that this field's links lead to.
+pub spec fn Structure.can_lead_to(self, field: Size, slot: Size) -> Bool {
+  @fields.get(field) is some(declared)
+    and declared.content is :links(_, to)
+    and @pools.get(to) is some(pool)
+    and pool.has(slot)
 }
 
 pub spec fn Structure.has_links(self, field: Size) -> Bool {

@@ -1,11 +1,47 @@
 // A structure together with its census, which is all that a check needs to know.
-import ./census { Census }
+import ./census { Census, take_census }
 import ./descent
-import ./edges { Edges }
-import ./structure { Link, Role, Structure }
+import ./edges { Edges, divides_up }
+import ./structure { Link, Role, Structure, header_slot }
 import ./walk { Walk }
 
-pub data Survey { structure: Structure, census: Census }
+pub type Survey { pub readonly structure: Structure, pub readonly census: Census }
+  claim @census.classes.size == @structure.links.size
+  claim fits(@census.in_use, @structure) and fits(@census.free_list, @structure)
+
+  // A link keeps each contested slot in use, and a link or a mark makes it free.
+  claim every slot, class in @census.classes {
+    if class == :reachable_and_free {
+      has_via(@census.in_use, slot)
+        and slot != header_slot
+        and (has_via(@census.free_list, slot) or @structure.is_marked_free.get(slot) == true)
+    }
+  }
+
+  claim every slot in @census.free_list.order {
+    slot == header_slot or has_via(@census.free_list, slot)
+  }
+
+spec fn fits(walk: Walk, structure: Structure) -> Bool {
+  walk.visits.size == structure.links.size
+    and (every slot in walk.order { slot < walk.visits.size and walk.visits[slot] is not none })
+    and every visit in walk.visits {
+      if visit is some(found) and found.via is some(via) { structure.has_cell(via) }
+    }
+}
+
+spec fn has_via(walk: Walk, slot: Int) -> Bool {
+  walk.visits.get(slot) is some(some(visit)) and visit.via is not none
+}
+
+pub fn Survey.new(take structure: Structure) -> Survey {
+  claim never panics
+  claim terminates
+  claim identical(result.structure, structure) and result.census.is_right_for(structure)
+
+  census = take_census(structure)
+  Survey { structure, census }
+}
 
 // Returns the slots whose fields of this role mean something. The rest hold leftovers: a free slot
 // may still have its old children, and one in use its old place in the free list.
@@ -15,6 +51,10 @@ pub fn Survey.holders(self, role: Role) -> read Walk {
 
 // Returns the slots in which a field means something, nearest to the roots first.
 pub fn Survey.slots_with(self, field: Size) -> List<Size> {
+  require field < @structure.fields.size
+  claim never panics
+  claim every slot in result { @structure.has_field(slot, field) }
+
   pool = @structure.pools[@structure.fields[field].pool]
   role = if @structure.fields[field].content is :links(role, _) { role } else { :refers }
   @holders(role).order.filter(slot => pool.has(slot) and not pool.is_null(slot - pool.first))
@@ -29,10 +69,19 @@ pub fn Survey.is_contested(self, slot: Size) -> Bool {
 // Returns the links of these fields, as a graph with a node for each slot. Leftovers are left out,
 // and so are links that refer to a slot that isn't in use.
 pub fn Survey.graph_of(self, fields: [Size]) -> Edges {
+  claim never panics
+  claim result.size == @structure.links.size
+  claim @are_targets(result.targets, fields)
+
   var offsets: List<Size> = [0], targets = List<Size>()
   offsets.reserve(@structure.links.size)
   for slot, links in @structure.links {
+    invariant offsets.size == slot + 1 and divides_up(offsets, targets.size)
+    invariant @are_targets(targets, fields)
+
     for link in links {
+      invariant divides_up(offsets, targets.size) and @are_targets(targets, fields)
+
       if fields.has(link.field) and @is_current(slot, link) { targets.push(link.to) }
     }
 
@@ -42,12 +91,20 @@ pub fn Survey.graph_of(self, fields: [Size]) -> Edges {
   Edges(offsets, targets)
 }
 
+spec fn Survey.are_targets(self, slots: [Size], fields: [Size]) -> Bool {
+  every slot in slots {
+    slot < @structure.links.size and any field in fields { @structure.can_lead_to(field, slot) }
+  }
+}
+
 // Whether both ends of a link are in use, or else both are on a free list, as its role says.
 pub fn Survey.is_current(self, slot: Size, link: Link) -> Bool {
   @holders(link.role).has(slot) and @holders(link.role).has(link.to)
 }
 
 pub fn Survey.slots_where(self, is_wanted: fn(Size) -> Bool) -> List<Size> {
+  claim every slot in result { slot < @structure.links.size }
+
   var slots = List<Size>()
   for slot in 0..@structure.links.size {
     if is_wanted(slot) { slots.push(slot) }
@@ -59,6 +116,11 @@ pub fn Survey.slots_where(self, is_wanted: fn(Size) -> Bool) -> List<Size> {
 // Returns the slots that have `field`, each after the children that `edges` gives it, which are the
 // links of `children`. A ring is cut just before the slot that owns it from outside.
 pub fn Survey.children_first(self, edges: Edges, children: [Size], field: Size) -> List<Size> {
+  proved require field < @structure.fields.size and edges.size == @structure.links.size
+  proved require every target in edges.targets { @structure.has_field(target, field) }
+  claim never panics
+  claim every slot in result { @structure.has_field(slot, field) }
+
   pool = @structure.pools[@structure.fields[field].pool]
   var starts = List<Size>()
   for slot in @census.in_use.order {

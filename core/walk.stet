@@ -23,13 +23,33 @@ pub data Walk {
   order: List<Size>,  // The slots that were reached, nearest first.
 }
 
+// Whether `order` has just the slots that were visited, and each `via` is a link that exists.
+pub spec fn Walk.is_within(self, links: [List<Link>]) -> Bool {
+  @visits.size == links.size
+    and (every slot in @order { slot < @visits.size and @visits[slot] is not none })
+    and every slot, visit in @visits {
+      if visit is some(found) {
+        @order.has(slot)
+          and if found.via is some(via) {
+            via.slot < links.size and any link in links[via.slot] { link.field == via.field }
+          }
+      }
+    }
+}
+
 pub fn Walk.has(self, slot: Size) -> Bool { @visits[slot] is not none }
 
 pub fn Walk.via(self, slot: Size) -> Cell? { try (try @visits[slot]).via }
 
 pub fn walk(links: [List<Link>], is_start: [Bool], purpose: Purpose) -> Walk {
   require is_start.size == links.size
+  proved require every list in links {
+    every link in list { link.to < links.size }
+  }
+
+  claim never panics
   claim terminates
+  claim result.is_within(links)
   claim is_exact(result.visits, links, is_start, purpose)
 
   var visits = List<Visit?>(), order = List<Size>()
@@ -42,7 +62,11 @@ pub fn walk(links: [List<Link>], is_start: [Bool], purpose: Purpose) -> Walk {
 
   var done = 0
   while done < order.size {
-    invariant every at, visit in visits { visit is none or order.has(at) }
+    invariant Walk { visits, order }.is_within(links)
+    invariant every visit in visits {
+      if visit is some(found) { found.depth <= done }
+    }
+
     invariant every i in 0..done {
       order[i] < links.size and leads_to_visited(links[order[i]], visits, purpose)
     }
@@ -54,6 +78,11 @@ pub fn walk(links: [List<Link>], is_start: [Bool], purpose: Purpose) -> Walk {
     spec work_left = order.size + visits.count(visit => visit is none)
     for position, link in links[slot] {
       invariant is_justified(visits, links, is_start, purpose)
+      invariant Walk { visits, order }.is_within(links)
+      invariant every visit in visits {
+        if visit is some(found) { found.depth <= done + 1 }
+      }
+
       invariant done < order.size and order[done] == slot and visits[slot] == here
 
       invariant leads_to_visited(links[slot][..position], visits, purpose)
