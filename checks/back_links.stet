@@ -53,6 +53,8 @@ pub fn check_answer(survey: Survey, rule: Answer, edit faults: Faults) {
 // Returns those of the cells that could have lost a link. One that holds a single link, which
 // nothing has been found wrong with, hasn't.
 pub fn doubtful(cells: [Cell], structure: Structure, faults: Faults) -> List<Cell> {
+  claim every cell in result { cells.has(cell) }
+
   cells.filter(cell => {
     structure.fields[cell.field].is_list or structure.is_empty(cell) or faults.votes_for(cell) > 0
   })

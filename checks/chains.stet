@@ -45,6 +45,17 @@ data Summaries { cycle_of: List<Size>, of_cycles: List<Summary> }
 
 fn Summaries.at(self, slot: Size) -> Summary { @of_cycles[@cycle_of[slot]] }
 
+spec fn Summary.fits(self, size: Int, accused: Accused) -> Bool {
+  accused.cover(@trail) and if @last is some(last) { last < size }
+}
+
+spec fn Summaries.fit(self, size: Int, accused: Accused) -> Bool {
+  @cycle_of.size == size
+    and @of_cycles.size == size
+    and (every cycle in @cycle_of { cycle < size })
+    and every summary in @of_cycles { summary.fits(size, accused) }
+}
+
 // It's all worked out from the far end, since walking each list would take quadratic time if many
 // of them had run into one.
 fn summarize(
@@ -54,6 +65,16 @@ fn summarize(
   amount: Size?,
   accused: Accused,
 ) -> Summaries {
+  proved require survey.structure.has_links(entry)
+    and along.all(field => survey.structure.has_links(field))
+  proved require if amount is some(field) {
+    survey.structure.has_numbers(field) and survey.structure.leads_to(entry, field)
+  }
+
+  claim never panics
+  claim result.fit(survey.structure.links.size, accused)
+  claim along.size == 1 or result.of_cycles.all(summary => summary.last is none)
+
   structure = survey.structure
   pool = structure.pools[structure.link_type(entry).1]
   is_chain = along is [next] and not structure.fields[next].is_list
@@ -61,6 +82,10 @@ fn summarize(
   cycles = edges.cycles()
   var summaries = List.filled(edges.size, Summary {})
   for slot in cycles.order {
+    invariant every summary in summaries {
+      summary.fits(edges.size, accused) and (is_chain or summary.last is none)
+    }
+
     if not pool.has(slot) { continue }
     cycle = cycles.start_of[slot]
     var summary = summaries[cycle]
@@ -68,6 +93,8 @@ fn summarize(
     summary.add(Sum.of(own), accused.trail(slot, along))
     if is_chain and edges.successors(slot).is_empty() { summary.last = slot }
     for target in edges.successors(slot) {
+      invariant summary.fits(edges.size, accused) and (is_chain or summary.last is none)
+
       if cycles.start_of[target] == cycle { continue }
       rest = summaries[cycles.start_of[target]]
       summary.add(rest.sum, rest.trail)
@@ -81,6 +108,12 @@ fn summarize(
 }
 
 fn Summaries.from_entry(self, survey: Survey, entry: Cell, accused: Accused) -> Summary {
+  proved require entry.slot < survey.structure.links.size
+    and @fit(survey.structure.links.size, accused)
+  claim never panics
+  claim result.fits(survey.structure.links.size, accused)
+  claim result.last is none or @of_cycles.any(summary => summary.last is not none)
+
   var whole = Summary { trail: accused.trail(entry.slot, [entry.field]) }
   for link in survey.structure.links_in(entry) {
     if not survey.is_current(entry.slot, link) { continue }
@@ -93,6 +126,11 @@ fn Summaries.from_entry(self, survey: Survey, entry: Cell, accused: Accused) -> 
 }
 
 pub fn check_count(survey: Survey, rule: Count, accused: Accused, edit faults: Faults) {
+  proved require faults.are_about(survey.structure) and accused.fits(faults)
+  proved require rule.fits(survey.structure)
+  claim never panics
+  claim faults.keep(old faults.all)
+
   structure = survey.structure
   summaries = summarize(survey, rule.entry, rule.along, rule.amount, accused)
   pool = structure.pools[structure.link_type(rule.entry).1]
@@ -124,11 +162,16 @@ pub fn check_count(survey: Survey, rule: Count, accused: Accused, edit faults: F
       }
     }
 
-    faults.add(found.trail.explain(fault))
+    accused.report(fault, found.trail, edit faults)
   }
 }
 
 pub fn check_tail(survey: Survey, rule: Tail, accused: Accused, edit faults: Faults) {
+  proved require faults.are_about(survey.structure) and accused.fits(faults)
+  proved require rule.fits(survey.structure)
+  claim never panics
+  claim faults.keep(old faults.all)
+
   structure = survey.structure
   summaries = summarize(survey, rule.entry, [rule.next], none, accused)
   for slot in survey.slots_with(rule.field) {
@@ -158,6 +201,6 @@ pub fn check_tail(survey: Survey, rule: Tail, accused: Accused, edit faults: Fau
       ]
     }
 
-    faults.add(found.trail.explain(fault))
+    accused.report(fault, found.trail, edit faults)
   }
 }

@@ -36,6 +36,14 @@ pub spec fn Ordering.fits(self, structure: Structure) -> Bool {
 // Two slots whose keys have to be in order, and the suspect links between them.
 data Pair { earlier: Size, later: Size, trail: Trail }
 
+spec fn Pair.has_keys(self, structure: Structure, key: Size) -> Bool {
+  structure.has_field(@earlier, key) and structure.has_field(@later, key)
+}
+
+spec fn Pair.fits(self, structure: Structure, key: Size, accused: Accused) -> Bool {
+  @has_keys(structure, key) and accused.cover(@trail)
+}
+
 pub fn check_order(
   survey: Survey,
   rule: Ordering,
@@ -43,13 +51,21 @@ pub fn check_order(
   accused: Accused,
   edit faults: Faults,
 ) {
+  proved require faults.are_about(survey.structure) and accused.fits(faults)
+  proved require rule.fits(survey.structure)
+  proved require every field in rings { survey.structure.has_links(field) }
+  claim never panics
+  claim faults.keep(old faults.all)
+
   structure = survey.structure
   pairs = match rule.shape {
     :along(fields) => linked_pairs(survey, rule.key, fields, rings, accused)
     :search_tree(left, right) => neighbors_in_tree(survey, rule, left, right, accused)
   }
 
+  prove every pair in pairs { pair.fits(structure, rule.key, accused) }
   wrong = pairs.filter(pair => not rule.is_kept_by(survey, pair))
+  prove every pair in wrong { pair.fits(structure, rule.key, accused) }
   if wrong.is_empty() { return }
   has_room = room_for_keys(survey, rule, pairs)
   for pair in wrong {
@@ -58,27 +74,41 @@ pub fn check_order(
     found = "{structure.place(earlier)} is {structure.value(earlier)}"
     bound = "{rule.order.wording} {structure.place(later)}, which is {structure.value(later)}"
     mendable = [earlier, later].filter(cell => has_room[cell.slot])
-    faults.add(pair.trail.explain(Fault {
+    fault = Fault {
       kind: :out_of_order,
       slot: pair.earlier,
       other_slot: pair.later,
       message: "{found}, but has to be {bound}",
       suspects: if mendable.is_empty() { [earlier, later] } else { mendable },
-    }))
+    }
+
+    accused.report(fault, pair.trail, edit faults)
   }
 }
 
 fn Ordering.is_kept_by(self, survey: Survey, pair: Pair) -> Bool {
+  proved require survey.structure.has_numbers(@key) and pair.has_keys(survey.structure, @key)
+  claim never panics
+
   @order.allows(@key_of(survey, pair.earlier), @key_of(survey, pair.later))
 }
 
 fn Ordering.key_of(self, survey: Survey, slot: Size) -> i128 {
+  proved require survey.structure.has_numbers(@key) and survey.structure.has_field(slot, @key)
+  claim never panics
+
   survey.structure.number(Cell { slot, field: @key })
 }
 
 // Says for each slot whether the keys on either side of it are in order. If they aren't, then
 // changing its own key couldn't mend anything.
 fn room_for_keys(survey: Survey, rule: Ordering, pairs: [Pair]) -> List<Bool> {
+  proved require survey.structure.has_numbers(rule.key)
+  proved require every pair in pairs { pair.has_keys(survey.structure, rule.key) }
+
+  claim never panics
+  claim result.size == survey.structure.links.size
+
   var floors = List<i128?>.filled(survey.structure.links.size, none)
   for pair in pairs {
     key = rule.key_of(survey, pair.earlier)
@@ -106,6 +136,11 @@ fn linked_pairs(
   rings: [Size],
   accused: Accused,
 ) -> List<Pair> {
+  proved require key < survey.structure.fields.size
+  proved require every field in fields { survey.structure.leads_to(field, key) }
+  claim never panics
+  claim every pair in result { pair.fits(survey.structure, key, accused) }
+
   closing =
     Set.of(fields.filter(field => rings.has(field)).flat_map(field => ring_ends(survey, field)))
   var pairs = List<Pair>()
@@ -123,6 +158,9 @@ fn linked_pairs(
 // Returns the links that lead from the last slot of a ring to its first, which is the one that's
 // owned from outside, or else the nearest to a root.
 fn ring_ends(survey: Survey, field: Size) -> List<Cell> {
+  require field < survey.structure.fields.size
+  claim never panics
+
   ring_of = survey.graph_of([field]).cycles().start_of
   var firsts = List<Size?>.filled(ring_of.size, none)
   for slot in survey.census.in_use.order {
@@ -146,6 +184,18 @@ fn ring_ends(survey: Survey, field: Size) -> List<Cell> {
 // The first or the last slot of a subtree, and the suspect links on the way down to it.
 data Extreme { slot: Size, trail: Trail = :clear }
 
+spec fn are_extremes(
+  extremes: [Extreme],
+  structure: Structure,
+  key: Size,
+  accused: Accused,
+) -> Bool {
+  extremes.size == structure.links.size and every slot in 0..extremes.size {
+    accused.cover(extremes[slot].trail)
+      and (extremes[slot].slot == slot or structure.has_field(extremes[slot].slot, key))
+  }
+}
+
 // Returns the slots that are next to each other from left to right. Comparing only those makes one
 // bad key one fault, where bounds that were passed down would fault all that's below it.
 fn neighbors_in_tree(
@@ -155,11 +205,22 @@ fn neighbors_in_tree(
   right: Size,
   accused: Accused,
 ) -> List<Pair> {
+  proved require survey.structure.has_numbers(rule.key)
+    and survey.structure.leads_to(left, rule.key)
+    and survey.structure.leads_to(right, rule.key)
+  claim never panics
+  claim every pair in result { pair.fits(survey.structure, rule.key, accused) }
+
   var firsts = List.filled_by(survey.structure.links.size, slot => Extreme { slot })
   var lasts = copy firsts, pairs = List<Pair>()
   var is_done = List.filled(firsts.size, false), cycles: Trail? = none
   edges = survey.graph_of([left, right])
   for slot in survey.children_first(edges, [left, right], rule.key) {
+    invariant are_extremes(firsts, survey.structure, rule.key, accused)
+      and are_extremes(lasts, survey.structure, rule.key, accused)
+    invariant every pair in pairs { pair.fits(survey.structure, rule.key, accused) }
+    invariant accused.cover(cycles else :clear)
+
     for link in survey.structure.links[slot] {
       if (link.field != left and link.field != right) or not survey.is_current(slot, link) {
         continue
@@ -197,14 +258,25 @@ fn extremes_in_tree(
   edges: Edges,
   trail: Trail,
 ) -> List<Pair> {
-  var slots = survey.slots_with(rule.key)
-  slots.sort_with((a, b) => rule.key_of(survey, a) < rule.key_of(survey, b))
-  if rule.order is :decreasing | :non_increasing { slots.reverse() }
+  proved require survey.structure.has_numbers(rule.key)
+    and survey.structure.leads_to(left, rule.key)
+    and survey.structure.leads_to(right, rule.key)
+  proved require edges.size == survey.structure.links.size
+  claim never panics
+  claim every pair in result {
+    pair.has_keys(survey.structure, rule.key) and pair.trail == trail
+  }
+
+  slots = in_order(survey, rule)
   parents = edges.reversed()
   earliest = parents.territories(slots).start_of
   latest = parents.territories(slots.reversed()).start_of
   var pairs = List<Pair>()
   for slot in slots {
+    invariant every pair in pairs {
+      pair.has_keys(survey.structure, rule.key) and pair.trail == trail
+    }
+
     for link in survey.structure.links[slot] {
       if not survey.is_current(slot, link) { continue }
       if link.field == left {
@@ -218,4 +290,16 @@ fn extremes_in_tree(
   }
 
   pairs
+}
+
+// Returns the slots that have a key, from the earliest key to the latest.
+fn in_order(survey: Survey, rule: Ordering) -> List<Size> {
+  proved require survey.structure.has_numbers(rule.key)
+  claim never panics
+  claim every slot in result { survey.structure.has_field(slot, rule.key) }
+
+  var keyed = survey.slots_with(rule.key).map(slot => (rule.key_of(survey, slot), slot))
+  keyed.sort_with((a, b) => a.0 < b.0)
+  if rule.order is :decreasing | :non_increasing { keyed.reverse() }
+  keyed.map(each => each.1)
 }

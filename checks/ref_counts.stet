@@ -18,25 +18,19 @@ data Incoming {
 }
 
 pub fn check_ref_count(survey: Survey, rule: RefCount, accused: Accused, edit faults: Faults) {
+  proved require faults.are_about(survey.structure) and accused.fits(faults)
+  proved require rule.fits(survey.structure)
+  claim never panics
+  claim faults.keep(old faults.all)
+
   structure = survey.structure
-  leaks = faults.by_slot(:leaked)
-  var incoming = List.filled(structure.links.size, Incoming {})
-  for slot, links in structure.links {
-    for link in links {
-      if not rule.links.has(link.field) { continue }
-      edit found = incoming[link.to]
-      if survey.census.in_use.has(slot) {
-        found.count += 1
-        found.trail = found.trail.join(accused.trail(slot, [link.field]))
-      } else if found.leak is none {
-        found.leak = leaks.get(slot)
-      }
-    }
-  }
+  incoming = incoming_links(survey, rule, accused, faults.by_slot(:leaked))
 
   // A link that was overwritten no longer shows where it led.
   var stray: Size? = none
   for cell, fault in accused.faults {
+    invariant (stray else -1) < accused.known
+
     if stray is none and rule.links.has(cell.field) { stray = fault }
   }
 
@@ -50,9 +44,46 @@ pub fn check_ref_count(survey: Survey, rule: RefCount, accused: Accused, edit fa
     message = "{structure.place(cell)} is {stored}, but {links} there"
     fault = Fault { kind: :wrong_ref_count, slot, message, suspects: [cell] }
     if stored < found.count {
-      faults.add(found.trail.explain(fault))
+      accused.report(fault, found.trail, edit faults)
     } else {
       faults.add(Fault { ..fault, cause: found.leak else stray })
     }
   }
+}
+
+fn incoming_links(
+  survey: Survey,
+  rule: RefCount,
+  accused: Accused,
+  leaks: Map<Size, Size>,
+) -> List<Incoming> {
+  claim never panics
+  claim result.size == survey.structure.links.size
+  claim every found in result {
+    accused.cover(found.trail)
+      and if found.leak is some(leak) {
+        any _, number in leaks { number == leak }
+      }
+  }
+
+  var incoming = List.filled(survey.structure.links.size, Incoming {})
+  for at, target in survey.graph_of(rule.links).targets {
+    invariant every found in incoming { found.count <= at }
+
+    incoming[target].count += 1
+  }
+
+  for slot, links in survey.structure.links {
+    for link in links {
+      if not rule.links.has(link.field) { continue }
+      edit found = incoming[link.to]
+      if survey.census.in_use.has(slot) {
+        found.trail = found.trail.join(accused.trail(slot, [link.field]))
+      } else if found.leak is none {
+        found.leak = leaks.get(slot)
+      }
+    }
+  }
+
+  incoming
 }

@@ -28,6 +28,11 @@ pub spec fn Total.fits(self, structure: Structure) -> Bool {
 type Verdict = right | inherited(Size) | wrong
 
 pub fn check_total(survey: Survey, rule: Total, accused: Accused, edit faults: Faults) {
+  proved require faults.are_about(survey.structure) and accused.fits(faults)
+  proved require rule.fits(survey.structure)
+  claim never panics
+  claim faults.keep(old faults.all)
+
   structure = survey.structure
 
   // A slot on a cycle has no true total, so a link that closes one finds the cached total here.
@@ -36,10 +41,19 @@ pub fn check_total(survey: Survey, rule: Total, accused: Accused, edit faults: F
   var fault_at = Map<Size, Size>(), cached = List<i128>(), actual = List<i128>()
   edges = survey.graph_of(rule.children)
   for slot in survey.children_first(edges, rule.children, rule.field) {
+    invariant faults.keep(old faults.all)
+    invariant every _, number in fault_at { number < faults.all.size }
+    invariant every index, total in true_totals {
+      total == structure.numbers(rule.field)[index] or fault_at.has(first_slot + index)
+    }
+
     children = edges.successors(slot)
     cached.clear()
     actual.clear()
-    for child in children {
+    for at, child in children {
+      invariant cached.size == at and actual.size == at
+      invariant every i in 0..at { cached[i] == actual[i] or fault_at.has(children[i]) }
+
       cached.push(structure.number(Cell { slot: child, field: rule.field }))
       actual.push(true_totals[child - first_slot])
     }
@@ -58,6 +72,7 @@ pub fn check_total(survey: Survey, rule: Total, accused: Accused, edit faults: F
       source = Cell { slot: children[position], field: rule.field }
       fault.message.add(", as it was worked out from {structure.place(source)}")
       fault.cause = fault_at.get(source.slot) else panic("a wrong child has been reported")
+      fault_at[slot] = faults.add(fault)
     } else {
       fault.suspects = [cell]
       if rule.own is some(field) { fault.suspects.push(Cell { slot, field }) }
@@ -66,10 +81,8 @@ pub fn check_total(survey: Survey, rule: Total, accused: Accused, edit faults: F
           doubtful(rule.children.map(field => Cell { slot, field }), structure, faults)
       }
 
-      fault = accused.trail(slot, rule.children).explain(fault)
+      fault_at[slot] = accused.report(fault, accused.trail(slot, rule.children), edit faults)
     }
-
-    fault_at[slot] = faults.add(fault)
   }
 }
 
@@ -84,6 +97,7 @@ pub fn correction(expected: i128?) -> Text {
 // `cached` has the totals that the children store, and `actual` those that they should.
 fn judge(combine: Combine, stored: i128, own: i128, cached: [i128], actual: [i128]) -> Verdict {
   require cached.size == actual.size
+  claim never panics
 
   spec is_wrong = stored != exact(combine, own, actual)
   claim (result is not :right) == is_wrong
@@ -99,6 +113,8 @@ fn judge(combine: Combine, stored: i128, own: i128, cached: [i128], actual: [i12
   // value.
   var culprit: Size? = none
   for at in 0..cached.size {
+    invariant culprit is not none or cached[..at] == actual[..at]
+
     if cached[at] == actual[at] { continue }
     is_more_extreme = if culprit is some(best) {
       match combine {
@@ -118,6 +134,7 @@ fn judge(combine: Combine, stored: i128, own: i128, cached: [i128], actual: [i12
 
 // Returns none if the total doesn't fit.
 fn combined(combine: Combine, own: i128, children: [i128]) -> i128? {
+  claim never panics
   claim if result is some(total) { total == exact(combine, own, children) }
   claim (result is not none) == fits(exact(combine, own, children))
 

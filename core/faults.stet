@@ -46,8 +46,10 @@ pub fn Fault.is_loss(self) -> Bool { @kind is :leaked | :not_listed_free }
 // How many slots and fields a structure has.
 pub data Extent { slots: Size, fields: Size }
 
+pub spec fn Extent.has(self, cell: Cell) -> Bool { cell.slot < @slots and cell.field < @fields }
+
 pub spec fn Extent.has_all(self, cells: [Cell]) -> Bool {
-  every cell in cells { cell.slot < @slots and cell.field < @fields }
+  every cell in cells { @has(cell) }
 }
 
 pub spec fn Extent.has_fault(self, fault: Fault) -> Bool {
@@ -71,12 +73,22 @@ pub type Faults {
 
   // A fault only names slots and fields that exist.
   claim every fault in @all { @extent.has_fault(fault) }
+  claim every method { @keep(old @all) }
 
 pub fn Faults.new(structure: Structure) -> Faults {
   claim result.all.size == 0 and result.are_about(structure)
 
   Faults {
     extent: proof_only(Extent { slots: structure.links.size, fields: structure.fields.size }),
+  }
+}
+
+// Whether the earlier faults are all still here, and those that had a cause still have one.
+pub spec fn Faults.keep(self, earlier: [Fault]) -> Bool {
+  earlier.size <= @all.size and every number, fault in earlier {
+    @all[number].kind == fault.kind
+      and @all[number].slot == fault.slot
+      and (fault.cause is none or @all[number].cause is not none)
   }
 }
 
@@ -191,7 +203,8 @@ pub fn Faults.likeliest(self, fault: Fault) -> List<Cell> {
 // Returns each cell that's among some fault's likeliest suspects, with the first such fault. Both
 // sides of a contested slot stay accused, since leftovers in free slots can sway the vote on those.
 pub fn Faults.accused(self) -> Map<Cell, Size> {
-  claim every _, number in result { number < @all.size }
+  claim never panics
+  claim every cell, number in result { @extent.has(cell) and number < @all.size }
 
   var accused = Map<Cell, Size>()
   for number, fault in @all {

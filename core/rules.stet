@@ -92,7 +92,7 @@ fn Rules.check_losses_and_values(self, survey: Survey, is_from_use: [Bool], edit
   leaks.check_leaks(survey, @answers, @rings, @tails, @counts, is_from_use, edit faults)
   leaks.check_unlisted(survey, edit faults)
 
-  accused = Accused { faults: faults.accused() }
+  accused = Accused(faults)
   for rule in @tails { chains.check_tail(survey, rule, accused, edit faults) }
   for rule in @totals { totals.check_total(survey, rule, accused, edit faults) }
   for rule in @counts { chains.check_count(survey, rule, accused, edit faults) }

@@ -224,10 +224,18 @@ pub fn Structure.numbers(self, field: Size) -> [i128] {
   values
 }
 
-pub fn Structure.number(self, cell: Cell) -> i128 { @numbers(cell.field)[@index_in_pool(cell)] }
+pub fn Structure.number(self, cell: Cell) -> i128 {
+  proved require @has_numbers(cell.field) and @has_field(cell.slot, cell.field)
+  claim never panics
+
+  @numbers(cell.field)[@index_in_pool(cell)]
+}
 
 // Returns a number or a key as it's shown.
 pub fn Structure.value(self, cell: Cell) -> Text {
+  proved require @has_numbers(cell.field) and @has_field(cell.slot, cell.field)
+  claim never panics
+
   if @fields[cell.field].labels is some(labels) {
     labels[@index_in_pool(cell)]
   } else {
@@ -360,7 +368,7 @@ pub fn Structure.has_cell(self, cell: Cell) -> Bool {
 }
 
 // Whether a slot is in the pool that has this field.
-pub spec fn Structure.has_field(self, slot: Size, field: Size) -> Bool {
+pub spec fn Structure.has_field(self, slot: Int, field: Size) -> Bool {
   slot < @links.size
     and @fields.get(field) is some(declared)
     and @pools.get(declared.pool) is some(pool)
