@@ -2,7 +2,7 @@
 // them.
 import ../core/clusters { clusters }
 import ../core/faults { Fault, Faults }
-import ../core/structure { Cell, Link }
+import ../core/structure { Cell, Link, Structure }
 import ../core/survey { Survey }
 import ./back_links { Answer, doubtful }
 import ./chains { Count, Tail }
@@ -13,6 +13,11 @@ data Clues {
   answers: [Answer],
   // For a slot and a ring's field, the cell that leads to that slot.
   ring_entries: Map<Cell, Cell>,
+}
+
+spec fn Clues.fit(self, structure: Structure) -> Bool {
+  (every answer in @answers { answer.fits(structure) })
+    and every _, cell in @ring_entries { structure.has_cell(cell) }
 }
 
 // The free links of the slots in `is_from_use` are leftovers, and no cluster mixes those slots
@@ -26,31 +31,25 @@ pub fn check_leaks(
   is_from_use: [Bool],
   edit faults: Faults,
 ) {
+  proved require faults.are_about(survey.structure)
+    and is_from_use.size == survey.structure.links.size
+  proved require every rule in answers { rule.fits(survey.structure) }
+  proved require every rule in tails { rule.fits(survey.structure) }
+  proved require every rule in counts { rule.fits(survey.structure) }
+  proved require every field in rings { survey.structure.has_links(field) }
+  claim never panics
+  claim faults.keep(old faults.all)
+
   structure = survey.structure
-  leaked = survey.leaked()
-  if leaked.is_empty() { return }
+  lost = leaked_clusters(survey, is_from_use)
+  if lost.is_empty() { return }
 
   clues = Clues { answers, ring_entries: ring_entries(survey, rings) }
   var lists = LostLists(survey, tails, counts, answers)
-  lost = clusters(leaked, slot => {
-    held_by(trusted_links(survey, slot, is_from_use))
-      .filter(to => is_from_use[to] == is_from_use[slot])
-  })
-
   for cluster in lost {
-    var suspects = List<Cell>()
-    for slot in cluster {
-      for link in trusted_links(survey, slot, is_from_use) {
-        suspects.append(former_holders(survey, clues, slot, link, faults))
+    invariant lists.fit(structure) and faults.keep(old faults.all)
 
-        // A tail that shares its slot has kept that one from leaking.
-        if link.role == :owns and survey.census.in_use.has(link.to) {
-          suspects.append(lists.ending_in([link.to]))
-        }
-      }
-    }
-
-    suspects.append(lists.ending_in(cluster))
+    var suspects = suspects_for(cluster, survey, clues, lists, is_from_use, faults)
     if suspects.is_empty() and lists.take_as_long_as(cluster, structure) is some(cell) {
       suspects = [cell]
     }
@@ -67,7 +66,53 @@ pub fn check_leaks(
   check_references(survey, edit faults)
 }
 
+fn leaked_clusters(survey: Survey, is_from_use: [Bool]) -> List<List<Size>> {
+  require is_from_use.size == survey.structure.links.size
+  claim never panics
+  claim every cluster in result { cluster.size > 0 and survey.structure.has_slots(cluster) }
+
+  clusters(survey.leaked(), slot => {
+    held_by(trusted_links(survey, slot, is_from_use))
+      .filter(to => is_from_use[to] == is_from_use[slot])
+  })
+}
+
+// Returns the cells that may have lost a cluster, going by its links and by the tails of lists.
+fn suspects_for(
+  cluster: [Size],
+  survey: Survey,
+  clues: Clues,
+  lists: LostLists,
+  is_from_use: [Bool],
+  faults: Faults,
+) -> List<Cell> {
+  require is_from_use.size == survey.structure.links.size
+  proved require survey.structure.has_slots(cluster)
+    and clues.fit(survey.structure)
+    and lists.fit(survey.structure)
+  claim never panics
+  claim survey.structure.has_cells(result)
+
+  var suspects = List<Cell>()
+  for slot in cluster {
+    for link in trusted_links(survey, slot, is_from_use) {
+      suspects.append(former_holders(survey, clues, slot, link, faults))
+
+      // A tail that shares its slot has kept that one from leaking.
+      if link.role == :owns and survey.census.in_use.has(link.to) {
+        suspects.append(lists.ending_in([link.to]))
+      }
+    }
+  }
+
+  suspects + lists.ending_in(cluster)
+}
+
 fn trusted_links(survey: Survey, slot: Size, is_from_use: [Bool]) -> List<Link> {
+  require slot < survey.structure.links.size and slot < is_from_use.size
+  claim never panics
+  claim every link in result { link.to < survey.structure.links.size }
+
   survey.structure.links[slot].filter(link => link.role != :frees or not is_from_use[slot])
 }
 
@@ -80,6 +125,10 @@ pub fn freed_by(links: [Link]) -> List<Size> {
 }
 
 fn ring_entries(survey: Survey, rings: [Size]) -> Map<Cell, Cell> {
+  proved require every field in rings { survey.structure.has_links(field) }
+  claim never panics
+  claim every _, cell in result { survey.structure.has_cell(cell) }
+
   var entries = Map<Cell, Cell>()
   for field in rings {
     for slot in survey.slots_with(field) {
@@ -99,6 +148,10 @@ fn former_holders(
   link: Link,
   faults: Faults,
 ) -> List<Cell> {
+  proved require link.to < survey.structure.links.size and clues.fit(survey.structure)
+  claim never panics
+  claim survey.structure.has_cells(result)
+
   if not survey.holders(link.role).has(link.to) { return [] }
 
   // A back link still names the slot that held it.
@@ -113,6 +166,7 @@ fn former_holders(
 
   // If that link now leads to a contested slot, then the lost slot may instead have come from the
   // free list that leads there too, and its back link be a leftover.
+  prove survey.structure.has_cells(cells)
   held = cells.filter_map(cell => survey.structure.target(cell))
   cells.append(held.filter_map(target => survey.census.free_list.via(target)))
 
@@ -130,6 +184,7 @@ fn former_holders(
   for rival in rivals {
     mirrors = clues.answers.filter(answer => answer.is_mutual and answer.forwards.has(rival.field))
     backs = mirrors.flat_map(answer => answer.backs.map(field => Cell { slot: link.to, field }))
+    prove survey.structure.has_cells(backs)
     if backs.all(back => survey.structure.target(back) == slot) { cells.push(rival) }
   }
 
@@ -138,6 +193,10 @@ fn former_holders(
 
 // A link that refers to a leaked slot was probably right until that slot was lost.
 fn check_references(survey: Survey, edit faults: Faults) {
+  proved require faults.are_about(survey.structure)
+  claim never panics
+  claim faults.keep(old faults.all)
+
   structure = survey.structure
   leaks = faults.by_slot(:leaked)
   for slot in survey.census.in_use.order {
@@ -153,16 +212,17 @@ fn check_references(survey: Survey, edit faults: Faults) {
 
 // Finds the slots that are marked free, but that their pool's free lists have lost.
 pub fn check_unlisted(survey: Survey, edit faults: Faults) {
-  structure = survey.structure
-  unlisted = survey.slots_where(slot => {
-    survey.census.classes[slot] == :free
-      and not survey.census.free_list.has(slot)
-      and structure.fields.any(field => field.content == :links(:frees, structure.pool_of(slot)))
-  })
+  proved require faults.are_about(survey.structure)
+  claim never panics
+  claim faults.keep(old faults.all)
 
-  if unlisted.is_empty() { return }
+  structure = survey.structure
+  lost = unlisted_clusters(survey)
+  if lost.is_empty() { return }
   ends = free_list_ends(survey)
-  for cluster in clusters(unlisted, slot => freed_by(structure.links[slot])) {
+  for cluster in lost {
+    invariant faults.keep(old faults.all)
+
     successors = cluster.flat_map(slot => freed_by(structure.links[slot]))
     var suspects = successors.filter_map(slot => survey.census.free_list.via(slot))
     if suspects.is_empty() and ends[structure.pool_of(cluster[0])] is [only] { suspects = [only] }
@@ -173,8 +233,26 @@ pub fn check_unlisted(survey: Survey, edit faults: Faults) {
   }
 }
 
+fn unlisted_clusters(survey: Survey) -> List<List<Size>> {
+  claim never panics
+  claim every cluster in result { cluster.size > 0 and survey.structure.has_slots(cluster) }
+
+  structure = survey.structure
+  unlisted = survey.slots_where(slot => {
+    survey.census.classes[slot] == :free
+      and not survey.census.free_list.has(slot)
+      and structure.fields.any(field => field.content == :links(:frees, structure.pool_of(slot)))
+  })
+
+  clusters(unlisted, slot => freed_by(structure.links[slot]))
+}
+
 // Returns the cells at which each pool's free lists stop, and so may have been cut.
 pub fn free_list_ends(survey: Survey) -> List<List<Cell>> {
+  claim never panics
+  claim result.size == survey.structure.pools.size
+  claim every cells in result { survey.structure.has_cells(cells) }
+
   structure = survey.structure
   var ends = List<List<Cell>>.filled(structure.pools.size, [])
   for field, declared in structure.fields {

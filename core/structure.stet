@@ -281,6 +281,9 @@ pub fn Structure.is_empty_head(self, cell: Cell) -> Bool {
 
 // Returns the fields of the heads that lead into a pool.
 pub fn Structure.head_fields(self, pool: Size) -> List<Size> {
+  claim never panics
+  claim every field in result { field < @fields.size }
+
   @fields_where(field => field.is_head()).filter(field => @link_type(field).1 == pool)
 }
 
@@ -365,6 +368,14 @@ pub fn Pool.slot_at(self, index: i128) -> Size? {
 
 pub fn Structure.has_cell(self, cell: Cell) -> Bool {
   cell.slot < @links.size and cell.field < @fields.size
+}
+
+pub spec fn Structure.has_cells(self, cells: [Cell]) -> Bool {
+  every cell in cells { cell.slot < @links.size and cell.field < @fields.size }
+}
+
+pub spec fn Structure.has_slots(self, slots: [Size]) -> Bool {
+  every slot in slots { slot < @links.size }
 }
 
 // Whether a slot is in the pool that has this field.

@@ -60,7 +60,12 @@ pub fn Survey.slots_with(self, field: Size) -> List<Size> {
   @holders(role).order.filter(slot => pool.has(slot) and not pool.is_null(slot - pool.first))
 }
 
-pub fn Survey.leaked(self) -> List<Size> { @slots_where(slot => @census.classes[slot] == :leaked) }
+pub fn Survey.leaked(self) -> List<Size> {
+  claim never panics
+  claim @structure.has_slots(result)
+
+  @slots_where(slot => @census.classes[slot] == :leaked)
+}
 
 pub fn Survey.is_contested(self, slot: Size) -> Bool {
   @census.classes[slot] == :reachable_and_free
