@@ -43,6 +43,8 @@ pub data Fault {
 
 pub fn Fault.is_loss(self) -> Bool { @kind is :leaked | :not_listed_free }
 
+spec fn Fault.votes_for(self, cell: Cell) -> Bool { @cause is none and @suspects.has(cell) }
+
 // How many slots and fields a structure has.
 pub data Extent { slots: Size, fields: Size }
 
@@ -73,6 +75,11 @@ pub type Faults {
 
   // A fault only names slots and fields that exist.
   claim every fault in @all { @extent.has_fault(fault) }
+
+  // Each vote that can be withdrawn has been counted.
+  claim every cell: Cell {
+    (@votes.get(cell) else 0) >= @all.count(fault => fault.votes_for(cell))
+  }
   claim every method { @keep(old @all) }
 
 pub fn Faults.new(structure: Structure) -> Faults {
@@ -104,16 +111,16 @@ pub fn Faults.add(edit self, take fault: Fault) -> ignorable Size {
   claim result == old @all.size and @all.size == result + 1
 
   fault.suspects = Set.of(fault.suspects).keys()
-  if fault.cause is none {
-    for cell in fault.suspects { @votes.increment(cell) }
-  }
-
+  if fault.cause is none { cast(edit @votes, fault.suspects) }
   @all.push(fault)
   @all.size - 1
 }
 
 // Gives more suspects to a fault that has no known cause.
 pub fn Faults.add_suspects(edit self, number: Size, cells: [Cell]) {
+  require number < @all.size
+  claim never panics
+  claim @all.size == old @all.size
   proved require @extent.has_all(cells)
 
   if cells.is_empty() { return }
@@ -128,6 +135,9 @@ pub fn Faults.add_suspects(edit self, number: Size, cells: [Cell]) {
 }
 
 pub fn Faults.add_guesses(edit self, number: Size, cells: [Cell]) {
+  require number < @all.size
+  claim never panics
+  claim @all.size == old @all.size
   proved require @extent.has_all(cells)
 
   @all[number].guesses.extend(cells)
@@ -135,7 +145,9 @@ pub fn Faults.add_guesses(edit self, number: Size, cells: [Cell]) {
 
 // Gives a cause to a fault that had none. Its suspects lose its vote, and become guesses.
 pub fn Faults.put_under(edit self, number: Size, cause: Size) {
-  require cause < number
+  require cause < number < @all.size
+  claim never panics
+  claim @all.size == old @all.size
 
   suspects = @withdraw_suspects(number)
   @all[number].guesses.append(suspects)
@@ -144,6 +156,9 @@ pub fn Faults.put_under(edit self, number: Size, cause: Size) {
 
 // Gives a fault better suspects than it had. The old ones become loose ends.
 pub fn Faults.replace_suspects(edit self, number: Size, cells: [Cell]) {
+  require number < @all.size
+  claim never panics
+  claim @all.size == old @all.size
   proved require @extent.has_all(cells)
 
   suspects = @withdraw_suspects(number)
@@ -152,8 +167,47 @@ pub fn Faults.replace_suspects(edit self, number: Size, cells: [Cell]) {
 }
 
 fn Faults.withdraw_suspects(edit self, number: Size) -> List<Cell> {
-  for cell in @all[number].suspects { @votes.get_or_insert(cell, 0) -= 1 }
-  replace(edit @all[number].suspects, [])
+  require number < @all.size
+  claim never panics
+  claim @all.size == old @all.size and @all[number].suspects.is_empty() and @extent.has_all(result)
+
+  suspects = replace(edit @all[number].suspects, [])
+  if @all[number].cause is none { withdraw(edit @votes, Set.of(suspects)) }
+  suspects
+}
+
+fn cast(edit votes: Map<Cell, Int>, cells: [Cell]) {
+  claim never panics
+  claim every cell: Cell {
+    (votes.get(cell) else 0)
+      >= min(((old votes).get(cell) else 0) + Int(cells.has(cell)), Int.max_value())
+  }
+
+  for at, cell in cells {
+    invariant every other: Cell {
+      (votes.get(other) else 0)
+        >= min(((old votes).get(other) else 0) + Int(cells[..at].has(other)), Int.max_value())
+    }
+
+    votes.increment(cell)
+  }
+}
+
+fn withdraw(edit votes: Map<Cell, Int>, cells: Set<Cell>) {
+  proved require every cell in cells { (votes.get(cell) else 0) > 0 }
+  claim never panics
+  claim every cell: Cell {
+    (votes.get(cell) else 0) == ((old votes).get(cell) else 0) - Int(cells.has(cell))
+  }
+
+  for cell in cells {
+    invariant every other: Cell {
+      (votes.get(other) else 0)
+        == ((old votes).get(other) else 0) - Int(cells.has(other) and not _rest.has(other))
+    }
+
+    votes.get_or_insert(cell, 0) -= 1
+  }
 }
 
 pub fn Faults.vouch_for(edit self, cell: Cell) { @vouched.add(cell) }
@@ -172,6 +226,7 @@ pub fn Faults.by_slot(self, kind: Kind) -> Map<Size, Size> {
 
 // Returns, for each fault, the number of the one that starts its chain of known causes.
 pub fn Faults.origins(self) -> List<Size> {
+  claim never panics
   claim result.size == @all.size and every number, origin in result { origin <= number }
 
   var origins = List<Size>()
@@ -196,6 +251,9 @@ pub fn Faults.votes_for(self, cell: Cell) -> Int { @votes.get(cell) else 0 }
 
 // Returns those of a fault's suspects that have the most votes.
 pub fn Faults.likeliest(self, fault: Fault) -> List<Cell> {
+  claim never panics
+  claim every cell in result { fault.suspects.has(cell) }
+
   most = fault.suspects.map(cell => @votes_for(cell)).max()
   fault.suspects.filter(cell => most == @votes_for(cell))
 }

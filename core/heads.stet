@@ -26,7 +26,16 @@ data Leak {
   is_referred_to: Bool = false,
 }
 
+spec fn Leak.fits(self, structure: Structure, faults: Faults) -> Bool {
+  @number < faults.all.size and @top < structure.links.size and structure.has_slots(@slots)
+}
+
 pub fn suspect_empty_heads(survey: Survey, records: Records, edit faults: Faults) {
+  require records.free_shortfalls.size == survey.structure.pools.size
+  proved require faults.are_about(survey.structure)
+  claim never panics
+  claim faults.keep(old faults.all)
+
   structure = survey.structure
   leaked = survey.leaked()
   if leaked.is_empty() or not has_empty_head(survey) { return }
@@ -34,35 +43,63 @@ pub fn suspect_empty_heads(survey: Survey, records: Records, edit faults: Faults
   faulty = faults.faulty_cells()
   by_pool = open_leaks(survey, faults, faulty).group_by(leak => structure.pool_of(leak.top))
   for pool, leaks in by_pool {
-    shortfall = records.free_shortfalls[pool]
-    lost = leaked.count(slot => structure.pools[pool].has(slot))
-    if shortfall is some(count) and count >= lost { continue }
+    invariant faults.keep(old faults.all)
 
-    // A head that its old slots still name mustn't be outvoted, unless its records clear it.
-    for leak in leaks {
-      named = faults.all[leak.number].suspects.filter(cell => {
-        structure.is_empty_head(cell) and (faulty.has(cell) or not records.measured.has(cell.field))
-      })
+    suspect_in_pool(survey, records, pool, leaks, leaked, faulty, edit faults)
+  }
+}
 
-      faults.add_guesses(leak.number, named)
-    }
+fn suspect_in_pool(
+  survey: Survey,
+  records: Records,
+  pool: Size,
+  leaks: [Leak],
+  leaked: [Size],
+  faulty: Set<Cell>,
+  edit faults: Faults,
+) {
+  require pool < survey.structure.pools.size and pool < records.free_shortfalls.size
+  proved require faults.are_about(survey.structure)
+  proved require leaks.size > 0 and every leak in leaks { leak.fits(survey.structure, faults) }
+  claim never panics
+  claim faults.keep(old faults.all)
 
-    heads =
-      unpaired_heads(structure, pool, faults, faulty) + unrecorded_heads(survey, pool, records)
-    unexplained =
-      leaks.filter(leak => not faults.all[leak.number].suspects.any(cell => faulty.has(cell)))
-    if unexplained.is_empty() {
-      faults.add_guesses(leaks[0].number, heads)
-    } else {
-      guess_heads(survey, unexplained, heads, faulty, shortfall is none, edit faults)
-    }
+  structure = survey.structure
+  shortfall = records.free_shortfalls[pool]
+  lost = leaked.count(slot => structure.pools[pool].has(slot))
+  if shortfall is some(count) and count >= lost { return }
+
+  // A head that its old slots still name mustn't be outvoted, unless its records clear it.
+  for leak in leaks {
+    invariant faults.keep(old faults.all)
+
+    named = faults.all[leak.number].suspects.filter(cell => {
+      structure.is_empty_head(cell) and (faulty.has(cell) or not records.measured.has(cell.field))
+    })
+
+    faults.add_guesses(leak.number, named)
+  }
+
+  heads = unpaired_heads(structure, pool, faults, faulty) + unrecorded_heads(survey, pool, records)
+  unexplained =
+    leaks.filter(leak => not faults.all[leak.number].suspects.any(cell => faulty.has(cell)))
+  if unexplained.is_empty() {
+    faults.add_guesses(leaks[0].number, heads)
+  } else {
+    guess_heads(survey, unexplained, heads, faulty, shortfall is none, edit faults)
   }
 }
 
 fn has_empty_head(survey: Survey) -> Bool {
-  survey.structure.fields_where(field => field.is_head()).any(field => {
-    survey.slots_with(field).any(slot => survey.structure.is_empty(Cell { slot, field }))
-  })
+  claim never panics
+
+  for field in survey.structure.fields_where(field => field.is_head()) {
+    for slot in survey.slots_with(field) {
+      if survey.structure.is_empty(Cell { slot, field }) { return true }
+    }
+  }
+
+  false
 }
 
 // Makes one finding of leaks that no other fault explains, if an empty head might. A finding for
@@ -75,8 +112,13 @@ fn guess_heads(
   may_be_free: Bool,
   edit faults: Faults,
 ) {
+  proved require faults.are_about(survey.structure) and survey.structure.has_cells(heads)
+  proved require leaks.size > 0 and every leak in leaks { leak.fits(survey.structure, faults) }
+  claim never panics
+  claim faults.keep(old faults.all)
+
   structure = survey.structure
-  first = leaks[0].number
+  first = leaks.map(leak => leak.number).min() else panic("there is a leak")
   clues = leaks.flat_map(leak => faults.all[leak.number].suspects)
 
   // If the header keeps nothing in the pool, its roots are suspected whatever their records say.
@@ -91,21 +133,28 @@ fn guess_heads(
     return
   }
 
-  for leak in leaks[1..] { faults.put_under(leak.number, first) }
+  for leak in leaks {
+    if leak.number != first { faults.put_under(leak.number, first) }
+  }
+
   faults.add_guesses(first, heads)
   if may_be_free and clues.is_empty() { faults.add_guesses(first, cut_free_list(survey, leaks)) }
 }
 
 // Returns the leaks that may have begun at a head.
 fn open_leaks(survey: Survey, faults: Faults, faulty: Set<Cell>) -> List<Leak> {
+  proved require faults.are_about(survey.structure)
+  claim never panics
+  claim every leak in result { leak.fits(survey.structure, faults) }
+
   structure = survey.structure
   var leaks = Map<Size, Leak>(), counted = Set<Size>()
-  var top_of = List<Size>.filled(structure.links.size, 0)
-  for part in clusters(survey.leaked(), slot => kept_by(structure, slot)) {
-    for slot in part { top_of[slot] = part[0] }
-  }
-
+  top_of = tops(survey)
   for number, first in faults.origins() {
+    invariant every first_number, leak in leaks {
+      first_number < faults.all.size and leak.fits(structure, faults)
+    }
+
     fault = faults.all[number]
     if faults.all[first].kind != :leaked { continue }
     edit leak = leaks.get_or_insert(first, Leak { number: first, top: top_of[fault.slot] })
@@ -141,6 +190,19 @@ fn open_leaks(survey: Survey, faults: Faults, faulty: Set<Cell>) -> List<Leak> {
   })
 }
 
+// Returns the slot that each leaked one would be put under, if there were no free links.
+fn tops(survey: Survey) -> List<Size> {
+  claim never panics
+  claim result.size == survey.structure.links.size and survey.structure.has_slots(result)
+
+  var top_of = List<Size>.filled(survey.structure.links.size, 0)
+  for part in clusters(survey.leaked(), slot => kept_by(survey.structure, slot)) {
+    for slot in part { top_of[slot] = part[0] }
+  }
+
+  top_of
+}
+
 fn kept_by(structure: Structure, slot: Size) -> List<Size> {
   structure.links[slot].filter(link => link.role is :owns | :shares).map(link => link.to)
 }
@@ -152,6 +214,10 @@ fn unpaired_heads(
   faults: Faults,
   faulty: Set<Cell>,
 ) -> List<Cell> {
+  proved require faults.are_about(structure)
+  claim never panics
+  claim structure.has_cells(result)
+
   faults.all
     .flat_map(fault => fault.loose_ends)
     .filter(cell => structure.is_empty_head(cell) and not faulty.has(cell))
@@ -160,6 +226,9 @@ fn unpaired_heads(
 
 // Returns the empty heads into a pool that could have lost slots without breaking another rule.
 fn unrecorded_heads(survey: Survey, pool: Size, records: Records) -> List<Cell> {
+  claim never panics
+  claim survey.structure.has_cells(result)
+
   survey.structure.head_fields(pool)
     .filter(field => not records.measured.has(field) and not records.named.has(field))
     .flat_map(field => survey.slots_with(field).map(slot => Cell { slot, field }))
@@ -168,6 +237,9 @@ fn unrecorded_heads(survey: Survey, pool: Size, records: Records) -> List<Cell> 
 
 // Returns the header's heads into a pool, if they're all empty.
 fn emptied_roots(structure: Structure, pool: Size) -> List<Cell> {
+  claim never panics
+  claim structure.has_cells(result)
+
   cells = structure.head_fields(pool)
     .filter(field => structure.fields[field].pool == header_pool)
     .map(field => Cell { slot: header_slot, field })
@@ -176,6 +248,11 @@ fn emptied_roots(structure: Structure, pool: Size) -> List<Cell> {
 
 // Returns the end of the pool's only free list, if all of these slots could have been cut from it.
 fn cut_free_list(survey: Survey, leaks: [Leak]) -> List<Cell> {
+  proved require leaks.size > 0 and leaks[0].top < survey.structure.links.size
+  proved require every leak in leaks { survey.structure.has_slots(leak.slots) }
+  claim never panics
+  claim survey.structure.has_cells(result)
+
   structure = survey.structure
   ends = free_list_ends(survey)[structure.pool_of(leaks[0].top)]
   if ends.size != 1 or leaks.any(leak => leak.is_referred_to) { return [] }

@@ -10,6 +10,8 @@ import ./structure { Cell, Structure, header_pool, header_slot }
 import ./survey { Survey }
 
 pub fn needs_trial(survey: Survey) -> Bool {
+  claim never panics
+
   survey.leaked().any(slot => survey.structure.links[slot].any(link => link.role == :frees))
 }
 
@@ -21,6 +23,11 @@ pub fn lost_from_use(
   free_shortfalls: [Int?],
   trial: Faults,
 ) -> List<Bool> {
+  require free_shortfalls.size == survey.structure.pools.size
+  proved require trial.are_about(survey.structure)
+  claim never panics
+  claim result.size == survey.structure.links.size
+
   structure = survey.structure
   cuts = cuts_in_use(structure, trial)
   origins = trial.origins()
@@ -45,6 +52,9 @@ pub fn lost_from_use(
 
 // Returns the links that are suspected for something other than a leak, and may have lost slots.
 fn cuts_in_use(structure: Structure, trial: Faults) -> Set<Cell> {
+  proved require trial.are_about(structure)
+  claim never panics
+
   var cuts = Set<Cell>()
   for fault in trial.all {
     if fault.is_loss() or fault.suspects.any(cell => structure.frees(cell)) { continue }
@@ -61,6 +71,9 @@ fn cuts_in_use(structure: Structure, trial: Faults) -> Set<Cell> {
 // Whether a leaked slot was held by one of the cuts. If that link has a back link, then the slot
 // still names its holder, and otherwise it's enough that the link is suspected for the leak.
 fn fell_from_cut(structure: Structure, answers: [Answer], cuts: Set<Cell>, leak: Fault) -> Bool {
+  require leak.slot < structure.links.size
+  claim never panics
+
   is_named = structure.links[leak.slot].any(link => {
     answers.any(answer => {
       answer.backs.has(link.field)
@@ -75,6 +88,10 @@ fn fell_from_cut(structure: Structure, answers: [Answer], cuts: Set<Cell>, leak:
 
 // Returns how many of a pool's leaked slots its free lists are short of, if marks or counts say.
 pub fn free_shortfall(survey: Survey, counts: [Count], pool: Size) -> Int? {
+  require pool < survey.structure.pools.size
+  proved require every rule in counts { rule.fits(survey.structure) }
+  claim never panics
+
   structure = survey.structure
 
   // A slot that's marked free isn't leaked, even if its list has lost it.

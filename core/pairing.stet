@@ -14,7 +14,17 @@ data Cuts {
   emptied_list: List<Cell> = [],
 }
 
+spec fn Cuts.fit(self, structure: Structure) -> Bool {
+  (every cells in @in_use { structure.has_cells(cells) })
+    and (every cells in @in_free_list { structure.has_cells(cells) })
+    and structure.has_cells(@emptied_list)
+}
+
 pub fn pair_losses(survey: Survey, edit faults: Faults) {
+  proved require faults.are_about(survey.structure)
+  claim never panics
+  claim faults.keep(old faults.all)
+
   structure = survey.structure
   has_names = faults.all.any(fault => has_only_names(fault, structure))
   faulty = if has_names { faults.faulty_cells() } else { Set<Cell>() }
@@ -34,6 +44,8 @@ pub fn pair_losses(survey: Survey, edit faults: Faults) {
   if unexplained.is_empty() and named_only.is_empty() { return }
   var cuts = spare_cuts(structure, faults, taken), paired = Set<Cell>()
   for number in unexplained {
+    invariant faults.keep(old faults.all) and every each in cuts { each.fit(structure) }
+
     loss = faults.all[number]
     cells = cuts[structure.pool_of(loss.slot)].take_for(loss, structure)
     faults.add_suspects(number, cells)
@@ -41,6 +53,8 @@ pub fn pair_losses(survey: Survey, edit faults: Faults) {
   }
 
   for number in named_only {
+    invariant faults.keep(old faults.all) and every each in cuts { each.fit(structure) }
+
     cells = cuts[structure.pool_of(faults.all[number].slot)].in_use.pop_front() else continue
     faults.replace_suspects(number, cells)
     paired.extend(cells)
@@ -54,6 +68,9 @@ pub fn pair_losses(survey: Survey, edit faults: Faults) {
 // Whether a leak's only clues are the empty heads that its slots name. Those may be leftovers, if a
 // slot can move to another kind of list.
 fn has_only_names(fault: Fault, structure: Structure) -> Bool {
+  proved require structure.has_cells(fault.suspects)
+  claim never panics
+
   fault.kind == :leaked and not fault.suspects.is_empty() and fault.suspects.all(cell => {
     structure.is_empty_head(cell)
       and structure.head_fields(structure.link_type(cell.field).1).size > 1
@@ -62,12 +79,19 @@ fn has_only_names(fault: Fault, structure: Structure) -> Bool {
 
 // Returns each pool's cuts, apart from those with a cell that already explains a loss.
 fn spare_cuts(structure: Structure, faults: Faults, take taken: Set<Cell>) -> List<Cuts> {
+  proved require faults.are_about(structure)
+  claim never panics
+  claim result.size == structure.pools.size and every cuts in result { cuts.fit(structure) }
+
   var cuts = List.filled(structure.pools.size, Cuts {})
   for fault in faults.all {
+    invariant cuts.size == structure.pools.size and every each in cuts { each.fit(structure) }
+
     if fault.is_loss() or fault.cause is not none { continue }
     suspects = faults.likeliest(fault) + fault.loose_ends
     pool = suspects.filter_map(cell => held_pool(cell, structure)).first() else continue
     cells = suspects.filter(cell => held_pool(cell, structure) == pool)
+    prove structure.has_cells(cells)
     if fault.kind == :wrong_count and cells is [cell] and is_emptied_list(cell, structure) {
       cuts[pool].emptied_list = cells
     }
@@ -90,6 +114,10 @@ fn is_emptied_list(cell: Cell, structure: Structure) -> Bool {
 }
 
 fn Cuts.take_for(edit self, loss: Fault, structure: Structure) -> List<Cell> {
+  proved require @fit(structure)
+  claim never panics
+  claim @fit(structure) and structure.has_cells(result)
+
   if loss.kind == :leaked and loss.suspects.is_empty() {
     return @in_use.pop_front() else @in_free_list.pop_front() else @emptied_list
   }
@@ -101,6 +129,10 @@ fn Cuts.take_for(edit self, loss: Fault, structure: Structure) -> List<Cell> {
 
 // Returns the pool that a cell leads into, if it holds links that a slot could be lost from.
 fn held_pool(cell: Cell, structure: Structure) -> Size? {
+  require cell.field < structure.fields.size
+  claim never panics
+  claim (result else -1) < structure.pools.size
+
   :links(role, pool) = structure.fields[cell.field].content else return none
   if role == :refers { none } else { pool }
 }

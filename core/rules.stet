@@ -48,6 +48,10 @@ pub spec fn Rules.fit(self, structure: Structure) -> Bool {
 // A fault can only be a consequence of an earlier one, so the checks go from the deepest kind of
 // damage to the shallowest.
 pub fn Rules.check(self, survey: Survey) -> Faults {
+  proved require @fit(survey.structure)
+  claim never panics
+  claim result.are_about(survey.structure)
+
   var faults = Faults(survey.structure)
   free_slots.check_contested(survey, edit faults)
   links.check_targets(survey, edit faults)
@@ -67,6 +71,10 @@ pub fn Rules.check(self, survey: Survey) -> Faults {
 }
 
 fn Rules.records(self, survey: Survey) -> Records {
+  proved require @fit(survey.structure)
+  claim never panics
+  claim result.free_shortfalls.size == survey.structure.pools.size
+
   lengths = @counts.filter(rule => rule.amount is none)
   Records {
     measured: Set.of(@tails.map(rule => rule.entry) + lengths.map(rule => rule.entry)),
@@ -79,6 +87,11 @@ fn Rules.records(self, survey: Survey) -> Records {
 
 // Says for each slot whether it's known to have been lost from use, given the faults in links.
 fn Rules.lost_from_use(self, survey: Survey, records: Records, faults: Faults) -> List<Bool> {
+  require records.free_shortfalls.size == survey.structure.pools.size
+  proved require @fit(survey.structure) and faults.are_about(survey.structure)
+  claim never panics
+  claim result.size == survey.structure.links.size
+
   size = survey.structure.links.size
   if not leftovers.needs_trial(survey) { return List.filled(size, false) }
 
@@ -89,6 +102,10 @@ fn Rules.lost_from_use(self, survey: Survey, records: Records, faults: Faults) -
 }
 
 fn Rules.check_losses_and_values(self, survey: Survey, is_from_use: [Bool], edit faults: Faults) {
+  require is_from_use.size == survey.structure.links.size
+  proved require @fit(survey.structure) and faults.are_about(survey.structure)
+  claim never panics
+
   leaks.check_leaks(survey, @answers, @rings, @tails, @counts, is_from_use, edit faults)
   leaks.check_unlisted(survey, edit faults)
 

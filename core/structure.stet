@@ -276,6 +276,10 @@ pub fn Structure.frees(self, cell: Cell) -> Bool {
 pub fn Field.is_head(self) -> Bool { @content is :links(:owns | :shares, to) and to != @pool }
 
 pub fn Structure.is_empty_head(self, cell: Cell) -> Bool {
+  require @has_cell(cell)
+  claim never panics
+  claim not result or @has_links(cell.field)
+
   @fields[cell.field].is_head() and @is_empty(cell)
 }
 
