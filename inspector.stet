@@ -384,6 +384,7 @@ pub fn Snapshot.search_tree(
 
 // Checks everything that was declared.
 pub fn Snapshot.inspect(take self) -> Report {
+  claim never panics
   claim terminates
 
   Snapshot { structure, rules } = take self

@@ -33,13 +33,27 @@ pub type Finding {
 
 // The findings begin with the earliest damage: faults in links come before faults in values.
 pub type Report { pub readonly findings: List<Finding>, survey: Survey }
+  claim every finding in @findings { finding.is_within(@survey.structure) }
+
+fn Finding.is_within(self, structure: Structure) -> Bool {
+  @focus.all(slot => slot < structure.links.size)
+    and @suspect_cells.all(cell => structure.has_cell(cell))
+}
 
 internal fn Report.new(take survey: Survey, found: Faults) -> Report {
+  proved require found.are_about(survey.structure)
+  claim never panics
+
   findings = group(found).map(group => finding_for(group, found, survey.structure))
   Report { findings, survey }
 }
 
 fn finding_for(group: Group, found: Faults, structure: Structure) -> Finding {
+  proved require found.are_about(structure) and group.cause < found.all.size
+  proved require every number in group.consequences { number < found.all.size }
+  claim never panics
+  claim result.is_within(structure)
+
   cause = found.all[group.cause]
   guesses = cause.guesses + group.consequences.flat_map(number => found.all[number].guesses)
   suspect_cells = Set.of(found.likeliest(cause) + guesses).keys()
@@ -64,6 +78,9 @@ fn finding_for(group: Group, found: Faults, structure: Structure) -> Finding {
 }
 
 fn named(fault: faults.Fault, structure: Structure) -> Fault {
+  require fault.slot < structure.links.size
+  claim never panics
+
   Fault { kind: fault.kind, slot: structure.name(fault.slot), message: fault.message }
 }
 

@@ -7,6 +7,11 @@ pub data Group { cause: Size, consequences: List<Size> = [] }
 
 // Returns the groups in the order in which their causes were found.
 pub fn group(faults: Faults) -> List<Group> {
+  claim never panics
+  claim every group in result {
+    every number in group.consequences { number < faults.all.size }
+  }
+
   claim result.sum(group => 1 + group.consequences.size) == faults.all.size
   claim every number in 0..faults.all.size {
     any group in result { group.cause == number or group.consequences.has(number) }
@@ -41,6 +46,8 @@ fn likely_cause(
   accused: Map<Cell, Size>,
   contests: Map<Size, Size>,
 ) -> Size? {
+  claim never panics
+
   // A slot that's both in use and free may hold anything, so no fault in its fields is news.
   contest = fault.suspects.filter_map(cell => contests.get(cell.slot)).min()
   if contest is not none and fault.kind != :reachable_and_free { return contest }
