@@ -89,23 +89,42 @@ pub fn Report.is_sound(self) -> Bool { @findings.is_empty() }
 
 // Returns the class of each slot in the pool of this name, by index.
 pub fn Report.classes(self, pool_name: Str) -> [SlotClass] {
-  pool = @survey.structure.pool_named(pool_name)
+  claim never panics except [unknown_pool]
+
+  @classes_in(
+    @survey.structure.pools.find_where(pool => pool.name == pool_name) else unknown_pool()
+  )
+}
+
+fn unknown_pool() -> never { panic("no pool has that name") }
+
+fn Report.classes_in(self, number: Size) -> [SlotClass] {
+  pool = @survey.structure.pools[number]
   @survey.census.classes[pool.first..pool.first + pool.size]
 }
 
 // Draws the slots around one of this report's findings, as lines of text.
 pub fn Report.draw(self, finding: Finding) -> Text {
+  claim never panics except [foreign_finding]
+  claim terminates
+
+  if not finding.is_within(@survey.structure) { foreign_finding() }
   drawing.draw(@survey, finding.focus, finding.suspect_cells)
 }
+
+fn foreign_finding() -> never { panic("the finding is from another report") }
 
 // Returns a count of each pool's classes, and then the findings with their drawings. It says how
 // much the limits have left out. `"{report}"` gives the same, with the default limits.
 pub fn Report.describe(self, max_findings: Size = 10, max_consequences: Size = 5) -> Text {
+  claim never panics
+  claim terminates
+
   pools = @survey.structure.pools
   verdict = if @is_sound() { "sound" } else { @findings.size.with_noun("finding", "findings") }
   var lines: List<Text> = ["{pools[0].name}: {verdict}"]
-  for pool in pools[1..] {
-    lines.push("  {pool.name}: {class_counts(@classes(pool.name))}")
+  for number in 1..pools.size {
+    lines.push("  {pools[number].name}: {class_counts(@classes_in(number))}")
   }
 
   for number, finding in @findings.first_items(max_findings) {
@@ -123,7 +142,12 @@ pub fn Report.describe(self, max_findings: Size = 10, max_consequences: Size = 5
 }
 
 pub Report is Shown {
-  fn text(self) -> Text { @describe() }
+  fn text(self) -> Text {
+    claim never panics
+    claim terminates
+
+    @describe()
+  }
 }
 
 fn class_counts(classes: [SlotClass]) -> Text {

@@ -9,6 +9,9 @@ const max_links = 4
 // One line under a slot. If it has a target that's in the drawing, that slot is drawn there.
 data Branch { label: Text, target: Size? = none, is_suspect: Bool = false }
 
+// A branch that has yet to be drawn.
+data Pending { branch: Branch, indent: Text, is_last: Bool }
+
 type Drawing {
   survey: read Survey,
   slots: List<Size>,
@@ -16,18 +19,23 @@ type Drawing {
   drawn: List<Size> = [],
   lines: List<Text> = [],
 }
+  claim @survey.structure.has_slots(@slots)
 
 // `focus` has the slots to draw, with the most important first.
 pub fn draw(survey: Survey, focus: [Size], suspects: [Cell]) -> Text {
+  proved require survey.structure.has_slots(focus) and survey.structure.has_cells(suspects)
+  claim never panics
+  claim terminates
+
   slots = neighborhood(survey, focus, suspects)
   var drawing = Drawing { survey, slots, suspects }
 
   // Starting from the slots that are nearest to a root makes the outline follow the links down.
-  for slot in slots.sorted_by(slot => distance(survey, slot)) {
+  for slot in nearest_first(survey, slots) {
     if drawing.drawn.has(slot) { continue }
     if not drawing.lines.is_empty() { drawing.lines.push("") }
     drawing.lines.push(drawing.heading(slot))
-    drawing.add_branches(slot, "")
+    drawing.add_outline(slot)
   }
 
   drawing.lines.join("\n")
@@ -35,6 +43,10 @@ pub fn draw(survey: Survey, focus: [Size], suspects: [Cell]) -> Text {
 
 // Returns the focus, the suspects and their targets, and then the slots that hold those.
 fn neighborhood(survey: Survey, focus: [Size], suspects: [Cell]) -> List<Size> {
+  proved require survey.structure.has_slots(focus) and survey.structure.has_cells(suspects)
+  claim never panics
+  claim survey.structure.has_slots(result)
+
   var slots = Set.of(focus.first_items(1))
   for cell in suspects.first_items(max_slots) {
     slots.add(cell.slot)
@@ -42,12 +54,25 @@ fn neighborhood(survey: Survey, focus: [Size], suspects: [Cell]) -> List<Size> {
   }
 
   slots.extend(focus.first_items(max_slots))
-  for slot in slots.keys() {
+  prove every slot in slots { slot < survey.structure.links.size }
+  held = slots.keys()
+  prove survey.structure.has_slots(held)
+  for slot in held {
     holder = survey.census.in_use.via(slot) else survey.census.free_list.via(slot)
     if holder is some(cell) { slots.add(cell.slot) }
   }
 
   copy slots.keys().first_items(max_slots)
+}
+
+fn nearest_first(survey: Survey, slots: [Size]) -> List<Size> {
+  proved require survey.structure.has_slots(slots)
+  claim never panics
+  claim survey.structure.has_slots(result)
+
+  var ranked = slots.map(slot => (distance(survey, slot), slot))
+  ranked.sort_by(each => each.0)
+  ranked.map(each => each.1)
 }
 
 // Slots in use come first, then those on a free list, and last those that nothing leads to.
@@ -72,6 +97,9 @@ fn Drawing.shows(self, cell: Cell) -> Bool {
 
 // Returns what a field holds, if that can go beside the slot's name without a line of its own.
 fn Drawing.brief(self, cell: Cell) -> Text? {
+  proved require @survey.structure.has_field(cell.slot, cell.field)
+  claim never panics
+
   structure = @survey.structure
   field = structure.fields[cell.field]
   if @suspects.has(cell) { return none }
@@ -82,12 +110,19 @@ fn Drawing.brief(self, cell: Cell) -> Text? {
 }
 
 fn Drawing.cells(self, slot: Size) -> List<Cell> {
+  require slot < @survey.structure.links.size
+  claim never panics
+  claim every cell in result { @survey.structure.has_field(cell.slot, cell.field) }
+
   List
     .filled_by(@survey.structure.fields.size, field => Cell { slot, field })
     .filter(cell => @shows(cell))
 }
 
 fn Drawing.name(self, slot: Size) -> Text {
+  require slot < @survey.structure.links.size
+  claim never panics
+
   tag = match @survey.census.classes[slot] {
     :reachable => ""
     :free => " FREE"
@@ -99,12 +134,19 @@ fn Drawing.name(self, slot: Size) -> Text {
 }
 
 fn Drawing.heading(self, slot: Size) -> Text {
+  require slot < @survey.structure.links.size
+  claim never panics
+
   values = @cells(slot)
     .filter_map(cell => "{@survey.structure.fields[cell.field].name}: {try @brief(cell)}")
   if values.is_empty() { @name(slot) } else { "{@name(slot)}  ({values.join(", ")})" }
 }
 
 fn Drawing.branches(self, cell: Cell) -> List<Branch> {
+  proved require @survey.structure.has_field(cell.slot, cell.field)
+  claim never panics
+  claim every branch in result { (branch.target else -1) < @survey.structure.links.size }
+
   structure = @survey.structure
   field = structure.fields[cell.field]
   is_suspect = @suspects.has(cell)
@@ -118,6 +160,10 @@ fn Drawing.branches(self, cell: Cell) -> List<Branch> {
 }
 
 fn Drawing.link_branches(self, cell: Cell) -> List<Branch> {
+  require @survey.structure.has_cell(cell)
+  claim never panics
+  claim every branch in result { (branch.target else -1) < @survey.structure.links.size }
+
   structure = @survey.structure
   name = structure.fields[cell.field].name
   broken = structure.broken.get(cell) else []
@@ -150,14 +196,21 @@ fn Drawing.link_branches(self, cell: Cell) -> List<Branch> {
   branches
 }
 
-fn Drawing.add_branches(edit self, slot: Size, indent: Str) {
-  @drawn.push(slot)
-  branches = @cells(slot).filter(cell => @brief(cell) is none).flat_map(cell => @branches(cell))
-  for position, branch in branches {
-    is_last = position == branches.size - 1
-    start = "{indent}{if is_last { "└─" } else { "├─" }} {branch.label}"
-    mark = if branch.is_suspect { "  ◀━━ suspect" } else { "" }
-    target = branch.target else {
+// Draws a slot's branches, and under each those of its target, if that's in the drawing.
+fn Drawing.add_outline(edit self, top: Size) {
+  require top < @survey.structure.links.size
+  claim never panics
+  claim terminates
+
+  @drawn.push(top)
+  var pending = @branches_last_first(top, "")
+  while pending.pop() is some(next) {
+    invariant every each in pending { (each.branch.target else -1) < @survey.structure.links.size }
+    decreases (@slots.count(slot => not @drawn.has(slot)), pending.size)
+
+    start = "{next.indent}{if next.is_last { "└─" } else { "├─" }} {next.branch.label}"
+    mark = if next.branch.is_suspect { "  ◀━━ suspect" } else { "" }
+    target = next.branch.target else {
       @lines.push("{start}{mark}")
       continue
     }
@@ -166,11 +219,27 @@ fn Drawing.add_branches(edit self, slot: Size, indent: Str) {
       @lines.push("{start}{@name(target)}, drawn above{mark}")
     } else if @slots.has(target) {
       @lines.push("{start}{@heading(target)}{mark}")
-
-      // allow(may-not-terminate): Each call draws another of at most `max_slots` slots.
-      @add_branches(target, "{indent}{if is_last { "   " } else { "│  " }}")
+      @drawn.push(target)
+      indent = "{next.indent}{if next.is_last { "   " } else { "│  " }}"
+      pending.append(@branches_last_first(target, indent))
     } else {
       @lines.push("{start}{@name(target)} …{mark}")
     }
   }
+}
+
+fn Drawing.branches_last_first(self, slot: Size, indent: Str) -> List<Pending> {
+  require slot < @survey.structure.links.size
+  claim never panics
+  claim every each in result { (each.branch.target else -1) < @survey.structure.links.size }
+
+  var pending = List<Pending>()
+  for cell in reverse @cells(slot) {
+    if @brief(cell) is not none { continue }
+    for branch in reverse @branches(cell) {
+      pending.push(Pending { branch, indent, is_last: pending.is_empty() })
+    }
+  }
+
+  pending
 }

@@ -315,10 +315,6 @@ pub fn Structure.free_mark(self, slot: Size) -> Cell? {
   Cell { slot, field: try @pools[@pool_of(slot)].mark_field }
 }
 
-pub fn Structure.pool_named(self, name: Str) -> read Pool {
-  @pools.first_where(pool => pool.name == name) else panic("no pool has that name")
-}
-
 // Returns the number of the pool that a slot is in.
 pub fn Structure.pool_of(self, slot: Size) -> Size {
   require slot < @links.size

@@ -92,3 +92,15 @@ test "the findings that are left out are counted" {
     … and 2 more
     """
 }
+
+test "the suspects that are left out are counted, and so is a pool with no slots" {
+  var snapshot = Snapshot("world")
+  ships = snapshot.pool("ship", 6)
+  boats = snapshot.pool("boat", 1)
+  _ = snapshot.pool("raft", 0)
+  snapshot.all_in_use(ships)
+  snapshot.link(ships, "boat", :owns, boats, _ => 0)
+  text = "{snapshot.inspect()}"
+  expect text.contains("\n  raft: no slots\n")
+  expect text.contains("ship[0].boat or ship[1].boat or ship[2].boat or ship[3].boat or 2 others\n")
+}

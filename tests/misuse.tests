@@ -1,5 +1,5 @@
-// A mistake in a declaration panics at once, and so can't make the inspection panic.
-import inspector { Snapshot, header }
+// A mistake in a call panics at once and says why, so that it can't make the inspection panic.
+import inspector { Report, Snapshot, header }
 import runtime
 import sim
 import tasks
@@ -43,4 +43,19 @@ test "a field from another snapshot is refused where it's used" {
   })
 
   expect message == "the field is from another snapshot"
+}
+
+fn leaked_blocks(count: Size) -> Report {
+  var snapshot = Snapshot("arena")
+  _ = snapshot.pool("block", count)
+  snapshot.inspect()
+}
+
+test "a finding about a slot that a report doesn't have can't be drawn by it" {
+  message = panic_in(() => { _ = leaked_blocks(1).draw(leaked_blocks(2).findings[1]) })
+  expect message == "the finding is from another report"
+}
+
+test "a pool that wasn't declared has no classes" {
+  expect panic_in(() => { _ = leaked_blocks(1).classes("node").size }) == "no pool has that name"
 }
