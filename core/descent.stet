@@ -11,6 +11,11 @@ pub fn children_first(edges: Edges, starts: [Size]) -> List<Size> {
     node < edges.size and (starts.has(node) or edges.targets.has(node))
   }
 
+  claim every start in starts { result.has(start) }
+  claim every heights: List<Size?> {
+    if edges.descend(heights) { edges.are_children_first(result, heights) }
+  }
+
   var has_parent = List.filled(edges.size, false)
   for target in edges.targets { has_parent[target] = true }
   var tops_first = starts.filter(node => not has_parent[node])

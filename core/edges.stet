@@ -84,6 +84,49 @@ pub fn Edges.reversed(self) -> Edges {
 // A node that a search has entered, and the next of its edges to follow.
 data Step { node: Size, edge: Size }
 
+// Whether every edge from a node that has a height leads to a lower one. Such heights can be given
+// to just the nodes that lead to no cycle.
+pub spec fn Edges.descend(self, heights: [Size?]) -> Bool {
+  heights.size == @size and every node in 0..@size {
+    every edge in @offsets[node]..@offsets[node + 1] { is_above(node, @targets[edge], heights) }
+  }
+}
+
+// Whether the second node is lower than the first, if that has a height.
+pub spec fn is_above(node: Size, other: Size, heights: [Size?]) -> Bool {
+  if heights.get(node) is some(some(height)) {
+    heights.get(other) is some(some(lower)) and lower < height
+  }
+}
+
+// Whether each node of `order` that has a height comes after all of its children.
+pub spec fn Edges.are_children_first(self, order: [Size], heights: [Size?]) -> Bool {
+  every at, node in order {
+    node < @size
+      and if heights.get(node) is some(some(_)) {
+        every edge in @offsets[node]..@offsets[node + 1] { order[..at].has(@targets[edge]) }
+      }
+  }
+}
+
+// Whether the path goes down, and each edge that it has passed leads to its own next node, or else
+// to one that's finished.
+spec fn Edges.is_descent(self, path: [Step], finished: [Size], heights: [Size?]) -> Bool {
+  (every j in 0..path.size {
+    every i in 0..j { is_above(path[i].node, path[j].node, heights) }
+  })
+    and every i, step in path {
+      step.node < @size
+        and @offsets[step.node] <= step.edge <= @offsets[step.node + 1]
+        and if heights.get(step.node) is some(some(_)) {
+          every edge in @offsets[step.node]..step.edge {
+            finished.has(@targets[edge])
+              or (i + 1 < path.size and path[i + 1].node == @targets[edge])
+          }
+        }
+    }
+}
+
 // Returns the nodes that `starts` lead to, each after its children. The exception is an edge that
 // closes a cycle, whose target comes no earlier than its source.
 pub fn Edges.postorder(self, starts: [Size]) -> List<Size> {
@@ -91,13 +134,36 @@ pub fn Edges.postorder(self, starts: [Size]) -> List<Size> {
   claim never panics
   claim terminates
   claim every node in result { node < @size and (starts.has(node) or @targets.has(node)) }
+  claim every start in starts { result.has(start) }
+  claim every heights: List<Size?> {
+    if @descend(heights) { @are_children_first(result, heights) }
+  }
 
   var is_seen = List.filled(@size, false), order = List<Size>(), path = List<Step>()
-  for start in starts {
+  for at, start in starts {
+    invariant path.is_empty() and every node, seen in is_seen { not seen or order.has(node) }
+    invariant every i in 0..at { is_seen[starts[i]] }
+    invariant every heights: List<Size?> {
+      if @descend(heights) { @are_children_first(order, heights) }
+    }
+
     if is_seen[start] { continue }
     is_seen[start] = true
     path.push(Step { node: start, edge: @offsets[start] })
     while path.last() is some(step) {
+      invariant every node, seen in is_seen {
+        not seen or order.has(node) or any each in path { each.node == node }
+      }
+
+      invariant every i in 0..=at { is_seen[starts[i]] }
+      invariant every heights: List<Size?> {
+        if @descend(heights) { @are_children_first(order, heights) }
+      }
+
+      invariant every heights: List<Size?> {
+        if @descend(heights) { @is_descent(path, order, heights) }
+      }
+
       decreases (
         is_seen.count(seen => not seen),
         path.size,

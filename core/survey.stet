@@ -25,6 +25,7 @@ pub type Survey { pub readonly structure: Structure, pub readonly census: Census
 spec fn fits(walk: Walk, structure: Structure) -> Bool {
   walk.visits.size == structure.links.size
     and (every slot in walk.order { slot < walk.visits.size and walk.visits[slot] is not none })
+    and (every slot, visit in walk.visits { visit is none or walk.order.has(slot) })
     and every visit in walk.visits {
       if visit is some(found) and found.via is some(via) { structure.has_cell(via) }
     }
@@ -54,10 +55,22 @@ pub fn Survey.slots_with(self, field: Size) -> List<Size> {
   require field < @structure.fields.size
   claim never panics
   claim every slot in result { @structure.has_field(slot, field) }
+  claim every slot in 0..@structure.links.size {
+    if @keeps_number(slot, field) { result.has(slot) }
+  }
 
   pool = @structure.pools[@structure.fields[field].pool]
   role = if @structure.fields[field].content is :links(role, _) { role } else { :refers }
   @holders(role).order.filter(slot => pool.has(slot) and not pool.is_null(slot - pool.first))
+}
+
+// Whether a slot is in use, and has this field of numbers. A sentinel has no fields.
+pub spec fn Survey.keeps_number(self, slot: Size, field: Size) -> Bool {
+  @structure.has_numbers(field)
+    and @structure.has_field(slot, field)
+    and @census.in_use.visits[slot] is not none
+    and @structure.pools[@structure.fields[field].pool].null
+      != slot - @structure.pools[@structure.fields[field].pool].first
 }
 
 pub fn Survey.leaked(self) -> List<Size> {
@@ -77,14 +90,22 @@ pub fn Survey.graph_of(self, fields: [Size]) -> Edges {
   claim never panics
   claim result.size == @structure.links.size
   claim @are_targets(result.targets, fields)
+  claim every slot in 0..result.size {
+    result.targets[result.offsets[slot]..result.offsets[slot + 1]] == @children(slot, fields)
+  }
 
   var offsets: List<Size> = [0], targets = List<Size>()
   offsets.reserve(@structure.links.size)
   for slot, links in @structure.links {
     invariant offsets.size == slot + 1 and divides_up(offsets, targets.size)
-    invariant @are_targets(targets, fields)
+    invariant @are_targets(targets, fields) and offsets[slot] == targets.size
+    invariant every done in 0..slot {
+      targets[offsets[done]..offsets[done + 1]] == @children(done, fields)
+    }
 
-    for link in links {
+    spec before = targets
+    for at, link in links {
+      invariant targets == before + @targets_among(links[..at], slot, fields)
       invariant divides_up(offsets, targets.size) and @are_targets(targets, fields)
 
       if fields.has(link.field) and @is_current(slot, link) { targets.push(link.to) }
@@ -94,6 +115,26 @@ pub fn Survey.graph_of(self, fields: [Size]) -> Edges {
   }
 
   Edges(offsets, targets)
+}
+
+// Returns where a slot's links in these fields lead, leaving out any whose ends aren't both in use.
+pub spec fn Survey.children(self, slot: Size, fields: [Size]) -> [Size] {
+  @targets_among(@structure.links.get(slot) else [], slot, fields)
+}
+
+spec fn Survey.targets_among(self, links: [Link], slot: Size, fields: [Size]) -> [Size] {
+  links
+    .filter(
+      link => fields.has(link.field)
+        and @has_visited(slot, link.role)
+        and @has_visited(link.to, link.role)
+    )
+    .map(link => link.to)
+}
+
+spec fn Survey.has_visited(self, slot: Size, role: Role) -> Bool {
+  visits = if role == :frees { @census.free_list.visits } else { @census.in_use.visits }
+  visits.get(slot) is some(some(_))
 }
 
 spec fn Survey.are_targets(self, slots: [Size], fields: [Size]) -> Bool {
@@ -125,6 +166,13 @@ pub fn Survey.children_first(self, edges: Edges, children: [Size], field: Size) 
   proved require every target in edges.targets { @structure.has_field(target, field) }
   claim never panics
   claim every slot in result { @structure.has_field(slot, field) }
+  claim every slot in 0..edges.size {
+    if @keeps_number(slot, field) { result.has(slot) }
+  }
+
+  claim every heights: List<Size?> {
+    if edges.descend(heights) { edges.are_children_first(result, heights) }
+  }
 
   pool = @structure.pools[@structure.fields[field].pool]
   var starts = List<Size>()
