@@ -1,4 +1,5 @@
 // Checks the totals that each slot caches of its subtree, such as sizes and heights.
+import ../core/edges { is_above }
 import ../core/faults { Fault, Faults }
 import ../core/structure { Cell, Structure }
 import ../core/sums { Sum, fits }
@@ -27,62 +28,259 @@ pub spec fn Total.fits(self, structure: Structure) -> Bool {
 // An inherited error has the position of the child that it came from.
 type Verdict = right | inherited(Size) | wrong
 
+// The totals that the slots should have, for claims to speak of. It only speaks for the slots that
+// it gives a height. Those can be any that don't lead to a cycle, or to a total that overflows.
+pub data Truth { totals: List<i128>, heights: List<Size?> }
+
+pub spec fn Truth.knows(self, slot: Size) -> Bool { @heights.get(slot) is some(some(_)) }
+
+pub spec fn Truth.total(self, slot: Size) -> Int { @totals.get(slot) else 0 }
+
+// Whether each total comes from those of the slot's children, which are lower than it.
+pub spec fn Total.has_truth(self, survey: Survey, truth: Truth) -> Bool {
+  truth.heights.size == survey.structure.links.size and every slot in 0..truth.heights.size {
+    if truth.knows(slot) {
+      children = survey.children(slot, @children)
+      (every child in children { is_above(slot, child, truth.heights) })
+        and truth.total(slot) == @made_from(survey, slot, children.map(child => truth.total(child)))
+    }
+  }
+}
+
+// Whether a slot is in use, and its cached total isn't the true one.
+pub spec fn Total.is_wrong(self, survey: Survey, truth: Truth, slot: Size) -> Bool {
+  survey.keeps_number(slot, @field)
+    and truth.knows(slot)
+    and @cached(survey, slot) != truth.total(slot)
+}
+
+// Whether a slot's cached total is just what those of its children give. If it's wrong even so,
+// then that's only because a child's is wrong.
+pub spec fn Total.follows_children(self, survey: Survey, slot: Size) -> Bool {
+  @cached(survey, slot) == @made_from(
+    survey,
+    slot,
+    survey.children(slot, @children).map(child => @cached(survey, child)),
+  )
+}
+
+spec fn Total.cached(self, survey: Survey, slot: Size) -> Int {
+  survey.structure.number_at(slot, @field)
+}
+
+spec fn Total.made_from(self, survey: Survey, slot: Size, totals: [Int]) -> Int {
+  exact(@combine, if @own is some(own) { survey.structure.number_at(slot, own) } else { 1 }, totals)
+}
+
+// Whether each wrong total is a fault, and has a known cause if it follows from its children's.
+pub spec fn Total.is_reported(self, survey: Survey, faults: Faults) -> Bool {
+  every truth: Truth {
+    if @has_truth(survey, truth) {
+      every slot in 0..survey.structure.links.size {
+        if @is_wrong(survey, truth, slot) {
+          faults.have(:wrong_total, slot, @follows_children(survey, slot))
+        }
+      }
+    }
+  }
+}
+
+// Whether none of the faults from `first` on is about a slot whose total is right.
+spec fn Total.are_all_wrong(
+  self,
+  survey: Survey,
+  truth: Truth,
+  faults: Faults,
+  first: Size,
+) -> Bool {
+  every number in first..faults.all.size {
+    slot = faults.all[number].slot
+    not truth.knows(slot) or @cached(survey, slot) != truth.total(slot)
+  }
+}
+
+// What a check has worked out so far. The two lists of the children's totals are only kept here so
+// that they needn't be made again for each slot.
+data Progress {
+  first_slot: Size,
+  // By index in the pool. A slot on a cycle has no true total, so a link that closes one finds the
+  // cached total here.
+  true_totals: List<i128>,
+  fault_at: Map<Size, Size> = Map(),
+  cached: List<i128> = [],
+  actual: List<i128> = [],
+}
+
+spec fn Progress.total(self, slot: Size) -> Int { @true_totals.get(slot - @first_slot) else 0 }
+
+// Whether each total that has been corrected has a fault.
+spec fn Progress.fits(self, survey: Survey, rule: Total, faults: Faults) -> Bool {
+  survey.structure.fields.get(rule.field) is some(field)
+    and survey.structure.pools.get(field.pool) is some(pool)
+    and @first_slot == pool.first
+    and @true_totals.size == pool.size
+    and (every _, number in @fault_at { number < faults.all.size })
+    and every slot in pool.first..pool.first + pool.size {
+      @total(slot) == rule.cached(survey, slot) or @fault_at.has(slot)
+    }
+}
+
+// Whether the slots that are done have their true totals, and the wrong ones have been reported.
+spec fn Progress.agrees(
+  self,
+  survey: Survey,
+  rule: Total,
+  truth: Truth,
+  done: [Size],
+  faults: Faults,
+) -> Bool {
+  every slot in 0..survey.structure.links.size {
+    if truth.knows(slot) and survey.structure.has_field(slot, rule.field) {
+      if done.has(slot) {
+        @total(slot) == truth.total(slot)
+          and (rule.cached(survey, slot) == truth.total(slot)
+            or faults.have(:wrong_total, slot, rule.follows_children(survey, slot)))
+      } else {
+        @total(slot) == rule.cached(survey, slot)
+      }
+    }
+  }
+}
+
 pub fn check_total(survey: Survey, rule: Total, accused: Accused, edit faults: Faults) {
   proved require faults.are_about(survey.structure) and accused.fits(faults)
   proved require rule.fits(survey.structure)
   claim never panics
   claim faults.keep(old faults.all)
+  claim rule.is_reported(survey, faults)
+
+  // A right total is never reported.
+  claim every truth: Truth {
+    if rule.has_truth(survey, truth) {
+      rule.are_all_wrong(survey, truth, faults, old faults.all.size)
+    }
+  }
 
   structure = survey.structure
+  var progress = Progress {
+    first_slot: structure.pools[structure.fields[rule.field].pool].first,
+    true_totals: copy structure.numbers(rule.field),
+  }
 
-  // A slot on a cycle has no true total, so a link that closes one finds the cached total here.
-  var true_totals = copy structure.numbers(rule.field)
-  first_slot = structure.pools[structure.fields[rule.field].pool].first
-  var fault_at = Map<Size, Size>(), cached = List<i128>(), actual = List<i128>()
   edges = survey.graph_of(rule.children)
-  for slot in survey.children_first(edges, rule.children, rule.field) {
-    invariant faults.keep(old faults.all)
-    invariant every _, number in fault_at { number < faults.all.size }
-    invariant every index, total in true_totals {
-      total == structure.numbers(rule.field)[index] or fault_at.has(first_slot + index)
+  order = survey.children_first(edges, rule.children, rule.field)
+  prove every truth: Truth {
+    if rule.has_truth(survey, truth) { edges.descend(truth.heights) }
+  }
+
+  for at, slot in order {
+    invariant faults.keep(old faults.all) and progress.fits(survey, rule, faults)
+    invariant every truth: Truth {
+      if rule.has_truth(survey, truth) { progress.agrees(survey, rule, truth, order[..at], faults) }
+    }
+
+    invariant every truth: Truth {
+      if rule.has_truth(survey, truth) {
+        rule.are_all_wrong(survey, truth, faults, old faults.all.size)
+      }
     }
 
     children = edges.successors(slot)
-    cached.clear()
-    actual.clear()
-    for at, child in children {
-      invariant cached.size == at and actual.size == at
-      invariant every i in 0..at { cached[i] == actual[i] or fault_at.has(children[i]) }
-
-      cached.push(structure.number(Cell { slot: child, field: rule.field }))
-      actual.push(true_totals[child - first_slot])
-    }
-
-    cell = Cell { slot, field: rule.field }
-    stored = structure.number(cell)
-    own = if rule.own is some(field) { structure.number(Cell { slot, field }) } else { 1 }
-    verdict = judge(rule.combine, stored, own, cached, actual)
-    if verdict == :right { continue }
-
-    expected = combined(rule.combine, own, actual)
-    if expected is some(total) { true_totals[slot - first_slot] = total }
-    message = "{structure.place(cell)} is {stored}, but {correction(expected)}"
-    var fault = Fault { kind: :wrong_total, slot, message }
-    if verdict is :inherited(position) {
-      source = Cell { slot: children[position], field: rule.field }
-      fault.message.add(", as it was worked out from {structure.place(source)}")
-      fault.cause = fault_at.get(source.slot) else panic("a wrong child has been reported")
-      fault_at[slot] = faults.add(fault)
-    } else {
-      fault.suspects = [cell]
-      if rule.own is some(field) { fault.suspects.push(Cell { slot, field }) }
-      if expected is some(total) and (stored > total) != (rule.combine == :min) {
-        fault.loose_ends =
-          doubtful(rule.children.map(field => Cell { slot, field }), structure, faults)
+    prove children == survey.children(slot, rule.children)
+    prove every truth: Truth {
+      if rule.has_truth(survey, truth) and truth.knows(slot) {
+        every child in children {
+          order[..at].has(child)
+            and truth.knows(child)
+            and progress.total(child) == truth.total(child)
+        }
       }
-
-      fault_at[slot] = accused.report(fault, accused.trail(slot, rule.children), edit faults)
     }
+
+    prove every truth: Truth {
+      if rule.has_truth(survey, truth) and truth.knows(slot) {
+        children.map(child => progress.total(child)) == children.map(child => truth.total(child))
+      }
+    }
+
+    check_slot(survey, rule, accused, slot, children, edit progress, edit faults)
+  }
+}
+
+fn check_slot(
+  survey: Survey,
+  rule: Total,
+  accused: Accused,
+  slot: Size,
+  children: [Size],
+  edit progress: Progress,
+  edit faults: Faults,
+) {
+  proved require faults.are_about(survey.structure) and accused.fits(faults)
+  proved require rule.fits(survey.structure) and progress.fits(survey, rule, faults)
+  proved require survey.structure.has_field(slot, rule.field)
+    and children == survey.children(slot, rule.children)
+  proved require every child in children { survey.structure.has_field(child, rule.field) }
+
+  spec should_be = rule.made_from(survey, slot, children.map(child => (old progress).total(child)))
+  spec is_wrong = rule.cached(survey, slot) != should_be
+  claim never panics
+  claim faults.keep(old faults.all) and progress.fits(survey, rule, faults)
+  claim faults.all.size == old faults.all.size + Int(is_wrong)
+  claim if is_wrong { faults.all[faults.all.size - 1].slot == slot }
+  claim if is_wrong {
+    faults.have(:wrong_total, slot, rule.follows_children(survey, slot))
+  }
+
+  claim every other: Size {
+    progress.total(other)
+      == if other == slot and is_wrong and fits(should_be) {
+        should_be
+      } else {
+        (old progress).total(other)
+      }
+  }
+
+  structure = survey.structure
+  progress.cached.clear()
+  progress.actual.clear()
+  for at, child in children {
+    invariant progress.cached.size == at and progress.actual.size == at
+    invariant every i in 0..at {
+      progress.cached[i] == rule.cached(survey, children[i])
+        and progress.actual[i] == (old progress).total(children[i])
+    }
+
+    progress.cached.push(structure.number(Cell { slot: child, field: rule.field }))
+    progress.actual.push(progress.true_totals[child - progress.first_slot])
+  }
+
+  prove progress.cached == children.map(child => rule.cached(survey, child))
+  prove progress.actual == children.map(child => (old progress).total(child))
+  cell = Cell { slot, field: rule.field }
+  stored = structure.number(cell)
+  own = if rule.own is some(field) { structure.number(Cell { slot, field }) } else { 1 }
+  verdict = judge(rule.combine, stored, own, progress.cached, progress.actual)
+  if verdict == :right { return }
+
+  expected = combined(rule.combine, own, progress.actual)
+  if expected is some(total) { progress.true_totals[slot - progress.first_slot] = total }
+  message = "{structure.place(cell)} is {stored}, but {correction(expected)}"
+  var fault = Fault { kind: :wrong_total, slot, message }
+  if verdict is :inherited(position) {
+    source = Cell { slot: children[position], field: rule.field }
+    fault.message.add(", as it was worked out from {structure.place(source)}")
+    fault.cause = progress.fault_at.get(source.slot) else panic("a wrong child has been reported")
+    progress.fault_at[slot] = faults.add(fault)
+  } else {
+    fault.suspects = [cell]
+    if rule.own is some(field) { fault.suspects.push(Cell { slot, field }) }
+    if expected is some(total) and (stored > total) != (rule.combine == :min) {
+      fault.loose_ends =
+        doubtful(rule.children.map(field => Cell { slot, field }), structure, faults)
+    }
+
+    progress.fault_at[slot] = accused.report(fault, accused.trail(slot, rule.children), edit faults)
   }
 }
 

@@ -99,6 +99,13 @@ pub spec fn Faults.keep(self, earlier: [Fault]) -> Bool {
   }
 }
 
+// Whether there's a fault of this kind at the slot, which has a known cause if `is_consequence`.
+pub spec fn Faults.have(self, kind: Kind, slot: Size, is_consequence: Bool) -> Bool {
+  any fault in @all {
+    fault.kind == kind and fault.slot == slot and (fault.cause is not none or not is_consequence)
+  }
+}
+
 pub spec fn Faults.are_about(self, structure: Structure) -> Bool {
   @extent.slots == structure.links.size and @extent.fields == structure.fields.size
 }
@@ -109,6 +116,9 @@ pub fn Faults.add(edit self, take fault: Fault) -> ignorable Size {
   proved require @extent.has_fault(fault)
   claim never panics
   claim result == old @all.size and @all.size == result + 1
+  claim @all[result].kind == fault.kind
+    and @all[result].slot == fault.slot
+    and @all[result].cause == fault.cause
 
   fault.suspects = Set.of(fault.suspects).keys()
   if fault.cause is none { cast(edit @votes, fault.suspects) }

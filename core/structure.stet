@@ -227,6 +227,7 @@ pub fn Structure.numbers(self, field: Size) -> [i128] {
 pub fn Structure.number(self, cell: Cell) -> i128 {
   proved require @has_numbers(cell.field) and @has_field(cell.slot, cell.field)
   claim never panics
+  claim result == @number_at(cell.slot, cell.field)
 
   @numbers(cell.field)[@index_in_pool(cell)]
 }
@@ -400,6 +401,13 @@ pub spec fn Structure.has_links(self, field: Size) -> Bool {
 
 pub spec fn Structure.has_numbers(self, field: Size) -> Bool {
   field < @fields.size and @fields[field].content is :numbers(_)
+}
+
+// Returns what a slot holds in a field of numbers, or 0 if it has no such field.
+pub spec fn Structure.number_at(self, slot: Size, field: Size) -> Int {
+  declared = @fields.get(field) else return 0
+  pool = @pools.get(declared.pool) else return 0
+  if declared.content is :numbers(values) { values.get(slot - pool.first) else 0 } else { 0 }
 }
 
 pub spec fn Structure.are_in_one_pool(self, field: Size, other: Size) -> Bool {

@@ -56,6 +56,7 @@ pub fn Accused.report(
   claim faults.keep(old faults.all)
     and result == old faults.all.size
     and faults.all.size == result + 1
+  claim faults.all[result].kind == fault.kind and faults.all[result].slot == fault.slot
 
   faults.add(trail.explain(fault))
 }
