@@ -386,6 +386,10 @@ pub fn Snapshot.search_tree(
 pub fn Snapshot.inspect(take self) -> Report {
   claim never panics
   claim terminates
+  claim result.is_about(@structure)
+
+  // A total that is wrong only because a child's total is wrong is reported as a consequence.
+  claim every rule in @rules.totals { result.shows_totals(rule) }
 
   Snapshot { structure, rules } = take self
   survey = Survey(structure)

@@ -2,6 +2,7 @@
 
 pub module
 
+import ./checks/totals { Total, Truth }
 import ./core/census
 import ./core/drawing
 import ./core/faults { Faults }
@@ -43,8 +44,28 @@ fn Finding.is_within(self, structure: Structure) -> Bool {
 internal fn Report.new(take survey: Survey, found: Faults) -> Report {
   proved require found.are_about(survey.structure)
   claim never panics
+  claim identical(result.survey, survey)
 
-  findings = group(found).map(group => finding_for(group, found, survey.structure))
+  // No fault is lost or repeated, and one that has a known cause is shown as a consequence.
+  claim result.findings.sum(finding => 1 + finding.consequences.size) == found.all.size
+  claim every fault in found.all {
+    result.shows(fault.kind, fault.slot, fault.cause is not none)
+  }
+
+  groups = group(found)
+  var findings = List<Finding>()
+  for at, each in groups {
+    invariant findings.size == at and every i in 0..at {
+      findings[i].is_within(survey.structure)
+        and findings[i].is_for(groups[i], found, survey.structure)
+    }
+
+    invariant findings.sum(finding => 1 + finding.consequences.size)
+      == groups[..at].sum(done => 1 + done.consequences.size)
+
+    findings.push(finding_for(each, found, survey.structure))
+  }
+
   Report { findings, survey }
 }
 
@@ -52,7 +73,7 @@ fn finding_for(group: Group, found: Faults, structure: Structure) -> Finding {
   proved require found.are_about(structure) and group.cause < found.all.size
   proved require every number in group.consequences { number < found.all.size }
   claim never panics
-  claim result.is_within(structure)
+  claim result.is_within(structure) and result.is_for(group, found, structure)
 
   cause = found.all[group.cause]
   guesses = cause.guesses + group.consequences.flat_map(number => found.all[number].guesses)
@@ -80,6 +101,7 @@ fn finding_for(group: Group, found: Faults, structure: Structure) -> Finding {
 fn named(fault: faults.Fault, structure: Structure) -> Fault {
   require fault.slot < structure.links.size
   claim never panics
+  claim result.is_at(fault.kind, fault.slot, structure)
 
   Fault { kind: fault.kind, slot: structure.name(fault.slot), message: fault.message }
 }
@@ -90,6 +112,9 @@ pub fn Report.is_sound(self) -> Bool { @findings.is_empty() }
 // Returns the class of each slot in the pool of this name, by index.
 pub fn Report.classes(self, pool_name: Str) -> [SlotClass] {
   claim never panics except [unknown_pool]
+  claim any pool in @survey.structure.pools {
+    pool.name == pool_name and result == @survey.census.classes[pool.first..pool.first + pool.size]
+  }
 
   @classes_in(
     @survey.structure.pools.find_where(pool => pool.name == pool_name) else unknown_pool()
@@ -175,4 +200,48 @@ fn details(finding: Finding, limit: Size) -> List<Text> {
   }
 
   lines
+}
+
+// ## Words for claims
+
+// Whether the report has each wrong total, and as a consequence if only its children make it wrong.
+internal spec fn Report.shows_totals(self, rule: Total) -> Bool {
+  every truth: Truth {
+    if rule.has_truth(@survey, truth) {
+      every slot in 0..@survey.structure.links.size {
+        if rule.is_wrong(@survey, truth, slot) {
+          @shows(:wrong_total, slot, rule.follows_children(@survey, slot))
+        }
+      }
+    }
+  }
+}
+
+// Whether the report is about this structure, and has put each of its slots in the right class.
+internal spec fn Report.is_about(self, structure: Structure) -> Bool {
+  identical(@survey.structure, structure) and @survey.census.is_right_for(structure)
+}
+
+// Whether a finding has this fault among its consequences, or else as its cause, if that will do.
+spec fn Report.shows(self, kind: Kind, slot: Size, is_consequence: Bool) -> Bool {
+  any finding in @findings {
+    (not is_consequence and finding.cause.is_at(kind, slot, @survey.structure))
+      or any fault in finding.consequences { fault.is_at(kind, slot, @survey.structure) }
+  }
+}
+
+spec fn Finding.is_for(self, group: Group, found: Faults, structure: Structure) -> Bool {
+  @cause.is_for(group.cause, found, structure)
+    and @consequences.size == group.consequences.size
+    and every at, number in group.consequences {
+      @consequences[at].is_for(number, found, structure)
+    }
+}
+
+spec fn Fault.is_for(self, number: Size, found: Faults, structure: Structure) -> Bool {
+  found.all.get(number) is some(fault) and @is_at(fault.kind, fault.slot, structure)
+}
+
+spec fn Fault.is_at(self, kind: Kind, slot: Size, structure: Structure) -> Bool {
+  @kind == kind and structure.is_named(slot, @slot)
 }

@@ -51,6 +51,7 @@ pub fn Rules.check(self, survey: Survey) -> Faults {
   proved require @fit(survey.structure)
   claim never panics
   claim result.are_about(survey.structure)
+  claim every rule in @totals { rule.is_reported(survey, result) }
 
   var faults = Faults(survey.structure)
   free_slots.check_contested(survey, edit faults)
@@ -105,13 +106,20 @@ fn Rules.check_losses_and_values(self, survey: Survey, is_from_use: [Bool], edit
   require is_from_use.size == survey.structure.links.size
   proved require @fit(survey.structure) and faults.are_about(survey.structure)
   claim never panics
+  claim every rule in @totals { rule.is_reported(survey, faults) }
 
   leaks.check_leaks(survey, @answers, @rings, @tails, @counts, is_from_use, edit faults)
   leaks.check_unlisted(survey, edit faults)
 
   accused = Accused(faults)
   for rule in @tails { chains.check_tail(survey, rule, accused, edit faults) }
-  for rule in @totals { totals.check_total(survey, rule, accused, edit faults) }
+  for at, rule in @totals {
+    invariant accused.fits(faults) and every i in 0..at { @totals[i].is_reported(survey, faults) }
+
+    totals.check_total(survey, rule, accused, edit faults)
+  }
+
+  spec after_totals = faults.all
   for rule in @counts { chains.check_count(survey, rule, accused, edit faults) }
   for rule in @ref_counts {
     ref_counts.check_ref_count(survey, rule, accused, edit faults)
@@ -122,4 +130,5 @@ fn Rules.check_losses_and_values(self, survey: Survey, is_from_use: [Bool], edit
   }
 
   pair_losses(survey, edit faults)
+  prove faults.keep(after_totals)
 }

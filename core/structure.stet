@@ -328,6 +328,7 @@ pub fn Structure.pool_of(self, slot: Size) -> Size {
 pub fn Structure.name(self, slot: Size) -> Slot {
   require slot < @links.size
   claim never panics
+  claim @is_named(slot, result)
 
   pool = @pools[@pool_of(slot)]
   Slot { pool: pool.name, index: if slot == header_slot { none } else { slot - pool.first } }
@@ -393,6 +394,15 @@ pub spec fn Structure.can_lead_to(self, field: Size, slot: Size) -> Bool {
     and declared.content is :links(_, to)
     and @pools.get(to) is some(pool)
     and pool.has(slot)
+}
+
+// Whether the user knows a slot by this name.
+pub spec fn Structure.is_named(self, slot: Size, name: Slot) -> Bool {
+  any pool in @pools {
+    pool.has(slot)
+      and name.pool == pool.name
+      and if name.index is some(index) { index == slot - pool.first } else { slot == header_slot }
+  }
 }
 
 pub spec fn Structure.has_links(self, field: Size) -> Bool {
