@@ -9,13 +9,13 @@
 pub module
 
 import printf
-import ./checks/back_links { Agreement, Answer }
-import ./checks/chains { Count, Tail }
-import ./checks/ordering { Ordering }
-import ./checks/paths { Meeting }
-import ./checks/ref_counts { RefCount }
-import ./checks/totals { Total }
-import ./core/rules { Rules }
+import ./core/checks/back_links { Agreement, Answer }
+import ./core/checks/chains { Count, Tail }
+import ./core/checks/ordering { Ordering }
+import ./core/checks/paths { Meeting }
+import ./core/checks/ref_counts { RefCount }
+import ./core/checks/totals { Total }
+import ./core/checks/rules { Rules }
 import ./core/structure { Cell, Field, Structure }
 import ./core/survey { Survey }
 import ./report

@@ -2,7 +2,7 @@
 
 pub module
 
-import ./checks/totals { Total, Truth }
+import ./core/checks/totals { Total, Truth }
 import ./core/census
 import ./core/drawing
 import ./core/faults { Faults }
@@ -34,11 +34,10 @@ pub type Finding {
 
 // The findings begin with the earliest damage: faults in links come before faults in values.
 pub type Report { pub readonly findings: List<Finding>, survey: Survey }
-  claim every finding in @findings { finding.is_within(@survey.structure) }
+  claim every finding in @findings { finding.is_within(@survey) }
 
-fn Finding.is_within(self, structure: Structure) -> Bool {
-  @focus.all(slot => slot < structure.links.size)
-    and @suspect_cells.all(cell => structure.has_cell(cell))
+fn Finding.is_within(self, survey: Survey) -> Bool {
+  drawing.can_draw(survey, @focus, @suspect_cells)
 }
 
 internal fn Report.new(take survey: Survey, found: Faults) -> Report {
@@ -56,28 +55,30 @@ internal fn Report.new(take survey: Survey, found: Faults) -> Report {
   var findings = List<Finding>()
   for at, each in groups {
     invariant findings.size == at and every i in 0..at {
-      findings[i].is_within(survey.structure)
-        and findings[i].is_for(groups[i], found, survey.structure)
+      findings[i].is_within(survey) and findings[i].is_for(groups[i], found, survey.structure)
     }
 
     invariant findings.sum(finding => 1 + finding.consequences.size)
       == groups[..at].sum(done => 1 + done.consequences.size)
 
-    findings.push(finding_for(each, found, survey.structure))
+    findings.push(finding_for(each, found, survey))
   }
 
   Report { findings, survey }
 }
 
-fn finding_for(group: Group, found: Faults, structure: Structure) -> Finding {
-  proved require found.are_about(structure) and group.cause < found.all.size
+fn finding_for(group: Group, found: Faults, survey: Survey) -> Finding {
+  proved require found.are_about(survey.structure) and group.cause < found.all.size
   proved require every number in group.consequences { number < found.all.size }
   claim never panics
-  claim result.is_within(structure) and result.is_for(group, found, structure)
+  claim result.is_within(survey) and result.is_for(group, found, survey.structure)
 
+  structure = survey.structure
   cause = found.all[group.cause]
   guesses = cause.guesses + group.consequences.flat_map(number => found.all[number].guesses)
   suspect_cells = Set.of(found.likeliest(cause) + guesses).keys()
+  prove structure.has_cells(guesses)
+  prove structure.has_cells(suspect_cells)
   var focus: List<Size> = [cause.slot]
   if cause.other_slot is some(slot) { focus.push(slot) }
   for cell in cause.suspects + guesses { focus.push(cell.slot) }
@@ -133,7 +134,7 @@ pub fn Report.draw(self, finding: Finding) -> Text {
   claim never panics except [foreign_finding]
   claim terminates
 
-  if not finding.is_within(@survey.structure) { foreign_finding() }
+  if not finding.is_within(@survey) { foreign_finding() }
   drawing.draw(@survey, finding.focus, finding.suspect_cells)
 }
 

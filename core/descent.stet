@@ -4,7 +4,7 @@ import ./edges { Edges }
 // Returns the nodes that `starts` lead to, each after its children. The exception is a link that
 // closes a cycle, whose target comes no earlier than its source. A cycle is entered from outside if
 // it can be, and otherwise at the first of `starts` that's on it.
-pub fn children_first(edges: Edges, starts: [Size]) -> List<Size> {
+internal fn children_first(edges: Edges, starts: [Size]) -> List<Size> {
   proved require every start in starts { start < edges.size }
   claim never panics
   claim every node in result {

@@ -21,9 +21,14 @@ type Drawing {
 }
   claim @survey.structure.has_slots(@slots)
 
+pub fn can_draw(survey: Survey, focus: [Size], suspects: [Cell]) -> Bool {
+  (focus.all(slot => slot < survey.structure.links.size))
+    and suspects.all(cell => survey.structure.has_cell(cell))
+}
+
 // `focus` has the slots to draw, with the most important first.
 pub fn draw(survey: Survey, focus: [Size], suspects: [Cell]) -> Text {
-  proved require survey.structure.has_slots(focus) and survey.structure.has_cells(suspects)
+  require can_draw(survey, focus, suspects)
   claim never panics
   claim terminates
 

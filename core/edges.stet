@@ -17,7 +17,7 @@ pub spec fn divides_up(offsets: [Size], count: Int) -> Bool {
     and every i in 1..offsets.size { offsets[i - 1] <= offsets[i] }
 }
 
-pub fn Edges.new(take offsets: List<Size>, take targets: List<Size>) -> Edges {
+internal fn Edges.new(take offsets: List<Size>, take targets: List<Size>) -> Edges {
   proved require offsets.size > 0 and divides_up(offsets, targets.size)
   proved require every target in targets { target < offsets.size - 1 }
 
@@ -27,7 +27,7 @@ pub fn Edges.new(take offsets: List<Size>, take targets: List<Size>) -> Edges {
 pub data Edge { from: Size, to: Size }
 
 // Each node's edges keep their order.
-pub fn Edges.of(size: Size, edges: [Edge]) -> Edges {
+internal fn Edges.of(size: Size, edges: [Edge]) -> Edges {
   proved require every edge in edges { edge.from < size and edge.to < size }
   claim never panics
   claim result.size == size
@@ -129,7 +129,7 @@ spec fn Edges.is_descent(self, path: [Step], finished: [Size], heights: [Size?])
 
 // Returns the nodes that `starts` lead to, each after its children. The exception is an edge that
 // closes a cycle, whose target comes no earlier than its source.
-pub fn Edges.postorder(self, starts: [Size]) -> List<Size> {
+internal fn Edges.postorder(self, starts: [Size]) -> List<Size> {
   proved require every start in starts { start < @size }
   claim never panics
   claim terminates
@@ -199,7 +199,7 @@ pub spec fn Territories.are_within(self, size: Int) -> Bool {
   @start_of.size == size and @order.all(node => node < size) and @start_of.all(node => node < size)
 }
 
-pub fn Edges.territories(self, starts: [Size]) -> Territories {
+internal fn Edges.territories(self, starts: [Size]) -> Territories {
   proved require every start in starts { start < @size }
   claim never panics
   claim terminates

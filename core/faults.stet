@@ -111,7 +111,7 @@ pub spec fn Faults.are_about(self, structure: Structure) -> Bool {
 }
 
 // Returns the fault's number.
-pub fn Faults.add(edit self, take fault: Fault) -> ignorable Size {
+internal fn Faults.add(edit self, take fault: Fault) -> ignorable Size {
   require if fault.cause is some(cause) { cause < @all.size } else { true }
   proved require @extent.has_fault(fault)
   claim never panics
@@ -127,7 +127,7 @@ pub fn Faults.add(edit self, take fault: Fault) -> ignorable Size {
 }
 
 // Gives more suspects to a fault that has no known cause.
-pub fn Faults.add_suspects(edit self, number: Size, cells: [Cell]) {
+internal fn Faults.add_suspects(edit self, number: Size, cells: [Cell]) {
   require number < @all.size
   claim never panics
   claim @all.size == old @all.size
@@ -144,7 +144,7 @@ pub fn Faults.add_suspects(edit self, number: Size, cells: [Cell]) {
   @all[number].suspects = suspects.keys()
 }
 
-pub fn Faults.add_guesses(edit self, number: Size, cells: [Cell]) {
+internal fn Faults.add_guesses(edit self, number: Size, cells: [Cell]) {
   require number < @all.size
   claim never panics
   claim @all.size == old @all.size
@@ -165,7 +165,7 @@ pub fn Faults.put_under(edit self, number: Size, cause: Size) {
 }
 
 // Gives a fault better suspects than it had. The old ones become loose ends.
-pub fn Faults.replace_suspects(edit self, number: Size, cells: [Cell]) {
+internal fn Faults.replace_suspects(edit self, number: Size, cells: [Cell]) {
   require number < @all.size
   claim never panics
   claim @all.size == old @all.size

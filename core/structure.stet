@@ -123,7 +123,7 @@ pub type Structure {
       and every link in links { not (link is :stale(stale) and stale.slot >= @links.size) }
   }
 
-pub spec fn Field.fits(self, pools: [Pool]) -> Bool {
+pub fn Field.fits(self, pools: [Pool]) -> Bool {
   @pool < pools.size and match @content {
     :links(_, to) => to < pools.size
     :free_marks => true
@@ -156,7 +156,7 @@ pub fn Structure.add_pool(edit self, name: Str, size: Size, null: i128?) -> Size
 
 // Returns the new field's number.
 pub fn Structure.add_field(edit self, take field: Field) -> Size {
-  proved require field.fits(@pools)
+  require field.fits(@pools)
 
   @fields.push(field)
   @fields.size - 1
@@ -224,7 +224,7 @@ pub fn Structure.numbers(self, field: Size) -> [i128] {
   values
 }
 
-pub fn Structure.number(self, cell: Cell) -> i128 {
+internal fn Structure.number(self, cell: Cell) -> i128 {
   proved require @has_numbers(cell.field) and @has_field(cell.slot, cell.field)
   claim never panics
   claim result == @number_at(cell.slot, cell.field)
@@ -233,7 +233,7 @@ pub fn Structure.number(self, cell: Cell) -> i128 {
 }
 
 // Returns a number or a key as it's shown.
-pub fn Structure.value(self, cell: Cell) -> Text {
+internal fn Structure.value(self, cell: Cell) -> Text {
   proved require @has_numbers(cell.field) and @has_field(cell.slot, cell.field)
   claim never panics
 
@@ -366,7 +366,7 @@ pub fn Pool.slot_at(self, index: i128) -> Size? {
   @first + Int(index)
 }
 
-// ## Words for claims
+// ## Words for claims and requirements
 
 pub fn Structure.has_cell(self, cell: Cell) -> Bool {
   cell.slot < @links.size and cell.field < @fields.size
@@ -405,11 +405,11 @@ pub spec fn Structure.is_named(self, slot: Size, name: Slot) -> Bool {
   }
 }
 
-pub spec fn Structure.has_links(self, field: Size) -> Bool {
+pub fn Structure.has_links(self, field: Size) -> Bool {
   field < @fields.size and @fields[field].content is :links(_, _)
 }
 
-pub spec fn Structure.has_numbers(self, field: Size) -> Bool {
+pub fn Structure.has_numbers(self, field: Size) -> Bool {
   field < @fields.size and @fields[field].content is :numbers(_)
 }
 
@@ -420,12 +420,12 @@ pub spec fn Structure.number_at(self, slot: Size, field: Size) -> Int {
   if declared.content is :numbers(values) { values.get(slot - pool.first) else 0 } else { 0 }
 }
 
-pub spec fn Structure.are_in_one_pool(self, field: Size, other: Size) -> Bool {
+pub fn Structure.are_in_one_pool(self, field: Size, other: Size) -> Bool {
   field < @fields.size and other < @fields.size and @fields[field].pool == @fields[other].pool
 }
 
 // Whether a field's links lead to slots that have the other field.
-pub spec fn Structure.leads_to(self, field: Size, other: Size) -> Bool {
+pub fn Structure.leads_to(self, field: Size, other: Size) -> Bool {
   field < @fields.size
     and other < @fields.size
     and @fields[field].content is :links(_, pool)

@@ -44,7 +44,7 @@ pub fn Accused.trail(self, slot: Size, fields: [Size]) -> Trail {
 }
 
 // Adds a fault, with what its trail says about its cause.
-pub fn Accused.report(
+internal fn Accused.report(
   self,
   take fault: Fault,
   trail: Trail,

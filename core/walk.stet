@@ -41,7 +41,7 @@ pub fn Walk.has(self, slot: Size) -> Bool { @visits[slot] is not none }
 
 pub fn Walk.via(self, slot: Size) -> Cell? { try (try @visits[slot]).via }
 
-pub fn walk(links: [List<Link>], is_start: [Bool], purpose: Purpose) -> Walk {
+internal fn walk(links: [List<Link>], is_start: [Bool], purpose: Purpose) -> Walk {
   require is_start.size == links.size
   proved require every list in links {
     every link in list { link.to < links.size }

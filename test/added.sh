@@ -37,3 +37,9 @@ cp "$package/test/added/every_call.stet.txt" src/main.stet
 check_cleanly
 stet run > "$scratch/printed"
 diff "$package/test/added/every_call.out" "$scratch/printed"
+
+# A `proved require` on any `pub` function in the package would have every user's release prove the
+# whole package again, which takes most of a minute. This program has no claims of its own.
+stet release > "$scratch/released" 2>&1 || { cat "$scratch/released"; exit 1; }
+if grep '^Proved' "$scratch/released"; then exit 1; fi
+out/main | diff "$package/test/added/every_call.out" -

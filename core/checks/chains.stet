@@ -1,30 +1,32 @@
 // Checks what the holder of a list, a ring or a tree records about it: its length and its last
 // slot.
-import ../core/faults { Fault, Faults }
-import ../core/structure { Cell, Structure }
-import ../core/sums { Sum }
-import ../core/survey { Survey }
-import ../core/trail { Accused, Trail }
+import ../faults { Fault, Faults }
+import ../structure { Cell, Structure }
+import ../sums { Sum }
+import ../survey { Survey }
+import ../trail { Accused, Trail }
 import ./totals { correction }
 
 // `field` counts the slots that `entry` leads to, and those that `along` leads to from there. With
 // `amount`, it adds up that field of theirs instead.
 pub data Count { field: Size, entry: Size, along: List<Size>, amount: Size? }
 
-pub spec fn Count.fits(self, structure: Structure) -> Bool {
+pub fn Count.fits(self, structure: Structure) -> Bool {
   structure.has_numbers(@field)
     and structure.has_links(@entry)
     and structure.are_in_one_pool(@field, @entry)
     and @along.all(field => structure.has_links(field))
     and if @amount is some(amount) {
       structure.has_numbers(amount) and structure.leads_to(@entry, amount)
+    } else {
+      true
     }
 }
 
 // `field` leads to the last slot of the chain that starts at `entry`.
 pub data Tail { field: Size, entry: Size, next: Size }
 
-pub spec fn Tail.fits(self, structure: Structure) -> Bool {
+pub fn Tail.fits(self, structure: Structure) -> Bool {
   structure.has_links(@field) and structure.has_links(@entry) and structure.has_links(@next)
 }
 
@@ -125,7 +127,7 @@ fn Summaries.from_entry(self, survey: Survey, entry: Cell, accused: Accused) -> 
   whole
 }
 
-pub fn check_count(survey: Survey, rule: Count, accused: Accused, edit faults: Faults) {
+internal fn check_count(survey: Survey, rule: Count, accused: Accused, edit faults: Faults) {
   proved require faults.are_about(survey.structure) and accused.fits(faults)
   proved require rule.fits(survey.structure)
   claim never panics
@@ -166,7 +168,7 @@ pub fn check_count(survey: Survey, rule: Count, accused: Accused, edit faults: F
   }
 }
 
-pub fn check_tail(survey: Survey, rule: Tail, accused: Accused, edit faults: Faults) {
+internal fn check_tail(survey: Survey, rule: Tail, accused: Accused, edit faults: Faults) {
   proved require faults.are_about(survey.structure) and accused.fits(faults)
   proved require rule.fits(survey.structure)
   claim never panics

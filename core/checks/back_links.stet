@@ -1,7 +1,7 @@
 // Checks that links are answered by the links that should lead back.
-import ../core/faults { Fault, Faults }
-import ../core/structure { Cell, Structure }
-import ../core/survey { Survey }
+import ../faults { Fault, Faults }
+import ../structure { Cell, Structure }
+import ../survey { Survey }
 
 // If one of `forwards` leads from a to b, then one of `backs` leads from b to a.
 pub data Answer {
@@ -10,7 +10,7 @@ pub data Answer {
   is_mutual: Bool = false,  // There's also a rule for the other direction.
 }
 
-pub spec fn Answer.fits(self, structure: Structure) -> Bool {
+pub fn Answer.fits(self, structure: Structure) -> Bool {
   @forwards.all(field => structure.has_links(field))
     and @backs.all(field => structure.has_links(field))
 }
@@ -19,13 +19,13 @@ pub spec fn Answer.fits(self, structure: Structure) -> Bool {
 // `back` is the same at both ends of each link in `along`.
 pub data Agreement { back: Size, entry: Size, along: List<Size> }
 
-pub spec fn Agreement.fits(self, structure: Structure) -> Bool {
+pub fn Agreement.fits(self, structure: Structure) -> Bool {
   structure.has_links(@back)
     and structure.has_links(@entry)
     and @along.all(field => structure.has_links(field))
 }
 
-pub fn check_answer(survey: Survey, rule: Answer, edit faults: Faults) {
+internal fn check_answer(survey: Survey, rule: Answer, edit faults: Faults) {
   proved require faults.are_about(survey.structure) and rule.fits(survey.structure)
   claim never panics
 
@@ -60,7 +60,7 @@ pub fn doubtful(cells: [Cell], structure: Structure, faults: Faults) -> List<Cel
   })
 }
 
-pub fn check_agreements(survey: Survey, rules: [Agreement], edit faults: Faults) {
+internal fn check_agreements(survey: Survey, rules: [Agreement], edit faults: Faults) {
   proved require faults.are_about(survey.structure)
   proved require rules.all(rule => rule.fits(survey.structure))
   claim never panics

@@ -1,9 +1,9 @@
 // Checks the order of keys, in lists, heaps and search trees.
-import ../core/edges { Edges }
-import ../core/faults { Fault, Faults }
-import ../core/structure { Cell, Structure }
-import ../core/survey { Survey }
-import ../core/trail { Accused, Trail }
+import ../edges { Edges }
+import ../faults { Fault, Faults }
+import ../structure { Cell, Structure }
+import ../survey { Survey }
+import ../trail { Accused, Trail }
 
 pub table Order  | wording: Str {
   increasing     | "less than"
@@ -26,7 +26,7 @@ pub type Shape = along(List<Size>) | search_tree(Size, Size)
 
 pub data Ordering { key: Size, order: Order, shape: Shape }
 
-pub spec fn Ordering.fits(self, structure: Structure) -> Bool {
+pub fn Ordering.fits(self, structure: Structure) -> Bool {
   structure.has_numbers(@key) and match @shape {
     :along(fields) => fields.all(field => structure.leads_to(field, @key))
     :search_tree(left, right) => structure.leads_to(left, @key) and structure.leads_to(right, @key)
@@ -44,7 +44,7 @@ spec fn Pair.fits(self, structure: Structure, key: Size, accused: Accused) -> Bo
   @has_keys(structure, key) and accused.cover(@trail)
 }
 
-pub fn check_order(
+internal fn check_order(
   survey: Survey,
   rule: Ordering,
   rings: [Size],

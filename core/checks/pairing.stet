@@ -2,9 +2,9 @@
 //
 // A link that was overwritten has usually dropped its old target. So if a pool has a loss that no
 // other fault explains, and a bad link that explains no loss, they're taken to be the same damage.
-import ./faults { Fault, Faults }
-import ./structure { Cell, Structure }
-import ./survey { Survey }
+import ../faults { Fault, Faults }
+import ../structure { Cell, Structure }
+import ../survey { Survey }
 
 // The cuts in the links that lead into one pool. A cut is the cells that one fault suspects.
 data Cuts {
@@ -20,7 +20,7 @@ spec fn Cuts.fit(self, structure: Structure) -> Bool {
     and structure.has_cells(@emptied_list)
 }
 
-pub fn pair_losses(survey: Survey, edit faults: Faults) {
+internal fn pair_losses(survey: Survey, edit faults: Faults) {
   proved require faults.are_about(survey.structure)
   claim never panics
   claim faults.keep(old faults.all)

@@ -3,11 +3,11 @@
 // A slot that's taken from a free list usually keeps its old link. If it's then lost, that link
 // makes it look as if the free list had skipped it. So the leaks are first put to a trial in which
 // their free links are ignored, and those that other faults bear out go on being treated so.
-import ../checks/back_links { Answer }
-import ../checks/chains { Count }
-import ./faults { Fault, Faults }
-import ./structure { Cell, Structure, header_pool, header_slot }
-import ./survey { Survey }
+import ./back_links { Answer }
+import ./chains { Count }
+import ../faults { Fault, Faults }
+import ../structure { Cell, Structure, header_pool, header_slot }
+import ../survey { Survey }
 
 pub fn needs_trial(survey: Survey) -> Bool {
   claim never panics
@@ -17,7 +17,7 @@ pub fn needs_trial(survey: Survey) -> Bool {
 
 // Says for each slot whether the trial's faults show that it was lost from use, or its pool's free
 // lists are known to be short of none.
-pub fn lost_from_use(
+internal fn lost_from_use(
   survey: Survey,
   answers: [Answer],
   free_shortfalls: [Int?],
@@ -87,7 +87,7 @@ fn fell_from_cut(structure: Structure, answers: [Answer], cuts: Set<Cell>, leak:
 }
 
 // Returns how many of a pool's leaked slots its free lists are short of, if marks or counts say.
-pub fn free_shortfall(survey: Survey, counts: [Count], pool: Size) -> Int? {
+internal fn free_shortfall(survey: Survey, counts: [Count], pool: Size) -> Int? {
   require pool < survey.structure.pools.size
   proved require every rule in counts { rule.fits(survey.structure) }
   claim never panics

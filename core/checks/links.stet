@@ -1,9 +1,9 @@
 // Finds links that lead nowhere.
-import ../core/faults { Fault, Faults, Kind }
-import ../core/structure { BrokenLink, Cell, Pool, Structure }
-import ../core/survey { Survey }
+import ../faults { Fault, Faults, Kind }
+import ../structure { BrokenLink, Cell, Pool, Structure }
+import ../survey { Survey }
 
-pub fn check_targets(survey: Survey, edit faults: Faults) {
+internal fn check_targets(survey: Survey, edit faults: Faults) {
   proved require faults.are_about(survey.structure)
   claim never panics
 
@@ -32,7 +32,7 @@ fn describe(broken: BrokenLink, pool: Pool, structure: Structure) -> (Kind, Text
   }
 }
 
-pub fn check_required(survey: Survey, field: Size, edit faults: Faults) {
+internal fn check_required(survey: Survey, field: Size, edit faults: Faults) {
   proved require faults.are_about(survey.structure) and survey.structure.has_links(field)
   claim never panics
 
@@ -47,7 +47,7 @@ pub fn check_required(survey: Survey, field: Size, edit faults: Faults) {
 }
 
 // Finds the links that refer to a slot that's free.
-pub fn check_references(survey: Survey, edit faults: Faults) {
+internal fn check_references(survey: Survey, edit faults: Faults) {
   proved require faults.are_about(survey.structure)
   claim never panics
 

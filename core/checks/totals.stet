@@ -1,10 +1,10 @@
 // Checks the totals that each slot caches of its subtree, such as sizes and heights.
-import ../core/edges { is_above }
-import ../core/faults { Fault, Faults }
-import ../core/structure { Cell, Structure }
-import ../core/sums { Sum, fits }
-import ../core/survey { Survey }
-import ../core/trail { Accused }
+import ../edges { is_above }
+import ../faults { Fault, Faults }
+import ../structure { Cell, Structure }
+import ../sums { Sum, fits }
+import ../survey { Survey }
+import ../trail { Accused }
 import ./back_links { doubtful }
 
 // How a total comes from a slot's own amount and its children's totals.
@@ -17,11 +17,13 @@ pub type Combine =
 // Without a field for it, each slot's own amount is 1.
 pub data Total { field: Size, children: List<Size>, combine: Combine, own: Size? }
 
-pub spec fn Total.fits(self, structure: Structure) -> Bool {
+pub fn Total.fits(self, structure: Structure) -> Bool {
   structure.has_numbers(@field)
     and @children.all(child => structure.leads_to(child, @field))
     and if @own is some(own) {
       structure.has_numbers(own) and structure.are_in_one_pool(own, @field)
+    } else {
+      true
     }
 }
 
@@ -147,7 +149,7 @@ spec fn Progress.agrees(
   }
 }
 
-pub fn check_total(survey: Survey, rule: Total, accused: Accused, edit faults: Faults) {
+internal fn check_total(survey: Survey, rule: Total, accused: Accused, edit faults: Faults) {
   proved require faults.are_about(survey.structure) and accused.fits(faults)
   proved require rule.fits(survey.structure)
   claim never panics

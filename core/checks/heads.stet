@@ -3,11 +3,11 @@
 //
 // An empty head usually looks just as it would if it had never held anything. So it gets no votes,
 // and is added to a finding as a guess, beside whatever the votes chose.
-import ../checks/leaks { free_list_ends, freed_by }
-import ./clusters { clusters }
-import ./faults { Faults }
-import ./structure { Cell, Structure, header_pool, header_slot }
-import ./survey { Survey }
+import ./leaks { free_list_ends, freed_by }
+import ../clusters { clusters }
+import ../faults { Faults }
+import ../structure { Cell, Structure, header_pool, header_slot }
+import ../survey { Survey }
 
 // What the declared rules would show, if a head or a free list had lost slots.
 pub data Records {
@@ -30,7 +30,7 @@ spec fn Leak.fits(self, structure: Structure, faults: Faults) -> Bool {
   @number < faults.all.size and @top < structure.links.size and structure.has_slots(@slots)
 }
 
-pub fn suspect_empty_heads(survey: Survey, records: Records, edit faults: Faults) {
+internal fn suspect_empty_heads(survey: Survey, records: Records, edit faults: Faults) {
   require records.free_shortfalls.size == survey.structure.pools.size
   proved require faults.are_about(survey.structure)
   claim never panics

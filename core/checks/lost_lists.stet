@@ -1,6 +1,6 @@
 // Recognizes the slots that a head has lost, by the tail or the length that its holder still keeps.
-import ../core/structure { Cell, Structure }
-import ../core/survey { Survey }
+import ../structure { Cell, Structure }
+import ../survey { Survey }
 import ./back_links { Answer }
 import ./chains { Count, Tail }
 
@@ -16,7 +16,7 @@ pub spec fn LostLists.fit(self, structure: Structure) -> Bool {
     and every _, heads in @by_length { structure.has_cells(heads) }
 }
 
-pub fn LostLists.new(
+internal fn LostLists.new(
   survey: Survey,
   tails: [Tail],
   counts: [Count],
@@ -75,7 +75,7 @@ pub fn LostLists.ending_in(self, slots: [Size]) -> List<Cell> {
 }
 
 // Returns a head whose length is that of the cluster. Each is only given out once.
-pub fn LostLists.take_as_long_as(edit self, cluster: [Size], structure: Structure) -> Cell? {
+internal fn LostLists.take_as_long_as(edit self, cluster: [Size], structure: Structure) -> Cell? {
   proved require cluster.size > 0 and structure.has_slots(cluster) and @fit(structure)
   claim never panics
   claim @fit(structure) and if result is some(head) { structure.has_cell(head) }

@@ -1,13 +1,13 @@
 // Checks that a slot knows how many links lead to it.
-import ../core/faults { Fault, Faults }
-import ../core/structure { Cell, Structure }
-import ../core/survey { Survey }
-import ../core/trail { Accused, Trail }
+import ../faults { Fault, Faults }
+import ../structure { Cell, Structure }
+import ../survey { Survey }
+import ../trail { Accused, Trail }
 
 // Only the links of slots that are in use count.
 pub data RefCount { field: Size, links: List<Size> }
 
-pub spec fn RefCount.fits(self, structure: Structure) -> Bool {
+pub fn RefCount.fits(self, structure: Structure) -> Bool {
   structure.has_numbers(@field) and @links.all(field => structure.has_links(field))
 }
 
@@ -17,7 +17,7 @@ data Incoming {
   leak: Size? = none,  // The fault of a leaked slot that still links here.
 }
 
-pub fn check_ref_count(survey: Survey, rule: RefCount, accused: Accused, edit faults: Faults) {
+internal fn check_ref_count(survey: Survey, rule: RefCount, accused: Accused, edit faults: Faults) {
   proved require faults.are_about(survey.structure) and accused.fits(faults)
   proved require rule.fits(survey.structure)
   claim never panics

@@ -1,21 +1,21 @@
 // The rules that a user has declared, and the order in which they're checked.
-import ../checks/back_links { Agreement, Answer }
-import ../checks/chains { Count, Tail }
-import ../checks/free_slots
-import ../checks/leaks
-import ../checks/links
-import ../checks/ordering { Ordering }
-import ../checks/ownership
-import ../checks/paths { Meeting }
-import ../checks/ref_counts { RefCount }
-import ../checks/totals { Total }
-import ./faults { Faults }
+import ./back_links { Agreement, Answer }
+import ./chains { Count, Tail }
+import ./free_slots
+import ./leaks
+import ./links
+import ./ordering { Ordering }
+import ./ownership
+import ./paths { Meeting }
+import ./ref_counts { RefCount }
+import ./totals { Total }
+import ../faults { Faults }
 import ./heads { Records, suspect_empty_heads }
 import ./leftovers
 import ./pairing { pair_losses }
-import ./structure { Structure }
-import ./survey { Survey }
-import ./trail { Accused }
+import ../structure { Structure }
+import ../survey { Survey }
+import ../trail { Accused }
 
 // Fields are given by their numbers.
 pub data Rules {
@@ -32,23 +32,23 @@ pub data Rules {
 }
 
 // Whether each rule is about fields that the structure has, of the kinds that its check reads.
-pub spec fn Rules.fit(self, structure: Structure) -> Bool {
-  @required.all(field => structure.has_links(field))
-    and @rings.all(field => structure.has_links(field))
-    and @answers.all(rule => rule.fits(structure))
-    and @agreements.all(rule => rule.fits(structure))
-    and @meetings.all(rule => rule.fits(structure))
-    and @totals.all(rule => rule.fits(structure))
-    and @counts.all(rule => rule.fits(structure))
-    and @tails.all(rule => rule.fits(structure))
-    and @ref_counts.all(rule => rule.fits(structure))
-    and @orderings.all(rule => rule.fits(structure))
+pub fn Rules.fit(self, structure: Structure) -> Bool {
+  (@required.all(field => structure.has_links(field)))
+    and (@rings.all(field => structure.has_links(field)))
+    and (@answers.all(rule => rule.fits(structure)))
+    and (@agreements.all(rule => rule.fits(structure)))
+    and (@meetings.all(rule => rule.fits(structure)))
+    and (@totals.all(rule => rule.fits(structure)))
+    and (@counts.all(rule => rule.fits(structure)))
+    and (@tails.all(rule => rule.fits(structure)))
+    and (@ref_counts.all(rule => rule.fits(structure)))
+    and (@orderings.all(rule => rule.fits(structure)))
 }
 
 // A fault can only be a consequence of an earlier one, so the checks go from the deepest kind of
 // damage to the shallowest.
 pub fn Rules.check(self, survey: Survey) -> Faults {
-  proved require @fit(survey.structure)
+  require @fit(survey.structure)
   claim never panics
   claim result.are_about(survey.structure)
   claim every rule in @totals { rule.is_reported(survey, result) }

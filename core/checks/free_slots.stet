@@ -1,11 +1,11 @@
 // Checks the free lists, against what's in use and against the marks.
-import ../core/clusters { clusters }
-import ../core/faults { Fault, Faults }
-import ../core/structure { Cell }
-import ../core/survey { Survey }
+import ../clusters { clusters }
+import ../faults { Fault, Faults }
+import ../structure { Cell }
+import ../survey { Survey }
 
 // Finds the slots that are both reachable and free. One bad link can make a whole chain so.
-pub fn check_contested(survey: Survey, edit faults: Faults) {
+internal fn check_contested(survey: Survey, edit faults: Faults) {
   proved require faults.are_about(survey.structure)
   claim never panics
 
@@ -63,7 +63,7 @@ fn contest(survey: Survey, slot: Size) -> Fault {
 }
 
 // Finds the slots that are on a free list, but aren't marked free.
-pub fn check_marks(survey: Survey, edit faults: Faults) {
+internal fn check_marks(survey: Survey, edit faults: Faults) {
   proved require faults.are_about(survey.structure)
   claim never panics
 

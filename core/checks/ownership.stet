@@ -1,10 +1,10 @@
 // Checks the links that want their targets to themselves, which are those that own and those that
 // free, and checks rings.
-import ../core/descent { children_first }
-import ../core/edges { Edge, Edges }
-import ../core/faults { Fault, Faults, Kind }
-import ../core/structure { Cell, Role, Structure }
-import ../core/survey { Survey }
+import ../descent { children_first }
+import ../edges { Edge, Edges }
+import ../faults { Fault, Faults, Kind }
+import ../structure { Cell, Role, Structure }
+import ../survey { Survey }
 
 // A link that has its target to itself. It's between two units, each a whole ring or a single slot.
 data Hold { cell: Cell, target: Size, from_unit: Size, to_unit: Size }
@@ -14,7 +14,7 @@ spec fn Hold.fits(self, structure: Structure) -> Bool {
 }
 
 // No unit may be held twice, or hold itself at any distance.
-pub fn check_exclusive(survey: Survey, role: Role, rings: [Size], edit faults: Faults) {
+internal fn check_exclusive(survey: Survey, role: Role, rings: [Size], edit faults: Faults) {
   proved require faults.are_about(survey.structure)
   proved require every field in rings { survey.structure.has_links(field) }
   claim never panics
@@ -116,7 +116,7 @@ fn others(cells: [Cell]) -> Text {
 
 // If every slot has a successor, which `required` checks, and no two have the same one, then each
 // is on a ring.
-pub fn check_ring(survey: Survey, field: Size, edit faults: Faults) {
+internal fn check_ring(survey: Survey, field: Size, edit faults: Faults) {
   proved require faults.are_about(survey.structure) and survey.structure.has_links(field)
   claim never panics
 

@@ -1,9 +1,9 @@
 // Finds the slots that were lost, from use or from a free list, and looks for the link that lost
 // them.
-import ../core/clusters { clusters }
-import ../core/faults { Fault, Faults }
-import ../core/structure { Cell, Link, Structure }
-import ../core/survey { Survey }
+import ../clusters { clusters }
+import ../faults { Fault, Faults }
+import ../structure { Cell, Link, Structure }
+import ../survey { Survey }
 import ./back_links { Answer, doubtful }
 import ./chains { Count, Tail }
 import ./lost_lists { LostLists }
@@ -22,7 +22,7 @@ spec fn Clues.fit(self, structure: Structure) -> Bool {
 
 // The free links of the slots in `is_from_use` are leftovers, and no cluster mixes those slots
 // with others.
-pub fn check_leaks(
+internal fn check_leaks(
   survey: Survey,
   answers: [Answer],
   rings: [Size],
@@ -211,7 +211,7 @@ fn check_references(survey: Survey, edit faults: Faults) {
 }
 
 // Finds the slots that are marked free, but that their pool's free lists have lost.
-pub fn check_unlisted(survey: Survey, edit faults: Faults) {
+internal fn check_unlisted(survey: Survey, edit faults: Faults) {
   proved require faults.are_about(survey.structure)
   claim never panics
   claim faults.keep(old faults.all)
@@ -224,6 +224,7 @@ pub fn check_unlisted(survey: Survey, edit faults: Faults) {
     invariant faults.keep(old faults.all)
 
     successors = cluster.flat_map(slot => freed_by(structure.links[slot]))
+    prove structure.has_slots(successors)
     var suspects = successors.filter_map(slot => survey.census.free_list.via(slot))
     if suspects.is_empty() and ends[structure.pool_of(cluster[0])] is [only] { suspects = [only] }
     first = faults.add(Fault { ..unlisted_fault(survey, cluster[0]), suspects })

@@ -1,18 +1,18 @@
 // Checks that two ways of following links end at the same slot.
-import ../core/faults { Fault, Faults }
-import ../core/structure { Cell, Structure }
-import ../core/survey { Survey }
+import ../faults { Fault, Faults }
+import ../structure { Cell, Structure }
+import ../survey { Survey }
 
 // Each path is a list of fields that hold one link. The first isn't empty.
 pub data Meeting { first: List<Size>, second: List<Size> }
 
-pub spec fn Meeting.fits(self, structure: Structure) -> Bool {
+pub fn Meeting.fits(self, structure: Structure) -> Bool {
   @first.size > 0
     and @first.all(field => structure.has_links(field))
     and @second.all(field => structure.has_links(field))
 }
 
-pub fn check_meeting(survey: Survey, rule: Meeting, edit faults: Faults) {
+internal fn check_meeting(survey: Survey, rule: Meeting, edit faults: Faults) {
   proved require faults.are_about(survey.structure) and rule.fits(survey.structure)
   claim never panics
 
