@@ -41,30 +41,50 @@ internal fn suspect_empty_heads(survey: Survey, records: Records, edit faults: F
   if leaked.is_empty() or not has_empty_head(survey) { return }
 
   faulty = faults.faulty_cells()
-  by_pool = open_leaks(survey, faults, faulty).group_by(leak => structure.pool_of(leak.top))
-  for pool, leaks in by_pool {
+  by_pool = grouped_by_pool(open_leaks(survey, faults, faulty), structure)
+  for _, leaks in by_pool {
     invariant faults.keep(old faults.all)
 
-    suspect_in_pool(survey, records, pool, leaks, leaked, faulty, edit faults)
+    suspect_in_pool(survey, records, leaks, leaked, faulty, edit faults)
   }
 }
 
+fn grouped_by_pool(leaks: [Leak], structure: Structure) -> Map<Size, List<Leak>> {
+  proved require every leak in leaks { leak.top < structure.links.size }
+  claim never panics
+  claim every _, group in result {
+    group.size > 0 and every leak in group { leaks.has(leak) }
+  }
+
+  var groups = Map<Size, List<Leak>>()
+  for leak in leaks {
+    invariant every _, group in groups {
+      group.size > 0 and every each in group { leaks.has(each) }
+    }
+
+    groups.get_or_insert(structure.pool_of(leak.top), []).push(leak)
+  }
+
+  groups
+}
+
+// The leaks are all in one pool.
 fn suspect_in_pool(
   survey: Survey,
   records: Records,
-  pool: Size,
   leaks: [Leak],
   leaked: [Size],
   faulty: Set<Cell>,
   edit faults: Faults,
 ) {
-  require pool < survey.structure.pools.size and pool < records.free_shortfalls.size
+  require records.free_shortfalls.size == survey.structure.pools.size
   proved require faults.are_about(survey.structure)
   proved require leaks.size > 0 and every leak in leaks { leak.fits(survey.structure, faults) }
   claim never panics
   claim faults.keep(old faults.all)
 
   structure = survey.structure
+  pool = structure.pool_of(leaks[0].top)
   shortfall = records.free_shortfalls[pool]
   lost = leaked.count(slot => structure.pools[pool].has(slot))
   if shortfall is some(count) and count >= lost { return }
