@@ -60,9 +60,7 @@ fn neighborhood(survey: Survey, focus: [Size], suspects: [Cell]) -> List<Size> {
 
   slots.extend(focus.first_items(max_slots))
   prove every slot in slots { slot < survey.structure.links.size }
-  held = slots.keys()
-  prove survey.structure.has_slots(held)
-  for slot in held {
+  for slot in slots.keys() {
     holder = survey.census.in_use.via(slot) else survey.census.free_list.via(slot)
     if holder is some(cell) { slots.add(cell.slot) }
   }

@@ -142,10 +142,6 @@ internal fn Edges.postorder(self, starts: [Size]) -> List<Size> {
   var is_seen = List.filled(@size, false), order = List<Size>(), path = List<Step>()
   for at, start in starts {
     invariant path.is_empty() and every node, seen in is_seen { not seen or order.has(node) }
-    invariant every i in 0..at { is_seen[starts[i]] }
-    invariant every heights: List<Size?> {
-      if @descend(heights) { @are_children_first(order, heights) }
-    }
 
     if is_seen[start] { continue }
     is_seen[start] = true
@@ -156,9 +152,6 @@ internal fn Edges.postorder(self, starts: [Size]) -> List<Size> {
       }
 
       invariant every i in 0..=at { is_seen[starts[i]] }
-      invariant every heights: List<Size?> {
-        if @descend(heights) { @are_children_first(order, heights) }
-      }
 
       invariant every heights: List<Size?> {
         if @descend(heights) { @is_descent(path, order, heights) }

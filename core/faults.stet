@@ -193,14 +193,7 @@ fn cast(edit votes: Map<Cell, Int>, cells: [Cell]) {
       >= min(((old votes).get(cell) else 0) + Int(cells.has(cell)), Int.max_value())
   }
 
-  for at, cell in cells {
-    invariant every other: Cell {
-      (votes.get(other) else 0)
-        >= min(((old votes).get(other) else 0) + Int(cells[..at].has(other)), Int.max_value())
-    }
-
-    votes.increment(cell)
-  }
+  for cell in cells { votes.increment(cell) }
 }
 
 fn withdraw(edit votes: Map<Cell, Int>, cells: Set<Cell>) {

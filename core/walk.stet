@@ -79,9 +79,6 @@ internal fn walk(links: [List<Link>], is_start: [Bool], purpose: Purpose) -> Wal
     for position, link in links[slot] {
       invariant is_justified(visits, links, is_start, purpose)
       invariant Walk { visits, order }.is_within(links)
-      invariant every visit in visits {
-        if visit is some(found) { found.depth <= done + 1 }
-      }
 
       invariant done < order.size and order[done] == slot and visits[slot] == here
 

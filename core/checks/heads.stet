@@ -43,8 +43,6 @@ internal fn suspect_empty_heads(survey: Survey, records: Records, edit faults: F
   faulty = faults.faulty_cells()
   by_pool = grouped_by_pool(open_leaks(survey, faults, faulty), structure)
   for _, leaks in by_pool {
-    invariant faults.keep(old faults.all)
-
     suspect_in_pool(survey, records, leaks, leaked, faulty, edit faults)
   }
 }

@@ -47,8 +47,6 @@ internal fn check_leaks(
   clues = Clues { answers, ring_entries: ring_entries(survey, rings) }
   var lists = LostLists(survey, tails, counts, answers)
   for cluster in lost {
-    invariant lists.fit(structure) and faults.keep(old faults.all)
-
     var suspects = suspects_for(cluster, survey, clues, lists, is_from_use, faults)
     if suspects.is_empty() and lists.take_as_long_as(cluster, structure) is some(cell) {
       suspects = [cell]

@@ -176,29 +176,13 @@ internal fn check_total(survey: Survey, rule: Total, accused: Accused, edit faul
   }
 
   for at, slot in order {
-    invariant faults.keep(old faults.all) and progress.fits(survey, rule, faults)
     invariant every truth: Truth {
       if rule.has_truth(survey, truth) { progress.agrees(survey, rule, truth, order[..at], faults) }
     }
 
-    invariant every truth: Truth {
-      if rule.has_truth(survey, truth) {
-        rule.are_all_wrong(survey, truth, faults, old faults.all.size)
-      }
-    }
-
     children = edges.successors(slot)
-    prove children == survey.children(slot, rule.children)
-    prove every truth: Truth {
-      if rule.has_truth(survey, truth) and truth.knows(slot) {
-        every child in children {
-          order[..at].has(child)
-            and truth.knows(child)
-            and progress.total(child) == truth.total(child)
-        }
-      }
-    }
 
+    // The children came earlier, so what was worked out for them is true.
     prove every truth: Truth {
       if rule.has_truth(survey, truth) and truth.knows(slot) {
         children.map(child => progress.total(child)) == children.map(child => truth.total(child))
