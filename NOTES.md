@@ -5,6 +5,7 @@ None.
 
 ## Rules that must always hold
 1. Inspection always finishes, whatever my links hold: cycles, or handles that are out of range.
+   Inspecting, describing and drawing never panic.
 2. Every slot is classed exactly once, and rightly, as reachable, free, leaked, or both reachable
    and free.
 3. A total that is wrong only because a child's total is wrong is reported as a consequence.
@@ -32,6 +33,8 @@ None.
   isn't reported. A wrong one that its children's cached totals don't give is a cause of its own.
 - A slot on a cycle has no true total, so the link that closes the cycle counts its target's cached
   total. A total that overflows 128 bits is reported, and its parent is judged by the cached one.
+- A sum is exact, so one that fits is right even if a part of it doesn't. But a `count` is reported
+  if shared slots take a part of it past about 2^190.
 - `total` and `count` count a shared slot once for each way to it, but `count` goes round a cycle
   only once.
 - A field that holds a list of links is suspected as a whole, so separate faults in one list may be
@@ -50,6 +53,11 @@ None.
   leftover, so a bad link that explains no other leak is preferred to it.
 - Damage to a free list only clears an empty head if the free list's count is short of every slot
   that was lost.
+- Rings that own and have a slot in common count as one ring, which may have one owner.
+- If several slots of an ordered ring are owned from outside, its first is the one whose owner is
+  nearest to a root. Ties go by the order in which pools, slots and fields were declared.
+- In a search tree that has a cycle, the keys under a link are all those that it leads to.
+- A `count` whose entry is a free link of a slot in use has to be 0, since that link is a leftover.
 - `mirror` doesn't count repeats in a list, and lets a slot mirror itself.
 - A `key` that's NaN comes after all others.
 - A drawing has at most 12 slots, and lists at most 4 good and 4 bad links of a field.
