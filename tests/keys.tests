@@ -1,5 +1,6 @@
 // Keys that aren't integers, which a snapshot knows by their ranks.
 import inspector { Snapshot, header }
+import random
 import ./helpers { outline }
 
 const nan = 0.0 / 0.0
@@ -21,4 +22,41 @@ test "a NaN inside a free slot's key doesn't upset the keys that are in use" {
 
   snapshot.ordered(key, [next], :increasing)
   expect outline(snapshot.inspect()) == []
+}
+
+type PoolSize = Int where 1 <= it <= 100
+
+const floats: [F64] = [nan, -F64.infinity(), -1.5, -0.0, 0.0, 2.5, F64.infinity()]
+
+test "two keys are in order just as `<` says, whatever the other slots hold" (
+  size: PoolSize,
+  seed: u64,
+) {
+  var rng = random.new(seed)
+  parts = List.filled_by(size, _ => (rng.below(9), floats[rng.below(floats.size)]))
+  expect_own_order(parts, parts)
+  expect_own_order(parts.map(part => part.1), parts)
+  expect_own_order(parts.map(part => (part.1, part.0)), parts)
+  expect_own_order(parts.map(part => [part.1, F64(part.0)]), parts)
+}
+
+// Each slot refers to all of those that have no NaN, so each of those pairs is judged.
+fn expect_own_order<K: Ordered + Shown + Owned + Copy>(keys: [K], parts: [(Int, F64)]) {
+  plain = List.filled_by(keys.size, at => at).filter(at => not parts[at].1.is_nan())
+  var snapshot = Snapshot("graph")
+  nodes = snapshot.pool("node", keys.size)
+  snapshot.all_in_use(nodes)
+  later = snapshot.link_list(nodes, "later", :refers, nodes, _ => plain)
+  snapshot.ordered(snapshot.key(nodes, "key", at => keys[at]), [later], :increasing)
+
+  var found = List.filled(keys.size, 0)
+  for finding in snapshot.inspect().findings {
+    for fault in [finding.cause] + finding.consequences {
+      found[fault.slot.index else panic("the header has no key")] += 1
+    }
+  }
+
+  expect found == List.filled_by(keys.size, at => {
+    plain.count(other => parts[at].1.is_nan() or not (keys[at] < keys[other]))
+  })
 }
