@@ -59,7 +59,7 @@ None.
 - In a search tree that has a cycle, the keys under a link are all those that it leads to.
 - A `count` whose entry is a free link of a slot in use has to be 0, since that link is a leftover.
 - `mirror` doesn't count repeats in a list, and lets a slot mirror itself.
-- A `key` that's NaN comes after all others.
+- A `key` that is or holds a NaN comes after all others. Two such keys have no sure order.
 - A drawing has at most 12 slots, and lists at most 4 good and 4 bad links of a field.
 - Reports go by names, so the header and each pool need different ones, and so do a pool's fields.
   A repeated name panics, and so does asking for the classes of a pool that wasn't declared.

@@ -481,8 +481,11 @@ fn Snapshot.each_slot(edit self, pool: Pool, visit: fn(edit Structure, Size, Siz
   }
 }
 
-// A NaN comes last. It isn't equal to itself, and left to `<`, one would spoil the whole sort.
-fn comes_before<K: Ordered>(a: K, b: K) -> Bool { a < b or (a == a and b != b) }
+// A key with a NaN anywhere in it isn't equal to itself, and comes after those that are. Left to
+// `<`, one such key would spoil the whole sort.
+fn comes_before<K: Ordered>(a: K, b: K) -> Bool {
+  if (a == a) == (b == b) { a < b } else { a == a }
+}
 
 fn need_in_use(fields: [LinkField]) {
   if fields.any(field => field.role == :frees) { panic("this rule isn't for a free list's links") }
