@@ -45,6 +45,19 @@ test "a field from another snapshot is refused where it's used" {
   expect message == "the field is from another snapshot"
 }
 
+test "a key is refused as a total, since its rank isn't its value" {
+  message = panic_in(() => {
+    var snapshot = Snapshot("intervals")
+    nodes = snapshot.pool("node", 2)
+    snapshot.link(header, "root", :owns, nodes, _ => 0)
+    left = snapshot.link(nodes, "left", :owns, nodes, at => if at == 0 { 1 } else { none })
+    end = snapshot.key(nodes, "end", at => [2.5, 9.5][at])
+    snapshot.total(snapshot.key(nodes, "max_end", _ => 9.5), [left], :max, own: end)
+  })
+
+  expect message == "a key only has an order, so a total or a count needs a `number`"
+}
+
 fn leaked_blocks(count: Size) -> Report {
   var snapshot = Snapshot("arena")
   _ = snapshot.pool("block", count)
