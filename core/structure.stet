@@ -413,6 +413,11 @@ pub fn Structure.has_numbers(self, field: Size) -> Bool {
   field < @fields.size and @fields[field].content is :numbers(_)
 }
 
+// Whether a field holds the user's own numbers, and not the ranks of keys, which can't be added up.
+pub fn Structure.has_amounts(self, field: Size) -> Bool {
+  @has_numbers(field) and @fields[field].labels is none
+}
+
 // Returns what a slot holds in a field of numbers, or 0 if it has no such field.
 pub spec fn Structure.number_at(self, slot: Size, field: Size) -> Int {
   declared = @fields.get(field) else return 0

@@ -12,12 +12,12 @@ import ./totals { correction }
 pub data Count { field: Size, entry: Size, along: List<Size>, amount: Size? }
 
 pub fn Count.fits(self, structure: Structure) -> Bool {
-  structure.has_numbers(@field)
+  structure.has_amounts(@field)
     and structure.has_links(@entry)
     and structure.are_in_one_pool(@field, @entry)
     and @along.all(field => structure.has_links(field))
     and if @amount is some(amount) {
-      structure.has_numbers(amount) and structure.leads_to(@entry, amount)
+      structure.has_amounts(amount) and structure.leads_to(@entry, amount)
     } else {
       true
     }

@@ -8,7 +8,7 @@ import ../trail { Accused, Trail }
 pub data RefCount { field: Size, links: List<Size> }
 
 pub fn RefCount.fits(self, structure: Structure) -> Bool {
-  structure.has_numbers(@field) and @links.all(field => structure.has_links(field))
+  structure.has_amounts(@field) and @links.all(field => structure.has_links(field))
 }
 
 data Incoming {

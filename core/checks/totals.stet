@@ -18,10 +18,10 @@ pub type Combine =
 pub data Total { field: Size, children: List<Size>, combine: Combine, own: Size? }
 
 pub fn Total.fits(self, structure: Structure) -> Bool {
-  structure.has_numbers(@field)
+  structure.has_amounts(@field)
     and @children.all(child => structure.leads_to(child, @field))
     and if @own is some(own) {
-      structure.has_numbers(own) and structure.are_in_one_pool(own, @field)
+      structure.has_amounts(own) and structure.are_in_one_pool(own, @field)
     } else {
       true
     }
