@@ -181,7 +181,7 @@ pub fn Snapshot.number(
 }
 
 // Declares a key that isn't an integer, such as a text or a tuple. The field that's returned holds
-// each key's rank, so it's for the rules about order.
+// each key's rank, so only the rules about order accept it.
 pub fn Snapshot.key<K: Ordered + Shown + Owned>(
   edit self,
   pool: Pool,
@@ -275,6 +275,7 @@ pub fn Snapshot.total(
   own: NumberField? = none,
 ) {
   @need_own(children, total, own)
+  @need_amounts(total, own)
   need_within(total.pool, children)
   if own is some(field) and field.pool != total.pool {
     panic("`own` has to be in the total's pool")
@@ -301,6 +302,7 @@ pub fn Snapshot.count(
   amount: NumberField? = none,
 ) {
   @need_own([entry] + along, count, amount)
+  @need_amounts(count, amount)
   if count.pool != entry.from { panic("a count has to be in the same pool as its entry") }
   if not all_stay_in(entry.to, along) { panic("`along` has to stay in the pool that's counted") }
   if amount is some(field) and field.pool != entry.to {
@@ -338,6 +340,7 @@ pub fn Snapshot.tail(edit self, tail: LinkField, head: LinkField, next: LinkFiel
 // `count` is the number of these links that lead to its slot, from slots that are in use.
 pub fn Snapshot.ref_count(edit self, count: NumberField, links: [LinkField]) {
   @need_own(links, count)
+  @need_amounts(count)
   if links.any(field => field.to != count.pool) {
     panic("the links have to lead to the count's pool")
   }
@@ -408,6 +411,14 @@ fn Snapshot.need_own(
     and @has_number_field(number)
     and @has_number_field(other_number)
   if not is_own { panic("the field is from another snapshot") }
+}
+
+fn Snapshot.need_amounts(self, number: NumberField, other_number: NumberField? = none) {
+  are_amounts =
+    @structure.has_amounts(number.id) and @structure.has_amounts(other_number?.id else number.id)
+  if not are_amounts {
+    panic("a key only has an order, so a total or a count needs a `number`")
+  }
 }
 
 fn Snapshot.has_link_field(self, field: LinkField) -> Bool {
