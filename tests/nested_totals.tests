@@ -1,5 +1,6 @@
 // Totals and counts that are worked out from other totals and counts.
-import inspector { Report, Snapshot, header }
+import inspector { Combine, Fault, NumberField, Report, Snapshot, header }
+import random
 import ./helpers { consequences, outline }
 
 // The first level has orders for 30 shares, and the second for 5.
@@ -68,4 +69,132 @@ test "in a tree of first children and siblings, the counts above a wrong one are
   report = snapshot.inspect()
   expect outline(report) == ["wrong_count at node[2]: node[2].descendants"]
   expect consequences(report) == ["wrong_count at node[1]", "wrong_count at node[0]"]
+}
+
+// A cached number may be right, be worked out from its parts' cached numbers, or be off.
+type Upkeep = exact | from_parts | off_by(i8)
+
+// Node n + 1 is a child of an earlier node.
+data Node { parent: u8, files: List<i8>, upkeeps: [Upkeep; 4] }
+
+// `sources` has the wrong numbers that this one is, or comes from.
+data Number { truth: i128, cached: i128, sources: Set<Text> = Set() }
+
+// The places of the wrong numbers. Each that its parts account for has its sources.
+data Ledger { causes: Set<Text> = Set(), inherited: Map<Text, Set<Text>> = Map() }
+
+fn Ledger.cache(
+  edit self,
+  place: Text,
+  upkeep: Upkeep,
+  parts: [Number],
+  fold: fn([i128]) -> i128,
+) -> Number {
+  truth = fold(parts.map(part => part.truth))
+  local = fold(parts.map(part => part.cached))
+  cached = match upkeep {
+    :exact => truth
+    :from_parts => local
+    :off_by(error) => truth + error
+  }
+
+  if cached == truth { return Number { truth, cached } }
+  if cached != local {
+    @causes.add(place)
+    return Number { truth, cached, sources: Set.of([place]) }
+  }
+
+  sources = Set.of(parts.flat_map(part => part.sources.keys()))
+  @inherited[place] = sources
+  Number { truth, cached, sources }
+}
+
+fn given(value: i128) -> Number { Number { truth: value, cached: value } }
+
+// The node's own amount comes first.
+fn combined(combine: Combine, parts: [i128]) -> i128 {
+  ordered = parts.sorted()
+  match combine {
+    :sum => parts.sum()
+    :height => parts[0] + (parts[1..].max() else 0)
+    :max => ordered[ordered.size - 1]
+    :min => ordered[0]
+  }
+}
+
+fn place_of(fault: Fault) -> Text { fault.message.cut(' ').0 }
+
+// Each node caches `own`, the sum of its files, and `total` and `below`, which are of the `own` in
+// its subtree, and `users`, the links to it. The header adds up three of those.
+test "whatever rules feed each other, just the wrong numbers are reported, each under its source" (
+  nodes: List<Node>,
+  top_upkeeps: [Upkeep; 3],
+  combine: Combine,
+  seed: u64,
+) {
+  if nodes.is_empty() { return }
+  var children = List<List<Int>>.filled(nodes.size, []), siblings = List.filled(nodes.size, -1)
+  for at in 1..nodes.size {
+    edit family = children[Int(nodes[at].parent) % at]
+    if family.last() is some(elder) { siblings[elder] = at }
+    family.push(at)
+  }
+
+  var ledger = Ledger {}, own = List.filled(nodes.size, given(0))
+  var total = copy own, below = copy own, users = copy own
+  for at, node in reverse nodes {
+    (name, upkeeps, family) = ("node[{at}]", node.upkeeps, children[at])
+    sizes = node.files.map(size => given(size))
+    own[at] = ledger.cache("{name}.own", upkeeps[0], sizes, parts => parts.sum())
+    totals = [own[at]] + family.map(child => total[child])
+    total[at] = ledger.cache("{name}.total", upkeeps[1], totals, parts => combined(combine, parts))
+    lower = family.map(child => own[child]) + family.map(child => below[child])
+    below[at] = ledger.cache("{name}.below", upkeeps[2], lower, parts => parts.sum())
+    users[at] = ledger.cache("{name}.users", upkeeps[3], [given(1)], parts => parts.sum())
+  }
+
+  var snapshot = Snapshot("top"), sizes = List<i8>(), held = List<List<Int>>()
+  for node in nodes {
+    held.push(List.filled_by(node.files.size, at => sizes.size + at))
+    sizes.extend(node.files)
+  }
+
+  pool = snapshot.pool("node", nodes.size, null: -1)
+  file_pool = snapshot.pool("file", sizes.size)
+  all = snapshot.link_list(header, "all", :owns, pool, _ => List.filled_by(nodes.size, at => at))
+  kids = snapshot.link_list(pool, "children", :refers, pool, at => children[at])
+  child = snapshot.link(pool, "child", :refers, pool, at => children[at].first() else -1)
+  sibling = snapshot.link(pool, "sibling", :refers, pool, at => siblings[at])
+  files = snapshot.link_list(pool, "files", :owns, file_pool, at => held[at])
+  size = snapshot.number(file_pool, "size", at => sizes[at])
+  own_field = snapshot.number(pool, "own", at => own[at].cached)
+
+  var fields = List<NumberField>(), sums = List<NumberField>()
+  for position, (name, numbers) in [("total", total), ("below", below), ("users", users)] {
+    sum = ledger.cache("top.{name}", top_upkeeps[position], numbers, parts => parts.sum())
+    fields.push(snapshot.number(pool, name, at => numbers[at].cached))
+    sums.push(snapshot.number(header, name, _ => sum.cached))
+  }
+
+  var rng = random.new(seed), order = List.filled_by(7, rule => rule)
+  rng.shuffle(edit order)
+  for rule in order {
+    match rule {
+      0..=2 => snapshot.count(sums[rule], all, amount: fields[rule])
+      3 => snapshot.count(own_field, files, amount: size)
+      4 => snapshot.total(fields[0], [kids], combine, own_field)
+      5 => snapshot.count(fields[1], child, along: [child, sibling], amount: own_field)
+      else => snapshot.ref_count(fields[2], [all])
+    }
+  }
+
+  findings = snapshot.inspect().findings
+  expect findings.map(finding => place_of(finding.cause)).sorted() == ledger.causes.keys().sorted()
+  expect findings.flat_map(finding => finding.consequences.map(place_of)).sorted()
+    == ledger.inherited.keys().sorted()
+  for finding in findings {
+    for fault in finding.consequences {
+      expect ledger.inherited.get(place_of(fault))?.has(place_of(finding.cause)) == true
+    }
+  }
 }
