@@ -31,6 +31,11 @@ None.
 - A fault in the fields of a slot that's both reachable and free is a consequence of that.
 - A total is wrong if it differs from the true total of its subtree. A right total above a wrong one
   isn't reported. A wrong one that its children's cached totals don't give is a cause of its own.
+- That goes for a `count` too, and across rules: if an `amount` or an `own` is itself a total, a
+  count or a `ref_count`, then what comes from it is judged by its true value. If two rules check
+  that field, the value comes from a `total` before a `count`, and then from the first declared.
+- If a `count` goes `along` its own entry, as in a tree of first children and siblings, then the
+  counts of a slot's children are part of its own, and a wrong one can make it a consequence.
 - A slot on a cycle has no true total, so the link that closes the cycle counts its target's cached
   total. A total that overflows 128 bits is reported, and its parent is judged by the cached one.
 - A sum is exact, so one that fits is right even if a part of it doesn't. But a `count` is reported

@@ -293,7 +293,8 @@ pub fn Snapshot.total(
 
 // `count` is the number of slots that `entry` leads to, together with those that `along` leads to
 // from there: the length of a list, a ring or a free list, or the size of a whole tree. With
-// `amount`, it's the sum of that field over those slots instead.
+// `amount`, it's the sum of that field over those slots instead. That field may be another rule's
+// total or count, and so may a total's `own`.
 pub fn Snapshot.count(
   edit self,
   count: NumberField,
@@ -392,7 +393,9 @@ pub fn Snapshot.inspect(take self) -> Report {
   claim result.is_about(@structure)
 
   // A total that is wrong only because a child's total is wrong is reported as a consequence.
-  claim every rule in @rules.totals { result.shows_totals(rule) }
+  claim every rule in @rules.totals {
+    if @rules.trust_amounts(rule) { result.shows_totals(rule) }
+  }
 
   Snapshot { structure, rules } = take self
   survey = Survey(structure)

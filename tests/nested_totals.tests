@@ -83,12 +83,14 @@ data Number { truth: i128, cached: i128, sources: Set<Text> = Set() }
 // The places of the wrong numbers. Each that its parts account for has its sources.
 data Ledger { causes: Set<Text> = Set(), inherited: Map<Text, Set<Text>> = Map() }
 
+// `from_children` is what a total's cached children give, together with its true own amount.
 fn Ledger.cache(
   edit self,
   place: Text,
   upkeep: Upkeep,
   parts: [Number],
   fold: fn([i128]) -> i128,
+  from_children: i128? = none,
 ) -> Number {
   truth = fold(parts.map(part => part.truth))
   local = fold(parts.map(part => part.cached))
@@ -99,7 +101,7 @@ fn Ledger.cache(
   }
 
   if cached == truth { return Number { truth, cached } }
-  if cached != local {
+  if cached != local and cached != from_children {
     @causes.add(place)
     return Number { truth, cached, sources: Set.of([place]) }
   }
@@ -147,7 +149,9 @@ test "whatever rules feed each other, just the wrong numbers are reported, each 
     sizes = node.files.map(size => given(size))
     own[at] = ledger.cache("{name}.own", upkeeps[0], sizes, parts => parts.sum())
     totals = [own[at]] + family.map(child => total[child])
-    total[at] = ledger.cache("{name}.total", upkeeps[1], totals, parts => combined(combine, parts))
+    mended = combined(combine, [own[at].truth] + family.map(child => total[child].cached))
+    total[at] =
+      ledger.cache("{name}.total", upkeeps[1], totals, parts => combined(combine, parts), mended)
     lower = family.map(child => own[child]) + family.map(child => below[child])
     below[at] = ledger.cache("{name}.below", upkeeps[2], lower, parts => parts.sum())
     users[at] = ledger.cache("{name}.users", upkeeps[3], [given(1)], parts => parts.sum())

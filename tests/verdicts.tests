@@ -1,7 +1,8 @@
 // Compares a report with the model in breaches.tests.
+import graph { reachable }
 import inspector { Kind, Report }
 import ./breaches { Model, Slot }
-import ./worlds { World, pool_name }
+import ./worlds { Rule, World, pool_name }
 
 // Returns what the package and the model disagree on, which should be nothing.
 pub fn disagreements(world: World, report: Report) -> List<Text> {
@@ -15,8 +16,19 @@ pub fn disagreements(world: World, report: Report) -> List<Text> {
     if report.classes(pool_name(array)) != classes { found.push("classes should be {classes}") }
   }
 
+  // The model takes each amount as it's cached. That's right for the verdict, but a report goes by
+  // what a wrong amount should be. So totals and counts are compared without the rules that read
+  // one, and nested_totals.tests covers those.
+  rules = rules_with_right_amounts(world, model)
+  has_wrong_amounts = rules.size < world.rules.size
+  if has_wrong_amounts {
+    simpler = World { ..world, rules }
+    found.append(disagreements(simpler, simpler.inspect()))
+  }
+
   // One broken rule mustn't hide another, so each kind of fault is compared by itself.
   for kind in Kind.all {
+    if has_wrong_amounts and kind is :wrong_total | :wrong_count { continue }
     expected = breaches
       .filter(breach => breach.kind == kind)
       .map(breach => (pool_name(breach.slot.array), breach.slot.index))
@@ -36,6 +48,30 @@ pub fn disagreements(world: World, report: Report) -> List<Text> {
   }
 
   found
+}
+
+// Leaves out the rules whose amounts break another rule, or come from amounts that do.
+fn rules_with_right_amounts(world: World, model: Model) -> List<Rule> {
+  broken = world.rules.filter(
+    rule => cache_of(rule) is not none and not model.breaches_of(rule).is_empty()
+  )
+  wrong = reachable(broken.filter_map(cache_of), field => {
+    world.rules.filter(rule => amount_of(rule) == field).filter_map(cache_of)
+  })
+
+  world.rules.filter(rule => not (amount_of(rule) is some(field) and wrong.has(field)))
+}
+
+fn cache_of(rule: Rule) -> Size? {
+  if rule is :total(field, _, _, _) | :count(field, _, _, _) | :ref_count(field, _) {
+    field
+  } else {
+    none
+  }
+}
+
+fn amount_of(rule: Rule) -> Size? {
+  if rule is :total(_, _, _, amount) | :count(_, _, _, amount) { amount } else { none }
 }
 
 // The model has one rule of ownership, where a report tells two ways of breaking it apart.

@@ -1,7 +1,9 @@
 // Checks what the holder of a list, a ring or a tree records about it: its length and its last
 // slot.
-import ../faults { Fault, Faults }
-import ../structure { Cell, Structure }
+import ../corrections { Correction, Corrections, are_among, worked_out_from }
+import ../descent { children_first }
+import ../faults { Extent, Fault, Faults }
+import ../structure { Cell, Pool, Structure }
 import ../sums { Sum }
 import ../survey { Survey }
 import ../trail { Accused, Trail }
@@ -16,6 +18,7 @@ pub fn Count.fits(self, structure: Structure) -> Bool {
     and structure.has_links(@entry)
     and structure.are_in_one_pool(@field, @entry)
     and @along.all(field => structure.has_links(field))
+    and (not @is_nested() or structure.leads_to(@entry, @field))
     and if @amount is some(amount) {
       structure.has_amounts(amount) and structure.leads_to(@entry, amount)
     } else {
@@ -34,12 +37,14 @@ pub fn Tail.fits(self, structure: Structure) -> Bool {
 data Summary {
   sum: Sum? = Sum {},  // It's none after an overflow.
   trail: Trail = :clear,
-  last: Size? = none,  // Only a single chain with no cycle has a last slot.
+  last: Size? = none,    // Only a single chain with no cycle has a last slot.
+  source: Size? = none,  // A slot that has put a wrong number into the sum.
 }
 
-fn Summary.add(edit self, sum: Sum?, trail: Trail) {
-  @sum = if @sum is some(mine) and sum is some(more) { mine.plus(more) } else { none }
-  @trail = @trail.join(trail)
+fn Summary.add(edit self, other: Summary) {
+  @sum = if @sum is some(mine) and other.sum is some(more) { mine.plus(more) } else { none }
+  @trail = @trail.join(other.trail)
+  @source = @source else other.source
 }
 
 // The slots of a cycle share one summary, which is kept under one of them.
@@ -48,7 +53,7 @@ data Summaries { cycle_of: List<Size>, of_cycles: List<Summary> }
 fn Summaries.at(self, slot: Size) -> Summary { @of_cycles[@cycle_of[slot]] }
 
 spec fn Summary.fits(self, size: Int, accused: Accused) -> Bool {
-  accused.cover(@trail) and if @last is some(last) { last < size }
+  accused.cover(@trail) and (@last else -1) < size and (@source else -1) < size
 }
 
 spec fn Summaries.fit(self, size: Int, accused: Accused) -> Bool {
@@ -58,27 +63,34 @@ spec fn Summaries.fit(self, size: Int, accused: Accused) -> Bool {
     and every summary in @of_cycles { summary.fits(size, accused) }
 }
 
+fn members_pool(structure: Structure, entry: Size) -> read Pool {
+  proved require structure.has_links(entry)
+  claim never panics
+
+  structure.pools[structure.link_type(entry).1]
+}
+
+// What one slot adds to a sum.
+data Part { sum: Sum?, is_wrong: Bool = false }
+
 // It's all worked out from the far end, since walking each list would take quadratic time if many
-// of them had run into one.
+// of them had run into one. `parts` goes by index in the pool, and without it each slot adds 1.
 fn summarize(
   survey: Survey,
   entry: Size,
   along: [Size],
-  amount: Size?,
+  parts: [Part]?,
   accused: Accused,
 ) -> Summaries {
   proved require survey.structure.has_links(entry)
     and along.all(field => survey.structure.has_links(field))
-  proved require if amount is some(field) {
-    survey.structure.has_numbers(field) and survey.structure.leads_to(entry, field)
-  }
-
+  proved require if parts is some(all) { all.size == members_pool(survey.structure, entry).size }
   claim never panics
   claim result.fit(survey.structure.links.size, accused)
   claim along.size == 1 or result.of_cycles.all(summary => summary.last is none)
 
   structure = survey.structure
-  pool = structure.pools[structure.link_type(entry).1]
+  pool = members_pool(structure, entry)
   is_chain = along is [next] and not structure.fields[next].is_list
   edges = survey.graph_of(along)
   cycles = edges.cycles()
@@ -91,15 +103,16 @@ fn summarize(
     if not pool.has(slot) { continue }
     cycle = cycles.start_of[slot]
     var summary = summaries[cycle]
-    own = if amount is some(field) { structure.number(Cell { slot, field }) } else { 1 }
-    summary.add(Sum.of(own), accused.trail(slot, along))
+    part = if parts is some(all) { all[slot - pool.first] } else { Part { sum: Sum.of(1) } }
+    source = if part.is_wrong { slot } else { none }
+    summary.add(Summary { sum: part.sum, trail: accused.trail(slot, along), source })
     if is_chain and edges.successors(slot).is_empty() { summary.last = slot }
     for target in edges.successors(slot) {
       invariant summary.fits(edges.size, accused) and (is_chain or summary.last is none)
 
       if cycles.start_of[target] == cycle { continue }
       rest = summaries[cycles.start_of[target]]
-      summary.add(rest.sum, rest.trail)
+      summary.add(rest)
       summary.last = rest.last
     }
 
@@ -120,52 +133,215 @@ fn Summaries.from_entry(self, survey: Survey, entry: Cell, accused: Accused) -> 
   for link in survey.structure.links_in(entry) {
     if not survey.is_current(entry.slot, link) { continue }
     part = @at(link.to)
-    whole.add(part.sum, part.trail)
+    whole.add(part)
     whole.last = part.last
   }
 
   whole
 }
 
-internal fn check_count(survey: Survey, rule: Count, accused: Accused, edit faults: Faults) {
+// `amounts` corrects the amounts that are added up, where another rule has found those wrong.
+internal fn check_count(
+  survey: Survey,
+  rule: Count,
+  amounts: Corrections,
+  accused: Accused,
+  edit faults: Faults,
+) -> Corrections {
   proved require faults.are_about(survey.structure) and accused.fits(faults)
-  proved require rule.fits(survey.structure)
+  proved require rule.fits(survey.structure) and are_among(amounts, faults)
   claim never panics
-  claim faults.keep(old faults.all)
+  claim faults.keep(old faults.all) and are_among(result, faults)
 
   structure = survey.structure
-  summaries = summarize(survey, rule.entry, rule.along, rule.amount, accused)
-  pool = structure.pools[structure.link_type(rule.entry).1]
+  wrong = wrong_counts(survey, rule, amounts, accused, edit faults)
+  sources = sources_of(wrong, survey, rule, amounts, accused)
+  pool = members_pool(structure, rule.entry)
   first_loss = faults.all.find_where(fault => fault.is_loss() and pool.has(fault.slot))
-  for slot in survey.slots_with(rule.field) {
-    cell = Cell { slot, field: rule.field }
-    entry = Cell { slot, field: rule.entry }
-    found = summaries.from_entry(survey, entry, accused)
-    stored = structure.number(cell)
-    expected = found.sum?.to_i128()
-    if expected == stored {
-      if rule.amount is none and found.trail is :one(link, _) { faults.vouch_for(link) }
-      continue
+  var corrections = Corrections()
+  for slot in rule.lowest_first(survey, wrong.keys()) {
+    invariant are_among(corrections, faults) and faults.keep(old faults.all)
+
+    found = wrong.get(slot) else continue
+
+    // Only on a cycle can a source be a count that has yet to be reported.
+    number = if sources.get(slot) is some(source)
+        and (amounts.get(source.slot) else corrections.get(source.slot)) is some(cause) {
+      message = miscount(structure, rule, slot, found) + worked_out_from(source, structure)
+      faults.add(Fault { kind: :wrong_count, slot, message, cause: cause.fault })
+    } else {
+      accused.report(own_fault(structure, rule, slot, found, first_loss), found.trail, edit faults)
     }
 
-    message = "{structure.place(cell)} is {stored}, but {correction(expected)}"
-    var fault = Fault { kind: :wrong_count, slot, message, suspects: [cell] }
-
-    // Amounts may be negative, so any sum but 0 says that an empty list had members.
-    had_members = rule.amount is not none and structure.is_empty(entry)
-    if had_members or (expected is some(sum) and sum < stored) {
-      // Slots are missing. A chain was cut where it ends, but a tree could have been cut anywhere.
-      if structure.fields[rule.entry].is_list or structure.is_empty(entry) {
-        fault.loose_ends = [entry]
-      } else if found.last is some(last) {
-        fault.loose_ends = [Cell { slot: last, field: rule.along[0] }]
-      } else if found.trail == :clear {
-        fault.cause = first_loss
-      }
-    }
-
-    accused.report(fault, found.trail, edit faults)
+    value = found.sum?.to_i128() else structure.number(Cell { slot, field: rule.field })
+    corrections[slot] = Correction { value, fault: number }
   }
+
+  corrections
+}
+
+fn miscount(structure: Structure, rule: Count, slot: Size, found: Summary) -> Text {
+  proved require rule.fits(structure) and structure.has_field(slot, rule.field)
+  claim never panics
+
+  cell = Cell { slot, field: rule.field }
+  "{structure.place(cell)} is {structure.number(cell)}, but {correction(found.sum?.to_i128())}"
+}
+
+// Returns the fault of a wrong count that no other number explains.
+fn own_fault(
+  structure: Structure,
+  rule: Count,
+  slot: Size,
+  found: Summary,
+  first_loss: Size?,
+) -> Fault {
+  proved require rule.fits(structure) and structure.has_field(slot, rule.field)
+  proved require if found.last is some(last) {
+    last < structure.links.size and rule.along.size == 1
+  }
+
+  claim never panics
+  claim Extent { slots: structure.links.size, fields: structure.fields.size }.has_fault(result)
+  claim result.cause is none or result.cause == first_loss
+
+  cell = Cell { slot, field: rule.field }
+  entry = Cell { slot, field: rule.entry }
+  message = miscount(structure, rule, slot, found)
+  var fault = Fault { kind: :wrong_count, slot, message, suspects: [cell] }
+
+  // Amounts may be negative, so any sum but 0 says that an empty list had members.
+  had_members = rule.amount is not none and structure.is_empty(entry)
+  if had_members or (found.sum?.to_i128() is some(sum) and sum < structure.number(cell)) {
+    // Slots are missing. A chain was cut where it ends, but a tree could have been cut anywhere.
+    if structure.fields[rule.entry].is_list or structure.is_empty(entry) {
+      fault.loose_ends = [entry]
+    } else if found.last is some(last) {
+      fault.loose_ends = [Cell { slot: last, field: rule.along[0] }]
+    } else if found.trail == :clear {
+      fault.cause = first_loss
+    }
+  }
+
+  fault
+}
+
+// Returns what each slot whose count is wrong really holds. A right one vouches for its links.
+fn wrong_counts(
+  survey: Survey,
+  rule: Count,
+  amounts: Corrections,
+  accused: Accused,
+  edit faults: Faults,
+) -> Map<Size, Summary> {
+  proved require rule.fits(survey.structure)
+  claim never panics
+  claim identical(faults.all, old faults.all)
+  claim every slot, found in result {
+    survey.structure.has_field(slot, rule.field)
+      and found.fits(survey.structure.links.size, accused)
+      and (rule.along.size == 1 or found.last is none)
+  }
+
+  structure = survey.structure
+  summaries = if rule.amount is some(field) {
+    summarize(survey, rule.entry, rule.along, true_parts(structure, field, amounts), accused)
+  } else {
+    summarize(survey, rule.entry, rule.along, none, accused)
+  }
+
+  var wrong = Map<Size, Summary>()
+  for slot in survey.slots_with(rule.field) {
+    found = summaries.from_entry(survey, Cell { slot, field: rule.entry }, accused)
+    if found.sum?.to_i128() != structure.number(Cell { slot, field: rule.field }) {
+      wrong[slot] = found
+    } else if rule.amount is none and found.trail is :one(link, _) {
+      faults.vouch_for(link)
+    }
+  }
+
+  wrong
+}
+
+// Finds the wrong counts that are just what their members' cached numbers give. Returns, for each,
+// one of those numbers that's wrong.
+fn sources_of(
+  wrong: Map<Size, Summary>,
+  survey: Survey,
+  rule: Count,
+  amounts: Corrections,
+  accused: Accused,
+) -> Map<Size, Cell> {
+  proved require rule.fits(survey.structure)
+  proved require every slot, _ in wrong { survey.structure.has_field(slot, rule.field) }
+  claim never panics
+  claim every _, cell in result { survey.structure.has_cell(cell) }
+
+  var sources = Map<Size, Cell>()
+  if wrong.is_empty() or (amounts.is_empty() and not rule.is_nested()) { return sources }
+
+  structure = survey.structure
+  steps = rule.along.filter(field => field != rule.entry)
+  parts = cached_parts(structure, rule, amounts, wrong)
+  cached = summarize(survey, rule.entry, steps, parts, accused)
+  for slot, _ in wrong {
+    found = cached.from_entry(survey, Cell { slot, field: rule.entry }, accused)
+    if found.sum?.to_i128() != structure.number(Cell { slot, field: rule.field }) { continue }
+    source = found.source else continue
+    field = if rule.amount is some(amount) and amounts.has(source) { amount } else { rule.field }
+    sources[slot] = Cell { slot: source, field }
+  }
+
+  sources
+}
+
+// Whether each member has a count of its own that's part of its holder's, as in a tree of first
+// children and siblings.
+fn Count.is_nested(self) -> Bool { @along.has(@entry) }
+
+fn true_parts(structure: Structure, field: Size, amounts: Corrections) -> List<Part> {
+  proved require structure.has_numbers(field)
+  claim never panics
+  claim result.size == structure.pools[structure.fields[field].pool].size
+
+  first = structure.pools[structure.fields[field].pool].first
+  cached = structure.numbers(field)
+  List.filled_by(cached.size, at => Part {
+    sum: Sum.of(amounts.get(first + at)?.value else cached[at]),
+  })
+}
+
+// If the count is nested, then a member's own count stands for all that its own entry leads to.
+fn cached_parts(
+  structure: Structure,
+  rule: Count,
+  amounts: Corrections,
+  wrong: Map<Size, Summary>,
+) -> List<Part> {
+  proved require rule.fits(structure)
+  claim never panics
+  claim result.size == members_pool(structure, rule.entry).size
+
+  pool = members_pool(structure, rule.entry)
+  is_nested = rule.is_nested()
+  List.filled_by(pool.size, at => {
+    slot = pool.first + at
+    amount = if rule.amount is some(field) { structure.numbers(field)[at] } else { 1 }
+    below = if is_nested { structure.numbers(rule.field)[at] } else { 0 }
+    Part {
+      sum: Sum.of(amount).plus(Sum.of(below)),
+      is_wrong: amounts.has(slot) or (is_nested and wrong.has(slot)),
+    }
+  })
+}
+
+// Returns these holders, each after any whose counts are part of its own. Others may be among them.
+fn Count.lowest_first(self, survey: Survey, take slots: List<Size>) -> List<Size> {
+  proved require survey.structure.has_slots(slots)
+  claim never panics
+
+  if slots.is_empty() or not @is_nested() { return slots }
+  children_first(survey.graph_of(@along), slots)
 }
 
 internal fn check_tail(survey: Survey, rule: Tail, accused: Accused, edit faults: Faults) {

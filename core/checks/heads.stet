@@ -182,8 +182,11 @@ fn open_leaks(survey: Survey, faults: Faults, faulty: Set<Cell>) -> List<Leak> {
         if top_of[fault.slot] != leak.top { leak.is_mixed = true }
       }
       :dangling_link => leak.is_referred_to = true
-      // Such a count is of a tree that has lost a branch, and still has its root.
-      :wrong_count if faults.all[first].suspects.is_empty() => counted.add(first)
+      // Such a count is of a tree that has lost a branch, and still has its root. One with no
+      // suspects has only inherited its error.
+      :wrong_count if faults.all[first].suspects.is_empty() and not fault.suspects.is_empty() => {
+        counted.add(first)
+      }
       else => {}
     }
   }

@@ -1,4 +1,5 @@
 // Checks that a slot knows how many links lead to it.
+import ../corrections { Correction, Corrections, are_among }
 import ../faults { Fault, Faults }
 import ../structure { Cell, Structure }
 import ../survey { Survey }
@@ -17,11 +18,16 @@ data Incoming {
   leak: Size? = none,  // The fault of a leaked slot that still links here.
 }
 
-internal fn check_ref_count(survey: Survey, rule: RefCount, accused: Accused, edit faults: Faults) {
+internal fn check_ref_count(
+  survey: Survey,
+  rule: RefCount,
+  accused: Accused,
+  edit faults: Faults,
+) -> Corrections {
   proved require faults.are_about(survey.structure) and accused.fits(faults)
   proved require rule.fits(survey.structure)
   claim never panics
-  claim faults.keep(old faults.all)
+  claim faults.keep(old faults.all) and are_among(result, faults)
 
   structure = survey.structure
   incoming = incoming_links(survey, rule, accused, faults.by_slot(:leaked))
@@ -34,6 +40,7 @@ internal fn check_ref_count(survey: Survey, rule: RefCount, accused: Accused, ed
     if stray is none and rule.links.has(cell.field) { stray = fault }
   }
 
+  var corrections = Corrections()
   for slot in survey.slots_with(rule.field) {
     cell = Cell { slot, field: rule.field }
     stored = structure.number(cell)
@@ -43,12 +50,16 @@ internal fn check_ref_count(survey: Survey, rule: RefCount, accused: Accused, ed
     links = found.count.with_noun("link leads", "links lead")
     message = "{structure.place(cell)} is {stored}, but {links} there"
     fault = Fault { kind: :wrong_ref_count, slot, message, suspects: [cell] }
-    if stored < found.count {
+    number = if stored < found.count {
       accused.report(fault, found.trail, edit faults)
     } else {
       faults.add(Fault { ..fault, cause: found.leak else stray })
     }
+
+    corrections[slot] = Correction { value: found.count, fault: number }
   }
+
+  corrections
 }
 
 fn incoming_links(

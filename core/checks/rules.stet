@@ -1,5 +1,6 @@
 // The rules that a user has declared, and the order in which they're checked.
 import ./back_links { Agreement, Answer }
+import ./caches { Cache, check_caches }
 import ./chains { Count, Tail }
 import ./free_slots
 import ./leaks
@@ -45,13 +46,22 @@ pub fn Rules.fit(self, structure: Structure) -> Bool {
     and (@orderings.all(rule => rule.fits(structure)))
 }
 
+// Whether a total's own amounts are given, and aren't themselves the totals or counts of a rule.
+pub spec fn Rules.trust_amounts(self, total: Total) -> Bool {
+  (every rule in @totals { rule.field != total.own })
+    and (every rule in @counts { rule.field != total.own })
+    and every rule in @ref_counts { rule.field != total.own }
+}
+
 // A fault can only be a consequence of an earlier one, so the checks go from the deepest kind of
 // damage to the shallowest.
 pub fn Rules.check(self, survey: Survey) -> Faults {
   require @fit(survey.structure)
   claim never panics
   claim result.are_about(survey.structure)
-  claim every rule in @totals { rule.is_reported(survey, result) }
+  claim every rule in @totals {
+    if @trust_amounts(rule) { rule.is_reported(survey, result) }
+  }
 
   var faults = Faults(survey.structure)
   free_slots.check_contested(survey, edit faults)
@@ -69,6 +79,12 @@ pub fn Rules.check(self, survey: Survey) -> Faults {
   @check_losses_and_values(survey, @lost_from_use(survey, records, faults), edit faults)
   suspect_empty_heads(survey, records, edit faults)
   faults
+}
+
+fn Rules.caches(self) -> List<Cache> {
+  @totals.map(rule => Cache.total(rule))
+    + @counts.map(rule => Cache.count(rule))
+    + @ref_counts.map(rule => Cache.ref_count(rule))
 }
 
 fn Rules.records(self, survey: Survey) -> Records {
@@ -106,25 +122,17 @@ fn Rules.check_losses_and_values(self, survey: Survey, is_from_use: [Bool], edit
   require is_from_use.size == survey.structure.links.size
   proved require @fit(survey.structure) and faults.are_about(survey.structure)
   claim never panics
-  claim every rule in @totals { rule.is_reported(survey, faults) }
+  claim every rule in @totals {
+    if @trust_amounts(rule) { rule.is_reported(survey, faults) }
+  }
 
   leaks.check_leaks(survey, @answers, @rings, @tails, @counts, is_from_use, edit faults)
   leaks.check_unlisted(survey, edit faults)
 
   accused = Accused(faults)
   for rule in @tails { chains.check_tail(survey, rule, accused, edit faults) }
-  for at, rule in @totals {
-    invariant accused.fits(faults) and every i in 0..at { @totals[i].is_reported(survey, faults) }
-
-    totals.check_total(survey, rule, accused, edit faults)
-  }
-
+  check_caches(survey, @caches(), accused, edit faults)
   spec after_totals = faults.all
-  for rule in @counts { chains.check_count(survey, rule, accused, edit faults) }
-  for rule in @ref_counts {
-    ref_counts.check_ref_count(survey, rule, accused, edit faults)
-  }
-
   for rule in @orderings {
     ordering.check_order(survey, rule, @rings, accused, edit faults)
   }

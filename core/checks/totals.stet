@@ -1,4 +1,5 @@
 // Checks the totals that each slot caches of its subtree, such as sizes and heights.
+import ../corrections { Correction, Corrections, are_among, worked_out_from }
 import ../edges { is_above }
 import ../faults { Fault, Faults }
 import ../structure { Cell, Structure }
@@ -108,7 +109,7 @@ data Progress {
   // By index in the pool. A slot on a cycle has no true total, so a link that closes one finds the
   // cached total here.
   true_totals: List<i128>,
-  fault_at: Map<Size, Size> = Map(),
+  corrections: Corrections = Map(),
   cached: List<i128> = [],
   actual: List<i128> = [],
 }
@@ -121,9 +122,9 @@ spec fn Progress.fits(self, survey: Survey, rule: Total, faults: Faults) -> Bool
     and survey.structure.pools.get(field.pool) is some(pool)
     and @first_slot == pool.first
     and @true_totals.size == pool.size
-    and (every _, number in @fault_at { number < faults.all.size })
+    and are_among(@corrections, faults)
     and every slot in pool.first..pool.first + pool.size {
-      @total(slot) == rule.cached(survey, slot) or @fault_at.has(slot)
+      @total(slot) == rule.cached(survey, slot) or @corrections.has(slot)
     }
 }
 
@@ -149,16 +150,24 @@ spec fn Progress.agrees(
   }
 }
 
-internal fn check_total(survey: Survey, rule: Total, accused: Accused, edit faults: Faults) {
+// `amounts` corrects the slots' own amounts, where another rule has found those wrong. The claims
+// on what's reported leave that case out.
+internal fn check_total(
+  survey: Survey,
+  rule: Total,
+  amounts: Corrections,
+  accused: Accused,
+  edit faults: Faults,
+) -> Corrections {
   proved require faults.are_about(survey.structure) and accused.fits(faults)
-  proved require rule.fits(survey.structure)
+  proved require rule.fits(survey.structure) and are_among(amounts, faults)
   claim never panics
-  claim faults.keep(old faults.all)
-  claim rule.is_reported(survey, faults)
+  claim faults.keep(old faults.all) and are_among(result, faults)
+  claim if amounts.is_empty() { rule.is_reported(survey, faults) }
 
   // A right total is never reported.
   claim every truth: Truth {
-    if rule.has_truth(survey, truth) {
+    if amounts.is_empty() and rule.has_truth(survey, truth) {
       rule.are_all_wrong(survey, truth, faults, old faults.all.size)
     }
   }
@@ -177,25 +186,30 @@ internal fn check_total(survey: Survey, rule: Total, accused: Accused, edit faul
 
   for at, slot in order {
     invariant every truth: Truth {
-      if rule.has_truth(survey, truth) { progress.agrees(survey, rule, truth, order[..at], faults) }
+      if amounts.is_empty() and rule.has_truth(survey, truth) {
+        progress.agrees(survey, rule, truth, order[..at], faults)
+      }
     }
 
     children = edges.successors(slot)
 
     // The children came earlier, so what was worked out for them is true.
     prove every truth: Truth {
-      if rule.has_truth(survey, truth) and truth.knows(slot) {
+      if amounts.is_empty() and rule.has_truth(survey, truth) and truth.knows(slot) {
         children.map(child => progress.total(child)) == children.map(child => truth.total(child))
       }
     }
 
-    check_slot(survey, rule, accused, slot, children, edit progress, edit faults)
+    check_slot(survey, rule, amounts.get(slot), accused, slot, children, edit progress, edit faults)
   }
+
+  progress.corrections
 }
 
 fn check_slot(
   survey: Survey,
   rule: Total,
+  amount: Correction?,
   accused: Accused,
   slot: Size,
   children: [Size],
@@ -207,24 +221,26 @@ fn check_slot(
   proved require survey.structure.has_field(slot, rule.field)
     and children == survey.children(slot, rule.children)
   proved require every child in children { survey.structure.has_field(child, rule.field) }
+  proved require (amount?.fault else -1) < faults.all.size
 
   spec should_be = rule.made_from(survey, slot, children.map(child => (old progress).total(child)))
   spec is_wrong = rule.cached(survey, slot) != should_be
   claim never panics
   claim faults.keep(old faults.all) and progress.fits(survey, rule, faults)
-  claim faults.all.size == old faults.all.size + Int(is_wrong)
-  claim if is_wrong { faults.all[faults.all.size - 1].slot == slot }
-  claim if is_wrong {
+  claim if amount is none { faults.all.size == old faults.all.size + Int(is_wrong) }
+  claim if amount is none and is_wrong { faults.all[faults.all.size - 1].slot == slot }
+  claim if amount is none and is_wrong {
     faults.have(:wrong_total, slot, rule.follows_children(survey, slot))
   }
 
   claim every other: Size {
-    progress.total(other)
-      == if other == slot and is_wrong and fits(should_be) {
-        should_be
-      } else {
-        (old progress).total(other)
-      }
+    amount is not none
+      or progress.total(other)
+        == if other == slot and is_wrong and fits(should_be) {
+          should_be
+        } else {
+          (old progress).total(other)
+        }
   }
 
   structure = survey.structure
@@ -245,7 +261,8 @@ fn check_slot(
   prove progress.actual == children.map(child => (old progress).total(child))
   cell = Cell { slot, field: rule.field }
   stored = structure.number(cell)
-  own = if rule.own is some(field) { structure.number(Cell { slot, field }) } else { 1 }
+  cached_own = if rule.own is some(field) { structure.number(Cell { slot, field }) } else { 1 }
+  own = amount?.value else cached_own
   verdict = judge(rule.combine, stored, own, progress.cached, progress.actual)
   if verdict == :right { return }
 
@@ -253,21 +270,30 @@ fn check_slot(
   if expected is some(total) { progress.true_totals[slot - progress.first_slot] = total }
   message = "{structure.place(cell)} is {stored}, but {correction(expected)}"
   var fault = Fault { kind: :wrong_total, slot, message }
-  if verdict is :inherited(position) {
-    source = Cell { slot: children[position], field: rule.field }
-    fault.message.add(", as it was worked out from {structure.place(source)}")
-    fault.cause = progress.fault_at.get(source.slot) else panic("a wrong child has been reported")
-    progress.fault_at[slot] = faults.add(fault)
+  number = if verdict is :inherited(position) {
+    child = children[position]
+    fault.message.add(worked_out_from(Cell { slot: child, field: rule.field }, structure))
+    fault.cause =
+      progress.corrections.get(child)?.fault else panic("a wrong child has been reported")
+    faults.add(fault)
+  } else if amount is some(source)
+      and rule.own is some(field)
+      and combined(rule.combine, cached_own, progress.cached) == stored {
+    fault.message.add(worked_out_from(Cell { slot, field }, structure))
+    fault.cause = source.fault
+    faults.add(fault)
   } else {
     fault.suspects = [cell]
-    if rule.own is some(field) { fault.suspects.push(Cell { slot, field }) }
+    if amount is none and rule.own is some(field) { fault.suspects.push(Cell { slot, field }) }
     if expected is some(total) and (stored > total) != (rule.combine == :min) {
       fault.loose_ends =
         doubtful(rule.children.map(field => Cell { slot, field }), structure, faults)
     }
 
-    progress.fault_at[slot] = accused.report(fault, accused.trail(slot, rule.children), edit faults)
+    accused.report(fault, accused.trail(slot, rule.children), edit faults)
   }
+
+  progress.corrections[slot] = Correction { value: expected else stored, fault: number }
 }
 
 pub fn correction(expected: i128?) -> Text {
