@@ -1,5 +1,5 @@
 import inspector { Handle, Report, Snapshot, header }
-import ./helpers { outline }
+import ./helpers { consequences, outline }
 
 fn inspect_chain(next: [i128?]) -> Report {
   var snapshot = Snapshot("list")
@@ -53,4 +53,16 @@ test "a required link is missing only if it's empty in a slot that's in use" {
   snapshot.required(snapshot.link(faces, "neighbor", :refers, faces, at => [1, -1, 9, -1][at]))
   expect outline(snapshot.inspect())
     == ["out_of_range at face[2]: face[2].neighbor", "missing_link at face[1]: face[1].neighbor"]
+}
+
+test "a leaked slot goes under the stale handle that names it" {
+  var snapshot = Snapshot("world")
+  players = snapshot.pool("player", 2)
+  ships = snapshot.pool_with_generations("ship", 2, _ => 2)
+  snapshot.all_in_use(players)
+  snapshot.handle(players, "ship", :owns, ships, at => Handle { index: 1 - at, generation: 1 })
+  report = snapshot.inspect()
+  expect outline(report)
+    == ["stale_handle at player[0]: player[0].ship", "stale_handle at player[1]: player[1].ship"]
+  expect consequences(report) == ["leaked at ship[1]"]
 }
