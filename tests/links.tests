@@ -1,4 +1,5 @@
-import inspector { Handle, Report, Snapshot, header }
+import inspector { Handle, Report, Role, Snapshot, header }
+import random
 import ./helpers { consequences, outline }
 
 fn inspect_chain(next: [i128?]) -> Report {
@@ -65,4 +66,60 @@ test "a leaked slot goes under the stale handle that names it" {
   expect outline(report)
     == ["stale_handle at player[0]: player[0].ship", "stale_handle at player[1]: player[1].ship"]
   expect consequences(report) == ["leaked at ship[1]"]
+}
+
+// A chain of two slots, whose first may have moved on to a new generation without its holder.
+data Chain { is_stale: Bool, holder: u8 }
+
+test "whatever stale handles have lost, each has just its own slots as consequences" (
+  chains: List<Chain>,
+  is_list: Bool,
+  is_free: Bool,
+  has_lengths: Bool,
+  seed: u64,
+) {
+  var rng = random.new(seed), slots = List.filled_by(chains.size * 2, at => at)
+  rng.shuffle(edit slots)
+  var next = List.filled(slots.size, -1), generations = List.filled(slots.size, 0)
+  var held = List<List<Handle>>.filled(if is_list { 3 } else { chains.size }, [])
+  var expected = Map<Text, Set<Text>>()
+  for at, chain in chains {
+    (first, second) = (slots[2 * at], slots[2 * at + 1])
+    next[first] = second
+    held[if is_list { Int(chain.holder) % 3 } else { at }].push(Handle {
+      index: first,
+      generation: 0,
+    })
+
+    if chain.is_stale {
+      generations[first] = 1
+      expected["item[{first}]"] = Set.of(["item[{first}]", "item[{second}]"])
+    }
+  }
+
+  var snapshot = Snapshot("world")
+  role: Role = if is_free { :frees } else { :owns }
+  items = snapshot.pool_with_generations("item", slots.size, at => generations[at], null: -1)
+  snapshot.free_mark(items, "is_vacant", _ => is_free)
+  step = snapshot.link(items, "next", role, items, at => next[at])
+  for at, handles in held {
+    head = if is_list {
+      snapshot.handle_list(header, "heads{at}", role, items, _ => handles)
+    } else {
+      snapshot.handle(header, "head{at}", role, items, _ => handles[0])
+    }
+
+    if has_lengths {
+      length = snapshot.number(header, "length{at}", _ => 2 * handles.size)
+      snapshot.count(length, head, along: [step])
+    }
+  }
+
+  found = Map.of(snapshot.inspect().findings, finding => {
+    named = finding.cause.message.words().first_where(word => word.starts_with("item[")) else ""
+    lost = finding.consequences.filter(fault => fault.kind != :wrong_count)
+    ("{named.trim_suffix(",")}", Set.of(lost.map(fault => "{fault.slot}")))
+  })
+
+  expect found == expected
 }
