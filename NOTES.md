@@ -44,6 +44,7 @@ None.
   only once.
 - A field that holds a list of links is suspected as a whole, so separate faults in one list may be
   grouped. An index that's out of range, or a stale handle, still gets a finding of its own.
+- A stale handle is a clue to the loss of the slot that it names, unless it only refers to it.
 - A leak that has no clues is put under a bad link into its pool that explains no other leak.
 - A leaked slot's old free link is no clue if something shows that the slot was lost from use: a
   tail, a length, a total, a link that refers to it, a bad link that could have held it, its free

@@ -227,6 +227,21 @@ pub fn Faults.by_slot(self, kind: Kind) -> Map<Size, Size> {
   numbers
 }
 
+// Returns the number of each stale handle's fault, by its cell and the slot that it names.
+pub fn Faults.stale_handles(self) -> Map<(Cell, Size), Size> {
+  claim never panics
+  claim every key, _ in result { @extent.has(key.0) }
+
+  var numbers = Map<(Cell, Size), Size>()
+  for number, fault in @all {
+    if fault.kind == :stale_handle and fault.suspects is [cell] and fault.other_slot is some(slot) {
+      _ = numbers.get_or_insert((cell, slot), number)
+    }
+  }
+
+  numbers
+}
+
 // Returns, for each fault, the number of the one that starts its chain of known causes.
 pub fn Faults.origins(self) -> List<Size> {
   claim never panics

@@ -24,9 +24,10 @@ pub fn group(faults: Faults) -> List<Group> {
 
   accused = faults.accused()
   contests = faults.by_slot(:reachable_and_free)
+  stale = faults.stale_handles()
   var groups = List<Group>(), group_of = List<Size>()
   for number, fault in faults.all {
-    cause = fault.cause else likely_cause(fault, faults, accused, contests)
+    cause = fault.cause else likely_cause(fault, faults, accused, contests, stale)
     if cause is some(earlier) and earlier < number {
       group_of.push(group_of[earlier])
       groups[group_of[number]].consequences.push(number)
@@ -45,6 +46,7 @@ fn likely_cause(
   faults: Faults,
   accused: Map<Cell, Size>,
   contests: Map<Size, Size>,
+  stale: Map<(Cell, Size), Size>,
 ) -> Size? {
   claim never panics
 
@@ -54,5 +56,9 @@ fn likely_cause(
 
   // These show for certain that a link is damaged, even if another in the same list is too.
   if fault.kind is :out_of_range | :stale_handle { return none }
-  faults.likeliest(fault).filter_map(cell => accused.get(cell)).min()
+
+  // A list may hold several stale handles, of which one names this fault's slot.
+  faults.likeliest(fault)
+    .filter_map(cell => stale.get((cell, fault.slot)) else accused.get(cell))
+    .min()
 }

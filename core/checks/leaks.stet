@@ -46,8 +46,13 @@ internal fn check_leaks(
 
   clues = Clues { answers, ring_entries: ring_entries(survey, rings) }
   var lists = LostLists(survey, tails, counts, answers)
+  stale = stale_holders(structure, faults)
   for cluster in lost {
     var suspects = suspects_for(cluster, survey, clues, lists, is_from_use, faults)
+
+    // A ring may have been held at any of its slots, but that's a weaker clue than the others.
+    named = if suspects.is_empty() { cluster[..] } else { cluster[..1] }
+    if named.filter_map(slot => stale.get(slot)).first() is some(cells) { suspects.extend(cells) }
     if suspects.is_empty() and lists.take_as_long_as(cluster, structure) is some(cell) {
       suspects = [cell]
     }
@@ -62,6 +67,21 @@ internal fn check_leaks(
   }
 
   check_references(survey, edit faults)
+}
+
+// Returns, for each slot, the cells whose handles would hold it if they weren't stale.
+fn stale_holders(structure: Structure, faults: Faults) -> Map<Size, List<Cell>> {
+  proved require faults.are_about(structure)
+  claim never panics
+  claim every _, cells in result { structure.has_cells(cells) }
+
+  var holders = Map<Size, List<Cell>>()
+  for (cell, slot), _ in faults.stale_handles() {
+    if structure.fields[cell.field].content is :links(:refers, _) { continue }
+    holders.get_or_insert(slot, []).push(cell)
+  }
+
+  holders
 }
 
 fn leaked_clusters(survey: Survey, is_from_use: [Bool]) -> List<List<Size>> {
@@ -218,12 +238,17 @@ internal fn check_unlisted(survey: Survey, edit faults: Faults) {
   lost = unlisted_clusters(survey)
   if lost.is_empty() { return }
   ends = free_list_ends(survey)
+  stale = stale_holders(structure, faults)
   for cluster in lost {
     invariant faults.keep(old faults.all)
 
     successors = cluster.flat_map(slot => freed_by(structure.links[slot]))
     prove structure.has_slots(successors)
     var suspects = successors.filter_map(slot => survey.census.free_list.via(slot))
+    if stale.get(cluster[0]) is some(cells) {
+      suspects.append(cells.filter(cell => structure.frees(cell)))
+    }
+
     if suspects.is_empty() and ends[structure.pool_of(cluster[0])] is [only] { suspects = [only] }
     first = faults.add(Fault { ..unlisted_fault(survey, cluster[0]), suspects })
     for slot in cluster[1..] {

@@ -15,7 +15,9 @@ internal fn check_targets(survey: Survey, edit faults: Faults) {
     place = structure.place(cell)
     for broken in broken_links {
       (kind, problem) = describe(broken, structure.pools[pool], structure)
-      faults.add(Fault { kind, slot: cell.slot, message: "{place} {problem}", suspects: [cell] })
+      other_slot = if broken is :stale(stale) { stale.slot } else { none }
+      message = "{place} {problem}"
+      faults.add(Fault { kind, slot: cell.slot, other_slot, message, suspects: [cell] })
     }
   }
 }
