@@ -104,3 +104,19 @@ test "the suspects that are left out are counted, and so is a pool with no slots
   expect text.contains("\n  raft: no slots\n")
   expect text.contains("ship[0].boat or ship[1].boat or ship[2].boat or ship[3].boat or 2 others\n")
 }
+
+test "the drawing of a bad link shows it, however many come before it in its list" {
+  var snapshot = Snapshot("world")
+  ships = snapshot.pool("ship", 0)
+  snapshot.link_list(header, "fleet", :owns, ships, _ => [10, 11, 12, 13, 14, 15])
+  report = snapshot.inspect()
+  expect report.findings[4].cause.message == "world.fleet is 14, but ship has 0 slots"
+  expect report.draw(report.findings[4]) == """
+    world
+    ├─ fleet ─✗ 11, out of range  ◀━━ suspect
+    ├─ fleet ─✗ 12, out of range  ◀━━ suspect
+    ├─ fleet ─✗ 13, out of range  ◀━━ suspect
+    ├─ fleet ─✗ 14, out of range  ◀━━ suspect
+    └─ fleet … 2 more
+    """
+}
