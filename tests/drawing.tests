@@ -120,3 +120,35 @@ test "the drawing of a bad link shows it, however many come before it in its lis
     └─ fleet … 2 more
     """
 }
+
+type Index = Int where -9 <= it <= 9
+
+test "each bad link is in its own finding's drawing, with at most three others of its field" (
+  fleet: List<(Index, Bool)>,
+  reserve: List<(Index, Bool)>,
+) {
+  var snapshot = Snapshot("world"), lines = List<Text>()
+  ships = snapshot.pool_with_generations("ship", 8, _ => 1)
+  snapshot.all_in_use(ships)
+  for (name, links) in [("fleet", fleet), ("reserve", reserve)] {
+    snapshot.handle_list(header, name, :refers, ships, _ => {
+      links.map(((index, is_stale)) => Handle { index, generation: if is_stale { 0 } else { 1 } })
+    })
+
+    for (index, is_stale) in links {
+      if not (0 <= index < 8) {
+        lines.push("{name} ─✗ {index}, out of range  ◀━━ suspect")
+      } else if is_stale {
+        lines.push("{name} ─✗ ship[{index}], stale  ◀━━ suspect")
+      }
+    }
+  }
+
+  report = snapshot.inspect()
+  expect report.findings.size == lines.size
+  for at, finding in report.findings {
+    drawing = report.draw(finding)
+    expect drawing.contains(lines[at])
+    expect drawing.count("fleet ─✗") <= 4 and drawing.count("reserve ─✗") <= 4
+  }
+}
