@@ -7,7 +7,7 @@ import ./core/census
 import ./core/drawing
 import ./core/faults { Faults }
 import ./core/grouping { Group, group }
-import ./core/structure { Cell, Structure }
+import ./core/structure { BrokenAt, Cell, Structure }
 import ./core/survey { Survey }
 
 pub type SlotClass = census.SlotClass
@@ -30,6 +30,7 @@ pub type Finding {
   pub readonly suspects: List<Place>,
   focus: List<Size>,
   suspect_cells: List<Cell>,
+  broken_link: BrokenAt?,
 }
 
 // The findings begin with the earliest damage: faults in links come before faults in values.
@@ -96,6 +97,7 @@ fn finding_for(group: Group, found: Faults, survey: Survey) -> Finding {
     suspects: suspect_cells.map(cell => structure.place(cell)),
     focus,
     suspect_cells,
+    broken_link: cause.broken_link,
   }
 }
 
@@ -135,7 +137,7 @@ pub fn Report.draw(self, finding: Finding) -> Text {
   claim terminates
 
   if not finding.is_within(@survey) { foreign_finding() }
-  drawing.draw(@survey, finding.focus, finding.suspect_cells)
+  drawing.draw(@survey, finding.focus, finding.suspect_cells, finding.broken_link)
 }
 
 fn foreign_finding() -> never { panic("the finding is from another report") }

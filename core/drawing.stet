@@ -1,5 +1,5 @@
 // Draws a few slots and their links as an outline.
-import ./structure { Cell, header_slot }
+import ./structure { BrokenAt, Cell, header_slot }
 import ./survey { Survey }
 
 // A drawing should fit on a screen. What these leave out of a list of links is counted.
@@ -16,6 +16,7 @@ type Drawing {
   survey: read Survey,
   slots: List<Size>,
   suspects: [Cell],
+  broken_link: BrokenAt?,
   drawn: List<Size> = [],
   lines: List<Text> = [],
 }
@@ -26,14 +27,15 @@ pub fn can_draw(survey: Survey, focus: [Size], suspects: [Cell]) -> Bool {
     and suspects.all(cell => survey.structure.has_cell(cell))
 }
 
-// `focus` has the slots to draw, with the most important first.
-pub fn draw(survey: Survey, focus: [Size], suspects: [Cell]) -> Text {
+// `focus` has the slots to draw, with the most important first. `broken_link` is drawn even if its
+// list has too many to show.
+pub fn draw(survey: Survey, focus: [Size], suspects: [Cell], broken_link: BrokenAt?) -> Text {
   require can_draw(survey, focus, suspects)
   claim never panics
   claim terminates
 
   slots = neighborhood(survey, focus, suspects)
-  var drawing = Drawing { survey, slots, suspects }
+  var drawing = Drawing { survey, slots, suspects, broken_link }
 
   // Starting from the slots that are nearest to a root makes the outline follow the links down.
   for slot in nearest_first(survey, slots) {
@@ -170,7 +172,9 @@ fn Drawing.link_branches(self, cell: Cell) -> List<Branch> {
   structure = @survey.structure
   name = structure.fields[cell.field].name
   broken = structure.broken.get(cell) else []
-  var branches = broken.first_items(max_links).map(link => Branch {
+  position = if @broken_link is some(link) and link.cell == cell { link.position } else { 0 }
+  shown = broken[..min(max(position + 1, max_links), broken.size)].last_items(max_links)
+  var branches = shown.map(link => Branch {
     label: match link {
       :out_of_range(index) => "{name} ─✗ {index}, out of range"
       :stale(stale) => "{name} ─✗ {structure.name(stale.slot)}, stale"

@@ -2,7 +2,7 @@
 //
 // One damaged field usually breaks several rules. Each fault names the cells that could explain it,
 // and gives each a vote, so the damaged one tends to get the most.
-import ./structure { Cell, Structure }
+import ./structure { BrokenAt, Cell, Structure }
 
 pub type Kind =
   | reachable_and_free  // A slot is free, but a link keeps it in use.
@@ -29,7 +29,8 @@ pub data Fault {
   kind: Kind,
   slot: Size,
   message: Text,
-  other_slot: Size? = none,  // One that the message names, and that a drawing should show.
+  other_slot: Size? = none,       // One that the message names, and that a drawing should show.
+  broken_link: BrokenAt? = none,  // The same for a link that leads nowhere.
   // Each of these cells would explain the fault, if it were the damaged one.
   suspects: List<Cell> = [],
   // These links become suspects if a slot was lost from their pool, and nothing else explains it.

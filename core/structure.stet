@@ -19,6 +19,9 @@ pub type BrokenLink = out_of_range(i128) | stale(Stale)
 
 pub data Stale { slot: Size, held: i128, current: i128 }
 
+// One of a cell's broken links, by its position among those.
+pub data BrokenAt { cell: Cell, position: Size }
+
 // A slot as its user knows it. The header has no index.
 pub data Slot { pool: Text, index: Size? }
 

@@ -1,6 +1,6 @@
 // Finds links that lead nowhere.
 import ../faults { Fault, Faults, Kind }
-import ../structure { BrokenLink, Cell, Pool, Structure }
+import ../structure { BrokenAt, BrokenLink, Cell, Pool, Structure }
 import ../survey { Survey }
 
 internal fn check_targets(survey: Survey, edit faults: Faults) {
@@ -13,11 +13,16 @@ internal fn check_targets(survey: Survey, edit faults: Faults) {
     if not survey.holders(role).has(cell.slot) { continue }
 
     place = structure.place(cell)
-    for broken in broken_links {
+    for position, broken in broken_links {
       (kind, problem) = describe(broken, structure.pools[pool], structure)
-      other_slot = if broken is :stale(stale) { stale.slot } else { none }
-      message = "{place} {problem}"
-      faults.add(Fault { kind, slot: cell.slot, other_slot, message, suspects: [cell] })
+      faults.add(Fault {
+        kind,
+        slot: cell.slot,
+        message: "{place} {problem}",
+        other_slot: if broken is :stale(stale) { stale.slot } else { none },
+        broken_link: BrokenAt { cell, position },
+        suspects: [cell],
+      })
     }
   }
 }
