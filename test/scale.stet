@@ -9,6 +9,12 @@ data Node { left: Int = -1, right: Int = -1, parent: Int = -1, size: Int = 1, ke
 
 data Unexpected { name: Text, findings: Size }
 
+data SlowDrawings { name: Text }
+
+// That many take some hundredths of a second, unless each one reads the whole of a long list.
+const drawings = 20_000
+const drawing_limit = 5s
+
 fn inspect_tree(nodes: [Node], root: Int) -> Report {
   var snapshot = Snapshot("tree")
   pool = snapshot.pool("node", nodes.size, null: -1)
@@ -102,6 +108,23 @@ fn inspect_queues(first: Int, chained: Bool) -> Report {
   snapshot.inspect()
 }
 
+// The header has all of the slots in one list, and each slot's count is wrong.
+fn inspect_registry() -> Report {
+  var snapshot = Snapshot("registry")
+  pool = snapshot.pool("entry", size)
+  all = snapshot.link_list(header, "all", :owns, pool, _ => List.filled_by(size, at => at))
+  snapshot.ref_count(snapshot.number(pool, "users", _ => 2), [all])
+  snapshot.inspect()
+}
+
+fn draw_many(name: Text, report: Report) {
+  start = Clock.monotonic()
+  for finding in report.findings.first_items(drawings) {
+    _ = report.draw(finding)
+    if Clock.monotonic() - start > drawing_limit { fail SlowDrawings { name } }
+  }
+}
+
 fn run(name: Text, is_expected: fn(Size) -> Bool, inspect: fn() -> Report) {
   start = Clock.monotonic()
   report = inspect()
@@ -135,6 +158,8 @@ fn main() {
   run("long queue", count => count == 0, () => inspect_queues(0, chained: true))
   run("its head emptied", count => count == 1, () => inspect_queues(-1, chained: true))
   run("many leaks, many empty heads", count => count == 1, () => inspect_queues(-1, chained: false))
+
+  draw_many("many findings in one list", inspect_registry())
 
   zeroed = List.filled(size, Node { left: 0, right: 0, parent: 0, size: 0 })
   run("zeroed memory", count => count > 0, () => inspect_tree(zeroed, 0))
