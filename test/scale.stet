@@ -1,6 +1,6 @@
 // Inspects structures of a million slots, in the shapes that would overflow a stack or take
 // quadratic time. It prints how long each took.
-import inspector { Report, Snapshot, header }
+import inspector { Handle, Report, Snapshot, header }
 import random
 
 const size = 1_000_000
@@ -11,7 +11,7 @@ data Unexpected { name: Text, findings: Size }
 
 data SlowDrawings { name: Text }
 
-// That many take some hundredths of a second, unless each one reads the whole of a long list.
+// That many take under half a second, unless each one reads the whole of a long list.
 const drawings = 20_000
 const drawing_limit = 5s
 
@@ -108,21 +108,17 @@ fn inspect_queues(first: Int, chained: Bool) -> Report {
   snapshot.inspect()
 }
 
-// The header has all of the slots in one list, and each slot's count is wrong.
-fn inspect_registry() -> Report {
+// The header has a handle to each slot, in one list. Each slot's generation is its index, modulo
+// `generations`, and each handle's is 0.
+fn inspect_registry(generations: Int, users: Int) -> Report {
   var snapshot = Snapshot("registry")
-  pool = snapshot.pool("entry", size)
-  all = snapshot.link_list(header, "all", :owns, pool, _ => List.filled_by(size, at => at))
-  snapshot.ref_count(snapshot.number(pool, "users", _ => 2), [all])
-  snapshot.inspect()
-}
+  pool = snapshot.pool_with_generations("entry", size, at => at % generations)
+  all = snapshot.handle_list(header, "all", :owns, pool, _ => {
+    List.filled_by(size, index => Handle { index, generation: 0 })
+  })
 
-fn draw_many(name: Text, report: Report) {
-  start = Clock.monotonic()
-  for finding in report.findings.first_items(drawings) {
-    _ = report.draw(finding)
-    if Clock.monotonic() - start > drawing_limit { fail SlowDrawings { name } }
-  }
+  snapshot.ref_count(snapshot.number(pool, "users", _ => users), [all])
+  snapshot.inspect()
 }
 
 fn run(name: Text, is_expected: fn(Size) -> Bool, inspect: fn() -> Report) {
@@ -134,6 +130,12 @@ fn run(name: Text, is_expected: fn(Size) -> Bool, inspect: fn() -> Report) {
   )
   if not is_expected(report.findings.size) or lines > 1000 {
     fail Unexpected { name, findings: report.findings.size }
+  }
+
+  deadline = Clock.monotonic() + drawing_limit
+  for finding in report.findings.first_items(drawings) {
+    _ = report.draw(finding)
+    if Clock.monotonic() > deadline { fail SlowDrawings { name } }
   }
 }
 
@@ -159,7 +161,8 @@ fn main() {
   run("its head emptied", count => count == 1, () => inspect_queues(-1, chained: true))
   run("many leaks, many empty heads", count => count == 1, () => inspect_queues(-1, chained: false))
 
-  draw_many("many findings in one list", inspect_registry())
+  run("half of one list stale", count => count == size / 2, () => inspect_registry(2, users: 1))
+  run("many findings in one list", count => count == size, () => inspect_registry(1, users: 2))
 
   zeroed = List.filled(size, Node { left: 0, right: 0, parent: 0, size: 0 })
   run("zeroed memory", count => count > 0, () => inspect_tree(zeroed, 0))
