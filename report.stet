@@ -7,6 +7,7 @@ import ./core/census
 import ./core/drawing
 import ./core/faults { Faults }
 import ./core/grouping { Group, group }
+import ./core/long_lists { LongLists }
 import ./core/structure { BrokenAt, Cell, Structure }
 import ./core/survey { Survey }
 
@@ -34,7 +35,7 @@ pub type Finding {
 }
 
 // The findings begin with the earliest damage: faults in links come before faults in values.
-pub type Report { pub readonly findings: List<Finding>, survey: Survey }
+pub type Report { pub readonly findings: List<Finding>, survey: Survey, long_lists: LongLists }
   claim every finding in @findings { finding.is_within(@survey) }
 
 fn Finding.is_within(self, survey: Survey) -> Bool {
@@ -65,7 +66,9 @@ internal fn Report.new(take survey: Survey, found: Faults) -> Report {
     findings.push(finding_for(each, found, survey))
   }
 
-  Report { findings, survey }
+  long_lists = if findings.is_empty() { LongLists.empty() } else { LongLists(survey.structure) }
+
+  Report { findings, survey, long_lists }
 }
 
 fn finding_for(group: Group, found: Faults, survey: Survey) -> Finding {
@@ -137,7 +140,7 @@ pub fn Report.draw(self, finding: Finding) -> Text {
   claim terminates
 
   if not finding.is_within(@survey) { foreign_finding() }
-  drawing.draw(@survey, finding.focus, finding.suspect_cells, finding.broken_link)
+  drawing.draw(@survey, @long_lists, finding.focus, finding.suspect_cells, finding.broken_link)
 }
 
 fn foreign_finding() -> never { panic("the finding is from another report") }

@@ -1,4 +1,5 @@
 // Draws a few slots and their links as an outline.
+import ./long_lists { LongLists }
 import ./structure { BrokenAt, Cell, header_slot }
 import ./survey { Survey }
 
@@ -14,6 +15,7 @@ data Pending { branch: Branch, indent: Text, is_last: Bool }
 
 type Drawing {
   survey: read Survey,
+  long_lists: read LongLists,
   slots: List<Size>,
   suspects: [Cell],
   broken_link: BrokenAt?,
@@ -29,13 +31,19 @@ pub fn can_draw(survey: Survey, focus: [Size], suspects: [Cell]) -> Bool {
 
 // `focus` has the slots to draw, with the most important first. `broken_link` is drawn even if its
 // list has too many to show.
-pub fn draw(survey: Survey, focus: [Size], suspects: [Cell], broken_link: BrokenAt?) -> Text {
+pub fn draw(
+  survey: Survey,
+  long_lists: LongLists,
+  focus: [Size],
+  suspects: [Cell],
+  broken_link: BrokenAt?,
+) -> Text {
   require can_draw(survey, focus, suspects)
   claim never panics
   claim terminates
 
   slots = neighborhood(survey, focus, suspects)
-  var drawing = Drawing { survey, slots, suspects, broken_link }
+  var drawing = Drawing { survey, long_lists, slots, suspects, broken_link }
 
   // Starting from the slots that are nearest to a root makes the outline follow the links down.
   for slot in nearest_first(survey, slots) {
@@ -184,14 +192,12 @@ fn Drawing.link_branches(self, cell: Cell) -> List<Branch> {
   // In a long list, the links to the slots of this drawing matter most.
   links = structure.links_in(cell)
   chosen = if links.size <= max_links {
-    copy links
+    links.map(link => link.to)
   } else {
-    links.filter(link => @slots.has(link.to))
+    @long_lists.first_among(cell, links, @slots, max_links)
   }
 
-  for link in chosen.first_items(max_links) {
-    branches.push(Branch { label: "{name} ─▶ ", target: link.to })
-  }
+  for target in chosen { branches.push(Branch { label: "{name} ─▶ ", target }) }
 
   left_out = links.size + broken.size - branches.size
   for edit branch in branches { branch.is_suspect = @suspects.has(cell) }
