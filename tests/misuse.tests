@@ -45,6 +45,27 @@ test "a field from another snapshot is refused where it's used" {
   expect message == "the field is from another snapshot"
 }
 
+test "a pool from another snapshot is refused by each call that takes one" {
+  call = each(0..9)
+  message = panic_in(() => {
+    var other = Snapshot("list"), snapshot = Snapshot("list")
+    items = other.pool_with_generations("item", 1, _ => 0)
+    match call {
+      0 => snapshot.all_in_use(items)
+      1 => snapshot.free_mark(items, "is_vacant", _ => false)
+      2 => { snapshot.number(items, "size", _ => 1) }
+      3 => { snapshot.key(items, "time", _ => 1.5) }
+      4 => { snapshot.link(header, "head", :owns, items, _ => none) }
+      5 => { snapshot.link(items, "next", :owns, items, _ => none) }
+      6 => { snapshot.link_list(header, "heads", :owns, items, _ => []) }
+      7 => { snapshot.handle(header, "head", :owns, items, _ => none) }
+      else => { snapshot.handle_list(header, "heads", :owns, items, _ => []) }
+    }
+  })
+
+  expect message == "the pool is from another snapshot"
+}
+
 test "a key is refused as a total, since its rank isn't its value" {
   message = panic_in(() => {
     var snapshot = Snapshot("intervals")
