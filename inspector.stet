@@ -76,11 +76,13 @@ pub fn Snapshot.pool_with_generations(
 
 // Makes each slot of the pool that isn't free a root, as the faces of a mesh are.
 pub fn Snapshot.all_in_use(edit self, pool: Pool) {
+  @need_pool(pool)
   @each_slot(pool, (edit structure, slot, _) => structure.anchor(slot))
 }
 
 // Declares a flag or a tag that says that a slot is free.
 pub fn Snapshot.free_mark(edit self, pool: Pool, name: Str, is_free: fn(Size) -> Bool) {
+  @need_pool(pool)
   if pool == header { panic("the header can't be free") }
   if @structure.pools[pool.id].mark_field is not none { panic("a pool has only one free mark") }
 
@@ -135,7 +137,7 @@ pub fn Snapshot.handle(
   to: Pool,
   target: fn(Size) -> Handle?,
 ) -> ignorable LinkField {
-  if not @has_generations(to) { panic("a handle needs a pool with generations") }
+  @need_generations(to)
   field = @add_link_field(from, name, role, to, is_list: false)
   @each_slot(from, (edit structure, slot, index) => {
     if target(index) is some(held) {
@@ -155,7 +157,7 @@ pub fn Snapshot.handle_list(
   to: Pool,
   targets: fn(Size) -> List<Handle>,
 ) -> ignorable LinkField {
-  if not @has_generations(to) { panic("a handle needs a pool with generations") }
+  @need_generations(to)
   field = @add_link_field(from, name, role, to, is_list: true)
   @each_slot(from, (edit structure, slot, index) => {
     for held in targets(index) {
@@ -173,6 +175,8 @@ pub fn Snapshot.number(
   name: Str,
   value: fn(Size) -> i128,
 ) -> ignorable NumberField {
+  @need_pool(pool)
+
   // A sentinel keeps the 0, which no rule looks at.
   var values = List<i128>.filled(@structure.pools[pool.id].size, 0)
   @each_slot(pool, (edit _, _, index) => { values[index] = value(index) })
@@ -188,6 +192,7 @@ pub fn Snapshot.key<K: Ordered + Shown + Owned>(
   name: Str,
   key: fn(Size) -> K,
 ) -> ignorable NumberField {
+  @need_pool(pool)
   var keys = List<(K, Size)>()
   @each_slot(pool, (edit _, _, index) => keys.push((key(index), index)))
   keys.sort_with((a, b) => comes_before(a.0, b.0))
@@ -457,8 +462,15 @@ fn Snapshot.path_end(self, start: Pool, path: [LinkField]) -> Pool? {
   pool
 }
 
-fn Snapshot.has_generations(self, pool: Pool) -> Bool {
-  @structure.pools[pool.id].generations is not none
+fn Snapshot.need_pool(self, pool: Pool) {
+  if pool.id >= @structure.pools.size { panic("the pool is from another snapshot") }
+}
+
+fn Snapshot.need_generations(self, pool: Pool) {
+  @need_pool(pool)
+  if @structure.pools[pool.id].generations is none {
+    panic("a handle needs a pool with generations")
+  }
 }
 
 fn Snapshot.add_field(edit self, take field: Field) -> Size {
@@ -477,7 +489,8 @@ fn Snapshot.add_link_field(
   to: Pool,
   is_list: Bool,
 ) -> LinkField {
-  if max(from.id, to.id) >= @structure.pools.size { panic("the pool is from another snapshot") }
+  @need_pool(from)
+  @need_pool(to)
   if to == header { panic("a link can't lead to the header") }
   if role == :frees and from != header and from != to {
     panic("a free list starts in the header, and then stays in one pool")
