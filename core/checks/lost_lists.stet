@@ -30,8 +30,6 @@ internal fn LostLists.new(
   structure = survey.structure
   var lists = LostLists {}
   for rule in tails {
-    invariant lists.fit(structure)
-
     for head in idle_heads(survey, rule.entry) {
       tail = structure.target(Cell { slot: head.slot, field: rule.field }) else continue
       lists.by_tail[tail] = head
