@@ -1,21 +1,7 @@
 # Notes
 
 ## Open questions about the spec
-1. Should a total be a consequence if only some of its wrong children went into it? Say that a
-   node's two leaves cache 5 and 9 in place of 1, and it caches 7, which came from the 5 before the
-   other went wrong. It's now a third cause. Trying each subset of the children would find that.
-2. Should `count` count a shared slot once? It now counts each way to it, so a sound graph that
-   keeps its number of nodes gets a finding.
-3. Should `tail` accept a ring? A sound circular list with a tail is now told that its chain never
-   ends. `paths_meet([tail, next], [head])` checks it.
-4. Should a head that only refers or shares say where an ordered ring starts? In a pool that's
-   `all_in_use`, such a ring now starts at its lowest index, so a sorted one can get a finding.
-5. Should a total accept floats, as an interval tree's greatest end would need? A `key` is now
-   refused there.
-6. Should a field from another snapshot be told by its name too? If this snapshot has one of the
-   same kind in the same position, the rule is now checked on that one, and may wrongly pass.
-7. Should a wrong number also suspect what it comes from? A shared link that's moved is now blamed
-   on two `ref_count`s, and a changed `amount` on the `count` that adds it up.
+None.
 
 ## Rules that must always hold
 1. Inspection always finishes, whatever my links hold: cycles, or handles that are out of range.

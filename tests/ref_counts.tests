@@ -34,3 +34,10 @@ test "a count that includes a bad link is a consequence of that link" {
   expect outline(report) == ["out_of_range at sprite[1]: sprite[1].texture"]
   expect consequences(report) == ["wrong_ref_count at texture[0]"]
 }
+
+test "where counts are all that's wrong, they're the suspects, even if a link was moved" {
+  expect outline(inspect_sprites([0, 1, 2], [1, 1, 0], [2, 1])) == [
+    "wrong_ref_count at texture[1]: texture[1].users",
+    "wrong_ref_count at texture[0]: texture[0].users",
+  ]
+}

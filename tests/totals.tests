@@ -140,3 +140,17 @@ test "a sum that fits is right, even if it overflows part of the way" {
   expect outline(inspect_tree([[1, 2], [], []], [most, 1, 0], :sum, [most, 1, 0]))
     == ["wrong_total at node[0]: node[0].total or node[0].amount"]
 }
+
+// The root's 7 came from the 5, before the other leaf went wrong.
+test "a total that came from only some of its wrong children is a cause" {
+  var snapshot = Snapshot("tree")
+  nodes = snapshot.pool("node", 3)
+  snapshot.link(header, "root", :owns, nodes, _ => 0)
+  kids = snapshot.link_list(nodes, "kids", :owns, nodes, at => if at == 0 { [1, 2] } else { [] })
+  snapshot.total(snapshot.number(nodes, "size", at => [7, 5, 9][at]), [kids])
+  expect outline(snapshot.inspect()) == [
+    "wrong_total at node[1]: node[1].size",
+    "wrong_total at node[2]: node[2].size",
+    "wrong_total at node[0]: node[0].size",
+  ]
+}
