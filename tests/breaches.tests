@@ -70,7 +70,13 @@ pub fn Model.breaches_of(self, rule: Rule) -> List<Breach> {
       @number(count, slot) == @sum_from(@step(slot, [entry]), distinct(along), amount)
     })
     :tail(tail, head, next) => breaches(:wrong_tail, @holders(tail), slot => {
-      chain = @reach(@step(slot, [head]), [next])
+      first = @step(slot, [head])
+      before = @holders(next).filter(other => @step(other, [next]).any(to => first.has(to)))
+      if @world.rules.has(:ring(next)) and not before.is_empty() {
+        return @targets(slot, tail).any(last => before.has(last))
+      }
+
+      chain = @reach(first, [next])
       ends = chain.filter(member => @step(member, [next]).is_empty())
       @targets(slot, tail) == ends and ends.is_empty() == chain.is_empty()
     })

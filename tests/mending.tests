@@ -147,7 +147,12 @@ fn World.draw_rules(edit self, edit rng: Rng) -> List<Rule> {
     }
     7 => {
       next = @single(pool, pool, edit rng)
-      [:tail(@single(holder, pool, edit rng), @single(holder, pool, edit rng), next)]
+      tail = Rule.tail(@single(holder, pool, edit rng), @single(holder, pool, edit rng), next)
+      match rng.below(4) {
+        0 => [:ring(next), tail]
+        1 => [tail, :ring(next)]
+        else => [tail]
+      }
     }
     8 => [:ref_count(@number(pool, edit rng), @some_links(holder, pool, 1, edit rng))]
     9 => [:ordered(@number(pool, edit rng), @some_links(pool, pool, 1, edit rng), order)]
