@@ -59,6 +59,9 @@ None.
   leftover, so a bad link that explains no other leak is preferred to it.
 - Damage to a free list only clears an empty head if the free list's count is short of every slot
   that was lost.
+- A ring's wrong tail suspects the head too, which may have moved round the ring. If a ring is so
+  broken that no slot leads to its head's, then its tail is judged as a chain's is. If several do,
+  the tail may be any of them.
 - Rings that own and have a slot in common count as one ring, which may have one owner.
 - If several slots of an ordered ring are owned from outside, its first is the one whose owner is
   nearest to a root. Ties go by the order in which pools, slots and fields were declared.

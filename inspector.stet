@@ -329,7 +329,8 @@ pub fn Snapshot.count(
   })
 }
 
-// `tail` leads to the last slot of the chain that starts at `head`, and is empty if `head` is.
+// `tail` leads to the last slot of the chain that starts at `head`, and is empty just if `head` is.
+// If `next` is declared a ring, then the last slot is the one whose `next` leads to the first.
 pub fn Snapshot.tail(edit self, tail: LinkField, head: LinkField, next: LinkField) {
   @need_own([tail, head, next])
   if tail.from != head.from or tail.to != head.to {

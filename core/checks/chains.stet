@@ -2,6 +2,7 @@
 // slot.
 import ../corrections { Correction, Corrections, are_among, worked_out_from }
 import ../descent { children_first }
+import ../edges { Edges }
 import ../faults { Extent, Fault, Faults }
 import ../structure { Cell, Pool, Structure }
 import ../sums { Sum }
@@ -26,7 +27,7 @@ pub fn Count.fits(self, structure: Structure) -> Bool {
     }
 }
 
-// `field` leads to the last slot of the chain that starts at `entry`.
+// `field` leads to the last slot of the chain or the ring that starts at `entry`.
 pub data Tail { field: Size, entry: Size, next: Size }
 
 pub fn Tail.fits(self, structure: Structure) -> Bool {
@@ -344,7 +345,13 @@ fn Count.lowest_first(self, survey: Survey, take slots: List<Size>) -> List<Size
   children_first(survey.graph_of(@along), slots)
 }
 
-internal fn check_tail(survey: Survey, rule: Tail, accused: Accused, edit faults: Faults) {
+internal fn check_tail(
+  survey: Survey,
+  rule: Tail,
+  rings: [Size],
+  accused: Accused,
+  edit faults: Faults,
+) {
   proved require faults.are_about(survey.structure) and accused.fits(faults)
   proved require rule.fits(survey.structure)
   claim never panics
@@ -352,18 +359,24 @@ internal fn check_tail(survey: Survey, rule: Tail, accused: Accused, edit faults
 
   structure = survey.structure
   summaries = summarize(survey, rule.entry, [rule.next], none, accused)
+  previous = if rings.has(rule.next) { survey.graph_of([rule.next]).reversed() } else { none }
   for slot in survey.slots_with(rule.field) {
     cell = Cell { slot, field: rule.field }
     entry = Cell { slot, field: rule.entry }
     found = summaries.from_entry(survey, entry, accused)
-    is_endless = found.last is none and found.sum != Sum {}
     tail = structure.target(cell)
-    if tail == found.last and not is_endless {
-      if found.trail is :one(link, _) { faults.vouch_for(link) }
+
+    // A ring that never leads back to its head is judged as a chain.
+    ring_end = if previous is some(edges) { rule.ring_end(survey, edges, slot) } else { none }
+    end = ring_end else found.last
+    is_endless = end is none and found.sum != Sum {}
+    if tail == end and not is_endless {
+      if tail == found.last and found.trail is :one(link, _) { faults.vouch_for(link) }
       continue
     }
 
-    ending = if found.last is some(last) {
+    shape = if ring_end is none { "chain" } else { "ring" }
+    ending = if end is some(last) {
       "ends at {structure.name(last)}"
     } else if is_endless {
       "never ends"
@@ -371,14 +384,33 @@ internal fn check_tail(survey: Survey, rule: Tail, accused: Accused, edit faults
       "is empty"
     }
 
-    message = "{structure.contents(cell)}, but the chain from {structure.place(entry)} {ending}"
+    message = "{structure.contents(cell)}, but the {shape} from {structure.place(entry)} {ending}"
     var fault = Fault { kind: :wrong_tail, slot, message, suspects: [cell] }
     if tail is some(lost) and survey.census.classes[lost] == :leaked and not is_endless {
       fault.loose_ends = [
-        if found.last is some(last) { Cell { slot: last, field: rule.next } } else { entry },
+        if end is some(last) { Cell { slot: last, field: rule.next } } else { entry },
       ]
+    } else if tail is not none and ring_end is not none {
+      // A head that moves round its ring loses no slot, so only the tail shows it.
+      fault.suspects.push(entry)
     }
 
     accused.report(fault, found.trail, edit faults)
   }
+}
+
+// Returns the slot that leads to a holder's first one. If a broken ring has several, any will do,
+// so the holder's own tail is preferred. `previous` has the ring's links, reversed.
+fn Tail.ring_end(self, survey: Survey, previous: Edges, holder: Size) -> Size? {
+  proved require holder < survey.structure.links.size
+    and previous.size == survey.structure.links.size
+  claim never panics
+  claim (result else -1) < survey.structure.links.size
+
+  structure = survey.structure
+  first = try structure.target(Cell { slot: holder, field: @entry })
+  other = try previous.successors(first).first()
+  tail = structure.target(Cell { slot: holder, field: @field }) else return other
+  leads_to_first = structure.target(Cell { slot: tail, field: @next }) == first
+  if leads_to_first and survey.census.in_use.has(tail) { tail } else { other }
 }

@@ -130,7 +130,10 @@ fn Rules.check_losses_and_values(self, survey: Survey, is_from_use: [Bool], edit
   leaks.check_unlisted(survey, edit faults)
 
   accused = Accused(faults)
-  for rule in @tails { chains.check_tail(survey, rule, accused, edit faults) }
+  for rule in @tails {
+    chains.check_tail(survey, rule, @rings, accused, edit faults)
+  }
+
   check_caches(survey, @caches(), accused, edit faults)
   spec after_totals = faults.all
   for rule in @orderings {
