@@ -86,7 +86,7 @@ pub fn Model.breaches_of(self, rule: Rule) -> List<Breach> {
     })
     :ordered(key, links, order) => breaches(:out_of_order, @keepers(key), slot => {
       links.all(link => @step(slot, [link]).all(to => {
-        @is_in_order(key, order, slot, to) or @closes_ring(slot, link, to)
+        @is_in_order(key, order, slot, to) or @is_let_off(key, order, slot, link, to)
       }))
     })
     :search_tree(key, left, right, order) => breaches(:out_of_order, @keepers(key), slot => {
@@ -154,13 +154,20 @@ fn Model.ownership_breaches(self, role: Role) -> List<Breach> {
   })
 }
 
-// Whether a link leads from a slot of a ring to its first slot, which is the one that's owned from
-// outside, or else the nearest to a root.
-fn Model.closes_ring(self, from: Slot, link: Size, to: Slot) -> Bool {
-  if not @world.rules.has(:ring(link)) { return false }
+// Whether a link that's out of order leads from a slot of a ring to its first slot. That's the one
+// that's owned from outside. Failing that, it's any slot if the pool is all in use, and otherwise
+// the nearest to a root.
+fn Model.is_let_off(self, key: Size, order: Order, from: Slot, link: Size, to: Slot) -> Bool {
   ring = @cycle_of(from, [link])
+  if not @world.rules.has(:ring(link)) or not ring.has(to) { return false }
   outside = @in_use.filter(other => not ring.has(other))
   owned = outside.flat_map(other => @step(other, @fields_that([:owns])))
+  if @world.arrays[from.array].is_all_in_use and not owned.any(other => ring.has(other)) {
+    return ring.all(other => {
+      other == from or @step(other, [link]).all(next => @is_in_order(key, order, other, next))
+    })
+  }
+
   (owned + @in_use).first_where(other => ring.has(other)) == to
 }
 
