@@ -358,7 +358,8 @@ pub fn Snapshot.ref_count(edit self, count: NumberField, links: [LinkField]) {
 }
 
 // Each of the links leads to a later key, as in a sorted list or a heap. A ring's last link is let
-// off, and its first slot is the one that's owned from outside, or else the nearest to a root.
+// off, and its first slot is the one that's owned from outside, or else the nearest to a root. But
+// in a pool that's `all_in_use`, a ring that nothing owns from outside may start at any slot.
 pub fn Snapshot.ordered(
   edit self,
   key: NumberField,

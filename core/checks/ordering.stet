@@ -59,12 +59,12 @@ internal fn check_order(
 
   structure = survey.structure
   pairs = match rule.shape {
-    :along(fields) => linked_pairs(survey, rule.key, fields, rings, accused)
+    :along(fields) => linked_pairs(survey, rule, fields, rings, accused)
     :search_tree(left, right) => neighbors_in_tree(survey, rule, left, right, accused)
   }
 
   prove every pair in pairs { pair.fits(structure, rule.key, accused) }
-  wrong = pairs.filter(pair => not rule.is_kept_by(survey, pair))
+  wrong = pairs.filter(pair => not rule.allows(survey, pair.earlier, pair.later))
   prove every pair in wrong { pair.fits(structure, rule.key, accused) }
   if wrong.is_empty() { return }
   has_room = room_for_keys(survey, rule, pairs)
@@ -86,11 +86,13 @@ internal fn check_order(
   }
 }
 
-fn Ordering.is_kept_by(self, survey: Survey, pair: Pair) -> Bool {
-  proved require survey.structure.has_numbers(@key) and pair.has_keys(survey.structure, @key)
+fn Ordering.allows(self, survey: Survey, earlier: Size, later: Size) -> Bool {
+  proved require survey.structure.has_numbers(@key)
+    and survey.structure.has_field(earlier, @key)
+    and survey.structure.has_field(later, @key)
   claim never panics
 
-  @order.allows(@key_of(survey, pair.earlier), @key_of(survey, pair.later))
+  @order.allows(@key_of(survey, earlier), @key_of(survey, later))
 }
 
 fn Ordering.key_of(self, survey: Survey, slot: Size) -> i128 {
@@ -131,20 +133,22 @@ fn room_for_keys(survey: Survey, rule: Ordering, pairs: [Pair]) -> List<Bool> {
 // Returns the two ends of each link, apart from one that closes a ring.
 fn linked_pairs(
   survey: Survey,
-  key: Size,
+  rule: Ordering,
   fields: [Size],
   rings: [Size],
   accused: Accused,
 ) -> List<Pair> {
-  proved require key < survey.structure.fields.size
-  proved require every field in fields { survey.structure.leads_to(field, key) }
+  proved require survey.structure.has_numbers(rule.key)
+  proved require every field in fields { survey.structure.leads_to(field, rule.key) }
   claim never panics
-  claim every pair in result { pair.fits(survey.structure, key, accused) }
+  claim every pair in result { pair.fits(survey.structure, rule.key, accused) }
 
-  closing =
-    Set.of(fields.filter(field => rings.has(field)).flat_map(field => ring_ends(survey, field)))
-  var pairs = List<Pair>()
-  for slot in survey.children_first(survey.graph_of(fields), fields, key) {
+  var closing = Set<Cell>(), pairs = List<Pair>()
+  for field in fields {
+    if rings.has(field) { closing.extend(ring_ends(survey, rule, field)) }
+  }
+
+  for slot in survey.children_first(survey.graph_of(fields), fields, rule.key) {
     for link in survey.structure.links[slot] {
       if not fields.has(link.field) or not survey.is_current(slot, link) { continue }
       if closing.has(Cell { slot, field: link.field }) { continue }
@@ -156,9 +160,11 @@ fn linked_pairs(
 }
 
 // Returns the links that lead from the last slot of a ring to its first, which is the one that's
-// owned from outside, or else the nearest to a root.
-fn ring_ends(survey: Survey, field: Size) -> List<Cell> {
-  require field < survey.structure.fields.size
+// owned from outside. Failing that, the keys choose it in a pool that's all in use, and otherwise
+// it's the nearest to a root.
+fn ring_ends(survey: Survey, rule: Ordering, field: Size) -> List<Cell> {
+  proved require survey.structure.has_numbers(rule.key)
+    and survey.structure.leads_to(field, rule.key)
   claim never panics
 
   ring_of = survey.graph_of([field]).cycles().start_of
@@ -170,15 +176,48 @@ fn ring_ends(survey: Survey, field: Size) -> List<Cell> {
     }
   }
 
+  restarts = restarts_of(survey, rule, field, ring_of)
   var ends = List<Cell>()
   for slot in survey.slots_with(field) {
     cell = Cell { slot, field }
-    first = firsts[ring_of[slot]] else slot
+    first = firsts[ring_of[slot]] else restarts.get(ring_of[slot])?.slot else slot
     firsts[ring_of[slot]] = first
     if survey.structure.target(cell) == first { ends.push(cell) }
   }
 
   ends
+}
+
+// A slot of a ring whose key is out of order with the one before it. It's mendable if changing one
+// of those two keys could put that right. The least of a ring's restarts is its likeliest first
+// slot.
+data Restart { is_mendable: Bool, slot: Size }
+
+Restart is Ordered
+
+// Returns the least restart of each ring that has any, if its pool is all in use.
+fn restarts_of(survey: Survey, rule: Ordering, field: Size, ring_of: [Size]) -> Map<Size, Restart> {
+  proved require survey.structure.has_numbers(rule.key)
+    and survey.structure.leads_to(field, rule.key)
+  proved require ring_of.size == survey.structure.links.size
+  claim never panics
+
+  structure = survey.structure
+  var restarts = Map<Size, Restart>()
+  for before in survey.slots_with(field) {
+    if structure.anchors[before] != :unless_free { continue }
+    last = structure.target(Cell { slot: before, field }) else continue
+    first = structure.target(Cell { slot: last, field }) else continue
+    after = structure.target(Cell { slot: first, field }) else continue
+    ring = ring_of[before]
+    if ring_of[last] != ring or rule.allows(survey, last, first) { continue }
+
+    is_mendable = rule.allows(survey, before, first) or rule.allows(survey, last, after)
+    restart = Restart { is_mendable, slot: first }
+    restarts[ring] = min(restarts.get(ring) else restart, restart)
+  }
+
+  restarts
 }
 
 // The first or the last slot of a subtree, and the suspect links on the way down to it.
@@ -243,7 +282,7 @@ fn neighbors_in_tree(
   }
 
   trail = cycles else return pairs
-  if not pairs.all(pair => rule.is_kept_by(survey, pair)) { return pairs }
+  if not pairs.all(pair => rule.allows(survey, pair.earlier, pair.later)) { return pairs }
   extremes_in_tree(survey, rule, left, right, edges, trail)
 }
 
