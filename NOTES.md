@@ -41,7 +41,7 @@ None.
 - A sum is exact, so one that fits is right even if a part of it doesn't. But a `count` is reported
   if shared slots take a part of it past about 2^190.
 - `total` and `count` count a shared slot once for each way to it, but `count` goes round a cycle
-  only once.
+  only once. With `each_once`, it takes each slot once, on a free list too.
 - A field that holds a list of links is suspected as a whole, so separate faults in one list may be
   grouped. An index that's out of range, or a stale handle, still gets a finding of its own.
 - A stale handle is a clue to the loss of the slot that it names, unless it only refers to it.

@@ -299,17 +299,24 @@ pub fn Snapshot.total(
 // `count` is the number of slots that `entry` leads to, together with those that `along` leads to
 // from there: the length of a list, a ring or a free list, or the size of a whole tree. With
 // `amount`, it's the sum of that field over those slots instead. That field may be another rule's
-// total or count, and so may a total's `own`.
+// total or count, and so may a total's `own`. A slot that's shared counts once for each way to it,
+// as in a rope, unless you say `each_once`, as for the nodes of a graph. Only the header may hold
+// such a count.
 pub fn Snapshot.count(
   edit self,
   count: NumberField,
   entry: LinkField,
   along: [LinkField] = [],
   amount: NumberField? = none,
+  each_once: Bool = false,
 ) {
   @need_own([entry] + along, count, amount)
   @need_amounts(count, amount)
   if count.pool != entry.from { panic("a count has to be in the same pool as its entry") }
+  if each_once and count.pool != header {
+    panic("only the header can count each slot once, since each holder would need its own search")
+  }
+
   if not all_stay_in(entry.to, along) { panic("`along` has to stay in the pool that's counted") }
   if amount is some(field) and field.pool != entry.to {
     panic("`amount` has to be in the pool that's counted")
@@ -326,6 +333,7 @@ pub fn Snapshot.count(
     entry: entry.id,
     along: ids(along),
     amount: amount?.id,
+    each_once,
   })
 }
 

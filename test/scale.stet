@@ -68,6 +68,25 @@ fn inspect_star(parent: Int) -> Report {
   snapshot.inspect()
 }
 
+// Each node leads to the next two, so there are far more ways to the last than could be counted.
+fn inspect_graph(nodes: Int) -> Report {
+  var snapshot = Snapshot("graph")
+  pool = snapshot.pool("node", size, null: size)
+  root = snapshot.link(header, "root", :shares, pool, _ => 0)
+  low = snapshot.link(pool, "low", :shares, pool, at => at + 1)
+  high = snapshot.link(pool, "high", :shares, pool, at => min(at + 2, size))
+  snapshot.count(snapshot.number(header, "nodes", _ => nodes), root, [low, high], each_once: true)
+  bytes = snapshot.number(pool, "bytes", _ => 8)
+  snapshot.count(
+    snapshot.number(header, "bytes", _ => 8 * size),
+    root,
+    [low, high],
+    bytes,
+    each_once: true,
+  )
+  snapshot.inspect()
+}
+
 // Every list has run into the same long chain.
 fn inspect_merged_lists() -> Report {
   var snapshot = Snapshot("lists")
@@ -156,6 +175,9 @@ fn main() {
   // One list of children has too many, and another has too few.
   run("wide tree, wrong parents", count => count == 2, () => inspect_star(1))
   run("merged lists", count => count == 1, () => inspect_merged_lists())
+
+  run("shared graph", count => count == 0, () => inspect_graph(size))
+  run("shared graph, miscounted", count => count == 1, () => inspect_graph(size + 1))
 
   run("long queue", count => count == 0, () => inspect_queues(0, chained: true))
   run("its head emptied", count => count == 1, () => inspect_queues(-1, chained: true))

@@ -66,7 +66,11 @@ pub fn Model.breaches_of(self, rule: Rule) -> List<Breach> {
       below = @step(slot, distinct(children)).map(child => @number(total, child))
       @number(total, slot) == fold(combine, @number(own, slot), below)
     })
-    :count(count, entry, along, amount) => breaches(:wrong_count, @keepers(count), slot => {
+    :count(count, entry, along, amount, true) => breaches(:wrong_count, @keepers(count), slot => {
+      amounts = @reach(@step(slot, [entry]), along).map(member => @number(amount, member))
+      @number(count, slot) == fold(:sum, Integer.from_int(0), amounts)
+    })
+    :count(count, entry, along, amount, false) => breaches(:wrong_count, @keepers(count), slot => {
       @number(count, slot) == @sum_from(@step(slot, [entry]), distinct(along), amount)
     })
     :tail(tail, head, next) => breaches(:wrong_tail, @holders(tail), slot => {

@@ -19,6 +19,7 @@ type Rule =
   | paths_meet(Pick, Pick, Pick)
   | total(Pick, Pick, Combine)
   | count(Pick, Pick)
+  | count_once(Pick, Pick)
   | tail(Pick, Pick, Pick)
   | ref_count(Pick)
   | ordered(Pick, Order)
@@ -60,6 +61,7 @@ fn Garbage.world(self) -> World {
     numbers: [
       Numbers { array: 1, values: @nodes.map(node => node.small) },
       Numbers { array: 1, values: @nodes.map(node => node.large) },
+      Numbers { array: 0, values: [@roots[0]] },
     ],
     rules: @rules.filter_map(rule => @accepted(rule)),
   }
@@ -67,6 +69,8 @@ fn Garbage.world(self) -> World {
 
 const small = 0
 const large = 1
+const in_header = 2
+const shared_root = 5
 
 // Each rule is declared only about fields that it accepts.
 fn Garbage.accepted(self, rule: Rule) -> worlds.Rule? {
@@ -79,7 +83,8 @@ fn Garbage.accepted(self, rule: Rule) -> worlds.Rule? {
     :points_back(a, b, c) if single[a] and used[b] and used[c] => :points_back(a, b, [c])
     :paths_meet(a, b, c) if single[a] and single[b] and single[c] => :paths_meet([a, b], [c])
     :total(a, b, combine) if used[a] and used[b] => :total(large, [a, b], combine, small)
-    :count(a, b) if used[a] == used[b] => :count(small, a, [b], large)
+    :count(a, b) if used[a] == used[b] => :count(small, a, [b], large, false)
+    :count_once(a, b) if used[a] and used[b] => :count(in_header, shared_root, [a, b], small, true)
     :tail(a, b, c) if single[a] and single[b] and single[c] => :tail(a, b, c)
     :ref_count(a) if used[a] => :ref_count(small, [a])
     :ordered(a, order) if used[a] => :ordered(large, [a], order)

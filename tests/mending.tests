@@ -43,11 +43,13 @@ test "each rule gets the model's verdict where all are kept, and where it alone 
 
   for runs in [kept, broken] {
     by_rule = runs.keys().group_by(run => run.0)
-    expect by_rule.size == 11 and by_rule.all((_, seeds) => seeds.size >= 10)
+    expect by_rule.size == 12 and by_rule.all((_, seeds) => seeds.size >= 10)
   }
 }
 
-fn name_of(rule: Rule) -> Text { "{rule}".cut('(').0 }
+fn name_of(rule: Rule) -> Text {
+  if rule is :count(_, _, _, _, true) { "count each once" } else { "{rule}".cut('(').0 }
+}
 
 fn mend(seed: u64, visit: fn(World)) {
   var rng = random.new(seed)
@@ -105,7 +107,7 @@ fn draw_world(edit rng: Rng) -> World {
       next = world.add_links(pool, pool, :frees, false, edit rng)
       if rng.chance(0.2) { world.rules.push(:ring(next)) }
       if rng.chance(0.5) {
-        world.rules.push(:count(world.number(0, edit rng), head, [next], none))
+        world.rules.push(:count(world.number(0, edit rng), head, [next], none, rng.chance(0.3)))
       }
     }
   }
@@ -143,7 +145,9 @@ fn World.draw_rules(edit self, edit rng: Rng) -> List<Rule> {
     6 => {
       amount = if rng.chance(0.4) { some(@number(pool, edit rng)) } else { none }
       along = @some_links(pool, pool, 0, edit rng)
-      [:count(@number(holder, edit rng), @link(holder, pool, edit rng), along, amount)]
+      each_once = rng.chance(0.4)
+      keeper = if each_once { 0 } else { holder }
+      [:count(@number(keeper, edit rng), @link(keeper, pool, edit rng), along, amount, each_once)]
     }
     7 => {
       next = @single(pool, pool, edit rng)

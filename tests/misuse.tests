@@ -79,6 +79,18 @@ test "a key is refused as a total, since its rank isn't its value" {
   expect message == "a key only has an order, so a total or a count needs a `number`"
 }
 
+test "only the header may count each slot once" {
+  message = panic_in(() => {
+    var snapshot = Snapshot("graph")
+    nodes = snapshot.pool("node", 1)
+    low = snapshot.link(nodes, "low", :shares, nodes, _ => none)
+    snapshot.count(snapshot.number(nodes, "below", _ => 0), low, along: [low], each_once: true)
+  })
+
+  expect message
+    == "only the header can count each slot once, since each holder would need its own search"
+}
+
 fn leaked_blocks(count: Size) -> Report {
   var snapshot = Snapshot("arena")
   _ = snapshot.pool("block", count)

@@ -63,7 +63,7 @@ fn rules_with_right_amounts(world: World, model: Model) -> List<Rule> {
 }
 
 fn cache_of(rule: Rule) -> Size? {
-  if rule is :total(field, _, _, _) | :count(field, _, _, _) | :ref_count(field, _) {
+  if rule is :total(field, _, _, _) | :count(field, _, _, _, _) | :ref_count(field, _) {
     field
   } else {
     none
@@ -71,7 +71,7 @@ fn cache_of(rule: Rule) -> Size? {
 }
 
 fn amount_of(rule: Rule) -> Size? {
-  if rule is :total(_, _, _, amount) | :count(_, _, _, amount) { amount } else { none }
+  if rule is :total(_, _, _, amount) | :count(_, _, _, amount, _) { amount } else { none }
 }
 
 // The model has one rule of ownership, where a report tells two ways of breaking it apart.

@@ -38,7 +38,7 @@ pub type Rule =
   | points_back(Size, Size, List<Size>)
   | paths_meet(List<Size>, List<Size>)
   | total(Size, List<Size>, Combine, Size?)
-  | count(Size, Size, List<Size>, Size?)
+  | count(Size, Size, List<Size>, Size?, Bool)
   | tail(Size, Size, Size)
   | ref_count(Size, List<Size>)
   | ordered(Size, List<Size>, Order)
@@ -94,9 +94,9 @@ fn Rule.declare(self, edit snapshot: Snapshot, links: [LinkField], numbers: [Num
     :total(total, children, combine, own) => {
       snapshot.total(numbers[total], picked(links, children), combine, own.map(at => numbers[at]))
     }
-    :count(count, entry, along, amount) => {
+    :count(count, entry, along, amount, each_once) => {
       amounts = amount.map(at => numbers[at])
-      snapshot.count(numbers[count], links[entry], picked(links, along), amounts)
+      snapshot.count(numbers[count], links[entry], picked(links, along), amounts, each_once)
     }
     :tail(tail, head, next) => snapshot.tail(links[tail], links[head], links[next])
     :ref_count(count, counted) => snapshot.ref_count(numbers[count], picked(links, counted))

@@ -4,21 +4,23 @@ import ../corrections { Correction, Corrections, are_among, worked_out_from }
 import ../descent { children_first }
 import ../edges { Edges }
 import ../faults { Extent, Fault, Faults }
-import ../structure { Cell, Pool, Structure }
+import ../structure { Cell, Pool, Structure, header_pool, header_slot }
 import ../sums { Sum }
 import ../survey { Survey }
 import ../trail { Accused, Trail }
 import ./totals { correction }
 
 // `field` counts the slots that `entry` leads to, and those that `along` leads to from there. With
-// `amount`, it adds up that field of theirs instead.
-pub data Count { field: Size, entry: Size, along: List<Size>, amount: Size? }
+// `amount`, it adds up that field of theirs instead. A slot counts once for each way to it, unless
+// the rule says `each_once`.
+pub data Count { field: Size, entry: Size, along: List<Size>, amount: Size?, each_once: Bool }
 
 pub fn Count.fits(self, structure: Structure) -> Bool {
   structure.has_amounts(@field)
     and structure.has_links(@entry)
     and structure.are_in_one_pool(@field, @entry)
     and @along.all(field => structure.has_links(field))
+    and (not @each_once or structure.fields[@field].pool == header_pool)
     and (not @is_nested() or structure.leads_to(@entry, @field))
     and if @amount is some(amount) {
       structure.has_amounts(amount) and structure.leads_to(@entry, amount)
@@ -74,8 +76,20 @@ fn members_pool(structure: Structure, entry: Size) -> read Pool {
 // What one slot adds to a sum.
 data Part { sum: Sum?, is_wrong: Bool = false }
 
+// Returns what a slot of the pool adds by itself. `parts` goes by index in the pool, and without it
+// each slot adds 1.
+fn own_summary(slot: Size, pool: Pool, along: [Size], parts: [Part]?, accused: Accused) -> Summary {
+  proved require pool.has(slot) and if parts is some(all) { all.size == pool.size }
+  claim never panics
+  claim accused.cover(result.trail) and result.last is none and (result.source else slot) == slot
+
+  part = if parts is some(all) { all[slot - pool.first] } else { Part { sum: Sum.of(1) } }
+  source = if part.is_wrong { slot } else { none }
+  Summary { sum: part.sum, trail: accused.trail(slot, along), source }
+}
+
 // It's all worked out from the far end, since walking each list would take quadratic time if many
-// of them had run into one. `parts` goes by index in the pool, and without it each slot adds 1.
+// of them had run into one.
 fn summarize(
   survey: Survey,
   entry: Size,
@@ -104,9 +118,7 @@ fn summarize(
     if not pool.has(slot) { continue }
     cycle = cycles.start_of[slot]
     var summary = summaries[cycle]
-    part = if parts is some(all) { all[slot - pool.first] } else { Part { sum: Sum.of(1) } }
-    source = if part.is_wrong { slot } else { none }
-    summary.add(Summary { sum: part.sum, trail: accused.trail(slot, along), source })
+    summary.add(own_summary(slot, pool, along, parts, accused))
     if is_chain and edges.successors(slot).is_empty() { summary.last = slot }
     for target in edges.successors(slot) {
       invariant summary.fits(edges.size, accused) and (is_chain or summary.last is none)
@@ -139,6 +151,70 @@ fn Summaries.from_entry(self, survey: Survey, entry: Cell, accused: Accused) -> 
   }
 
   whole
+}
+
+// Takes each slot that an entry leads to once. That's a search for each holder, so only the header,
+// of which there's one, may ask for it.
+fn summarize_once(
+  survey: Survey,
+  entry: Cell,
+  along: [Size],
+  parts: [Part]?,
+  accused: Accused,
+) -> Summary {
+  proved require entry.slot < survey.structure.links.size
+    and survey.structure.has_links(entry.field)
+    and along.all(field => survey.structure.has_links(field))
+  proved require if parts is some(all) {
+    all.size == members_pool(survey.structure, entry.field).size
+  }
+
+  claim never panics
+  claim result.fits(survey.structure.links.size, accused)
+  claim along.size == 1 or result.last is none
+
+  structure = survey.structure
+  pool = members_pool(structure, entry.field)
+  is_chain = along is [next] and not structure.fields[next].is_list
+  edges = survey.graph_of(along)
+  firsts = structure.links_in(entry)
+    .filter(link => survey.is_current(entry.slot, link))
+    .map(link => link.to)
+  var whole = Summary { trail: accused.trail(entry.slot, [entry.field]) }
+  for slot in edges.territories(firsts).order {
+    invariant whole.fits(edges.size, accused) and (is_chain or whole.last is none)
+
+    if not pool.has(slot) { continue }
+    whole.add(own_summary(slot, pool, along, parts, accused))
+    if is_chain and edges.successors(slot).is_empty() { whole.last = slot }
+  }
+
+  whole
+}
+
+// What the holders of a count lead to.
+type Tally = each_way(Summaries) | each_once(Summary)
+
+fn Count.tally(self, survey: Survey, along: [Size], parts: [Part]?, accused: Accused) -> Tally {
+  proved require survey.structure.has_links(@entry)
+    and along.all(field => survey.structure.has_links(field))
+  proved require if parts is some(all) { all.size == members_pool(survey.structure, @entry).size }
+  claim never panics
+
+  if @each_once {
+    :each_once(
+      summarize_once(survey, Cell { slot: header_slot, field: @entry }, along, parts, accused)
+    )
+  } else {
+    :each_way(summarize(survey, @entry, along, parts, accused))
+  }
+}
+
+fn Tally.from_entry(self, survey: Survey, entry: Cell, accused: Accused) -> Summary {
+  match self {
+    :each_way(summaries) => summaries.from_entry(survey, entry, accused)
+    :each_once(summary) => summary
+  }
 }
 
 // `amounts` corrects the amounts that are added up, where another rule has found those wrong.
@@ -245,15 +321,15 @@ fn wrong_counts(
   }
 
   structure = survey.structure
-  summaries = if rule.amount is some(field) {
-    summarize(survey, rule.entry, rule.along, true_parts(structure, field, amounts), accused)
+  tally = if rule.amount is some(field) {
+    rule.tally(survey, rule.along, true_parts(structure, field, amounts), accused)
   } else {
-    summarize(survey, rule.entry, rule.along, none, accused)
+    rule.tally(survey, rule.along, none, accused)
   }
 
   var wrong = Map<Size, Summary>()
   for slot in survey.slots_with(rule.field) {
-    found = summaries.from_entry(survey, Cell { slot, field: rule.entry }, accused)
+    found = tally.from_entry(survey, Cell { slot, field: rule.entry }, accused)
     if found.sum?.to_i128() != structure.number(Cell { slot, field: rule.field }) {
       wrong[slot] = found
     } else if rule.amount is none and found.trail is :one(link, _) {
@@ -284,7 +360,7 @@ fn sources_of(
   structure = survey.structure
   steps = rule.along.filter(field => field != rule.entry)
   parts = cached_parts(structure, rule, amounts, wrong)
-  cached = summarize(survey, rule.entry, steps, parts, accused)
+  cached = rule.tally(survey, steps, parts, accused)
   for slot, _ in wrong {
     found = cached.from_entry(survey, Cell { slot, field: rule.entry }, accused)
     if found.sum?.to_i128() != structure.number(Cell { slot, field: rule.field }) { continue }

@@ -26,7 +26,7 @@ fn inspect(team_size: Int) -> Report {
   players = snapshot.pool_with_generations("player", 4, _ => 7, null: -1)
   snapshot.all_in_use(games)
   snapshot.free_mark(players, "is_vacant", at => at == 3)
-  snapshot.link_list(header, "free", :frees, players, _ => [3])
+  free = snapshot.link_list(header, "free", :frees, players, _ => [3])
 
   role: Role = :shares
   first: LinkField = snapshot.handle(games, "first", role, players, _ => handle(0))
@@ -52,6 +52,7 @@ fn inspect(team_size: Int) -> Report {
   snapshot.paths_meet([next, next, next], [])
   snapshot.total(size, [team], combine)
   snapshot.count(snapshot.number(games, "players", _ => 3), first, along: [next])
+  snapshot.count(snapshot.number(header, "vacancies", _ => 1), free, each_once: true)
   snapshot.tail(last, first, after)
   snapshot.ref_count(snapshot.number(games, "users", _ => 3), [round])
   snapshot.ordered(name, [after], order)
