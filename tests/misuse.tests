@@ -45,6 +45,21 @@ test "a field from another snapshot is refused where it's used" {
   expect message == "the field is from another snapshot"
 }
 
+test "a field from another snapshot isn't taken for the one that has its position here" {
+  message = panic_in(() => {
+    var other = Snapshot("list"), snapshot = Snapshot("list")
+    (others, items) = (other.pool("item", 1, null: -1), snapshot.pool("item", 1, null: -1))
+    other.all_in_use(others)
+    snapshot.all_in_use(items)
+    next = other.link(others, "next", :refers, others, _ => -1)
+    snapshot.link(items, "prev", :refers, items, _ => 0)
+    snapshot.link(items, "next", :refers, items, _ => -1)
+    snapshot.required(next)
+  })
+
+  expect message == "the field is from another snapshot"
+}
+
 test "a pool from another snapshot is refused by each call that takes one" {
   call = each(0..9)
   message = panic_in(() => {
