@@ -1,5 +1,5 @@
 // A mistake in a call panics at once and says why, so that it can't make the inspection panic.
-import inspector { Report, Snapshot, header }
+import inspector { LinkField, NumberField, Pool, Report, Snapshot, header }
 import runtime
 import sim
 import tasks
@@ -61,10 +61,13 @@ test "a field from another snapshot isn't taken for the one that has its positio
 }
 
 test "a pool from another snapshot is refused by each call that takes one" {
-  call = each(0..9)
+  (call, has_rival) = (each(0..11), each(false, true))
   message = panic_in(() => {
     var other = Snapshot("list"), snapshot = Snapshot("list")
     items = other.pool_with_generations("item", 1, _ => 0)
+
+    // This one may have a pool in the same position, which differs only in its name.
+    own = if has_rival { snapshot.pool_with_generations("node", 1, _ => 0) } else { header }
     match call {
       0 => snapshot.all_in_use(items)
       1 => snapshot.free_mark(items, "is_vacant", _ => false)
@@ -74,11 +77,71 @@ test "a pool from another snapshot is refused by each call that takes one" {
       5 => { snapshot.link(items, "next", :owns, items, _ => none) }
       6 => { snapshot.link_list(header, "heads", :owns, items, _ => []) }
       7 => { snapshot.handle(header, "head", :owns, items, _ => none) }
-      else => { snapshot.handle_list(header, "heads", :owns, items, _ => []) }
+      8 => { snapshot.handle_list(header, "heads", :owns, items, _ => []) }
+      9 => { snapshot.link(items, "owner", :refers, own, _ => none) }
+      else => { snapshot.link_list(items, "owners", :refers, own, _ => []) }
     }
   })
 
   expect message == "the pool is from another snapshot"
+}
+
+// The one thing that another snapshot declares differently from this one.
+type Difference = field_name | field_kind | pool_name
+
+data Parts { pool: Pool, link: LinkField, number: NumberField }
+
+fn declare_parts(edit snapshot: Snapshot, difference: Difference?) -> Parts {
+  pool_name = if difference == :pool_name { "node" } else { "item" }
+  (next, size) = if difference == :field_name { ("prev", "height") } else { ("next", "size") }
+  pool = snapshot.pool_with_generations(pool_name, 1, _ => 0)
+  if difference == :field_kind {
+    link = snapshot.link_list(pool, next, :refers, pool, _ => [])
+    return Parts { pool, link, number: snapshot.key(pool, size, _ => 1.5) }
+  }
+
+  link = snapshot.link(pool, next, :refers, pool, _ => none)
+  Parts { pool, link, number: snapshot.number(pool, size, _ => 1) }
+}
+
+test "each argument of each rule refuses a field that differs in its name, its kind or its pool" {
+  (difference, argument) = (each(Difference.all), each(0..26))
+  message = panic_in(() => {
+    var other = Snapshot("list"), snapshot = Snapshot("list")
+    foreign = declare_parts(edit other, difference)
+    Parts { pool, link, number } = declare_parts(edit snapshot, none)
+    right = snapshot.link(pool, "right", :refers, pool, _ => none)
+    match argument {
+      0 => snapshot.required(foreign.link)
+      1 => snapshot.ring(foreign.link)
+      2 => snapshot.mirror(foreign.link, [link])
+      3 => snapshot.mirror(link, [link, foreign.link])
+      4 => snapshot.points_back(foreign.link, link)
+      5 => snapshot.points_back(link, foreign.link)
+      6 => snapshot.points_back(link, link, along: [foreign.link])
+      7 => snapshot.paths_meet([foreign.link], [link])
+      8 => snapshot.paths_meet([link], [foreign.link])
+      9 => snapshot.total(foreign.number, [link])
+      10 => snapshot.total(number, [foreign.link])
+      11 => snapshot.total(number, [link], own: foreign.number)
+      12 => snapshot.count(foreign.number, link)
+      13 => snapshot.count(number, foreign.link)
+      14 => snapshot.count(number, link, along: [foreign.link])
+      15 => snapshot.count(number, link, amount: foreign.number)
+      16 => snapshot.tail(foreign.link, link, link)
+      17 => snapshot.tail(link, foreign.link, link)
+      18 => snapshot.tail(link, link, foreign.link)
+      19 => snapshot.ref_count(foreign.number, [link])
+      20 => snapshot.ref_count(number, [foreign.link])
+      21 => snapshot.ordered(foreign.number, [link])
+      22 => snapshot.ordered(number, [foreign.link])
+      23 => snapshot.search_tree(foreign.number, link, right)
+      24 => snapshot.search_tree(number, foreign.link, right)
+      else => snapshot.search_tree(number, right, foreign.link)
+    }
+  })
+
+  expect message == "the field is from another snapshot"
 }
 
 test "a key is refused as a total, since its rank isn't its value" {
