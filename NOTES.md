@@ -75,3 +75,6 @@ None.
 - A drawing has at most 12 slots, and lists at most 4 good and 4 bad links of a field.
 - Reports go by names, so the header and each pool need different ones, and so do a pool's fields.
   A repeated name panics, and so does asking for the classes of a pool that wasn't declared.
+- A field from another snapshot is of another kind if its role differs, or the name or position of
+  one of its pools, or if just one of the two is a list or a `key`. Handles and indexes aren't told
+  apart, and nor are pools with and without generations.

@@ -35,17 +35,17 @@ pub type SlotClass = report.SlotClass
 pub data Handle { index: i128, generation: i128 }
 
 // One of your arrays. Use it only with the snapshot that it came from.
-pub type Pool { id: Size }
+pub type Pool { id: Size, name: Text }
 
 // A field that holds links. Use it only with the snapshot that it came from.
-pub type LinkField { id: Size, from: Pool, to: Pool, role: Role }
+pub type LinkField { id: Size, name: Text, from: Pool, to: Pool, role: Role, is_list: Bool }
 
 // A field that holds a number. Use it only with the snapshot that it came from.
-pub type NumberField { id: Size, pool: Pool }
+pub type NumberField { id: Size, name: Text, pool: Pool, is_key: Bool }
 
 // A pool of one slot, which is always in use. Its fields are those of the structure as a whole,
-// such as the root, the length and the head of the free list.
-pub const header: Pool = Pool { id: structure.header_pool }
+// such as the root, the length and the head of the free list. It belongs to every snapshot.
+pub const header: Pool = Pool { id: structure.header_pool, name: "" }
 
 pub type Snapshot { structure: Structure, rules: Rules = Rules {} }
   claim @rules.fit(@structure)
@@ -57,7 +57,7 @@ pub fn Snapshot.new(name: Str) -> Snapshot { Snapshot { structure: Structure.new
 // in range, then that slot is a sentinel, which counts as reachable and whose fields aren't read.
 pub fn Snapshot.pool(edit self, name: Str, size: Size, null: i128? = none) -> Pool {
   if @structure.pools.any(pool => pool.name == name) { panic("each pool needs a name of its own") }
-  Pool { id: @structure.add_pool(name, size, null) }
+  Pool { id: @structure.add_pool(name, size, null), name }
 }
 
 // Declares an array whose slots have generations, which the handles that lead to them have to
@@ -181,7 +181,7 @@ pub fn Snapshot.number(
   var values = List<i128>.filled(@structure.pools[pool.id].size, 0)
   @each_slot(pool, (edit _, _, index) => { values[index] = value(index) })
   id = @add_field(Field { name, pool: pool.id, content: :numbers(values) })
-  NumberField { id, pool }
+  NumberField { id, name, pool, is_key: false }
 }
 
 // Declares a key that isn't an integer, such as a text or a tuple. The field that's returned holds
@@ -206,7 +206,7 @@ pub fn Snapshot.key<K: Ordered + Shown + Owned>(
   }
 
   id = @add_field(Field { name, pool: pool.id, content: :numbers(ranks), labels })
-  NumberField { id, pool }
+  NumberField { id, name, pool, is_key: true }
 }
 
 // The field is never empty.
@@ -219,7 +219,7 @@ pub fn Snapshot.required(edit self, field: LinkField) {
 // may have one owner from outside.
 pub fn Snapshot.ring(edit self, next: LinkField) {
   @need_own([next])
-  if not @is_chain(next) {
+  if not next.is_chain() {
     panic("a ring is made of single links that stay in one pool")
   }
 
@@ -245,7 +245,7 @@ pub fn Snapshot.points_back(edit self, back: LinkField, entry: LinkField, along:
   @need_own([back, entry] + along)
   need_opposite(back, entry)
   need_within(entry.to, along)
-  if not along.is_empty() and @is_list(back) {
+  if not along.is_empty() and back.is_list {
     panic("`back` has to be a single link to go with `along`")
   }
 
@@ -260,9 +260,9 @@ pub fn Snapshot.points_back(edit self, back: LinkField, entry: LinkField, along:
 pub fn Snapshot.paths_meet(edit self, first: [LinkField], second: [LinkField]) {
   @need_own(first + second)
   if first.is_empty() { panic("the first path can't be empty") }
-  end = @path_end(first[0].from, first)
+  end = path_end(first[0].from, first)
   if end is none { panic("a path is made of single links that join up") }
-  if @path_end(first[0].from, second) != end {
+  if path_end(first[0].from, second) != end {
     panic("both paths have to go between the same pools")
   }
 
@@ -345,7 +345,7 @@ pub fn Snapshot.tail(edit self, tail: LinkField, head: LinkField, next: LinkFiel
     panic("a tail and its head go between the same pools")
   }
 
-  if [tail, head, next].any(field => @is_list(field)) { panic("a chain is made of single links") }
+  if [tail, head, next].any(field => field.is_list) { panic("a chain is made of single links") }
   need_in_use([tail, head])
   need_within(head.to, [next])
 
@@ -388,7 +388,7 @@ pub fn Snapshot.search_tree(
   order: Order = :increasing,
 ) {
   @need_own([left, right], key)
-  if left == right or not @is_chain(left) or not @is_chain(right) {
+  if left == right or not left.is_chain() or not right.is_chain() {
     panic("a search tree has two single links")
   }
 
@@ -418,7 +418,8 @@ pub fn Snapshot.inspect(take self) -> Report {
   Report.new(survey, faults)
 }
 
-// A field from another snapshot is refused here, so that it can't make `inspect` panic later.
+// A field from another snapshot is refused here, so that it can't make `inspect` panic later, or
+// be taken for this snapshot's field in the same position.
 fn Snapshot.need_own(
   self,
   links: [LinkField],
@@ -441,7 +442,11 @@ fn Snapshot.need_amounts(self, number: NumberField, other_number: NumberField? =
 
 fn Snapshot.has_link_field(self, field: LinkField) -> Bool {
   declared = @structure.fields.get(field.id) else return false
-  declared.pool == field.from.id
+  declared.name == field.name
+    and declared.is_list == field.is_list
+    and @has_pool(field.from)
+    and @has_pool(field.to)
+    and declared.pool == field.from.id
     and declared.content is :links(role, to)
     and role == field.role
     and to == field.to.id
@@ -450,21 +455,26 @@ fn Snapshot.has_link_field(self, field: LinkField) -> Bool {
 fn Snapshot.has_number_field(self, number: NumberField?) -> Bool {
   field = number else return true
   declared = @structure.fields.get(field.id) else return false
-  declared.pool == field.pool.id and declared.content is :numbers(_)
+  declared.name == field.name
+    and (declared.labels is not none) == field.is_key
+    and @has_pool(field.pool)
+    and declared.pool == field.pool.id
+    and declared.content is :numbers(_)
+}
+
+fn Snapshot.has_pool(self, pool: Pool) -> Bool {
+  declared = @structure.pools.get(pool.id) else return false
+  pool == header or declared.name == pool.name
 }
 
 // Whether a field holds at most one link, which leads into its own pool.
-fn Snapshot.is_chain(self, field: LinkField) -> Bool {
-  field.from == field.to and not @is_list(field)
-}
-
-fn Snapshot.is_list(self, field: LinkField) -> Bool { @structure.fields[field.id].is_list }
+fn LinkField.is_chain(self) -> Bool { @from == @to and not @is_list }
 
 // Returns the pool that a path ends in, or none if its steps aren't single links that join up.
-fn Snapshot.path_end(self, start: Pool, path: [LinkField]) -> Pool? {
+fn path_end(start: Pool, path: [LinkField]) -> Pool? {
   var pool = start
   for field in path {
-    if field.from != pool or field.role == :frees or @is_list(field) { return none }
+    if field.from != pool or field.role == :frees or field.is_list { return none }
 
     pool = field.to
   }
@@ -473,7 +483,7 @@ fn Snapshot.path_end(self, start: Pool, path: [LinkField]) -> Pool? {
 }
 
 fn Snapshot.need_pool(self, pool: Pool) {
-  if pool.id >= @structure.pools.size { panic("the pool is from another snapshot") }
+  if not @has_pool(pool) { panic("the pool is from another snapshot") }
 }
 
 fn Snapshot.need_generations(self, pool: Pool) {
@@ -507,7 +517,7 @@ fn Snapshot.add_link_field(
   }
 
   id = @add_field(Field { name, pool: from.id, content: :links(role, to.id), is_list })
-  LinkField { id, from, to, role }
+  LinkField { id, name, from, to, role, is_list }
 }
 
 // Calls `visit` with the number and the index of each slot in a pool, apart from a sentinel.
