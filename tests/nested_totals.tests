@@ -58,6 +58,53 @@ test "a total is judged by what its own amount should be" {
   ]
 }
 
+// Each of three nodes owns the next, and `cost` is a total of each subtree's `amount`. That's its
+// size, or else the number of links to it.
+fn inspect_chain(amounts: [Int], costs: [Int], is_ref_count: Bool = false) -> Report {
+  var snapshot = Snapshot("chain")
+  nodes = snapshot.pool("node", 3, null: -1)
+  root = snapshot.link(header, "root", :owns, nodes, _ => 0)
+  child = snapshot.link(nodes, "child", :owns, nodes, at => [1, 2, -1][at])
+  amount = snapshot.number(nodes, if is_ref_count { "users" } else { "size" }, at => amounts[at])
+  snapshot.total(snapshot.number(nodes, "cost", at => costs[at]), [child], own: amount)
+  if is_ref_count {
+    snapshot.ref_count(amount, [root, child])
+  } else {
+    snapshot.total(amount, [child])
+  }
+
+  snapshot.inspect()
+}
+
+fn messages(report: Report) -> List<List<Text>> {
+  report.findings.map(
+    finding => ([finding.cause] + finding.consequences).map(fault => fault.message)
+  )
+}
+
+test "a total of totals is judged by their true values" {
+  expect messages(inspect_chain([3, 2, 5], [6, 3, 1])) == [["node[2].size is 5, but should be 1"]]
+  expect messages(inspect_chain([3, 2, 5], [6, 7, 5])) == [
+    [
+      "node[2].size is 5, but should be 1",
+      "node[2].cost is 5, but should be 1, as it was worked out from node[2].size",
+      "node[1].cost is 7, but should be 3, as it was worked out from node[2].cost",
+    ],
+  ]
+}
+
+test "a total of ref counts is judged by their true values" {
+  expect messages(inspect_chain([1, 1, 5], [3, 2, 1], is_ref_count: true))
+    == [["node[2].users is 5, but 1 link leads there"]]
+  expect messages(inspect_chain([1, 1, 5], [3, 6, 5], is_ref_count: true)) == [
+    [
+      "node[2].users is 5, but 1 link leads there",
+      "node[2].cost is 5, but should be 1, as it was worked out from node[2].users",
+      "node[1].cost is 6, but should be 2, as it was worked out from node[2].cost",
+    ],
+  ]
+}
+
 test "in a tree of first children and siblings, the counts above a wrong one are consequences" {
   var snapshot = Snapshot("page")
   nodes = snapshot.pool("node", 5, null: -1)
