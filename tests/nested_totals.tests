@@ -122,7 +122,7 @@ test "in a tree of first children and siblings, the counts above a wrong one are
 type Upkeep = exact | from_parts | off_by(i8)
 
 // Node n + 1 is a child of an earlier node.
-data Node { parent: u8, files: List<i8>, upkeeps: [Upkeep; 4] }
+data Node { parent: u8, files: List<i8>, upkeeps: [Upkeep; 7] }
 
 // `sources` has the wrong numbers that this one is, or comes from.
 data Number { truth: i128, cached: i128, sources: Set<Text> = Set() }
@@ -158,6 +158,26 @@ fn Ledger.cache(
   Number { truth, cached, sources }
 }
 
+// Returns each node's total of the amounts in its subtree.
+fn Ledger.cache_totals(
+  edit self,
+  field: Str,
+  upkeeps: [Upkeep],
+  amounts: [Number],
+  children: [List<Int>],
+  combine: Combine,
+) -> List<Number> {
+  var totals = copy amounts
+  for at, family in reverse children {
+    parts = [amounts[at]] + family.map(child => totals[child])
+    mended = combined(combine, [amounts[at].truth] + family.map(child => totals[child].cached))
+    totals[at] =
+      @cache("node[{at}].{field}", upkeeps[at], parts, each => combined(combine, each), mended)
+  }
+
+  totals
+}
+
 fn given(value: i128) -> Number { Number { truth: value, cached: value } }
 
 // The node's own amount comes first.
@@ -174,11 +194,13 @@ fn combined(combine: Combine, parts: [i128]) -> i128 {
 fn place_of(fault: Fault) -> Text { fault.message.cut(' ').0 }
 
 // Each node caches `own`, the sum of its files, and `total` and `below`, which are of the `own` in
-// its subtree, and `users`, the links to it. The header adds up three of those.
+// its subtree, and `users`, the links to it. The header adds up three of those, and each node also
+// caches a total of each of the three.
 test "whatever rules feed each other, just the wrong numbers are reported, each under its source" (
   nodes: List<Node>,
   top_upkeeps: [Upkeep; 3],
   combine: Combine,
+  cost_combine: Combine,
   seed: u64,
 ) {
   if nodes.is_empty() { return }
@@ -190,19 +212,17 @@ test "whatever rules feed each other, just the wrong numbers are reported, each 
   }
 
   var ledger = Ledger {}, own = List.filled(nodes.size, given(0))
-  var total = copy own, below = copy own, users = copy own
+  var below = copy own, users = copy own
   for at, node in reverse nodes {
     (name, upkeeps, family) = ("node[{at}]", node.upkeeps, children[at])
     sizes = node.files.map(size => given(size))
     own[at] = ledger.cache("{name}.own", upkeeps[0], sizes, parts => parts.sum())
-    totals = [own[at]] + family.map(child => total[child])
-    mended = combined(combine, [own[at].truth] + family.map(child => total[child].cached))
-    total[at] =
-      ledger.cache("{name}.total", upkeeps[1], totals, parts => combined(combine, parts), mended)
     lower = family.map(child => own[child]) + family.map(child => below[child])
     below[at] = ledger.cache("{name}.below", upkeeps[2], lower, parts => parts.sum())
     users[at] = ledger.cache("{name}.users", upkeeps[3], [given(1)], parts => parts.sum())
   }
+
+  total = ledger.cache_totals("total", nodes.map(node => node.upkeeps[1]), own, children, combine)
 
   var snapshot = Snapshot("top"), sizes = List<i8>(), held = List<List<Int>>()
   for node in nodes {
@@ -220,14 +240,17 @@ test "whatever rules feed each other, just the wrong numbers are reported, each 
   size = snapshot.number(file_pool, "size", at => sizes[at])
   own_field = snapshot.number(pool, "own", at => own[at].cached)
 
-  var fields = List<NumberField>(), sums = List<NumberField>()
+  var fields = List<NumberField>(), sums = List<NumberField>(), costs = List<NumberField>()
   for position, (name, numbers) in [("total", total), ("below", below), ("users", users)] {
     sum = ledger.cache("top.{name}", top_upkeeps[position], numbers, parts => parts.sum())
     fields.push(snapshot.number(pool, name, at => numbers[at].cached))
     sums.push(snapshot.number(header, name, _ => sum.cached))
+    upkeeps = nodes.map(node => node.upkeeps[4 + position])
+    cost = ledger.cache_totals("{name}_cost", upkeeps, numbers, children, cost_combine)
+    costs.push(snapshot.number(pool, "{name}_cost", at => cost[at].cached))
   }
 
-  var rng = random.new(seed), order = List.filled_by(7, rule => rule)
+  var rng = random.new(seed), order = List.filled_by(10, rule => rule)
   rng.shuffle(edit order)
   for rule in order {
     match rule {
@@ -235,7 +258,8 @@ test "whatever rules feed each other, just the wrong numbers are reported, each 
       3 => snapshot.count(own_field, files, amount: size)
       4 => snapshot.total(fields[0], [kids], combine, own_field)
       5 => snapshot.count(fields[1], child, along: [child, sibling], amount: own_field)
-      else => snapshot.ref_count(fields[2], [all])
+      6 => snapshot.ref_count(fields[2], [all])
+      else => snapshot.total(costs[rule - 7], [kids], cost_combine, fields[rule - 7])
     }
   }
 
