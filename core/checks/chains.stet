@@ -195,11 +195,27 @@ fn summarize_once(
 // What the holders of a count lead to.
 type Tally = each_way(Summaries) | each_once(Summary)
 
+spec fn Tally.fits(self, size: Int, accused: Accused) -> Bool {
+  match self {
+    :each_way(summaries) => summaries.fit(size, accused)
+    :each_once(summary) => summary.fits(size, accused)
+  }
+}
+
+spec fn Tally.has_no_last(self) -> Bool {
+  match self {
+    :each_way(summaries) => summaries.of_cycles.all(summary => summary.last is none)
+    :each_once(summary) => summary.last is none
+  }
+}
+
 fn Count.tally(self, survey: Survey, along: [Size], parts: [Part]?, accused: Accused) -> Tally {
   proved require survey.structure.has_links(@entry)
     and along.all(field => survey.structure.has_links(field))
   proved require if parts is some(all) { all.size == members_pool(survey.structure, @entry).size }
   claim never panics
+  claim result.fits(survey.structure.links.size, accused)
+  claim along.size == 1 or result.has_no_last()
 
   if @each_once {
     :each_once(
@@ -211,6 +227,12 @@ fn Count.tally(self, survey: Survey, along: [Size], parts: [Part]?, accused: Acc
 }
 
 fn Tally.from_entry(self, survey: Survey, entry: Cell, accused: Accused) -> Summary {
+  proved require entry.slot < survey.structure.links.size
+    and @fits(survey.structure.links.size, accused)
+  claim never panics
+  claim result.fits(survey.structure.links.size, accused)
+  claim result.last is none or not @has_no_last()
+
   match self {
     :each_way(summaries) => summaries.from_entry(survey, entry, accused)
     :each_once(summary) => summary

@@ -204,7 +204,7 @@ fn restarts_of(survey: Survey, rule: Ordering, field: Size, ring_of: [Size]) -> 
 
   structure = survey.structure
   var restarts = Map<Size, Restart>()
-  for before in survey.slots_with(field) {
+  for before in survey.slots_with(rule.key) {
     if structure.anchors[before] != :unless_free { continue }
     last = structure.target(Cell { slot: before, field }) else continue
     first = structure.target(Cell { slot: last, field }) else continue
