@@ -407,10 +407,9 @@ pub fn Snapshot.inspect(take self) -> Report {
   claim terminates
   claim result.is_about(@structure)
 
-  // A total that is wrong only because a child's total is wrong is reported as a consequence.
-  claim every rule in @rules.totals {
-    if @rules.trust_amounts(rule) { result.shows_totals(rule) }
-  }
+  // A total that is wrong only because a child's total is wrong is reported as a consequence. Where
+  // another rule checks its own amounts, it's judged by their true values.
+  claim result.shows_totals(@rules.caches())
 
   Snapshot { structure, rules } = take self
   survey = Survey(structure)

@@ -2,7 +2,9 @@
 
 pub module
 
+import ./core/checks/caches { Cache }
 import ./core/checks/totals { Total, Truth }
+import ./core/checks/truths { Truths }
 import ./core/census
 import ./core/drawing
 import ./core/faults { Faults }
@@ -35,7 +37,12 @@ pub type Finding {
 }
 
 // The findings begin with the earliest damage: faults in links come before faults in values.
-pub type Report { pub readonly findings: List<Finding>, survey: Survey, long_lists: LongLists }
+pub type Report {
+  pub readonly findings: List<Finding>,
+  survey: Survey,
+  long_lists: LongLists,
+  faults: ProofOnly<List<faults.Fault>>,
+}
   claim every finding in @findings { finding.is_within(@survey) }
 
 fn Finding.is_within(self, survey: Survey) -> Bool {
@@ -45,7 +52,7 @@ fn Finding.is_within(self, survey: Survey) -> Bool {
 internal fn Report.new(take survey: Survey, found: Faults) -> Report {
   proved require found.are_about(survey.structure)
   claim never panics
-  claim identical(result.survey, survey)
+  claim identical(result.survey, survey) and identical(result.faults, found.all)
 
   // No fault is lost or repeated, and one that has a known cause is shown as a consequence.
   claim result.findings.sum(finding => 1 + finding.consequences.size) == found.all.size
@@ -68,7 +75,7 @@ internal fn Report.new(take survey: Survey, found: Faults) -> Report {
 
   long_lists = if findings.is_empty() { LongLists.empty() } else { LongLists(survey.structure) }
 
-  Report { findings, survey, long_lists }
+  Report { findings, survey, long_lists, faults: proof_only(found.all) }
 }
 
 fn finding_for(group: Group, found: Faults, survey: Survey) -> Finding {
@@ -210,15 +217,22 @@ fn details(finding: Finding, limit: Size) -> List<Text> {
 
 // ## Words for claims
 
-// Whether the report has each wrong total, and as a consequence if only its children make it wrong.
-internal spec fn Report.shows_totals(self, rule: Total) -> Bool {
-  every truth: Truth {
-    if rule.has_truth(@survey, truth) {
-      every slot in 0..@survey.structure.links.size {
-        if rule.is_wrong(@survey, truth, slot) {
-          @shows(:wrong_total, slot, rule.follows_children(@survey, slot))
-        }
+// Whether the report has each total that's wrong by its amounts' true values, and as a consequence
+// if only its parts make it wrong.
+internal spec fn Report.shows_totals(self, caches: [Cache]) -> Bool {
+  every truths: Truths {
+    if truths.hold(caches, @survey) and truths.allow(@faults) {
+      every at, cache in caches {
+        if cache is :total(rule) { @shows_total(rule, truths.of(at)) }
       }
+    }
+  }
+}
+
+spec fn Report.shows_total(self, rule: Total, truth: Truth) -> Bool {
+  every slot in 0..@survey.structure.links.size {
+    if rule.is_wrong(@survey, truth, slot) {
+      @shows(:wrong_total, slot, rule.follows_parts(@survey, slot, truth.amount(slot)))
     }
   }
 }

@@ -31,6 +31,8 @@ pub data Fault {
   message: Text,
   other_slot: Size? = none,       // One that the message names, and that a drawing should show.
   broken_link: BrokenAt? = none,  // The same for a link that leads nowhere.
+  // If it's about a wrong total, count or ref count, that's in this field of the slot.
+  field: ProofOnly<Size?> = proof_only(none),
   // Each of these cells would explain the fault, if it were the damaged one.
   suspects: List<Cell> = [],
   // These links become suspects if a slot was lost from their pool, and nothing else explains it.
@@ -96,6 +98,7 @@ pub spec fn Faults.keep(self, earlier: [Fault]) -> Bool {
   earlier.size <= @all.size and every number, fault in earlier {
     @all[number].kind == fault.kind
       and @all[number].slot == fault.slot
+      and @all[number].field == fault.field
       and (fault.cause is none or @all[number].cause is not none)
   }
 }
@@ -119,6 +122,7 @@ internal fn Faults.add(edit self, take fault: Fault) -> ignorable Size {
   claim result == old @all.size and @all.size == result + 1
   claim @all[result].kind == fault.kind
     and @all[result].slot == fault.slot
+    and @all[result].field == fault.field
     and @all[result].cause == fault.cause
 
   fault.suspects = Set.of(fault.suspects).keys()

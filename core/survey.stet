@@ -89,7 +89,7 @@ pub fn Survey.is_contested(self, slot: Size) -> Bool {
 pub fn Survey.graph_of(self, fields: [Size]) -> Edges {
   claim never panics
   claim result.size == @structure.links.size
-  claim @are_targets(result.targets, fields)
+  claim @are_targets(result.targets, fields) and result.targets == @all_children(fields)
   claim every slot in 0..result.size {
     result.targets[result.offsets[slot]..result.offsets[slot + 1]] == @children(slot, fields)
   }
@@ -99,6 +99,7 @@ pub fn Survey.graph_of(self, fields: [Size]) -> Edges {
   for slot, links in @structure.links {
     invariant offsets.size == slot + 1 and divides_up(offsets, targets.size)
     invariant @are_targets(targets, fields) and offsets[slot] == targets.size
+    invariant targets == range_list(0, slot).flat_map(done => @children(done, fields))
     invariant every done in 0..slot {
       targets[offsets[done]..offsets[done + 1]] == @children(done, fields)
     }
@@ -120,6 +121,11 @@ pub fn Survey.graph_of(self, fields: [Size]) -> Edges {
 // Returns where a slot's links in these fields lead, leaving out any whose ends aren't both in use.
 pub spec fn Survey.children(self, slot: Size, fields: [Size]) -> [Size] {
   @targets_among(@structure.links.get(slot) else [], slot, fields)
+}
+
+// Returns the children of every slot, with repeats.
+pub spec fn Survey.all_children(self, fields: [Size]) -> [Size] {
+  range_list(0, @structure.links.size).flat_map(slot => @children(slot, fields))
 }
 
 spec fn Survey.targets_among(self, links: [Link], slot: Size, fields: [Size]) -> [Size] {

@@ -57,6 +57,7 @@ internal fn Accused.report(
     and result == old faults.all.size
     and faults.all.size == result + 1
   claim faults.all[result].kind == fault.kind and faults.all[result].slot == fault.slot
+  claim faults.all[result].field == fault.field
 
   faults.add(trail.explain(fault))
 }

@@ -1,6 +1,6 @@
 // Checks what the holder of a list, a ring or a tree records about it: its length and its last
 // slot.
-import ../corrections { Correction, Corrections, are_among, worked_out_from }
+import ../corrections { Correction, Corrections, are_among, are_blamed, worked_out_from }
 import ../descent { children_first }
 import ../edges { Edges }
 import ../faults { Extent, Fault, Faults }
@@ -251,6 +251,7 @@ internal fn check_count(
   proved require rule.fits(survey.structure) and are_among(amounts, faults)
   claim never panics
   claim faults.keep(old faults.all) and are_among(result, faults)
+  claim are_blamed(result, rule.field, faults)
 
   structure = survey.structure
   wrong = wrong_counts(survey, rule, amounts, accused, edit faults)
@@ -260,6 +261,7 @@ internal fn check_count(
   var corrections = Corrections()
   for slot in rule.lowest_first(survey, wrong.keys()) {
     invariant are_among(corrections, faults) and faults.keep(old faults.all)
+    invariant are_blamed(corrections, rule.field, faults)
 
     found = wrong.get(slot) else continue
 
@@ -267,7 +269,13 @@ internal fn check_count(
     number = if sources.get(slot) is some(source)
         and (amounts.get(source.slot) else corrections.get(source.slot)) is some(cause) {
       message = miscount(structure, rule, slot, found) + worked_out_from(source, structure)
-      faults.add(Fault { kind: :wrong_count, slot, message, cause: cause.fault })
+      faults.add(Fault {
+        kind: :wrong_count,
+        slot,
+        message,
+        field: proof_only(rule.field),
+        cause: cause.fault,
+      })
     } else {
       accused.report(own_fault(structure, rule, slot, found, first_loss), found.trail, edit faults)
     }
@@ -302,12 +310,19 @@ fn own_fault(
 
   claim never panics
   claim Extent { slots: structure.links.size, fields: structure.fields.size }.has_fault(result)
+  claim result.slot == slot and result.field == rule.field
   claim result.cause is none or result.cause == first_loss
 
   cell = Cell { slot, field: rule.field }
   entry = Cell { slot, field: rule.entry }
   message = miscount(structure, rule, slot, found)
-  var fault = Fault { kind: :wrong_count, slot, message, suspects: [cell] }
+  var fault = Fault {
+    kind: :wrong_count,
+    slot,
+    message,
+    field: proof_only(rule.field),
+    suspects: [cell],
+  }
 
   // Amounts may be negative, so any sum but 0 says that an empty list had members.
   had_members = rule.amount is not none and structure.is_empty(entry)

@@ -1,5 +1,5 @@
 // Checks that a slot knows how many links lead to it.
-import ../corrections { Correction, Corrections, are_among }
+import ../corrections { Correction, Corrections, are_among, are_blamed, corrected }
 import ../faults { Fault, Faults }
 import ../structure { Cell, Structure }
 import ../survey { Survey }
@@ -10,6 +10,20 @@ pub data RefCount { field: Size, links: List<Size> }
 
 pub fn RefCount.fits(self, structure: Structure) -> Bool {
   structure.has_amounts(@field) and @links.all(field => structure.has_links(field))
+}
+
+// Returns the number of the links that lead to a slot.
+pub spec fn RefCount.true_count(self, survey: Survey, slot: Size) -> Int {
+  survey.all_children(@links).count(child => child == slot)
+}
+
+// Whether the cached counts are the true ones, with these corrections.
+pub spec fn RefCount.is_mended(self, survey: Survey, counts: Corrections) -> Bool {
+  every slot in 0..survey.structure.links.size {
+    if survey.keeps_number(slot, @field) {
+      corrected(counts, slot, survey.structure.number_at(slot, @field)) == @true_count(survey, slot)
+    }
+  }
 }
 
 data Incoming {
@@ -28,6 +42,7 @@ internal fn check_ref_count(
   proved require rule.fits(survey.structure)
   claim never panics
   claim faults.keep(old faults.all) and are_among(result, faults)
+  claim are_blamed(result, rule.field, faults) and rule.is_mended(survey, result)
 
   structure = survey.structure
   incoming = incoming_links(survey, rule, accused, faults.by_slot(:leaked))
@@ -41,7 +56,18 @@ internal fn check_ref_count(
   }
 
   var corrections = Corrections()
-  for slot in survey.slots_with(rule.field) {
+  slots = survey.slots_with(rule.field)
+  for at, slot in slots {
+    invariant are_blamed(corrections, rule.field, faults)
+    invariant every done, correction in corrections {
+      correction.value == rule.true_count(survey, done)
+    }
+
+    invariant every i in 0..at {
+      corrections.has(slots[i])
+        or structure.number_at(slots[i], rule.field) == rule.true_count(survey, slots[i])
+    }
+
     cell = Cell { slot, field: rule.field }
     stored = structure.number(cell)
     found = incoming[slot]
@@ -49,7 +75,14 @@ internal fn check_ref_count(
 
     links = found.count.with_noun("link leads", "links lead")
     message = "{structure.place(cell)} is {stored}, but {links} there"
-    fault = Fault { kind: :wrong_ref_count, slot, message, suspects: [cell] }
+    fault = Fault {
+      kind: :wrong_ref_count,
+      slot,
+      message,
+      field: proof_only(rule.field),
+      suspects: [cell],
+    }
+
     number = if stored < found.count {
       accused.report(fault, found.trail, edit faults)
     } else {
@@ -70,6 +103,7 @@ fn incoming_links(
 ) -> List<Incoming> {
   claim never panics
   claim result.size == survey.structure.links.size
+  claim every slot in 0..result.size { result[slot].count == rule.true_count(survey, slot) }
   claim every found in result {
     accused.cover(found.trail)
       and if found.leak is some(leak) {
@@ -78,8 +112,11 @@ fn incoming_links(
   }
 
   var incoming = List.filled(survey.structure.links.size, Incoming {})
-  for at, target in survey.graph_of(rule.links).targets {
-    invariant every found in incoming { found.count <= at }
+  targets = survey.graph_of(rule.links).targets
+  for at, target in targets {
+    invariant every slot in 0..incoming.size {
+      incoming[slot].count == targets[..at].count(each => each == slot)
+    }
 
     incoming[target].count += 1
   }

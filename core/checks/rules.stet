@@ -10,6 +10,7 @@ import ./ownership
 import ./paths { Meeting }
 import ./ref_counts { RefCount }
 import ./totals { Total }
+import ./truths { totals_are_reported }
 import ../faults { Faults }
 import ./heads { Records, suspect_empty_heads }
 import ./leftovers
@@ -46,22 +47,13 @@ pub fn Rules.fit(self, structure: Structure) -> Bool {
     and (@orderings.all(rule => rule.fits(structure)))
 }
 
-// Whether a total's own amounts are given, and aren't themselves the totals or counts of a rule.
-pub spec fn Rules.trust_amounts(self, total: Total) -> Bool {
-  (every rule in @totals { rule.field != total.own })
-    and (every rule in @counts { rule.field != total.own })
-    and every rule in @ref_counts { rule.field != total.own }
-}
-
 // A fault can only be a consequence of an earlier one, so the checks go from the deepest kind of
 // damage to the shallowest.
 pub fn Rules.check(self, survey: Survey) -> Faults {
   require @fit(survey.structure)
   claim never panics
   claim result.are_about(survey.structure)
-  claim every rule in @totals {
-    if @trust_amounts(rule) { rule.is_reported(survey, result) }
-  }
+  claim totals_are_reported(@caches(), survey, result)
 
   var faults = Faults(survey.structure)
   free_slots.check_contested(survey, edit faults)
@@ -81,7 +73,14 @@ pub fn Rules.check(self, survey: Survey) -> Faults {
   faults
 }
 
-fn Rules.caches(self) -> List<Cache> {
+pub fn Rules.caches(self) -> List<Cache> {
+  claim result.size == @totals.size + @counts.size + @ref_counts.size
+  claim every at, rule in @totals { result[at] == :total(rule) }
+  claim every at, rule in @counts { result[@totals.size + at] == :count(rule) }
+  claim every at, rule in @ref_counts {
+    result[@totals.size + @counts.size + at] == :ref_count(rule)
+  }
+
   @totals.map(rule => Cache.total(rule))
     + @counts.map(rule => Cache.count(rule))
     + @ref_counts.map(rule => Cache.ref_count(rule))
@@ -122,9 +121,7 @@ fn Rules.check_losses_and_values(self, survey: Survey, is_from_use: [Bool], edit
   require is_from_use.size == survey.structure.links.size
   proved require @fit(survey.structure) and faults.are_about(survey.structure)
   claim never panics
-  claim every rule in @totals {
-    if @trust_amounts(rule) { rule.is_reported(survey, faults) }
-  }
+  claim totals_are_reported(@caches(), survey, faults)
 
   leaks.check_leaks(survey, @answers, @rings, @tails, @counts, is_from_use, edit faults)
   leaks.check_unlisted(survey, edit faults)

@@ -1,5 +1,5 @@
 // Checks the totals that each slot caches of its subtree, such as sizes and heights.
-import ../corrections { Correction, Corrections, are_among, worked_out_from }
+import ../corrections { Correction, Corrections, are_among, are_blamed, corrected, worked_out_from }
 import ../edges { is_above }
 import ../faults { Fault, Faults }
 import ../structure { Cell, Structure }
@@ -31,21 +31,26 @@ pub fn Total.fits(self, structure: Structure) -> Bool {
 // An inherited error has the position of the child that it came from.
 type Verdict = right | inherited(Size) | wrong
 
-// The totals that the slots should have, for claims to speak of. It only speaks for the slots that
-// it gives a height. Those can be any that don't lead to a cycle, or to a total that overflows.
-pub data Truth { totals: List<i128>, heights: List<Size?> }
+// The totals that the slots should have, and the own amounts that those come from, for claims to
+// speak of. It only speaks for the slots that it gives a height. Those can be any that don't lead
+// to a cycle, or to a total that overflows.
+pub data Truth { totals: List<i128>, amounts: List<i128>, heights: List<Size?> }
 
 pub spec fn Truth.knows(self, slot: Size) -> Bool { @heights.get(slot) is some(some(_)) }
 
 pub spec fn Truth.total(self, slot: Size) -> Int { @totals.get(slot) else 0 }
 
-// Whether each total comes from those of the slot's children, which are lower than it.
+pub spec fn Truth.amount(self, slot: Size) -> Int { @amounts.get(slot) else 0 }
+
+// Whether each total comes from the slot's amount and the totals of its children, which are lower
+// than it.
 pub spec fn Total.has_truth(self, survey: Survey, truth: Truth) -> Bool {
   truth.heights.size == survey.structure.links.size and every slot in 0..truth.heights.size {
     if truth.knows(slot) {
       children = survey.children(slot, @children)
       (every child in children { is_above(slot, child, truth.heights) })
-        and truth.total(slot) == @made_from(survey, slot, children.map(child => truth.total(child)))
+        and truth.total(slot)
+          == exact(@combine, truth.amount(slot), children.map(child => truth.total(child)))
     }
   }
 }
@@ -57,33 +62,45 @@ pub spec fn Total.is_wrong(self, survey: Survey, truth: Truth, slot: Size) -> Bo
     and @cached(survey, slot) != truth.total(slot)
 }
 
-// Whether a slot's cached total is just what those of its children give. If it's wrong even so,
-// then that's only because a child's is wrong.
-pub spec fn Total.follows_children(self, survey: Survey, slot: Size) -> Bool {
-  @cached(survey, slot) == @made_from(
-    survey,
-    slot,
-    survey.children(slot, @children).map(child => @cached(survey, child)),
-  )
+// Whether a slot's cached total is just what those of its children give, with either its true
+// amount or its cached one. If it's wrong even so, then that's only because one of those is wrong.
+pub spec fn Total.follows_parts(self, survey: Survey, slot: Size, amount: Int) -> Bool {
+  totals = survey.children(slot, @children).map(child => @cached(survey, child))
+  @cached(survey, slot) == exact(@combine, amount, totals)
+    or @cached(survey, slot) == exact(@combine, @cached_amount(survey, slot), totals)
 }
 
 spec fn Total.cached(self, survey: Survey, slot: Size) -> Int {
   survey.structure.number_at(slot, @field)
 }
 
-spec fn Total.made_from(self, survey: Survey, slot: Size, totals: [Int]) -> Int {
-  exact(@combine, if @own is some(own) { survey.structure.number_at(slot, own) } else { 1 }, totals)
+pub spec fn Total.cached_amount(self, survey: Survey, slot: Size) -> Int {
+  if @own is some(own) { survey.structure.number_at(slot, own) } else { 1 }
 }
 
-// Whether each wrong total is a fault, and has a known cause if it follows from its children's.
-pub spec fn Total.is_reported(self, survey: Survey, faults: Faults) -> Bool {
-  every truth: Truth {
-    if @has_truth(survey, truth) {
-      every slot in 0..survey.structure.links.size {
-        if @is_wrong(survey, truth, slot) {
-          faults.have(:wrong_total, slot, @follows_children(survey, slot))
-        }
-      }
+// Whether the truth's amounts are the cached ones, with these corrections.
+pub spec fn Total.goes_by(self, survey: Survey, truth: Truth, amounts: Corrections) -> Bool {
+  every slot in 0..survey.structure.links.size {
+    if truth.knows(slot) {
+      truth.amount(slot) == corrected(amounts, slot, @cached_amount(survey, slot))
+    }
+  }
+}
+
+// Whether each wrong total is a fault, and has a known cause if it follows from its parts.
+pub spec fn Total.is_reported(self, survey: Survey, truth: Truth, faults: Faults) -> Bool {
+  every slot in 0..survey.structure.links.size {
+    if @is_wrong(survey, truth, slot) {
+      faults.have(:wrong_total, slot, @follows_parts(survey, slot, truth.amount(slot)))
+    }
+  }
+}
+
+// Whether the cached totals are the true ones, with these corrections.
+pub spec fn Total.is_mended(self, survey: Survey, truth: Truth, totals: Corrections) -> Bool {
+  every slot in 0..survey.structure.links.size {
+    if truth.knows(slot) and survey.keeps_number(slot, @field) {
+      corrected(totals, slot, @cached(survey, slot)) == truth.total(slot)
     }
   }
 }
@@ -123,8 +140,9 @@ spec fn Progress.fits(self, survey: Survey, rule: Total, faults: Faults) -> Bool
     and @first_slot == pool.first
     and @true_totals.size == pool.size
     and are_among(@corrections, faults)
+    and are_blamed(@corrections, rule.field, faults)
     and every slot in pool.first..pool.first + pool.size {
-      @total(slot) == rule.cached(survey, slot) or @corrections.has(slot)
+      @total(slot) == corrected(@corrections, slot, rule.cached(survey, slot))
     }
 }
 
@@ -142,7 +160,11 @@ spec fn Progress.agrees(
       if done.has(slot) {
         @total(slot) == truth.total(slot)
           and (rule.cached(survey, slot) == truth.total(slot)
-            or faults.have(:wrong_total, slot, rule.follows_children(survey, slot)))
+            or faults.have(
+              :wrong_total,
+              slot,
+              rule.follows_parts(survey, slot, truth.amount(slot)),
+            ))
       } else {
         @total(slot) == rule.cached(survey, slot)
       }
@@ -150,8 +172,7 @@ spec fn Progress.agrees(
   }
 }
 
-// `amounts` corrects the slots' own amounts, where another rule has found those wrong. The claims
-// on what's reported leave that case out.
+// `amounts` corrects the slots' own amounts, where another rule has found those wrong.
 internal fn check_total(
   survey: Survey,
   rule: Total,
@@ -161,13 +182,19 @@ internal fn check_total(
 ) -> Corrections {
   proved require faults.are_about(survey.structure) and accused.fits(faults)
   proved require rule.fits(survey.structure) and are_among(amounts, faults)
+  proved require rule.own is not none or amounts.is_empty()
   claim never panics
   claim faults.keep(old faults.all) and are_among(result, faults)
-  claim if amounts.is_empty() { rule.is_reported(survey, faults) }
+  claim are_blamed(result, rule.field, faults)
+  claim every truth: Truth {
+    if rule.has_truth(survey, truth) and rule.goes_by(survey, truth, amounts) {
+      rule.is_reported(survey, truth, faults) and rule.is_mended(survey, truth, result)
+    }
+  }
 
   // A right total is never reported.
   claim every truth: Truth {
-    if amounts.is_empty() and rule.has_truth(survey, truth) {
+    if rule.has_truth(survey, truth) and rule.goes_by(survey, truth, amounts) {
       rule.are_all_wrong(survey, truth, faults, old faults.all.size)
     }
   }
@@ -186,7 +213,7 @@ internal fn check_total(
 
   for at, slot in order {
     invariant every truth: Truth {
-      if amounts.is_empty() and rule.has_truth(survey, truth) {
+      if rule.has_truth(survey, truth) and rule.goes_by(survey, truth, amounts) {
         progress.agrees(survey, rule, truth, order[..at], faults)
       }
     }
@@ -195,7 +222,9 @@ internal fn check_total(
 
     // The children came earlier, so what was worked out for them is true.
     prove every truth: Truth {
-      if amounts.is_empty() and rule.has_truth(survey, truth) and truth.knows(slot) {
+      if rule.has_truth(survey, truth)
+          and rule.goes_by(survey, truth, amounts)
+          and truth.knows(slot) {
         children.map(child => progress.total(child)) == children.map(child => truth.total(child))
       }
     }
@@ -222,25 +251,29 @@ fn check_slot(
     and children == survey.children(slot, rule.children)
   proved require every child in children { survey.structure.has_field(child, rule.field) }
   proved require (amount?.fault else -1) < faults.all.size
+  proved require rule.own is not none or amount is none
 
-  spec should_be = rule.made_from(survey, slot, children.map(child => (old progress).total(child)))
+  spec own_amount = amount?.value else rule.cached_amount(survey, slot)
+  spec should_be =
+    exact(rule.combine, own_amount, children.map(child => (old progress).total(child)))
   spec is_wrong = rule.cached(survey, slot) != should_be
   claim never panics
   claim faults.keep(old faults.all) and progress.fits(survey, rule, faults)
-  claim if amount is none { faults.all.size == old faults.all.size + Int(is_wrong) }
-  claim if amount is none and is_wrong { faults.all[faults.all.size - 1].slot == slot }
-  claim if amount is none and is_wrong {
-    faults.have(:wrong_total, slot, rule.follows_children(survey, slot))
+  claim faults.all.size == old faults.all.size + Int(is_wrong)
+  claim if is_wrong { faults.all[faults.all.size - 1].slot == slot }
+  claim if is_wrong {
+    faults.have(:wrong_total, slot, rule.follows_parts(survey, slot, own_amount))
   }
 
   claim every other: Size {
-    amount is not none
-      or progress.total(other)
-        == if other == slot and is_wrong and fits(should_be) {
-          should_be
-        } else {
-          (old progress).total(other)
-        }
+    progress.total(other)
+      == if other != slot or not is_wrong {
+        (old progress).total(other)
+      } else if fits(should_be) {
+        should_be
+      } else {
+        rule.cached(survey, slot)
+      }
   }
 
   structure = survey.structure
@@ -267,9 +300,10 @@ fn check_slot(
   if verdict == :right { return }
 
   expected = combined(rule.combine, own, progress.actual)
-  if expected is some(total) { progress.true_totals[slot - progress.first_slot] = total }
+  value = expected else stored
+  progress.true_totals[slot - progress.first_slot] = value
   message = "{structure.place(cell)} is {stored}, but {correction(expected)}"
-  var fault = Fault { kind: :wrong_total, slot, message }
+  var fault = Fault { kind: :wrong_total, slot, message, field: proof_only(rule.field) }
   number = if verdict is :inherited(position) {
     child = children[position]
     fault.message.add(worked_out_from(Cell { slot: child, field: rule.field }, structure))
@@ -293,7 +327,7 @@ fn check_slot(
     accused.report(fault, accused.trail(slot, rule.children), edit faults)
   }
 
-  progress.corrections[slot] = Correction { value: expected else stored, fault: number }
+  progress.corrections[slot] = Correction { value, fault: number }
 }
 
 pub fn correction(expected: i128?) -> Text {
