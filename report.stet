@@ -67,6 +67,7 @@ internal fn Report.new(take survey: Survey, found: Faults) -> Report {
       findings[i].is_within(survey) and findings[i].is_for(groups[i], found, survey.structure)
     }
 
+    // Each finding has as many faults as its group.
     invariant findings.sum(finding => 1 + finding.consequences.size)
       == groups[..at].sum(done => 1 + done.consequences.size)
 

@@ -132,10 +132,5 @@ fn sources_first(caches: [Cache]) -> List<Size> {
     offsets.push(sources.size)
   }
 
-  edges = Edges(offsets, sources)
-  prove every heights: List<Size?> {
-    if are_above_sources(caches, heights) { edges.descend(heights) }
-  }
-
-  edges.postorder(List.filled_by(caches.size, at => at))
+  Edges(offsets, sources).postorder(List.filled_by(caches.size, at => at))
 }

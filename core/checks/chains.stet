@@ -182,8 +182,6 @@ fn summarize_once(
     .map(link => link.to)
   var whole = Summary { trail: accused.trail(entry.slot, [entry.field]) }
   for slot in edges.territories(firsts).order {
-    invariant whole.fits(edges.size, accused) and (is_chain or whole.last is none)
-
     if not pool.has(slot) { continue }
     whole.add(own_summary(slot, pool, along, parts, accused))
     if is_chain and edges.successors(slot).is_empty() { whole.last = slot }

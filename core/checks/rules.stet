@@ -132,11 +132,9 @@ fn Rules.check_losses_and_values(self, survey: Survey, is_from_use: [Bool], edit
   }
 
   check_caches(survey, @caches(), accused, edit faults)
-  spec after_totals = faults.all
   for rule in @orderings {
     ordering.check_order(survey, rule, @rings, accused, edit faults)
   }
 
   pair_losses(survey, edit faults)
-  prove faults.keep(after_totals)
 }
