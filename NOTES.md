@@ -68,6 +68,7 @@ None.
 - If an ordered ring may start at any slot, and several of its links are out of order, the one
   that's let off is one that no change to a single key could mend, if there's such a link. Ties go to
   the link into the lowest index. Each `ordered` rule lets off its own link.
+- A ring that's cut has no link let off, so the one that closed it may be reported as out of order.
 - In a search tree that has a cycle, the keys under a link are all those that it leads to.
 - A `count` whose entry is a free link of a slot in use has to be 0, since that link is a leftover.
 - `mirror` doesn't count repeats in a list, and lets a slot mirror itself.

@@ -87,6 +87,21 @@ fn inspect_graph(nodes: Int) -> Report {
   snapshot.inspect()
 }
 
+// The timers make one ring, which starts in the middle of the array. `step` is how much later each
+// is due than the one before.
+fn inspect_timers(step: Int) -> Report {
+  half = size / 2
+  var snapshot = Snapshot("wheel")
+  pool = snapshot.pool("timer", size)
+  snapshot.all_in_use(pool)
+  head = snapshot.link(header, "head", :refers, pool, _ => half)
+  next = snapshot.link(pool, "next", :refers, pool, at => (at + 1) % size)
+  snapshot.ring(next)
+  snapshot.tail(snapshot.link(header, "tail", :refers, pool, _ => half - 1), head, next)
+  snapshot.ordered(snapshot.number(pool, "due", at => (at + half) % size * step), [next])
+  snapshot.inspect()
+}
+
 // Every list has run into the same long chain.
 fn inspect_merged_lists() -> Report {
   var snapshot = Snapshot("lists")
@@ -178,6 +193,9 @@ fn main() {
 
   run("shared graph", count => count == 0, () => inspect_graph(size))
   run("shared graph, miscounted", count => count == 1, () => inspect_graph(size + 1))
+
+  run("sorted ring", count => count == 0, () => inspect_timers(1))
+  run("reversed ring", count => count > 0, () => inspect_timers(-1))
 
   run("long queue", count => count == 0, () => inspect_queues(0, chained: true))
   run("its head emptied", count => count == 1, () => inspect_queues(-1, chained: true))
