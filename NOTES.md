@@ -59,15 +59,15 @@ None.
   leftover, so a bad link that explains no other leak is preferred to it.
 - Damage to a free list only clears an empty head if the free list's count is short of every slot
   that was lost.
-- A ring's wrong tail suspects the head too, which may have moved round the ring. If a ring is so
-  broken that no slot leads to its head's, then its tail is judged as a chain's is. If several do,
-  the tail may be any of them.
+- A ring's tail that's the wrong slot in use suspects the head too, which may have moved round the
+  ring. If a ring is so broken that no slot leads to its head's, then its tail is judged as a
+  chain's is. If several do, the tail may be any of them.
 - Rings that own and have a slot in common count as one ring, which may have one owner.
 - If several slots of an ordered ring are owned from outside, its first is the one whose owner is
   nearest to a root. Ties go by the order in which pools, slots and fields were declared.
 - If an ordered ring may start at any slot, and several of its links are out of order, the one
-  that's let off is one that no change to a single key could mend, if there's such a link. Ties go to
-  the link into the lowest index. Each `ordered` rule lets off its own link.
+  that's let off is one that no change to a single key could mend, if there's such a link. Ties go
+  to the link into the lowest index. Each `ordered` rule lets off its own link.
 - A ring that's cut has no link let off, so the one that closed it may be reported as out of order.
 - In a search tree that has a cycle, the keys under a link are all those that it leads to.
 - A `count` whose entry is a free link of a slot in use has to be 0, since that link is a leftover.
