@@ -109,6 +109,7 @@ pub proof fn right_amounts_are_enough(
   truth: Truth,
   doubted: Set<Cell>,
 ) {
+  require caches.size <= 1 << 48  // That's true of any list that code holds.
   require totals_are_reported(caches, survey, faults)
   require caches.get(at) == :total(rule) and rule.has_truth(survey, truth)
   require Truths { of_rules: [], heights: [], doubted }.allow(faults.all)
@@ -130,5 +131,12 @@ pub proof fn right_amounts_are_enough(
     doubted,
   }
 
+  // The other rules' truths know no slots, so they hold whatever those rules are.
+  prove every other in 0..caches.size {
+    truths.of(other) == if other == at { truth } else { blank }
+  }
+
+  prove every slot: Size { not blank.knows(slot) }
+  prove are_above_sources(caches, truths.heights)
   prove truths.hold(caches, survey) and truths.allow(faults.all)
 }
