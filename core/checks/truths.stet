@@ -136,7 +136,5 @@ pub proof fn right_amounts_are_enough(
     truths.of(other) == if other == at { truth } else { blank }
   }
 
-  prove every slot: Size { not blank.knows(slot) }
-  prove are_above_sources(caches, truths.heights)
   prove truths.hold(caches, survey) and truths.allow(faults.all)
 }
