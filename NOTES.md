@@ -14,6 +14,10 @@ None.
 6. My accessors are only called with indexes that are in their array.
 7. What a lost slot's old free-list link holds never keeps the emptied head or root that lost it
    from being suspected.
+8. Balance is judged by the tree as it really is: no cached height or factor can hide an imbalance,
+   or make one up.
+9. One changed color in a sound red-black tree with no sharing gives at most one finding, which
+   suspects that color.
 
 ## Other rules
 - The earliest damage is the fault that starts a chain of faults. Faults in links come before faults
@@ -70,12 +74,34 @@ None.
   to the link into the lowest index. Each `ordered` rule lets off its own link.
 - A ring that's cut has no link let off, so the one that closed it may be reported as out of order.
 - In a search tree that has a cycle, the keys under a link are all those that it leads to.
+- The rules of balance are `height_balanced`, `red_black` and `b_tree`. A fault of theirs that's
+  measured through a link that another check suspects goes in that link's finding, or in the first
+  if there are several. So does one through a link that refers to a leaked slot.
+- A height, a factor, a count of black slots or a depth of leaves is measured through every link
+  under its slot. A red child or a pair of keys is measured through the links between the two slots,
+  and a red root through the link that keeps it in use.
+- A cycle along a balanced tree's links is a `cycle` if they all own and none is a `ring`, and
+  otherwise a `tree_cycle`. The colors and the keys of a slot that leads to one are still judged.
+- A slot that's out of balance suspects both of its links. So does one whose sides have unequally
+  many black slots, unless changing a child's color would even them.
+- A fault's counts of black slots leave out its own slot.
+- A leak that nothing else explains is put down to an empty link on the side that a rule of balance
+  finds too short, or to a B-tree's list that has too few children.
+- In a B-tree's list, the index for "no slot" isn't a child, and has no position. A child that's out
+  of range, stale or not in use has no keys or leaves under it.
+- If a B-tree's slot has the wrong number of children, its own keys aren't compared with those under
+  it, since there's no telling which go where. Its ancestors' keys still are.
+- Of the keys under a B-tree's child, only the least and the greatest are reported against the keys
+  on either side. A link that closes a cycle isn't followed for them.
+- A B-tree's root that only has too few keys because a suspected link leads to it goes in that
+  link's finding.
 - A `count` whose entry is a free link of a slot in use has to be 0, since that link is a leftover.
 - `mirror` doesn't count repeats in a list, and lets a slot mirror itself.
 - A `key` that is or holds a NaN comes after all others. Two such keys have no sure order.
-- A drawing has at most 12 slots, and lists at most 4 good and 4 bad links of a field.
+- A drawing has at most 12 slots, and lists at most 4 good and 4 bad links of a field, and the first
+  8 keys of a list.
 - Reports go by names, so the header and each pool need different ones, and so do a pool's fields.
   A repeated name panics, and so does asking for the classes of a pool that wasn't declared.
 - A field from another snapshot is of another kind if its role differs, or the name or position of
-  one of its pools, or if just one of the two is a list or a `key`. Handles and indexes aren't told
-  apart, and nor are pools with and without generations.
+  one of its pools, or if just one of the two is a list, a `color`, a `key` or a `key_list`. Handles
+  and indexes aren't told apart, and nor are pools with and without generations.
