@@ -11,6 +11,7 @@ pub module
 import printf
 import ./core/checks/back_links { Agreement, Answer }
 import ./core/checks/chains { Count, Tail }
+import ./core/checks/heights { HeightBalance }
 import ./core/checks/ordering { Ordering }
 import ./core/checks/paths { Meeting }
 import ./core/checks/ref_counts { RefCount }
@@ -401,6 +402,14 @@ pub fn Snapshot.search_tree(
   })
 }
 
+// The heights of each slot's two sides differ by at most 1, as in an AVL tree. A side's height is
+// the number of slots on its longest way down.
+pub fn Snapshot.height_balanced(edit self, left: LinkField, right: LinkField) {
+  @need_own([left, right])
+  need_sides(left.from, left, right)
+  @rules.balances.push_unique(:by_height(HeightBalance { left: left.id, right: right.id }))
+}
+
 // Checks everything that was declared.
 pub fn Snapshot.inspect(take self) -> Report {
   claim never panics
@@ -543,6 +552,14 @@ fn need_within(pool: Pool, fields: [LinkField]) {
   }
 
   need_in_use(fields)
+}
+
+fn need_sides(pool: Pool, left: LinkField, right: LinkField) {
+  if left == right or left.is_list or right.is_list {
+    panic("a binary tree has two different single links")
+  }
+
+  need_within(pool, [left, right])
 }
 
 fn need_opposite(back: LinkField, forward: LinkField) {

@@ -2,7 +2,7 @@
 import ./census { Census, take_census }
 import ./descent
 import ./edges { Edges, divides_up }
-import ./structure { Link, Role, Structure, header_slot }
+import ./structure { Cell, Link, Role, Structure, header_slot }
 import ./walk { Walk }
 
 pub type Survey { pub readonly structure: Structure, pub readonly census: Census }
@@ -152,6 +152,12 @@ spec fn Survey.are_targets(self, slots: [Size], fields: [Size]) -> Bool {
 // Whether both ends of a link are in use, or else both are on a free list, as its role says.
 pub fn Survey.is_current(self, slot: Size, link: Link) -> Bool {
   @holders(link.role).has(slot) and @holders(link.role).has(link.to)
+}
+
+// Returns the slot that a cell with a single link leads to, if that link is current.
+pub fn Survey.child(self, cell: Cell) -> Size? {
+  link = try @structure.links_in(cell).first()
+  if @is_current(cell.slot, link) { link.to } else { none }
 }
 
 pub fn Survey.slots_where(self, is_wanted: fn(Size) -> Bool) -> List<Size> {

@@ -12,3 +12,10 @@ pub fn outline(report: Report) -> List<Text> {
 pub fn consequences(report: Report) -> List<Text> {
   report.findings[0].consequences.map(fault => "{fault.kind.name} at {fault.slot}")
 }
+
+// Returns the message of each fault, with each cause before its consequences.
+pub fn messages(report: Report) -> List<Text> {
+  report.findings
+    .flat_map(finding => [finding.cause] + finding.consequences)
+    .map(fault => fault.message)
+}

@@ -10,6 +10,7 @@ import ./ownership
 import ./paths { Meeting }
 import ./ref_counts { RefCount }
 import ./totals { Total }
+import ./trees { Balance, check_balances }
 import ./truths { totals_are_reported }
 import ../faults { Faults }
 import ./heads { Records, suspect_empty_heads }
@@ -31,6 +32,7 @@ pub data Rules {
   tails: List<Tail> = [],
   ref_counts: List<RefCount> = [],
   orderings: List<Ordering> = [],
+  balances: List<Balance> = [],
 }
 
 // Whether each rule is about fields that the structure has, of the kinds that its check reads.
@@ -45,6 +47,7 @@ pub fn Rules.fit(self, structure: Structure) -> Bool {
     and (@tails.all(rule => rule.fits(structure)))
     and (@ref_counts.all(rule => rule.fits(structure)))
     and (@orderings.all(rule => rule.fits(structure)))
+    and (@balances.all(rule => rule.fits(structure)))
 }
 
 // A fault can only be a consequence of an earlier one, so the checks go from the deepest kind of
@@ -70,6 +73,7 @@ pub fn Rules.check(self, survey: Survey) -> Faults {
   records = @records(survey)
   @check_losses_and_values(survey, @lost_from_use(survey, records, faults), edit faults)
   suspect_empty_heads(survey, records, edit faults)
+  check_balances(survey, @balances, edit faults)
   faults
 }
 

@@ -1,0 +1,70 @@
+// Checks that a tree is balanced by height, as an AVL tree is. It goes by the links alone, and
+// reads no cached height.
+import ../blame { Blame, earliest, report }
+import ../faults { Fault, Faults }
+import ../structure { Cell, Structure }
+import ../survey { Survey }
+
+pub data HeightBalance { left: Size, right: Size }
+
+pub fn HeightBalance.fits(self, structure: Structure) -> Bool {
+  structure.leads_to(@left, @left) and structure.leads_to(@right, @left)
+}
+
+// What's known to be wrong in a subtree. Each part is the number of a fault.
+data Damage {
+  link: Size? = none,  // The first that any of its links is suspected for.
+  imbalance: Size? = none,
+}
+
+pub fn check_heights(survey: Survey, rule: HeightBalance, blame: Blame, edit faults: Faults) {
+  structure = survey.structure
+  fields: [Size] = [rule.left, rule.right]
+  order = survey.children_first(survey.graph_of(fields), fields, rule.left)
+  heights = measure(survey, rule, order)
+  var damages = List.filled(heights.size, Damage {})
+  for slot in order {
+    (left, right) = (Cell { slot, field: rule.left }, Cell { slot, field: rule.right })
+    left_height = height_under(survey, left, heights) else continue
+    right_height = height_under(survey, right, heights) else continue
+    (short, tall) = if left_height < right_height { (left, right) } else { (right, left) }
+    in_short = damage_under(survey, short, damages, blame)
+    in_tall = damage_under(survey, tall, damages, blame)
+    var damage = Damage {
+      link: earliest(in_short.link, in_tall.link),
+      imbalance: in_tall.imbalance else in_short.imbalance,
+    }
+
+    if (right_height - left_height).abs() > 1 {
+      first = "{structure.fields[rule.left].name} has height {left_height}"
+      second = "{structure.fields[rule.right].name} has height {right_height}"
+      message = "{structure.name(slot)} is out of balance: its {first}, and its {second}"
+      fault = Fault { kind: :out_of_balance, slot, message, suspects: [left, right] }
+      damage.imbalance = report(fault, damage.link else in_tall.imbalance, edit faults)
+    }
+
+    damages[slot] = damage
+  }
+}
+
+// Returns the number of slots on the longest way down from each of `order`, unless it leads to a
+// cycle.
+fn measure(survey: Survey, rule: HeightBalance, order: [Size]) -> List<Size?> {
+  var heights = List<Size?>.filled(survey.structure.links.size, none)
+  for slot in order {
+    left = height_under(survey, Cell { slot, field: rule.left }, heights) else continue
+    right = height_under(survey, Cell { slot, field: rule.right }, heights) else continue
+    heights[slot] = max(left, right) + 1
+  }
+
+  heights
+}
+
+fn height_under(survey: Survey, link: Cell, heights: [Size?]) -> Size? {
+  if survey.child(link) is some(child) { heights[child] } else { 0 }
+}
+
+fn damage_under(survey: Survey, link: Cell, damages: [Damage], blame: Blame) -> Damage {
+  below = if survey.child(link) is some(child) { damages[child] } else { Damage {} }
+  Damage { ..below, link: earliest(blame.of(link), below.link) }
+}

@@ -1,0 +1,123 @@
+import inspector { Report, Role, Snapshot, header }
+import ./helpers { consequences, messages, outline }
+
+// As it stands, it's the ticket's small tree. A column that's empty isn't declared.
+data Tree {
+  root: Int = 1,
+  left: List<Int> = [-1, 0, -1, -1],
+  right: List<Int> = [-1, 2, 3, -1],
+  role: Role = :owns,
+  height: List<Int> = [],
+  parent: List<Int> = [],
+}
+
+fn chain(size: Size) -> Tree {
+  right = List.filled_by(size, at => if at + 1 < size { at + 1 } else { -1 })
+  Tree { root: 0, left: List.filled(size, -1), right }
+}
+
+fn Tree.inspect(self) -> Report {
+  var snapshot = Snapshot("tree")
+  nodes = snapshot.pool("node", @left.size, null: -1)
+  snapshot.link(header, "root", @role, nodes, _ => @root)
+  left = snapshot.link(nodes, "left", @role, nodes, at => @left[at])
+  right = snapshot.link(nodes, "right", @role, nodes, at => @right[at])
+  snapshot.height_balanced(left, right)
+  if not @height.is_empty() {
+    snapshot.total(snapshot.number(nodes, "height", at => @height[at]), [left, right], :height)
+  }
+
+  if not @parent.is_empty() {
+    snapshot.mirror(snapshot.link(nodes, "parent", :refers, nodes, at => @parent[at]), [
+      left,
+      right,
+    ])
+  }
+
+  snapshot.inspect()
+}
+
+test "sides may differ by 1" { expect Tree {}.inspect().is_sound() }
+
+test "a slot whose taller side holds an imbalance is a consequence of it" {
+  report = chain(4).inspect()
+  expect outline(report) == ["out_of_balance at node[1]: node[1].left or node[1].right"]
+  expect messages(report) == [
+    "node[1] is out of balance: its left has height 0, and its right has height 2",
+    "node[0] is out of balance: its left has height 0, and its right has height 3",
+  ]
+}
+
+test "an imbalance is a consequence of one that's further down than its child" {
+  report =
+    Tree { root: 0, left: [-1, 5, -1, -1, -1, 6, -1], right: [1, 2, 3, 4, -1, -1, -1] }.inspect()
+  expect outline(report) == ["out_of_balance at node[2]: node[2].left or node[2].right"]
+  expect consequences(report) == ["out_of_balance at node[0]"]
+}
+
+test "an imbalance on the shorter side explains nothing" {
+  // The left is a chain of three, and the right a balanced tree of height 5 whose slots are shared.
+  tree = Tree {
+    root: 0,
+    left: [1, 2, 3, -1, 5, 6, 7, 8, -1],
+    right: [4, -1, -1, -1, 5, 6, 7, 8, -1],
+    role: :shares,
+  }
+
+  expect tree.inspect().findings.map(finding => "{finding.cause.slot}") == ["node[1]", "node[0]"]
+}
+
+test "an imbalance that's measured through a bad link goes in that link's finding" {
+  report = Tree { left: [-1, 99, -1, -1] }.inspect()
+  expect outline(report) == ["out_of_range at node[1]: node[1].left"]
+  expect consequences(report) == ["leaked at node[0]", "out_of_balance at node[1]"]
+}
+
+test "so does one that's measured through a link that only a back link shows to be cut" {
+  report = Tree { left: [-1, -1, -1, -1], parent: [1, -1, 1, 2] }.inspect()
+  expect outline(report) == ["leaked at node[0]: node[1].left"]
+  expect consequences(report) == ["out_of_balance at node[1]"]
+}
+
+test "a bad link that an imbalance isn't measured through is another finding" {
+  report = Tree { ..chain(4), left: [99, -1, -1, -1] }.inspect()
+  expect outline(report) == [
+    "out_of_range at node[0]: node[0].left",
+    "out_of_balance at node[1]: node[1].left or node[1].right",
+  ]
+
+  expect consequences(report) == ["out_of_balance at node[0]"]
+}
+
+test "an imbalance from a link that refers to a leaked slot goes under the leak" {
+  var snapshot = Snapshot("index")
+  nodes = snapshot.pool("node", 4, null: -1)
+  snapshot.link_list(header, "all", :owns, nodes, _ => [1, 2, 3])
+  left = snapshot.link(nodes, "left", :refers, nodes, at => Tree {}.left[at])
+  right = snapshot.link(nodes, "right", :refers, nodes, at => Tree {}.right[at])
+  snapshot.height_balanced(left, right)
+  expect consequences(snapshot.inspect())
+    == ["dangling_link at node[1]", "out_of_balance at node[1]"]
+}
+
+test "cached heights can't hide an imbalance" {
+  report = Tree { ..chain(3), height: [2, 1, 1] }.inspect()
+  expect outline(report) == [
+    "wrong_total at node[1]: node[1].height",
+    "out_of_balance at node[0]: node[0].left or node[0].right",
+  ]
+
+  expect messages(report)[..2] == [
+    "node[1].height is 1, but should be 2",
+    "node[0].height is 2, but should be 3, as it was worked out from node[1].height",
+  ]
+}
+
+test "cached heights can't make an imbalance up" {
+  report = Tree { height: [5, 6, 2, 1] }.inspect()
+  expect outline(report) == ["wrong_total at node[0]: node[0].height"]
+  expect messages(report) == [
+    "node[0].height is 5, but should be 1",
+    "node[1].height is 6, but should be 3, as it was worked out from node[0].height",
+  ]
+}
