@@ -403,7 +403,8 @@ pub fn Snapshot.search_tree(
 }
 
 // The heights of each slot's two sides differ by at most 1, as in an AVL tree. A side's height is
-// the number of slots on its longest way down.
+// the number of slots on its longest way down. In this rule and the other rules of balance,
+// subtrees may be shared, but a cycle is a fault whatever the links' roles are.
 pub fn Snapshot.height_balanced(edit self, left: LinkField, right: LinkField) {
   @need_own([left, right])
   need_sides(left.from, left, right)

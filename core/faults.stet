@@ -24,6 +24,7 @@ pub type Kind =
   | wrong_ref_count     // A slot's count of the links that lead to it is wrong.
   | wrong_tail          // A link to the last slot of a chain leads somewhere else.
   | out_of_order        // Two keys are in the wrong order.
+  | tree_cycle          // A balanced tree's links lead back to a slot, which they needn't own.
   | out_of_balance      // The heights of a slot's two sides differ by more than 1.
 
 pub data Fault {

@@ -99,7 +99,45 @@ pub fn Model.breaches_of(self, rule: Rule) -> List<Breach> {
       before.all(other => @is_in_order(key, order, other, slot))
         and after.all(other => @is_in_order(key, order, slot, other))
     })
+    :height_balanced(left, right) => @height_breaches(left, right)
   }
+}
+
+fn Model.height_breaches(self, left: Size, right: Size) -> List<Breach> {
+  @cycle_breaches([left, right]) + breaches(:out_of_balance, @measurable([left, right]), slot => {
+    -1 <= @lean(slot, left, right) <= 1
+  })
+}
+
+// Returns the height of a slot's right side less that of its left.
+fn Model.lean(self, slot: Slot, left: Size, right: Size) -> Int {
+  heights =
+    [left, right].map(side => @ways_down(slot, side, [left, right]).map(way => way.size).max())
+  (heights[1] else 0) - (heights[0] else 0)
+}
+
+// Returns the slots on each way from a link down to an empty one.
+fn Model.ways_down(self, slot: Slot, side: Size, sides: [Size]) -> List<List<Slot>> {
+  [child] = @step(slot, [side]) else return [[]]
+  sides.flat_map(next => @ways_down(child, next, sides)).map(way => [child] + way)
+}
+
+// A cycle of links that all own breaks the rule of ownership instead, unless one is a ring's.
+fn Model.cycle_breaches(self, links: [Size]) -> List<Breach> {
+  if links.all(link => @world.links[link].role == :owns and not @world.rules.has(:ring(link))) {
+    return []
+  }
+
+  breaches(:tree_cycle, @holders(links[0]), slot => not @is_on_cycle(slot, links))
+}
+
+// Returns a tree's slots that lead to no cycle.
+fn Model.measurable(self, links: [Size]) -> List<Slot> {
+  @holders(links[0]).filter(slot => not @reach([slot], links).any(to => @is_on_cycle(to, links)))
+}
+
+fn Model.is_on_cycle(self, slot: Slot, links: [Size]) -> Bool {
+  @reach(@step(slot, links), links).has(slot)
 }
 
 fn breaches(kind: Kind, slots: [Slot], keeps_rule: fn(Slot) -> Bool) -> List<Breach> {

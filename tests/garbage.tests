@@ -24,6 +24,7 @@ type Rule =
   | ref_count(Pick)
   | ordered(Pick, Order)
   | search_tree(Pick, Pick)
+  | height_balanced(Pick, Pick)
 
 data Garbage {
   nodes: List<Node>,
@@ -91,6 +92,7 @@ fn Garbage.accepted(self, rule: Rule) -> worlds.Rule? {
     :search_tree(a, b) if a != b and single[a] and single[b] => {
       :search_tree(small, a, b, :increasing)
     }
+    :height_balanced(a, b) if a != b and single[a] and single[b] => :height_balanced(a, b)
     else => none
   }
 }

@@ -7,6 +7,7 @@ data Tree {
   left: List<Int> = [-1, 0, -1, -1],
   right: List<Int> = [-1, 2, 3, -1],
   role: Role = :owns,
+  is_all_in_use: Bool = false,
   height: List<Int> = [],
   parent: List<Int> = [],
 }
@@ -19,6 +20,7 @@ fn chain(size: Size) -> Tree {
 fn Tree.inspect(self) -> Report {
   var snapshot = Snapshot("tree")
   nodes = snapshot.pool("node", @left.size, null: -1)
+  if @is_all_in_use { snapshot.all_in_use(nodes) }
   snapshot.link(header, "root", @role, nodes, _ => @root)
   left = snapshot.link(nodes, "left", @role, nodes, at => @left[at])
   right = snapshot.link(nodes, "right", @role, nodes, at => @right[at])
@@ -120,4 +122,39 @@ test "cached heights can't make an imbalance up" {
     "node[0].height is 5, but should be 1",
     "node[1].height is 6, but should be 3, as it was worked out from node[0].height",
   ]
+}
+
+test "a cycle is a fault whatever the links' role, and nothing that leads to it has a height" {
+  (role, root) = (each(Role.owns, :shares, :refers), each(1, 2))
+  tree = if root == 1 {
+    Tree { right: [-1, 2, 3, 1] }
+  } else {
+    Tree { root, left: [-1, -1, 0, -1], right: [-1, 3, 1, 2] }
+  }
+
+  report = Tree { ..tree, role, is_all_in_use: role == :refers }.inspect()
+  kind = if role == :owns { "cycle" } else { "tree_cycle" }
+  expect outline(report) == ["{kind} at node[3]: node[3].right"]
+  expect consequences(report).is_empty()
+}
+
+test "a slot that doesn't lead to the cycle is still judged" {
+  tree = Tree { root: 0, left: [0, -1, -1, -1], right: [1, 2, 3, -1], role: :shares }
+  expect messages(tree.inspect()) == [
+    "node[0].left leads back to node[0], but a tree has no cycles",
+    "node[1] is out of balance: its left has height 0, and its right has height 2",
+  ]
+}
+
+test "the slots that a cycle's link has lost are in its finding" {
+  report = Tree { left: [-1, 1, -1, -1], role: :shares }.inspect()
+  expect outline(report) == ["tree_cycle at node[1]: node[1].left"]
+  expect consequences(report) == ["leaked at node[0]"]
+}
+
+test "a cycle through a suspected link goes in that link's finding, wherever it's entered" {
+  tree = Tree { root: 2, right: [-1, 2, 3, 1], parent: [1, -1, 1, 2], role: :shares }
+  report = tree.inspect()
+  expect outline(report) == ["wrong_back_link at node[3]: node[3].right or node[1].parent"]
+  expect consequences(report) == ["tree_cycle at node[1]"]
 }

@@ -43,7 +43,7 @@ test "each rule gets the model's verdict where all are kept, and where it alone 
 
   for runs in [kept, broken] {
     by_rule = runs.keys().group_by(run => run.0)
-    expect by_rule.size == 12 and by_rule.all((_, seeds) => seeds.size >= 10)
+    expect by_rule.size == 13 and by_rule.all((_, seeds) => seeds.size >= 10)
   }
 }
 
@@ -123,7 +123,7 @@ fn World.draw_rules(edit self, edit rng: Rng) -> List<Rule> {
   other = 1 + rng.below(@arrays.size - 1)
   holder = rng.below(@arrays.size)
   order = pick(Order.all, edit rng)
-  match rng.below(12) {
+  match rng.below(13) {
     0 => [:required(@link(holder, pool, edit rng))]
     1 => [:ring(@single(pool, pool, edit rng))]
     2 => [:mirror(@link(pool, other, edit rng), @some_links(other, pool, 1, edit rng))]
@@ -165,12 +165,19 @@ fn World.draw_rules(edit self, edit rng: Rng) -> List<Rule> {
       along = @some_links(pool, pool, 0, edit rng) + [next]
       [:ring(next), :ordered(@number(pool, edit rng), along, order)]
     }
-    else => {
-      left = @single(pool, pool, edit rng)
-      right = @add_links(pool, pool, draw_role(edit rng), false, edit rng)
+    11 => {
+      (left, right) = @sides(pool, edit rng)
       [:search_tree(@number(pool, edit rng), left, right, order)]
     }
+    else => {
+      (left, right) = @sides(pool, edit rng)
+      [:height_balanced(left, right)]
+    }
   }
+}
+
+fn World.sides(edit self, pool: Size, edit rng: Rng) -> (Size, Size) {
+  (@single(pool, pool, edit rng), @add_links(pool, pool, draw_role(edit rng), false, edit rng))
 }
 
 fn World.some_links(edit self, from: Size, to: Size, least: Size, edit rng: Rng) -> List<Size> {

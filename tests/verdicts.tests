@@ -92,7 +92,7 @@ fn comparison(kind: Kind) -> Comparison {
     :missing_link | :paths_differ | :wrong_count | :wrong_ref_count | :wrong_tail => :each_slot
     :out_of_balance => :each_slot
     :cycle | :second_owner | :freed_twice | :wrong_back_link => :any_slot
-    :wrong_total | :out_of_order => :any_slot
+    :wrong_total | :out_of_order | :tree_cycle => :any_slot
     :broken_ring => :no_false_alarm
   }
 }

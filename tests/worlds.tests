@@ -43,6 +43,7 @@ pub type Rule =
   | ref_count(Size, List<Size>)
   | ordered(Size, List<Size>, Order)
   | search_tree(Size, Size, Size, Order)
+  | height_balanced(Size, Size)
 
 pub fn pool_name(array: Size) -> Text { "pool{array}" }
 
@@ -104,6 +105,7 @@ fn Rule.declare(self, edit snapshot: Snapshot, links: [LinkField], numbers: [Num
     :search_tree(key, left, right, order) => {
       snapshot.search_tree(numbers[key], links[left], links[right], order)
     }
+    :height_balanced(left, right) => snapshot.height_balanced(links[left], links[right])
   }
 }
 

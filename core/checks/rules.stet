@@ -10,7 +10,7 @@ import ./ownership
 import ./paths { Meeting }
 import ./ref_counts { RefCount }
 import ./totals { Total }
-import ./trees { Balance, check_balances }
+import ./trees { Balance, check_balances, check_cycles }
 import ./truths { totals_are_reported }
 import ../faults { Faults }
 import ./heads { Records, suspect_empty_heads }
@@ -70,6 +70,7 @@ pub fn Rules.check(self, survey: Survey) -> Faults {
   for rule in @answers { back_links.check_answer(survey, rule, edit faults) }
   back_links.check_agreements(survey, @agreements, edit faults)
   for rule in @meetings { paths.check_meeting(survey, rule, edit faults) }
+  check_cycles(survey, @balances, @rings, edit faults)
   records = @records(survey)
   @check_losses_and_values(survey, @lost_from_use(survey, records, faults), edit faults)
   suspect_empty_heads(survey, records, edit faults)

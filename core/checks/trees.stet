@@ -1,7 +1,9 @@
 // The rules that a balanced tree keeps.
-import ../blame { Blame }
-import ../faults { Faults }
-import ../structure { Structure }
+import ../blame { Blame, earliest, report }
+import ../descent { children_first }
+import ../edges { Edges }
+import ../faults { Fault, Faults }
+import ../structure { Cell, Structure }
 import ../survey { Survey }
 import ./heights { HeightBalance, check_heights }
 
@@ -11,6 +13,93 @@ pub fn Balance.fits(self, structure: Structure) -> Bool {
   match self {
     :by_height(rule) => rule.fits(structure)
   }
+}
+
+fn Balance.links(self) -> List<Size> {
+  match self {
+    :by_height(rule) => [rule.left, rule.right]
+  }
+}
+
+// This is one of the checks of links, so that what's measured through a cycle is put down to it.
+pub fn check_cycles(survey: Survey, balances: [Balance], rings: [Size], edit faults: Faults) {
+  for fields in Set.of(balances.map(balance => balance.links().sorted())) {
+    // The check of ownership has found any cycle of links that all own.
+    if fields.any(field => survey.structure.link_type(field).0 != :owns or rings.has(field)) {
+      report_cycles(survey, fields, edit faults)
+    }
+  }
+}
+
+fn report_cycles(survey: Survey, fields: [Size], edit faults: Faults) {
+  structure = survey.structure
+  edges = survey.graph_of(fields)
+  closing = closing_links(survey, fields, edges)
+  if closing.is_empty() { return }
+
+  blame = Blame(survey, faults)
+  cycle_of = edges.cycles().start_of
+  suspected = suspected_cycles(survey, fields, cycle_of, blame)
+  for (cell, to) in closing {
+    // If the closing link is suspected already, the cycle is more evidence against it.
+    cause = if blame.of(cell) is none { suspected[cycle_of[to]] } else { none }
+    message = "{structure.place(cell)} leads back to {structure.name(to)}, but a tree has no cycles"
+    report(
+      Fault { kind: :tree_cycle, slot: cell.slot, message, suspects: [cell] },
+      cause,
+      edit faults,
+    )
+  }
+}
+
+// Returns each link that closes a cycle, with its target.
+fn closing_links(survey: Survey, fields: [Size], edges: Edges) -> List<(Cell, Size)> {
+  var is_done = List.filled(edges.size, false), closing = List<(Cell, Size)>()
+  for slot in children_first(edges, entries(survey, fields)) {
+    if edges.successors(slot).any(child => not is_done[child]) {
+      for link in survey.structure.links[slot] {
+        if fields.has(link.field) and survey.is_current(slot, link) and not is_done[link.to] {
+          closing.push((Cell { slot, field: link.field }, link.to))
+        }
+      }
+    }
+
+    is_done[slot] = true
+  }
+
+  closing
+}
+
+// Returns the slots in use. A cycle is entered at the first that's on it, so those that another
+// pool names come first, as the likeliest roots.
+fn entries(survey: Survey, fields: [Size]) -> List<Size> {
+  structure = survey.structure
+  var kept = List<Size>(), named = List<Size>()
+  for field, declared in structure.fields {
+    :links(role, to) = declared.content else continue
+    if role == :frees or declared.pool == to or to != structure.fields[fields[0]].pool { continue }
+    for slot in survey.slots_with(field) {
+      for link in structure.links_in(Cell { slot, field }) {
+        if role == :refers { named.push(link.to) } else { kept.push(link.to) }
+      }
+    }
+  }
+
+  kept + named + survey.slots_with(fields[0])
+}
+
+// Returns, for each cycle, the first fault that one of its links is suspected for.
+fn suspected_cycles(survey: Survey, fields: [Size], cycle_of: [Size], blame: Blame) -> List<Size?> {
+  var suspected = List<Size?>.filled(cycle_of.size, none)
+  for slot, cycle in cycle_of {
+    for link in survey.structure.links[slot] {
+      if fields.has(link.field) and cycle_of[link.to] == cycle {
+        suspected[cycle] = earliest(suspected[cycle], blame.of(Cell { slot, field: link.field }))
+      }
+    }
+  }
+
+  suspected
 }
 
 // This comes after every other check, so that it knows all of the links that those suspect.
