@@ -403,12 +403,26 @@ pub fn Snapshot.search_tree(
 }
 
 // The heights of each slot's two sides differ by at most 1, as in an AVL tree. A side's height is
-// the number of slots on its longest way down. In this rule and the other rules of balance,
-// subtrees may be shared, but a cycle is a fault whatever the links' roles are.
-pub fn Snapshot.height_balanced(edit self, left: LinkField, right: LinkField) {
-  @need_own([left, right])
+// the number of slots on its longest way down, and `factor` holds the right height less the left.
+// In this rule and the other rules of balance, subtrees may be shared, but a cycle is a fault
+// whatever the links' roles are.
+pub fn Snapshot.height_balanced(
+  edit self,
+  left: LinkField,
+  right: LinkField,
+  factor: NumberField? = none,
+) {
+  @need_own([left, right], factor)
   need_sides(left.from, left, right)
-  @rules.balances.push_unique(:by_height(HeightBalance { left: left.id, right: right.id }))
+  if factor is some(field) {
+    if field.pool != left.from { panic("`factor` has to be in the tree's pool") }
+    if field.is_key {
+      panic("a key only has an order, so a balance factor needs a `number`")
+    }
+  }
+
+  rule = HeightBalance { left: left.id, right: right.id, factor: factor?.id }
+  @rules.balances.push_unique(:by_height(rule))
 }
 
 // Checks everything that was declared.

@@ -26,6 +26,7 @@ pub type Kind =
   | out_of_order        // Two keys are in the wrong order.
   | tree_cycle          // A balanced tree's links lead back to a slot, which they needn't own.
   | out_of_balance      // The heights of a slot's two sides differ by more than 1.
+  | wrong_factor        // A balance factor isn't its slot's right height less its left.
 
 pub data Fault {
   kind: Kind,

@@ -99,14 +99,17 @@ pub fn Model.breaches_of(self, rule: Rule) -> List<Breach> {
       before.all(other => @is_in_order(key, order, other, slot))
         and after.all(other => @is_in_order(key, order, slot, other))
     })
-    :height_balanced(left, right) => @height_breaches(left, right)
+    :height_balanced(left, right, factor) => @height_breaches(left, right, factor)
   }
 }
 
-fn Model.height_breaches(self, left: Size, right: Size) -> List<Breach> {
-  @cycle_breaches([left, right]) + breaches(:out_of_balance, @measurable([left, right]), slot => {
-    -1 <= @lean(slot, left, right) <= 1
-  })
+fn Model.height_breaches(self, left: Size, right: Size, factor: Size?) -> List<Breach> {
+  slots = @measurable([left, right])
+  @cycle_breaches([left, right])
+    + breaches(:out_of_balance, slots, slot => -1 <= @lean(slot, left, right) <= 1)
+    + breaches(:wrong_factor, slots, slot => {
+      factor is none or @number(factor, slot) == Integer.from_int(@lean(slot, left, right))
+    })
 }
 
 // Returns the height of a slot's right side less that of its left.

@@ -92,7 +92,9 @@ fn Garbage.accepted(self, rule: Rule) -> worlds.Rule? {
     :search_tree(a, b) if a != b and single[a] and single[b] => {
       :search_tree(small, a, b, :increasing)
     }
-    :height_balanced(a, b) if a != b and single[a] and single[b] => :height_balanced(a, b)
+    :height_balanced(a, b) if a != b and single[a] and single[b] => {
+      :height_balanced(a, b, if a < b { small } else { large })
+    }
     else => none
   }
 }

@@ -8,6 +8,7 @@ data Tree {
   right: List<Int> = [-1, 2, 3, -1],
   role: Role = :owns,
   is_all_in_use: Bool = false,
+  factor: List<Int> = [],
   height: List<Int> = [],
   parent: List<Int> = [],
 }
@@ -24,7 +25,13 @@ fn Tree.inspect(self) -> Report {
   snapshot.link(header, "root", @role, nodes, _ => @root)
   left = snapshot.link(nodes, "left", @role, nodes, at => @left[at])
   right = snapshot.link(nodes, "right", @role, nodes, at => @right[at])
-  snapshot.height_balanced(left, right)
+  factor = if @factor.is_empty() {
+    none
+  } else {
+    some(snapshot.number(nodes, "factor", at => @factor[at]))
+  }
+
+  snapshot.height_balanced(left, right, factor)
   if not @height.is_empty() {
     snapshot.total(snapshot.number(nodes, "height", at => @height[at]), [left, right], :height)
   }
@@ -157,4 +164,46 @@ test "a cycle through a suspected link goes in that link's finding, wherever it'
   report = tree.inspect()
   expect outline(report) == ["wrong_back_link at node[3]: node[3].right or node[1].parent"]
   expect consequences(report) == ["tree_cycle at node[1]"]
+}
+
+test "a factor is the right height less the left" {
+  expect Tree { factor: [0, 1, 1, 0] }.inspect().is_sound()
+  expect messages(Tree { factor: [0, -1, 1, 0] }.inspect())
+    == ["node[1].factor is -1, but should be 1"]
+}
+
+test "a wrong factor is a consequence of a child's" {
+  report = Tree { factor: [0, 0, 0, 0] }.inspect()
+  expect outline(report) == ["wrong_factor at node[2]: node[2].factor"]
+  expect messages(report)
+    == ["node[2].factor is 0, but should be 1", "node[1].factor is 0, but should be 1"]
+  expect outline(Tree { factor: [1, 0, 1, 0] }.inspect())
+    == ["wrong_factor at node[0]: node[0].factor"]
+}
+
+test "a wrong factor isn't a consequence of a grandchild's" {
+  expect outline(Tree { factor: [0, 0, 1, 1] }.inspect())
+    == ["wrong_factor at node[3]: node[3].factor", "wrong_factor at node[1]: node[1].factor"]
+}
+
+test "a wrong factor is a consequence of its slot's imbalance, which no factor can hide" {
+  report = Tree { ..chain(3), factor: [1, 1, 0] }.inspect()
+  expect outline(report) == ["out_of_balance at node[0]: node[0].left or node[0].right"]
+  expect consequences(report) == ["wrong_factor at node[0]"]
+  expect Tree { ..chain(3), factor: [2, 1, 0] }.inspect().findings[0].cause.kind == :out_of_balance
+}
+
+test "a wrong factor isn't a consequence of an imbalance further down" {
+  tree = Tree { root: 0, left: [4, -1, -1, -1, 5, -1], right: [1, 2, 3, -1, -1, -1] }
+  expect outline(Tree { ..tree, factor: [0, 2, 1, 0, -1, 0] }.inspect()) == [
+    "out_of_balance at node[1]: node[1].left or node[1].right",
+    "wrong_factor at node[0]: node[0].factor",
+  ]
+}
+
+test "factors that are measured through a bad link go in that link's finding" {
+  report = Tree { right: [-1, 2, 99, -1], factor: [0, 1, 1, 0] }.inspect()
+  expect outline(report) == ["out_of_range at node[2]: node[2].right"]
+  expect consequences(report)
+    == ["leaked at node[3]", "wrong_factor at node[2]", "wrong_factor at node[1]"]
 }

@@ -26,7 +26,7 @@ test "each world on the way from garbage to soundness gets the model's verdict" 
 test "each rule gets the model's verdict where all are kept, and where it alone is broken" {
   set_time_limit(120s)
   var kept = Set<(Text, u64)>(), broken = Set<(Text, u64)>()
-  for seed in u64(0)..500 {
+  for seed in u64(0)..800 {
     mend(seed, world => {
       expect disagreements(world, world.inspect()) == []
       model = Model(world)
@@ -171,7 +171,8 @@ fn World.draw_rules(edit self, edit rng: Rng) -> List<Rule> {
     }
     else => {
       (left, right) = @sides(pool, edit rng)
-      [:height_balanced(left, right)]
+      factor = if rng.chance(0.5) { some(@number(pool, edit rng)) } else { none }
+      [:height_balanced(left, right, factor)]
     }
   }
 }

@@ -43,7 +43,7 @@ pub type Rule =
   | ref_count(Size, List<Size>)
   | ordered(Size, List<Size>, Order)
   | search_tree(Size, Size, Size, Order)
-  | height_balanced(Size, Size)
+  | height_balanced(Size, Size, Size?)
 
 pub fn pool_name(array: Size) -> Text { "pool{array}" }
 
@@ -105,7 +105,9 @@ fn Rule.declare(self, edit snapshot: Snapshot, links: [LinkField], numbers: [Num
     :search_tree(key, left, right, order) => {
       snapshot.search_tree(numbers[key], links[left], links[right], order)
     }
-    :height_balanced(left, right) => snapshot.height_balanced(links[left], links[right])
+    :height_balanced(left, right, factor) => {
+      snapshot.height_balanced(links[left], links[right], factor.map(at => numbers[at]))
+    }
   }
 }
 

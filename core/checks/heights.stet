@@ -5,16 +5,23 @@ import ../faults { Fault, Faults }
 import ../structure { Cell, Structure }
 import ../survey { Survey }
 
-pub data HeightBalance { left: Size, right: Size }
+pub data HeightBalance { left: Size, right: Size, factor: Size? }
 
 pub fn HeightBalance.fits(self, structure: Structure) -> Bool {
-  structure.leads_to(@left, @left) and structure.leads_to(@right, @left)
+  structure.leads_to(@left, @left)
+    and structure.leads_to(@right, @left)
+    and if @factor is some(factor) {
+      structure.has_amounts(factor) and structure.are_in_one_pool(factor, @left)
+    } else {
+      true
+    }
 }
 
 // What's known to be wrong in a subtree. Each part is the number of a fault.
 data Damage {
   link: Size? = none,  // The first that any of its links is suspected for.
   imbalance: Size? = none,
+  factor: Size? = none,  // That of its top slot's own factor.
 }
 
 pub fn check_heights(survey: Survey, rule: HeightBalance, blame: Blame, edit faults: Faults) {
@@ -35,12 +42,22 @@ pub fn check_heights(survey: Survey, rule: HeightBalance, blame: Blame, edit fau
       imbalance: in_tall.imbalance else in_short.imbalance,
     }
 
-    if (right_height - left_height).abs() > 1 {
+    lean = right_height - left_height
+    if lean.abs() > 1 {
       first = "{structure.fields[rule.left].name} has height {left_height}"
       second = "{structure.fields[rule.right].name} has height {right_height}"
       message = "{structure.name(slot)} is out of balance: its {first}, and its {second}"
       fault = Fault { kind: :out_of_balance, slot, message, suspects: [left, right] }
       damage.imbalance = report(fault, damage.link else in_tall.imbalance, edit faults)
+    }
+
+    if rule.factor is some(field) and structure.number(Cell { slot, field }) != lean {
+      cell = Cell { slot, field }
+      message = "{structure.place(cell)} is {structure.number(cell)}, but should be {lean}"
+      imbalance = if lean.abs() > 1 { damage.imbalance } else { none }
+      cause = damage.link else imbalance else in_tall.factor else in_short.factor
+      fault = Fault { kind: :wrong_factor, slot, message, suspects: [cell] }
+      damage.factor = report(fault, cause, edit faults)
     }
 
     damages[slot] = damage
