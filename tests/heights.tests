@@ -207,3 +207,23 @@ test "factors that are measured through a bad link go in that link's finding" {
   expect consequences(report)
     == ["leaked at node[3]", "wrong_factor at node[2]", "wrong_factor at node[1]"]
 }
+
+test "a leak is put down to the empty link that leaves a side too short" {
+  report = Tree { left: [-1, -1, -1, -1] }.inspect()
+  expect outline(report) == ["leaked at node[0]: node[1].left"]
+  expect consequences(report) == ["out_of_balance at node[1]"]
+}
+
+test "a factor shows which link lost a leak, and what's measured through that link follows" {
+  tree = Tree { root: 0, left: [1, -1, 4, -1, -1, -1, -1], right: [2, -1, 3, 5, -1, -1, -1] }
+  report = Tree { ..tree, factor: [1, -1, 1, 1, 0, 0, 0] }.inspect()
+  expect outline(report) == ["leaked at node[6]: node[1].left"]
+  expect consequences(report)
+    == ["wrong_factor at node[1]", "out_of_balance at node[0]", "wrong_factor at node[0]"]
+}
+
+test "a leak is left alone if the side that's too short has a link" {
+  tree = Tree { root: 0, left: [1, -1, 4, -1, -1, -1, -1], right: [2, -1, 3, 5, -1, -1, -1] }
+  expect outline(tree.inspect())
+    == ["leaked at node[6]: ", "out_of_balance at node[0]: node[0].left or node[0].right"]
+}

@@ -24,7 +24,7 @@ data Damage {
   factor: Size? = none,  // That of its top slot's own factor.
 }
 
-pub fn check_heights(survey: Survey, rule: HeightBalance, blame: Blame, edit faults: Faults) {
+pub fn check_heights(survey: Survey, rule: HeightBalance, edit blame: Blame, edit faults: Faults) {
   structure = survey.structure
   fields: [Size] = [rule.left, rule.right]
   order = survey.children_first(survey.graph_of(fields), fields, rule.left)
@@ -48,6 +48,10 @@ pub fn check_heights(survey: Survey, rule: HeightBalance, blame: Blame, edit fau
       second = "{structure.fields[rule.right].name} has height {right_height}"
       message = "{structure.name(slot)} is out of balance: its {first}, and its {second}"
       fault = Fault { kind: :out_of_balance, slot, message, suspects: [left, right] }
+      if in_tall.imbalance is none {
+        damage.link = damage.link else blame.take_leaks(survey, short, 1, edit faults)
+      }
+
       damage.imbalance = report(fault, damage.link else in_tall.imbalance, edit faults)
     }
 
@@ -55,9 +59,14 @@ pub fn check_heights(survey: Survey, rule: HeightBalance, blame: Blame, edit fau
       cell = Cell { slot, field }
       message = "{structure.place(cell)} is {structure.number(cell)}, but should be {lean}"
       imbalance = if lean.abs() > 1 { damage.imbalance } else { none }
-      cause = damage.link else imbalance else in_tall.factor else in_short.factor
+      source = imbalance else in_tall.factor else in_short.factor
+      if source is none {
+        missing = if structure.number(cell) < lean { left } else { right }
+        damage.link = damage.link else blame.take_leaks(survey, missing, 1, edit faults)
+      }
+
       fault = Fault { kind: :wrong_factor, slot, message, suspects: [cell] }
-      damage.factor = report(fault, cause, edit faults)
+      damage.factor = report(fault, damage.link else source, edit faults)
     }
 
     damages[slot] = damage

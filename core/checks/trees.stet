@@ -105,10 +105,10 @@ fn suspected_cycles(survey: Survey, fields: [Size], cycle_of: [Size], blame: Bla
 // This comes after every other check, so that it knows all of the links that those suspect.
 pub fn check_balances(survey: Survey, balances: [Balance], edit faults: Faults) {
   if balances.is_empty() { return }
-  blame = Blame(survey, faults)
+  var blame = Blame(survey, faults)
   for balance in balances {
     match balance {
-      :by_height(rule) => check_heights(survey, rule, blame, edit faults)
+      :by_height(rule) => check_heights(survey, rule, edit blame, edit faults)
     }
   }
 }
