@@ -14,6 +14,7 @@ import ./core/checks/chains { Count, Tail }
 import ./core/checks/heights { HeightBalance }
 import ./core/checks/ordering { Ordering }
 import ./core/checks/paths { Meeting }
+import ./core/checks/red_black { RedBlack }
 import ./core/checks/ref_counts { RefCount }
 import ./core/checks/totals { Total }
 import ./core/checks/rules { Rules }
@@ -43,6 +44,9 @@ pub type LinkField { id: Size, name: Text, from: Pool, to: Pool, role: Role, is_
 
 // A field that holds a number. Use it only with the snapshot that it came from.
 pub type NumberField { id: Size, name: Text, pool: Pool, is_key: Bool }
+
+// A field that holds a color. Use it only with the snapshot that it came from.
+pub type ColorField { id: Size, name: Text, pool: Pool }
 
 // A pool of one slot, which is always in use. Its fields are those of the structure as a whole,
 // such as the root, the length and the head of the free list. It belongs to every snapshot.
@@ -208,6 +212,20 @@ pub fn Snapshot.key<K: Ordered + Shown + Owned>(
 
   id = @add_field(Field { name, pool: pool.id, content: :numbers(ranks), labels })
   NumberField { id, name, pool, is_key: true }
+}
+
+// Declares a field that says whether a slot is red, or else black.
+pub fn Snapshot.color(
+  edit self,
+  pool: Pool,
+  name: Str,
+  is_red: fn(Size) -> Bool,
+) -> ignorable ColorField {
+  @need_pool(pool)
+  var colors = List.filled(@structure.pools[pool.id].size, false)
+  @each_slot(pool, (edit _, _, index) => { colors[index] = is_red(index) })
+  id = @add_field(Field { name, pool: pool.id, content: :colors(colors) })
+  ColorField { id, name, pool }
 }
 
 // The field is never empty.
@@ -425,6 +443,23 @@ pub fn Snapshot.height_balanced(
   @rules.balances.push_unique(:by_height(rule))
 }
 
+// A red slot has no red child, and every way from a slot down to an empty link passes equally many
+// black slots. A root is black, unless it may be red. That's any slot that neither link leads to
+// from another.
+pub fn Snapshot.red_black(
+  edit self,
+  color: ColorField,
+  left: LinkField,
+  right: LinkField,
+  root_may_be_red: Bool = false,
+) {
+  @need_own([left, right])
+  if not @has_color_field(color) { foreign_field() }
+  need_sides(color.pool, left, right)
+  rule = RedBlack { color: color.id, left: left.id, right: right.id, root_may_be_red }
+  @rules.balances.push_unique(:red_black(rule))
+}
+
 // Checks everything that was declared.
 pub fn Snapshot.inspect(take self) -> Report {
   claim never panics
@@ -452,8 +487,10 @@ fn Snapshot.need_own(
   is_own = links.all(field => @has_link_field(field))
     and @has_number_field(number)
     and @has_number_field(other_number)
-  if not is_own { panic("the field is from another snapshot") }
+  if not is_own { foreign_field() }
 }
+
+fn foreign_field() -> never { panic("the field is from another snapshot") }
 
 fn Snapshot.need_amounts(self, number: NumberField, other_number: NumberField? = none) {
   are_amounts =
@@ -483,6 +520,14 @@ fn Snapshot.has_number_field(self, number: NumberField?) -> Bool {
     and @has_pool(field.pool)
     and declared.pool == field.pool.id
     and declared.content is :numbers(_)
+}
+
+fn Snapshot.has_color_field(self, field: ColorField) -> Bool {
+  declared = @structure.fields.get(field.id) else return false
+  declared.name == field.name
+    and @has_pool(field.pool)
+    and declared.pool == field.pool.id
+    and declared.content is :colors(_)
 }
 
 fn Snapshot.has_pool(self, pool: Pool) -> Bool {

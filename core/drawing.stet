@@ -104,7 +104,21 @@ fn Drawing.shows(self, cell: Cell) -> Bool {
   match field.content {
     :free_marks => false
     :links(:frees, _) => class is :free | :reachable_and_free
-    :links(_, _) | :numbers(_) => class != :free
+    :links(_, _) | :numbers(_) | :colors(_) => class != :free
+  }
+}
+
+// Returns what a field holds, unless that's links.
+fn Drawing.value(self, cell: Cell) -> Text? {
+  proved require @survey.structure.has_field(cell.slot, cell.field)
+  claim never panics
+
+  structure = @survey.structure
+  match structure.fields[cell.field].content {
+    :numbers(_) => structure.value(cell)
+    :colors(_) => if structure.is_red(cell) { "red" } else { "black" }
+    :free_marks => "{structure.is_marked_free[cell.slot]}"
+    :links(_, _) => none
   }
 }
 
@@ -116,7 +130,7 @@ fn Drawing.brief(self, cell: Cell) -> Text? {
   structure = @survey.structure
   field = structure.fields[cell.field]
   if @suspects.has(cell) { return none }
-  if field.content is :numbers(_) { return structure.value(cell) }
+  if @value(cell) is some(value) { return value }
   if structure.is_empty(cell) { return "none" }
   :links(:refers, _) = field.content else return none
   if field.is_list { none } else { "{structure.name(try structure.target(cell))}" }
@@ -163,12 +177,8 @@ fn Drawing.branches(self, cell: Cell) -> List<Branch> {
   structure = @survey.structure
   field = structure.fields[cell.field]
   is_suspect = @suspects.has(cell)
-  value = match field.content {
-    :numbers(_) => structure.value(cell)
-    :free_marks => "{structure.is_marked_free[cell.slot]}"
-    :links(_, _) => if structure.is_empty(cell) { "none" } else { return @link_branches(cell) }
-  }
-
+  value = @value(cell)
+    else if structure.is_empty(cell) { "none" } else { return @link_branches(cell) }
   [Branch { label: "{field.name}: {value}", is_suspect }]
 }
 

@@ -81,6 +81,18 @@ pub fn Edges.reversed(self) -> Edges {
   Edges.of(@size, edges)
 }
 
+// Says for each node whether no other has an edge to it.
+pub fn Edges.roots(self) -> List<Bool> {
+  var is_root = List.filled(@size, true)
+  for node in 0..@size {
+    for target in @successors(node) {
+      if target != node { is_root[target] = false }
+    }
+  }
+
+  is_root
+}
+
 // A node that a search has entered, and the next of its edges to follow.
 data Step { node: Size, edge: Size }
 

@@ -27,6 +27,9 @@ pub type Kind =
   | tree_cycle          // A balanced tree's links lead back to a slot, which they needn't own.
   | out_of_balance      // The heights of a slot's two sides differ by more than 1.
   | wrong_factor        // A balance factor isn't its slot's right height less its left.
+  | red_child           // A red slot has a red child.
+  | red_root            // A root is red, and has to be black.
+  | uneven_blacks       // The ways down from a slot pass different numbers of black slots.
 
 pub data Fault {
   kind: Kind,

@@ -50,8 +50,9 @@ pub data Pool {
   mark_field: Size? = none,
 }
 
-// A field of links has their role, and the number of the pool that they lead to.
-pub type Content = links(Role, Size) | free_marks | numbers(List<i128>)
+// A field of links has their role, and the number of the pool that they lead to. A color is true
+// if it's red.
+pub type Content = links(Role, Size) | free_marks | numbers(List<i128>) | colors(List<Bool>)
 
 pub data Field {
   name: Text,
@@ -132,6 +133,7 @@ pub fn Field.fits(self, pools: [Pool]) -> Bool {
     :free_marks => true
     :numbers(values) =>
       values.size == pools[@pool].size and (@labels?.size else values.size) == values.size
+    :colors(colors) => colors.size == pools[@pool].size
   }
 }
 
@@ -245,6 +247,11 @@ internal fn Structure.value(self, cell: Cell) -> Text {
   } else {
     "{@number(cell)}"
   }
+}
+
+pub fn Structure.is_red(self, cell: Cell) -> Bool {
+  :colors(colors) = @fields[cell.field].content else panic("the field holds colors")
+  colors[@index_in_pool(cell)]
 }
 
 fn Structure.index_in_pool(self, cell: Cell) -> Size {
@@ -414,6 +421,10 @@ pub fn Structure.has_links(self, field: Size) -> Bool {
 
 pub fn Structure.has_numbers(self, field: Size) -> Bool {
   field < @fields.size and @fields[field].content is :numbers(_)
+}
+
+pub fn Structure.has_colors(self, field: Size) -> Bool {
+  field < @fields.size and @fields[field].content is :colors(_)
 }
 
 // Whether a field holds the user's own numbers, and not the ranks of keys, which can't be added up.

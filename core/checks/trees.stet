@@ -6,18 +6,21 @@ import ../faults { Fault, Faults }
 import ../structure { Cell, Structure }
 import ../survey { Survey }
 import ./heights { HeightBalance, check_heights }
+import ./red_black { RedBlack, check_red_black }
 
-pub type Balance = by_height(HeightBalance)
+pub type Balance = by_height(HeightBalance) | red_black(RedBlack)
 
 pub fn Balance.fits(self, structure: Structure) -> Bool {
   match self {
     :by_height(rule) => rule.fits(structure)
+    :red_black(rule) => rule.fits(structure)
   }
 }
 
 fn Balance.links(self) -> List<Size> {
   match self {
     :by_height(rule) => [rule.left, rule.right]
+    :red_black(rule) => [rule.left, rule.right]
   }
 }
 
@@ -109,6 +112,7 @@ pub fn check_balances(survey: Survey, balances: [Balance], edit faults: Faults) 
   for balance in balances {
     match balance {
       :by_height(rule) => check_heights(survey, rule, edit blame, edit faults)
+      :red_black(rule) => check_red_black(survey, rule, edit blame, edit faults)
     }
   }
 }
