@@ -100,6 +100,9 @@ pub fn Model.breaches_of(self, rule: Rule) -> List<Breach> {
         and after.all(other => @is_in_order(key, order, slot, other))
     })
     :height_balanced(left, right, factor) => @height_breaches(left, right, factor)
+    :red_black(color, left, right, root_may_be_red) => {
+      @color_breaches(@world.colors[color].is_red, [left, right], root_may_be_red)
+    }
   }
 }
 
@@ -117,6 +120,33 @@ fn Model.lean(self, slot: Slot, left: Size, right: Size) -> Int {
   heights =
     [left, right].map(side => @ways_down(slot, side, [left, right]).map(way => way.size).max())
   (heights[1] else 0) - (heights[0] else 0)
+}
+
+fn Model.color_breaches(
+  self,
+  is_red: [Bool],
+  sides: [Size],
+  root_may_be_red: Bool,
+) -> List<Breach> {
+  reds = @holders(sides[0]).filter(slot => is_red[slot.index])
+  uneven = @measurable(sides).filter(slot => {
+    ways = sides.flat_map(side => @ways_down(slot, side, sides))
+    distinct(ways.map(way => way.count(each => not is_red[each.index]))).size > 1
+  })
+
+  @cycle_breaches(sides)
+    + breaches(:red_child, reds, slot => not @step(slot, sides).any(child => reds.has(child)))
+    + breaches(:red_root, reds, slot => root_may_be_red or not @is_root(slot, sides))
+    + @lowest_breaches(:uneven_blacks, uneven, sides)
+}
+
+// Only those of the slots that have none of the others under them are breaches.
+fn Model.lowest_breaches(self, kind: Kind, slots: [Slot], links: [Size]) -> List<Breach> {
+  breaches(kind, slots, slot => @reach(@step(slot, links), links).any(below => slots.has(below)))
+}
+
+fn Model.is_root(self, slot: Slot, links: [Size]) -> Bool {
+  @in_use.all(other => other == slot or not @step(other, links).has(slot))
 }
 
 // Returns the slots on each way from a link down to an empty one.

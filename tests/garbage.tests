@@ -2,7 +2,7 @@
 // report just what the model says is broken.
 import inspector { Combine, Order, Role }
 import ./verdicts { disagreements }
-import ./worlds { Array, Links, Numbers, World }
+import ./worlds { Array, Colors, Links, Numbers, World }
 
 type Index = Int where -2 <= it <= 6
 type Pick = Int where 0 <= it <= 3
@@ -25,6 +25,7 @@ type Rule =
   | ordered(Pick, Order)
   | search_tree(Pick, Pick)
   | height_balanced(Pick, Pick)
+  | red_black(Pick, Pick, Bool)
 
 data Garbage {
   nodes: List<Node>,
@@ -64,6 +65,7 @@ fn Garbage.world(self) -> World {
       Numbers { array: 1, values: @nodes.map(node => node.large) },
       Numbers { array: 0, values: [@roots[0]] },
     ],
+    colors: [Colors { array: 1, is_red: @nodes.map(node => node.large % 2 != 0) }],
     rules: @rules.filter_map(rule => @accepted(rule)),
   }
 }
@@ -94,6 +96,9 @@ fn Garbage.accepted(self, rule: Rule) -> worlds.Rule? {
     }
     :height_balanced(a, b) if a != b and single[a] and single[b] => {
       :height_balanced(a, b, if a < b { small } else { large })
+    }
+    :red_black(a, b, root_may_be_red) if a != b and single[a] and single[b] => {
+      :red_black(0, a, b, root_may_be_red)
     }
     else => none
   }

@@ -5,7 +5,7 @@ import inspector { Combine, Order, Role }
 import random { Rng }
 import ./breaches { Model }
 import ./verdicts { disagreements }
-import ./worlds { Array, Links, Numbers, Rule, World }
+import ./worlds { Array, Colors, Links, Numbers, Rule, World }
 
 const max_slots = 5
 const changes = 300
@@ -43,7 +43,7 @@ test "each rule gets the model's verdict where all are kept, and where it alone 
 
   for runs in [kept, broken] {
     by_rule = runs.keys().group_by(run => run.0)
-    expect by_rule.size == 13 and by_rule.all((_, seeds) => seeds.size >= 10)
+    expect by_rule.size == 14 and by_rule.all((_, seeds) => seeds.size >= 10)
   }
 }
 
@@ -73,6 +73,9 @@ fn changed(take world: World, edit rng: Rng) -> World {
     if not field.cells.is_empty() {
       field.cells[rng.below(field.cells.size)] = draw_cell(next.arrays[field.to], field, edit rng)
     }
+  } else if not next.colors.is_empty() and rng.chance(0.4) {
+    edit is_red = next.colors[rng.below(next.colors.size)].is_red
+    if not is_red.is_empty() { is_red[rng.below(is_red.size)] = rng.chance(0.5) }
   } else if rng.chance(0.8) {
     edit values = next.numbers[rng.below(next.numbers.size)].values
     if not values.is_empty() { values[rng.below(values.size)] = draw_number(edit rng) }
@@ -123,7 +126,7 @@ fn World.draw_rules(edit self, edit rng: Rng) -> List<Rule> {
   other = 1 + rng.below(@arrays.size - 1)
   holder = rng.below(@arrays.size)
   order = pick(Order.all, edit rng)
-  match rng.below(13) {
+  match rng.below(14) {
     0 => [:required(@link(holder, pool, edit rng))]
     1 => [:ring(@single(pool, pool, edit rng))]
     2 => [:mirror(@link(pool, other, edit rng), @some_links(other, pool, 1, edit rng))]
@@ -168,6 +171,12 @@ fn World.draw_rules(edit self, edit rng: Rng) -> List<Rule> {
     11 => {
       (left, right) = @sides(pool, edit rng)
       [:search_tree(@number(pool, edit rng), left, right, order)]
+    }
+    12 => {
+      (left, right) = @sides(pool, edit rng)
+      is_red = List.filled_by(@arrays[pool].size, _ => rng.chance(0.5))
+      @colors.push(Colors { array: pool, is_red })
+      [:red_black(@colors.size - 1, left, right, rng.chance(0.5))]
     }
     else => {
       (left, right) = @sides(pool, edit rng)

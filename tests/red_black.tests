@@ -1,4 +1,5 @@
 import inspector { Report, Role, Snapshot, header }
+import random { Rng }
 import ./helpers { consequences, messages, outline }
 
 // As it stands, it's the ticket's small tree. `red` has the indexes of the red slots.
@@ -97,4 +98,42 @@ test "a sentinel is an empty link, whatever its color" {
   right = snapshot.link(nodes, "right", :owns, nodes, _ => 0)
   snapshot.red_black(snapshot.color(nodes, "color", at => at != 1), left, right)
   expect snapshot.inspect().is_sound()
+}
+
+// Adds a sound subtree whose ways each pass this many black slots, and returns its top.
+fn Tree.grow(edit self, blacks: Int, may_be_red: Bool, edit rng: Rng) -> Int {
+  is_red = may_be_red and rng.chance(0.5)
+  if blacks == 0 and not is_red { return -1 }
+  below = if is_red { blacks } else { blacks - 1 }
+  left = @grow(below, not is_red, edit rng)
+  right = @grow(below, not is_red, edit rng)
+  if is_red { @red.push(@left.size) }
+  @left.push(left)
+  @right.push(right)
+  @left.size - 1
+}
+
+type Blacks = Int where 0 <= it <= 3
+
+test "one changed color in a sound tree gives at most one finding, which suspects it" (
+  blacks: Blacks,
+  root_may_be_red: Bool,
+  seed: u64,
+) {
+  var rng = random.new(seed), sound = Tree { left: [], right: [], red: [], root_may_be_red }
+  root = sound.grow(blacks, root_may_be_red, edit rng)
+  sound.root = root
+  expect sound.inspect().is_sound()
+  for at in 0..sound.left.size {
+    red = if sound.red.has(at) { sound.red.filter(other => other != at) } else { sound.red + [at] }
+    report = Tree { ..sound, red }.inspect()
+    is_harmless = at == root
+      and root_may_be_red
+      and not red.has(sound.left[at])
+      and not red.has(sound.right[at])
+    expect report.findings.size == Int(not is_harmless)
+    expect report.findings.all(
+      finding => finding.suspects.any(place => "{place}" == "node[{at}].color")
+    )
+  }
 }

@@ -1,12 +1,15 @@
 // Any structure together with any rules, as plain data, so that it can be given both to the package
 // and to the model in breaches.tests.
-import inspector { Combine, Handle, LinkField, NumberField, Order, Pool, Report, Role, Snapshot }
+import inspector {
+  ColorField, Combine, Handle, LinkField, NumberField, Order, Pool, Report, Role, Snapshot,
+}
 
 // The first array is the header. Arrays and fields are given by their positions.
 pub data World {
   arrays: List<Array>,
   links: List<Links> = [],
   numbers: List<Numbers> = [],
+  colors: List<Colors> = [],
   rules: List<Rule> = [],
 }
 
@@ -30,6 +33,8 @@ pub data Links {
 
 pub data Numbers { array: Size, values: List<i128> }
 
+pub data Colors { array: Size, is_red: List<Bool> }
+
 // Each has the arguments of the call that declares it.
 pub type Rule =
   | required(Size)
@@ -44,6 +49,7 @@ pub type Rule =
   | ordered(Size, List<Size>, Order)
   | search_tree(Size, Size, Size, Order)
   | height_balanced(Size, Size, Size?)
+  | red_black(Size, Size, Size, Bool)
 
 pub fn pool_name(array: Size) -> Text { "pool{array}" }
 
@@ -67,7 +73,12 @@ pub fn World.inspect(self) -> Report {
     numbers.push(snapshot.number(pools[field.array], "number{number}", at => field.values[at]))
   }
 
-  for rule in @rules { rule.declare(edit snapshot, links, numbers) }
+  var colors = List<ColorField>()
+  for number, field in @colors {
+    colors.push(snapshot.color(pools[field.array], "color{number}", at => field.is_red[at]))
+  }
+
+  for rule in @rules { rule.declare(edit snapshot, links, numbers, colors) }
   snapshot.inspect()
 }
 
@@ -83,7 +94,13 @@ fn Links.declare(self, edit snapshot: Snapshot, name: Str, pools: [Pool]) -> Lin
 
 fn handle(index: Int) -> Handle { Handle { index, generation: 0 } }
 
-fn Rule.declare(self, edit snapshot: Snapshot, links: [LinkField], numbers: [NumberField]) {
+fn Rule.declare(
+  self,
+  edit snapshot: Snapshot,
+  links: [LinkField],
+  numbers: [NumberField],
+  colors: [ColorField],
+) {
   match self {
     :required(link) => snapshot.required(links[link])
     :ring(next) => snapshot.ring(links[next])
@@ -107,6 +124,9 @@ fn Rule.declare(self, edit snapshot: Snapshot, links: [LinkField], numbers: [Num
     }
     :height_balanced(left, right, factor) => {
       snapshot.height_balanced(links[left], links[right], factor.map(at => numbers[at]))
+    }
+    :red_black(color, left, right, root_may_be_red) => {
+      snapshot.red_black(colors[color], links[left], links[right], root_may_be_red)
     }
   }
 }
