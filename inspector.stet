@@ -18,7 +18,7 @@ import ./core/checks/red_black { RedBlack }
 import ./core/checks/ref_counts { RefCount }
 import ./core/checks/totals { Total }
 import ./core/checks/rules { Rules }
-import ./core/structure { Cell, Field, Structure }
+import ./core/structure { Cell, Field, Span, Structure }
 import ./core/survey { Survey }
 import ./report
 
@@ -47,6 +47,9 @@ pub type NumberField { id: Size, name: Text, pool: Pool, is_key: Bool }
 
 // A field that holds a color. Use it only with the snapshot that it came from.
 pub type ColorField { id: Size, name: Text, pool: Pool }
+
+// A field that holds a list of keys. Use it only with the snapshot that it came from.
+pub type KeyListField { id: Size, name: Text, pool: Pool, is_ranked: Bool }
 
 // A pool of one slot, which is always in use. Its fields are those of the structure as a whole,
 // such as the root, the length and the head of the free list. It belongs to every snapshot.
@@ -200,18 +203,49 @@ pub fn Snapshot.key<K: Ordered + Shown + Owned>(
   @need_pool(pool)
   var keys = List<(K, Size)>()
   @each_slot(pool, (edit _, _, index) => keys.push((key(index), index)))
-  keys.sort_with((a, b) => comes_before(a.0, b.0))
-
-  size = @structure.pools[pool.id].size
-  var ranks = List<i128>.filled(size, 0), labels = List<Text>.filled(size, ""), rank = 0
-  for at, (value, index) in keys {
-    if at > 0 and comes_before(keys[at - 1].0, value) { rank += 1 }
-    ranks[index] = rank
-    labels[index] = printf.replace_control_chars("{value}")
-  }
-
+  (ranks, labels) = ranked(keys, @structure.pools[pool.id].size)
   id = @add_field(Field { name, pool: pool.id, content: :numbers(ranks), labels })
   NumberField { id, name, pool, is_key: true }
+}
+
+// Declares a field that holds any number of integers as keys, as a B-tree's slots do.
+pub fn Snapshot.number_list(
+  edit self,
+  pool: Pool,
+  name: Str,
+  keys: fn(Size) -> List<Int>,
+) -> ignorable KeyListField {
+  @need_pool(pool)
+  var spans = List.filled(@structure.pools[pool.id].size, Span {}), all = List<i128>()
+  @each_slot(pool, (edit _, _, index) => {
+    start = all.size
+    for key in keys(index) { all.push(key) }
+    spans[index] = Span { start, end: all.size }
+  })
+
+  id = @add_field(Field { name, pool: pool.id, content: :key_lists(spans, all) })
+  KeyListField { id, name, pool, is_ranked: false }
+}
+
+// The same for keys of any other type that has an order. It's slower, since it sorts them all.
+pub fn Snapshot.key_list<K: Ordered + Shown + Owned>(
+  edit self,
+  pool: Pool,
+  name: Str,
+  keys: fn(Size) -> List<K>,
+) -> ignorable KeyListField {
+  @need_pool(pool)
+  var spans = List.filled(@structure.pools[pool.id].size, Span {}), all = List<(K, Size)>()
+  @each_slot(pool, (edit _, _, index) => {
+    start = all.size
+    for key in take keys(index) { all.push((key, all.size)) }
+    spans[index] = Span { start, end: all.size }
+  })
+
+  count = all.size
+  (ranks, labels) = ranked(all, count)
+  id = @add_field(Field { name, pool: pool.id, content: :key_lists(spans, ranks), labels })
+  KeyListField { id, name, pool, is_ranked: true }
 }
 
 // Declares a field that says whether a slot is red, or else black.
@@ -594,6 +628,25 @@ fn Snapshot.each_slot(edit self, pool: Pool, visit: fn(edit Structure, Size, Siz
   for index in 0..@structure.pools[pool.id].size {
     if not @structure.pools[pool.id].is_null(index) { visit(edit @structure, first + index, index) }
   }
+}
+
+// Returns two lists of this size, which have each key's rank and its text at the position that it's
+// paired with.
+fn ranked<K: Ordered + Shown + Owned>(
+  take keys: List<(K, Size)>,
+  size: Size,
+) -> (List<i128>, List<Text>) {
+  claim result.0.size == size and result.1.size == size
+
+  keys.sort_with((a, b) => comes_before(a.0, b.0))
+  var ranks = List<i128>.filled(size, 0), labels = List<Text>.filled(size, ""), rank = 0
+  for at, (value, position) in keys {
+    if at > 0 and comes_before(keys[at - 1].0, value) { rank += 1 }
+    ranks[position] = rank
+    labels[position] = printf.replace_control_chars("{value}")
+  }
+
+  (ranks, labels)
 }
 
 // A key with a NaN anywhere in it isn't equal to itself, and comes after those that are. Left to

@@ -3,9 +3,10 @@ import ./long_lists { LongLists }
 import ./structure { BrokenAt, Cell, header_slot }
 import ./survey { Survey }
 
-// A drawing should fit on a screen. What these leave out of a list of links is counted.
+// A drawing should fit on a screen. What these leave out of a list is counted.
 const max_slots = 12
 const max_links = 4
+const max_keys = 8
 
 // One line under a slot. If it has a target that's in the drawing, that slot is drawn there.
 data Branch { label: Text, target: Size? = none, is_suspect: Bool = false }
@@ -104,7 +105,7 @@ fn Drawing.shows(self, cell: Cell) -> Bool {
   match field.content {
     :free_marks => false
     :links(:frees, _) => class is :free | :reachable_and_free
-    :links(_, _) | :numbers(_) | :colors(_) => class != :free
+    :links(_, _) | :numbers(_) | :colors(_) | :key_lists(_, _) => class != :free
   }
 }
 
@@ -117,6 +118,12 @@ fn Drawing.value(self, cell: Cell) -> Text? {
   match structure.fields[cell.field].content {
     :numbers(_) => structure.value(cell)
     :colors(_) => if structure.is_red(cell) { "red" } else { "black" }
+    :key_lists(_, _) => {
+      count = structure.keys_in(cell).size
+      var keys = List.filled_by(min(count, max_keys), position => structure.key_at(cell, position))
+      if count > max_keys { keys.push("… {(count - max_keys).with_commas()} more") }
+      "[{keys.join(", ")}]"
+    }
     :free_marks => "{structure.is_marked_free[cell.slot]}"
     :links(_, _) => none
   }

@@ -50,9 +50,15 @@ pub data Pool {
   mark_field: Size? = none,
 }
 
-// A field of links has their role, and the number of the pool that they lead to. A color is true
-// if it's red.
-pub type Content = links(Role, Size) | free_marks | numbers(List<i128>) | colors(List<Bool>)
+// Where one slot's keys are, among all those of its field.
+pub data Span { start: Size = 0, end: Size = 0 }
+
+pub type Content =
+  | links(Role, Size)  // Their role, and the number of the pool that they lead to.
+  | free_marks
+  | numbers(List<i128>)
+  | colors(List<Bool>)  // Whether each slot is red.
+  | key_lists(List<Span>, List<i128>)
 
 pub data Field {
   name: Text,
@@ -134,6 +140,9 @@ pub fn Field.fits(self, pools: [Pool]) -> Bool {
     :numbers(values) =>
       values.size == pools[@pool].size and (@labels?.size else values.size) == values.size
     :colors(colors) => colors.size == pools[@pool].size
+    :key_lists(spans, keys) => spans.size == pools[@pool].size
+      and spans.all(span => span.start <= span.end <= keys.size)
+      and (@labels?.size else keys.size) == keys.size
   }
 }
 
@@ -252,6 +261,19 @@ internal fn Structure.value(self, cell: Cell) -> Text {
 pub fn Structure.is_red(self, cell: Cell) -> Bool {
   :colors(colors) = @fields[cell.field].content else panic("the field holds colors")
   colors[@index_in_pool(cell)]
+}
+
+pub fn Structure.keys_in(self, cell: Cell) -> [i128] {
+  :key_lists(spans, keys) = @fields[cell.field].content else panic("the field holds lists of keys")
+  span = spans[@index_in_pool(cell)]
+  keys[span.start..span.end]
+}
+
+// Returns the key at this position of a cell's list, as it's shown.
+pub fn Structure.key_at(self, cell: Cell, position: Size) -> Text {
+  :key_lists(spans, keys) = @fields[cell.field].content else panic("the field holds lists of keys")
+  at = spans[@index_in_pool(cell)].start + position
+  if @fields[cell.field].labels is some(labels) { labels[at] } else { "{keys[at]}" }
 }
 
 fn Structure.index_in_pool(self, cell: Cell) -> Size {
@@ -425,6 +447,10 @@ pub fn Structure.has_numbers(self, field: Size) -> Bool {
 
 pub fn Structure.has_colors(self, field: Size) -> Bool {
   field < @fields.size and @fields[field].content is :colors(_)
+}
+
+pub fn Structure.has_key_lists(self, field: Size) -> Bool {
+  field < @fields.size and @fields[field].content is :key_lists(_, _)
 }
 
 // Whether a field holds the user's own numbers, and not the ranks of keys, which can't be added up.

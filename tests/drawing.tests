@@ -152,3 +152,24 @@ test "each bad link is in its own finding's drawing, with at most three others o
     expect drawing.count("fleet ─✗") <= 4 and drawing.count("reserve ─✗") <= 4
   }
 }
+
+test "a list of keys is drawn, and cut short if it's long" {
+  var snapshot = Snapshot("index")
+  pages = snapshot.pool("page", 1)
+  snapshot.number_list(pages, "few", _ => List.filled_by(8, at => 7 - at))
+  snapshot.number_list(pages, "many", _ => List.filled_by(2000, at => at))
+  snapshot.number_list(pages, "empty", _ => [])
+  report = snapshot.inspect()
+  expect report.draw(report.findings[0])
+    == "page[0] LEAKED  (few: [7, 6, 5, 4, 3, 2, 1, 0], "
+      + "many: [0, 1, 2, 3, 4, 5, 6, 7, … 1,992 more], empty: [])"
+}
+
+test "keys that aren't integers are drawn as themselves, in their own order" {
+  var snapshot = Snapshot("index")
+  pages = snapshot.pool("page", 3, null: 1)
+  snapshot.key_list(pages, "keys", at => List<Text>.filled_by(2, n => "{["z", "a"][n]}{at}"))
+  report = snapshot.inspect()
+  expect report.findings.map(finding => report.draw(finding))
+    == ["page[0] LEAKED  (keys: [z0, a0])", "page[2] LEAKED  (keys: [z2, a2])"]
+}
