@@ -9,6 +9,7 @@
 pub module
 
 import printf
+import ./core/checks/b_trees { BTree }
 import ./core/checks/back_links { Agreement, Answer }
 import ./core/checks/chains { Count, Tail }
 import ./core/checks/heights { HeightBalance }
@@ -494,6 +495,22 @@ pub fn Snapshot.red_black(
   @rules.balances.push_unique(:red_black(rule))
 }
 
+// Each slot holds from `least` to `most` keys, though a root may have fewer. It has no children, or
+// one more than it has keys, and all the leaves under it are equally deep.
+pub fn Snapshot.b_tree(edit self, keys: KeyListField, children: LinkField, least: Int, most: Int) {
+  @need_own([children])
+  if not @has_key_list_field(keys) { foreign_field() }
+  if not children.is_list { panic("a B-tree's children are a list of links") }
+  need_within(keys.pool, [children])
+  if least < 0 { panic("the least number of keys can't be negative") }
+  if least > most {
+    panic("the least number of keys can't be more than the most")
+  }
+
+  rule = BTree { keys: keys.id, children: children.id, least, most }
+  @rules.balances.push_unique(:b_tree(rule))
+}
+
 // Checks everything that was declared.
 pub fn Snapshot.inspect(take self) -> Report {
   claim never panics
@@ -562,6 +579,15 @@ fn Snapshot.has_color_field(self, field: ColorField) -> Bool {
     and @has_pool(field.pool)
     and declared.pool == field.pool.id
     and declared.content is :colors(_)
+}
+
+fn Snapshot.has_key_list_field(self, field: KeyListField) -> Bool {
+  declared = @structure.fields.get(field.id) else return false
+  declared.name == field.name
+    and (declared.labels is not none) == field.is_ranked
+    and @has_pool(field.pool)
+    and declared.pool == field.pool.id
+    and declared.content is :key_lists(_, _)
 }
 
 fn Snapshot.has_pool(self, pool: Pool) -> Bool {

@@ -55,7 +55,7 @@ pub fn Blame.take_leaks(
 ) -> Size? {
   field = survey.structure.fields[cell.field]
   edit leaks = @open_leaks.get(field.pool) else return none
-  if field.content is :links(:refers, _) { return none }
+  if count == 0 or field.content is :links(:refers, _) { return none }
   if not field.is_list and not survey.structure.is_empty(cell) { return none }
 
   first = try leaks.first()

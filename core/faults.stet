@@ -30,6 +30,10 @@ pub type Kind =
   | red_child           // A red slot has a red child.
   | red_root            // A root is red, and has to be black.
   | uneven_blacks       // The ways down from a slot pass different numbers of black slots.
+  | too_few_keys        // A B-tree's slot isn't a root, and has fewer keys than the least.
+  | too_many_keys       // A B-tree's slot has more keys than the most.
+  | wrong_child_count   // A B-tree's slot has children, but not one more than it has keys.
+  | uneven_leaves       // The leaves under a B-tree's slot aren't equally deep.
 
 pub data Fault {
   kind: Kind,

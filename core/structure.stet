@@ -296,6 +296,11 @@ pub fn Structure.links_in(self, cell: Cell) -> [Link] {
 // Returns the slot that a cell with a single link leads to.
 pub fn Structure.target(self, cell: Cell) -> Size? { @links_in(cell).first()?.to }
 
+// Counts a cell's links, including the broken ones.
+pub fn Structure.link_count(self, cell: Cell) -> Int {
+  @links_in(cell).size + (@broken.get(cell)?.size else 0)
+}
+
 // Whether a cell has no link, not even a broken one.
 pub fn Structure.is_empty(self, cell: Cell) -> Bool {
   @links_in(cell).is_empty() and not @broken.has(cell)

@@ -5,15 +5,17 @@ import ../edges { Edges }
 import ../faults { Fault, Faults }
 import ../structure { Cell, Structure }
 import ../survey { Survey }
+import ./b_trees { BTree, check_b_tree }
 import ./heights { HeightBalance, check_heights }
 import ./red_black { RedBlack, check_red_black }
 
-pub type Balance = by_height(HeightBalance) | red_black(RedBlack)
+pub type Balance = by_height(HeightBalance) | red_black(RedBlack) | b_tree(BTree)
 
 pub fn Balance.fits(self, structure: Structure) -> Bool {
   match self {
     :by_height(rule) => rule.fits(structure)
     :red_black(rule) => rule.fits(structure)
+    :b_tree(rule) => rule.fits(structure)
   }
 }
 
@@ -21,6 +23,7 @@ fn Balance.links(self) -> List<Size> {
   match self {
     :by_height(rule) => [rule.left, rule.right]
     :red_black(rule) => [rule.left, rule.right]
+    :b_tree(rule) => [rule.children]
   }
 }
 
@@ -113,6 +116,7 @@ pub fn check_balances(survey: Survey, balances: [Balance], edit faults: Faults) 
     match balance {
       :by_height(rule) => check_heights(survey, rule, edit blame, edit faults)
       :red_black(rule) => check_red_black(survey, rule, edit blame, edit faults)
+      :b_tree(rule) => check_b_tree(survey, rule, edit blame, edit faults)
     }
   }
 }

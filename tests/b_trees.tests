@@ -1,0 +1,117 @@
+import inspector { Report, Role, Snapshot, header }
+import ./helpers { consequences, messages, outline }
+
+data Tree {
+  children: List<List<Int>>,
+  keys: List<List<Int>>,
+  least: Int = 1,
+  most: Int = 2,
+  role: Role = :owns,
+}
+
+fn two_levels() -> Tree {
+  Tree { children: [[1, 2], [], []], keys: [[20], [5, 10], [30, 40]], least: 2, most: 4 }
+}
+
+fn three_levels() -> Tree {
+  Tree {
+    children: [[1, 2], [3, 4], [5, 6], [], [], [], []],
+    keys: [[40], [20], [60], [10], [30], [50], [70]],
+  }
+}
+
+fn Tree.with_keys(take self, at: Size, take keys: List<Int>) -> Tree {
+  @keys[at] = keys
+  self
+}
+
+fn Tree.with_children(take self, at: Size, take children: List<Int>) -> Tree {
+  @children[at] = children
+  self
+}
+
+fn Tree.inspect(self) -> Report {
+  var snapshot = Snapshot("tree")
+  pages = snapshot.pool("page", @keys.size, null: -1)
+  snapshot.link(header, "root", @role, pages, _ => 0)
+  children = snapshot.link_list(pages, "children", @role, pages, at => @children[at])
+  keys = snapshot.number_list(pages, "keys", at => @keys[at])
+  snapshot.b_tree(keys, children, @least, @most)
+  snapshot.inspect()
+}
+
+test "a root may have fewer keys than the least" {
+  expect two_levels().inspect().is_sound() and three_levels().inspect().is_sound()
+  expect Tree { children: [[]], keys: [[]] }.inspect().is_sound()
+}
+
+test "any other slot may not" {
+  report = two_levels().with_keys(2, [30]).inspect()
+  expect outline(report) == ["too_few_keys at page[2]: page[2].keys"]
+  expect messages(report) == ["page[2].keys has 1 key, but has to have at least 2"]
+}
+
+test "no slot may have more keys than the most" {
+  report = two_levels().with_keys(1, [1, 2, 3, 4, 5]).inspect()
+  expect outline(report) == ["too_many_keys at page[1]: page[1].keys"]
+  expect messages(report) == ["page[1].keys has 5 keys, but has to have at most 4"]
+  expect outline(Tree { children: [[]], keys: [[1, 2, 3]] }.inspect())
+    == ["too_many_keys at page[0]: page[0].keys"]
+}
+
+test "a slot has one more child than it has keys" {
+  report = two_levels().with_keys(0, [20, 50]).inspect()
+  expect outline(report) == ["wrong_child_count at page[0]: page[0].keys or page[0].children"]
+  expect messages(report) == ["page[0] has 2 children, but with 2 keys it needs 3 or none"]
+}
+
+test "the index for no slot isn't a child" {
+  tree = Tree { ..two_levels(), children: [[1, -1, 2, -1], [-1, -1], [-1]] }
+  expect tree.inspect().is_sound()
+}
+
+test "a child link that's out of range still counts" {
+  report = three_levels().with_children(1, [99, 4]).inspect()
+  expect outline(report) == ["out_of_range at page[1]: page[1].children"]
+  expect consequences(report) == ["leaked at page[3]"]
+}
+
+test "a slot whose links all lead nowhere isn't a leaf" {
+  report = three_levels().with_children(1, [98, 99]).inspect()
+  expect messages(report).all(message => message.contains("leaked") or message.contains("7 slots"))
+}
+
+test "leaves are equally deep" {
+  tree = Tree { children: [[1, 2], [3, 4], [], [], []], keys: [[40], [20], [60], [10], [30]] }
+  expect outline(tree.inspect()) == ["uneven_leaves at page[0]: page[0].children"]
+  expect messages(tree.inspect()) == [
+    "the leaves under page[0] aren't equally deep: they're 1 down by way of page[2], and 2 by way of page[1]",
+  ]
+}
+
+test "only the lowest slot whose leaves are uneven is a fault" {
+  tree = Tree {
+    children: [[1, 2], [3, 4], [], [5, 6], [], [], []],
+    keys: [[40], [20], [60], [10], [30], [5], [15]],
+  }
+
+  expect outline(tree.inspect()) == ["uneven_leaves at page[1]: page[1].children"]
+  expect consequences(tree.inspect()).is_empty()
+}
+
+test "a list that has lost children is suspected of their leaks" {
+  report = three_levels().with_children(1, each([], [3], [4])).inspect()
+  expect report.findings.map(finding => "{finding.suspects}") == ["[page[1].children]"]
+}
+
+test "a root isn't short of keys of its own accord if a cycle leads back to it" {
+  tree = Tree { ..two_levels(), role: each(Role.owns, :shares) }
+  report = tree.with_children(2, [0]).inspect()
+  expect report.findings.map(finding => "{finding.suspects}") == ["[page[2].children]"]
+  expect consequences(report).has("too_few_keys at page[0]")
+}
+
+test "a child is short of keys of its own accord, even beside a bad link" {
+  expect outline(two_levels().with_children(0, [99, 2]).with_keys(2, [30]).inspect())
+    == ["out_of_range at page[0]: page[0].children", "too_few_keys at page[2]: page[2].keys"]
+}
