@@ -496,8 +496,18 @@ pub fn Snapshot.red_black(
 }
 
 // Each slot holds from `least` to `most` keys, though a root may have fewer. It has no children, or
-// one more than it has keys, and all the leaves under it are equally deep.
-pub fn Snapshot.b_tree(edit self, keys: KeyListField, children: LinkField, least: Int, most: Int) {
+// one more than it has keys, and all the leaves under it are equally deep. Its keys increase, and
+// all those under a child lie strictly between the two on either side of that child. In a B+ tree,
+// they may also equal the one on the left. A child link that's out of range or stale still counts,
+// and keeps its position, but the index for "no slot" does neither.
+pub fn Snapshot.b_tree(
+  edit self,
+  keys: KeyListField,
+  children: LinkField,
+  least: Int,
+  most: Int,
+  is_plus: Bool = false,
+) {
   @need_own([children])
   if not @has_key_list_field(keys) { foreign_field() }
   if not children.is_list { panic("a B-tree's children are a list of links") }
@@ -507,7 +517,7 @@ pub fn Snapshot.b_tree(edit self, keys: KeyListField, children: LinkField, least
     panic("the least number of keys can't be more than the most")
   }
 
-  rule = BTree { keys: keys.id, children: children.id, least, most }
+  rule = BTree { keys: keys.id, children: children.id, least, most, is_plus }
   @rules.balances.push_unique(:b_tree(rule))
 }
 

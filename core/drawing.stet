@@ -199,8 +199,8 @@ fn Drawing.link_branches(self, cell: Cell) -> List<Branch> {
   broken = structure.broken.get(cell) else []
   position = if @broken_link is some(link) and link.cell == cell { link.position } else { 0 }
   shown = broken[..min(max(position + 1, max_links), broken.size)].last_items(max_links)
-  var branches = shown.map(link => Branch {
-    label: match link {
+  var branches = shown.map(each => Branch {
+    label: match each.link {
       :out_of_range(index) => "{name} ─✗ {index}, out of range"
       :stale(stale) => "{name} ─✗ {structure.name(stale.slot)}, stale"
     },

@@ -19,6 +19,9 @@ pub type BrokenLink = out_of_range(i128) | stale(Stale)
 
 pub data Stale { slot: Size, held: i128, current: i128 }
 
+// A broken link keeps its place in a list, after this many links that lead somewhere.
+pub data Broken { link: BrokenLink, after: Size }
+
 // One of a cell's broken links, by its position among those.
 pub data BrokenAt { cell: Cell, position: Size }
 
@@ -82,7 +85,7 @@ pub type Structure {
   pub readonly links: List<List<Link>>,
   pub readonly anchors: List<Anchor>,
   pub readonly is_marked_free: List<Bool>,
-  pub readonly broken: Map<Cell, List<BrokenLink>> = Map(),
+  pub readonly broken: Map<Cell, List<Broken>> = Map(),
 }
   claim @anchors.size == @links.size and @is_marked_free.size == @links.size
 
@@ -130,7 +133,9 @@ pub type Structure {
     cell.slot < @links.size
       and cell.field < @fields.size
       and @fields[cell.field].content is :links(_, _)
-      and every link in links { not (link is :stale(stale) and stale.slot >= @links.size) }
+      and every each in links {
+        not (each.link is :stale(stale) and stale.slot >= @links.size)
+      }
   }
 
 pub fn Field.fits(self, pools: [Pool]) -> Bool {
@@ -223,7 +228,8 @@ fn Structure.add_broken(edit self, cell: Cell, link: BrokenLink) {
   proved require cell.slot < @links.size and @has_links(cell.field)
   proved require not (link is :stale(stale) and stale.slot >= @links.size)
 
-  @broken.get_or_insert(cell, []).push(link)
+  after = @links_in(cell).size
+  @broken.get_or_insert(cell, []).push(Broken { link, after })
 }
 
 // Returns the role of a field of links, and the pool that they lead to.

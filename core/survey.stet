@@ -160,6 +160,19 @@ pub fn Survey.child(self, cell: Cell) -> Size? {
   if @is_current(cell.slot, link) { link.to } else { none }
 }
 
+// Returns where each of a list's links leads, with none for one that's broken or isn't current.
+pub fn Survey.children_by_position(self, cell: Cell) -> List<Size?> {
+  links = @structure.links_in(cell)
+  broken = @structure.broken.get(cell) else []
+  var children = List<Size?>.filled(links.size + broken.size, none)
+  for at, link in links {
+    position = at + broken.partition_point(each => each.after <= at)
+    if @is_current(cell.slot, link) { children[position] = link.to }
+  }
+
+  children
+}
+
 pub fn Survey.slots_where(self, is_wanted: fn(Size) -> Bool) -> List<Size> {
   claim every slot in result { slot < @structure.links.size }
 

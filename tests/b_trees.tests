@@ -1,4 +1,4 @@
-import inspector { Report, Role, Snapshot, header }
+import inspector { Handle, Report, Role, Snapshot, header }
 import ./helpers { consequences, messages, outline }
 
 data Tree {
@@ -6,6 +6,7 @@ data Tree {
   keys: List<List<Int>>,
   least: Int = 1,
   most: Int = 2,
+  is_plus: Bool = false,
   role: Role = :owns,
 }
 
@@ -36,7 +37,7 @@ fn Tree.inspect(self) -> Report {
   snapshot.link(header, "root", @role, pages, _ => 0)
   children = snapshot.link_list(pages, "children", @role, pages, at => @children[at])
   keys = snapshot.number_list(pages, "keys", at => @keys[at])
-  snapshot.b_tree(keys, children, @least, @most)
+  snapshot.b_tree(keys, children, @least, @most, @is_plus)
   snapshot.inspect()
 }
 
@@ -114,4 +115,85 @@ test "a root isn't short of keys of its own accord if a cycle leads back to it" 
 test "a child is short of keys of its own accord, even beside a bad link" {
   expect outline(two_levels().with_children(0, [99, 2]).with_keys(2, [30]).inspect())
     == ["out_of_range at page[0]: page[0].children", "too_few_keys at page[2]: page[2].keys"]
+}
+
+test "a slot's keys increase, even in a B+ tree" {
+  tree = Tree { ..two_levels(), is_plus: each(false, true) }
+  report = tree.with_keys(1, [10, 5]).inspect()
+  expect outline(report) == ["out_of_order at page[1]: page[1].keys"]
+  expect messages(report)
+    == ["page[1].keys[0] is 10, but has to be less than page[1].keys[1], which is 5"]
+  expect not tree.with_keys(1, [5, 5]).inspect().is_sound()
+}
+
+test "only in a B+ tree may a key equal the one on its left, and in neither the one on its right" {
+  expect messages(two_levels().with_keys(2, [20, 40]).inspect())
+    == ["page[2].keys[0] is 20, but has to be greater than page[0].keys[0], which is 20"]
+
+  plus = Tree { ..two_levels(), is_plus: true }
+  expect plus.with_keys(2, [20, 40]).inspect().is_sound()
+  expect messages(plus.with_keys(2, [19, 40]).inspect())
+    == ["page[2].keys[0] is 19, but has to be at least page[0].keys[0], which is 20"]
+  expect messages(plus.with_keys(1, [5, 20]).inspect())
+    == ["page[1].keys[1] is 20, but has to be less than page[0].keys[0], which is 20"]
+}
+
+test "a key is checked against its ancestors, and not just its parent" {
+  report = three_levels().with_keys(4, [45]).inspect()
+  expect outline(report) == ["out_of_order at page[4]: page[4].keys or page[0].keys"]
+  expect messages(report)
+    == ["page[4].keys[0] is 45, but has to be less than page[0].keys[0], which is 40"]
+}
+
+test "a separator isn't suspected if no other would do" {
+  expect outline(three_levels().with_keys(4, [55]).inspect())
+    == ["out_of_order at page[4]: page[4].keys"]
+}
+
+test "the keys under a slot that has the wrong number of children still have to fit its parent's" {
+  report = three_levels().with_keys(1, [1, 2]).with_keys(4, [45]).inspect()
+  expect report.findings.map(finding => finding.cause.kind) == [:wrong_child_count, :out_of_order]
+  expect messages(report).size == 2
+}
+
+test "keys that are out of order through a shared child go in its link's finding" {
+  report = three_levels().with_children(1, [3, 5]).inspect()
+  expect report.findings.map(finding => finding.cause.kind) == [:second_owner]
+  expect consequences(report).has("out_of_order at page[5]")
+}
+
+test "a child keeps its position among links that are stale or out of range" {
+  (good, bad) =
+    (each(0..4), each(Handle { index: 1, generation: 6 }, Handle { index: 9, generation: 7 }))
+  key = each(0..4)
+  var snapshot = Snapshot("tree")
+  pages = snapshot.pool_with_generations("page", 2, _ => 7)
+  snapshot.link(header, "root", :owns, pages, _ => 0)
+  children = snapshot.handle_list(pages, "children", :owns, pages, at => {
+    List.filled_by([4, 0][at], n => if n == good {
+      Handle { index: 1, generation: 7 }
+    } else {
+      bad
+    })
+  })
+
+  keys =
+    snapshot.number_list(pages, "keys", at => if at == 0 { [10, 20, 30] } else { [key * 10 + 5] })
+  snapshot.b_tree(keys, children, 1, 3)
+  expect messages(snapshot.inspect()).any(message => message.contains("keys")) == (key != good)
+}
+
+fn inspect_words(words: List<List<Text>>) -> Report {
+  var snapshot = Snapshot("tree")
+  pages = snapshot.pool("page", 3, null: -1)
+  snapshot.link(header, "root", :owns, pages, _ => 0)
+  children = snapshot.link_list(pages, "children", :owns, pages, at => two_levels().children[at])
+  snapshot.b_tree(snapshot.key_list(pages, "keys", at => words[at]), children, least: 2, most: 4)
+  snapshot.inspect()
+}
+
+test "keys may be anything that has an order" {
+  expect inspect_words([["m"], ["a", "c"], ["p", "z"]]).is_sound()
+  expect messages(inspect_words([["m"], ["a", "c"], ["m", "z"]]))
+    == ["page[2].keys[0] is m, but has to be greater than page[0].keys[0], which is m"]
 }

@@ -1,11 +1,13 @@
-// Checks a B-tree: how much each slot holds, and how deep its leaves are.
+// Checks a B-tree: how much each slot holds, and how deep its leaves are. separators.stet checks
+// the order of its keys.
 import ../blame { Blame, earliest, report }
 import ../edges { Edges }
 import ../faults { Fault, Faults, Kind }
 import ../structure { Cell, Structure }
 import ../survey { Survey }
+import ./separators { check_keys }
 
-pub data BTree { keys: Size, children: Size, least: Int, most: Int }
+pub data BTree { keys: Size, children: Size, least: Int, most: Int, is_plus: Bool }
 
 pub fn BTree.fits(self, structure: Structure) -> Bool {
   structure.has_key_lists(@keys) and structure.leads_to(@children, @keys)
@@ -25,6 +27,7 @@ pub fn check_b_tree(survey: Survey, rule: BTree, edit blame: Blame, edit faults:
   }
 
   check_depths(survey, rule, edges, order, edit blame, edit faults)
+  check_keys(survey, rule, order, blame, edit faults)
 }
 
 // A slot is doubtful if it would be a root but for some suspected links. It has their first fault.

@@ -14,12 +14,12 @@ internal fn check_targets(survey: Survey, edit faults: Faults) {
 
     place = structure.place(cell)
     for position, broken in broken_links {
-      (kind, problem) = describe(broken, structure.pools[pool], structure)
+      (kind, problem) = describe(broken.link, structure.pools[pool], structure)
       faults.add(Fault {
         kind,
         slot: cell.slot,
         message: "{place} {problem}",
-        other_slot: if broken is :stale(stale) { stale.slot } else { none },
+        other_slot: if broken.link is :stale(stale) { stale.slot } else { none },
         broken_link: BrokenAt { cell, position },
         suspects: [cell],
       })

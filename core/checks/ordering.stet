@@ -12,7 +12,7 @@ pub table Order  | wording: Str {
   non_increasing | "at least"
 }
 
-fn Order.allows(self, earlier: i128, later: i128) -> Bool {
+pub fn Order.allows(self, earlier: i128, later: i128) -> Bool {
   match self {
     :increasing => earlier < later
     :non_decreasing => earlier <= later

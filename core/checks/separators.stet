@@ -1,0 +1,103 @@
+// Checks the order of a B-tree's keys. Each of a slot's keys separates two of its children, and is
+// only compared with the greatest key under the first and the least under the second.
+import ../blame { Blame, earliest, report }
+import ../faults { Fault, Faults }
+import ../structure { Structure }
+import ../survey { Survey }
+import ./b_trees { BTree }
+import ./ordering { Order }
+
+// One of a slot's keys.
+data Key {
+  value: i128,
+  slot: Size,
+  position: Size,
+  suspect: Size? = none,  // The first fault that a link on the way down to it is suspected for.
+}
+
+// The least and the greatest key of a subtree.
+data Extremes { least: Key, greatest: Key }
+
+fn Extremes.join(self, other: Extremes?) -> Extremes {
+  known = other else return self
+  Extremes {
+    least: if @least.value < known.least.value { @least } else { known.least },
+    greatest: if @greatest.value > known.greatest.value { @greatest } else { known.greatest },
+  }
+}
+
+fn Extremes.through(self, suspect: Size?) -> Extremes {
+  Extremes {
+    least: Key { ..@least, suspect: earliest(suspect, @least.suspect) },
+    greatest: Key { ..@greatest, suspect: earliest(suspect, @greatest.suspect) },
+  }
+}
+
+// `order` has each slot after its children.
+pub fn check_keys(survey: Survey, rule: BTree, order: [Size], blame: Blame, edit faults: Faults) {
+  structure = survey.structure
+
+  // A link that closes a cycle finds nothing here yet, so it isn't followed.
+  var extremes = List<Extremes?>.filled(structure.links.size, none)
+  for slot in order {
+    keys = structure.keys_in(rule.keys_of(slot))
+    suspect = blame.of(rule.children_of(slot))
+    below = survey.children_by_position(rule.children_of(slot))
+      .map(child => extremes[try child]?.through(suspect))
+    var whole: Extremes? = none
+    for position, value in keys {
+      key = Key { value, slot, position }
+      whole = Extremes { least: key, greatest: key }.join(whole)
+      if position > 0 and keys[position - 1] >= value {
+        previous = Key { value: keys[position - 1], slot, position: position - 1 }
+        faults.add(disorder(structure, rule, previous, :increasing, key))
+      }
+
+      // With the wrong number of children, there's no telling which are beside a key.
+      if below.size == keys.size + 1 {
+        (before, after) = (below[position]?.greatest, below[position + 1]?.least)
+        check_separator(structure, rule, before, key, after, edit faults)
+      }
+    }
+
+    for part in below {
+      if part is some(found) { whole = found.join(whole) }
+    }
+
+    extremes[slot] = whole
+  }
+}
+
+fn check_separator(
+  structure: Structure,
+  rule: BTree,
+  before: Key?,
+  separator: Key,
+  after: Key?,
+  edit faults: Faults,
+) {
+  // If the keys on its two sides overlap, then no other separator would do any better.
+  has_room = not (before is some(low) and after is some(high) and low.value >= high.value)
+  order_after: Order = if rule.is_plus { :non_increasing } else { :decreasing }
+  for (side, order) in [(before, Order.increasing), (after, order_after)] {
+    key = side else continue
+    if order.allows(key.value, separator.value) { continue }
+    var fault = disorder(structure, rule, key, order, separator)
+    if not has_room { fault.suspects = [rule.keys_of(key.slot)] }
+    report(fault, key.suspect, edit faults)
+  }
+}
+
+fn disorder(structure: Structure, rule: BTree, key: Key, order: Order, bound: Key) -> Fault {
+  (cell, other) = (rule.keys_of(key.slot), rule.keys_of(bound.slot))
+  found = "{structure.place(cell)}[{key.position}] is {structure.key_at(cell, key.position)}"
+  limit =
+    "{structure.place(other)}[{bound.position}], which is {structure.key_at(other, bound.position)}"
+  Fault {
+    kind: :out_of_order,
+    slot: key.slot,
+    other_slot: bound.slot,
+    message: "{found}, but has to be {order.wording} {limit}",
+    suspects: [cell, other],
+  }
+}
