@@ -103,6 +103,10 @@ pub fn Model.breaches_of(self, rule: Rule) -> List<Breach> {
     :red_black(color, left, right, root_may_be_red) => {
       @color_breaches(@world.colors[color].is_red, [left, right], root_may_be_red)
     }
+    :b_tree(keys, children, least, most, is_plus) => {
+      lists = @world.key_lists[keys].cells
+      @page_breaches(lists, children, least, most) + @key_breaches(lists, children, is_plus)
+    }
   }
 }
 
@@ -138,6 +142,59 @@ fn Model.color_breaches(
     + breaches(:red_child, reds, slot => not @step(slot, sides).any(child => reds.has(child)))
     + breaches(:red_root, reds, slot => root_may_be_red or not @is_root(slot, sides))
     + @lowest_breaches(:uneven_blacks, uneven, sides)
+}
+
+fn Model.page_breaches(self, keys: [List<Int>], link: Size, least: Int, most: Int) -> List<Breach> {
+  pages = @holders(link)
+  uneven = @measurable([link]).filter(slot => @leaf_depths(slot, link).size > 1)
+  @cycle_breaches([link])
+    + breaches(
+      :too_few_keys,
+      pages,
+      slot => keys[slot.index].size >= least or @is_root(slot, [link]),
+    )
+    + breaches(:too_many_keys, pages, slot => keys[slot.index].size <= most)
+    + breaches(:wrong_child_count, pages, slot => {
+      [0, keys[slot.index].size + 1].has(@listed_in(slot, link).size)
+    })
+    + @lowest_breaches(:uneven_leaves, uneven, [link])
+}
+
+fn Model.key_breaches(self, keys: [List<Int>], link: Size, is_plus: Bool) -> List<Breach> {
+  breaches(:out_of_order, @holders(link), slot => {
+    own = keys[slot.index]
+    if distinct(own).sorted() != own { return false }
+    children = @listed_in(slot, link)
+    if children.size != own.size + 1 { return true }
+    for position, index in children {
+      under = @reach(@step(slot, [link]).filter(child => child.index == index), [link])
+      for key in under.flat_map(below => keys[below.index]) {
+        if own.get(position) is some(right) and key >= right { return false }
+        if own.get(position - 1) is some(left) and (key < left or (key == left and not is_plus)) {
+          return false
+        }
+      }
+    }
+
+    true
+  })
+}
+
+// Returns each depth at which a slot has a leaf.
+fn Model.leaf_depths(self, slot: Slot, link: Size) -> List<Int> {
+  if @listed_in(slot, link).is_empty() { return [0] }
+  below = distinct(@step(slot, [link])).flat_map(child => @leaf_depths(child, link))
+  distinct(below).map(depth => depth + 1)
+}
+
+// Returns the indexes in a list of links, whether or not they lead anywhere.
+fn Model.listed_in(self, slot: Slot, link: Size) -> List<Int> {
+  field = @world.links[link]
+  field.cells[slot.index].filter(index => index != @world.arrays[field.to].null)
+}
+
+pub fn Model.has_cycle(self, link: Size) -> Bool {
+  @holders(link).any(slot => @is_on_cycle(slot, [link]))
 }
 
 // Only those of the slots that have none of the others under them are breaches.

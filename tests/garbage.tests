@@ -2,12 +2,19 @@
 // report just what the model says is broken.
 import inspector { Combine, Order, Role }
 import ./verdicts { disagreements }
-import ./worlds { Array, Colors, Links, Numbers, World }
+import ./worlds { Array, Colors, KeyLists, Links, Numbers, World }
 
 type Index = Int where -2 <= it <= 6
 type Pick = Int where 0 <= it <= 3
 
-data Node { links: [Index; 3], more: List<Index>, small: Index, large: i128, is_marked: Bool }
+data Node {
+  links: [Index; 3],
+  more: List<Index>,
+  keys: List<Int>,
+  small: Index,
+  large: i128,
+  is_marked: Bool,
+}
 
 type Rule =
   | all_in_use
@@ -26,6 +33,7 @@ type Rule =
   | search_tree(Pick, Pick)
   | height_balanced(Pick, Pick)
   | red_black(Pick, Pick, Bool)
+  | b_tree(Pick, Pick, Bool)
 
 data Garbage {
   nodes: List<Node>,
@@ -66,6 +74,7 @@ fn Garbage.world(self) -> World {
       Numbers { array: 0, values: [@roots[0]] },
     ],
     colors: [Colors { array: 1, is_red: @nodes.map(node => node.large % 2 != 0) }],
+    key_lists: [KeyLists { array: 1, cells: @nodes.map(node => node.keys) }],
     rules: @rules.filter_map(rule => @accepted(rule)),
   }
 }
@@ -100,6 +109,7 @@ fn Garbage.accepted(self, rule: Rule) -> worlds.Rule? {
     :red_black(a, b, root_may_be_red) if a != b and single[a] and single[b] => {
       :red_black(0, a, b, root_may_be_red)
     }
+    :b_tree(least, spare, is_plus) if used[3] => :b_tree(0, 3, least, least + spare, is_plus)
     else => none
   }
 }

@@ -5,7 +5,7 @@ import inspector { Combine, Order, Role }
 import random { Rng }
 import ./breaches { Model }
 import ./verdicts { disagreements }
-import ./worlds { Array, Colors, Links, Numbers, Rule, World }
+import ./worlds { Array, Colors, KeyLists, Links, Numbers, Rule, World }
 
 const max_slots = 5
 const changes = 300
@@ -43,7 +43,7 @@ test "each rule gets the model's verdict where all are kept, and where it alone 
 
   for runs in [kept, broken] {
     by_rule = runs.keys().group_by(run => run.0)
-    expect by_rule.size == 14 and by_rule.all((_, seeds) => seeds.size >= 10)
+    expect by_rule.size == 15 and by_rule.all((_, seeds) => seeds.size >= 10)
   }
 }
 
@@ -76,6 +76,9 @@ fn changed(take world: World, edit rng: Rng) -> World {
   } else if not next.colors.is_empty() and rng.chance(0.4) {
     edit is_red = next.colors[rng.below(next.colors.size)].is_red
     if not is_red.is_empty() { is_red[rng.below(is_red.size)] = rng.chance(0.5) }
+  } else if not next.key_lists.is_empty() and rng.chance(0.6) {
+    edit cells = next.key_lists[rng.below(next.key_lists.size)].cells
+    if not cells.is_empty() { cells[rng.below(cells.size)] = draw_keys(edit rng) }
   } else if rng.chance(0.8) {
     edit values = next.numbers[rng.below(next.numbers.size)].values
     if not values.is_empty() { values[rng.below(values.size)] = draw_number(edit rng) }
@@ -126,7 +129,7 @@ fn World.draw_rules(edit self, edit rng: Rng) -> List<Rule> {
   other = 1 + rng.below(@arrays.size - 1)
   holder = rng.below(@arrays.size)
   order = pick(Order.all, edit rng)
-  match rng.below(14) {
+  match rng.below(15) {
     0 => [:required(@link(holder, pool, edit rng))]
     1 => [:ring(@single(pool, pool, edit rng))]
     2 => [:mirror(@link(pool, other, edit rng), @some_links(other, pool, 1, edit rng))]
@@ -177,6 +180,12 @@ fn World.draw_rules(edit self, edit rng: Rng) -> List<Rule> {
       is_red = List.filled_by(@arrays[pool].size, _ => rng.chance(0.5))
       @colors.push(Colors { array: pool, is_red })
       [:red_black(@colors.size - 1, left, right, rng.chance(0.5))]
+    }
+    13 => {
+      children = @add_links(pool, pool, draw_role(edit rng), true, edit rng)
+      cells = List.filled_by(@arrays[pool].size, _ => draw_keys(edit rng))
+      @key_lists.push(KeyLists { array: pool, cells, is_ranked: rng.chance(0.5) })
+      [:b_tree(@key_lists.size - 1, children, rng.below(2), rng.between(1, 2), rng.chance(0.5))]
     }
     else => {
       (left, right) = @sides(pool, edit rng)
@@ -248,6 +257,8 @@ fn draw_cell(target: Array, field: Links, edit rng: Rng) -> List<Int> {
     }
   })
 }
+
+fn draw_keys(edit rng: Rng) -> List<Int> { List.filled_by(rng.below(3), _ => rng.below(6)) }
 
 fn draw_number(edit rng: Rng) -> i128 {
   if rng.chance(0.15) { pick(extremes, edit rng) } else { rng.below(5) }

@@ -26,6 +26,16 @@ pub fn disagreements(world: World, report: Report) -> List<Text> {
     found.append(disagreements(simpler, simpler.inspect()))
   }
 
+  // The model follows every link to a B-tree's keys, where a report leaves out one that closes a
+  // cycle. So the order of the other rules' keys is compared without such a tree.
+  acyclic =
+    world.rules.filter(rule => not (rule is :b_tree(_, link, _, _, _) and model.has_cycle(link)))
+  has_cyclic_keys = acyclic.size < world.rules.size
+  if has_cyclic_keys {
+    simpler = World { ..world, rules: acyclic }
+    found.append(disagreements(simpler, simpler.inspect()))
+  }
+
   // One broken rule mustn't hide another, so each kind of fault is compared by itself.
   for kind in Kind.all {
     if has_wrong_amounts and kind is :wrong_total | :wrong_count { continue }
@@ -35,7 +45,8 @@ pub fn disagreements(world: World, report: Report) -> List<Text> {
     reported = faults
       .filter(fault => model_kind(fault.kind) == kind)
       .map(fault => (fault.slot.pool, fault.slot.index else 0))
-    is_same = match comparison(kind) {
+    how = if has_cyclic_keys and kind == :out_of_order { :no_false_alarm } else { comparison(kind) }
+    is_same = match how {
       :each_fault => reported.sorted() == expected.sorted()
       :each_slot => Set.of(reported) == Set.of(expected)
       :any_slot => reported.is_empty() == expected.is_empty()

@@ -1,7 +1,8 @@
 // Any structure together with any rules, as plain data, so that it can be given both to the package
 // and to the model in breaches.tests.
 import inspector {
-  ColorField, Combine, Handle, LinkField, NumberField, Order, Pool, Report, Role, Snapshot,
+  ColorField, Combine, Handle, KeyListField, LinkField, NumberField, Order, Pool, Report, Role,
+  Snapshot,
 }
 
 // The first array is the header. Arrays and fields are given by their positions.
@@ -10,6 +11,7 @@ pub data World {
   links: List<Links> = [],
   numbers: List<Numbers> = [],
   colors: List<Colors> = [],
+  key_lists: List<KeyLists> = [],
   rules: List<Rule> = [],
 }
 
@@ -35,6 +37,9 @@ pub data Numbers { array: Size, values: List<i128> }
 
 pub data Colors { array: Size, is_red: List<Bool> }
 
+// Those that are ranked are declared by `key_list`, and the others by `number_list`.
+pub data KeyLists { array: Size, cells: List<List<Int>>, is_ranked: Bool = false }
+
 // Each has the arguments of the call that declares it.
 pub type Rule =
   | required(Size)
@@ -50,6 +55,7 @@ pub type Rule =
   | search_tree(Size, Size, Size, Order)
   | height_balanced(Size, Size, Size?)
   | red_black(Size, Size, Size, Bool)
+  | b_tree(Size, Size, Int, Int, Bool)
 
 pub fn pool_name(array: Size) -> Text { "pool{array}" }
 
@@ -78,7 +84,22 @@ pub fn World.inspect(self) -> Report {
     colors.push(snapshot.color(pools[field.array], "color{number}", at => field.is_red[at]))
   }
 
-  for rule in @rules { rule.declare(edit snapshot, links, numbers, colors) }
+  var key_lists = List<KeyListField>()
+  for number, field in @key_lists {
+    (pool, name) = (pools[field.array], "keys{number}")
+    key_lists.push(
+      if field.is_ranked {
+        snapshot.key_list(pool, name, at => field.cells[at])
+      } else {
+        snapshot.number_list(pool, name, at => field.cells[at])
+      }
+    )
+  }
+
+  for rule in @rules {
+    rule.declare(edit snapshot, links, numbers, colors, key_lists)
+  }
+
   snapshot.inspect()
 }
 
@@ -100,6 +121,7 @@ fn Rule.declare(
   links: [LinkField],
   numbers: [NumberField],
   colors: [ColorField],
+  key_lists: [KeyListField],
 ) {
   match self {
     :required(link) => snapshot.required(links[link])
@@ -127,6 +149,9 @@ fn Rule.declare(
     }
     :red_black(color, left, right, root_may_be_red) => {
       snapshot.red_black(colors[color], links[left], links[right], root_may_be_red)
+    }
+    :b_tree(keys, children, least, most, is_plus) => {
+      snapshot.b_tree(key_lists[keys], links[children], least, most, is_plus)
     }
   }
 }

@@ -1,0 +1,93 @@
+// Mended worlds are too small to hold a deep B-tree. These are grown sound, and then damaged.
+import inspector { Role }
+import random { Rng }
+import ./verdicts { disagreements }
+import ./worlds { Array, KeyLists, Links, World }
+
+type Depth = Int where 0 <= it <= 2
+
+data Tree {
+  is_plus: Bool,
+  children: List<List<Int>> = [],
+  keys: List<List<Int>> = [],
+  last_key: Int = 0,
+}
+
+// Adds a sound subtree, and returns its top. That comes last, so the root is the last slot.
+fn Tree.grow(edit self, depth: Int, edit rng: Rng) -> Int {
+  var children = List<Int>(), keys = List<Int>()
+  for _ in 0..rng.between(1, 2) {
+    if depth > 0 { children.push(@grow(depth - 1, edit rng)) }
+    @last_key += 2
+    keys.push(@last_key)
+
+    // In a B+ tree, the next key may then be the same as this separator.
+    if depth > 0 and @is_plus and rng.chance(0.5) { @last_key -= 2 }
+  }
+
+  if depth > 0 { children.push(@grow(depth - 1, edit rng)) }
+  @children.push(children)
+  @keys.push(keys)
+  @keys.size - 1
+}
+
+fn Tree.world(self, role: Role = :owns) -> World {
+  size = @keys.size
+  World {
+    arrays: [Array { size: 1 }, Array { size, null: -1, generations: List.filled(size, 0) }],
+    links: [
+      Links { from: 0, to: 1, role, cells: [[size - 1]] },
+      Links { from: 1, to: 1, role, cells: @children, is_list: true },
+    ],
+    key_lists: [KeyLists { array: 1, cells: @keys }],
+    rules: [:b_tree(0, 1, 1, 2, @is_plus)],
+  }
+}
+
+test "one changed key gives at most one finding, which suspects its list" (
+  depth: Depth,
+  is_plus: Bool,
+  seed: u64,
+) {
+  var rng = random.new(seed), sound = Tree { is_plus }
+  _ = sound.grow(depth, edit rng)
+  expect sound.world().inspect().is_sound()
+  for at, keys in sound.keys {
+    var tree = copy sound
+    tree.keys[at][rng.below(keys.size)] += rng.between(-1, 1) * rng.between(1, rng.between(2, 50))
+    report = tree.world().inspect()
+    expect disagreements(tree.world(), report) == []
+    expect report.findings.size <= 1
+    expect report.findings.all(
+      finding => finding.suspects.any(place => "{place}" == "pool1[{at}].keys0")
+    )
+  }
+}
+
+test "a B-tree gets the model's verdict after each change to its lists" (
+  depth: Depth,
+  is_plus: Bool,
+  is_shared: Bool,
+  seed: u64,
+) {
+  var rng = random.new(seed), tree = Tree { is_plus }
+  _ = tree.grow(depth, edit rng)
+  for _ in 0..4 {
+    at = rng.below(tree.keys.size)
+    if rng.chance(0.7) {
+      change(edit tree.children[at], rng.between(-1, tree.keys.size), edit rng)
+    } else {
+      change(edit tree.keys[at], rng.between(0, tree.last_key), edit rng)
+    }
+
+    world = tree.world(if is_shared { :shares } else { :owns })
+    expect disagreements(world, world.inspect()) == []
+  }
+}
+
+// Inserts an item, removes one or does both.
+fn change(edit items: List<Int>, item: Int, edit rng: Rng) {
+  at = rng.between(0, items.size)
+  if at < items.size and rng.chance(0.8) { _ = items.remove(at) }
+  if rng.chance(0.8) { items.insert(at, item) }
+}
