@@ -1,5 +1,7 @@
 // A mistake in a call panics at once and says why, so that it can't make the inspection panic.
-import inspector { LinkField, NumberField, Pool, Report, Snapshot, header }
+import inspector {
+  ColorField, KeyListField, LinkField, NumberField, Pool, Report, Role, Snapshot, header,
+}
 import runtime
 import sim
 import tasks
@@ -61,7 +63,7 @@ test "a field from another snapshot isn't taken for the one that has its positio
 }
 
 test "a pool from another snapshot is refused by each call that takes one" {
-  (call, has_rival) = (each(0..11), each(false, true))
+  (call, has_rival) = (each(0..14), each(false, true))
   message = panic_in(() => {
     var other = Snapshot("list"), snapshot = Snapshot("list")
     items = other.pool_with_generations("item", 1, _ => 0)
@@ -79,6 +81,9 @@ test "a pool from another snapshot is refused by each call that takes one" {
       7 => { snapshot.handle(header, "head", :owns, items, _ => none) }
       8 => { snapshot.handle_list(header, "heads", :owns, items, _ => []) }
       9 => { snapshot.link(items, "owner", :refers, own, _ => none) }
+      10 => { snapshot.color(items, "color", _ => true) }
+      11 => { snapshot.number_list(items, "keys", _ => [1]) }
+      12 => { snapshot.key_list<F64>(items, "times", _ => [1.5]) }
       else => { snapshot.link_list(items, "owners", :refers, own, _ => []) }
     }
   })
@@ -142,6 +147,113 @@ test "each argument of each rule refuses a field that differs in its name, its k
   })
 
   expect message == "the field is from another snapshot"
+}
+
+data TreeParts {
+  left: LinkField,
+  children: LinkField,
+  factor: NumberField,
+  color: ColorField,
+  keys: KeyListField,
+}
+
+fn declare_tree(edit snapshot: Snapshot, difference: Difference?) -> TreeParts {
+  pool = snapshot.pool(if difference == :pool_name { "node" } else { "item" }, 1)
+  suffix = if difference == :field_name { "2" } else { "" }
+  role: Role = if difference == :field_kind { :owns } else { :refers }
+  left = snapshot.link(pool, "left{suffix}", role, pool, _ => none)
+  children = snapshot.link_list(pool, "children{suffix}", role, pool, _ => [])
+  if difference == :field_kind {
+    color = snapshot.color(pool, "factor", _ => true)
+    factor = snapshot.number(pool, "color", _ => 0)
+    return TreeParts {
+      left,
+      children,
+      factor,
+      color,
+      keys: snapshot.key_list<F64>(pool, "keys", _ => []),
+    }
+  }
+
+  factor = snapshot.number(pool, "factor{suffix}", _ => 0)
+  color = snapshot.color(pool, "color{suffix}", _ => true)
+  TreeParts {
+    left,
+    children,
+    factor,
+    color,
+    keys: snapshot.number_list(pool, "keys{suffix}", _ => []),
+  }
+}
+
+test "so does each argument of each rule of balance" {
+  (difference, argument) = (each(Difference.all), each(0..8))
+  message = panic_in(() => {
+    var other = Snapshot("tree"), snapshot = Snapshot("tree")
+    foreign = declare_tree(edit other, difference)
+    TreeParts { left, children, color, keys, .. } = declare_tree(edit snapshot, none)
+    match argument {
+      0 => snapshot.height_balanced(foreign.left, left)
+      1 => snapshot.height_balanced(left, foreign.left)
+      2 => snapshot.height_balanced(left, left, foreign.factor)
+      3 => snapshot.red_black(foreign.color, left, left)
+      4 => snapshot.red_black(color, foreign.left, left)
+      5 => snapshot.red_black(color, left, foreign.left)
+      6 => snapshot.b_tree(foreign.keys, children, 1, 2)
+      else => snapshot.b_tree(keys, foreign.children, 1, 2)
+    }
+  })
+
+  expect message == "the field is from another snapshot"
+}
+
+table Nonsense       | reason: Str {
+  same_sides         | "a binary tree has two different single links"
+  list_as_side       | "a binary tree has two different single links"
+  side_leaves_pool   | "the links have to stay in the pool that the rule is about"
+  side_frees         | "this rule isn't for a free list's links"
+  factor_elsewhere   | "`factor` has to be in the tree's pool"
+  key_as_factor      | "a key only has an order, so a balance factor needs a `number`"
+  same_colored_sides | "a binary tree has two different single links"
+  color_elsewhere    | "the links have to stay in the pool that the rule is about"
+  single_child       | "a B-tree's children are a list of links"
+  children_free      | "this rule isn't for a free list's links"
+  keys_elsewhere     | "the links have to stay in the pool that the rule is about"
+  negative_least     | "the least number of keys can't be negative"
+  three_to_two       | "the least number of keys can't be more than the most"
+}
+
+test "a rule of balance that makes no sense says why" {
+  nonsense = each(Nonsense.all)
+  message = panic_in(() => {
+    var snapshot = Snapshot("tree")
+    (nodes, others) = (snapshot.pool("node", 1), snapshot.pool("other", 1))
+    left = snapshot.link(nodes, "left", :owns, nodes, _ => none)
+    right = snapshot.link(nodes, "right", :owns, nodes, _ => none)
+    children = snapshot.link_list(nodes, "children", :owns, nodes, _ => [])
+    keys = snapshot.number_list(nodes, "keys", _ => [])
+    match nonsense {
+      :same_sides => snapshot.height_balanced(left, left)
+      :list_as_side => snapshot.height_balanced(left, children)
+      :side_leaves_pool =>
+        snapshot.height_balanced(left, snapshot.link(nodes, "x", :owns, others, _ => none))
+      :side_frees =>
+        snapshot.height_balanced(left, snapshot.link(nodes, "x", :frees, nodes, _ => none))
+      :factor_elsewhere =>
+        snapshot.height_balanced(left, right, snapshot.number(others, "x", _ => 0))
+      :key_as_factor => snapshot.height_balanced(left, right, snapshot.key(nodes, "x", _ => 0.5))
+      :same_colored_sides => snapshot.red_black(snapshot.color(nodes, "x", _ => true), left, left)
+      :color_elsewhere => snapshot.red_black(snapshot.color(others, "x", _ => true), left, right)
+      :single_child => snapshot.b_tree(keys, left, 1, 2)
+      :children_free =>
+        snapshot.b_tree(keys, snapshot.link_list(nodes, "x", :frees, nodes, _ => []), 1, 2)
+      :keys_elsewhere => snapshot.b_tree(snapshot.number_list(others, "x", _ => []), children, 1, 2)
+      :negative_least => snapshot.b_tree(keys, children, -1, 2)
+      :three_to_two => snapshot.b_tree(keys, children, 3, 2)
+    }
+  })
+
+  expect message == "{nonsense.reason}"
 }
 
 test "a key is refused as a total, since its rank isn't its value" {
