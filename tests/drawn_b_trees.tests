@@ -91,3 +91,29 @@ fn change(edit items: List<Int>, item: Int, edit rng: Rng) {
   if at < items.size and rng.chance(0.8) { _ = items.remove(at) }
   if rng.chance(0.8) { items.insert(at, item) }
 }
+
+test "with parents, one changed child link gives one finding, which suspects its list" (
+  depth: Depth,
+  seed: u64,
+) {
+  var rng = random.new(seed), tree = Tree { is_plus: false }
+  _ = tree.grow(depth, edit rng)
+  size = tree.keys.size
+  parents =
+    List<List<Int>>.filled_by(size, at => [tree.children.find_where(list => list.has(at)) else -1])
+  var sound = tree.world()
+  sound.links.push(Links { from: 1, to: 1, role: :refers, cells: parents })
+  sound.rules.push(:mirror(2, [1]))
+  for at, children in tree.children {
+    for position, child in children {
+      var world = copy sound
+      target = rng.between(-1, size)
+      world.links[1].cells[at][position] = target
+      report = world.inspect()
+      expect report.findings.size == Int(target != child)
+      expect report.findings.all(
+        finding => finding.suspects.any(place => "{place}" == "pool1[{at}].link1")
+      )
+    }
+  }
+}

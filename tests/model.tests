@@ -23,6 +23,7 @@ fn damaged(species: Species, damages: [Damage]) -> Specimen {
 fn is_sound(specimen: Specimen) -> Bool {
   match specimen.species {
     :tree => is_sound_tree(specimen)
+    :balanced_tree => is_sound_tree(specimen) and is_balanced(specimen)
     :lists => are_sound_lists(specimen)
     :mesh => is_sound_mesh(specimen)
   }
@@ -89,6 +90,22 @@ fn is_sound_tree(tree: Specimen) -> Bool {
     and keys.is_sorted()
     and Set.of(keys).size == keys.size
     and free.size == tree.column("top", "free_count")[0]
+}
+
+fn is_balanced(tree: Specimen) -> Bool {
+  root = tree.column("top", "root")[0]
+  (tree.column("node", "is_red").get(root) else 0) == 0 and heights(tree, root, false) is not none
+}
+
+// Returns a subtree's height and its black height, or none if a factor or a color in it is wrong.
+fn heights(tree: Specimen, at: Int, has_red_parent: Bool) -> (Int, Int)? {
+  if at == -1 { return (0, 0) }
+  is_red = tree.column("node", "is_red")[at] != 0
+  (left, left_blacks) = try heights(tree, tree.column("node", "left")[at], is_red)
+  (right, right_blacks) = try heights(tree, tree.column("node", "right")[at], is_red)
+  if (is_red and has_red_parent) or left_blacks != right_blacks { return none }
+  if tree.column("node", "factor")[at] != right - left or (right - left).abs() > 1 { return none }
+  (max(left, right) + 1, left_blacks + Int(not is_red))
 }
 
 fn are_sound_lists(lists: Specimen) -> Bool {

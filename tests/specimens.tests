@@ -1,7 +1,7 @@
-// Three structures of the kinds that the package is for, which tests can damage a field at a time.
+// Some structures of the kinds that the package is for, which tests can damage a field at a time.
 import inspector { LinkField, NumberField, Pool, Report, Role, Snapshot, header }
 
-pub type Species = tree | lists | mesh
+pub type Species = tree | balanced_tree | lists | mesh
 
 // Each column is one field of one pool, as in ("node", "left"). The header is called "top".
 pub data Specimen { species: Species, columns: Map<(Text, Text), List<Int>> }
@@ -9,6 +9,7 @@ pub data Specimen { species: Species, columns: Map<(Text, Text), List<Int>> }
 pub fn Specimen.new(species: Species) -> Specimen {
   columns = match species {
     :tree => tree
+    :balanced_tree => tree + balance
     :lists => lists
     :mesh => mesh
   }
@@ -35,6 +36,12 @@ const tree: List<(Text, Text, List<Int>)> = [
   ("node", "parent", [2, 0, -1, 2, 0, 1, 3, 1, 9, 3]),
   ("node", "size", [4, 2, 7, 2, 1, 1, 1, 2, 1, 2]),
   ("node", "key", [2, 4, 8, 12, 0, 6, 10, 5, 14, 13]),
+]
+
+// With these, that tree is both an AVL tree and a red-black one.
+const balance: List<(Text, Text, List<Int>)> = [
+  ("node", "factor", [1, 1, -1, -1, 0, 0, 0, 1, 0, -1]),
+  ("node", "is_red", [1, 0, 0, 0, 0, 1, 1, 1, 1, 1]),
 ]
 
 // Three doubly linked lists in one pool, of which one is empty. Items 6 and 7 are marked free.
@@ -69,7 +76,7 @@ pub fn Specimen.inspect(self) -> Report {
   }
 
   match @species {
-    :tree => builder.declare_tree()
+    :tree | :balanced_tree => builder.declare_tree()
     :lists => builder.declare_lists()
     :mesh => builder.declare_mesh()
   }
@@ -110,6 +117,14 @@ fn Builder.declare_tree(edit self) {
   key = @number("node", "key")
   (free, next_free) = @free_list("node", "left")
   free_count = @number("top", "free_count")
+  if @specimen.species == :balanced_tree {
+    is_red = copy @specimen.column("node", "is_red")
+    color = @snapshot.color(@pool("node"), "is_red", at => is_red[at] != 0)
+    factor = @number("node", "factor")
+    @snapshot.red_black(color, left, right)
+    @snapshot.height_balanced(left, right, factor)
+  }
+
   @snapshot.mirror(parent, [left, right])
   @snapshot.total(size, [left, right])
   @snapshot.search_tree(key, left, right)
