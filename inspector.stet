@@ -19,7 +19,8 @@ import ./core/checks/red_black { RedBlack }
 import ./core/checks/ref_counts { RefCount }
 import ./core/checks/totals { Total }
 import ./core/checks/rules { Rules }
-import ./core/structure { Cell, Field, Span, Structure }
+import ./core/spans { Spans }
+import ./core/structure { Cell, Field, Structure }
 import ./core/survey { Survey }
 import ./report
 
@@ -217,11 +218,10 @@ pub fn Snapshot.number_list(
   keys: fn(Size) -> List<Int>,
 ) -> ignorable KeyListField {
   @need_pool(pool)
-  var spans = List.filled(@structure.pools[pool.id].size, Span {}), all = List<i128>()
+  var spans = Spans(@structure.pools[pool.id].size), all = List<i128>()
   @each_slot(pool, (edit _, _, index) => {
-    start = all.size
     for key in keys(index) { all.push(key) }
-    spans[index] = Span { start, end: all.size }
+    spans.extend_to(index, all.size)
   })
 
   id = @add_field(Field { name, pool: pool.id, content: :key_lists(spans, all) })
@@ -236,11 +236,10 @@ pub fn Snapshot.key_list<K: Ordered + Shown + Owned>(
   keys: fn(Size) -> List<K>,
 ) -> ignorable KeyListField {
   @need_pool(pool)
-  var spans = List.filled(@structure.pools[pool.id].size, Span {}), all = List<(K, Size)>()
+  var spans = Spans(@structure.pools[pool.id].size), all = List<(K, Size)>()
   @each_slot(pool, (edit _, _, index) => {
-    start = all.size
     for key in take keys(index) { all.push((key, all.size)) }
-    spans[index] = Span { start, end: all.size }
+    spans.extend_to(index, all.size)
   })
 
   count = all.size

@@ -1,5 +1,6 @@
 // The copy of a user's structure that every check reads. The slots of all pools are numbered in one
 // sequence, and so are the fields, so a check never has to ask which array a link leads into.
+import ./spans { Spans }
 
 // What a link means for the slot that it points to.
 pub type Role =
@@ -53,15 +54,12 @@ pub data Pool {
   mark_field: Size? = none,
 }
 
-// Where one slot's keys are, among all those of its field.
-pub data Span { start: Size = 0, end: Size = 0 }
-
 pub type Content =
   | links(Role, Size)  // Their role, and the number of the pool that they lead to.
   | free_marks
   | numbers(List<i128>)
   | colors(List<Bool>)  // Whether each slot is red.
-  | key_lists(List<Span>, List<i128>)
+  | key_lists(Spans, List<i128>)
 
 pub data Field {
   name: Text,
@@ -145,8 +143,8 @@ pub fn Field.fits(self, pools: [Pool]) -> Bool {
     :numbers(values) =>
       values.size == pools[@pool].size and (@labels?.size else values.size) == values.size
     :colors(colors) => colors.size == pools[@pool].size
-    :key_lists(spans, keys) => spans.size == pools[@pool].size
-      and spans.all(span => span.start <= span.end <= keys.size)
+    :key_lists(spans, keys) => spans.all.size == pools[@pool].size
+      and spans.total == keys.size
       and (@labels?.size else keys.size) == keys.size
   }
 }
@@ -271,14 +269,14 @@ pub fn Structure.is_red(self, cell: Cell) -> Bool {
 
 pub fn Structure.keys_in(self, cell: Cell) -> [i128] {
   :key_lists(spans, keys) = @fields[cell.field].content else panic("the field holds lists of keys")
-  span = spans[@index_in_pool(cell)]
+  span = spans.all[@index_in_pool(cell)]
   keys[span.start..span.end]
 }
 
 // Returns the key at this position of a cell's list, as it's shown.
 pub fn Structure.key_at(self, cell: Cell, position: Size) -> Text {
   :key_lists(spans, keys) = @fields[cell.field].content else panic("the field holds lists of keys")
-  at = spans[@index_in_pool(cell)].start + position
+  at = spans.all[@index_in_pool(cell)].start + position
   if @fields[cell.field].labels is some(labels) { labels[at] } else { "{keys[at]}" }
 }
 
