@@ -1,13 +1,22 @@
 // Inspects structures of a million slots, in the shapes that would overflow a stack or take
 // quadratic time. It prints how long each took.
-import inspector { Handle, Report, Snapshot, header }
+import inspector { Handle, Report, Role, Snapshot, header }
 import random
 
 const size = 1_000_000
 
-data Node { left: Int = -1, right: Int = -1, parent: Int = -1, size: Int = 1, key: Int = 0 }
+data Node {
+  left: Int = -1,
+  right: Int = -1,
+  parent: Int = -1,
+  size: Int = 1,
+  key: Int = 0,
+  is_red: Bool = false,
+}
 
 data Unexpected { name: Text, findings: Size }
+
+data WrongCause { message: Text }
 
 data SlowDrawings { name: Text }
 
@@ -52,6 +61,71 @@ fn spine() -> List<Node> {
       key: at,
     }
   })
+}
+
+type TreeRule = search_tree | height_balanced | red_black
+
+// This declares one rule by itself, so that their times can be compared.
+fn inspect_by(rule: TreeRule, nodes: [Node], root: Int, role: Role = :owns) -> Report {
+  var snapshot = Snapshot("tree")
+  pool = snapshot.pool("node", nodes.size, null: -1)
+  snapshot.link(header, "root", role, pool, _ => root)
+  left = snapshot.link(pool, "left", role, pool, at => nodes[at].left)
+  right = snapshot.link(pool, "right", role, pool, at => nodes[at].right)
+  match rule {
+    :search_tree =>
+      snapshot.search_tree(snapshot.number(pool, "key", at => nodes[at].key), left, right)
+    :height_balanced => snapshot.height_balanced(left, right)
+    :red_black =>
+      snapshot.red_black(snapshot.color(pool, "color", at => nodes[at].is_red), left, right)
+  }
+
+  snapshot.inspect()
+}
+
+// Colors the nodes that are this far under one. A balanced tree needs its last level to be red.
+fn redden(edit nodes: [Node], top: Int, depth: Int) {
+  var level: List<Int> = [top]
+  for _ in 0..depth {
+    level = level.flat_map(at => [nodes[at].left, nodes[at].right]).filter(at => at != -1)
+  }
+
+  for at in level { nodes[at].is_red = true }
+}
+
+data Page { children: List<Int> = [], keys: List<Int> = [] }
+
+fn inspect_pages(pages: [Page], most: Int, role: Role = :owns, is_ranked: Bool = false) -> Report {
+  var snapshot = Snapshot("index")
+  pool = snapshot.pool("page", pages.size)
+  snapshot.link(header, "root", role, pool, _ => 0)
+  children = snapshot.link_list(pool, "children", role, pool, at => pages[at].children)
+  keys = if is_ranked {
+    snapshot.key_list(pool, "keys", at => pages[at].keys)
+  } else {
+    snapshot.number_list(pool, "keys", at => pages[at].keys)
+  }
+
+  snapshot.b_tree(keys, children, 0, most)
+  snapshot.inspect()
+}
+
+// Adds a full B-tree of 2 keys to a page, whose keys come after `last`.
+fn fill(edit pages: List<Page>, depth: Int, edit last: Int) {
+  at = pages.size
+  pages.push(Page {})
+  for position in 0..3 {
+    if depth > 0 {
+      child = pages.size
+      pages[at].children.push(child)
+
+      // allow(may-not-terminate): Each call is one level lower.
+      fill(edit pages, depth - 1, edit last)
+    }
+
+    last += 1
+    if position < 2 { pages[at].keys.push(last) }
+  }
 }
 
 // One node has all the others as its children, and each of them names `parent` as its parent.
@@ -173,7 +247,71 @@ fn run(name: Text, is_expected: fn(Size) -> Bool, inspect: fn() -> Report) {
   }
 }
 
+fn run_binary_trees() {
+  var tree = List.filled(size, Node {})
+  root = balance(edit tree, 0, size, -1)
+  redden(edit tree, root, 19)
+  for rule in TreeRule.all {
+    run("only {rule.name}", count => count == 0, () => inspect_by(rule, tree, root))
+  }
+
+  chain = spine()
+  run("red-black chain", count => count == 1, () => inspect_by(:red_black, chain, 0))
+  run("unbalanced chain", count => count == 1, () => inspect_by(:height_balanced, chain, 0))
+  finding = inspect_by(:height_balanced, chain, 0).findings[0]
+  if finding.cause.slot.index != size - 3 or finding.consequences.size != size - 3 {
+    fail WrongCause { message: finding.cause.message }
+  }
+
+  // Both of each node's links lead to the next.
+  var ladder = chain.map(node => Node { ..node, left: node.right })
+  for rule in [TreeRule.height_balanced, :red_black] {
+    run("shared, {rule.name}", count => count == 0, () => inspect_by(rule, ladder, 0, :shares))
+  }
+
+  ladder[size - 1].left = 0
+  run("shared cycle", count => count == 1, () => inspect_by(:height_balanced, ladder, 0, :shares))
+}
+
+fn run_b_trees() {
+  // Four trees of 265,720 pages each are under one root.
+  var pages: List<Page> = [Page {}], last = 0
+  for position in 0..4 {
+    child = pages.size
+    pages[0].children.push(child)
+    fill(edit pages, 11, edit last)
+    if position < 3 { pages[0].keys.push(last) }
+  }
+
+  run("B-tree", count => count == 0, () => inspect_pages(pages, 3))
+  run("B-tree of ranked keys", count => count == 0, () => inspect_pages(pages, 3, is_ranked: true))
+
+  pages = List.filled_by(size, at => Page { children: if at + 1 < size { [at + 1] } else { [] } })
+  run("B-tree chain", count => count == 0, () => inspect_pages(pages, 1))
+
+  // Each page's two children are both the next, so no key fits.
+  pages = List.filled_by(size, at => {
+    Page { children: if at + 1 < size { [at + 1, at + 1] } else { [] }, keys: [at] }
+  })
+
+  run("shared B-tree", count => count > 0, () => inspect_pages(pages, 1, :shares))
+
+  // One page has all the others as its children, and a key between each two of them.
+  pages = List.filled_by(size, at => Page { keys: [2 * at] })
+  pages[0] = Page {
+    children: List.filled_by(size - 1, at => at + 1),
+    keys: List.filled_by(size - 2, at => 2 * at + 3),
+  }
+
+  run("wide B-tree", count => count == 0, () => inspect_pages(pages, size))
+  pages[0].children.reverse()
+  run("wide B-tree, reversed", count => count > 0, () => inspect_pages(pages, size))
+}
+
 fn main() {
+  run_binary_trees()
+  run_b_trees()
+
   var tree = List.filled(size, Node {})
   root = balance(edit tree, 0, size, -1)
   run("balanced tree", count => count == 0, () => inspect_tree(tree, root))
