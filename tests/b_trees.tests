@@ -150,6 +150,12 @@ test "a separator isn't suspected if no other would do" {
     == ["out_of_order at page[4]: page[4].keys"]
 }
 
+test "two children that were swapped are one finding, which suspects their list" {
+  report = three_levels().with_children(1, [4, 3]).inspect()
+  expect outline(report) == ["out_of_order at page[4]: page[1].children"]
+  expect consequences(report) == ["out_of_order at page[3]"]
+}
+
 test "the keys under a slot that has the wrong number of children still have to fit its parent's" {
   report = three_levels().with_keys(1, [1, 2]).with_keys(4, [45]).inspect()
   expect report.findings.map(finding => finding.cause.kind) == [:wrong_child_count, :out_of_order]

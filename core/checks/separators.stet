@@ -76,14 +76,23 @@ fn check_separator(
   after: Key?,
   edit faults: Faults,
 ) {
-  // If the keys on its two sides overlap, then no other separator would do any better.
-  has_room = not (before is some(low) and after is some(high) and low.value >= high.value)
   order_after: Order = if rule.is_plus { :non_increasing } else { :decreasing }
-  for (side, order) in [(before, Order.increasing), (after, order_after)] {
+  is_high = before is some(key) and key.value >= separator.value
+  is_low = after is some(key) and not order_after.allows(key.value, separator.value)
+  if not is_high and not is_low { return }
+
+  // If the keys on its two sides overlap, then no other separator would do any better. And if both
+  // sides are wrong, then no one key is to blame, and the children may have been swapped.
+  has_room = not (before is some(low) and after is some(high) and low.value >= high.value)
+  for (side, order, is_wrong) in [
+    (before, Order.increasing, is_high),
+    (after, order_after, is_low),
+  ] {
+    if not is_wrong { continue }
     key = side else continue
-    if order.allows(key.value, separator.value) { continue }
     var fault = disorder(structure, rule, key, order, separator)
     if not has_room { fault.suspects = [rule.keys_of(key.slot)] }
+    if is_high and is_low { fault.suspects.push(rule.children_of(separator.slot)) }
     report(fault, key.suspect, edit faults)
   }
 }
