@@ -218,8 +218,11 @@ pub fn Snapshot.number_list(
   keys: fn(Size) -> List<Int>,
 ) -> ignorable KeyListField {
   @need_pool(pool)
-  var spans = Spans(@structure.pools[pool.id].size), all = List<i128>()
+  size = @structure.pools[pool.id].size
+  var spans = Spans(size), all = List<i128>()
   @each_slot(pool, (edit _, _, index) => {
+    invariant spans.total == all.size and spans.all.size == size
+
     for key in keys(index) { all.push(key) }
     spans.extend_to(index, all.size)
   })
@@ -236,8 +239,11 @@ pub fn Snapshot.key_list<K: Ordered + Shown + Owned>(
   keys: fn(Size) -> List<K>,
 ) -> ignorable KeyListField {
   @need_pool(pool)
-  var spans = Spans(@structure.pools[pool.id].size), all = List<(K, Size)>()
+  size = @structure.pools[pool.id].size
+  var spans = Spans(size), all = List<(K, Size)>()
   @each_slot(pool, (edit _, _, index) => {
+    invariant spans.total == all.size and spans.all.size == size
+
     for key in take keys(index) { all.push((key, all.size)) }
     spans.extend_to(index, all.size)
   })

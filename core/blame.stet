@@ -11,9 +11,23 @@ import ./survey { Survey }
 pub type Blame {
   suspected: Map<Cell, Size>,          // Each cell has its first fault.
   open_leaks: Map<Size, Deque<Size>>,  // Each pool has the leaks that nothing is suspected for.
+  pub readonly known: ProofOnly<Size>,
 }
+  claim every _, number in @suspected { number < @known }
+  claim every _, leaks in @open_leaks {
+    every number in leaks { number < @known }
+  }
 
-pub fn Blame.new(survey: Survey, faults: Faults) -> Blame {
+pub spec fn Blame.fits(self, faults: Faults) -> Bool { @known <= faults.all.size }
+
+// Whether a fault, if there is one, is among the first `count`.
+pub spec fn is_among(fault: Size?, count: Int) -> Bool { (fault else -1) < count }
+
+internal fn Blame.new(survey: Survey, faults: Faults) -> Blame {
+  proved require faults.are_about(survey.structure)
+  claim never panics
+  claim result.fits(faults)
+
   var suspected = faults.accused()
 
   // A link that refers to a leaked slot isn't accused, but it's just as little use for measuring.
@@ -29,30 +43,39 @@ pub fn Blame.new(survey: Survey, faults: Faults) -> Blame {
   }
 
   var open_leaks = Map<Size, Deque<Size>>()
-  for slot, leak in leaks {
+  for _, leak in leaks {
     fault = faults.all[leak]
     if fault.cause is none and fault.suspects.is_empty() and fault.guesses.is_empty() {
-      open_leaks.get_or_insert(survey.structure.pool_of(slot), Deque()).push_back(leak)
+      open_leaks.get_or_insert(survey.structure.pool_of(fault.slot), Deque()).push_back(leak)
     }
   }
 
-  Blame { suspected, open_leaks }
+  Blame { suspected, open_leaks, known: proof_only(faults.all.size) }
 }
 
 // Returns the fault that a cell is suspected for.
 pub fn Blame.of(self, cell: Cell) -> Size? {
+  claim is_among(result, @known)
+
   if @suspected.is_empty() { none } else { @suspected.get(cell) }
 }
 
 // Suspects a cell that's short of some links of having lost as many open leaks, and returns the
 // first of those. A single link is only short if it's empty.
-pub fn Blame.take_leaks(
+internal fn Blame.take_leaks(
   edit self,
   survey: Survey,
   cell: Cell,
   count: Size,
   edit faults: Faults,
 ) -> Size? {
+  proved require faults.are_about(survey.structure)
+    and @fits(faults)
+    and survey.structure.has_cell(cell)
+  claim never panics
+  claim faults.keep(old faults.all) and faults.all.size == old faults.all.size
+  claim @known == old @known and is_among(result, @known)
+
   field = survey.structure.fields[cell.field]
   edit leaks = @open_leaks.get(field.pool) else return none
   if count == 0 or field.content is :links(:refers, _) { return none }
@@ -69,6 +92,15 @@ pub fn earliest(fault: Size?, other: Size?) -> Size? {
 }
 
 // Adds a fault, and returns its number. One that has a cause needs no suspects.
-pub fn report(take fault: Fault, cause: Size?, edit faults: Faults) -> ignorable Size {
+internal fn report(take fault: Fault, cause: Size?, edit faults: Faults) -> ignorable Size {
+  proved require faults.extent.has_fault(fault)
+    and fault.cause is none
+    and is_among(cause, faults.all.size)
+  claim never panics
+  claim faults.keep(old faults.all)
+    and result == old faults.all.size
+    and faults.all.size == result + 1
+  claim faults.all[result].kind == fault.kind and faults.all[result].slot == fault.slot
+
   faults.add(if cause is none { fault } else { Fault { ..fault, suspects: [], cause } })
 }

@@ -83,6 +83,9 @@ pub fn Edges.reversed(self) -> Edges {
 
 // Says for each node whether no other has an edge to it.
 pub fn Edges.roots(self) -> List<Bool> {
+  claim never panics
+  claim result.size == @size
+
   var is_root = List.filled(@size, true)
   for node in 0..@size {
     for target in @successors(node) {

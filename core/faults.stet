@@ -75,6 +75,12 @@ pub spec fn Extent.has_fault(self, fault: Fault) -> Bool {
     and @has_all(fault.guesses)
 }
 
+// Whether a fault only names what a structure has, and has no cause yet.
+pub spec fn Fault.is_new_in(self, structure: Structure) -> Bool {
+  @cause is none
+    and Extent { slots: structure.links.size, fields: structure.fields.size }.has_fault(self)
+}
+
 pub type Faults {
   pub readonly all: List<Fault> = [],
   votes: Map<Cell, Int> = Map(),

@@ -262,19 +262,30 @@ internal fn Structure.value(self, cell: Cell) -> Text {
   }
 }
 
-pub fn Structure.is_red(self, cell: Cell) -> Bool {
+internal fn Structure.is_red(self, cell: Cell) -> Bool {
+  proved require @has_colors(cell.field) and @has_field(cell.slot, cell.field)
+  claim never panics
+
   :colors(colors) = @fields[cell.field].content else panic("the field holds colors")
   colors[@index_in_pool(cell)]
 }
 
-pub fn Structure.keys_in(self, cell: Cell) -> [i128] {
+internal fn Structure.keys_in(self, cell: Cell) -> [i128] {
+  proved require @has_key_lists(cell.field) and @has_field(cell.slot, cell.field)
+  claim never panics
+  claim result.size == @key_count(cell.slot, cell.field)
+
   :key_lists(spans, keys) = @fields[cell.field].content else panic("the field holds lists of keys")
   span = spans.all[@index_in_pool(cell)]
   keys[span.start..span.end]
 }
 
 // Returns the key at this position of a cell's list, as it's shown.
-pub fn Structure.key_at(self, cell: Cell, position: Size) -> Text {
+internal fn Structure.key_at(self, cell: Cell, position: Size) -> Text {
+  proved require @has_key_lists(cell.field) and @has_field(cell.slot, cell.field)
+  proved require position < @key_count(cell.slot, cell.field)
+  claim never panics
+
   :key_lists(spans, keys) = @fields[cell.field].content else panic("the field holds lists of keys")
   at = spans.all[@index_in_pool(cell)].start + position
   if @fields[cell.field].labels is some(labels) { labels[at] } else { "{keys[at]}" }
@@ -302,6 +313,10 @@ pub fn Structure.target(self, cell: Cell) -> Size? { @links_in(cell).first()?.to
 
 // Counts a cell's links, including the broken ones.
 pub fn Structure.link_count(self, cell: Cell) -> Int {
+  require cell.slot < @links.size
+  claim never panics
+  claim result >= 0
+
   @links_in(cell).size + (@broken.get(cell)?.size else 0)
 }
 
@@ -472,6 +487,15 @@ pub spec fn Structure.number_at(self, slot: Size, field: Size) -> Int {
   declared = @fields.get(field) else return 0
   pool = @pools.get(declared.pool) else return 0
   if declared.content is :numbers(values) { values.get(slot - pool.first) else 0 } else { 0 }
+}
+
+// Returns how many keys a slot holds in a field of lists, or 0 if it has no such field.
+pub spec fn Structure.key_count(self, slot: Size, field: Size) -> Int {
+  declared = @fields.get(field) else return 0
+  pool = @pools.get(declared.pool) else return 0
+  :key_lists(spans, _) = declared.content else return 0
+  span = spans.all.get(slot - pool.first) else return 0
+  span.end - span.start
 }
 
 pub fn Structure.are_in_one_pool(self, field: Size, other: Size) -> Bool {

@@ -156,12 +156,23 @@ pub fn Survey.is_current(self, slot: Size, link: Link) -> Bool {
 
 // Returns the slot that a cell with a single link leads to, if that link is current.
 pub fn Survey.child(self, cell: Cell) -> Size? {
-  link = try @structure.links_in(cell).first()
-  if @is_current(cell.slot, link) { link.to } else { none }
+  require cell.slot < @structure.links.size
+  claim never panics
+  claim if result is some(child) {
+    child < @structure.links.size and @structure.can_lead_to(cell.field, child)
+  }
+
+  @structure.links[cell.slot].first_where(
+    link => link.field == cell.field and @is_current(cell.slot, link)
+  )?.to
 }
 
 // Returns where each of a list's links leads, with none for one that's broken or isn't current.
 pub fn Survey.children_by_position(self, cell: Cell) -> List<Size?> {
+  require cell.slot < @structure.links.size
+  claim never panics
+  claim every child in result { (child else -1) < @structure.links.size }
+
   links = @structure.links_in(cell)
   broken = @structure.broken.get(cell) else []
   var children = List<Size?>.filled(links.size + broken.size, none)

@@ -1,6 +1,6 @@
 // Checks a B-tree: how much each slot holds, and how deep its leaves are. separators.stet checks
 // the order of its keys.
-import ../blame { Blame, earliest, report }
+import ../blame { Blame, earliest, is_among, report }
 import ../edges { Edges }
 import ../faults { Fault, Faults, Kind }
 import ../structure { Cell, Structure }
@@ -17,7 +17,12 @@ pub fn BTree.keys_of(self, slot: Size) -> Cell { Cell { slot, field: @keys } }
 
 pub fn BTree.children_of(self, slot: Size) -> Cell { Cell { slot, field: @children } }
 
-pub fn check_b_tree(survey: Survey, rule: BTree, edit blame: Blame, edit faults: Faults) {
+internal fn check_b_tree(survey: Survey, rule: BTree, edit blame: Blame, edit faults: Faults) {
+  proved require faults.are_about(survey.structure) and blame.fits(faults)
+  proved require rule.fits(survey.structure)
+  claim never panics
+  claim faults.keep(old faults.all) and blame.known == old blame.known
+
   edges = survey.graph_of([rule.children])
   order = survey.children_first(edges, [rule.children], rule.keys)
   standings = standings_of(edges, rule, blame)
@@ -34,6 +39,11 @@ pub fn check_b_tree(survey: Survey, rule: BTree, edit blame: Blame, edit faults:
 type Standing = root | doubtful(Size) | child
 
 fn standings_of(edges: Edges, rule: BTree, blame: Blame) -> List<Standing> {
+  claim never panics
+  claim result.size == edges.size and every standing in result {
+    if standing is :doubtful(fault) { fault < blame.known }
+  }
+
   var standings = List.filled(edges.size, Standing.root)
   for slot in 0..edges.size {
     for child in edges.successors(slot) {
@@ -56,6 +66,12 @@ fn check_key_count(
   standing: Standing,
   edit faults: Faults,
 ) {
+  proved require faults.are_about(survey.structure)
+    and if standing is :doubtful(fault) { fault < faults.all.size }
+  proved require rule.fits(survey.structure) and survey.structure.has_field(slot, rule.keys)
+  claim never panics
+  claim faults.keep(old faults.all)
+
   structure = survey.structure
   cell = rule.keys_of(slot)
   count = structure.keys_in(cell).size
@@ -79,6 +95,11 @@ fn check_child_count(
   edit blame: Blame,
   edit faults: Faults,
 ) {
+  proved require faults.are_about(survey.structure) and blame.fits(faults)
+  proved require rule.fits(survey.structure) and survey.structure.has_field(slot, rule.keys)
+  claim never panics
+  claim faults.keep(old faults.all) and blame.known == old blame.known
+
   structure = survey.structure
   (keys, children) = (rule.keys_of(slot), rule.children_of(slot))
   count = structure.link_count(children)
@@ -115,22 +136,40 @@ fn check_depths(
   edit blame: Blame,
   edit faults: Faults,
 ) {
+  proved require faults.are_about(survey.structure) and blame.fits(faults)
+  proved require rule.fits(survey.structure) and edges.size == survey.structure.links.size
+  proved require every slot in order { survey.structure.has_field(slot, rule.keys) }
+  proved require every child in edges.targets { survey.structure.has_field(child, rule.keys) }
+  claim never panics
+  claim faults.keep(old faults.all) and blame.known == old blame.known
+
   structure = survey.structure
 
   // A slot has none if its leaves are uneven, or it leads to a cycle.
   var leaves = List<Leaves?>.filled(edges.size, none)
-  for slot in order {
+  for at, slot in order {
+    invariant faults.keep(old faults.all) and blame.known == old blame.known
+    invariant leaves.size == edges.size and every each in leaves {
+      if each is some(found) {
+        (found.depth else 0) <= at and is_among(found.suspect, blame.known)
+      }
+    }
+
     cell = rule.children_of(slot)
     children = edges.successors(slot)
     if children.any(child => leaves[child] is none) { continue }
 
     var suspect = blame.of(cell), shallow: Way? = none, deep: Way? = none
     for child in children {
-      below = leaves[child] else continue
+      invariant is_among(suspect, blame.known)
+      invariant if shallow is some(way) { structure.has_field(way.child, rule.keys) }
+      invariant if deep is some(way) { way.child < edges.size and way.depth <= at + 1 }
+
+      below = leaves[child] else panic("each child has even leaves")
       suspect = earliest(suspect, below.suspect)
       way = Way { depth: (below.depth else continue) + 1, child }
-      if shallow is none or way.depth < (shallow?.depth else 0) { shallow = way }
-      if way.depth > (deep?.depth else 0) { deep = way }
+      if shallow is not some(near) or way.depth < near.depth { shallow = way }
+      if deep is not some(far) or way.depth > far.depth { deep = way }
     }
 
     if shallow is some(near) and deep is some(far) and near.depth != far.depth {
@@ -148,6 +187,10 @@ fn check_depths(
 }
 
 fn uneven(structure: Structure, children: Cell, near: Way, far: Way) -> Fault {
+  proved require structure.has_cell(children) and max(near.child, far.child) < structure.links.size
+  claim never panics
+  claim result.is_new_in(structure)
+
   problem = "the leaves under {structure.name(children.slot)} aren't equally deep"
   first = "{near.depth} down by way of {structure.name(near.child)}"
   second = "{far.depth} by way of {structure.name(far.child)}"

@@ -2,7 +2,7 @@
 //
 // A changed color can only upset its own slot, its parent and its children. Each of those faults
 // suspects it, so they make one finding.
-import ../blame { Blame, earliest, report }
+import ../blame { Blame, earliest, is_among, report }
 import ../faults { Fault, Faults }
 import ../structure { Cell, Structure }
 import ../survey { Survey }
@@ -21,14 +21,29 @@ data Ways {
   suspect: Size? = none,  // The first fault that any link on them is suspected for.
 }
 
-pub fn check_red_black(survey: Survey, rule: RedBlack, edit blame: Blame, edit faults: Faults) {
+internal fn check_red_black(
+  survey: Survey,
+  rule: RedBlack,
+  edit blame: Blame,
+  edit faults: Faults,
+) {
+  proved require faults.are_about(survey.structure) and blame.fits(faults)
+  proved require rule.fits(survey.structure)
+  claim never panics
+  claim faults.keep(old faults.all) and blame.known == old blame.known
+
   fields: [Size] = [rule.left, rule.right]
   edges = survey.graph_of(fields)
   is_root = edges.roots()
 
   // A slot has none if its ways are uneven, or lead to a cycle.
   var ways = List<Ways?>.filled(edges.size, none)
-  for slot in survey.children_first(edges, fields, rule.color) {
+  for at, slot in survey.children_first(edges, fields, rule.color) {
+    invariant faults.keep(old faults.all) and blame.known == old blame.known
+    invariant ways.size == edges.size and every each in ways {
+      if each is some(found) { found.blacks <= at and is_among(found.suspect, blame.known) }
+    }
+
     is_red = survey.structure.is_red(rule.color_of(slot))
     if is_red {
       if is_root[slot] and not rule.root_may_be_red {
@@ -61,6 +76,11 @@ fn ways_under(survey: Survey, link: Cell, ways: [Ways?], blame: Blame) -> Ways? 
 }
 
 fn report_root(survey: Survey, rule: RedBlack, slot: Size, blame: Blame, edit faults: Faults) {
+  proved require faults.are_about(survey.structure) and blame.fits(faults)
+  proved require rule.fits(survey.structure) and slot < survey.structure.links.size
+  claim never panics
+  claim faults.keep(old faults.all)
+
   message = "{survey.structure.name(slot)} is red, but a root has to be black"
   fault = Fault { kind: :red_root, slot, message, suspects: [rule.color_of(slot)] }
   cause = if survey.census.in_use.via(slot) is some(holder) { blame.of(holder) } else { none }
@@ -69,6 +89,13 @@ fn report_root(survey: Survey, rule: RedBlack, slot: Size, blame: Blame, edit fa
 
 // The link is a red slot's.
 fn check_child(survey: Survey, rule: RedBlack, link: Cell, blame: Blame, edit faults: Faults) {
+  proved require faults.are_about(survey.structure) and blame.fits(faults)
+  proved require rule.fits(survey.structure)
+    and link.slot < survey.structure.links.size
+    and survey.structure.leads_to(link.field, rule.color)
+  claim never panics
+  claim faults.keep(old faults.all)
+
   structure = survey.structure
   child = survey.child(link) else return
   if not structure.is_red(rule.color_of(child)) { return }
@@ -85,6 +112,10 @@ fn check_child(survey: Survey, rule: RedBlack, link: Cell, blame: Blame, edit fa
 
 // A color that's further down than a child's can't even the sides without upsetting its own parent.
 fn uneven(survey: Survey, rule: RedBlack, slot: Size, on_left: Size, on_right: Size) -> Fault {
+  proved require rule.fits(survey.structure) and slot < survey.structure.links.size
+  claim never panics
+  claim result.is_new_in(survey.structure)
+
   structure = survey.structure
   (left, right) = (Cell { slot, field: rule.left }, Cell { slot, field: rule.right })
   var colors = List<Cell>()

@@ -1,5 +1,5 @@
 // The rules that a balanced tree keeps.
-import ../blame { Blame, earliest, report }
+import ../blame { Blame, earliest, is_among, report }
 import ../descent { children_first }
 import ../edges { Edges }
 import ../faults { Fault, Faults }
@@ -28,8 +28,18 @@ fn Balance.links(self) -> List<Size> {
 }
 
 // This is one of the checks of links, so that what's measured through a cycle is put down to it.
-pub fn check_cycles(survey: Survey, balances: [Balance], rings: [Size], edit faults: Faults) {
-  for fields in Set.of(balances.map(balance => balance.links().sorted())) {
+internal fn check_cycles(survey: Survey, balances: [Balance], rings: [Size], edit faults: Faults) {
+  proved require faults.are_about(survey.structure)
+    and every balance in balances { balance.fits(survey.structure) }
+  claim never panics
+
+  var checked = Set<List<Size>>()
+  for balance in balances {
+    fields = balance.links()
+    prove every field in fields { survey.structure.has_links(field) }
+    if checked.has(fields) { continue }
+    checked.add(fields)
+
     // The check of ownership has found any cycle of links that all own.
     if fields.any(field => survey.structure.link_type(field).0 != :owns or rings.has(field)) {
       report_cycles(survey, fields, edit faults)
@@ -38,6 +48,11 @@ pub fn check_cycles(survey: Survey, balances: [Balance], rings: [Size], edit fau
 }
 
 fn report_cycles(survey: Survey, fields: [Size], edit faults: Faults) {
+  proved require faults.are_about(survey.structure)
+    and fields.size > 0
+    and fields[0] < survey.structure.fields.size
+  claim never panics
+
   structure = survey.structure
   edges = survey.graph_of(fields)
   closing = closing_links(survey, fields, edges)
@@ -60,6 +75,12 @@ fn report_cycles(survey: Survey, fields: [Size], edit faults: Faults) {
 
 // Returns each link that closes a cycle, with its target.
 fn closing_links(survey: Survey, fields: [Size], edges: Edges) -> List<(Cell, Size)> {
+  proved require edges.size == survey.structure.links.size
+    and fields.size > 0
+    and fields[0] < survey.structure.fields.size
+  claim never panics
+  claim every (cell, to) in result { survey.structure.has_cell(cell) and to < edges.size }
+
   var is_done = List.filled(edges.size, false), closing = List<(Cell, Size)>()
   for slot in children_first(edges, entries(survey, fields)) {
     if edges.successors(slot).any(child => not is_done[child]) {
@@ -79,6 +100,10 @@ fn closing_links(survey: Survey, fields: [Size], edges: Edges) -> List<(Cell, Si
 // Returns the slots in use. A cycle is entered at the first that's on it, so those that another
 // pool names come first, as the likeliest roots.
 fn entries(survey: Survey, fields: [Size]) -> List<Size> {
+  proved require fields.size > 0 and fields[0] < survey.structure.fields.size
+  claim never panics
+  claim survey.structure.has_slots(result)
+
   structure = survey.structure
   var kept = List<Size>(), named = List<Size>()
   for field, declared in structure.fields {
@@ -96,6 +121,11 @@ fn entries(survey: Survey, fields: [Size]) -> List<Size> {
 
 // Returns, for each cycle, the first fault that one of its links is suspected for.
 fn suspected_cycles(survey: Survey, fields: [Size], cycle_of: [Size], blame: Blame) -> List<Size?> {
+  proved require cycle_of.size == survey.structure.links.size
+    and survey.structure.has_slots(cycle_of)
+  claim never panics
+  claim result.size == cycle_of.size and every fault in result { is_among(fault, blame.known) }
+
   var suspected = List<Size?>.filled(cycle_of.size, none)
   for slot, cycle in cycle_of {
     for link in survey.structure.links[slot] {
@@ -109,7 +139,12 @@ fn suspected_cycles(survey: Survey, fields: [Size], cycle_of: [Size], blame: Bla
 }
 
 // This comes after every other check, so that it knows all of the links that those suspect.
-pub fn check_balances(survey: Survey, balances: [Balance], edit faults: Faults) {
+internal fn check_balances(survey: Survey, balances: [Balance], edit faults: Faults) {
+  proved require faults.are_about(survey.structure)
+    and every balance in balances { balance.fits(survey.structure) }
+  claim never panics
+  claim faults.keep(old faults.all)
+
   if balances.is_empty() { return }
   var blame = Blame(survey, faults)
   for balance in balances {
