@@ -536,6 +536,9 @@ pub fn Snapshot.inspect(take self) -> Report {
   // another rule checks its own amounts, it's judged by their true values.
   claim result.shows_totals(@rules.caches())
 
+  // No cached height or factor can hide an imbalance.
+  claim result.shows_imbalances(@rules.balances)
+
   Snapshot { structure, rules } = take self
   survey = Survey(structure)
   faults = rules.check(survey)

@@ -4,6 +4,7 @@ pub module
 
 import ./core/checks/caches { Cache }
 import ./core/checks/totals { Total, Truth }
+import ./core/checks/trees { Balance }
 import ./core/checks/truths { Truths }
 import ./core/census
 import ./core/drawing
@@ -234,6 +235,21 @@ spec fn Report.shows_total(self, rule: Total, truth: Truth) -> Bool {
   every slot in 0..@survey.structure.links.size {
     if rule.is_wrong(@survey, truth, slot) {
       @shows(:wrong_total, slot, rule.follows_parts(@survey, slot, truth.amount(slot)))
+    }
+  }
+}
+
+// Whether the report has each slot whose sides' true heights differ by more than 1.
+internal spec fn Report.shows_imbalances(self, balances: [Balance]) -> Bool {
+  every balance in balances {
+    if balance is :by_height(rule) {
+      every truth: List<Size?> {
+        if rule.has_heights(@survey, truth) {
+          every slot in 0..@survey.structure.links.size {
+            if rule.is_broken_at(@survey, slot, truth) { @shows(:out_of_balance, slot, false) }
+          }
+        }
+      }
     }
   }
 }

@@ -56,7 +56,7 @@ pub fn Survey.slots_with(self, field: Size) -> List<Size> {
   claim never panics
   claim every slot in result { @structure.has_field(slot, field) }
   claim every slot in 0..@structure.links.size {
-    if @keeps_number(slot, field) { result.has(slot) }
+    if @keeps(slot, field) { result.has(slot) }
   }
 
   pool = @structure.pools[@structure.fields[field].pool]
@@ -64,10 +64,15 @@ pub fn Survey.slots_with(self, field: Size) -> List<Size> {
   @holders(role).order.filter(slot => pool.has(slot) and not pool.is_null(slot - pool.first))
 }
 
-// Whether a slot is in use, and has this field of numbers. A sentinel has no fields.
 pub spec fn Survey.keeps_number(self, slot: Size, field: Size) -> Bool {
-  @structure.has_numbers(field)
-    and @structure.has_field(slot, field)
+  @structure.has_numbers(field) and @keeps(slot, field)
+}
+
+// Whether a slot is in use, and has this field, which isn't a free list's. A sentinel has no
+// fields.
+pub spec fn Survey.keeps(self, slot: Size, field: Size) -> Bool {
+  @structure.has_field(slot, field)
+    and @structure.fields[field].content is not :links(:frees, _)
     and @census.in_use.visits[slot] is not none
     and @structure.pools[@structure.fields[field].pool].null
       != slot - @structure.pools[@structure.fields[field].pool].first
@@ -158,6 +163,7 @@ pub fn Survey.is_current(self, slot: Size, link: Link) -> Bool {
 pub fn Survey.child(self, cell: Cell) -> Size? {
   require cell.slot < @structure.links.size
   claim never panics
+  claim result == @children(cell.slot, [cell.field]).first()
   claim if result is some(child) {
     child < @structure.links.size and @structure.can_lead_to(cell.field, child)
   }
@@ -203,7 +209,7 @@ internal fn Survey.children_first(self, edges: Edges, children: [Size], field: S
   claim never panics
   claim every slot in result { @structure.has_field(slot, field) }
   claim every slot in 0..edges.size {
-    if @keeps_number(slot, field) { result.has(slot) }
+    if @keeps(slot, field) { result.has(slot) }
   }
 
   claim every heights: List<Size?> {

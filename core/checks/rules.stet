@@ -10,7 +10,7 @@ import ./ownership
 import ./paths { Meeting }
 import ./ref_counts { RefCount }
 import ./totals { Total }
-import ./trees { Balance, check_balances, check_cycles }
+import ./trees { Balance, check_balances, check_cycles, imbalances_are_reported }
 import ./truths { totals_are_reported }
 import ../faults { Faults }
 import ./heads { Records, suspect_empty_heads }
@@ -57,6 +57,7 @@ pub fn Rules.check(self, survey: Survey) -> Faults {
   claim never panics
   claim result.are_about(survey.structure)
   claim totals_are_reported(@caches(), survey, result)
+  claim imbalances_are_reported(@balances, survey, result)
 
   var faults = Faults(survey.structure)
   free_slots.check_contested(survey, edit faults)

@@ -144,14 +144,24 @@ internal fn check_balances(survey: Survey, balances: [Balance], edit faults: Fau
     and every balance in balances { balance.fits(survey.structure) }
   claim never panics
   claim faults.keep(old faults.all)
+  claim imbalances_are_reported(balances, survey, faults)
 
   if balances.is_empty() { return }
   var blame = Blame(survey, faults)
-  for balance in balances {
+  for at, balance in balances {
+    invariant faults.keep(old faults.all)
+      and imbalances_are_reported(balances[..at], survey, faults)
+
     match balance {
       :by_height(rule) => check_heights(survey, rule, edit blame, edit faults)
       :red_black(rule) => check_red_black(survey, rule, edit blame, edit faults)
       :b_tree(rule) => check_b_tree(survey, rule, edit blame, edit faults)
     }
+  }
+}
+
+pub spec fn imbalances_are_reported(balances: [Balance], survey: Survey, faults: Faults) -> Bool {
+  every balance in balances {
+    if balance is :by_height(rule) { rule.is_reported(survey, faults) }
   }
 }
