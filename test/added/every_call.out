@@ -10,3 +10,5 @@ game: 1 finding
   player: 3 reachable, 1 free
 
 … and 1 more
+tree: sound
+  node: 3 reachable

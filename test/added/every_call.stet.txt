@@ -1,10 +1,12 @@
 // A user's program, which names each of the package's types and makes each of its calls. It's built
 // by ../added.sh, and has this extension so that the package's own build leaves it alone.
 import local/inspector {
+  ColorField,
   Combine,
   Fault,
   Finding,
   Handle,
+  KeyListField,
   Kind,
   LinkField,
   NumberField,
@@ -60,6 +62,27 @@ fn inspect(team_size: Int) -> Report {
   snapshot.inspect()
 }
 
+// A root with two leaves, which is a tree of each balanced kind.
+fn inspect_tree() -> Report {
+  var snapshot = Snapshot("tree")
+  nodes = snapshot.pool("node", 3, null: -1)
+  snapshot.link(header, "root", :owns, nodes, _ => 1)
+  left = snapshot.link(nodes, "left", :owns, nodes, at => if at == 1 { 0 } else { -1 })
+  right = snapshot.link(nodes, "right", :owns, nodes, at => if at == 1 { 2 } else { -1 })
+  children = snapshot.link_list(nodes, "children", :refers, nodes, at => {
+    if at == 1 { [0, 2] } else { [] }
+  })
+
+  color: ColorField = snapshot.color(nodes, "color", _ => false)
+  keys: KeyListField = snapshot.number_list(nodes, "keys", at => [at])
+  names = snapshot.key_list<Text>(nodes, "names", at => ["node {at}"])
+  snapshot.height_balanced(left, right, snapshot.number(nodes, "factor", _ => 0))
+  snapshot.red_black(color, left, right, root_may_be_red: true)
+  snapshot.b_tree(keys, children, least: 1, most: 2)
+  snapshot.b_tree(names, children, least: 1, most: 2, is_plus: true)
+  snapshot.inspect()
+}
+
 fn handle(index: Int) -> Handle { Handle { index, generation: 7 } }
 
 fn summary(finding: Finding) -> Text {
@@ -78,4 +101,5 @@ fn main() {
   damaged = inspect(team_size: 2)
   for finding in damaged.findings { Console.print("{summary(finding)}\n{damaged.draw(finding)}") }
   Console.print(damaged.describe(max_findings: 0))
+  Console.print("{inspect_tree()}")
 }
