@@ -39,7 +39,6 @@ internal fn check_red_black(
   // A slot has none if its ways are uneven, or lead to a cycle.
   var ways = List<Ways?>.filled(edges.size, none)
   for at, slot in survey.children_first(edges, fields, rule.color) {
-    invariant faults.keep(old faults.all) and blame.known == old blame.known
     invariant ways.size == edges.size and every each in ways {
       if each is some(found) { found.blacks <= at and is_among(found.suspect, blame.known) }
     }

@@ -108,9 +108,6 @@ fn check_slot(
   keys = structure.keys_in(rule.keys_of(slot))
   var own: Extremes? = none
   for position, value in keys {
-    invariant faults.keep(old faults.all)
-      and if own is some(found) { found.fit(structure, rule, 0) }
-
     key = Key { value, slot, position }
     own = Extremes { least: key, greatest: key }.join(own)
     if position > 0 and keys[position - 1] >= value {

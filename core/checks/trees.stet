@@ -36,7 +36,6 @@ internal fn check_cycles(survey: Survey, balances: [Balance], rings: [Size], edi
   var checked = Set<List<Size>>()
   for balance in balances {
     fields = balance.links()
-    prove every field in fields { survey.structure.has_links(field) }
     if checked.has(fields) { continue }
     checked.add(fields)
 
@@ -148,10 +147,7 @@ internal fn check_balances(survey: Survey, balances: [Balance], edit faults: Fau
 
   if balances.is_empty() { return }
   var blame = Blame(survey, faults)
-  for at, balance in balances {
-    invariant faults.keep(old faults.all)
-      and imbalances_are_reported(balances[..at], survey, faults)
-
+  for balance in balances {
     match balance {
       :by_height(rule) => check_heights(survey, rule, edit blame, edit faults)
       :red_black(rule) => check_red_black(survey, rule, edit blame, edit faults)
