@@ -227,3 +227,10 @@ test "a leak is left alone if the side that's too short has a link" {
   expect outline(tree.inspect())
     == ["leaked at node[6]: ", "out_of_balance at node[0]: node[0].left or node[0].right"]
 }
+
+test "an imbalance goes with a cut link that only a total shows, though that's declared later" {
+  tree = Tree { root: 0, left: [1, -1, 4, -1, -1, -1, -1], right: [2, -1, 3, 5, -1, -1, -1] }
+  report = Tree { ..tree, height: [4, 2, 3, 2, 1, 1, 1] }.inspect()
+  expect outline(report) == ["leaked at node[6]: node[1].left or node[1].right"]
+  expect consequences(report) == ["wrong_total at node[1]", "out_of_balance at node[0]"]
+}
