@@ -94,7 +94,8 @@ None.
 - Of the keys under a B-tree's child, only the least and the greatest are reported against the keys
   on either side. A link that closes a cycle isn't followed for them.
 - A B-tree's key that's on the wrong side of a separator suspects both slots' keys, but not the
-  separator's if no other value would do. If both sides are wrong, the list of children is suspected.
+  separator's if no other value would do. If both sides are wrong, the list of children is
+  suspected.
 - A B-tree's root that only has too few keys because a suspected link leads to it goes in that
   link's finding.
 - A `count` whose entry is a free link of a slot in use has to be 0, since that link is a leftover.
