@@ -1,7 +1,10 @@
 # Notes
 
 ## Open questions about the spec
-None.
+- Leaving a slot behind in an arena is never to make a sound structure unsound, "whatever that slot
+  holds". Does that excuse a slot of another pool that only the garbage owns? It's taken not to,
+  since a leak in any other pool is a fault. Let that pool hold garbage too, if it should.
+- Nor does it excuse a link in use that still refers to the garbage, since rule 4 comes first.
 
 ## Rules that must always hold
 1. Inspection always finishes, whatever my links hold: cycles, or handles that are out of range.
@@ -18,6 +21,10 @@ None.
    or make one up.
 9. One changed color in a sound red-black tree with no sharing gives at most one finding, which
    suspects that color.
+10. Leaving a slot behind in a pool that may hold garbage never makes a sound structure unsound,
+    whatever that slot holds. What's still in use has to keep its rules without it.
+11. Garbage is only allowed in the pools that I say may hold it. Where there are none, allowing for
+    it changes nothing in any report.
 
 ## Other rules
 - The earliest damage is the fault that starts a chain of faults. Faults in links come before faults
@@ -28,6 +35,12 @@ None.
 - Rules apply to the slots that are reachable, and links that free to the slots on a free list.
   What other slots hold is a leftover, and is only used as a clue. So a free list's back links can't
   be checked.
+- Garbage is a leaked slot of a pool that may hold it. It's classed, counted and drawn as leaked,
+  but it's no fault and no clue. So the rules below about leaks are about those of other pools.
+- A link in use that refers to garbage is a `dangling_link` that suspects that link, as if its
+  target were free. A `ref_count` leaves out the links that garbage holds.
+- A leak that only garbage leads to isn't put down to whatever lost that garbage.
+- A slot that's marked free isn't garbage, so it still has to be on its pool's free list, if any.
 - A link that's out of range or stale leads nowhere. A stale handle is always a fault, so leave out
   a field whose handles are allowed to expire.
 - A slot that's marked free but is missing from its pool's free list is classed as free, and is a
