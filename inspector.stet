@@ -90,6 +90,17 @@ pub fn Snapshot.all_in_use(edit self, pool: Pool) {
   @each_slot(pool, (edit structure, slot, _) => structure.anchor(slot))
 }
 
+// Says that a leaked slot of this pool isn't a fault, as in an arena that leaves what it removes
+// where it is. Such a slot is still classed as leaked, and a link in use still mustn't refer to it.
+pub fn Snapshot.may_hold_garbage(edit self, pool: Pool) {
+  @need_pool(pool)
+  if pool == header {
+    panic("the header is always in use, so it can't hold garbage")
+  }
+
+  @structure.allow_garbage(pool.id)
+}
+
 // Declares a flag or a tag that says that a slot is free.
 pub fn Snapshot.free_mark(edit self, pool: Pool, name: Str, is_free: fn(Size) -> Bool) {
   @need_pool(pool)

@@ -52,6 +52,7 @@ pub data Pool {
   null: i128? = none,
   generations: List<i128>? = none,
   mark_field: Size? = none,
+  may_hold_garbage: Bool = false,
 }
 
 pub type Content =
@@ -188,6 +189,8 @@ pub fn Structure.set_mark_field(edit self, pool: Size, field: Size) {
 
   @pools[pool].mark_field = field
 }
+
+pub fn Structure.allow_garbage(edit self, pool: Size) { @pools[pool].may_hold_garbage = true }
 
 // Makes a slot a root unless it's free. The header is one whatever it's told.
 pub fn Structure.anchor(edit self, slot: Size) {

@@ -78,11 +78,20 @@ pub spec fn Survey.keeps(self, slot: Size, field: Size) -> Bool {
       != slot - @structure.pools[@structure.fields[field].pool].first
 }
 
-pub fn Survey.leaked(self) -> List<Size> {
+// Returns the leaked slots that are faults. Garbage is left out, so it's never taken for a clue.
+pub fn Survey.leaks(self) -> List<Size> {
   claim never panics
   claim @structure.has_slots(result)
 
-  @slots_where(slot => @census.classes[slot] == :leaked)
+  @slots_where(slot => @census.classes[slot] == :leaked and not @is_garbage(slot))
+}
+
+// Whether a slot is leaked, in a pool that allows that.
+pub fn Survey.is_garbage(self, slot: Size) -> Bool {
+  require slot < @structure.links.size
+  claim never panics
+
+  @census.classes[slot] == :leaked and @structure.pools[@structure.pool_of(slot)].may_hold_garbage
 }
 
 pub fn Survey.is_contested(self, slot: Size) -> Bool {

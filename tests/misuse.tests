@@ -63,7 +63,7 @@ test "a field from another snapshot isn't taken for the one that has its positio
 }
 
 test "a pool from another snapshot is refused by each call that takes one" {
-  (call, has_rival) = (each(0..14), each(false, true))
+  (call, has_rival) = (each(0..15), each(false, true))
   message = panic_in(() => {
     var other = Snapshot("list"), snapshot = Snapshot("list")
     items = other.pool_with_generations("item", 1, _ => 0)
@@ -84,11 +84,21 @@ test "a pool from another snapshot is refused by each call that takes one" {
       10 => { snapshot.color(items, "color", _ => true) }
       11 => { snapshot.number_list(items, "keys", _ => [1]) }
       12 => { snapshot.key_list<F64>(items, "times", _ => [1.5]) }
+      13 => snapshot.may_hold_garbage(items)
       else => { snapshot.link_list(items, "owners", :refers, own, _ => []) }
     }
   })
 
   expect message == "the pool is from another snapshot"
+}
+
+test "the header can't hold garbage" {
+  message = panic_in(() => {
+    var snapshot = Snapshot("list")
+    snapshot.may_hold_garbage(header)
+  })
+
+  expect message == "the header is always in use, so it can't hold garbage"
 }
 
 // The one thing that another snapshot declares differently from this one.

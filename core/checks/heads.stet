@@ -37,7 +37,7 @@ internal fn suspect_empty_heads(survey: Survey, records: Records, edit faults: F
   claim faults.keep(old faults.all)
 
   structure = survey.structure
-  leaked = survey.leaked()
+  leaked = survey.leaks()
   if leaked.is_empty() or not has_empty_head(survey) { return }
 
   faulty = faults.faulty_cells()
@@ -217,7 +217,7 @@ fn tops(survey: Survey) -> List<Size> {
   claim result.size == survey.structure.links.size and survey.structure.has_slots(result)
 
   var top_of = List<Size>.filled(survey.structure.links.size, 0)
-  for part in clusters(survey.leaked(), slot => kept_by(survey.structure, slot)) {
+  for part in clusters(survey.leaks(), slot => kept_by(survey.structure, slot)) {
     for slot in part { top_of[slot] = part[0] }
   }
 

@@ -89,7 +89,7 @@ fn leaked_clusters(survey: Survey, is_from_use: [Bool]) -> List<List<Size>> {
   claim never panics
   claim every cluster in result { cluster.size > 0 and survey.structure.has_slots(cluster) }
 
-  clusters(survey.leaked(), slot => {
+  clusters(survey.leaks(), slot => {
     held_by(trusted_links(survey, slot, is_from_use))
       .filter(to => is_from_use[to] == is_from_use[slot])
   })

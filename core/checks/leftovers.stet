@@ -12,7 +12,7 @@ import ../survey { Survey }
 pub fn needs_trial(survey: Survey) -> Bool {
   claim never panics
 
-  survey.leaked().any(slot => survey.structure.links[slot].any(link => link.role == :frees))
+  survey.leaks().any(slot => survey.structure.links[slot].any(link => link.role == :frees))
 }
 
 // Says for each slot whether the trial's faults show that it was lost from use, or its pool's free

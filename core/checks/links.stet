@@ -53,7 +53,8 @@ internal fn check_required(survey: Survey, field: Size, edit faults: Faults) {
   }
 }
 
-// Finds the links that refer to a slot that's free.
+// Finds the links that refer to a slot that's free, or is garbage. One that refers to any other
+// leaked slot is reported with that leak.
 internal fn check_references(survey: Survey, edit faults: Faults) {
   proved require faults.are_about(survey.structure)
   claim never panics
@@ -61,10 +62,13 @@ internal fn check_references(survey: Survey, edit faults: Faults) {
   structure = survey.structure
   for slot in survey.census.in_use.order {
     for link in structure.links[slot] {
-      if link.role != :refers or survey.census.classes[link.to] != :free { continue }
+      if link.role != :refers { continue }
+      class = survey.census.classes[link.to]
+      if class != :free and not survey.is_garbage(link.to) { continue }
 
       cell = Cell { slot, field: link.field }
-      message = "{structure.place(cell)} refers to {structure.name(link.to)}, which is free"
+      target = structure.name(link.to)
+      message = "{structure.place(cell)} refers to {target}, which is {class.name}"
       faults.add(Fault { kind: :dangling_link, slot, message, suspects: [cell] })
     }
   }
