@@ -104,3 +104,76 @@ test "a link that refers to garbage is a fault of its own, and the garbage is dr
   expect messages(report) == ["list.cursor refers to item[1], which is leaked"]
   expect report.draw(report.findings[0]).contains("item[1] LEAKED")
 }
+
+test "a tail that was left on garbage is one finding" {
+  var snapshot = Snapshot("list")
+  list = declare_list(edit snapshot)
+  snapshot.tail(snapshot.link(header, "tail", :refers, list.items, _ => 3), list.head, list.next)
+  report = snapshot.inspect()
+  expect outline(report) == ["dangling_link at list: list.tail"]
+  expect consequences(report) == ["wrong_tail at list"]
+}
+
+test "a length that still counts garbage is a cause of its own" {
+  var snapshot = Snapshot("list")
+  declare_list(edit snapshot, head: each(0, -1), length: 3)
+  report = snapshot.inspect()
+  expect outline(report) == ["wrong_count at list: list.length"]
+  expect consequences(report) == []
+}
+
+// Each item owns the name at its own index.
+fn inspect_named_items(names_may_hold_garbage: Bool) -> Report {
+  var snapshot = Snapshot("list")
+  list = declare_list(edit snapshot)
+  names = snapshot.pool("name", 4, null: -1)
+  snapshot.link(list.items, "name", :owns, names, at => at)
+  if names_may_hold_garbage { snapshot.may_hold_garbage(names) }
+  snapshot.inspect()
+}
+
+test "a slot that only garbage owns is leaked, unless its own pool may hold garbage too" {
+  expect messages(inspect_named_items(names_may_hold_garbage: false)) == [
+    "name[1] is leaked: nothing keeps it in use, and it isn't free",
+    "name[3] is leaked: nothing keeps it in use, and it isn't free",
+  ]
+
+  expect inspect_named_items(names_may_hold_garbage: true).is_sound()
+}
+
+test "garbage isn't a consequence of another pool's leak that owns it" {
+  var snapshot = Snapshot("list")
+  list = declare_list(edit snapshot)
+  snapshot.link(snapshot.pool("job", 1), "item", :owns, list.items, _ => 1)
+  expect messages(snapshot.inspect())
+    == ["job[0] is leaked: nothing keeps it in use, and it isn't free"]
+}
+
+// Item 3 is on the free list, and item 1 still has its old link to it.
+fn inspect_with_free_list(marks: [Bool] = []) -> Report {
+  var snapshot = Snapshot("list")
+  list = declare_list(edit snapshot)
+  snapshot.link(header, "free", :frees, list.items, _ => 3)
+  snapshot.link(list.items, "next_free", :frees, list.items, at => if at == 1 { 3 } else { -1 })
+  if not marks.is_empty() { snapshot.free_mark(list.items, "is_vacant", at => marks[at]) }
+  snapshot.inspect()
+}
+
+test "garbage may lie beside a free list, with or without marks" {
+  for report in [inspect_with_free_list(), inspect_with_free_list([false, false, false, true])] {
+    expect "{report}" == "list: sound\n  item: 2 reachable, 1 free, 1 leaked"
+  }
+}
+
+test "a slot that's marked free isn't garbage, so its free list has to have it" {
+  expect outline(inspect_with_free_list([false, true, false, true]))
+    == ["not_listed_free at item[1]: list.free"]
+}
+
+test "a pool that's all in use has no garbage, so all of its links are checked" {
+  var snapshot = Snapshot("list")
+  snapshot.all_in_use(declare_list(edit snapshot, next: [2, -1, -1, 99]).items)
+  report = snapshot.inspect()
+  expect outline(report) == ["out_of_range at item[3]: item[3].next"]
+  expect report.classes("item").all(class => class == :reachable)
+}
