@@ -239,7 +239,7 @@ fn Model.slot_breaches(self, slot: Slot) -> List<Breach> {
   has_list = @world.links.any(field => field.role == :frees and field.to == slot.array)
   has_marks = @world.arrays[slot.array].marks is not none
   var kinds = List<Kind>()
-  if class == :leaked { kinds.push(:leaked) }
+  if class == :leaked and not @world.arrays[slot.array].may_hold_garbage { kinds.push(:leaked) }
   if class == :reachable_and_free { kinds.push(:reachable_and_free) }
   if has_marks and @listed.has(slot) and not @is_marked(slot) { kinds.push(:not_marked_free) }
   if has_list and class == :free and not @listed.has(slot) { kinds.push(:not_listed_free) }

@@ -18,6 +18,7 @@ data Node {
 
 type Rule =
   | all_in_use
+  | may_hold_garbage
   | free_mark
   | required(Pick)
   | ring(Pick)
@@ -63,6 +64,7 @@ fn Garbage.world(self) -> World {
     generations: @nodes.map(node => node.small.sign()),
     marks: if @rules.has(:free_mark) { @nodes.map(node => node.is_marked) } else { none },
     is_all_in_use: @rules.has(:all_in_use),
+    may_hold_garbage: @rules.has(:may_hold_garbage),
   }
 
   World {

@@ -47,13 +47,30 @@ test "each rule gets the model's verdict where all are kept, and where it alone 
   }
 }
 
+test "each world with an arena gets the model's verdict too" (seed: u64) {
+  set_time_limit(120s)
+  mend(seed, has_arena: true, visit: world => {
+    report = world.inspect()
+    expect disagreements(world, report) == []
+    expect report.findings.all(finding => report.draw(finding).contains("{finding.cause.slot}"))
+  })
+}
+
 fn name_of(rule: Rule) -> Text {
   if rule is :count(_, _, _, _, true) { "count each once" } else { "{rule}".cut('(').0 }
 }
 
-fn mend(seed: u64, visit: fn(World)) {
+// An arena is a pool that may hold garbage. If there's one, any other pool may be one too.
+fn mend(seed: u64, visit: fn(World), has_arena: Bool = false) {
   var rng = random.new(seed)
   var world = draw_world(edit rng)
+  if has_arena {
+    for array in 1..world.arrays.size { world.arrays[array].may_hold_garbage = rng.chance(0.3) }
+    edit arena = world.arrays[1 + rng.below(world.arrays.size - 1)]
+    arena.may_hold_garbage = true
+    arena.is_all_in_use = rng.chance(0.1)
+  }
+
   var faults = Model(world).breaches().size
   for _ in 0..changes {
     next = changed(world, edit rng)

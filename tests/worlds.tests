@@ -21,6 +21,7 @@ pub data Array {
   generations: List<Int> = [],
   marks: List<Bool>? = none,
   is_all_in_use: Bool = false,
+  may_hold_garbage: Bool = false,
 }
 
 // A field that isn't a list has at most one index in each cell. Each handle is to generation 0.
@@ -66,6 +67,7 @@ pub fn World.inspect(self) -> Report {
     name = pool_name(number)
     pool = snapshot.pool_with_generations(name, array.size, at => array.generations[at], array.null)
     if array.is_all_in_use { snapshot.all_in_use(pool) }
+    if array.may_hold_garbage { snapshot.may_hold_garbage(pool) }
     if array.marks is some(marks) { snapshot.free_mark(pool, "mark", at => marks[at]) }
     pools.push(pool)
   }
