@@ -1,11 +1,11 @@
 // Garbage is hardly ever sound, and it's nearly sound structures that show a missed fault or a
 // false alarm. So this draws any pools, fields and rules, and mends them a field at a time, keeping
 // each change that the model finds no worse. Every world on the way has to get the model's verdict.
-import inspector { Combine, Order, Role }
+import inspector { Combine, Order, Report, Role }
 import random { Rng }
 import ./breaches { Model }
 import ./verdicts { disagreements }
-import ./worlds { Array, Colors, KeyLists, Links, Numbers, Rule, World }
+import ./worlds { Array, Colors, KeyLists, Links, Numbers, Rule, World, pool_name }
 
 const max_slots = 5
 const changes = 300
@@ -54,6 +54,94 @@ test "each world with an arena gets the model's verdict too" (seed: u64) {
     expect disagreements(world, report) == []
     expect report.findings.all(finding => report.draw(finding).contains("{finding.cause.slot}"))
   })
+}
+
+// These two don't ask the model, so they hold even if it shares a mistake with the package.
+test "a slot that's left behind in an arena keeps a sound world sound, whatever it holds" {
+  set_time_limit(120s)
+  var rng = random.new(0), tried = Set<u64>()
+  for seed in u64(0)..200 {
+    mend(seed, has_arena: true, visit: world => {
+      if not world.inspect().is_sound() { return }
+      for array, pool in world.arrays {
+        // The new slot can't be garbage if its pool is all in use, or its index means "no slot".
+        if not pool.may_hold_garbage or pool.is_all_in_use or pool.null == pool.size { continue }
+        var grown = copy world
+        grown.add_slot(array)
+        grown.scramble(array, pool.size, edit rng)
+        report = grown.inspect()
+        expect report.is_sound() and report.classes(pool_name(array))[pool.size] == :leaked
+        tried.add(seed)
+      }
+    })
+  }
+
+  expect tried.size >= 50
+}
+
+test "what garbage holds has no say in any fault, or in its blame" (seed: u64) {
+  set_time_limit(120s)
+  var rng = random.new(seed)
+  mend(seed, has_arena: true, visit: world => {
+    report = world.inspect()
+    var scrambled = copy world
+    for array, pool in world.arrays {
+      if not pool.may_hold_garbage { continue }
+      for index, class in report.classes(pool_name(array)) {
+        if class == :leaked { scrambled.scramble(array, index, edit rng) }
+      }
+    }
+
+    expect without_drawings(scrambled.inspect()) == without_drawings(report)
+  })
+}
+
+fn without_drawings(report: Report) -> List<Text> {
+  report.findings.map(finding => "{finding.cause} {finding.consequences} {finding.suspects}")
+}
+
+// Adds a slot that isn't marked free to the end of an array.
+fn World.add_slot(edit self, array: Size) {
+  edit pool = @arrays[array]
+  pool.size += 1
+  pool.generations.push(0)
+  if edit pool.marks is some(marks) { marks.push(false) }
+  for edit field in @links {
+    if field.from == array { field.cells.push([]) }
+  }
+
+  for edit field in @numbers {
+    if field.array == array { field.values.push(0) }
+  }
+
+  for edit field in @colors {
+    if field.array == array { field.is_red.push(false) }
+  }
+
+  for edit field in @key_lists {
+    if field.array == array { field.cells.push([]) }
+  }
+}
+
+// Draws all of a slot's fields afresh, apart from its free mark.
+fn World.scramble(edit self, array: Size, index: Size, edit rng: Rng) {
+  for edit field in @links {
+    if field.from == array {
+      field.cells[index] = draw_cell(@arrays[field.to], field, edit rng)
+    }
+  }
+
+  for edit field in @numbers {
+    if field.array == array { field.values[index] = draw_number(edit rng) }
+  }
+
+  for edit field in @colors {
+    if field.array == array { field.is_red[index] = rng.chance(0.5) }
+  }
+
+  for edit field in @key_lists {
+    if field.array == array { field.cells[index] = draw_keys(edit rng) }
+  }
 }
 
 fn name_of(rule: Rule) -> Text {
