@@ -18,6 +18,8 @@ data Unexpected { name: Text, findings: Size }
 
 data WrongCause { message: Text }
 
+data WrongClasses { report: Text }
+
 data SlowDrawings { name: Text }
 
 // That many take under half a second, unless each one reads the whole of a long list.
@@ -229,6 +231,17 @@ fn inspect_registry(generations: Int, users: Int) -> Report {
   snapshot.inspect()
 }
 
+// The items make one chain, of which the list has only the last thousand.
+fn inspect_arena(may_hold_garbage: Bool) -> Report {
+  var snapshot = Snapshot("list")
+  pool = snapshot.pool("item", size, null: -1)
+  if may_hold_garbage { snapshot.may_hold_garbage(pool) }
+  head = snapshot.link(header, "head", :owns, pool, _ => size - 1000)
+  next = snapshot.link(pool, "next", :owns, pool, at => if at + 1 < size { at + 1 } else { -1 })
+  snapshot.count(snapshot.number(header, "length", _ => 1000), head, along: [next])
+  snapshot.inspect()
+}
+
 fn run(name: Text, is_expected: fn(Size) -> Bool, inspect: fn() -> Report) {
   start = Clock.monotonic()
   report = inspect()
@@ -308,9 +321,19 @@ fn run_b_trees() {
   run("wide B-tree, reversed", count => count > 0, () => inspect_pages(pages, size))
 }
 
+fn run_arenas() {
+  run("garbage", count => count == 0, () => inspect_arena(may_hold_garbage: true))
+  run("garbage, not allowed", count => count == 1, () => inspect_arena(may_hold_garbage: false))
+  report = "{inspect_arena(may_hold_garbage: true)}"
+  if report != "list: sound\n  item: 1,000 reachable, 999,000 leaked" {
+    fail WrongClasses { report }
+  }
+}
+
 fn main() {
   run_binary_trees()
   run_b_trees()
+  run_arenas()
 
   var tree = List.filled(size, Node {})
   root = balance(edit tree, 0, size, -1)
