@@ -82,8 +82,20 @@ pub spec fn Survey.keeps(self, slot: Size, field: Size) -> Bool {
 pub fn Survey.leaks(self) -> List<Size> {
   claim never panics
   claim @structure.has_slots(result)
+  claim every slot in 0..@structure.links.size { result.has(slot) == @is_forbidden_leak(slot) }
 
-  @slots_where(slot => @census.classes[slot] == :leaked and not @is_garbage(slot))
+  var slots = List<Size>()
+  for slot, class in @census.classes {
+    if class == :leaked and not @is_garbage(slot) { slots.push(slot) }
+  }
+
+  slots
+}
+
+// Whether a slot is leaked, and in no pool that may hold garbage.
+pub spec fn Survey.is_forbidden_leak(self, slot: Size) -> Bool {
+  @census.classes.get(slot) == :leaked
+    and every pool in @structure.pools { not (pool.has(slot) and pool.may_hold_garbage) }
 }
 
 // Whether a slot is leaked, in a pool that allows that.

@@ -40,6 +40,9 @@ internal fn check_leaks(
   claim never panics
   claim faults.keep(old faults.all)
 
+  // Garbage is never reported as a leak, and nor is a slot of any other class.
+  claim are_forbidden(faults, old faults.all.size, survey)
+
   structure = survey.structure
   lost = leaked_clusters(survey, is_from_use)
   if lost.is_empty() { return }
@@ -69,6 +72,14 @@ internal fn check_leaks(
   check_references(survey, edit faults)
 }
 
+// Whether each leak among the faults, from this number on, is one that its pool doesn't allow.
+spec fn are_forbidden(faults: Faults, from: Size, survey: Survey) -> Bool {
+  every number in from..faults.all.size {
+    fault = faults.all[number]
+    if fault.kind == :leaked { survey.is_forbidden_leak(fault.slot) }
+  }
+}
+
 // Returns, for each slot, the cells whose handles would hold it if they weren't stale.
 fn stale_holders(structure: Structure, faults: Faults) -> Map<Size, List<Cell>> {
   proved require faults.are_about(structure)
@@ -88,6 +99,9 @@ fn leaked_clusters(survey: Survey, is_from_use: [Bool]) -> List<List<Size>> {
   require is_from_use.size == survey.structure.links.size
   claim never panics
   claim every cluster in result { cluster.size > 0 and survey.structure.has_slots(cluster) }
+  claim every cluster in result {
+    every slot in cluster { survey.is_forbidden_leak(slot) }
+  }
 
   clusters(survey.leaks(), slot => {
     held_by(trusted_links(survey, slot, is_from_use))
@@ -214,6 +228,7 @@ fn check_references(survey: Survey, edit faults: Faults) {
   proved require faults.are_about(survey.structure)
   claim never panics
   claim faults.keep(old faults.all)
+  claim every fault in faults.all[old faults.all.size..] { fault.kind == :dangling_link }
 
   structure = survey.structure
   leaks = faults.by_slot(:leaked)
