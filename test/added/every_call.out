@@ -11,4 +11,4 @@ game: 1 finding
 
 … and 1 more
 tree: sound
-  node: 3 reachable
+  node: 3 reachable, 1 leaked

@@ -62,10 +62,11 @@ fn inspect(team_size: Int) -> Report {
   snapshot.inspect()
 }
 
-// A root with two leaves, which is a tree of each balanced kind.
+// A root with two leaves, which is a tree of each balanced kind. The fourth slot was left behind.
 fn inspect_tree() -> Report {
   var snapshot = Snapshot("tree")
-  nodes = snapshot.pool("node", 3, null: -1)
+  nodes = snapshot.pool("node", 4, null: -1)
+  snapshot.may_hold_garbage(nodes)
   snapshot.link(header, "root", :owns, nodes, _ => 1)
   left = snapshot.link(nodes, "left", :owns, nodes, at => if at == 1 { 0 } else { -1 })
   right = snapshot.link(nodes, "right", :owns, nodes, at => if at == 1 { 2 } else { -1 })
