@@ -66,9 +66,25 @@ test "a slot has one more child than it has keys" {
   expect messages(report) == ["page[0] has 2 children, but with 2 keys it needs 3 or none"]
 }
 
-test "the index for no slot isn't a child" {
-  tree = Tree { ..two_levels(), children: [[1, -1, 2, -1], [-1, -1], [-1]] }
+fn suspects(tree: Tree) -> List<Text> {
+  tree.inspect().findings.map(finding => "{finding.suspects}")
+}
+
+test "the index for no slot is padding after the last child, or in a leaf" {
+  tree = Tree { children: [[1, 2, -1], [-1, -1, -1], [-1, -1, -1]], keys: [[20], [10], [30]] }
   expect tree.inspect().is_sound()
+}
+
+test "before a child, it's a hole" {
+  tree = Tree { children: [each([1, -1, 2], [-1, 1, 2]), [], []], keys: [[20], [10], [30]] }
+  expect suspects(tree) == ["[page[0].children]"]
+}
+
+test "a hole is one finding with the child that it lost, or that its keys call for" {
+  lost = Tree { children: [[1, -1, 3], [], [], []], keys: [[20, 40], [10], [30], [50]] }
+  expect suspects(lost) == ["[page[0].children]"]
+  freed = Tree { children: [[1, -1, 2], [], []], keys: [[20, 40], [10], [50]] }
+  expect suspects(freed) == ["[page[0].children]"]
 }
 
 test "a child link that's out of range still counts" {
