@@ -34,6 +34,7 @@ pub type Kind =
   | too_many_keys       // A B-tree's slot has more keys than the most.
   | wrong_child_count   // A B-tree's slot has children, but not one more than it has keys.
   | uneven_leaves       // The leaves under a B-tree's slot aren't equally deep.
+  | missing_child       // A B-tree's list has the index for "no slot" before a child.
 
 pub data Fault {
   kind: Kind,

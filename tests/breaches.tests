@@ -157,6 +157,10 @@ fn Model.page_breaches(self, keys: [List<Int>], link: Size, least: Int, most: In
     + breaches(:wrong_child_count, pages, slot => {
       [0, keys[slot.index].size + 1].has(@listed_in(slot, link).size)
     })
+    + breaches(:missing_child, pages, slot => {
+      children = @listed_in(slot, link)
+      @world.links[link].cells[slot.index].first_items(children.size) == children
+    })
     + @lowest_breaches(:uneven_leaves, uneven, [link])
 }
 

@@ -117,3 +117,35 @@ test "with parents, one changed child link gives one finding, which suspects its
     }
   }
 }
+
+// Searches as a user's code would, taking the child at the key's position.
+fn Tree.finds(self, key: Int) -> Bool {
+  var at = @keys.size - 1
+  while not @keys[at].has(key) {
+    at = @children[at].get(@keys[at].count(each => each < key)) else -1
+    if at == -1 { return false }
+  }
+
+  true
+}
+
+test "wherever a list has no slot, the tree is sound just if a search finds each key" (
+  depth: Depth,
+  is_handle: Bool,
+  seed: u64,
+) {
+  var rng = random.new(seed), sound = Tree { is_plus: false }
+  _ = sound.grow(depth, edit rng)
+  for at in 0..sound.keys.size {
+    var tree = copy sound
+    for _ in 0..rng.between(1, 3) {
+      tree.children[at].insert(rng.between(0, tree.children[at].size), -1)
+    }
+
+    var world = tree.world()
+    world.links[1].is_handle = is_handle
+    is_searchable = tree.keys.all(keys => keys.all(key => tree.finds(key)))
+    expect world.inspect().findings.map(finding => "{finding.suspects}")
+      == if is_searchable { [] } else { ["[pool1[{at}].link1]"] }
+  }
+}

@@ -103,6 +103,7 @@ fn comparison(kind: Kind) -> Comparison {
     :missing_link | :paths_differ | :wrong_count | :wrong_ref_count | :wrong_tail => :each_slot
     :out_of_balance | :wrong_factor | :red_child | :red_root | :uneven_blacks => :each_slot
     :too_few_keys | :too_many_keys | :wrong_child_count | :uneven_leaves => :each_slot
+    :missing_child => :each_slot
     :cycle | :second_owner | :freed_twice | :wrong_back_link => :any_slot
     :wrong_total | :out_of_order | :tree_cycle => :any_slot
     :broken_ring => :no_false_alarm
