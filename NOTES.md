@@ -100,8 +100,10 @@
 - A fault's counts of black slots leave out its own slot.
 - A leak that nothing else explains is put down to an empty link on the side that a rule of balance
   finds too short, or to a B-tree's list that has too few children.
-- In a B-tree's list, the index for "no slot" isn't a child, and has no position. A child that's out
-  of range, stale or not in use has no keys or leaves under it.
+- In a B-tree's list, the index for "no slot" is a hole if any other comes after it, even one that
+  leads nowhere. A list's first hole is reported, as a bad link, and the other checks go by the list
+  with its holes closed. A child that's out of range, stale or not in use has no keys or leaves
+  under it.
 - If a B-tree's slot has the wrong number of children, its own keys aren't compared with those under
   it, since there's no telling which go where. Its ancestors' keys still are.
 - Of the keys under a B-tree's child, only the least and the greatest are reported against the keys

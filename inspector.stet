@@ -143,7 +143,7 @@ pub fn Snapshot.link_list(
 ) -> ignorable LinkField {
   field = @add_link_field(from, name, role, to, is_list: true)
   @each_slot(from, (edit structure, slot, index) => {
-    for held in targets(index) { structure.add_link(Cell { slot, field: field.id }, held) }
+    structure.add_links(Cell { slot, field: field.id }, targets(index), held => held, _ => none)
   })
 
   field
@@ -181,9 +181,8 @@ pub fn Snapshot.handle_list(
   @need_generations(to)
   field = @add_link_field(from, name, role, to, is_list: true)
   @each_slot(from, (edit structure, slot, index) => {
-    for held in targets(index) {
-      structure.add_link(Cell { slot, field: field.id }, held.index, held.generation)
-    }
+    cell = Cell { slot, field: field.id }
+    structure.add_links(cell, targets(index), held => held.index, held => held.generation)
   })
 
   field
@@ -515,7 +514,7 @@ pub fn Snapshot.red_black(
 // one more than it has keys, and all the leaves under it are equally deep. Its keys increase, and
 // all those under a child lie strictly between the two on either side of that child. In a B+ tree,
 // they may also equal the one on the left. A child link that's out of range or stale still counts,
-// and keeps its position, but the index for "no slot" does neither.
+// and keeps its position. The index for "no slot" is padding, and may only come after the children.
 pub fn Snapshot.b_tree(
   edit self,
   keys: KeyListField,

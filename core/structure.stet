@@ -26,6 +26,9 @@ pub data Broken { link: BrokenLink, after: Size }
 // One of a cell's broken links, by its position among those.
 pub data BrokenAt { cell: Cell, position: Size }
 
+// The first place in a list of links that has the index for "no slot", and another index after it.
+pub data Hole { cell: Cell, position: Size }
+
 // A slot as its user knows it. The header has no index.
 pub data Slot { pool: Text, index: Size? }
 
@@ -85,6 +88,7 @@ pub type Structure {
   pub readonly anchors: List<Anchor>,
   pub readonly is_marked_free: List<Bool>,
   pub readonly broken: Map<Cell, List<Broken>> = Map(),
+  pub readonly holes: List<Hole> = [],
 }
   claim @anchors.size == @links.size and @is_marked_free.size == @links.size
 
@@ -135,6 +139,10 @@ pub type Structure {
       and every each in links {
         not (each.link is :stale(stale) and stale.slot >= @links.size)
       }
+  }
+
+  claim every hole in @holes {
+    hole.cell.slot < @links.size and hole.cell.field < @fields.size
   }
 
 pub fn Field.fits(self, pools: [Pool]) -> Bool {
@@ -223,6 +231,23 @@ pub fn Structure.add_link(edit self, cell: Cell, index: i128, generation: i128? 
 
   if @anchors[to] == :fixed { panic("no link leads to the header or a sentinel") }
   @links[cell.slot].push(Link { field: cell.field, role, to })
+}
+
+// Records that a cell of the latest field holds a list of indexes, or of handles.
+pub fn Structure.add_links<T>(
+  edit self,
+  cell: Cell,
+  items: [T],
+  index: fn(T) -> i128,
+  generation: fn(T) -> i128?,
+) {
+  require cell.slot < @links.size, cell.field == @fields.size - 1
+
+  for item in items { @add_link(cell, index(item), generation(item)) }
+
+  null = @pools[@link_type(cell.field).1].null
+  position = items.find_where(item => null == index(item)) else return
+  if items[position..].any(item => null != index(item)) { @holes.push(Hole { cell, position }) }
 }
 
 fn Structure.add_broken(edit self, cell: Cell, link: BrokenLink) {

@@ -80,6 +80,12 @@ test "before a child, it's a hole" {
   expect suspects(tree) == ["[page[0].children]"]
 }
 
+test "a list's first hole is named, and only in a page that's in use" {
+  tree = Tree { children: [[1, -1, -1, 2], [], [], [-1, 0]], keys: [[20], [10], [30], []] }
+  expect messages(tree.inspect()).filter(message => not message.contains("leaked"))
+    == ["page[0].children[1] is empty, but there's a child after it"]
+}
+
 test "a hole is one finding with the child that it lost, or that its keys call for" {
   lost = Tree { children: [[1, -1, 3], [], [], []], keys: [[20, 40], [10], [30], [50]] }
   expect suspects(lost) == ["[page[0].children]"]

@@ -17,6 +17,20 @@ pub fn BTree.keys_of(self, slot: Size) -> Cell { Cell { slot, field: @keys } }
 
 pub fn BTree.children_of(self, slot: Size) -> Cell { Cell { slot, field: @children } }
 
+// This is one of the checks of links, since a hole is a bad link like any other.
+internal fn check_holes(survey: Survey, rule: BTree, edit faults: Faults) {
+  proved require faults.are_about(survey.structure)
+  claim never panics
+
+  for hole in survey.structure.holes {
+    cell = hole.cell
+    if cell.field != rule.children or not survey.census.in_use.has(cell.slot) { continue }
+    place = survey.structure.place(cell)
+    message = "{place}[{hole.position}] is empty, but there's a child after it"
+    faults.add(Fault { kind: :missing_child, slot: cell.slot, message, suspects: [cell] })
+  }
+}
+
 internal fn check_b_tree(survey: Survey, rule: BTree, edit blame: Blame, edit faults: Faults) {
   proved require faults.are_about(survey.structure) and blame.fits(faults)
   proved require rule.fits(survey.structure)

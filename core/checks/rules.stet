@@ -1,4 +1,5 @@
 // The rules that a user has declared, and the order in which they're checked.
+import ./b_trees
 import ./back_links { Agreement, Answer }
 import ./caches { Cache, check_caches }
 import ./chains { Count, Tail }
@@ -64,6 +65,10 @@ pub fn Rules.check(self, survey: Survey) -> Faults {
   links.check_targets(survey, edit faults)
   links.check_references(survey, edit faults)
   for field in @required { links.check_required(survey, field, edit faults) }
+  for balance in @balances {
+    if balance is :b_tree(rule) { b_trees.check_holes(survey, rule, edit faults) }
+  }
+
   ownership.check_exclusive(survey, :owns, @rings, edit faults)
   ownership.check_exclusive(survey, :frees, @rings, edit faults)
   for field in @rings { ownership.check_ring(survey, field, edit faults) }
