@@ -1,5 +1,6 @@
 // A link in use that leads to a slot that was freed.
-import ./stores { Store }
+import ./designs { draw }
+import ./stores { Store, place }
 
 // Item 0's right child should be item 2. Each item still has the free link that it was taken with.
 fn tree() -> Store {
@@ -35,4 +36,32 @@ test "a free list that's damaged is still suspected" {
   sound = tree().changed("item.right", 0, 2)
   expect sound.inspect().is_sound()
   expect sound.changed("h.free", 0, 1).blames("h.free")
+}
+
+fn is_suspected(store: Store, cell: Text) -> Bool { store.suspects().any(found => found.has(cell)) }
+
+test "any link that was turned to a free slot is suspected, whatever the leftovers are" {
+  for seed in u64(0)..300 {
+    design = draw(seed, :plain)
+    expect design.store.inspect().is_sound()
+    for link in design.links() {
+      for slot in design.free {
+        damaged = design.store.changed(link.column, link.index, slot)
+        expect is_suspected(damaged, place(link.column, link.index))
+      }
+    }
+  }
+}
+
+test "and so is any free link that was turned to a slot in use, though its count may be right" {
+  for seed in u64(0)..300 {
+    design = draw(seed, :plain)
+    for slot in design.used {
+      expect is_suspected(design.store.changed("h.free", 0, slot), "h.free")
+      for free in design.free {
+        damaged = design.store.changed("item.next_free", free, slot)
+        expect is_suspected(damaged, place("item.next_free", free))
+      }
+    }
+  }
 }
