@@ -66,6 +66,11 @@
 - A leaked slot's old free link is no clue if something shows that the slot was lost from use: a
   tail, a length, a total, a link that refers to it, a bad link that could have held it, its free
   mark, or a right count of the free list.
+- Where a link in use leads to a slot on a free list whose count is right, and that pool has leaks,
+  the link is suspected, perhaps beside the free list. It's shown to be right by the slot's free
+  mark, by a second link in use to that slot, or by having a back link that no leaked slot holds. A
+  right tail, length or size only shows it if a leaked slot owns one that's in use elsewhere, and so
+  couldn't take the slot's place. Leaks alone never clear the free link, whatever its count says.
 - A head or a root is a link that owns or shares a slot of another pool. For a leak that no link in
   use is known to have caused, each empty head into its pool is suspected, unless its tail, its
   length or its slots' back links would have shown the loss. If the header keeps nothing in the

@@ -58,7 +58,10 @@ fn Draft.add_structure(edit self, shape: Shape, items: [Int]) {
     }
     :buckets => {
       split = @rng.between(0, items.size)
-      @store.columns["bucket.head"] = [items[..split].first() else -1, items[split..].first() else -1]
+      @store.columns["bucket.head"] = [
+        items[..split].first() else -1,
+        items[split..].first() else -1,
+      ]
       for part in [items[..split], items[split..]] { @chain("item.next", part) }
     }
   }
@@ -105,7 +108,9 @@ fn Draft.add_free_list(edit self, items: [Int]) {
 fn Draft.chain(edit self, column: Text, items: [Int], is_ring: Bool = false) {
   end = if is_ring { items[0] } else { -1 }
   for at, item in items { @set(column, item, items.get(at + 1) else end) }
-  if is_ring and column is "item.next" | "item.after" { @store.rings.push(column.trim_prefix("item.")) }
+  if is_ring and column is "item.next" | "item.after" {
+    @store.rings.push(column.trim_prefix("item."))
+  }
 }
 
 fn Draft.set(edit self, column: Text, item: Int, value: Int) {

@@ -65,3 +65,34 @@ test "and so is any free link that was turned to a slot in use, though its count
     }
   }
 }
+
+// The free list should start at item 3, whose old link leads to the head of the list.
+fn list_on_free_list() -> Store {
+  Store([
+    ("h.head", [0]),
+    ("item.next", [1, 2, -1, 0]),
+    ("h.free", [2]),
+    ("item.next_free", [-1, -1, -1, -1]),
+    ("h.free_count", [1]),
+  ])
+}
+
+test "a link in use isn't suspected if something shows that it's right" {
+  expect list_on_free_list().suspects() == [["h.free", "item[1].next"]]
+
+  records: [(Text, List<Int>)] = [
+    ("item.back", [-1, 0, 1, -1]),
+    ("h.tail", [2]),
+    ("h.length", [3]),
+    ("item.size", [3, 2, 1, 0]),
+    ("item.is_vacant", [0, 0, 0, 1]),
+  ]
+
+  for (name, values) in records {
+    expect list_on_free_list().and_column(name, values).suspects() == [["h.free"]]
+  }
+}
+
+test "a right length doesn't show that, if the leaked slot would make it right too" {
+  expect tree().and_column("h.length", [3]).blames("item[0].right")
+}

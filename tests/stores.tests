@@ -2,10 +2,11 @@
 // its usual rule, so a test only lists the values.
 //
 // - `h.head`, or each `bucket.head`, leads to the items along `next`, or `left` and `right`. That
-//   structure may have `back` links, a `tail`, a `length`, a `size` for each item and a sorted `key`.
+//   structure may have `back` links, a `tail`, a `length`, a `size` for each item and a sorted
+//   `key`.
 // - `h.first` refers to a second list along `after`, which may have `before`, `last` and `count`.
-// - `h.free` starts a free list along `next_free`, which may have a `free_count`. `is_vacant` is the
-//   free mark.
+// - `h.free` starts a free list along `next_free`, which may have a `free_count`. `is_vacant` is
+//   the free mark.
 import inspector { LinkField, NumberField, Report, Role, Snapshot, header }
 
 pub type PoolKind = plain | all_in_use | arena

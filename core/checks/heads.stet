@@ -9,10 +9,11 @@ import ../faults { Faults }
 import ../structure { Cell, Structure, header_pool, header_slot }
 import ../survey { Survey }
 
-// What the declared rules would show, if a head or a free list had lost slots.
+// What the declared rules would show, if a link or a free list had lost slots.
 pub data Records {
   measured: Set<Size>,  // The fields of the heads that have a tail or a length.
   named: Set<Size>,     // The fields of the heads whose slots have a link back.
+  gauged: Set<Size>,    // The fields that a tail, a length or a size is measured through.
   // For each pool, how many leaked slots its free lists are short of, if that's known.
   free_shortfalls: List<Int?>,
 }

@@ -5,8 +5,9 @@
 // their free links are ignored, and those that other faults bear out go on being treated so.
 import ./back_links { Answer }
 import ./chains { Count }
+import ./free_lists { free_entries, stored_length }
 import ../faults { Fault, Faults }
-import ../structure { Cell, Structure, header_pool, header_slot }
+import ../structure { Cell, Structure }
 import ../survey { Survey }
 
 pub fn needs_trial(survey: Survey) -> Bool {
@@ -97,17 +98,9 @@ internal fn free_shortfall(survey: Survey, counts: [Count], pool: Size) -> Int? 
   // A slot that's marked free isn't leaked, even if its list has lost it.
   if structure.pools[pool].mark_field is not none { return 0 }
 
-  fields = structure.fields_where(field => field.content == :links(:frees, pool))
-  steps = fields.filter(field => structure.fields[field].pool != header_pool)
   var counted = 0
-  for entry in fields {
-    if steps.has(entry) { continue }
-    rule = try counts.first_where(rule => {
-      rule.entry == entry and rule.amount is none and steps.all(field => rule.along.has(field))
-    })
-
-    stored = try Size.of(structure.number(Cell { slot: header_slot, field: rule.field }))
-    counted = try counted.checked_add(stored)
+  for entry in free_entries(structure, pool) {
+    counted = try counted.checked_add(try stored_length(structure, counts, entry, pool))
   }
 
   listed = survey.census.free_list.order.count(slot => {

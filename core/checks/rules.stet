@@ -10,6 +10,7 @@ import ./ordering { Ordering }
 import ./ownership
 import ./paths { Meeting }
 import ./ref_counts { RefCount }
+import ./stale_links { suspect_stale_links }
 import ./totals { Total }
 import ./trees { Balance, check_balances, check_cycles, imbalances_are_reported }
 import ./truths { totals_are_reported }
@@ -79,6 +80,7 @@ pub fn Rules.check(self, survey: Survey) -> Faults {
   check_cycles(survey, @balances, @rings, edit faults)
   records = @records(survey)
   @check_losses_and_values(survey, @lost_from_use(survey, records, faults), edit faults)
+  suspect_stale_links(survey, @counts, @rings, records, edit faults)
   suspect_empty_heads(survey, records, edit faults)
   check_balances(survey, @balances, edit faults)
   faults
@@ -103,9 +105,15 @@ fn Rules.records(self, survey: Survey) -> Records {
   claim result.free_shortfalls.size == survey.structure.pools.size
 
   lengths = @counts.filter(rule => rule.amount is none)
+  sizes = @totals.filter(rule => rule.combine == :sum and rule.own is none)
   Records {
     measured: Set.of(@tails.map(rule => rule.entry) + lengths.map(rule => rule.entry)),
     named: Set.of(@answers.flat_map(rule => rule.forwards)),
+    gauged: Set.of(
+      @tails.flat_map(rule => [rule.entry, rule.next])
+        + lengths.flat_map(rule => [rule.entry] + rule.along)
+        + sizes.flat_map(rule => rule.children)
+    ),
     free_shortfalls: List.filled_by(survey.structure.pools.size, pool => {
       leftovers.free_shortfall(survey, @counts, pool)
     }),
