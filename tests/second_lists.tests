@@ -1,4 +1,5 @@
 // Slots that a tree or a table owns, and that are also on a list that refers to them.
+import ./designs { draw }
 import ./helpers { messages }
 import ./stores { Store }
 
@@ -50,4 +51,20 @@ test "the list's length doesn't keep an emptied root or bucket from being suspec
 
   expect rootless.blames("h.head")
   expect hash_table([-1, 1], count: 2).blames("bucket[0].head")
+}
+
+test "whichever link is damaged, a second list's right records change no suspect" {
+  for seed in u64(0)..200 {
+    design = draw(seed, :plain)
+    if not design.store.columns.has("h.first") { continue }
+    for link in design.links() {
+      for value in [-1, 99] + design.used + design.free {
+        damaged = design.store.changed(link.column, link.index, value)
+        var bare = copy damaged
+        bare.columns.retain((name, _) => name is not "h.last" | "h.count")
+        expect damaged.suspects() == bare.suspects()
+        expect not messages(damaged.inspect()).any(text => text.ends_with("from h.first is empty"))
+      }
+    }
+  }
 }
