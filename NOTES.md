@@ -69,12 +69,15 @@
 - Where a link in use leads to a slot on a free list whose count is right, and that pool has leaks,
   the link is suspected, perhaps beside the free list. It's shown to be right by the slot's free
   mark, by a second link in use to that slot, or by having a back link that no leaked slot holds. A
-  right tail, length or size only shows it if a leaked slot owns one that's in use elsewhere, and so
+  right tail, count or total only shows it if a leaked slot owns one that's in use elsewhere, and so
   couldn't take the slot's place. Leaks alone never clear the free link, whatever its count says.
 - A head or a root is a link that owns or shares a slot of another pool. For a leak that no link in
   use is known to have caused, each empty head into its pool is suspected, unless its tail, its
   length or its slots' back links would have shown the loss. If the header keeps nothing in the
   pool, its roots are suspected even then. Such leaks make one finding for each pool.
+- A tail, a count or a total that's measured through a link that refers to a leaked slot goes in
+  that leak's finding, unless it would be wrong even if the leaked slots were in use. It says nothing
+  of which head lost them, and nor does a count whose links only refer.
 - A head that leads to no slot gets the leak that has its tail, or else one that's as long as its
   length. An emptied list of roots that has a count gets every leak that has no other explanation.
 - If a pool has more than one kind of head, a leaked slot's link back to an empty one may be a

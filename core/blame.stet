@@ -30,20 +30,11 @@ internal fn Blame.new(survey: Survey, faults: Faults) -> Blame {
 
   var suspected = faults.accused()
 
-  // A link that refers to a leaked slot isn't accused, but it's just as little use for measuring.
-  leaks = faults.by_slot(:leaked)
-  if not leaks.is_empty() {
-    for slot in survey.census.in_use.order {
-      for link in survey.structure.links[slot] {
-        if link.role == :refers and leaks.get(link.to) is some(leak) {
-          _ = suspected.get_or_insert(Cell { slot, field: link.field }, leak)
-        }
-      }
-    }
-  }
+  // A link that refers to a lost slot isn't accused, but it's just as little use for measuring.
+  for cell, loss in faults.gaps() { _ = suspected.get_or_insert(cell, loss) }
 
   var open_leaks = Map<Size, Deque<Size>>()
-  for _, leak in leaks {
+  for _, leak in faults.by_slot(:leaked) {
     fault = faults.all[leak]
     if fault.cause is none and fault.suspects.is_empty() and fault.guesses.is_empty() {
       open_leaks.get_or_insert(survey.structure.pool_of(fault.slot), Deque()).push_back(leak)

@@ -264,6 +264,21 @@ pub fn Faults.stale_handles(self) -> Map<(Cell, Size), Size> {
   numbers
 }
 
+// Returns the links that only dangle because their targets were lost, each with that loss's fault.
+pub fn Faults.gaps(self) -> Map<Cell, Size> {
+  claim never panics
+  claim every _, number in result { number < @all.size }
+
+  var gaps = Map<Cell, Size>()
+  for fault in @all {
+    if fault.kind == :dangling_link and fault.suspects is [cell] and fault.cause is some(loss) {
+      _ = gaps.get_or_insert(cell, loss)
+    }
+  }
+
+  gaps
+}
+
 // Returns, for each fault, the number of the one that starts its chain of known causes.
 pub fn Faults.origins(self) -> List<Size> {
   claim never panics

@@ -3,7 +3,7 @@ import ./census { Census, take_census }
 import ./descent
 import ./edges { Edges, divides_up }
 import ./structure { Cell, Link, Role, Structure, header_slot }
-import ./walk { Walk }
+import ./walk { Visit, Walk }
 
 pub type Survey { pub readonly structure: Structure, pub readonly census: Census }
   claim @census.classes.size == @structure.links.size
@@ -104,6 +104,31 @@ pub fn Survey.is_garbage(self, slot: Size) -> Bool {
   claim never panics
 
   @census.classes[slot] == :leaked and @structure.pools[@structure.pool_of(slot)].may_hold_garbage
+}
+
+// As in "item[2], which is leaked".
+pub fn Survey.name_and_class(self, slot: Size) -> Text {
+  require slot < @structure.links.size
+  claim never panics
+
+  "{@structure.name(slot)}, which is {@census.classes[slot].name}"
+}
+
+// Returns a survey in which these slots are in use too, though they keep their classes, and keep
+// nothing else in use.
+internal fn Survey.with_in_use(self, slots: [Size]) -> Survey {
+  proved require @structure.has_slots(slots)
+  claim never panics
+  claim identical(result.structure, @structure)
+
+  var in_use = copy @census.in_use
+  for slot in slots {
+    if in_use.has(slot) { continue }
+    in_use.visits[slot] = Visit { depth: 0, via: none }
+    in_use.order.push(slot)
+  }
+
+  Survey { structure: @structure, census: Census { ..@census, in_use } }
 }
 
 pub fn Survey.is_contested(self, slot: Size) -> Bool {

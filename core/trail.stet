@@ -3,17 +3,33 @@ import ./faults { Fault, Faults }
 import ./structure { Cell }
 
 // The suspect links on the way to a value. Each case has the number of the first fault among them.
-pub type Trail = clear | one(Cell, Size) | several(Size)
+pub type Trail =
+  | clear
+  | gap(Size)  // None is suspect, but the way stops at a link that refers to a lost slot.
+  | one(Cell, Size)
+  | several(Size)
 
-// The cells that the checks of links have blamed, each with the number of its fault.
-pub type Accused { pub readonly faults: Map<Cell, Size>, pub readonly known: ProofOnly<Size> }
+pub type Accused {
+  // The cells that the checks of links have blamed, each with the number of its fault.
+  pub readonly faults: Map<Cell, Size>,
+  gaps: Map<Cell, Size>,
+  // The values that would be wrong even if the lost slots were in use.
+  wrong_anyway: Set<Cell>,
+  pub readonly known: ProofOnly<Size>,
+}
   claim every _, number in @faults { number < @known }
+  claim every _, number in @gaps { number < @known }
 
-pub fn Accused.new(faults: Faults) -> Accused {
+pub fn Accused.new(faults: Faults, take wrong_anyway: Set<Cell> = Set()) -> Accused {
   claim never panics
   claim result.fits(faults)
 
-  Accused { faults: faults.accused(), known: proof_only(faults.all.size) }
+  Accused {
+    faults: faults.accused(),
+    gaps: faults.gaps(),
+    wrong_anyway,
+    known: proof_only(faults.all.size),
+  }
 }
 
 pub spec fn Accused.fits(self, faults: Faults) -> Bool {
@@ -25,7 +41,7 @@ pub spec fn Accused.cover(self, trail: Trail) -> Bool {
   match trail {
     :clear => true
     :one(cell, fault) => @faults.has(cell) and fault < @known
-    :several(fault) => fault < @known
+    :gap(fault) | :several(fault) => fault < @known
   }
 }
 
@@ -34,10 +50,11 @@ pub fn Accused.trail(self, slot: Size, fields: [Size]) -> Trail {
   claim @cover(result)
 
   var trail = Trail.clear
-  if @faults.is_empty() { return trail }
+  if @faults.is_empty() and @gaps.is_empty() { return trail }
   for field in fields {
     cell = Cell { slot, field }
     if @faults.get(cell) is some(fault) { trail = trail.join(:one(cell, fault)) }
+    if @gaps.get(cell) is some(fault) { trail = trail.join(:gap(fault)) }
   }
 
   trail
@@ -59,19 +76,22 @@ internal fn Accused.report(
   claim faults.all[result].kind == fault.kind and faults.all[result].slot == fault.slot
   claim faults.all[result].field == fault.field
 
-  faults.add(trail.explain(fault))
+  is_own_fault = trail is :gap(_) and fault.suspects is [value, ..] and @wrong_anyway.has(value)
+  faults.add(if is_own_fault { fault } else { trail.explain(fault) })
 }
 
 pub fn Trail.join(self, other: Trail) -> Trail {
   mine = @first_fault() else return other
   theirs = other.first_fault() else return self
+  if other is :gap(_) { return self }
+  if self is :gap(_) { return other }
   if self == other { self } else { :several(min(mine, theirs)) }
 }
 
 pub fn Trail.first_fault(self) -> Size? {
   match self {
     :clear => none
-    :one(_, fault) | :several(fault) => fault
+    :gap(fault) | :one(_, fault) | :several(fault) => fault
   }
 }
 
@@ -79,6 +99,7 @@ pub fn Trail.first_fault(self) -> Size? {
 fn Trail.explain(self, take fault: Fault) -> Fault {
   match self {
     :clear => fault
+    :gap(loss) => Fault { ..fault, cause: loss, suspects: [], loose_ends: [] }
     :one(cell, _) => Fault { ..fault, suspects: fault.suspects + [cell], loose_ends: [] }
     :several(first) => Fault { ..fault, cause: first, loose_ends: [] }
   }

@@ -29,6 +29,12 @@ test "a chain isn't called empty if its head leads to a slot" {
     .has("h.last is item[2], but the chain from h.first starts at item[0], which is leaked")
 }
 
+test "nor if that slot is free" {
+  freed = tree().and_column("h.free", [0])
+  expect messages(freed.inspect())
+    .has("h.last is item[2], but the chain from h.first starts at item[0], which is free")
+}
+
 test "a length that's only wrong because of a leak is in the leak's finding" {
   expect hash_table([0, -1], count: 2).suspects() == [["bucket[1].head"]]
 }
@@ -67,4 +73,17 @@ test "whichever link is damaged, a second list's right records change no suspect
       }
     }
   }
+}
+
+test "a total along links that refer is in the leak's finding too" {
+  index = Store([("bucket.head", [0, 1, -1]), ("item.next", [1, 2, -1]), ("item.size", [3, 2, 1])])
+
+  expect Store { ..index, role: :refers }.suspects() == [["bucket[2].head"]]
+}
+
+test "a count along links that refer doesn't account for a leak that it never reaches" {
+  ring =
+    Store([("bucket.head", [0, -1]), ("h.first", [0]), ("item.after", [0, -1]), ("h.count", [2])])
+
+  expect ring.suspects() == [["bucket[1].head"], ["h.count"]]
 }

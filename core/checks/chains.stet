@@ -330,12 +330,20 @@ fn own_fault(
       fault.loose_ends = [entry]
     } else if found.last is some(last) {
       fault.loose_ends = [Cell { slot: last, field: rule.along[0] }]
-    } else if found.trail == :clear {
+    } else if found.trail == :clear and rule.can_lose_slots(structure) {
       fault.cause = first_loss
     }
   }
 
   fault
+}
+
+// Whether cutting one of the links that it goes along could lose a slot.
+fn Count.can_lose_slots(self, structure: Structure) -> Bool {
+  proved require @fits(structure)
+  claim never panics
+
+  @along.any(field => structure.link_type(field).0 != :refers)
 }
 
 // Returns what each slot whose count is wrong really holds. A right one vouches for its links.
@@ -491,6 +499,8 @@ internal fn check_tail(
       "ends at {structure.name(last)}"
     } else if is_endless {
       "never ends"
+    } else if structure.target(entry) is some(first) {
+      "starts at {survey.name_and_class(first)}"
     } else {
       "is empty"
     }

@@ -13,7 +13,7 @@ import ../survey { Survey }
 pub data Records {
   measured: Set<Size>,  // The fields of the heads that have a tail or a length.
   named: Set<Size>,     // The fields of the heads whose slots have a link back.
-  gauged: Set<Size>,    // The fields that a tail, a length or a size is measured through.
+  gauged: Set<Size>,    // The fields that a tail, a count or a total is measured through.
   // For each pool, how many leaked slots its free lists are short of, if that's known.
   free_shortfalls: List<Int?>,
 }

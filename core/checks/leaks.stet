@@ -6,6 +6,7 @@ import ../structure { Cell, Link, Structure }
 import ../survey { Survey }
 import ./back_links { Answer, doubtful }
 import ./chains { Count, Tail }
+import ./links { dangling }
 import ./lost_lists { LostLists }
 
 // What a lost slot's old links can be compared with.
@@ -236,9 +237,7 @@ fn check_references(survey: Survey, edit faults: Faults) {
     for link in structure.links[slot] {
       if link.role != :refers { continue }
       leak = leaks.get(link.to) else continue
-      place = structure.place(Cell { slot, field: link.field })
-      message = "{place} refers to {structure.name(link.to)}, which is leaked"
-      faults.add(Fault { kind: :dangling_link, slot, message, cause: leak })
+      faults.add(Fault { ..dangling(survey, slot, link), cause: leak })
     }
   }
 }

@@ -1,6 +1,6 @@
 // Finds links that lead nowhere.
 import ../faults { Fault, Faults, Kind }
-import ../structure { BrokenAt, BrokenLink, Cell, Pool, Structure }
+import ../structure { BrokenAt, BrokenLink, Cell, Link, Pool, Structure }
 import ../survey { Survey }
 
 internal fn check_targets(survey: Survey, edit faults: Faults) {
@@ -63,13 +63,21 @@ internal fn check_references(survey: Survey, edit faults: Faults) {
   for slot in survey.census.in_use.order {
     for link in structure.links[slot] {
       if link.role != :refers { continue }
-      class = survey.census.classes[link.to]
-      if class != :free and not survey.is_garbage(link.to) { continue }
-
-      cell = Cell { slot, field: link.field }
-      target = structure.name(link.to)
-      message = "{structure.place(cell)} refers to {target}, which is {class.name}"
-      faults.add(Fault { kind: :dangling_link, slot, message, suspects: [cell] })
+      if survey.census.classes[link.to] == :free or survey.is_garbage(link.to) {
+        faults.add(dangling(survey, slot, link))
+      }
     }
   }
+}
+
+// Returns the fault of a slot's link that refers to one that isn't in use.
+internal fn dangling(survey: Survey, slot: Size, link: Link) -> Fault {
+  proved require survey.structure.has_cell(Cell { slot, field: link.field })
+    and link.to < survey.structure.links.size
+  claim never panics
+  claim result.is_new_in(survey.structure) and result.kind == :dangling_link
+
+  cell = Cell { slot, field: link.field }
+  message = "{survey.structure.place(cell)} refers to {survey.name_and_class(link.to)}"
+  Fault { kind: :dangling_link, slot, message, suspects: [cell] }
 }

@@ -18,7 +18,7 @@ import ../faults { Faults }
 import ./heads { Records, suspect_empty_heads }
 import ./leftovers
 import ./pairing { pair_losses }
-import ../structure { Structure }
+import ../structure { Cell, Structure }
 import ../survey { Survey }
 import ../trail { Accused }
 
@@ -99,21 +99,25 @@ pub fn Rules.caches(self) -> List<Cache> {
     + @ref_counts.map(rule => Cache.ref_count(rule))
 }
 
+// Returns the fields that a tail, a count or a total is measured through.
+fn Rules.gauged(self) -> Set<Size> {
+  Set.of(
+    @tails.flat_map(rule => [rule.entry, rule.next])
+      + @counts.flat_map(rule => [rule.entry] + rule.along)
+      + @totals.flat_map(rule => rule.children)
+  )
+}
+
 fn Rules.records(self, survey: Survey) -> Records {
   proved require @fit(survey.structure)
   claim never panics
   claim result.free_shortfalls.size == survey.structure.pools.size
 
   lengths = @counts.filter(rule => rule.amount is none)
-  sizes = @totals.filter(rule => rule.combine == :sum and rule.own is none)
   Records {
     measured: Set.of(@tails.map(rule => rule.entry) + lengths.map(rule => rule.entry)),
     named: Set.of(@answers.flat_map(rule => rule.forwards)),
-    gauged: Set.of(
-      @tails.flat_map(rule => [rule.entry, rule.next])
-        + lengths.flat_map(rule => [rule.entry] + rule.along)
-        + sizes.flat_map(rule => rule.children)
-    ),
+    gauged: @gauged(),
     free_shortfalls: List.filled_by(survey.structure.pools.size, pool => {
       leftovers.free_shortfall(survey, @counts, pool)
     }),
@@ -145,15 +149,41 @@ fn Rules.check_losses_and_values(self, survey: Survey, is_from_use: [Bool], edit
   leaks.check_leaks(survey, @answers, @rings, @tails, @counts, is_from_use, edit faults)
   leaks.check_unlisted(survey, edit faults)
 
-  accused = Accused(faults)
-  for rule in @tails {
-    chains.check_tail(survey, rule, @rings, accused, edit faults)
-  }
-
-  check_caches(survey, @caches(), accused, edit faults)
+  accused = Accused(faults, @wrong_anyway(survey, faults))
+  @check_records(survey, accused, edit faults)
   for rule in @orderings {
     ordering.check_order(survey, rule, @rings, accused, edit faults)
   }
 
   pair_losses(survey, edit faults)
+}
+
+// Checks the tails, the counts and the totals.
+fn Rules.check_records(self, survey: Survey, accused: Accused, edit faults: Faults) {
+  proved require @fit(survey.structure) and faults.are_about(survey.structure)
+  proved require accused.fits(faults)
+  claim never panics
+  claim faults.keep(old faults.all)
+  claim totals_are_reported(@caches(), survey, faults)
+
+  for rule in @tails {
+    chains.check_tail(survey, rule, @rings, accused, edit faults)
+  }
+
+  check_caches(survey, @caches(), accused, edit faults)
+}
+
+// Returns the records that would be wrong even if the lost slots were in use. That only matters if
+// one is measured through a link that refers to such a slot.
+fn Rules.wrong_anyway(self, survey: Survey, faults: Faults) -> Set<Cell> {
+  proved require @fit(survey.structure)
+  claim never panics
+
+  gauged = @gauged()
+  if not faults.gaps().any((cell, _) => gauged.has(cell.field)) { return Set() }
+
+  whole = survey.with_in_use(survey.leaks())
+  var trial = Faults(whole.structure)
+  @check_records(whole, Accused(trial), edit trial)
+  Set.of(trial.all.filter_map(fault => fault.suspects.first()))
 }

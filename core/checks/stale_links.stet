@@ -68,7 +68,7 @@ fn suspect_links_in_use(
     // If the link has a back link, then a slot that it lost still names it, and has voted for it.
     if records.named.has(link.field) { continue }
 
-    // A right tail, length or size would be just as right with a leaked slot in this one's place.
+    // A right tail, count or total would be just as right with a leaked slot in this one's place.
     is_gauged = records.gauged.has(link.field) and not has_wrong_record
     if is_gauged and misfit_pools.has(survey.structure.pool_of(slot)) { continue }
 
