@@ -70,7 +70,9 @@
   the link is suspected, perhaps beside the free list. It's shown to be right by the slot's free
   mark, by a second link in use to that slot, or by having a back link that no leaked slot holds. A
   right tail, count or total only shows it if a leaked slot owns one that's in use elsewhere, and so
-  couldn't take the slot's place. Leaks alone never clear the free link, whatever its count says.
+  couldn't take the slot's place. Leaks alone never clear the free link, whatever its count says. If
+  all of the pool's free counts are right, a leak whose only clue is an old free link goes in the
+  same finding.
 - A head or a root is a link that owns or shares a slot of another pool. For a leak that no link in
   use is known to have caused, each empty head into its pool is suspected, unless its tail, its
   length or its slots' back links would have shown the loss. If the header keeps nothing in the
@@ -93,7 +95,8 @@
 - If an ordered ring may start at any slot, and several of its links are out of order, the one
   that's let off is one that no change to a single key could mend, if there's such a link. Ties go
   to the link into the lowest index. Each `ordered` rule lets off its own link.
-- A ring that's cut has no link let off, so the one that closed it may be reported as out of order.
+- A ring that's broken has no link let off. The one that would have been may be reported as out of
+  order, and is then a consequence of the break, which suspects no key.
 - In a search tree that has a cycle, the keys under a link are all those that it leads to.
 - The rules of balance are `height_balanced`, `red_black` and `b_tree`. A fault of theirs that's
   measured through a link that another check suspects goes in that link's finding, or in the first

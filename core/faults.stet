@@ -302,6 +302,19 @@ pub fn Faults.faulty_cells(self) -> Set<Cell> {
   cells
 }
 
+// Returns each cell that's among some fault's suspects, however few votes it has, with the first.
+pub fn Faults.suspected(self) -> Map<Cell, Size> {
+  claim never panics
+  claim every _, number in result { number < @all.size }
+
+  var suspected = Map<Cell, Size>()
+  for number, fault in @all {
+    for cell in fault.suspects { _ = suspected.get_or_insert(cell, number) }
+  }
+
+  suspected
+}
+
 pub fn Faults.votes_for(self, cell: Cell) -> Int { @votes.get(cell) else 0 }
 
 // Returns those of a fault's suspects that have the most votes.

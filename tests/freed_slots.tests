@@ -32,6 +32,19 @@ test "so is a ring's" {
   expect Store { ..ring, rings: ["next"] }.blames("item[0].next")
 }
 
+test "an old free link doesn't make a second finding of the slot that was lost" {
+  ring = Store([
+    ("h.head", [1]),
+    ("item.next", [1, 3, -1, 3]),
+    ("h.length", [2]),
+    ("h.free", [2]),
+    ("item.next_free", [2, -1, 3, -1]),
+    ("h.free_count", [2]),
+  ])
+
+  expect Store { ..ring, rings: ["next"] }.suspects() == [["item[1].next"]]
+}
+
 test "a free list that's damaged is still suspected" {
   sound = tree().changed("item.right", 0, 2)
   expect sound.inspect().is_sound()

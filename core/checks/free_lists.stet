@@ -4,7 +4,7 @@ import ../survey { Survey }
 import ./chains { Count }
 
 // A list is known by the header's field that starts it.
-pub type FreeLists { list_of: Map<Size, Size>, right: Set<Size> }
+pub type FreeLists { list_of: Map<Size, Size>, right: Set<Size>, right_pools: Set<Size> }
 
 internal fn FreeLists.new(survey: Survey, counts: [Count]) -> FreeLists {
   proved require every rule in counts { rule.fits(survey.structure) }
@@ -19,22 +19,28 @@ internal fn FreeLists.new(survey: Survey, counts: [Count]) -> FreeLists {
     lengths.increment(list)
   }
 
-  var right = Set<Size>()
+  var right = Set<Size>(), right_pools = Set<Size>()
   for pool in 0..structure.pools.size {
-    for entry in free_entries(structure, pool) {
+    entries = free_entries(structure, pool)
+    for entry in entries {
       if stored_length(structure, counts, entry, pool) == (lengths.get(entry) else 0) {
         right.add(entry)
       }
     }
+
+    if not entries.is_empty() and entries.all(entry => right.has(entry)) { right_pools.add(pool) }
   }
 
-  FreeLists { list_of, right }
+  FreeLists { list_of, right, right_pools }
 }
 
 // Whether a slot is on a free list whose count is right.
 pub fn FreeLists.is_counted(self, slot: Size) -> Bool {
   @list_of.get(slot) is some(list) and @right.has(list)
 }
+
+// Whether a pool has free lists, and each has a count that's right.
+pub fn FreeLists.are_right(self, pool: Size) -> Bool { @right_pools.has(pool) }
 
 // Returns the fields that start a pool's free lists.
 pub fn free_entries(structure: Structure, pool: Size) -> List<Size> {

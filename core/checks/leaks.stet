@@ -2,6 +2,7 @@
 // them.
 import ../clusters { clusters }
 import ../faults { Fault, Faults }
+import ../rings { Rings }
 import ../structure { Cell, Link, Structure }
 import ../survey { Survey }
 import ./back_links { Answer, doubtful }
@@ -12,7 +13,8 @@ import ./lost_lists { LostLists }
 // What a lost slot's old links can be compared with.
 data Clues {
   answers: [Answer],
-  // For a slot and a ring's field, the cell that leads to that slot.
+  rings: [Size],
+  // For a slot and a ring's field, the cell that leads to that slot, or else where its ring is cut.
   ring_entries: Map<Cell, Cell>,
 }
 
@@ -48,7 +50,7 @@ internal fn check_leaks(
   lost = leaked_clusters(survey, is_from_use)
   if lost.is_empty() { return }
 
-  clues = Clues { answers, ring_entries: ring_entries(survey, rings) }
+  clues = Clues { answers, rings, ring_entries: ring_entries(survey, rings) }
   var lists = LostLists(survey, tails, counts, answers)
   stale = stale_holders(structure, faults)
   for cluster in lost {
@@ -164,9 +166,17 @@ fn ring_entries(survey: Survey, rings: [Size]) -> Map<Cell, Cell> {
 
   var entries = Map<Cell, Cell>()
   for field in rings {
-    for slot in survey.slots_with(field) {
+    slots = survey.slots_with(field)
+    for slot in slots {
       cell = Cell { slot, field }
       if survey.structure.target(cell) is some(next) { entries[Cell { slot: next, field }] = cell }
+    }
+
+    if survey.structure.link_type(field).0 == :refers { continue }
+    parts = Rings(survey, field)
+    for slot in slots {
+      end = Cell { slot: parts.strand_end(slot) else continue, field }
+      if survey.child(end) is none { _ = entries.get_or_insert(Cell { slot, field }, end) }
     }
   }
 
@@ -210,9 +220,9 @@ fn former_holders(
     rivals.push(cell)
   }
 
-  if link.role is :owns | :frees and survey.holders(link.role).via(link.to) is some(cell) {
-    rivals.push(cell)
-  }
+  // A ring's slot may have a holder from outside as well, which is no rival.
+  is_exclusive = link.role is :owns | :frees and not clues.rings.has(link.field)
+  if is_exclusive and survey.holders(link.role).via(link.to) is some(cell) { rivals.push(cell) }
 
   for rival in rivals {
     mirrors = clues.answers.filter(answer => answer.is_mutual and answer.forwards.has(rival.field))

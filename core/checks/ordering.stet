@@ -1,6 +1,7 @@
 // Checks the order of keys, in lists, heaps and search trees.
 import ../edges { Edges }
 import ../faults { Fault, Faults }
+import ../rings { Rings }
 import ../structure { Cell, Structure }
 import ../survey { Survey }
 import ../trail { Accused, Trail }
@@ -34,7 +35,12 @@ pub fn Ordering.fits(self, structure: Structure) -> Bool {
 }
 
 // Two slots whose keys have to be in order, and the suspect links between them.
-data Pair { earlier: Size, later: Size, trail: Trail }
+data Pair {
+  earlier: Size,
+  later: Size,
+  trail: Trail,
+  cut: Cell? = none,  // If their link would close a ring that's broken, this is where.
+}
 
 spec fn Pair.has_keys(self, structure: Structure, key: Size) -> Bool {
   structure.has_field(@earlier, key) and structure.has_field(@later, key)
@@ -67,13 +73,17 @@ internal fn check_order(
   wrong = pairs.filter(pair => not rule.allows(survey, pair.earlier, pair.later))
   prove every pair in wrong { pair.fits(structure, rule.key, accused) }
   if wrong.is_empty() { return }
-  has_room = room_for_keys(survey, rule, pairs)
+  has_room = room_for_keys(survey, rule, pairs.filter(pair => pair.cut is none))
+  suspected = if wrong.any(pair => pair.cut is not none) { faults.suspected() } else { Map() }
   for pair in wrong {
     earlier = Cell { slot: pair.earlier, field: rule.key }
     later = Cell { slot: pair.later, field: rule.key }
     found = "{structure.place(earlier)} is {structure.value(earlier)}"
     bound = "{rule.order.wording} {structure.place(later)}, which is {structure.value(later)}"
-    mendable = [earlier, later].filter(cell => has_room[cell.slot])
+
+    // A slot that's free may have any key, so it stays a suspect even if no other would do.
+    mendable =
+      [earlier, later].filter(cell => has_room[cell.slot] or survey.is_contested(cell.slot))
     fault = Fault {
       kind: :out_of_order,
       slot: pair.earlier,
@@ -82,7 +92,11 @@ internal fn check_order(
       suspects: if mendable.is_empty() { [earlier, later] } else { mendable },
     }
 
-    accused.report(fault, pair.trail, edit faults)
+    if pair.cut is some(cut) and suspected.get(cut) is some(cause) {
+      faults.add(Fault { ..fault, suspects: [], cause })
+    } else {
+      accused.report(fault, pair.trail, edit faults)
+    }
   }
 }
 
@@ -130,7 +144,7 @@ fn room_for_keys(survey: Survey, rule: Ordering, pairs: [Pair]) -> List<Bool> {
   has_room
 }
 
-// Returns the two ends of each link, apart from one that closes a ring.
+// Returns the two ends of each link, apart from one that closes a whole ring.
 fn linked_pairs(
   survey: Survey,
   rule: Ordering,
@@ -143,31 +157,41 @@ fn linked_pairs(
   claim never panics
   claim every pair in result { pair.fits(survey.structure, rule.key, accused) }
 
-  var closing = Set<Cell>(), pairs = List<Pair>()
+  var closing = Map<Cell, Cell?>(), pairs = List<Pair>()
   for field in fields {
-    if rings.has(field) { closing.extend(ring_ends(survey, rule, field)) }
+    if not rings.has(field) { continue }
+    parts = Rings(survey, field)
+    for cell in ring_ends(survey, rule, field, parts) {
+      closing[cell] = parts.strand_end(cell.slot).map(slot => Cell { slot, field })
+    }
   }
 
   for slot in survey.children_first(survey.graph_of(fields), fields, rule.key) {
     for link in survey.structure.links[slot] {
       if not fields.has(link.field) or not survey.is_current(slot, link) { continue }
-      if closing.has(Cell { slot, field: link.field }) { continue }
-      pairs.push(Pair { earlier: slot, later: link.to, trail: accused.trail(slot, [link.field]) })
+      var pair = Pair { earlier: slot, later: link.to, trail: accused.trail(slot, [link.field]) }
+      if closing.get(Cell { slot, field: link.field }) is some(cut) {
+        pair.cut = (cut else continue)
+      }
+
+      pairs.push(pair)
     }
   }
 
   pairs
 }
 
-// Returns the links that lead from the last slot of a ring to its first, which is the one that's
+// Returns the links that lead to the first slot of a ring or a strand, which is the one that's
 // owned from outside. Failing that, the keys choose it in a pool that's all in use, and otherwise
 // it's the nearest to a root.
-fn ring_ends(survey: Survey, rule: Ordering, field: Size) -> List<Cell> {
+fn ring_ends(survey: Survey, rule: Ordering, field: Size, rings: Rings) -> List<Cell> {
   proved require survey.structure.has_numbers(rule.key)
     and survey.structure.leads_to(field, rule.key)
+  proved require rings.fit(survey.structure.links.size)
   claim never panics
+  claim survey.structure.has_cells(result)
 
-  ring_of = survey.graph_of([field]).cycles().start_of
+  ring_of = rings.part_of
   var firsts = List<Size?>.filled(ring_of.size, none)
   for slot in survey.census.in_use.order {
     for link in survey.structure.links[slot] {
@@ -177,12 +201,16 @@ fn ring_ends(survey: Survey, rule: Ordering, field: Size) -> List<Cell> {
   }
 
   restarts = restarts_of(survey, rule, field, ring_of)
+  slots = survey.slots_with(field)
+  for slot in slots {
+    firsts[ring_of[slot]] = firsts[ring_of[slot]] else restarts.get(ring_of[slot])?.slot else slot
+  }
+
   var ends = List<Cell>()
-  for slot in survey.slots_with(field) {
+  for slot in slots {
     cell = Cell { slot, field }
-    first = firsts[ring_of[slot]] else restarts.get(ring_of[slot])?.slot else slot
-    firsts[ring_of[slot]] = first
-    if survey.structure.target(cell) == first { ends.push(cell) }
+    next = survey.structure.target(cell) else continue
+    if firsts[ring_of[next]] == next { ends.push(cell) }
   }
 
   ends
@@ -195,7 +223,7 @@ data Restart { is_mendable: Bool, slot: Size }
 
 Restart is Ordered
 
-// Returns the least restart of each ring that has any, if its pool is all in use.
+// Returns the least restart of each ring or strand that has any, if its pool is all in use.
 fn restarts_of(survey: Survey, rule: Ordering, field: Size, ring_of: [Size]) -> Map<Size, Restart> {
   proved require survey.structure.has_numbers(rule.key)
     and survey.structure.leads_to(field, rule.key)
@@ -204,15 +232,28 @@ fn restarts_of(survey: Survey, rule: Ordering, field: Size, ring_of: [Size]) -> 
 
   structure = survey.structure
   var restarts = Map<Size, Restart>()
-  for before in survey.slots_with(rule.key) {
-    if structure.anchors[before] != :unless_free { continue }
-    last = structure.target(Cell { slot: before, field }) else continue
-    first = structure.target(Cell { slot: last, field }) else continue
-    after = structure.target(Cell { slot: first, field }) else continue
-    ring = ring_of[before]
-    if ring_of[last] != ring or rule.allows(survey, last, first) { continue }
+  slots = survey.slots_with(rule.key).filter(slot => structure.anchors[slot] == :unless_free)
+  if slots.is_empty() { return restarts }
 
-    is_mendable = rule.allows(survey, before, first) or rule.allows(survey, last, after)
+  var previous = List<Size?>.filled(ring_of.size, none)
+  for slot in slots {
+    next = survey.child(Cell { slot, field }) else continue
+    if ring_of[next] == ring_of[slot] { previous[next] = slot }
+  }
+
+  for last in slots {
+    first = survey.child(Cell { slot: last, field }) else continue
+    ring = ring_of[last]
+    if ring_of[first] != ring or rule.allows(survey, last, first) { continue }
+
+    // Nothing is in the way of a key at either end of a strand.
+    is_mendable = if previous[last] is some(before)
+        and survey.child(Cell { slot: first, field }) is some(after) {
+      rule.allows(survey, before, first) or rule.allows(survey, last, after)
+    } else {
+      true
+    }
+
     restart = Restart { is_mendable, slot: first }
     restarts[ring] = min(restarts.get(ring) else restart, restart)
   }

@@ -80,8 +80,8 @@ pub fn Rules.check(self, survey: Survey) -> Faults {
   check_cycles(survey, @balances, @rings, edit faults)
   records = @records(survey)
   @check_losses_and_values(survey, @lost_from_use(survey, records, faults), edit faults)
-  suspect_stale_links(survey, @counts, @rings, records, edit faults)
   suspect_empty_heads(survey, records, edit faults)
+  suspect_stale_links(survey, @counts, @rings, records, edit faults)
   check_balances(survey, @balances, edit faults)
   faults
 }

@@ -3,6 +3,7 @@
 // Either of them may have been meant for one of those. That slot's leftovers can swing the vote to
 // the other, so each is added as a guess unless there's better evidence.
 import ../faults { Faults }
+import ../structure { Cell }
 import ../survey { Survey }
 import ./chains { Count }
 import ./free_lists { FreeLists }
@@ -42,6 +43,7 @@ internal fn suspect_stale_links(
     edit faults,
   )
   suspect_free_links(survey, contests, edit faults)
+  adopt_leaks(survey, lists, counted, edit faults)
 }
 
 // Each of the contests is for a slot whose free list's count is right.
@@ -90,6 +92,34 @@ fn suspect_free_links(survey: Survey, contests: [Size], edit faults: Faults) {
     contest = faults.all[number]
     if faults.likeliest(contest).any(cell => structure.frees(cell) or faulty.has(cell)) { continue }
     faults.add_guesses(number, contest.suspects.filter(cell => structure.frees(cell)))
+  }
+}
+
+// Free lists whose counts are right have skipped no slot, but by way of a contested one. So a leak
+// whose only clue is an old free link goes with the first of those in its pool.
+fn adopt_leaks(survey: Survey, lists: FreeLists, contests: [Size], edit faults: Faults) {
+  proved require faults.are_about(survey.structure)
+  proved require every number in contests { number < faults.all.size }
+  claim never panics
+  claim faults.keep(old faults.all)
+
+  structure = survey.structure
+  var blamed = Map<Size, List<Cell>>()
+  for number in contests {
+    pool = structure.pool_of(faults.all[number].slot)
+    if lists.are_right(pool) {
+      _ = blamed.get_or_insert(pool, faults.likeliest(faults.all[number]))
+    }
+  }
+
+  for slot, number in faults.by_slot(:leaked) {
+    clues = faults.all[number].suspects
+    if clues.is_empty()
+        or clues.any(cell => not structure.frees(cell) or faults.votes_for(cell) > 1) {
+      continue
+    }
+
+    faults.replace_suspects(number, blamed.get(structure.pool_of(slot)) else continue)
   }
 }
 
