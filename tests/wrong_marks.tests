@@ -1,5 +1,6 @@
 // A slot that's marked free, but isn't on its pool's free list.
-import ./stores { Store }
+import ./designs { draw }
+import ./stores { Store, place }
 
 // Item 1 was taken, and its mark wasn't cleared.
 fn slab(free_count: Int = 1) -> Store {
@@ -33,4 +34,29 @@ test "the links that refer to the slot are in the mark's finding" {
   ])
 
   expect Store { ..store, kind: :all_in_use }.suspects() == [["item[1].is_vacant"]]
+}
+
+test "any slot in use that's marked free is one finding, whose only suspect is the mark" {
+  for seed in u64(0)..300 {
+    design = draw(seed, :all_in_use)
+    expect design.store.inspect().is_sound()
+    for slot in design.used {
+      expect design.store.changed("item.is_vacant", slot, 1).suspects()
+        == [[place("item.is_vacant", slot)]]
+    }
+  }
+}
+
+test "no damage to the free list gets the mark of a slot that it lost suspected" {
+  for seed in u64(0)..300 {
+    design = draw(seed, :all_in_use)
+    marks = design.free.map(slot => place("item.is_vacant", slot))
+    for value in [-1, 99] + design.used + design.free {
+      stores = [design.store.changed("h.free", 0, value)]
+        + design.free.map(slot => design.store.changed("item.next_free", slot, value))
+      for store in stores {
+        expect not store.suspects().any(found => found.any(cell => marks.has(cell)))
+      }
+    }
+  }
 }
