@@ -45,6 +45,10 @@
   a field whose handles are allowed to expire.
 - A slot that's marked free but is missing from its pool's free list is classed as free, and is a
   fault. So is a slot that's on the list without its mark.
+- The mark of a slot that's missing from its free list is suspected, if each of its pool's free lists
+  has a right count and only marked slots. The links that refer to the slot, what's measured through
+  those, and what it would keep in use go in that finding. If the slot would be a forbidden leak
+  without its mark, then the free list is suspected too.
 - A fault in the fields of a slot that's both reachable and free is a consequence of that.
 - A total is wrong if it differs from the true total of its subtree. A right total above a wrong one
   isn't reported. A wrong one that its children's cached totals don't give is a cause of its own.

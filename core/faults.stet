@@ -57,6 +57,11 @@ pub data Fault {
 
 pub fn Fault.is_loss(self) -> Bool { @kind is :leaked | :not_listed_free }
 
+// Whether it's about a slot that isn't on its free list, and blames that slot's own mark.
+pub fn Fault.is_mismark(self) -> Bool {
+  @kind == :not_listed_free and @suspects is [cell] and cell.slot == @slot
+}
+
 spec fn Fault.votes_for(self, cell: Cell) -> Bool { @cause is none and @suspects.has(cell) }
 
 // How many slots and fields a structure has.
@@ -244,6 +249,32 @@ pub fn Faults.by_slot(self, kind: Kind) -> Map<Size, Size> {
   var numbers = Map<Size, Size>()
   for number, fault in @all {
     if fault.kind == kind { numbers[fault.slot] = number }
+  }
+
+  numbers
+}
+
+// Returns the fault of each slot that's only out of use because of its free mark.
+pub fn Faults.mismarked(self) -> Map<Size, Size> {
+  claim never panics
+  claim every slot, number in result { slot < @extent.slots and number < @all.size }
+
+  var numbers = Map<Size, Size>()
+  for number, fault in @all {
+    if fault.is_mismark() { numbers[fault.slot] = number }
+  }
+
+  numbers
+}
+
+// The same, together with the leaked slots.
+pub fn Faults.lost_from_use(self) -> Map<Size, Size> {
+  claim never panics
+  claim every slot, number in result { slot < @extent.slots and number < @all.size }
+
+  var numbers = @mismarked()
+  for number, fault in @all {
+    if fault.kind == :leaked { numbers[fault.slot] = number }
   }
 
   numbers

@@ -1,5 +1,7 @@
 // A slot that's marked free, but isn't on its pool's free list.
+import inspector { Snapshot, header }
 import ./designs { draw }
+import ./helpers { consequences, outline }
 import ./stores { Store, place }
 
 // Item 1 was taken, and its mark wasn't cleared.
@@ -34,6 +36,38 @@ test "the links that refer to the slot are in the mark's finding" {
   ])
 
   expect Store { ..store, kind: :all_in_use }.suspects() == [["item[1].is_vacant"]]
+}
+
+test "each wrong mark is a finding, even if an old free link joins their slots" {
+  store = slab().changed("item.is_vacant", 0, 1).and_column("item.next_free", [1, 2, -1])
+  expect store.suspects() == [["item[0].is_vacant"], ["item[1].is_vacant"]]
+}
+
+test "a bad free link that lost nothing is a finding of its own" {
+  expect slab().changed("item.next_free", 2, 9).suspects()
+    == [["item[2].next_free"], ["item[1].is_vacant"]]
+}
+
+test "the free list is suspected too, if the slot would be leaked without its mark" {
+  store = Store { ..slab().and_column("h.head", [0]), kind: :plain }
+  expect store.suspects() == [["item[1].is_vacant", "item[2].next_free"]]
+  expect Store { ..store, kind: :arena }.suspects() == [["item[1].is_vacant"]]
+}
+
+test "what the slot keeps in use, or is counted by, is in the mark's finding too" {
+  var snapshot = Snapshot("h")
+  items = snapshot.pool("item", 2, null: -1)
+  (names, fonts) = (snapshot.pool("name", 2), snapshot.pool("font", 1))
+  snapshot.all_in_use(items)
+  snapshot.free_mark(items, "is_vacant", at => at == 1)
+  free = snapshot.link_list(header, "free", :frees, items, _ => [])
+  snapshot.count(snapshot.number(header, "free_count", _ => 0), free)
+  snapshot.link(items, "name", :owns, names, at => at)
+  font = snapshot.link(items, "font", :shares, fonts, _ => 0)
+  snapshot.ref_count(snapshot.number(fonts, "users", _ => 2), [font])
+  report = snapshot.inspect()
+  expect outline(report) == ["not_listed_free at item[1]: item[1].is_vacant"]
+  expect consequences(report) == ["leaked at name[1]", "wrong_ref_count at font[0]"]
 }
 
 test "any slot in use that's marked free is one finding, whose only suspect is the mark" {

@@ -7,6 +7,7 @@ import ../structure { Cell, Link, Structure }
 import ../survey { Survey }
 import ./back_links { Answer, doubtful }
 import ./chains { Count, Tail }
+import ./free_lists { FreeLists }
 import ./links { dangling }
 import ./lost_lists { LostLists }
 
@@ -53,26 +54,30 @@ internal fn check_leaks(
   clues = Clues { answers, rings, ring_entries: ring_entries(survey, rings) }
   var lists = LostLists(survey, tails, counts, answers)
   stale = stale_holders(structure, faults)
+  unkept = kept_by_mismarked(structure, faults)
   for cluster in lost {
     var suspects = suspects_for(cluster, survey, clues, lists, is_from_use, faults)
 
     // A ring may have been held at any of its slots, but that's a weaker clue than the others.
     named = if suspects.is_empty() { cluster[..] } else { cluster[..1] }
     if named.filter_map(slot => stale.get(slot)).first() is some(cells) { suspects.extend(cells) }
-    if suspects.is_empty() and lists.take_as_long_as(cluster, structure) is some(cell) {
+    cause = cluster.filter_map(slot => unkept.get(slot)).first()
+    if cause is not none {
+      suspects = []
+    } else if suspects.is_empty() and lists.take_as_long_as(cluster, structure) is some(cell) {
       suspects = [cell]
     }
 
     head = structure.name(cluster[0])
     message = "{head} is leaked: nothing keeps it in use, and it isn't free"
-    first = faults.add(Fault { kind: :leaked, slot: cluster[0], message, suspects })
+    first = faults.add(Fault { kind: :leaked, slot: cluster[0], message, suspects, cause })
     for slot in cluster[1..] {
       along = "{structure.name(slot)} is leaked along with {head}"
       faults.add(Fault { kind: :leaked, slot, message: along, cause: first })
     }
   }
 
-  check_references(survey, edit faults)
+  check_references(survey, faults.by_slot(:leaked), edit faults)
 }
 
 // Whether each leak among the faults, from this number on, is one that its pool doesn't allow.
@@ -96,6 +101,22 @@ fn stale_holders(structure: Structure, faults: Faults) -> Map<Size, List<Cell>> 
   }
 
   holders
+}
+
+// Returns the slots that would be in use but for a wrong free mark, each with that mark's fault.
+fn kept_by_mismarked(structure: Structure, faults: Faults) -> Map<Size, Size> {
+  proved require faults.are_about(structure)
+  claim never panics
+  claim every _, number in result { number < faults.all.size }
+
+  var kept = Map<Size, Size>()
+  for slot, number in faults.mismarked() {
+    for link in structure.links[slot] {
+      if link.role is :owns | :shares { kept[link.to] = number }
+    }
+  }
+
+  kept
 }
 
 fn leaked_clusters(survey: Survey, is_from_use: [Bool]) -> List<List<Size>> {
@@ -234,46 +255,118 @@ fn former_holders(
   cells
 }
 
-// A link that refers to a leaked slot was probably right until that slot was lost.
-fn check_references(survey: Survey, edit faults: Faults) {
+// A link that refers to a lost slot was probably right until then. `losses` has each one's fault.
+fn check_references(survey: Survey, take losses: Map<Size, Size>, edit faults: Faults) {
   proved require faults.are_about(survey.structure)
+  proved require every _, number in losses { number < faults.all.size }
   claim never panics
   claim faults.keep(old faults.all)
   claim every fault in faults.all[old faults.all.size..] { fault.kind == :dangling_link }
 
   structure = survey.structure
-  leaks = faults.by_slot(:leaked)
   for slot in survey.census.in_use.order {
     for link in structure.links[slot] {
       if link.role != :refers { continue }
-      leak = leaks.get(link.to) else continue
-      faults.add(Fault { ..dangling(survey, slot, link), cause: leak })
+      loss = losses.get(link.to) else continue
+      faults.add(Fault { ..dangling(survey, slot, link), cause: loss })
     }
   }
 }
 
-// Finds the slots that are marked free, but that their pool's free lists have lost.
+// Returns the slots that are marked free, but that their pool's free lists don't have.
+pub fn unlisted_slots(survey: Survey) -> List<Size> {
+  claim never panics
+  claim survey.structure.has_slots(result)
+
+  structure = survey.structure
+  survey.slots_where(slot => {
+    survey.census.classes[slot] == :free
+      and not survey.census.free_list.has(slot)
+      and structure.fields.any(field => field.content == :links(:frees, structure.pool_of(slot)))
+  })
+}
+
+// Returns those of them that no free list can have lost. Their pool's free counts are right, and it
+// has no unmarked slot on a free list, which may have taken their place.
+internal fn mismarked_slots(survey: Survey, counts: [Count]) -> List<Size> {
+  proved require every rule in counts { rule.fits(survey.structure) }
+  claim never panics
+  claim survey.structure.has_slots(result)
+
+  structure = survey.structure
+  unlisted = unlisted_slots(survey)
+  if unlisted.is_empty() { return [] }
+
+  lists = FreeLists(survey, counts)
+  unmarked = survey.census.free_list.order.filter(slot => not structure.is_marked_free[slot])
+  doubtful_pools = Set.of(unmarked.map(slot => structure.pool_of(slot)))
+  unlisted.filter(slot => {
+    pool = structure.pool_of(slot)
+    lists.are_right(pool) and not doubtful_pools.has(pool)
+  })
+}
+
+// Reports the slots whose marks are to blame, and the links that refer to them.
+internal fn check_mismarked(survey: Survey, slots: [Size], edit faults: Faults) {
+  proved require faults.are_about(survey.structure) and survey.structure.has_slots(slots)
+  claim never panics
+
+  if slots.is_empty() { return }
+  structure = survey.structure
+  ends = free_list_ends(survey)
+
+  // A slot that would only be leaked without its mark may have been freed, and not listed or
+  // counted.
+  for cluster in clusters(
+    slots,
+    slot => freed_by(structure.links[slot]).filter(to => would_leak(survey, to)),
+  ) {
+    var cause: Size? = none
+    for slot in cluster {
+      mark = structure.free_mark(slot) else continue
+      if cause is none {
+        guesses = if would_leak(survey, slot) { skippers(cluster, survey, ends, []) } else { [] }
+        cause = faults.add(Fault { ..unlisted_fault(survey, slot), suspects: [mark], guesses })
+      } else {
+        faults.add(Fault {
+          ..unlisted_fault(survey, slot),
+          suspects: [mark],
+          guesses: [mark],
+          cause,
+        })
+      }
+    }
+  }
+
+  check_references(survey, faults.mismarked(), edit faults)
+}
+
+// Whether a slot would be a fault, if nothing kept it in use and it weren't free.
+fn would_leak(survey: Survey, slot: Size) -> Bool {
+  require slot < survey.structure.links.size
+  claim never panics
+
+  structure = survey.structure
+  structure.anchors[slot] == :loose
+    and not structure.pools[structure.pool_of(slot)].may_hold_garbage
+}
+
+// Finds the other slots that are marked free, but that their pool's free lists have lost.
 internal fn check_unlisted(survey: Survey, edit faults: Faults) {
   proved require faults.are_about(survey.structure)
   claim never panics
   claim faults.keep(old faults.all)
 
   structure = survey.structure
-  lost = unlisted_clusters(survey)
+  mismarked = faults.mismarked()
+  lost = unlisted_slots(survey).filter(slot => not mismarked.has(slot))
   if lost.is_empty() { return }
   ends = free_list_ends(survey)
   stale = stale_holders(structure, faults)
-  for cluster in lost {
+  for cluster in clusters(lost, slot => freed_by(structure.links[slot])) {
     invariant faults.keep(old faults.all)
 
-    successors = cluster.flat_map(slot => freed_by(structure.links[slot]))
-    prove structure.has_slots(successors)
-    var suspects = successors.filter_map(slot => survey.census.free_list.via(slot))
-    if stale.get(cluster[0]) is some(cells) {
-      suspects.append(cells.filter(cell => structure.frees(cell)))
-    }
-
-    if suspects.is_empty() and ends[structure.pool_of(cluster[0])] is [only] { suspects = [only] }
+    suspects = skippers(cluster, survey, ends, stale.get(cluster[0]) else [])
     first = faults.add(Fault { ..unlisted_fault(survey, cluster[0]), suspects })
     for slot in cluster[1..] {
       faults.add(Fault { ..unlisted_fault(survey, slot), cause: first })
@@ -281,18 +374,20 @@ internal fn check_unlisted(survey: Survey, edit faults: Faults) {
   }
 }
 
-fn unlisted_clusters(survey: Survey) -> List<List<Size>> {
+// Returns the free links that may have lost a cluster. `stale` has the handles that name it.
+fn skippers(cluster: [Size], survey: Survey, ends: [List<Cell>], stale: [Cell]) -> List<Cell> {
+  proved require cluster.size > 0 and survey.structure.has_slots(cluster)
+  proved require ends.size == survey.structure.pools.size and survey.structure.has_cells(stale)
+  proved require every cells in ends { survey.structure.has_cells(cells) }
   claim never panics
-  claim every cluster in result { cluster.size > 0 and survey.structure.has_slots(cluster) }
+  claim survey.structure.has_cells(result)
 
   structure = survey.structure
-  unlisted = survey.slots_where(slot => {
-    survey.census.classes[slot] == :free
-      and not survey.census.free_list.has(slot)
-      and structure.fields.any(field => field.content == :links(:frees, structure.pool_of(slot)))
-  })
-
-  clusters(unlisted, slot => freed_by(structure.links[slot]))
+  successors = cluster.flat_map(slot => freed_by(structure.links[slot]))
+  prove structure.has_slots(successors)
+  cells = successors.filter_map(slot => survey.census.free_list.via(slot))
+    + stale.filter(cell => structure.frees(cell))
+  if cells.is_empty() and ends[structure.pool_of(cluster[0])] is [only] { [only] } else { cells }
 }
 
 // Returns the cells at which each pool's free lists stop, and so may have been cut.

@@ -54,15 +54,15 @@ internal fn check_required(survey: Survey, field: Size, edit faults: Faults) {
 }
 
 // Finds the links that refer to a slot that's free, or is garbage. One that refers to any other
-// leaked slot is reported with that leak.
-internal fn check_references(survey: Survey, edit faults: Faults) {
+// leaked slot, or to one that's `mismarked`, is reported with that slot.
+internal fn check_references(survey: Survey, mismarked: Set<Size>, edit faults: Faults) {
   proved require faults.are_about(survey.structure)
   claim never panics
 
   structure = survey.structure
   for slot in survey.census.in_use.order {
     for link in structure.links[slot] {
-      if link.role != :refers { continue }
+      if link.role != :refers or mismarked.has(link.to) { continue }
       if survey.census.classes[link.to] == :free or survey.is_garbage(link.to) {
         faults.add(dangling(survey, slot, link))
       }

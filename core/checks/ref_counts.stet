@@ -29,7 +29,7 @@ pub spec fn RefCount.is_mended(self, survey: Survey, counts: Corrections) -> Boo
 data Incoming {
   count: Size = 0,
   trail: Trail = :clear,
-  leak: Size? = none,  // The fault of a leaked slot that still links here.
+  leak: Size? = none,  // The fault of a lost slot that still links here.
 }
 
 internal fn check_ref_count(
@@ -45,7 +45,7 @@ internal fn check_ref_count(
   claim are_blamed(result, rule.field, faults) and rule.is_mended(survey, result)
 
   structure = survey.structure
-  incoming = incoming_links(survey, rule, accused, faults.by_slot(:leaked))
+  incoming = incoming_links(survey, rule, accused, faults.lost_from_use())
 
   // A link that was overwritten no longer shows where it led.
   var stray: Size? = none

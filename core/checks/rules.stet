@@ -61,10 +61,11 @@ pub fn Rules.check(self, survey: Survey) -> Faults {
   claim totals_are_reported(@caches(), survey, result)
   claim imbalances_are_reported(@balances, survey, result)
 
+  mismarked = leaks.mismarked_slots(survey, @counts)
   var faults = Faults(survey.structure)
   free_slots.check_contested(survey, edit faults)
   links.check_targets(survey, edit faults)
-  links.check_references(survey, edit faults)
+  links.check_references(survey, Set.of(mismarked), edit faults)
   for field in @required { links.check_required(survey, field, edit faults) }
   for balance in @balances {
     if balance is :b_tree(rule) { b_trees.check_holes(survey, rule, edit faults) }
@@ -74,6 +75,7 @@ pub fn Rules.check(self, survey: Survey) -> Faults {
   ownership.check_exclusive(survey, :frees, @rings, edit faults)
   for field in @rings { ownership.check_ring(survey, field, edit faults) }
   free_slots.check_marks(survey, edit faults)
+  leaks.check_mismarked(survey, mismarked, edit faults)
   for rule in @answers { back_links.check_answer(survey, rule, edit faults) }
   back_links.check_agreements(survey, @agreements, edit faults)
   for rule in @meetings { paths.check_meeting(survey, rule, edit faults) }
@@ -176,13 +178,13 @@ fn Rules.check_records(self, survey: Survey, accused: Accused, edit faults: Faul
 // Returns the records that would be wrong even if the lost slots were in use. That only matters if
 // one is measured through a link that refers to such a slot.
 fn Rules.wrong_anyway(self, survey: Survey, faults: Faults) -> Set<Cell> {
-  proved require @fit(survey.structure)
+  proved require @fit(survey.structure) and faults.are_about(survey.structure)
   claim never panics
 
   gauged = @gauged()
   if not faults.gaps().any((cell, _) => gauged.has(cell.field)) { return Set() }
 
-  whole = survey.with_in_use(survey.leaks())
+  whole = survey.with_in_use(faults.lost_from_use().keys())
   var trial = Faults(whole.structure)
   @check_records(whole, Accused(trial), edit trial)
   Set.of(trial.all.filter_map(fault => fault.suspects.first()))
