@@ -1,10 +1,7 @@
 # Notes
 
 ## Open questions about the spec
-- Leaving a slot behind in an arena is never to make a sound structure unsound, "whatever that slot
-  holds". Does that excuse a slot of another pool that only the garbage owns? It's taken not to,
-  since a leak in any other pool is a fault. Let that pool hold garbage too, if it should.
-- Nor does it excuse a link in use that still refers to the garbage, since rule 4 comes first.
+None.
 
 ## Rules that must always hold
 1. Inspection always finishes, whatever my links hold: cycles, or handles that are out of range.
@@ -25,6 +22,9 @@
     whatever that slot holds. What's still in use has to keep its rules without it.
 11. Garbage is only allowed in the pools that I say may hold it. Where there are none, allowing for
     it changes nothing in any report.
+12. A slot of another pool that only garbage owns is a leak, and a link in use that refers to garbage
+    is a fault. Rule 10 excuses neither.
+13. What garbage holds never changes a fault or its suspects.
 
 ## Other rules
 - The earliest damage is the fault that starts a chain of faults. Faults in links come before faults
@@ -38,7 +38,13 @@
 - Garbage is a leaked slot of a pool that may hold it. It's classed, counted and drawn as leaked,
   but it's no fault and no clue. So the rules below about leaks are about those of other pools.
 - A link in use that refers to garbage is a `dangling_link` that suspects that link, as if its
-  target were free. A `ref_count` leaves out the links that garbage holds.
+  target were free, unless a bad link explains it. A `ref_count` leaves out the links that garbage
+  holds.
+- A bad link is one that owns or shares, and leads nowhere or breaks a rule of links. It explains a
+  tail that refers to garbage if it's on the way from that tail's head. It explains such a back link
+  in the slot that it leads to, unless a right length or size shows that it skipped nothing. It
+  explains any other such link into a pool that it could have kept in use, unless a right tail,
+  length or size shows that it lost nothing. What's measured through those links goes with them.
 - A leak that only garbage leads to isn't put down to whatever lost that garbage.
 - A slot that's marked free isn't garbage, so it still has to be on its pool's free list, if any.
 - A link that's out of range or stale leads nowhere. A stale handle is always a fault, so leave out

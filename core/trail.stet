@@ -12,24 +12,34 @@ pub type Trail =
 pub type Accused {
   // The cells that the checks of links have blamed, each with the number of its fault.
   pub readonly faults: Map<Cell, Size>,
+  // The links that refer to a lost slot, each with that slot's fault.
   gaps: Map<Cell, Size>,
+  // The links that are known to lead to garbage by mistake, or to have lost some, each with the
+  // fault that did it.
+  cuts: Map<Cell, Size>,
   // The values that would be wrong even if the lost slots were in use.
   wrong_anyway: Set<Cell>,
   pub readonly known: ProofOnly<Size>,
 }
   claim every _, number in @faults { number < @known }
   claim every _, number in @gaps { number < @known }
+  claim every _, number in @cuts { number < @known }
 
 pub fn Accused.new(faults: Faults, take wrong_anyway: Set<Cell> = Set()) -> Accused {
   claim never panics
   claim result.fits(faults)
 
-  Accused {
-    faults: faults.accused(),
-    gaps: faults.gaps(),
-    wrong_anyway,
-    known: proof_only(faults.all.size),
+  var gaps = Map<Cell, Size>(), cuts = Map<Cell, Size>()
+  for cell, cause in faults.gaps() {
+    if faults.all[cause].is_loss() { gaps[cell] = cause } else { cuts[cell] = cause }
   }
+
+  for number, fault in faults.all {
+    if fault.is_loss() { continue }
+    for cell in fault.guesses { cuts[cell] = number }
+  }
+
+  Accused { faults: faults.accused(), gaps, cuts, wrong_anyway, known: proof_only(faults.all.size) }
 }
 
 pub spec fn Accused.fits(self, faults: Faults) -> Bool {
@@ -50,11 +60,12 @@ pub fn Accused.trail(self, slot: Size, fields: [Size]) -> Trail {
   claim @cover(result)
 
   var trail = Trail.clear
-  if @faults.is_empty() and @gaps.is_empty() { return trail }
+  if @faults.is_empty() and @gaps.is_empty() and @cuts.is_empty() { return trail }
   for field in fields {
     cell = Cell { slot, field }
     if @faults.get(cell) is some(fault) { trail = trail.join(:one(cell, fault)) }
     if @gaps.get(cell) is some(fault) { trail = trail.join(:gap(fault)) }
+    if @cuts.get(cell) is some(fault) { trail = trail.join(:several(fault)) }
   }
 
   trail

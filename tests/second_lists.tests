@@ -66,9 +66,7 @@ test "whichever link is damaged, a second list's right records change no suspect
     for link in design.links() {
       for value in [-1, 99] + design.used + design.free {
         damaged = design.store.changed(link.column, link.index, value)
-        var bare = copy damaged
-        bare.columns.retain((name, _) => name is not "h.last" | "h.count")
-        expect damaged.suspects() == bare.suspects()
+        expect damaged.suspects() == damaged.without("h.last").without("h.count").suspects()
         expect not messages(damaged.inspect()).any(text => text.ends_with("from h.first is empty"))
       }
     }

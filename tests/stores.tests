@@ -29,6 +29,11 @@ pub fn Store.and_column(take self, name: Text, take values: List<Int>) -> Store 
   self
 }
 
+pub fn Store.without(take self, name: Str) -> Store {
+  @columns.retain((column, _) => column != name)
+  self
+}
+
 pub fn Store.changed(take self, name: Text, index: Size, value: Int) -> Store {
   @columns.get_or_insert(name, [])[index] = value
   self

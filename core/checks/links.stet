@@ -54,8 +54,14 @@ internal fn check_required(survey: Survey, field: Size, edit faults: Faults) {
 }
 
 // Finds the links that refer to a slot that's free, or is garbage. One that refers to any other
-// leaked slot, or to one that's `mismarked`, is reported with that slot.
-internal fn check_references(survey: Survey, mismarked: Set<Size>, edit faults: Faults) {
+// leaked slot, or to one that's `mismarked`, is reported with that slot. One that's `severed`
+// is reported with the link that lost its garbage.
+internal fn check_references(
+  survey: Survey,
+  mismarked: Set<Size>,
+  severed: Map<Cell, Cell>,
+  edit faults: Faults,
+) {
   proved require faults.are_about(survey.structure)
   claim never panics
 
@@ -63,7 +69,9 @@ internal fn check_references(survey: Survey, mismarked: Set<Size>, edit faults: 
   for slot in survey.census.in_use.order {
     for link in structure.links[slot] {
       if link.role != :refers or mismarked.has(link.to) { continue }
-      if survey.census.classes[link.to] == :free or survey.is_garbage(link.to) {
+      is_unexplained =
+        survey.is_garbage(link.to) and not severed.has(Cell { slot, field: link.field })
+      if is_unexplained or survey.census.classes[link.to] == :free {
         faults.add(dangling(survey, slot, link))
       }
     }

@@ -3,6 +3,7 @@ import ./b_trees
 import ./back_links { Agreement, Answer }
 import ./caches { Cache, check_caches }
 import ./chains { Count, Tail }
+import ./cuts { report_severed, severed_links }
 import ./free_slots
 import ./leaks
 import ./links
@@ -61,11 +62,34 @@ pub fn Rules.check(self, survey: Survey) -> Faults {
   claim totals_are_reported(@caches(), survey, result)
   claim imbalances_are_reported(@balances, survey, result)
 
+  var faults = @check_links(survey, Map())
+
+  // A link that refers to garbage may turn out to follow from a later fault, and then has no vote.
+  severed = severed_links(survey, self, faults)
+  if not severed.is_empty() {
+    faults = @check_links(survey, severed)
+    report_severed(survey, severed, edit faults)
+  }
+
+  records = @records(survey)
+  @check_losses_and_values(survey, @lost_from_use(survey, records, faults), edit faults)
+  suspect_empty_heads(survey, records, edit faults)
+  suspect_stale_links(survey, @counts, @rings, records, edit faults)
+  check_balances(survey, @balances, edit faults)
+  faults
+}
+
+// Leaves out the references to garbage that are in the `severed` cells.
+fn Rules.check_links(self, survey: Survey, severed: Map<Cell, Cell>) -> Faults {
+  proved require @fit(survey.structure)
+  claim never panics
+  claim result.are_about(survey.structure)
+
   mismarked = leaks.mismarked_slots(survey, @counts)
   var faults = Faults(survey.structure)
   free_slots.check_contested(survey, edit faults)
   links.check_targets(survey, edit faults)
-  links.check_references(survey, Set.of(mismarked), edit faults)
+  links.check_references(survey, Set.of(mismarked), severed, edit faults)
   for field in @required { links.check_required(survey, field, edit faults) }
   for balance in @balances {
     if balance is :b_tree(rule) { b_trees.check_holes(survey, rule, edit faults) }
@@ -80,11 +104,6 @@ pub fn Rules.check(self, survey: Survey) -> Faults {
   back_links.check_agreements(survey, @agreements, edit faults)
   for rule in @meetings { paths.check_meeting(survey, rule, edit faults) }
   check_cycles(survey, @balances, @rings, edit faults)
-  records = @records(survey)
-  @check_losses_and_values(survey, @lost_from_use(survey, records, faults), edit faults)
-  suspect_empty_heads(survey, records, edit faults)
-  suspect_stale_links(survey, @counts, @rings, records, edit faults)
-  check_balances(survey, @balances, edit faults)
   faults
 }
 
@@ -182,10 +201,19 @@ fn Rules.wrong_anyway(self, survey: Survey, faults: Faults) -> Set<Cell> {
   claim never panics
 
   gauged = @gauged()
-  if not faults.gaps().any((cell, _) => gauged.has(cell.field)) { return Set() }
+  is_needed =
+    faults.gaps().any((cell, cause) => gauged.has(cell.field) and faults.all[cause].is_loss())
+  if not is_needed { return Set() }
 
-  whole = survey.with_in_use(faults.lost_from_use().keys())
-  var trial = Faults(whole.structure)
-  @check_records(whole, Accused(trial), edit trial)
+  @wrong_records(survey.with_in_use(faults.lost_from_use().keys()))
+}
+
+// Returns the records that are wrong, other than those that only follow from another.
+internal fn Rules.wrong_records(self, survey: Survey) -> Set<Cell> {
+  proved require @fit(survey.structure)
+  claim never panics
+
+  var trial = Faults(survey.structure)
+  @check_records(survey, Accused(trial), edit trial)
   Set.of(trial.all.filter_map(fault => fault.suspects.first()))
 }
