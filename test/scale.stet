@@ -242,6 +242,51 @@ fn inspect_arena(may_hold_garbage: Bool) -> Report {
   snapshot.inspect()
 }
 
+// What's wrong with the queues below.
+type Damage = cut_in_arena | cut | turned_to_free | marked_free
+
+// Each makes several faults, which take memory, so there are fewer slots than elsewhere.
+const damaged_queues = 50_000
+
+// Each of many queues has three items, whose middle one is damaged. The items are also on one
+// long list that refers to them, and each fourth is free.
+fn inspect_damaged_queues(damage: Damage) -> Report {
+  slots = 4 * damaged_queues
+  var snapshot = Snapshot("queues")
+  queues = snapshot.pool("queue", damaged_queues)
+  items = snapshot.pool("item", slots, null: -1)
+  snapshot.all_in_use(queues)
+  if damage == :cut_in_arena { snapshot.may_hold_garbage(items) }
+  if damage == :marked_free {
+    snapshot.all_in_use(items)
+    snapshot.free_mark(items, "is_vacant", at => at % 2 == 1)
+  }
+
+  role: Role = if damage == :marked_free { :refers } else { :owns }
+  head = snapshot.link(queues, "head", role, items, at => 4 * at)
+  next = snapshot.link(items, "next", role, items, at => match (at % 4, damage) {
+    (1, :cut | :cut_in_arena) => slots
+    (1, :turned_to_free) => at + 2
+    (0 | 1, _) => at + 1
+    else => -1
+  })
+
+  snapshot.tail(snapshot.link(queues, "tail", :refers, items, at => 4 * at + 2), head, next)
+  first = snapshot.link(header, "first", :refers, items, _ => 0)
+  after = snapshot.link(items, "after", :refers, items, at => {
+    if at % 4 < 2 { at + 1 } else if at + 2 < slots { at + 2 } else { -1 }
+  })
+
+  snapshot.count(snapshot.number(header, "length", _ => 3 * damaged_queues), first, along: [after])
+  free = snapshot.link(header, "free", :frees, items, _ => 3)
+  next_free =
+    snapshot.link(items, "next_free", :frees, items, at => if at + 4 < slots { at + 4 } else { -1 })
+  snapshot.count(snapshot.number(header, "free_count", _ => damaged_queues), free, along: [
+    next_free,
+  ])
+  snapshot.inspect()
+}
+
 fn run(name: Text, is_expected: fn(Size) -> Bool, inspect: fn() -> Report) {
   start = Clock.monotonic()
   report = inspect()
@@ -361,6 +406,14 @@ fn main() {
   run("long queue", count => count == 0, () => inspect_queues(0, chained: true))
   run("its head emptied", count => count == 1, () => inspect_queues(-1, chained: true))
   run("many leaks, many empty heads", count => count == 1, () => inspect_queues(-1, chained: false))
+
+  for damage in Damage.all {
+    run(
+      "each queue {damage.name}",
+      count => count == damaged_queues,
+      () => inspect_damaged_queues(damage),
+    )
+  }
 
   run("half of one list stale", count => count == size / 2, () => inspect_registry(2, users: 1))
   run("many findings in one list", count => count == size, () => inspect_registry(1, users: 2))
