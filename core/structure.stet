@@ -409,6 +409,13 @@ pub fn Structure.pool_of(self, slot: Size) -> Size {
   @pools.find_where(pool => pool.has(slot)) else panic("every slot is in a pool")
 }
 
+internal fn Structure.pools_of(self, slots: [Size]) -> Set<Size> {
+  proved require @has_slots(slots)
+  claim never panics
+
+  Set.of(slots.map(slot => @pool_of(slot)))
+}
+
 pub fn Structure.name(self, slot: Size) -> Slot {
   require slot < @links.size
   claim never panics

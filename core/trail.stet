@@ -34,6 +34,7 @@ pub fn Accused.new(faults: Faults, take wrong_anyway: Set<Cell> = Set()) -> Accu
     if faults.all[cause].is_loss() { gaps[cell] = cause } else { cuts[cell] = cause }
   }
 
+  // A fault in a link only has a guess if that has lost garbage.
   for number, fault in faults.all {
     if fault.is_loss() { continue }
     for cell in fault.guesses { cuts[cell] = number }

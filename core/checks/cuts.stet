@@ -26,6 +26,8 @@ internal fn severed_links(survey: Survey, rules: Rules, faults: Faults) -> Map<C
   entries = entries_of(structure, bad.keys())
   var tails = Set<Cell>(), others = List<Cell>()
   for cell in references {
+    invariant structure.has_cells(others)
+
     forwards = mirrored_keepers(structure, rules, cell.field)
     if rules.tails.any(rule => rule.field == cell.field) {
       tails.add(cell)
@@ -106,8 +108,7 @@ fn fields_above_garbage(survey: Survey) -> Set<Size> {
   claim every field in result { survey.structure.has_links(field) }
 
   structure = survey.structure
-  leaked = survey.slots_where(slot => survey.census.classes[slot] == :leaked)
-  leaky = Set.of(leaked.map(slot => structure.pool_of(slot)))
+  leaky = structure.pools_of(survey.slots_where(slot => survey.census.classes[slot] == :leaked))
   var pools = leaky.filter(pool => structure.pools[pool].may_hold_garbage), fields = Set<Size>()
   for _ in 0..structure.pools.size {
     for field, declared in structure.fields {
@@ -146,13 +147,16 @@ fn references_to_garbage(survey: Survey, faults: Faults) -> List<Cell> {
   claim never panics
   claim survey.structure.has_cells(result)
 
-  var cells = Set<Cell>()
+  var seen = Set<Cell>(), cells = List<Cell>()
   for fault in faults.all {
-    if fault.kind == :dangling_link and fault.suspects is [cell] { cells.add(cell) }
+    if fault.kind == :dangling_link and fault.suspects is [cell] and seen.add(cell) {
+      if survey.structure.links_in(cell).any(link => survey.is_garbage(link.to)) {
+        cells.push(cell)
+      }
+    }
   }
 
-  cells.keys()
-    .filter(cell => survey.structure.links_in(cell).any(link => survey.is_garbage(link.to)))
+  cells
 }
 
 // Returns the first of these links that leads to each slot.

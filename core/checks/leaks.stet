@@ -299,7 +299,7 @@ internal fn mismarked_slots(survey: Survey, counts: [Count]) -> List<Size> {
 
   lists = FreeLists(survey, counts)
   unmarked = survey.census.free_list.order.filter(slot => not structure.is_marked_free[slot])
-  doubtful_pools = Set.of(unmarked.map(slot => structure.pool_of(slot)))
+  doubtful_pools = structure.pools_of(unmarked)
   unlisted.filter(slot => {
     pool = structure.pool_of(slot)
     lists.are_right(pool) and not doubtful_pools.has(pool)

@@ -80,10 +80,7 @@ internal fn check_order(
     later = Cell { slot: pair.later, field: rule.key }
     found = "{structure.place(earlier)} is {structure.value(earlier)}"
     bound = "{rule.order.wording} {structure.place(later)}, which is {structure.value(later)}"
-
-    // A slot that's free may have any key, so it stays a suspect even if no other would do.
-    mendable =
-      [earlier, later].filter(cell => has_room[cell.slot] or survey.is_contested(cell.slot))
+    mendable = [earlier, later].filter(cell => has_room[cell.slot])
     fault = Fault {
       kind: :out_of_order,
       slot: pair.earlier,
@@ -117,7 +114,7 @@ fn Ordering.key_of(self, survey: Survey, slot: Size) -> i128 {
 }
 
 // Says for each slot whether the keys on either side of it are in order. If they aren't, then
-// changing its own key couldn't mend anything.
+// changing its own key couldn't mend anything. A slot that's also free may hold any key.
 fn room_for_keys(survey: Survey, rule: Ordering, pairs: [Pair]) -> List<Bool> {
   proved require survey.structure.has_numbers(rule.key)
   proved require every pair in pairs { pair.has_keys(survey.structure, rule.key) }
@@ -137,7 +134,7 @@ fn room_for_keys(survey: Survey, rule: Ordering, pairs: [Pair]) -> List<Bool> {
   for pair in pairs {
     floor = floors[pair.earlier] else continue
     if not rule.order.allows(floor, rule.key_of(survey, pair.later)) {
-      has_room[pair.earlier] = false
+      has_room[pair.earlier] = survey.is_contested(pair.earlier)
     }
   }
 
@@ -232,16 +229,19 @@ fn restarts_of(survey: Survey, rule: Ordering, field: Size, ring_of: [Size]) -> 
 
   structure = survey.structure
   var restarts = Map<Size, Restart>()
-  slots = survey.slots_with(rule.key).filter(slot => structure.anchors[slot] == :unless_free)
-  if slots.is_empty() { return restarts }
-
+  slots = survey.slots_with(rule.key)
   var previous = List<Size?>.filled(ring_of.size, none)
   for slot in slots {
+    invariant previous.size == ring_of.size and every each in previous {
+      if each is some(before) { structure.has_field(before, rule.key) }
+    }
+
     next = survey.child(Cell { slot, field }) else continue
     if ring_of[next] == ring_of[slot] { previous[next] = slot }
   }
 
   for last in slots {
+    if structure.anchors[last] != :unless_free { continue }
     first = survey.child(Cell { slot: last, field }) else continue
     ring = ring_of[last]
     if ring_of[first] != ring or rule.allows(survey, last, first) { continue }

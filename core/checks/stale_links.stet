@@ -3,7 +3,6 @@
 // Either of them may have been meant for one of those. That slot's leftovers can swing the vote to
 // the other, so each is added as a guess unless there's better evidence.
 import ../faults { Faults }
-import ../structure { Cell }
 import ../survey { Survey }
 import ./chains { Count }
 import ./free_lists { FreeLists }
@@ -26,22 +25,20 @@ internal fn suspect_stale_links(
   if leaked.is_empty() { return }
 
   structure = survey.structure
-  leaky_pools = Set.of(leaked.map(slot => structure.pool_of(slot)))
-  var contests = List<Size>()
+  leaky_pools = structure.pools_of(leaked)
+  lists = FreeLists(survey, counts)
+  var contests = List<Size>(), counted = List<Size>()
   for number, fault in faults.all {
-    if fault.kind != :reachable_and_free { continue }
-    if leaky_pools.has(structure.pool_of(fault.slot)) { contests.push(number) }
+    if fault.kind != :reachable_and_free or not leaky_pools.has(structure.pool_of(fault.slot)) {
+      continue
+    }
+
+    contests.push(number)
+    if lists.is_counted(fault.slot) { counted.push(number) }
   }
 
-  lists = FreeLists(survey, counts)
-  counted = contests.filter(number => lists.is_counted(faults.all[number].slot))
-  suspect_links_in_use(
-    survey,
-    records,
-    counted,
-    pools_of_misfits(survey, rings, leaked),
-    edit faults,
-  )
+  misfit_pools = pools_of_misfits(survey, rings, leaked)
+  suspect_links_in_use(survey, records, counted, misfit_pools, edit faults)
   suspect_free_links(survey, contests, edit faults)
   adopt_leaks(survey, lists, counted, edit faults)
 }
@@ -104,22 +101,25 @@ fn adopt_leaks(survey: Survey, lists: FreeLists, contests: [Size], edit faults: 
   claim faults.keep(old faults.all)
 
   structure = survey.structure
-  var blamed = Map<Size, List<Cell>>()
+  var firsts = Map<Size, Size>()
   for number in contests {
     pool = structure.pool_of(faults.all[number].slot)
-    if lists.are_right(pool) {
-      _ = blamed.get_or_insert(pool, faults.likeliest(faults.all[number]))
-    }
+    if lists.are_right(pool) { _ = firsts.get_or_insert(pool, number) }
   }
 
-  for slot, number in faults.by_slot(:leaked) {
-    clues = faults.all[number].suspects
-    if clues.is_empty()
-        or clues.any(cell => not structure.frees(cell) or faults.votes_for(cell) > 1) {
+  for number in 0..faults.all.size {
+    invariant faults.keep(old faults.all) and faults.all.size == old faults.all.size
+
+    leak = faults.all[number]
+    if leak.kind != :leaked or leak.suspects.is_empty() { continue }
+    if leak.suspects.any(cell => not structure.frees(cell) or faults.votes_for(cell) > 1) {
       continue
     }
 
-    faults.replace_suspects(number, blamed.get(structure.pool_of(slot)) else continue)
+    if firsts.get(structure.pool_of(leak.slot)) is some(contest) and contest < number {
+      faults.replace_suspects(number, [])
+      faults.put_under(number, contest)
+    }
   }
 }
 
