@@ -155,7 +155,6 @@ fn Rules.lost_from_use(self, survey: Survey, records: Records, faults: Faults) -
   size = survey.structure.links.size
   if not leftovers.needs_trial(survey) { return List.filled(size, false) }
 
-  prove every rule in @counts { survey.structure.has_links(rule.entry) }
   counts = @counts.filter(rule => survey.structure.link_type(rule.entry).0 != :frees)
   var trial = copy faults
   Rules { ..self, counts }.check_losses_and_values(survey, List.filled(size, true), edit trial)

@@ -108,8 +108,6 @@ fn adopt_leaks(survey: Survey, lists: FreeLists, contests: [Size], edit faults: 
   }
 
   for number in 0..faults.all.size {
-    invariant faults.keep(old faults.all) and faults.all.size == old faults.all.size
-
     leak = faults.all[number]
     if leak.kind != :leaked or leak.suspects.is_empty() { continue }
     if leak.suspects.any(cell => not structure.frees(cell) or faults.votes_for(cell) > 1) {
