@@ -19,6 +19,11 @@ test "a key that's wrong in any case is still a finding of its own" {
   expect ring.suspects() == [["item[3].next"], ["item[1].key"]]
 }
 
+test "even if it's the closing link that was cut" {
+  ring = sorted_ring(each(Role.owns, :refers), [1, 2, 3, 4, -1], [10, 99, 30, 40, 50])
+  expect ring.suspects() == [["item[4].next"], ["item[1].key"]]
+}
+
 test "a ring's head isn't blamed for the slots that a bad link lost" {
   ring = Store { ..Store([("h.head", [0]), ("item.next", [9, 0])]), rings: ["next"] }
   expect ring.suspects() == [["item[0].next"]]

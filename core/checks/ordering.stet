@@ -224,41 +224,54 @@ Restart is Ordered
 fn restarts_of(survey: Survey, rule: Ordering, field: Size, ring_of: [Size]) -> Map<Size, Restart> {
   proved require survey.structure.has_numbers(rule.key)
     and survey.structure.leads_to(field, rule.key)
-  proved require ring_of.size == survey.structure.links.size
+  proved require ring_of.size == survey.structure.links.size and survey.structure.has_slots(ring_of)
   claim never panics
 
   structure = survey.structure
   var restarts = Map<Size, Restart>()
-  slots = survey.slots_with(rule.key)
-  var previous = List<Size?>.filled(ring_of.size, none)
-  for slot in slots {
-    invariant previous.size == ring_of.size and every each in previous {
-      if each is some(before) { structure.has_field(before, rule.key) }
-    }
+  if not structure.anchors.has(:unless_free) { return restarts }
 
-    next = survey.child(Cell { slot, field }) else continue
-    if ring_of[next] == ring_of[slot] { previous[next] = slot }
-  }
+  next_of = closed_up(survey, rule.key, field, ring_of)
+  for before in survey.slots_with(rule.key) {
+    if structure.anchors[before] != :unless_free { continue }
+    last = next_of[before] else continue
+    first = next_of[last] else continue
+    after = next_of[first] else continue
+    if rule.allows(survey, last, first) { continue }
 
-  for last in slots {
-    if structure.anchors[last] != :unless_free { continue }
-    first = survey.child(Cell { slot: last, field }) else continue
-    ring = ring_of[last]
-    if ring_of[first] != ring or rule.allows(survey, last, first) { continue }
-
-    // Nothing is in the way of a key at either end of a strand.
-    is_mendable = if previous[last] is some(before)
-        and survey.child(Cell { slot: first, field }) is some(after) {
-      rule.allows(survey, before, first) or rule.allows(survey, last, after)
-    } else {
-      true
-    }
-
+    ring = ring_of[before]
+    is_mendable = rule.allows(survey, before, first) or rule.allows(survey, last, after)
     restart = Restart { is_mendable, slot: first }
     restarts[ring] = min(restarts.get(ring) else restart, restart)
   }
 
   restarts
+}
+
+// Returns the slot that comes after each, if each strand led back to where it begins.
+fn closed_up(survey: Survey, key: Size, field: Size, ring_of: [Size]) -> List<Size?> {
+  proved require survey.structure.leads_to(field, key)
+    and ring_of.size == survey.structure.links.size
+  proved require survey.structure.has_slots(ring_of)
+  claim never panics
+  claim result.size == ring_of.size and every each in result {
+    if each is some(next) { survey.structure.has_field(next, key) }
+  }
+
+  slots = survey.slots_with(key)
+  var next_of = List<Size?>.filled(ring_of.size, none), is_led_to = List.filled(ring_of.size, false)
+  for slot in slots {
+    next = survey.child(Cell { slot, field }) else continue
+    if ring_of[next] != ring_of[slot] { continue }
+    next_of[slot] = next
+    is_led_to[next] = true
+  }
+
+  for slot in slots {
+    if not is_led_to[slot] { next_of[ring_of[slot]] = slot }
+  }
+
+  next_of
 }
 
 // The first or the last slot of a subtree, and the suspect links on the way down to it.
