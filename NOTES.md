@@ -22,8 +22,8 @@ None.
     whatever that slot holds. What's still in use has to keep its rules without it.
 11. Garbage is only allowed in the pools that I say may hold it. Where there are none, allowing for
     it changes nothing in any report.
-12. A slot of another pool that only garbage owns is a leak, and a link in use that refers to garbage
-    is a fault. Rule 10 excuses neither.
+12. A slot of another pool that only garbage owns is a leak, and a link in use that refers to
+    garbage is a fault. Rule 10 excuses neither.
 13. What garbage holds never changes a fault or its suspects.
 
 ## Other rules
@@ -40,21 +40,22 @@ None.
 - A link in use that refers to garbage is a `dangling_link` that suspects that link, as if its
   target were free, unless a bad link explains it. A `ref_count` leaves out the links that garbage
   holds.
-- A bad link is one that owns or shares, and leads nowhere or breaks a rule of links. It explains a
-  tail that refers to garbage if it's on the way from that tail's head. It explains such a back link
-  in the slot that it leads to, unless a right length or size shows that it skipped nothing. It
-  explains any other such link into a pool that it could have kept in use, unless a right tail,
-  length or size shows that it lost nothing. What's measured through those links goes with them.
+- A bad link in an arena owns or shares, and leads nowhere or breaks a rule about links, which an
+  order, a total or a balance isn't. It explains a tail that refers to garbage if it's on the way
+  from that tail's head. It explains such a back link in the slot that it leads to, unless a right
+  length or size shows that it skipped nothing. It explains any other such link into a pool that it
+  could have kept in use, unless a right tail, length or size shows that it lost nothing. What's
+  measured through those links goes with them.
 - A leak that only garbage leads to isn't put down to whatever lost that garbage.
 - A slot that's marked free isn't garbage, so it still has to be on its pool's free list, if any.
 - A link that's out of range or stale leads nowhere. A stale handle is always a fault, so leave out
   a field whose handles are allowed to expire.
 - A slot that's marked free but is missing from its pool's free list is classed as free, and is a
   fault. So is a slot that's on the list without its mark.
-- The mark of a slot that's missing from its free list is suspected, if each of its pool's free lists
-  has a right count and only marked slots. The links that refer to the slot, what's measured through
-  those, and what it would keep in use go in that finding. If the slot would be a forbidden leak
-  without its mark, then the free list is suspected too.
+- The mark of a slot that's missing from its free list is suspected, if each of its pool's free
+  lists has a right count and only marked slots. The links that refer to the slot, what's measured
+  through those, and what it would keep in use go in that finding. If the slot would be a forbidden
+  leak without its mark, then the free list is suspected too.
 - A fault in the fields of a slot that's both reachable and free is a consequence of that.
 - A total is wrong if it differs from the true total of its subtree. A right total above a wrong one
   isn't reported. A wrong one that its children's cached totals don't give is a cause of its own.
@@ -88,8 +89,8 @@ None.
   length or its slots' back links would have shown the loss. If the header keeps nothing in the
   pool, its roots are suspected even then. Such leaks make one finding for each pool.
 - A tail, a count or a total that's measured through a link that refers to a leaked slot goes in
-  that leak's finding, unless it would be wrong even if the leaked slots were in use. It says nothing
-  of which head lost them, and nor does a count whose links only refer.
+  that leak's finding, unless it would be wrong even if the leaked slots were in use. It says
+  nothing of which head lost them, and nor does a count whose links only refer.
 - A head that leads to no slot gets the leak that has its tail, or else one that's as long as its
   length. An emptied list of roots that has a count gets every leak that has no other explanation.
 - If a pool has more than one kind of head, a leaked slot's link back to an empty one may be a
@@ -105,8 +106,8 @@ None.
 - If an ordered ring may start at any slot, and several of its links are out of order, the one
   that's let off is one that no change to a single key could mend, if there's such a link. Ties go
   to the link into the lowest index. Each `ordered` rule lets off its own link.
-- A ring that's broken has no link let off. The one that would have been may be reported as out of
-  order, and is then a consequence of the break, which suspects no key.
+- A ring that's broken has no link let off. The one that would have been, if it were joined up, may
+  be reported as out of order, and is then a consequence of the break, which suspects no key.
 - In a search tree that has a cycle, the keys under a link are all those that it leads to.
 - The rules of balance are `height_balanced`, `red_black` and `b_tree`. A fault of theirs that's
   measured through a link that another check suspects goes in that link's finding, or in the first
