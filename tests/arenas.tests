@@ -1,6 +1,7 @@
 // Pools that may hold garbage.
 import inspector { LinkField, Pool, Report, Snapshot, header }
 import ./helpers { consequences, messages, outline }
+import ./stores { Store }
 
 // When a list's pool is said to hold garbage.
 type Allowed = first | last | twice | not_at_all
@@ -168,6 +169,21 @@ test "garbage may lie beside a free list, with or without marks" {
 test "a slot that's marked free isn't garbage, so its free list has to have it" {
   expect outline(inspect_with_free_list([false, true, false, true]))
     == ["not_listed_free at item[1]: list.free"]
+}
+
+test "a slot that an arena's free list has lost is garbage, so only a count shows it" {
+  list = Store([
+    ("h.head", [0]),
+    ("item.next", [-1, -1]),
+    ("h.free", [-1]),
+    ("item.next_free", [-1, -1]),
+  ])
+
+  arena = Store { ..list, kind: :arena }
+  report = arena.inspect()
+  expect report.is_sound() and report.classes("item") == [:reachable, :leaked]
+  expect outline(arena.and_column("h.free_count", [1]).inspect())
+    == ["wrong_count at h: h.free_count"]
 }
 
 test "a pool that's all in use has no garbage, so all of its links are checked" {

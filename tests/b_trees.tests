@@ -93,6 +93,12 @@ test "a hole is one finding with the child that it lost, or that its keys call f
   expect suspects(freed) == ["[page[0].children]"]
 }
 
+test "a hole before a link that leads nowhere is in that link's finding" {
+  report = Tree { children: [[1, -1, 9], []], keys: [[20], [10]] }.inspect()
+  expect outline(report) == ["out_of_range at page[0]: page[0].children"]
+  expect consequences(report) == ["missing_child at page[0]"]
+}
+
 test "a child link that's out of range still counts" {
   report = three_levels().with_children(1, [99, 4]).inspect()
   expect outline(report) == ["out_of_range at page[1]: page[1].children"]

@@ -59,6 +59,17 @@ test "a list of links can mirror itself" {
   expect consequences(report).is_empty()
 }
 
+test "a mirror doesn't count repeats in a list" { expect inspect_graph([[1, 1], [0]]).is_sound() }
+
+test "a slot may be its own twin" {
+  var snapshot = Snapshot("h")
+  items = snapshot.pool("item", 1, null: -1)
+  snapshot.all_in_use(items)
+  twin = snapshot.link(items, "twin", :refers, items, _ => 0)
+  snapshot.mirror(twin, [twin])
+  expect snapshot.inspect().is_sound()
+}
+
 fn inspect_faces(face_of: [Int]) -> Report {
   var snapshot = Snapshot("mesh")
   faces = snapshot.pool("face", 2)

@@ -1,4 +1,5 @@
 import inspector { Handle, Snapshot, header }
+import ./helpers { outline }
 import ./specimens { Specimen }
 
 test "a sound structure's report just counts its slots" {
@@ -103,6 +104,20 @@ test "the suspects that are left out are counted, and so is a pool with no slots
   text = "{snapshot.inspect()}"
   expect text.contains("\n  raft: no slots\n")
   expect text.contains("ship[0].boat or ship[1].boat or ship[2].boat or ship[3].boat or 2 others\n")
+}
+
+test "a drawing has at most 12 slots, however many are suspected" {
+  var snapshot = Snapshot("h")
+  (ships, boats) = (snapshot.pool("ship", 20, null: -1), snapshot.pool("boat", 1, null: -1))
+  snapshot.all_in_use(ships)
+  snapshot.link(ships, "boat", :owns, boats, _ => 0)
+  report = snapshot.inspect()
+  links = List.filled_by(20, at => "ship[{at}].boat")
+  expect outline(report) == ["second_owner at boat[0]: {links.join(" or ")}"]
+
+  drawing = report.draw(report.findings[0])
+  expect drawing.contains("boat[0]")
+  for at in 0..20 { expect drawing.contains("ship[{at}]") == (at <= 10) }
 }
 
 test "the drawing of a bad link shows it, however many come before it in its list" {

@@ -266,6 +266,38 @@ test "a rule of balance that makes no sense says why" {
   expect message == "{nonsense.reason}"
 }
 
+table Mistake            | reason: Str {
+  second_item_pool       | "each pool needs a name of its own"
+  pool_named_as_header   | "each pool needs a name of its own"
+  number_named_as_link   | "each field of a pool needs a name of its own"
+  second_free_mark       | "a pool has only one free mark"
+  handle_into_plain_pool | "a handle needs a pool with generations"
+  link_into_header       | "a link can't lead to the header"
+  one_sided_search_tree  | "a search tree has two single links"
+}
+
+test "any other declaration that makes no sense says why" {
+  mistake = each(Mistake.all)
+  message = panic_in(() => {
+    var snapshot = Snapshot("h")
+    items = snapshot.pool("item", 1, null: -1)
+    next = snapshot.link(items, "next", :owns, items, _ => -1)
+    key = snapshot.number(items, "key", _ => 0)
+    snapshot.free_mark(items, "is_vacant", _ => false)
+    match mistake {
+      :second_item_pool => { _ = snapshot.pool("item", 1) }
+      :pool_named_as_header => { _ = snapshot.pool("h", 1) }
+      :number_named_as_link => { snapshot.number(items, "next", _ => 0) }
+      :second_free_mark => snapshot.free_mark(items, "is_deleted", _ => false)
+      :handle_into_plain_pool => { snapshot.handle(header, "head", :owns, items, _ => none) }
+      :link_into_header => { snapshot.link(items, "owner", :refers, header, _ => none) }
+      :one_sided_search_tree => snapshot.search_tree(key, next, next)
+    }
+  })
+
+  expect message == "{mistake.reason}"
+}
+
 test "a key is refused as a total, since its rank isn't its value" {
   message = panic_in(() => {
     var snapshot = Snapshot("intervals")

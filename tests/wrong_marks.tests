@@ -1,5 +1,5 @@
 // A slot that's marked free, but isn't on its pool's free list.
-import inspector { Snapshot, header }
+import inspector { Report, Snapshot, header }
 import ./designs { draw }
 import ./helpers { consequences, outline }
 import ./stores { Store, place }
@@ -22,6 +22,30 @@ test "the mark is suspected if the free list's count is right" {
 
 test "the free list is suspected if its count is short of the slot" {
   expect slab(free_count: 2).suspects() == [["item[2].next_free"]]
+}
+
+// Items 2 and 3 each start a free list, and item 1 is on neither.
+fn inspect_two_free_lists(is_spare_counted: Bool) -> Report {
+  var snapshot = Snapshot("h")
+  items = snapshot.pool("item", 4, null: -1)
+  snapshot.all_in_use(items)
+  snapshot.free_mark(items, "is_vacant", at => at > 0)
+  next_free = snapshot.link(items, "next_free", :frees, items, _ => -1)
+  free = snapshot.link(header, "free", :frees, items, _ => 2)
+  spare = snapshot.link(header, "spare", :frees, items, _ => 3)
+  snapshot.count(snapshot.number(header, "free_count", _ => 1), free, along: [next_free])
+  if is_spare_counted {
+    snapshot.count(snapshot.number(header, "spare_count", _ => 1), spare, along: [next_free])
+  }
+
+  snapshot.inspect()
+}
+
+test "with two free lists, the mark is only suspected if both are counted" {
+  expect outline(inspect_two_free_lists(is_spare_counted: true))
+    == ["not_listed_free at item[1]: item[1].is_vacant"]
+  expect outline(inspect_two_free_lists(is_spare_counted: false))
+    == ["not_listed_free at item[1]: "]
 }
 
 test "the links that refer to the slot are in the mark's finding" {
