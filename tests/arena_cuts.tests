@@ -1,6 +1,6 @@
 // A bad link in an arena, where the slots that it lost have become garbage.
-import ./designs { draw }
-import ./stores { Store, place }
+import ./support/samples { draw }
+import ./support/stores { Store, place }
 
 fn list(next: List<Int>) -> Store {
   store = Store([
@@ -72,10 +72,10 @@ test "a tail only goes with a bad link of its own list" {
 
 test "any link that leads nowhere is the only suspect, whatever it lost" {
   for seed in u64(0)..300 {
-    design = draw(seed, :arena)
-    expect design.store.inspect().is_sound()
-    for link in design.links() {
-      expect design.store.changed(link.column, link.index, 99).suspects()
+    sample = draw(seed, :arena)
+    expect sample.store.inspect().is_sound()
+    for link in sample.links() {
+      expect sample.store.changed(link.column, link.index, 99).suspects()
         == [[place(link.column, link.index)]]
     }
   }
@@ -83,11 +83,11 @@ test "any link that leads nowhere is the only suspect, whatever it lost" {
 
 test "any link that its back link shows to have been turned is suspected, in one finding" {
   for seed in u64(0)..300 {
-    design = draw(seed, :arena, [:list, :ring, :tree])
-    if not design.store.columns.has("item.back") { continue }
-    for link in design.links().filter(link => link.column != "h.head") {
-      for slot in design.used.filter(slot => slot != link.target) {
-        damaged = design.store.changed(link.column, link.index, slot)
+    sample = draw(seed, :arena, [:list, :ring, :tree])
+    if not sample.store.columns.has("item.back") { continue }
+    for link in sample.links().filter(link => link.column != "h.head") {
+      for slot in sample.used.filter(slot => slot != link.target) {
+        damaged = sample.store.changed(link.column, link.index, slot)
         expect damaged.blames(place(link.column, link.index))
       }
     }

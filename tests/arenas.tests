@@ -1,7 +1,7 @@
 // Pools that may hold garbage.
 import inspector { LinkField, Pool, Report, Snapshot, header }
-import ./helpers { consequences, messages, outline }
-import ./stores { Store }
+import ./support/reports { consequences, messages, outline }
+import ./support/stores { Store }
 
 // When a list's pool is said to hold garbage.
 type Allowed = first | last | twice | not_at_all

@@ -1,5 +1,5 @@
 import inspector { Handle, Report, Role, Snapshot, header }
-import ./helpers { consequences, messages, outline }
+import ./support/reports { consequences, messages, outline }
 
 data Tree {
   children: List<List<Int>>,

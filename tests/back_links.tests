@@ -1,5 +1,5 @@
 import inspector { Report, Snapshot, header }
-import ./helpers { consequences, outline }
+import ./support/reports { consequences, outline }
 
 // Each node is its left child, its right child and its parent. Node 4 is free.
 fn inspect_tree(tree: [(Int, Int, Int)]) -> Report {

@@ -1,5 +1,5 @@
 import inspector { Report, Snapshot, header }
-import ./helpers { consequences, outline }
+import ./support/reports { consequences, outline }
 
 data Queue { head: Int, tail: Int, length: Int, weight: Int }
 

@@ -1,8 +1,8 @@
 // A ring with one bad link.
 import inspector { Role }
-import ./designs { draw }
-import ./helpers { consequences }
-import ./stores { PoolKind, Store, place }
+import ./support/reports { consequences }
+import ./support/samples { draw }
+import ./support/stores { PoolKind, Store, place }
 
 fn sorted_ring(head_role: Role, next: List<Int>, keys: List<Int>) -> Store {
   ring = Store([("h.head", [0]), ("item.next", next), ("item.key", keys)])
@@ -33,10 +33,10 @@ test "a ring's head isn't blamed for the slots that a bad link lost" {
 test "wherever a ring is cut, its link is the only suspect" {
   kind = each(PoolKind.plain, :all_in_use)
   for seed in u64(0)..200 {
-    design = draw(seed, kind, [:ring])
-    for slot in design.used {
+    sample = draw(seed, kind, [:ring])
+    for slot in sample.used {
       for value in [-1, 99] {
-        expect design.store.changed("item.next", slot, value).suspects()
+        expect sample.store.changed("item.next", slot, value).suspects()
           == [[place("item.next", slot)]]
       }
     }
@@ -45,11 +45,11 @@ test "wherever a ring is cut, its link is the only suspect" {
 
 test "wherever a ring's link is turned to, no key or head is suspected" {
   for seed in u64(0)..200 {
-    design = draw(seed, :plain, [:ring])
-    for slot in design.used {
-      for value in design.used + design.free {
-        damaged = design.store.changed("item.next", slot, value)
-        if damaged == design.store { continue }
+    sample = draw(seed, :plain, [:ring])
+    for slot in sample.used {
+      for value in sample.used + sample.free {
+        damaged = sample.store.changed("item.next", slot, value)
+        if damaged == sample.store { continue }
         expect damaged.blames(place("item.next", slot))
         expect damaged.suspects()[0].all(cell => cell != "h.head" and not cell.ends_with("key"))
       }

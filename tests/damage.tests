@@ -1,5 +1,5 @@
-import ./helpers { outline }
-import ./specimens { Species, Specimen }
+import ./support/reports { outline }
+import ./support/specimens { Species, Specimen }
 
 test "the specimens are sound" { expect outline(Specimen(each(Species.all)).inspect()) == [] }
 

@@ -1,6 +1,6 @@
 import inspector { Handle, Snapshot, header }
-import ./helpers { outline }
-import ./specimens { Specimen }
+import ./support/reports { outline }
+import ./support/specimens { Specimen }
 
 test "a sound structure's report just counts its slots" {
   expect "{Specimen(:lists).inspect()}" == """

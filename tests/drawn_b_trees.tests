@@ -1,8 +1,8 @@
 // Mended worlds are too small to hold a deep B-tree. These are grown sound, and then damaged.
 import inspector { Role }
 import random { Rng }
-import ./verdicts { disagreements }
-import ./worlds { Array, KeyLists, Links, World }
+import ./support/verdicts { disagreements }
+import ./support/worlds { Array, KeyLists, Links, World }
 
 type Depth = Int where 0 <= it <= 2
 

@@ -1,5 +1,5 @@
 import inspector { Report, Snapshot, header }
-import ./helpers { consequences, outline }
+import ./support/reports { consequences, outline }
 
 // A list whose free slots are chained through the same field as those in use.
 fn inspect_list(head: Int, free: Int, next: [Int], is_vacant: [Bool] = []) -> Report {

@@ -1,6 +1,6 @@
 // A link in use that leads to a slot that was freed.
-import ./designs { draw }
-import ./stores { Store, place }
+import ./support/samples { draw }
+import ./support/stores { Store, place }
 
 // Item 0's right child should be item 2. Each item still has the free link that it was taken with.
 fn tree() -> Store {
@@ -55,11 +55,11 @@ fn is_suspected(store: Store, cell: Text) -> Bool { store.suspects().any(found =
 
 test "any link that was turned to a free slot is suspected, whatever the leftovers are" {
   for seed in u64(0)..300 {
-    design = draw(seed, :plain)
-    expect design.store.inspect().is_sound()
-    for link in design.links() {
-      for slot in design.free {
-        damaged = design.store.changed(link.column, link.index, slot)
+    sample = draw(seed, :plain)
+    expect sample.store.inspect().is_sound()
+    for link in sample.links() {
+      for slot in sample.free {
+        damaged = sample.store.changed(link.column, link.index, slot)
         expect is_suspected(damaged, place(link.column, link.index))
       }
     }
@@ -68,11 +68,11 @@ test "any link that was turned to a free slot is suspected, whatever the leftove
 
 test "and so is any free link that was turned to a slot in use, though its count may be right" {
   for seed in u64(0)..300 {
-    design = draw(seed, :plain)
-    for slot in design.used {
-      expect is_suspected(design.store.changed("h.free", 0, slot), "h.free")
-      for free in design.free {
-        damaged = design.store.changed("item.next_free", free, slot)
+    sample = draw(seed, :plain)
+    for slot in sample.used {
+      expect is_suspected(sample.store.changed("h.free", 0, slot), "h.free")
+      for free in sample.free {
+        damaged = sample.store.changed("item.next_free", free, slot)
         expect is_suspected(damaged, place("item.next_free", free))
       }
     }

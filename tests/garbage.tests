@@ -1,8 +1,8 @@
 // Declares any mix of rules about fields that hold nonsense. The inspection has to finish, and to
 // report just what the model says is broken.
 import inspector { Combine, Order, Role }
-import ./verdicts { disagreements }
-import ./worlds { Array, Colors, KeyLists, Links, Numbers, World }
+import ./support/verdicts { disagreements }
+import ./support/worlds { Array, Colors, KeyLists, Links, Numbers, World }
 
 type Index = Int where -2 <= it <= 6
 type Pick = Int where 0 <= it <= 3

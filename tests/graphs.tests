@@ -1,6 +1,6 @@
 // Counts of slots that are shared.
 import inspector { Report, Snapshot, header }
-import ./helpers { consequences, outline }
+import ./support/reports { consequences, outline }
 
 const diamond: [Int] = [1, 3, 3, -1]
 

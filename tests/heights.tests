@@ -1,5 +1,5 @@
 import inspector { Report, Role, Snapshot, header }
-import ./helpers { consequences, messages, outline }
+import ./support/reports { consequences, messages, outline }
 
 // As it stands, it's the ticket's small tree. A column that's empty isn't declared.
 data Tree {

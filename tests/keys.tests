@@ -1,7 +1,7 @@
 // Keys that aren't integers, which a snapshot knows by their ranks.
 import inspector { Snapshot, header }
 import random
-import ./helpers { outline }
+import ./support/reports { outline }
 
 const nan = 0.0 / 0.0
 

@@ -1,5 +1,5 @@
 import inspector { Report, Snapshot, header }
-import ./helpers { consequences, outline }
+import ./support/reports { consequences, outline }
 
 // A list that starts at node 0. It has back links and marks only if they're given.
 fn inspect_list(next: [Int], prev: [Int] = [], free: Int = -1, is_vacant: [Bool] = []) -> Report {

@@ -1,6 +1,6 @@
 // A slot that's taken from a free list usually keeps its old link, which mustn't mislead the blame.
 import inspector { Handle, Pool, Report, Snapshot, header }
-import ./helpers { consequences, outline }
+import ./support/reports { consequences, outline }
 
 // Items 0 to 2 are on the list, and 3 and 4 are free.
 data ItemList {

@@ -1,6 +1,6 @@
 import inspector { Handle, Report, Role, Snapshot, header }
 import random
-import ./helpers { consequences, outline }
+import ./support/reports { consequences, outline }
 
 fn inspect_chain(next: [i128?]) -> Report {
   var snapshot = Snapshot("list")

@@ -3,9 +3,9 @@
 // each change that the model finds no worse. Every world on the way has to get the model's verdict.
 import inspector { Combine, Order, Report, Role }
 import random { Rng }
-import ./breaches { Model }
-import ./verdicts { disagreements }
-import ./worlds { Array, Colors, KeyLists, Links, Numbers, Rule, World, pool_name }
+import ./support/model { Model }
+import ./support/verdicts { disagreements }
+import ./support/worlds { Array, Colors, KeyLists, Links, Numbers, Rule, World, pool_name }
 
 const max_slots = 5
 const changes = 300

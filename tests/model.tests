@@ -1,5 +1,5 @@
 // Compares the package's verdict with plain checks, written by hand for each specimen.
-import ./specimens { Species, Specimen }
+import ./support/specimens { Species, Specimen }
 
 type Value = Int where -2 <= it <= 13
 type Damage = set(u8, u8, Value) | swap(u8, u8, u8)

@@ -1,7 +1,7 @@
 // Totals and counts that are worked out from other totals and counts.
 import inspector { Combine, Fault, NumberField, Report, Snapshot, header }
 import random
-import ./helpers { consequences, outline }
+import ./support/reports { consequences, outline }
 
 // The first level has orders for 30 shares, and the second for 5.
 fn inspect_book(volume: Int, levels: [Int]) -> Report {

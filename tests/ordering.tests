@@ -1,5 +1,5 @@
 import inspector { Order, Report, Snapshot, header }
-import ./helpers { consequences, outline }
+import ./support/reports { consequences, outline }
 
 // The tree is full, and node n has the children 2n + 1 and 2n + 2.
 fn inspect_tree(keys: [Int], order: Order = :increasing, is_heap: Bool = false) -> Report {

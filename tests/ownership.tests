@@ -1,5 +1,5 @@
 import inspector { Report, Role, Snapshot, header }
-import ./helpers { outline }
+import ./support/reports { outline }
 
 fn inspect_tree(children: [List<Int>], role: Role = :owns) -> Report {
   var snapshot = Snapshot("tree")

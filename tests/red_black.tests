@@ -1,6 +1,6 @@
 import inspector { Report, Role, Snapshot, header }
 import random { Rng }
-import ./helpers { consequences, messages, outline }
+import ./support/reports { consequences, messages, outline }
 
 // As it stands, it's the ticket's small tree. `red` has the indexes of the red slots.
 data Tree {

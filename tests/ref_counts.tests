@@ -1,5 +1,5 @@
 import inspector { Report, Snapshot, header }
-import ./helpers { consequences, outline }
+import ./support/reports { consequences, outline }
 
 fn inspect_sprites(shown: [Int], texture_of: [Int], users: [Int]) -> Report {
   var snapshot = Snapshot("scene")

@@ -1,7 +1,7 @@
 // The order of a ring in a pool that's all in use, where no root says which slot is its first.
 import inspector { Order, Report, Role, Snapshot, header }
 import random
-import ./helpers { consequences, outline }
+import ./support/reports { consequences, outline }
 
 fn inspect_timers(due: [Int], role: Role = :refers, head: Int = 1) -> Report {
   var snapshot = Snapshot("wheel")

@@ -1,8 +1,8 @@
 // The tail of a circular list.
 import inspector { Report, Role, Snapshot, header }
 import random
-import ./helpers { consequences, outline }
-import ./worlds { Array, Links, World }
+import ./support/reports { consequences, outline }
+import ./support/worlds { Array, Links, World }
 
 fn inspect_ring(head: Int, tail: Int, next: [Int], is_ring_first: Bool = true) -> Report {
   var snapshot = Snapshot("list")

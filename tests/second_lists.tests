@@ -1,7 +1,7 @@
 // Slots that a tree or a table owns, and that are also on a list that refers to them.
-import ./designs { draw }
-import ./helpers { messages }
-import ./stores { Store }
+import ./support/reports { messages }
+import ./support/samples { draw }
+import ./support/stores { Store }
 
 // Item 1's left child should be item 0.
 fn tree() -> Store {
@@ -61,11 +61,11 @@ test "the list's length doesn't keep an emptied root or bucket from being suspec
 
 test "whichever link is damaged, a second list's right records change no suspect" {
   for seed in u64(0)..200 {
-    design = draw(seed, :plain)
-    if not design.store.columns.has("h.first") { continue }
-    for link in design.links() {
-      for value in [-1, 99] + design.used + design.free {
-        damaged = design.store.changed(link.column, link.index, value)
+    sample = draw(seed, :plain)
+    if not sample.store.columns.has("h.first") { continue }
+    for link in sample.links() {
+      for value in [-1, 99] + sample.used + sample.free {
+        damaged = sample.store.changed(link.column, link.index, value)
         expect damaged.suspects() == damaged.without("h.last").without("h.count").suspects()
         expect not messages(damaged.inspect()).any(text => text.ends_with("from h.first is empty"))
       }

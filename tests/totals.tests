@@ -1,5 +1,5 @@
 import inspector { Combine, Report, Role, Snapshot, header }
-import ./helpers { consequences, outline }
+import ./support/reports { consequences, outline }
 
 fn inspect_tree(
   children: [List<Int>],

@@ -1,8 +1,8 @@
 // A slot that's marked free, but isn't on its pool's free list.
 import inspector { Report, Snapshot, header }
-import ./designs { draw }
-import ./helpers { consequences, outline }
-import ./stores { Store, place }
+import ./support/reports { consequences, outline }
+import ./support/samples { draw }
+import ./support/stores { Store, place }
 
 // Item 1 was taken, and its mark wasn't cleared.
 fn slab(free_count: Int = 1) -> Store {
@@ -96,10 +96,10 @@ test "what the slot keeps in use, or is counted by, is in the mark's finding too
 
 test "any slot in use that's marked free is one finding, whose only suspect is the mark" {
   for seed in u64(0)..300 {
-    design = draw(seed, :all_in_use)
-    expect design.store.inspect().is_sound()
-    for slot in design.used {
-      expect design.store.changed("item.is_vacant", slot, 1).suspects()
+    sample = draw(seed, :all_in_use)
+    expect sample.store.inspect().is_sound()
+    for slot in sample.used {
+      expect sample.store.changed("item.is_vacant", slot, 1).suspects()
         == [[place("item.is_vacant", slot)]]
     }
   }
@@ -107,11 +107,11 @@ test "any slot in use that's marked free is one finding, whose only suspect is t
 
 test "no damage to the free list gets the mark of a slot that it lost suspected" {
   for seed in u64(0)..300 {
-    design = draw(seed, :all_in_use)
-    marks = design.free.map(slot => place("item.is_vacant", slot))
-    for value in [-1, 99] + design.used + design.free {
-      stores = [design.store.changed("h.free", 0, value)]
-        + design.free.map(slot => design.store.changed("item.next_free", slot, value))
+    sample = draw(seed, :all_in_use)
+    marks = sample.free.map(slot => place("item.is_vacant", slot))
+    for value in [-1, 99] + sample.used + sample.free {
+      stores = [sample.store.changed("h.free", 0, value)]
+        + sample.free.map(slot => sample.store.changed("item.next_free", slot, value))
       for store in stores {
         expect not store.suspects().any(found => found.any(cell => marks.has(cell)))
       }

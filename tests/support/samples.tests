@@ -6,9 +6,9 @@ import ./stores { PoolKind, Store }
 pub type Shape = list | ring | tree | buckets
 
 // `used` has the items that are in the structure, in its order, and `free` those on the free list.
-pub data Design { store: Store, shape: Shape, used: List<Int>, free: List<Int> }
+pub data Sample { store: Store, shape: Shape, used: List<Int>, free: List<Int> }
 
-pub fn draw(seed: u64, kind: PoolKind, shapes: [Shape] = Shape.all) -> Design {
+pub fn draw(seed: u64, kind: PoolKind, shapes: [Shape] = Shape.all) -> Sample {
   var rng = random.new(seed)
   shape = shapes[rng.below(shapes.size)]
   used = rng.between(1, 5)
@@ -23,14 +23,14 @@ pub fn draw(seed: u64, kind: PoolKind, shapes: [Shape] = Shape.all) -> Design {
   draft.add_structure(shape, slots[..used])
   if draft.rng.chance(0.5) { draft.add_second_list(slots[..used]) }
   draft.add_free_list(slots[used..used + free])
-  Design { store: draft.store, shape, used: slots[..used], free: slots[used..used + free] }
+  Sample { store: draft.store, shape, used: slots[..used], free: slots[used..used + free] }
 }
 
 // One link of a structure that's in use.
 pub data Link { column: Text, index: Size, target: Int }
 
 // Returns the links that make up the structure, including the empty ones.
-pub fn Design.links(self) -> List<Link> {
+pub fn Sample.links(self) -> List<Link> {
   var links = List<Link>()
   for column in ["h.head", "bucket.head", "item.next", "item.left", "item.right"] {
     for index, target in @store.column(column) {

@@ -1,3 +1,4 @@
+// Puts what a report says into texts that a test can compare.
 import inspector { Report }
 
 // Returns a line for each finding: its kind and slot, and then its suspects.

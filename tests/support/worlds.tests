@@ -1,5 +1,5 @@
 // Any structure together with any rules, as plain data, so that it can be given both to the package
-// and to the model in breaches.tests.
+// and to the model in model.tests.
 import inspector {
   ColorField, Combine, Handle, KeyListField, LinkField, NumberField, Order, Pool, Report, Role,
   Snapshot,

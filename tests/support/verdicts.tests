@@ -1,7 +1,7 @@
-// Compares a report with the model in breaches.tests.
+// Compares a report with the model in model.tests.
 import graph { reachable }
 import inspector { Kind, Report }
-import ./breaches { Model, Slot }
+import ./model { Model, Slot }
 import ./worlds { Rule, World, pool_name }
 
 // Returns what the package and the model disagree on, which should be nothing.

@@ -14,7 +14,8 @@ pub data Item { home: Home, rank: u8, next_free: Leftover, next: Leftover, prev:
 
 pub data Records { has_tail: Bool, has_length: Bool }
 
-pub data Design {
+// Where each item belongs, and which rules are declared.
+pub data Layout {
   items: Items,
   records: [Records; 3],  // The queues share the last of these.
   has_prev: Bool,
@@ -22,35 +23,35 @@ pub data Design {
   names_queue: Bool = false,  // An item that's on no queue names any of them, or none.
 }
 
-pub fn Design.members(self, home: Int) -> List<Int> {
+pub fn Layout.members(self, home: Int) -> List<Int> {
   List
     .filled_by(@items.size, at => at)
     .filter(at => @items[at].home == home)
     .sorted_by(at => @items[at].rank)
 }
 
-pub fn Design.free_slots(self) -> List<Int> { @members(free_home) }
+pub fn Layout.free_slots(self) -> List<Int> { @members(free_home) }
 
-pub fn Design.keeps_record(self, list: Int) -> Bool {
+pub fn Layout.keeps_record(self, list: Int) -> Bool {
   @records[min(list, 2)].has_tail or @records[min(list, 2)].has_length
 }
 
-// The links that tests damage. The other fields keep what the design gives them.
+// The links that tests damage. The other fields keep what the layout gives them.
 pub data Allocator {
-  design: Design,
+  layout: Layout,
   heads: List<Int>,
   next: List<Int>,
   free: Int,
   next_free: List<Int>,
 }
 
-pub fn Allocator.new(design: Design) -> Allocator {
-  var next: List<Int> = design.items.map(item => item.next)
-  var next_free: List<Int> = design.items.map(item => item.next_free)
+pub fn Allocator.new(layout: Layout) -> Allocator {
+  var next: List<Int> = layout.items.map(item => item.next)
+  var next_free: List<Int> = layout.items.map(item => item.next_free)
   var heads = List<Int>()
-  for list in 0..list_count { heads.push(chain(design.members(list), edit next)) }
-  free = chain(design.free_slots(), edit next_free)
-  Allocator { design, heads, next, free, next_free }
+  for list in 0..list_count { heads.push(chain(layout.members(list), edit next)) }
+  free = chain(layout.free_slots(), edit next_free)
+  Allocator { layout, heads, next, free, next_free }
 }
 
 // Links each member to the one after it, and returns the first.
@@ -66,14 +67,14 @@ pub fn Allocator.cut(edit self, list: Int, position: Int, value: Int) -> Text {
     return if list < 2 { "top.head{list}" } else { "queue[{list - 2}].head" }
   }
 
-  item = @design.members(list)[position - 1]
+  item = @layout.members(list)[position - 1]
   @next[item] = value
   "item[{item}].next"
 }
 
 // Makes the free list skip the slot at this position, and returns the name of the link that does.
 pub fn Allocator.skip_free(edit self, position: Int) -> Text {
-  slots = @design.free_slots()
+  slots = @layout.free_slots()
   after = @next_free[slots[position]]
   if position == 0 {
     @free = after
@@ -85,9 +86,9 @@ pub fn Allocator.skip_free(edit self, position: Int) -> Text {
 }
 
 pub fn Allocator.inspect(self) -> Report {
-  design = @design
+  layout = @layout
   var snapshot = Snapshot("top")
-  items = snapshot.pool("item", design.items.size, null: -1)
+  items = snapshot.pool("item", layout.items.size, null: -1)
   queues = snapshot.pool("queue", 2, null: -1)
   snapshot.all_in_use(queues)
   next = snapshot.link(items, "next", :owns, items, at => @next[at])
@@ -97,15 +98,15 @@ pub fn Allocator.inspect(self) -> Report {
 
   head = @declare_lists(edit snapshot, queues, "", 2, items, next)
 
-  if design.has_prev {
-    var prev: List<Int> = design.items.map(item => item.prev)
-    for list in 0..list_count { _ = chain(design.members(list).reversed(), edit prev) }
+  if layout.has_prev {
+    var prev: List<Int> = layout.items.map(item => item.prev)
+    for list in 0..list_count { _ = chain(layout.members(list).reversed(), edit prev) }
     snapshot.mirror(snapshot.link(items, "prev", :refers, items, at => prev[at]), [next])
   }
 
-  if design.names_queue {
+  if layout.names_queue {
     queue = snapshot.link(items, "queue", :refers, queues, at => {
-      item = design.items[at]
+      item = layout.items[at]
       if item.home is 2 | 3 { item.home - 2 } else { Int(item.rank) % 3 - 1 }
     })
 
@@ -114,8 +115,8 @@ pub fn Allocator.inspect(self) -> Report {
 
   free = snapshot.link(header, "free", :frees, items, _ => @free)
   next_free = snapshot.link(items, "next_free", :frees, items, at => @next_free[at])
-  if design.has_free_count {
-    count = snapshot.number(header, "free_count", _ => design.free_slots().size)
+  if layout.has_free_count {
+    count = snapshot.number(header, "free_count", _ => layout.free_slots().size)
     snapshot.count(count, free, along: [next_free])
   }
 
@@ -133,16 +134,16 @@ fn Allocator.declare_lists(
   next: LinkField,
 ) -> LinkField {
   head = snapshot.link(holders, "head{suffix}", :owns, items, at => @heads[first + at])
-  if @design.records[first].has_tail {
+  if @layout.records[first].has_tail {
     tail = snapshot.link(holders, "tail{suffix}", :refers, items, at => {
-      @design.members(first + at).last()
+      @layout.members(first + at).last()
     })
 
     snapshot.tail(tail, head, next)
   }
 
-  if @design.records[first].has_length {
-    length = snapshot.number(holders, "length{suffix}", at => @design.members(first + at).size)
+  if @layout.records[first].has_length {
+    length = snapshot.number(holders, "length{suffix}", at => @layout.members(first + at).size)
     snapshot.count(length, head, along: [next])
   }
 
