@@ -1,3 +1,4 @@
+// The text of a report, and its drawings.
 import inspector { Handle, Snapshot, header }
 import ./support/reports { outline }
 import ./support/specimens { Specimen }
