@@ -1,4 +1,5 @@
 // A link in use that leads to a slot that was freed.
+import ../support/reports { all_suspects }
 import ../support/samples { draw }
 import ../support/stores { Store, place }
 
@@ -51,7 +52,7 @@ test "a free list that's damaged is still suspected" {
   expect sound.changed("h.free", 0, 1).blames("h.free")
 }
 
-fn is_suspected(store: Store, cell: Text) -> Bool { store.suspects().any(found => found.has(cell)) }
+fn is_suspected(store: Store, cell: Text) -> Bool { all_suspects(store.inspect()).has(cell) }
 
 test "any link that was turned to a free slot is suspected, whatever the leftovers are" {
   for seed in u64(0)..300 {

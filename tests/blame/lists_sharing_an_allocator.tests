@@ -1,12 +1,6 @@
 // Loses slots from drawn lists and free lists, whose unused fields hold any leftovers.
-import inspector { Report }
 import ../support/allocators { Allocator, Item, Layout, Records, list_count }
-import ../support/reports { outline }
-
-// Returns each finding's suspects.
-fn suspects(report: Report) -> List<List<Text>> {
-  report.findings.map(finding => finding.suspects.map(place => "{place}"))
-}
+import ../support/reports { all_suspects, blames, outline, suspects }
 
 test "an allocator's leftovers are no fault" (layout: Layout) {
   expect outline(Allocator(layout).inspect()) == []
@@ -29,8 +23,7 @@ test "a free list that skips a slot is suspected" (layout: Layout) {
   for position in 0..layout.free_slots().size - 1 {
     var allocator = Allocator(layout)
     link = allocator.skip_free(position)
-    found = suspects(allocator.inspect())
-    expect found.size == 1 and found[0].has(link)
+    expect blames(allocator.inspect(), link)
   }
 }
 
@@ -134,9 +127,7 @@ fn expect_suspected(layout: Layout, emptied: [Int]) {
   for damaged in with_free_list_damaged(allocator) { expect suspected(damaged).has_all(heads) }
 }
 
-fn suspected(allocator: Allocator) -> Set<Text> {
-  Set.of(suspects(allocator.inspect()).flat_map(links => links))
-}
+fn suspected(allocator: Allocator) -> Set<Text> { all_suspects(allocator.inspect()) }
 
 fn with_free_list_damaged(allocator: Allocator) -> List<Allocator> {
   var damaged: List<Allocator> = [Allocator { ..allocator, free: 99 }]
@@ -163,10 +154,10 @@ test "each of several emptied heads gets its own leaks, if its tail or its lengt
     lost.push(members.sorted())
   }
 
-  findings = allocator.inspect().findings
-  expect findings.size == heads.size
-  for finding in findings {
-    list = heads.find("{finding.suspects[0]}") else panic("a finding suspects an emptied head")
+  report = allocator.inspect()
+  expect report.findings.size == heads.size
+  for at, finding in report.findings {
+    list = heads.find(suspects(report)[at][0]) else panic("a finding suspects an emptied head")
     leaks = ([finding.cause] + finding.consequences).filter(fault => fault.kind == :leaked)
     expect leaks.map(leak => Int(leak.slot.index else -1)).sorted() == lost[list]
   }

@@ -1,6 +1,6 @@
 // A slot that's taken from a free list usually keeps its old link, which mustn't mislead the blame.
 import inspector { Handle, Pool, Report, Snapshot, header }
-import ../support/reports { consequences, outline }
+import ../support/reports { blames, consequences, outline }
 
 // Items 0 to 2 are on the list, and 3 and 4 are free.
 data ItemList {
@@ -67,8 +67,7 @@ const all_free_but_one = ItemList {
 test "a free list that skips a slot is suspected beside an empty list" {
   report = inspect_list(all_free_but_one)
   expect report.classes("item") == [:leaked, :free, :free, :free, :free]
-  expect report.findings.size == 1
-  expect report.findings[0].suspects.any(place => "{place}" == "list.free")
+  expect blames(report, "list.free")
 }
 
 test "a free list that skips a slot isn't let off by a bad link that can't have lost it" {

@@ -1,6 +1,6 @@
 // A slot that's marked free, but isn't on its pool's free list.
 import inspector { Report, Snapshot, header }
-import ../support/reports { consequences, outline }
+import ../support/reports { all_suspects, consequences, outline }
 import ../support/samples { draw }
 import ../support/stores { Store, place }
 
@@ -113,7 +113,7 @@ test "no damage to the free list gets the mark of a slot that it lost suspected"
       stores = [sample.store.changed("h.free", 0, value)]
         + sample.free.map(slot => sample.store.changed("item.next_free", slot, value))
       for store in stores {
-        expect not store.suspects().any(found => found.any(cell => marks.has(cell)))
+        expect not all_suspects(store.inspect()).has_any(Set.of(marks))
       }
     }
   }

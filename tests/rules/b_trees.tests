@@ -1,5 +1,5 @@
 import inspector { Handle, Report, Role, Snapshot, header }
-import ../support/reports { consequences, messages, outline }
+import ../support/reports { consequences, messages, outline, suspects }
 
 data Tree {
   children: List<List<Int>>,
@@ -66,10 +66,6 @@ test "a slot has one more child than it has keys" {
   expect messages(report) == ["page[0] has 2 children, but with 2 keys it needs 3 or none"]
 }
 
-fn suspects(tree: Tree) -> List<Text> {
-  tree.inspect().findings.map(finding => "{finding.suspects}")
-}
-
 test "the index for no slot is padding after the last child, or in a leaf" {
   tree = Tree { children: [[1, 2, -1], [-1, -1, -1], [-1, -1, -1]], keys: [[20], [10], [30]] }
   expect tree.inspect().is_sound()
@@ -77,7 +73,7 @@ test "the index for no slot is padding after the last child, or in a leaf" {
 
 test "before a child, it's a hole" {
   tree = Tree { children: [each([1, -1, 2], [-1, 1, 2]), [], []], keys: [[20], [10], [30]] }
-  expect suspects(tree) == ["[page[0].children]"]
+  expect suspects(tree.inspect()) == [["page[0].children"]]
 }
 
 test "a list's first hole is named, and only in a page that's in use" {
@@ -88,9 +84,9 @@ test "a list's first hole is named, and only in a page that's in use" {
 
 test "a hole is one finding with the child that it lost, or that its keys call for" {
   lost = Tree { children: [[1, -1, 3], [], [], []], keys: [[20, 40], [10], [30], [50]] }
-  expect suspects(lost) == ["[page[0].children]"]
+  expect suspects(lost.inspect()) == [["page[0].children"]]
   freed = Tree { children: [[1, -1, 2], [], []], keys: [[20, 40], [10], [50]] }
-  expect suspects(freed) == ["[page[0].children]"]
+  expect suspects(freed.inspect()) == [["page[0].children"]]
 }
 
 test "a hole before a link that leads nowhere is in that link's finding" {
@@ -130,13 +126,13 @@ test "only the lowest slot whose leaves are uneven is a fault" {
 
 test "a list that has lost children is suspected of their leaks" {
   report = three_levels().with_children(1, each([], [3], [4])).inspect()
-  expect report.findings.map(finding => "{finding.suspects}") == ["[page[1].children]"]
+  expect suspects(report) == [["page[1].children"]]
 }
 
 test "a root isn't short of keys of its own accord if a cycle leads back to it" {
   tree = Tree { ..two_levels(), role: each(Role.owns, :shares) }
   report = tree.with_children(2, [0]).inspect()
-  expect report.findings.map(finding => "{finding.suspects}") == ["[page[2].children]"]
+  expect suspects(report) == [["page[2].children"]]
   expect consequences(report).has("too_few_keys at page[0]")
 }
 

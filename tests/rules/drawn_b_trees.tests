@@ -1,6 +1,7 @@
 // Mended worlds are too small to hold a deep B-tree. These are grown sound, and then damaged.
 import inspector { Role }
 import random { Rng }
+import ../support/reports { suspects }
 import ../support/verdicts { disagreements }
 import ../support/worlds { Array, KeyLists, Links, World }
 
@@ -58,9 +59,7 @@ test "one changed key gives at most one finding, which suspects its list" (
     report = tree.world().inspect()
     expect disagreements(tree.world(), report) == []
     expect report.findings.size <= 1
-    expect report.findings.all(
-      finding => finding.suspects.any(place => "{place}" == "pool1[{at}].keys0")
-    )
+    expect suspects(report).all(places => places.has("pool1[{at}].keys0"))
   }
 }
 
@@ -111,9 +110,7 @@ test "with parents, one changed child link gives one finding, which suspects its
       world.links[1].cells[at][position] = target
       report = world.inspect()
       expect report.findings.size == Int(target != child)
-      expect report.findings.all(
-        finding => finding.suspects.any(place => "{place}" == "pool1[{at}].link1")
-      )
+      expect suspects(report).all(places => places.has("pool1[{at}].link1"))
     }
   }
 }
@@ -145,7 +142,6 @@ test "wherever a list has no slot, the tree is sound just if a search finds each
     var world = tree.world()
     world.links[1].is_handle = is_handle
     is_searchable = tree.keys.all(keys => keys.all(key => tree.finds(key)))
-    expect world.inspect().findings.map(finding => "{finding.suspects}")
-      == if is_searchable { [] } else { ["[pool1[{at}].link1]"] }
+    expect suspects(world.inspect()) == if is_searchable { [] } else { [["pool1[{at}].link1"]] }
   }
 }

@@ -1,6 +1,6 @@
 import inspector { Report, Role, Snapshot, header }
 import random { Rng }
-import ../support/reports { consequences, messages, outline }
+import ../support/reports { consequences, messages, outline, suspects }
 
 // By default, node 1 has the children 0 and 2, and node 2 has node 3 on its right. `red` has the
 // indexes of the red slots.
@@ -64,7 +64,7 @@ test "the links are suspected if no child's color could even the sides" {
 
 test "uneven ways through a bad link or a cut one go in that link's finding" {
   report = Tree { left: [-1, each(99, -1), -1, -1] }.inspect()
-  expect report.findings.map(finding => "{finding.suspects}") == ["[node[1].left]"]
+  expect suspects(report) == [["node[1].left"]]
   expect consequences(report).last() == "uneven_blacks at node[1]"
 }
 
@@ -133,8 +133,6 @@ test "one changed color in a sound tree gives at most one finding, which suspect
       and not red.has(sound.left[at])
       and not red.has(sound.right[at])
     expect report.findings.size == Int(not is_harmless)
-    expect report.findings.all(
-      finding => finding.suspects.any(place => "{place}" == "node[{at}].color")
-    )
+    expect suspects(report).all(places => places.has("node[{at}].color"))
   }
 }

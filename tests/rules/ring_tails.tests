@@ -1,7 +1,7 @@
 // The tail of a circular list.
 import inspector { Report, Role, Snapshot, header }
 import random
-import ../support/reports { consequences, outline }
+import ../support/reports { all_suspects, consequences, outline }
 import ../support/worlds { Array, Links, World }
 
 fn inspect_ring(head: Int, tail: Int, next: [Int], is_ring_first: Bool = true) -> Report {
@@ -93,13 +93,11 @@ test "rings with tails are sound wherever they lie, and any one bad link is susp
         if cell == [value] { continue }
         var damaged = copy sound
         damaged.links[link].cells[index] = [value]
-        report = damaged.inspect()
-        suspects = report.findings.flat_map(finding => finding.suspects.map(place => "{place}"))
 
         // As in a chain, a head that only refers isn't suspected for being empty, or for not being.
         is_tail_blamed = link == head_link and role == :refers and (cell + [value]).has(-1)
         blamed = if is_tail_blamed and value != -2 { tail_link } else { link }
-        expect suspects.has("pool{field.from}[{index}].link{blamed}")
+        expect all_suspects(damaged.inspect()).has("pool{field.from}[{index}].link{blamed}")
       }
     }
   }

@@ -8,6 +8,7 @@
 // - `h.free` starts a free list along `next_free`, which may have a `free_count`. `is_vacant` is
 //   the free mark.
 import inspector { LinkField, NumberField, Report, Role, Snapshot, header }
+import ./reports
 
 pub type PoolKind = plain | all_in_use | arena
 
@@ -44,13 +45,9 @@ pub fn place(column: Str, index: Size) -> Text {
   if column.starts_with("h.") { column } else { column.replace(".", "[{index}].") }
 }
 
-// Returns each finding's suspects.
-pub fn Store.suspects(self) -> List<List<Text>> {
-  @inspect().findings.map(finding => finding.suspects.map(suspect => "{suspect}"))
-}
+pub fn Store.suspects(self) -> List<List<Text>> { reports.suspects(@inspect()) }
 
-// Whether there's one finding, and this is among its suspects.
-pub fn Store.blames(self, suspect: Text) -> Bool { @suspects() is [found] and found.has(suspect) }
+pub fn Store.blames(self, suspect: Text) -> Bool { reports.blames(@inspect(), suspect) }
 
 pub fn Store.inspect(self) -> Report {
   var snapshot = Snapshot("h")
