@@ -1,10 +1,10 @@
 // The text of a report, and its drawings.
 import inspector { Handle, Snapshot, header }
 import ./support/reports { outline }
-import ./support/specimens { Specimen }
+import ./support/specimens { specimen }
 
 test "a sound structure's report just counts its slots" {
-  expect "{Specimen(:lists).inspect()}" == """
+  expect "{specimen(:lists).inspect()}" == """
     top: sound
       list: 3 reachable
       item: 6 reachable, 2 free
@@ -12,8 +12,7 @@ test "a sound structure's report just counts its slots" {
 }
 
 test "a finding is shown with its consequences and its neighborhood" {
-  var tree = Specimen(:tree)
-  tree.set("node", "right", 0, 77)
+  tree = specimen(:tree).changed("node.right", 0, 77)
   expect tree.inspect().describe(max_consequences: 3) == """
     top: 1 finding
       node: 5 reachable, 3 free, 2 leaked
@@ -38,8 +37,7 @@ test "a finding is shown with its consequences and its neighborhood" {
 }
 
 test "a slot that two links lead to is drawn once" {
-  var lists = Specimen(:lists)
-  lists.set("item", "next", 2, 4)
+  lists = specimen(:lists).changed("item.next", 2, 4)
   report = lists.inspect()
   expect report.draw(report.findings[0]) == """
     list[2]  (tail: item[4], length: 2)
@@ -53,8 +51,7 @@ test "a slot that two links lead to is drawn once" {
 }
 
 test "a suspect number gets a line of its own" {
-  var tree = Specimen(:tree)
-  tree.set("node", "size", 5, 9)
+  tree = specimen(:tree).changed("node.size", 5, 9)
   report = tree.inspect()
   expect report.draw(report.findings[0]) == """
     node[1]  (left: none, parent: node[0], size: 2, key: 4)

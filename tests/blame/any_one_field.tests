@@ -1,29 +1,24 @@
 // Changes each field of each specimen in turn.
-import ../support/reports { outline }
-import ../support/specimens { Species, Specimen }
+import ../support/reports { blames, outline }
+import ../support/specimens { Species, specimen }
+import ../support/stores { place }
 
-test "the specimens are sound" { expect outline(Specimen(each(Species.all)).inspect()) == [] }
+test "the specimens are sound" { expect outline(specimen(each(Species.all)).inspect()) == [] }
 
 test "damage to any one field is one finding, which suspects that field" {
   set_time_limit(120s)
-  sound = Specimen(each(Species.all))
+  sound = specimen(each(Species.all))
   var misses = List<Text>()
-  for (pool, field), values in sound.columns {
+  for column, values in sound.columns {
     for index in 0..values.size {
+      cell = place(column, index)
+
+      // A free list is chained through one of these columns, as a field of its own.
+      free_link = cell.replace(".next", ".next_free").replace(".left", ".next_free")
       for value in -2..=15 {
-        var damaged = copy sound
-        damaged.set(pool, field, index, value)
-        report = damaged.inspect()
-        if report.is_sound() { continue }
-
-        is_suspected = report.findings[0].suspects.any(place => {
-          is_same_field =
-            place.field == field or (place.field == "next_free" and field is "left" | "next")
-          place.slot.pool == pool and (place.slot.index else 0) == index and is_same_field
-        })
-
-        if report.findings.size > 1 or not is_suspected {
-          misses.push("{pool}[{index}].{field} = {value}: {outline(report)}")
+        report = sound.changed(column, index, value).inspect()
+        if not (report.is_sound() or blames(report, cell) or blames(report, free_link)) {
+          misses.push("{cell} = {value}: {outline(report)}")
         }
       }
     }

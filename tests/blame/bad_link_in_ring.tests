@@ -49,7 +49,7 @@ test "wherever a ring's link is turned to, no key or head is suspected" {
     for slot in sample.used {
       for value in sample.used + sample.free {
         damaged = sample.store.changed("item.next", slot, value)
-        if damaged == sample.store { continue }
+        if damaged.columns == sample.store.columns { continue }
         expect damaged.blames(place("item.next", slot))
         expect damaged.suspects()[0].all(cell => cell != "h.head" and not cell.ends_with("key"))
       }

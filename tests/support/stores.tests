@@ -1,5 +1,7 @@
-// A pool of items that's described by its columns. Each field that has a column is declared, with
-// its usual rule, so a test only lists the values.
+// A structure that's described by its columns, which tests can change a value at a time.
+//
+// Unless a store has a `declare` of its own, each field that has a column is declared with its
+// usual rule, so a test only lists the values.
 //
 // - `h.head`, or each `bucket.head`, leads to the items along `next`, or `left` and `right`. That
 //   structure may have `back` links, a `tail`, a `length`, a `size` for each item and a sorted
@@ -7,7 +9,7 @@
 // - `h.first` refers to a second list along `after`, which may have `before`, `last` and `count`.
 // - `h.free` starts a free list along `next_free`, which may have a `free_count`. `is_vacant` is
 //   the free mark.
-import inspector { LinkField, NumberField, Report, Role, Snapshot, header }
+import inspector { ColorField, LinkField, NumberField, Pool, Report, Role, Snapshot, header }
 import ./reports
 
 pub type PoolKind = plain | all_in_use | arena
@@ -15,6 +17,9 @@ pub type PoolKind = plain | all_in_use | arena
 // A column is named as in "item.next", and -1 means no slot.
 pub data Store {
   columns: Map<Text, List<Int>>,
+  header_name: Text = "h",
+  declare: fn(edit Builder) = declare_usual,
+  // These are for the usual declarations.
   kind: PoolKind = :plain,
   head_role: Role = :owns,
   role: Role = :owns,
@@ -40,9 +45,9 @@ pub fn Store.changed(take self, name: Text, index: Size, value: Int) -> Store {
   self
 }
 
-// Returns a cell's name, as a report has it.
+// Returns a cell's name, as a report has it. A header is called "h" or "top", and has no index.
 pub fn place(column: Str, index: Size) -> Text {
-  if column.starts_with("h.") { column } else { column.replace(".", "[{index}].") }
+  if column.cut('.').0 is "h" | "top" { column } else { column.replace(".", "[{index}].") }
 }
 
 pub fn Store.suspects(self) -> List<List<Text>> { reports.suspects(@inspect()) }
@@ -50,35 +55,88 @@ pub fn Store.suspects(self) -> List<List<Text>> { reports.suspects(@inspect()) }
 pub fn Store.blames(self, suspect: Text) -> Bool { reports.blames(@inspect(), suspect) }
 
 pub fn Store.inspect(self) -> Report {
-  var snapshot = Snapshot("h")
-  size = @columns.filter((name, _) => name.starts_with("item.")).values()[0].size
-  items = snapshot.pool("item", size, null: -1)
-  buckets = snapshot.pool("bucket", @column("bucket.head").size)
-  snapshot.all_in_use(buckets)
-  if @kind == :all_in_use { snapshot.all_in_use(items) }
-  if @kind == :arena { snapshot.may_hold_garbage(items) }
+  pools = Map.of_pairs([(@header_name, header)])
+  var builder = Builder { store: self, snapshot: Snapshot(@header_name), pools }
+  @declare(edit builder)
+  builder.snapshot.inspect()
+}
+
+// Declares a store's pools and fields, with the values in its columns.
+pub type Builder { store: Store, pub snapshot: Snapshot, pools: Map<Text, Pool> }
+
+// The pool is empty if it has no column.
+pub fn Builder.add_pool(edit self, name: Text) -> ignorable Pool {
+  columns = @store.columns.filter((column, _) => column.starts_with("{name}.")).values()
+  pool = @snapshot.pool(name, columns.first()?.size else 0, null: -1)
+  @pools[name] = pool
+  pool
+}
+
+// `through` is the column that holds the links, if they share another field's.
+pub fn Builder.link(
+  edit self,
+  column: Str,
+  role: Role,
+  to: Str,
+  through: Str? = none,
+) -> ignorable LinkField {
+  values = @values(through else column)
+  @snapshot.link(@pool_of(column), field_of(column), role, @pool_of(to), at => values[at])
+}
+
+pub fn Builder.number(edit self, column: Str) -> NumberField {
+  values = @values(column)
+  @snapshot.number(@pool_of(column), field_of(column), at => values[at])
+}
+
+pub fn Builder.color(edit self, column: Str) -> ColorField {
+  values = @values(column)
+  @snapshot.color(@pool_of(column), field_of(column), at => values[at] != 0)
+}
+
+pub fn Builder.free_mark(edit self, column: Str) {
+  values = @values(column)
+  @snapshot.free_mark(@pool_of(column), field_of(column), at => values[at] != 0)
+}
+
+fn Builder.values(self, column: Str) -> List<Int> {
+  @store.columns.get(column) else panic("there's no such column")
+}
+
+// Takes the name of a pool, or of one of its columns.
+fn Builder.pool_of(self, name: Str) -> Pool {
+  @pools.get(name.cut('.').0) else panic("there's no such pool")
+}
+
+fn field_of(column: Str) -> Str {
+  column.cut('.').1 else panic("a column's name has a pool and a field")
+}
+
+fn declare_usual(edit builder: Builder) {
+  store = copy builder.store
+  (items, buckets) = (builder.add_pool("item"), builder.add_pool("bucket"))
+  builder.snapshot.all_in_use(buckets)
+  if store.kind == :all_in_use { builder.snapshot.all_in_use(items) }
+  if store.kind == :arena { builder.snapshot.may_hold_garbage(items) }
 
   var fields = Fields {}
-  for name, values in @columns {
-    (pool_name, rest) = name.cut('.')
-    field = rest else panic("a column's name has a pool and a field")
-    pool = if pool_name == "h" { header } else if pool_name == "item" { items } else { buckets }
+  for column, _ in store.columns {
+    field = field_of(column)
     if field == "is_vacant" {
-      snapshot.free_mark(pool, field, at => values[at] != 0)
-    } else if @role_of(field) is some(role) {
-      fields.links[field] = snapshot.link(pool, field, role, items, at => values[at])
+      builder.free_mark(column)
+    } else if store.role_of(field) is some(role) {
+      fields.links[field] = builder.link(column, role, "item")
     } else {
-      fields.numbers[field] = snapshot.number(pool, field, at => values[at])
+      fields.numbers[field] = builder.number(column)
     }
   }
 
-  for ring in fields.some_of(@rings) { snapshot.ring(ring) }
-  fields.declare_rules(edit snapshot)
-  snapshot.inspect()
+  for ring in fields.some_of(store.rings) { builder.snapshot.ring(ring) }
+  fields.declare_rules(edit builder.snapshot)
 }
 
 // Returns none for a field that holds no links.
-pub fn Store.role_of(self, field: Str) -> Role? {
+fn Store.role_of(self, field: Str) -> Role? {
   match field {
     "head" => @head_role
     "next" | "left" | "right" => @role
