@@ -45,7 +45,12 @@ pub type Pool { id: Size, name: Text }
 pub type LinkField { id: Size, name: Text, from: Pool, to: Pool, role: Role, is_list: Bool }
 
 // A field that holds a number. Use it only with the snapshot that it came from.
-pub type NumberField { id: Size, name: Text, pool: Pool, is_key: Bool }
+pub type NumberField {
+  id: Size,
+  name: Text,
+  pool: Pool,
+  is_ranked: Bool,  // The snapshot holds each key's rank, and not the key itself.
+}
 
 // A field that holds a color. Use it only with the snapshot that it came from.
 pub type ColorField { id: Size, name: Text, pool: Pool }
@@ -201,7 +206,7 @@ pub fn Snapshot.number(
   var values = List<i128>.filled(@structure.pools[pool.id].size, 0)
   @each_slot(pool, (edit _, _, index) => { values[index] = value(index) })
   id = @add_field(Field { name, pool: pool.id, content: :numbers(values) })
-  NumberField { id, name, pool, is_key: false }
+  NumberField { id, name, pool, is_ranked: false }
 }
 
 // Declares a key that isn't an integer, such as a text or a tuple. The field that's returned holds
@@ -217,7 +222,7 @@ pub fn Snapshot.key<K: Ordered + Shown + Owned>(
   @each_slot(pool, (edit _, _, index) => keys.push((key(index), index)))
   (ranks, labels) = ranked(keys, @structure.pools[pool.id].size)
   id = @add_field(Field { name, pool: pool.id, content: :numbers(ranks), labels })
-  NumberField { id, name, pool, is_key: true }
+  NumberField { id, name, pool, is_ranked: true }
 }
 
 // Declares a field that holds any number of integers as keys, as a B-tree's slots do.
@@ -348,7 +353,7 @@ pub fn Snapshot.total(
   combine: Combine = :sum,
   own: NumberField? = none,
 ) {
-  @need_own(children, total, own)
+  @need_own(children)
   @need_amounts(total, own)
   need_within(total.pool, children)
   if own is some(field) and field.pool != total.pool {
@@ -379,7 +384,7 @@ pub fn Snapshot.count(
   amount: NumberField? = none,
   each_once: Bool = false,
 ) {
-  @need_own([entry] + along, count, amount)
+  @need_own([entry] + along)
   @need_amounts(count, amount)
   if count.pool != entry.from { panic("a count has to be in the same pool as its entry") }
   if each_once and count.pool != header {
@@ -423,7 +428,7 @@ pub fn Snapshot.tail(edit self, tail: LinkField, head: LinkField, next: LinkFiel
 
 // `count` is the number of these links that lead to its slot, from slots that are in use.
 pub fn Snapshot.ref_count(edit self, count: NumberField, links: [LinkField]) {
-  @need_own(links, count)
+  @need_own(links)
   @need_amounts(count)
   if links.any(field => field.to != count.pool) {
     panic("the links have to lead to the count's pool")
@@ -443,7 +448,8 @@ pub fn Snapshot.ordered(
   links: [LinkField],
   order: Order = :non_decreasing,
 ) {
-  @need_own(links, key)
+  @need_own([key])
+  @need_own(links)
   need_within(key.pool, links)
   @rules.orderings.push_unique(Ordering { key: key.id, order, shape: :along(ids(links)) })
 }
@@ -456,7 +462,8 @@ pub fn Snapshot.search_tree(
   right: LinkField,
   order: Order = :increasing,
 ) {
-  @need_own([left, right], key)
+  @need_own([key])
+  @need_own([left, right])
   if left == right or not left.is_chain() or not right.is_chain() {
     panic("a search tree has two single links")
   }
@@ -480,11 +487,12 @@ pub fn Snapshot.height_balanced(
   right: LinkField,
   factor: NumberField? = none,
 ) {
-  @need_own([left, right], factor)
+  @need_own([left, right])
+  if factor is some(field) { @need_own([field]) }
   need_sides(left.from, left, right)
   if factor is some(field) {
     if field.pool != left.from { panic("`factor` has to be in the tree's pool") }
-    if field.is_key {
+    if field.is_ranked {
       panic("a key only has an order, so a balance factor needs a `number`")
     }
   }
@@ -503,8 +511,8 @@ pub fn Snapshot.red_black(
   right: LinkField,
   root_may_be_red: Bool = false,
 ) {
+  @need_own([color])
   @need_own([left, right])
-  if not @has_color_field(color) { foreign_field() }
   need_sides(color.pool, left, right)
   rule = RedBlack { color: color.id, left: left.id, right: right.id, root_may_be_red }
   @rules.balances.push_unique(:red_black(rule))
@@ -523,8 +531,8 @@ pub fn Snapshot.b_tree(
   most: Int,
   is_plus: Bool = false,
 ) {
+  @need_own([keys])
   @need_own([children])
-  if not @has_key_list_field(keys) { foreign_field() }
   if not children.is_list { panic("a B-tree's children are a list of links") }
   need_within(keys.pool, [children])
   if least < 0 { panic("the least number of keys can't be negative") }
@@ -555,67 +563,70 @@ pub fn Snapshot.inspect(take self) -> Report {
   Report.new(survey, faults)
 }
 
-// A field from another snapshot is refused here, so that it can't make `inspect` panic later, or
-// be taken for this snapshot's field in the same position.
-fn Snapshot.need_own(
-  self,
-  links: [LinkField],
-  number: NumberField? = none,
-  other_number: NumberField? = none,
-) {
-  is_own = links.all(field => @has_link_field(field))
-    and @has_number_field(number)
-    and @has_number_field(other_number)
-  if not is_own { foreign_field() }
-}
+// What a field of any kind has to have in common with the one that a snapshot has in its position.
+data Signature { id: Size, name: Str, pool: read Pool, holds: Holds, is_ranked: Bool = false }
 
-fn foreign_field() -> never { panic("the field is from another snapshot") }
+type Holds = links(read LinkField) | numbers | colors | key_lists
 
-fn Snapshot.need_amounts(self, number: NumberField, other_number: NumberField? = none) {
-  are_amounts =
-    @structure.has_amounts(number.id) and @structure.has_amounts(other_number?.id else number.id)
-  if not are_amounts {
-    panic("a key only has an order, so a total or a count needs a `number`")
+trait Declared { signature(self) -> Signature }
+
+LinkField is Declared {
+  fn signature(self) -> Signature {
+    Signature { id: @id, name: @name, pool: @from, holds: :links(self) }
   }
 }
 
-fn Snapshot.has_link_field(self, field: LinkField) -> Bool {
-  declared = @structure.fields.get(field.id) else return false
-  declared.name == field.name
-    and declared.is_list == field.is_list
-    and @has_pool(field.from)
-    and @has_pool(field.to)
-    and declared.pool == field.from.id
-    and declared.content is :links(role, to)
-    and role == field.role
-    and to == field.to.id
+NumberField is Declared {
+  fn signature(self) -> Signature {
+    Signature { id: @id, name: @name, pool: @pool, holds: :numbers, is_ranked: @is_ranked }
+  }
 }
 
-fn Snapshot.has_number_field(self, number: NumberField?) -> Bool {
-  field = number else return true
-  declared = @structure.fields.get(field.id) else return false
-  declared.name == field.name
-    and (declared.labels is not none) == field.is_key
-    and @has_pool(field.pool)
-    and declared.pool == field.pool.id
-    and declared.content is :numbers(_)
+ColorField is Declared {
+  fn signature(self) -> Signature {
+    Signature { id: @id, name: @name, pool: @pool, holds: :colors }
+  }
 }
 
-fn Snapshot.has_color_field(self, field: ColorField) -> Bool {
-  declared = @structure.fields.get(field.id) else return false
-  declared.name == field.name
-    and @has_pool(field.pool)
-    and declared.pool == field.pool.id
-    and declared.content is :colors(_)
+KeyListField is Declared {
+  fn signature(self) -> Signature {
+    Signature { id: @id, name: @name, pool: @pool, holds: :key_lists, is_ranked: @is_ranked }
+  }
 }
 
-fn Snapshot.has_key_list_field(self, field: KeyListField) -> Bool {
+// A field from another snapshot is refused here, so that it can't make `inspect` panic later, or
+// be taken for this snapshot's field in the same position.
+fn Snapshot.need_own<F: Declared>(self, fields: [F]) {
+  if not fields.all(field => @has_field(field.signature())) {
+    panic("the field is from another snapshot")
+  }
+}
+
+fn Snapshot.has_field(self, field: Signature) -> Bool {
   declared = @structure.fields.get(field.id) else return false
   declared.name == field.name
     and (declared.labels is not none) == field.is_ranked
     and @has_pool(field.pool)
     and declared.pool == field.pool.id
-    and declared.content is :key_lists(_, _)
+    and match field.holds {
+      :links(link) => declared.content is :links(role, to)
+        and role == link.role
+        and to == link.to.id
+        and @has_pool(link.to)
+        and declared.is_list == link.is_list
+      :numbers => declared.content is :numbers(_)
+      :colors => declared.content is :colors(_)
+      :key_lists => declared.content is :key_lists(_, _)
+    }
+}
+
+// Totals and counts need numbers of this snapshot's that can be added up.
+fn Snapshot.need_amounts(self, number: NumberField, other: NumberField? = none) {
+  numbers = [number, other else number]
+  @need_own(numbers)
+  if numbers.any(field => field.is_ranked) {
+    panic("a key only has an order, so a total or a count needs a `number`")
+  }
 }
 
 fn Snapshot.has_pool(self, pool: Pool) -> Bool {
