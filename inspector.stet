@@ -13,7 +13,7 @@ import ./core/checks/b_trees { BTree }
 import ./core/checks/back_links { Agreement, Answer }
 import ./core/checks/chains { Count, Tail }
 import ./core/checks/heights { HeightBalance }
-import ./core/checks/ordering { Ordering }
+import ./core/checks/orders { Ordering }
 import ./core/checks/paths { Meeting }
 import ./core/checks/red_black { RedBlack }
 import ./core/checks/ref_counts { RefCount }
@@ -26,7 +26,7 @@ import ./report
 
 pub type Role = structure.Role
 pub type Combine = totals.Combine
-pub type Order = ordering.Order
+pub type Order = orders.Order
 pub type Report = report.Report
 pub type Finding = report.Finding
 pub type Fault = report.Fault

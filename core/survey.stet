@@ -248,7 +248,7 @@ pub fn Survey.slots_where(self, is_wanted: fn(Size) -> Bool) -> List<Size> {
 }
 
 // Returns the slots that have `field`, each after the children that `edges` gives it, which are the
-// links of `children`. A ring is cut just before the slot that owns it from outside.
+// links of `children`. A ring is entered at the slot that's owned from outside.
 internal fn Survey.children_first(self, edges: Edges, children: [Size], field: Size) -> List<Size> {
   proved require field < @structure.fields.size and edges.size == @structure.links.size
   proved require every target in edges.targets { @structure.has_field(target, field) }

@@ -7,7 +7,8 @@ import ./cuts { report_severed, severed_links }
 import ./free_slots
 import ./leaks
 import ./links
-import ./ordering { Ordering }
+import ./ordering
+import ./orders { Ordering }
 import ./ownership
 import ./paths { Meeting }
 import ./ref_counts { RefCount }

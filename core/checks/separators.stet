@@ -5,7 +5,7 @@ import ../faults { Fault, Faults }
 import ../structure { Structure }
 import ../survey { Survey }
 import ./b_trees { BTree }
-import ./ordering { Order }
+import ./orders { Order }
 
 // One of a slot's keys.
 data Key {
