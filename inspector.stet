@@ -11,14 +11,15 @@ pub module
 import printf
 import ./core/checks/b_trees { BTree }
 import ./core/checks/back_links { Agreement, Answer }
-import ./core/checks/chains { Count, Tail }
+import ./core/checks/counts { Count }
 import ./core/checks/heights { HeightBalance }
 import ./core/checks/orders { Ordering }
 import ./core/checks/paths { Meeting }
 import ./core/checks/red_black { RedBlack }
 import ./core/checks/ref_counts { RefCount }
-import ./core/checks/totals { Total }
 import ./core/checks/rules { Rules }
+import ./core/checks/tails { Tail }
+import ./core/checks/totals { Total }
 import ./core/spans { Spans }
 import ./core/structure { Cell, Field, Structure }
 import ./core/survey { Survey }

@@ -6,7 +6,7 @@ import ../faults { Faults }
 import ../structure { Structure }
 import ../survey { Survey }
 import ../trail { Accused }
-import ./chains { Count, check_count }
+import ./counts { Count, check_count }
 import ./ref_counts { RefCount, check_ref_count }
 import ./totals { Total, Truth, check_total }
 import ./truths { Truths, are_above_sources, source_of, totals_are_reported }

@@ -1,7 +1,7 @@
 // Tells which free lists are as long as their counts say.
 import ../structure { Cell, Structure, header_pool, header_slot }
 import ../survey { Survey }
-import ./chains { Count }
+import ./counts { Count }
 
 // A list is known by the header's field that starts it.
 pub type FreeLists { list_of: Map<Size, Size>, right: Set<Size>, right_pools: Set<Size> }

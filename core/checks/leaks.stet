@@ -6,10 +6,11 @@ import ../rings { Rings }
 import ../structure { Cell, Link, Structure }
 import ../survey { Survey }
 import ./back_links { Answer, doubtful }
-import ./chains { Count, Tail }
+import ./counts { Count }
 import ./free_lists { FreeLists }
 import ./links { dangling }
 import ./lost_lists { LostLists }
+import ./tails { Tail }
 
 // What a lost slot's old links can be compared with.
 data Clues {

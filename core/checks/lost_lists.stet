@@ -2,7 +2,8 @@
 import ../structure { Cell, Structure }
 import ../survey { Survey }
 import ./back_links { Answer }
-import ./chains { Count, Tail }
+import ./counts { Count }
+import ./tails { Tail }
 
 // The heads that lead to no slot.
 pub type LostLists {

@@ -1,28 +1,29 @@
 // The rules that a user has declared, and the order in which they're checked.
+import ../faults { Faults }
+import ../structure { Cell, Structure }
+import ../survey { Survey }
+import ../trail { Accused }
 import ./b_trees
 import ./back_links { Agreement, Answer }
 import ./caches { Cache, check_caches }
-import ./chains { Count, Tail }
+import ./counts { Count }
 import ./cuts { report_severed, severed_links }
 import ./free_slots
+import ./heads { Records, suspect_empty_heads }
 import ./leaks
+import ./leftovers
 import ./links
 import ./ordering
 import ./orders { Ordering }
 import ./ownership
+import ./pairing { pair_losses }
 import ./paths { Meeting }
 import ./ref_counts { RefCount }
 import ./stale_links { suspect_stale_links }
+import ./tails { Tail }
 import ./totals { Total }
 import ./trees { Balance, check_balances, check_cycles, imbalances_are_reported }
 import ./truths { totals_are_reported }
-import ../faults { Faults }
-import ./heads { Records, suspect_empty_heads }
-import ./leftovers
-import ./pairing { pair_losses }
-import ../structure { Cell, Structure }
-import ../survey { Survey }
-import ../trail { Accused }
 
 // Fields are given by their numbers.
 pub data Rules {
@@ -188,9 +189,7 @@ fn Rules.check_records(self, survey: Survey, accused: Accused, edit faults: Faul
   claim faults.keep(old faults.all)
   claim totals_are_reported(@caches(), survey, faults)
 
-  for rule in @tails {
-    chains.check_tail(survey, rule, @rings, accused, edit faults)
-  }
+  for rule in @tails { tails.check_tail(survey, rule, @rings, accused, edit faults) }
 
   check_caches(survey, @caches(), accused, edit faults)
 }

@@ -4,7 +4,7 @@
 // the other, so each is added as a guess unless there's better evidence.
 import ../faults { Faults }
 import ../survey { Survey }
-import ./chains { Count }
+import ./counts { Count }
 import ./free_lists { FreeLists }
 import ./heads { Records }
 

@@ -1,13 +1,12 @@
-// Checks what the holder of a list, a ring or a tree records about it: its length and its last
-// slot.
+// Checks the length or the sum that the holder of a list, a ring or a tree keeps.
 import ../corrections { Correction, Corrections, are_among, are_blamed, worked_out_from }
 import ../descent { children_first }
-import ../edges { Edges }
 import ../faults { Extent, Fault, Faults }
-import ../structure { Cell, Pool, Structure, header_pool, header_slot }
+import ../structure { Cell, Structure, header_pool, header_slot }
 import ../sums { Sum }
 import ../survey { Survey }
-import ../trail { Accused, Trail }
+import ../trail { Accused }
+import ./summaries { Part, Route, Summaries, Summary, members_pool }
 import ./totals { correction }
 
 // `field` counts the slots that `entry` leads to, and those that `along` leads to from there. With
@@ -27,167 +26,6 @@ pub fn Count.fits(self, structure: Structure) -> Bool {
     } else {
       true
     }
-}
-
-// `field` leads to the last slot of the chain or the ring that starts at `entry`.
-pub data Tail { field: Size, entry: Size, next: Size }
-
-pub fn Tail.fits(self, structure: Structure) -> Bool {
-  structure.has_links(@field) and structure.has_links(@entry) and structure.has_links(@next)
-}
-
-// What's found by following links from a slot.
-data Summary {
-  sum: Sum? = Sum {},  // It's none after an overflow.
-  trail: Trail = :clear,
-  last: Size? = none,    // Only a single chain with no cycle has a last slot.
-  source: Size? = none,  // A slot that has put a wrong number into the sum.
-}
-
-fn Summary.add(edit self, other: Summary) {
-  @sum = if @sum is some(mine) and other.sum is some(more) { mine.plus(more) } else { none }
-  @trail = @trail.join(other.trail)
-  @source = @source else other.source
-}
-
-// The slots of a cycle share one summary, which is kept under one of them.
-data Summaries { cycle_of: List<Size>, of_cycles: List<Summary> }
-
-fn Summaries.at(self, slot: Size) -> Summary { @of_cycles[@cycle_of[slot]] }
-
-spec fn Summary.fits(self, size: Int, accused: Accused) -> Bool {
-  accused.cover(@trail) and (@last else -1) < size and (@source else -1) < size
-}
-
-spec fn Summaries.fit(self, size: Int, accused: Accused) -> Bool {
-  @cycle_of.size == size
-    and @of_cycles.size == size
-    and (every cycle in @cycle_of { cycle < size })
-    and every summary in @of_cycles { summary.fits(size, accused) }
-}
-
-fn members_pool(structure: Structure, entry: Size) -> read Pool {
-  proved require structure.has_links(entry)
-  claim never panics
-
-  structure.pools[structure.link_type(entry).1]
-}
-
-// What one slot adds to a sum.
-data Part { sum: Sum?, is_wrong: Bool = false }
-
-// Returns what a slot of the pool adds by itself. `parts` goes by index in the pool, and without it
-// each slot adds 1.
-fn own_summary(slot: Size, pool: Pool, along: [Size], parts: [Part]?, accused: Accused) -> Summary {
-  proved require pool.has(slot) and if parts is some(all) { all.size == pool.size }
-  claim never panics
-  claim accused.cover(result.trail) and result.last is none and (result.source else slot) == slot
-
-  part = if parts is some(all) { all[slot - pool.first] } else { Part { sum: Sum.of(1) } }
-  source = if part.is_wrong { slot } else { none }
-  Summary { sum: part.sum, trail: accused.trail(slot, along), source }
-}
-
-// It's all worked out from the far end, since walking each list would take quadratic time if many
-// of them had run into one.
-fn summarize(
-  survey: Survey,
-  entry: Size,
-  along: [Size],
-  parts: [Part]?,
-  accused: Accused,
-) -> Summaries {
-  proved require survey.structure.has_links(entry)
-    and along.all(field => survey.structure.has_links(field))
-  proved require if parts is some(all) { all.size == members_pool(survey.structure, entry).size }
-  claim never panics
-  claim result.fit(survey.structure.links.size, accused)
-  claim along.size == 1 or result.of_cycles.all(summary => summary.last is none)
-
-  structure = survey.structure
-  pool = members_pool(structure, entry)
-  is_chain = along is [next] and not structure.fields[next].is_list
-  edges = survey.graph_of(along)
-  cycles = edges.cycles()
-  var summaries = List.filled(edges.size, Summary {})
-  for slot in cycles.order {
-    invariant every summary in summaries {
-      summary.fits(edges.size, accused) and (is_chain or summary.last is none)
-    }
-
-    if not pool.has(slot) { continue }
-    cycle = cycles.start_of[slot]
-    var summary = summaries[cycle]
-    summary.add(own_summary(slot, pool, along, parts, accused))
-    if is_chain and edges.successors(slot).is_empty() { summary.last = slot }
-    for target in edges.successors(slot) {
-      invariant summary.fits(edges.size, accused) and (is_chain or summary.last is none)
-
-      if cycles.start_of[target] == cycle { continue }
-      rest = summaries[cycles.start_of[target]]
-      summary.add(rest)
-      summary.last = rest.last
-    }
-
-    summaries[cycle] = summary
-  }
-
-  Summaries { cycle_of: cycles.start_of, of_cycles: summaries }
-}
-
-fn Summaries.from_entry(self, survey: Survey, entry: Cell, accused: Accused) -> Summary {
-  proved require entry.slot < survey.structure.links.size
-    and @fit(survey.structure.links.size, accused)
-  claim never panics
-  claim result.fits(survey.structure.links.size, accused)
-  claim result.last is none or @of_cycles.any(summary => summary.last is not none)
-
-  var whole = Summary { trail: accused.trail(entry.slot, [entry.field]) }
-  for link in survey.structure.links_in(entry) {
-    if not survey.is_current(entry.slot, link) { continue }
-    part = @at(link.to)
-    whole.add(part)
-    whole.last = part.last
-  }
-
-  whole
-}
-
-// Takes each slot that an entry leads to once. That's a search for each holder, so only the header,
-// of which there's one, may ask for it.
-fn summarize_once(
-  survey: Survey,
-  entry: Cell,
-  along: [Size],
-  parts: [Part]?,
-  accused: Accused,
-) -> Summary {
-  proved require entry.slot < survey.structure.links.size
-    and survey.structure.has_links(entry.field)
-    and along.all(field => survey.structure.has_links(field))
-  proved require if parts is some(all) {
-    all.size == members_pool(survey.structure, entry.field).size
-  }
-
-  claim never panics
-  claim result.fits(survey.structure.links.size, accused)
-  claim along.size == 1 or result.last is none
-
-  structure = survey.structure
-  pool = members_pool(structure, entry.field)
-  is_chain = along is [next] and not structure.fields[next].is_list
-  edges = survey.graph_of(along)
-  firsts = structure.links_in(entry)
-    .filter(link => survey.is_current(entry.slot, link))
-    .map(link => link.to)
-  var whole = Summary { trail: accused.trail(entry.slot, [entry.field]) }
-  for slot in edges.territories(firsts).order {
-    if not pool.has(slot) { continue }
-    whole.add(own_summary(slot, pool, along, parts, accused))
-    if is_chain and edges.successors(slot).is_empty() { whole.last = slot }
-  }
-
-  whole
 }
 
 // What the holders of a count lead to.
@@ -215,12 +53,11 @@ fn Count.tally(self, survey: Survey, along: [Size], parts: [Part]?, accused: Acc
   claim result.fits(survey.structure.links.size, accused)
   claim along.size == 1 or result.has_no_last()
 
+  route = Route(survey, @entry, along, parts)
   if @each_once {
-    :each_once(
-      summarize_once(survey, Cell { slot: header_slot, field: @entry }, along, parts, accused)
-    )
+    :each_once(route.summarize_once(survey, Cell { slot: header_slot, field: @entry }, accused))
   } else {
-    :each_way(summarize(survey, @entry, along, parts, accused))
+    :each_way(route.summarize_all(accused))
   }
 }
 
@@ -462,76 +299,4 @@ fn Count.lowest_first(self, survey: Survey, take slots: List<Size>) -> List<Size
 
   if slots.is_empty() or not @is_nested() { return slots }
   children_first(survey.graph_of(@along), slots)
-}
-
-internal fn check_tail(
-  survey: Survey,
-  rule: Tail,
-  rings: [Size],
-  accused: Accused,
-  edit faults: Faults,
-) {
-  proved require faults.are_about(survey.structure) and accused.fits(faults)
-  proved require rule.fits(survey.structure)
-  claim never panics
-  claim faults.keep(old faults.all)
-
-  structure = survey.structure
-  summaries = summarize(survey, rule.entry, [rule.next], none, accused)
-  previous = if rings.has(rule.next) { survey.graph_of([rule.next]).reversed() } else { none }
-  for slot in survey.slots_with(rule.field) {
-    cell = Cell { slot, field: rule.field }
-    entry = Cell { slot, field: rule.entry }
-    found = summaries.from_entry(survey, entry, accused)
-    tail = structure.target(cell)
-
-    // A ring that never leads back to its head is judged as a chain.
-    ring_end = if previous is some(edges) { rule.ring_end(survey, edges, slot) } else { none }
-    end = ring_end else found.last
-    is_endless = end is none and found.sum != Sum {}
-    if tail == end and not is_endless {
-      if tail == found.last and found.trail is :one(link, _) { faults.vouch_for(link) }
-      continue
-    }
-
-    shape = if ring_end is none { "chain" } else { "ring" }
-    ending = if end is some(last) {
-      "ends at {structure.name(last)}"
-    } else if is_endless {
-      "never ends"
-    } else if structure.target(entry) is some(first) {
-      "starts at {survey.name_and_class(first)}"
-    } else {
-      "is empty"
-    }
-
-    message = "{structure.contents(cell)}, but the {shape} from {structure.place(entry)} {ending}"
-    var fault = Fault { kind: :wrong_tail, slot, message, suspects: [cell] }
-    if tail is some(lost) and survey.census.classes[lost] == :leaked and not is_endless {
-      fault.loose_ends = [
-        if end is some(last) { Cell { slot: last, field: rule.next } } else { entry },
-      ]
-    } else if tail is not none and ring_end is not none {
-      // A head that moves round its ring loses no slot, so only the tail shows it.
-      fault.suspects.push(entry)
-    }
-
-    accused.report(fault, found.trail, edit faults)
-  }
-}
-
-// Returns the slot that leads to a holder's first one. If a broken ring has several, any will do,
-// so the holder's own tail is preferred. `previous` has the ring's links, reversed.
-fn Tail.ring_end(self, survey: Survey, previous: Edges, holder: Size) -> Size? {
-  proved require holder < survey.structure.links.size
-    and previous.size == survey.structure.links.size
-  claim never panics
-  claim (result else -1) < survey.structure.links.size
-
-  structure = survey.structure
-  first = try structure.target(Cell { slot: holder, field: @entry })
-  other = try previous.successors(first).first()
-  tail = structure.target(Cell { slot: holder, field: @field }) else return other
-  leads_to_first = structure.target(Cell { slot: tail, field: @next }) == first
-  if leads_to_first and survey.census.in_use.has(tail) { tail } else { other }
 }
