@@ -3,10 +3,10 @@
 // A leaked slot's own links would show what lost it, but garbage is no clue. So this goes by what's
 // still in use: the records that are measured through the link, and the links that refer to
 // garbage.
+import ../dangling { dangling_links }
 import ../faults { Fault, Faults }
 import ../structure { Cell, Structure }
 import ../survey { Survey }
-import ./links { dangling }
 import ./readings { Readings }
 import ./rules { Rules }
 
@@ -69,12 +69,10 @@ internal fn report_severed(survey: Survey, severed: Map<Cell, Cell>, edit faults
     if cuts.has(link) { faults.add_guesses(number, [link]) }
   }
 
-  for slot in survey.census.in_use.order {
-    for link in survey.structure.links[slot] {
-      cut = severed.get(Cell { slot, field: link.field }) else continue
-      if survey.is_garbage(link.to) {
-        faults.add(Fault { ..dangling(survey, slot, link), cause: bad.get(cut) })
-      }
+  for link in dangling_links(survey) {
+    cut = severed.get(link.cell) else continue
+    if survey.is_garbage(link.to) {
+      faults.add(Fault { ..link.fault(survey), cause: bad.get(cut) })
     }
   }
 }

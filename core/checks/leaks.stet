@@ -1,6 +1,7 @@
 // Finds the slots that were lost, from use or from a free list, and looks for the link that lost
 // them.
 import ../clusters { clusters }
+import ../dangling { report_references_to }
 import ../faults { Fault, Faults }
 import ../rings { Rings }
 import ../structure { Cell, Link, Structure }
@@ -8,7 +9,6 @@ import ../survey { Survey }
 import ./back_links { Answer, doubtful }
 import ./counts { Count }
 import ./free_lists { FreeLists }
-import ./links { dangling }
 import ./lost_lists { LostLists }
 import ./tails { Tail }
 
@@ -78,7 +78,7 @@ internal fn check_leaks(
     }
   }
 
-  check_references(survey, faults.by_slot(:leaked), edit faults)
+  report_references_to(survey, faults.by_slot(:leaked), edit faults)
 }
 
 // Whether each leak among the faults, from this number on, is one that its pool doesn't allow.
@@ -256,24 +256,6 @@ fn former_holders(
   cells
 }
 
-// A link that refers to a lost slot was probably right until then. `losses` has each one's fault.
-fn check_references(survey: Survey, take losses: Map<Size, Size>, edit faults: Faults) {
-  proved require faults.are_about(survey.structure)
-  proved require every _, number in losses { number < faults.all.size }
-  claim never panics
-  claim faults.keep(old faults.all)
-  claim every fault in faults.all[old faults.all.size..] { fault.kind == :dangling_link }
-
-  structure = survey.structure
-  for slot in survey.census.in_use.order {
-    for link in structure.links[slot] {
-      if link.role != :refers { continue }
-      loss = losses.get(link.to) else continue
-      faults.add(Fault { ..dangling(survey, slot, link), cause: loss })
-    }
-  }
-}
-
 // Returns the slots that are marked free, but that their pool's free lists don't have.
 pub fn unlisted_slots(survey: Survey) -> List<Size> {
   claim never panics
@@ -339,7 +321,7 @@ internal fn check_mismarked(survey: Survey, slots: [Size], edit faults: Faults) 
     }
   }
 
-  check_references(survey, faults.mismarked(), edit faults)
+  report_references_to(survey, faults.mismarked(), edit faults)
 }
 
 // Whether a slot would be a fault, if nothing kept it in use and it weren't free.

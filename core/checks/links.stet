@@ -1,6 +1,7 @@
 // Finds links that lead nowhere.
+import ../dangling { dangling_links }
 import ../faults { Fault, Faults, Kind }
-import ../structure { BrokenAt, BrokenLink, Cell, Link, Pool, Structure }
+import ../structure { BrokenAt, BrokenLink, Cell, Pool, Structure }
 import ../survey { Survey }
 
 internal fn check_targets(survey: Survey, edit faults: Faults) {
@@ -65,27 +66,13 @@ internal fn check_references(
   proved require faults.are_about(survey.structure)
   claim never panics
 
-  structure = survey.structure
-  for slot in survey.census.in_use.order {
-    for link in structure.links[slot] {
-      if link.role != :refers or mismarked.has(link.to) { continue }
-      is_unexplained =
-        survey.is_garbage(link.to) and not severed.has(Cell { slot, field: link.field })
-      if is_unexplained or survey.census.classes[link.to] == :free {
-        faults.add(dangling(survey, slot, link))
-      }
+  for link in dangling_links(survey) {
+    is_at_fault = if survey.is_garbage(link.to) {
+      not severed.has(link.cell)
+    } else {
+      survey.census.classes[link.to] == :free and not mismarked.has(link.to)
     }
+
+    if is_at_fault { faults.add(link.fault(survey)) }
   }
-}
-
-// Returns the fault of a slot's link that refers to one that isn't in use.
-internal fn dangling(survey: Survey, slot: Size, link: Link) -> Fault {
-  proved require survey.structure.has_cell(Cell { slot, field: link.field })
-    and link.to < survey.structure.links.size
-  claim never panics
-  claim result.is_new_in(survey.structure) and result.kind == :dangling_link
-
-  cell = Cell { slot, field: link.field }
-  message = "{survey.structure.place(cell)} refers to {survey.name_and_class(link.to)}"
-  Fault { kind: :dangling_link, slot, message, suspects: [cell] }
 }
