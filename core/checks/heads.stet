@@ -3,11 +3,11 @@
 //
 // An empty head usually looks just as it would if it had never held anything. So it gets no votes,
 // and is added to a finding as a guess, beside whatever the votes chose.
-import ./leaks { free_list_ends, freed_by }
 import ../clusters { clusters }
 import ../faults { Faults }
 import ../structure { Cell, Structure, header_pool, header_slot }
 import ../survey { Survey }
+import ./free_lists { free_list_ends, freed_by }
 
 // What the declared rules would show, if a link or a free list had lost slots.
 pub data Records {

@@ -1,5 +1,4 @@
-// Finds the slots that were lost, from use or from a free list, and looks for the link that lost
-// them.
+// Reports the leaked slots, in clusters, and suspects the links that their own fields point to.
 import ../clusters { clusters }
 import ../dangling { report_references_to }
 import ../faults { Fault, Faults }
@@ -8,7 +7,7 @@ import ../structure { Cell, Link, Structure }
 import ../survey { Survey }
 import ./back_links { Answer, doubtful }
 import ./counts { Count }
-import ./free_lists { FreeLists }
+import ./links { stale_holders }
 import ./lost_lists { LostLists }
 import ./tails { Tail }
 
@@ -89,21 +88,6 @@ spec fn are_forbidden(faults: Faults, from: Size, survey: Survey) -> Bool {
   }
 }
 
-// Returns, for each slot, the cells whose handles would hold it if they weren't stale.
-fn stale_holders(structure: Structure, faults: Faults) -> Map<Size, List<Cell>> {
-  proved require faults.are_about(structure)
-  claim never panics
-  claim every _, cells in result { structure.has_cells(cells) }
-
-  var holders = Map<Size, List<Cell>>()
-  for (cell, slot), _ in faults.stale_handles() {
-    if structure.fields[cell.field].content is :links(:refers, _) { continue }
-    holders.get_or_insert(slot, []).push(cell)
-  }
-
-  holders
-}
-
 // Returns the slots that would be in use but for a wrong free mark, each with that mark's fault.
 fn kept_by_mismarked(structure: Structure, faults: Faults) -> Map<Size, Size> {
   proved require faults.are_about(structure)
@@ -175,10 +159,6 @@ fn trusted_links(survey: Survey, slot: Size, is_from_use: [Bool]) -> List<Link> 
 
 fn held_by(links: [Link]) -> List<Size> {
   links.filter(link => link.role != :refers).map(link => link.to)
-}
-
-pub fn freed_by(links: [Link]) -> List<Size> {
-  links.filter(link => link.role == :frees).map(link => link.to)
 }
 
 fn ring_entries(survey: Survey, rings: [Size]) -> Map<Cell, Cell> {
@@ -254,145 +234,4 @@ fn former_holders(
   }
 
   cells
-}
-
-// Returns the slots that are marked free, but that their pool's free lists don't have.
-pub fn unlisted_slots(survey: Survey) -> List<Size> {
-  claim never panics
-  claim survey.structure.has_slots(result)
-
-  structure = survey.structure
-  survey.slots_where(slot => {
-    survey.census.classes[slot] == :free
-      and not survey.census.free_list.has(slot)
-      and structure.fields.any(field => field.content == :links(:frees, structure.pool_of(slot)))
-  })
-}
-
-// Returns those of them that no free list can have lost. Their pool's free counts are right, and it
-// has no unmarked slot on a free list, which may have taken their place.
-internal fn mismarked_slots(survey: Survey, counts: [Count]) -> List<Size> {
-  proved require every rule in counts { rule.fits(survey.structure) }
-  claim never panics
-  claim survey.structure.has_slots(result)
-
-  structure = survey.structure
-  unlisted = unlisted_slots(survey)
-  if unlisted.is_empty() { return [] }
-
-  lists = FreeLists(survey, counts)
-  unmarked = survey.census.free_list.order.filter(slot => not structure.is_marked_free[slot])
-  doubtful_pools = structure.pools_of(unmarked)
-  unlisted.filter(slot => {
-    pool = structure.pool_of(slot)
-    lists.are_right(pool) and not doubtful_pools.has(pool)
-  })
-}
-
-// Reports the slots whose marks are to blame, and the links that refer to them.
-internal fn check_mismarked(survey: Survey, slots: [Size], edit faults: Faults) {
-  proved require faults.are_about(survey.structure) and survey.structure.has_slots(slots)
-  claim never panics
-
-  if slots.is_empty() { return }
-  structure = survey.structure
-  ends = free_list_ends(survey)
-
-  // A slot that would only be leaked without its mark may have been freed, and not listed or
-  // counted.
-  for cluster in clusters(
-    slots,
-    slot => freed_by(structure.links[slot]).filter(to => would_leak(survey, to)),
-  ) {
-    var cause: Size? = none
-    for slot in cluster {
-      mark = structure.free_mark(slot) else continue
-      if cause is none {
-        guesses = if would_leak(survey, slot) { skippers(cluster, survey, ends, []) } else { [] }
-        cause = faults.add(Fault { ..unlisted_fault(survey, slot), suspects: [mark], guesses })
-      } else {
-        faults.add(Fault {
-          ..unlisted_fault(survey, slot),
-          suspects: [mark],
-          guesses: [mark],
-          cause,
-        })
-      }
-    }
-  }
-
-  report_references_to(survey, faults.mismarked(), edit faults)
-}
-
-// Whether a slot would be a fault, if nothing kept it in use and it weren't free.
-fn would_leak(survey: Survey, slot: Size) -> Bool {
-  require slot < survey.structure.links.size
-  claim never panics
-
-  structure = survey.structure
-  structure.anchors[slot] == :loose
-    and not structure.pools[structure.pool_of(slot)].may_hold_garbage
-}
-
-// Finds the other slots that are marked free, but that their pool's free lists have lost.
-internal fn check_unlisted(survey: Survey, edit faults: Faults) {
-  proved require faults.are_about(survey.structure)
-  claim never panics
-  claim faults.keep(old faults.all)
-
-  structure = survey.structure
-  mismarked = faults.mismarked()
-  lost = unlisted_slots(survey).filter(slot => not mismarked.has(slot))
-  if lost.is_empty() { return }
-  ends = free_list_ends(survey)
-  stale = stale_holders(structure, faults)
-  for cluster in clusters(lost, slot => freed_by(structure.links[slot])) {
-    invariant faults.keep(old faults.all)
-
-    suspects = skippers(cluster, survey, ends, stale.get(cluster[0]) else [])
-    first = faults.add(Fault { ..unlisted_fault(survey, cluster[0]), suspects })
-    for slot in cluster[1..] {
-      faults.add(Fault { ..unlisted_fault(survey, slot), cause: first })
-    }
-  }
-}
-
-// Returns the free links that may have lost a cluster. `stale` has the handles that name it.
-fn skippers(cluster: [Size], survey: Survey, ends: [List<Cell>], stale: [Cell]) -> List<Cell> {
-  proved require cluster.size > 0 and survey.structure.has_slots(cluster)
-  proved require ends.size == survey.structure.pools.size and survey.structure.has_cells(stale)
-  proved require every cells in ends { survey.structure.has_cells(cells) }
-  claim never panics
-  claim survey.structure.has_cells(result)
-
-  structure = survey.structure
-  successors = cluster.flat_map(slot => freed_by(structure.links[slot]))
-  prove structure.has_slots(successors)
-  cells = successors.filter_map(slot => survey.census.free_list.via(slot))
-    + stale.filter(cell => structure.frees(cell))
-  if cells.is_empty() and ends[structure.pool_of(cluster[0])] is [only] { [only] } else { cells }
-}
-
-// Returns the cells at which each pool's free lists stop, and so may have been cut.
-pub fn free_list_ends(survey: Survey) -> List<List<Cell>> {
-  claim never panics
-  claim result.size == survey.structure.pools.size
-  claim every cells in result { survey.structure.has_cells(cells) }
-
-  structure = survey.structure
-  var ends = List<List<Cell>>.filled(structure.pools.size, [])
-  for field, declared in structure.fields {
-    :links(:frees, pool) = declared.content else continue
-    for slot in survey.slots_with(field) {
-      cell = Cell { slot, field }
-      if declared.is_list or structure.is_empty(cell) { ends[pool].push(cell) }
-    }
-  }
-
-  ends
-}
-
-fn unlisted_fault(survey: Survey, slot: Size) -> Fault {
-  message = "{survey.structure.name(slot)} is marked free, but it isn't on a free list"
-  Fault { kind: :not_listed_free, slot, message }
 }

@@ -7,8 +7,6 @@ import ../faults { Fault, Faults }
 import ../structure { Cell, Structure }
 import ../survey { Survey }
 import ./back_links { Answer }
-import ./counts { Count }
-import ./free_lists { free_entries, stored_length }
 
 pub fn needs_trial(survey: Survey) -> Bool {
   claim never panics
@@ -85,27 +83,4 @@ fn fell_from_cut(structure: Structure, answers: [Answer], cuts: Set<Cell>, leak:
   is_named or leak.suspects.any(cell => {
     cuts.has(cell) and not answers.any(answer => answer.forwards.has(cell.field))
   })
-}
-
-// Returns how many of a pool's leaked slots its free lists are short of, if marks or counts say.
-internal fn free_shortfall(survey: Survey, counts: [Count], pool: Size) -> Int? {
-  require pool < survey.structure.pools.size
-  proved require every rule in counts { rule.fits(survey.structure) }
-  claim never panics
-
-  structure = survey.structure
-
-  // A slot that's marked free isn't leaked, even if its list has lost it.
-  if structure.pools[pool].mark_field is not none { return 0 }
-
-  var counted = 0
-  for entry in free_entries(structure, pool) {
-    counted = try counted.checked_add(try stored_length(structure, counts, entry, pool))
-  }
-
-  listed = survey.census.free_list.order.count(slot => {
-    structure.pools[pool].has(slot) and not survey.is_contested(slot)
-  })
-
-  if counted >= listed { counted - listed } else { none }
 }

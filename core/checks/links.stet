@@ -76,3 +76,18 @@ internal fn check_references(
     if is_at_fault { faults.add(link.fault(survey)) }
   }
 }
+
+// Returns, for each slot, the cells whose handles would hold it if they weren't stale.
+internal fn stale_holders(structure: Structure, faults: Faults) -> Map<Size, List<Cell>> {
+  proved require faults.are_about(structure)
+  claim never panics
+  claim every _, cells in result { structure.has_cells(cells) }
+
+  var holders = Map<Size, List<Cell>>()
+  for (cell, slot), _ in faults.stale_handles() {
+    if structure.fields[cell.field].content is :links(:refers, _) { continue }
+    holders.get_or_insert(slot, []).push(cell)
+  }
+
+  holders
+}

@@ -8,6 +8,7 @@ import ./back_links { Agreement, Answer }
 import ./caches { Cache, check_caches }
 import ./counts { Count }
 import ./cuts { report_severed, severed_links }
+import ./free_lists
 import ./free_slots
 import ./heads { Records, suspect_empty_heads }
 import ./leaks
@@ -87,7 +88,7 @@ fn Rules.check_links(self, survey: Survey, severed: Map<Cell, Cell>) -> Faults {
   claim never panics
   claim result.are_about(survey.structure)
 
-  mismarked = leaks.mismarked_slots(survey, @counts)
+  mismarked = free_slots.mismarked_slots(survey, @counts)
   var faults = Faults(survey.structure)
   free_slots.check_contested(survey, edit faults)
   links.check_targets(survey, edit faults)
@@ -101,7 +102,7 @@ fn Rules.check_links(self, survey: Survey, severed: Map<Cell, Cell>) -> Faults {
   ownership.check_exclusive(survey, :frees, @rings, edit faults)
   for field in @rings { ownership.check_ring(survey, field, edit faults) }
   free_slots.check_marks(survey, edit faults)
-  leaks.check_mismarked(survey, mismarked, edit faults)
+  free_slots.check_mismarked(survey, mismarked, edit faults)
   for rule in @answers { back_links.check_answer(survey, rule, edit faults) }
   back_links.check_agreements(survey, @agreements, edit faults)
   for rule in @meetings { paths.check_meeting(survey, rule, edit faults) }
@@ -142,7 +143,7 @@ fn Rules.records(self, survey: Survey) -> Records {
     named: Set.of(@answers.flat_map(rule => rule.forwards)),
     gauged: @gauged(),
     free_shortfalls: List.filled_by(survey.structure.pools.size, pool => {
-      leftovers.free_shortfall(survey, @counts, pool)
+      free_lists.free_shortfall(survey, @counts, pool)
     }),
   }
 }
@@ -170,7 +171,7 @@ fn Rules.check_losses_and_values(self, survey: Survey, is_from_use: [Bool], edit
   claim totals_are_reported(@caches(), survey, faults)
 
   leaks.check_leaks(survey, @answers, @rings, @tails, @counts, is_from_use, edit faults)
-  leaks.check_unlisted(survey, edit faults)
+  free_slots.check_unlisted(survey, edit faults)
 
   accused = Accused(faults, @wrong_anyway(survey, faults))
   @check_records(survey, accused, edit faults)
