@@ -28,10 +28,10 @@ internal fn Blame.new(survey: Survey, faults: Faults) -> Blame {
   claim never panics
   claim result.fits(faults)
 
-  var suspected = faults.accused()
+  var suspected = faults.likeliest_suspects()
 
   // A link that refers to a lost slot isn't accused, but it's just as little use for measuring.
-  for cell, loss in faults.gaps() { _ = suspected.get_or_insert(cell, loss) }
+  for cell, loss in faults.explained_references() { _ = suspected.get_or_insert(cell, loss) }
 
   var open_leaks = Map<Size, Deque<Size>>()
   for _, leak in faults.by_slot(:leaked) {

@@ -268,7 +268,7 @@ pub fn Faults.mismarked(self) -> Map<Size, Size> {
 }
 
 // The same, together with the leaked slots.
-pub fn Faults.lost_from_use(self) -> Map<Size, Size> {
+pub fn Faults.leaked_or_mismarked(self) -> Map<Size, Size> {
   claim never panics
   claim every slot, number in result { slot < @extent.slots and number < @all.size }
 
@@ -295,19 +295,20 @@ pub fn Faults.stale_handles(self) -> Map<(Cell, Size), Size> {
   numbers
 }
 
-// Returns the links that only dangle because their targets were lost, each with that loss's fault.
-pub fn Faults.gaps(self) -> Map<Cell, Size> {
+// Returns the links that only dangle because their targets were lost, each with the fault that it
+// follows from. That's the loss, or in an arena the bad link that made the target garbage.
+pub fn Faults.explained_references(self) -> Map<Cell, Size> {
   claim never panics
   claim every _, number in result { number < @all.size }
 
-  var gaps = Map<Cell, Size>()
+  var causes = Map<Cell, Size>()
   for fault in @all {
-    if fault.kind == :dangling_link and fault.suspects is [cell] and fault.cause is some(loss) {
-      _ = gaps.get_or_insert(cell, loss)
+    if fault.kind == :dangling_link and fault.suspects is [cell] and fault.cause is some(cause) {
+      _ = causes.get_or_insert(cell, cause)
     }
   }
 
-  gaps
+  causes
 }
 
 // Returns, for each fault, the number of the one that starts its chain of known causes.
@@ -324,7 +325,7 @@ pub fn Faults.origins(self) -> List<Size> {
 }
 
 // Returns the cells that are suspected for something other than a loss.
-pub fn Faults.faulty_cells(self) -> Set<Cell> {
+pub fn Faults.suspects_apart_from_losses(self) -> Set<Cell> {
   var cells = Set<Cell>()
   for fault in @all {
     if not fault.is_loss() { cells.extend(fault.suspects) }
@@ -334,7 +335,7 @@ pub fn Faults.faulty_cells(self) -> Set<Cell> {
 }
 
 // Returns each cell that's among some fault's suspects, however few votes it has, with the first.
-pub fn Faults.suspected(self) -> Map<Cell, Size> {
+pub fn Faults.all_suspects(self) -> Map<Cell, Size> {
   claim never panics
   claim every _, number in result { number < @all.size }
 
@@ -358,17 +359,17 @@ pub fn Faults.likeliest(self, fault: Fault) -> List<Cell> {
 }
 
 // Returns each cell that's among some fault's likeliest suspects, with the first such fault. Both
-// sides of a contested slot stay accused, since leftovers in free slots can sway the vote on those.
-pub fn Faults.accused(self) -> Map<Cell, Size> {
+// sides of a contested slot are kept, since leftovers in free slots can sway the vote on those.
+pub fn Faults.likeliest_suspects(self) -> Map<Cell, Size> {
   claim never panics
   claim every cell, number in result { @extent.has(cell) and number < @all.size }
 
-  var accused = Map<Cell, Size>()
+  var likeliest = Map<Cell, Size>()
   for number, fault in @all {
     if fault.cause is not none { continue }
     cells = if fault.kind == :reachable_and_free { fault.suspects } else { @likeliest(fault) }
-    for cell in cells { _ = accused.get_or_insert(cell, number) }
+    for cell in cells { _ = likeliest.get_or_insert(cell, number) }
   }
 
-  accused
+  likeliest
 }

@@ -22,12 +22,12 @@ pub fn group(faults: Faults) -> List<Group> {
     group.cause < faults.all.size and faults.all[group.cause].cause is none
   }
 
-  accused = faults.accused()
+  likeliest = faults.likeliest_suspects()
   contests = faults.by_slot(:reachable_and_free)
   stale = faults.stale_handles()
   var groups = List<Group>(), group_of = List<Size>()
   for number, fault in faults.all {
-    cause = fault.cause else likely_cause(fault, faults, accused, contests, stale)
+    cause = fault.cause else likely_cause(fault, faults, likeliest, contests, stale)
     if cause is some(earlier) and earlier < number {
       group_of.push(group_of[earlier])
       groups[group_of[number]].consequences.push(number)
@@ -44,7 +44,7 @@ pub fn group(faults: Faults) -> List<Group> {
 fn likely_cause(
   fault: Fault,
   faults: Faults,
-  accused: Map<Cell, Size>,
+  likeliest: Map<Cell, Size>,
   contests: Map<Size, Size>,
   stale: Map<(Cell, Size), Size>,
 ) -> Size? {
@@ -59,6 +59,6 @@ fn likely_cause(
 
   // A list may hold several stale handles, of which one names this fault's slot.
   faults.likeliest(fault)
-    .filter_map(cell => stale.get((cell, fault.slot)) else accused.get(cell))
+    .filter_map(cell => stale.get((cell, fault.slot)) else likeliest.get(cell))
     .min()
 }

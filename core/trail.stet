@@ -30,7 +30,7 @@ pub fn Accused.new(faults: Faults, take wrong_anyway: Set<Cell> = Set()) -> Accu
   claim result.fits(faults)
 
   var gaps = Map<Cell, Size>(), cuts = Map<Cell, Size>()
-  for cell, cause in faults.gaps() {
+  for cell, cause in faults.explained_references() {
     if faults.all[cause].is_loss() { gaps[cell] = cause } else { cuts[cell] = cause }
   }
 
@@ -40,7 +40,13 @@ pub fn Accused.new(faults: Faults, take wrong_anyway: Set<Cell> = Set()) -> Accu
     for cell in fault.guesses { cuts[cell] = number }
   }
 
-  Accused { faults: faults.accused(), gaps, cuts, wrong_anyway, known: proof_only(faults.all.size) }
+  Accused {
+    faults: faults.likeliest_suspects(),
+    gaps,
+    cuts,
+    wrong_anyway,
+    known: proof_only(faults.all.size),
+  }
 }
 
 pub spec fn Accused.fits(self, faults: Faults) -> Bool {

@@ -62,10 +62,10 @@ internal fn report_severed(survey: Survey, severed: Map<Cell, Cell>, edit faults
   claim never panics
 
   bad = bad_links(survey, faults)
-  accused = faults.accused()
+  likeliest = faults.likeliest_suspects()
   cuts = Set.of(severed.values())
   for link, number in bad {
-    if accused.has(link) or survey.is_contested(link.slot) { continue }
+    if likeliest.has(link) or survey.is_contested(link.slot) { continue }
     if cuts.has(link) { faults.add_guesses(number, [link]) }
   }
 
@@ -88,7 +88,7 @@ fn bad_links(survey: Survey, faults: Faults) -> Map<Cell, Size> {
       and number < faults.all.size
   }
 
-  var links = faults.accused()
+  var links = faults.likeliest_suspects()
   for number, fault in faults.all {
     if fault.kind == :wrong_back_link and fault.suspects is [link, ..] {
       _ = links.get_or_insert(link, number)
@@ -125,7 +125,7 @@ fn losers(faults: Faults, bad: Map<Cell, Size>, readings: Readings) -> List<Cell
   claim never panics
 
   var shown = List<Cell>(), possible = List<Cell>()
-  for link, number in faults.accused() {
+  for link, number in faults.likeliest_suspects() {
     if not bad.has(link) { continue }
 
     // A free slot, or one that's another's, may stand in for what was lost and keep a record right.

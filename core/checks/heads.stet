@@ -41,7 +41,7 @@ internal fn suspect_empty_heads(survey: Survey, records: Records, edit faults: F
   leaked = survey.leaks()
   if leaked.is_empty() or not has_empty_head(survey) { return }
 
-  faulty = faults.faulty_cells()
+  faulty = faults.suspects_apart_from_losses()
   by_pool = grouped_by_pool(open_leaks(survey, faults, faulty), structure)
   for _, leaks in by_pool {
     suspect_in_pool(survey, records, leaks, leaked, faulty, edit faults)

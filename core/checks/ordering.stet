@@ -33,7 +33,7 @@ internal fn check_order(
   if wrong.is_empty() { return }
   has_room = room_for_keys(survey, rule, pairs.filter(pair => pair.ring_break is none))
   suspected = if wrong.any(pair => pair.ring_break is not none) {
-    faults.suspected()
+    faults.all_suspects()
   } else {
     Map()
   }

@@ -27,7 +27,7 @@ internal fn pair_losses(survey: Survey, edit faults: Faults) {
 
   structure = survey.structure
   has_names = faults.all.any(fault => has_only_names(fault, structure))
-  faulty = if has_names { faults.faulty_cells() } else { Set<Cell>() }
+  faulty = if has_names { faults.suspects_apart_from_losses() } else { Set<Cell>() }
   var taken = Set<Cell>(), unexplained = List<Size>(), named_only = List<Size>()
   for number, fault in faults.all {
     if not fault.is_loss() or fault.is_mismark() or fault.cause is not none { continue }

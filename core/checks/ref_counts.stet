@@ -45,7 +45,7 @@ internal fn check_ref_count(
   claim are_blamed(result, rule.field, faults) and rule.is_mended(survey, result)
 
   structure = survey.structure
-  incoming = incoming_links(survey, rule, accused, faults.lost_from_use())
+  incoming = incoming_links(survey, rule, accused, faults.leaked_or_mismarked())
 
   // A link that was overwritten no longer shows where it led.
   var stray: Size? = none

@@ -202,11 +202,11 @@ fn Rules.wrong_anyway(self, survey: Survey, faults: Faults) -> Set<Cell> {
   claim never panics
 
   gauged = @gauged()
-  is_needed =
-    faults.gaps().any((cell, cause) => gauged.has(cell.field) and faults.all[cause].is_loss())
+  is_needed = faults.explained_references()
+    .any((cell, cause) => gauged.has(cell.field) and faults.all[cause].is_loss())
   if not is_needed { return Set() }
 
-  @wrong_records(survey.with_in_use(faults.lost_from_use().keys()))
+  @wrong_records(survey.with_in_use(faults.leaked_or_mismarked().keys()))
 }
 
 // Returns the records that are wrong, other than those that only follow from another.
