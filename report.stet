@@ -109,7 +109,7 @@ fn finding_for(group: Group, found: Faults, survey: Survey) -> Finding {
     suspects: suspect_cells.map(cell => structure.place(cell)),
     focus,
     suspect_cells,
-    broken_link: cause.broken_link,
+    broken_link: cause.broken_link(),
   }
 }
 

@@ -32,7 +32,7 @@ internal fn Dangling.fault(self, survey: Survey) -> Fault {
   claim result.is_new_in(survey.structure) and result.kind == :dangling_link
 
   message = "{survey.structure.place(@cell)} refers to {survey.name_and_class(@to)}"
-  Fault { kind: :dangling_link, slot: @cell.slot, message, suspects: [@cell] }
+  Fault { kind: :dangling_link, slot: @cell.slot, message, subject: @cell, suspects: [@cell] }
 }
 
 // A link that refers to a lost slot was probably right until then. `losses` has each one's fault.

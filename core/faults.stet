@@ -40,9 +40,13 @@ pub data Fault {
   kind: Kind,
   slot: Size,
   message: Text,
+  // The link or the value that was found wrong, whatever is then blamed for it. A check only has to
+  // give this if a later step asks for it.
+  subject: Cell? = none,
+  broken_position: Size? = none,  // Which of the subject's broken links it's about, if any.
   other_slot: Size? = none,       // One that the message names, and that a drawing should show.
-  broken_link: BrokenAt? = none,  // The same for a link that leads nowhere.
-  // If it's about a wrong total, count or ref count, that's in this field of the slot.
+  is_mismark: Bool = false,       // The slot isn't on its free list, and its own mark is to blame.
+  // For claims. If it's about a wrong total, count or ref count, that's in this field of the slot.
   field: ProofOnly<Size?> = proof_only(none),
   // Each of these cells would explain the fault, if it were the damaged one.
   suspects: List<Cell> = [],
@@ -57,9 +61,8 @@ pub data Fault {
 
 pub fn Fault.is_loss(self) -> Bool { @kind is :leaked | :not_listed_free }
 
-// Whether it's about a slot that isn't on its free list, and blames that slot's own mark.
-pub fn Fault.is_mismark(self) -> Bool {
-  @kind == :not_listed_free and @suspects is [cell] and cell.slot == @slot
+pub fn Fault.broken_link(self) -> BrokenAt? {
+  BrokenAt { cell: try @subject, position: try @broken_position }
 }
 
 spec fn Fault.votes_for(self, cell: Cell) -> Bool { @cause is none and @suspects.has(cell) }
@@ -76,6 +79,7 @@ pub spec fn Extent.has_all(self, cells: [Cell]) -> Bool {
 pub spec fn Extent.has_fault(self, fault: Fault) -> Bool {
   fault.slot < @slots
     and (fault.other_slot else fault.slot) < @slots
+    and (if fault.subject is some(cell) { @has(cell) })
     and @has_all(fault.suspects)
     and @has_all(fault.loose_ends)
     and @has_all(fault.guesses)
@@ -92,11 +96,15 @@ pub type Faults {
   votes: Map<Cell, Int> = Map(),
   // Suspect links that seem to have lost no slots, since a tail or a length beyond them is right.
   pub readonly vouched: Set<Cell> = Set(),
+  // Links that were outvoted, but are known to have lost garbage, each with its fault.
+  pub readonly lost_garbage: Map<Cell, Size> = Map(),
   pub readonly extent: ProofOnly<Extent>,
 }
   claim every number, fault in @all {
     if fault.cause is some(cause) { cause < number }
   }
+
+  claim every _, number in @lost_garbage { number < @all.size }
 
   // A fault only names slots and fields that exist.
   claim every fault in @all { @extent.has_fault(fault) }
@@ -180,6 +188,17 @@ internal fn Faults.add_guesses(edit self, number: Size, cells: [Cell]) {
   @all[number].guesses.extend(cells)
 }
 
+// Records that a fault's link has lost garbage, and suspects it however the votes fall.
+internal fn Faults.blame_for_garbage(edit self, number: Size, link: Cell) {
+  require number < @all.size
+  claim never panics
+  claim @all.size == old @all.size
+  proved require @extent.has(link)
+
+  @add_guesses(number, [link])
+  @lost_garbage[link] = number
+}
+
 // Gives a cause to a fault that had none. Its suspects lose its vote, and become guesses.
 pub fn Faults.put_under(edit self, number: Size, cause: Size) {
   require cause < number < @all.size
@@ -261,7 +280,7 @@ pub fn Faults.mismarked(self) -> Map<Size, Size> {
 
   var numbers = Map<Size, Size>()
   for number, fault in @all {
-    if fault.is_mismark() { numbers[fault.slot] = number }
+    if fault.is_mismark { numbers[fault.slot] = number }
   }
 
   numbers
@@ -287,7 +306,9 @@ pub fn Faults.stale_handles(self) -> Map<(Cell, Size), Size> {
 
   var numbers = Map<(Cell, Size), Size>()
   for number, fault in @all {
-    if fault.kind == :stale_handle and fault.suspects is [cell] and fault.other_slot is some(slot) {
+    if fault.kind == :stale_handle
+        and fault.subject is some(cell)
+        and fault.other_slot is some(slot) {
       _ = numbers.get_or_insert((cell, slot), number)
     }
   }
@@ -303,7 +324,7 @@ pub fn Faults.explained_references(self) -> Map<Cell, Size> {
 
   var causes = Map<Cell, Size>()
   for fault in @all {
-    if fault.kind == :dangling_link and fault.suspects is [cell] and fault.cause is some(cause) {
+    if fault.kind == :dangling_link and fault.subject is some(cell) and fault.cause is some(cause) {
       _ = causes.get_or_insert(cell, cause)
     }
   }

@@ -34,11 +34,7 @@ pub fn Accused.new(faults: Faults, take wrong_anyway: Set<Cell> = Set()) -> Accu
     if faults.all[cause].is_loss() { gaps[cell] = cause } else { cuts[cell] = cause }
   }
 
-  // A fault in a link only has a guess if that has lost garbage.
-  for number, fault in faults.all {
-    if fault.is_loss() { continue }
-    for cell in fault.guesses { cuts[cell] = number }
-  }
+  for cell, number in faults.lost_garbage { cuts[cell] = number }
 
   Accused {
     faults: faults.likeliest_suspects(),
@@ -94,7 +90,7 @@ internal fn Accused.report(
   claim faults.all[result].kind == fault.kind and faults.all[result].slot == fault.slot
   claim faults.all[result].field == fault.field
 
-  is_own_fault = trail is :gap(_) and fault.suspects is [value, ..] and @wrong_anyway.has(value)
+  is_own_fault = trail is :gap(_) and fault.subject is some(value) and @wrong_anyway.has(value)
   faults.add(if is_own_fault { fault } else { trail.explain(fault) })
 }
 

@@ -45,7 +45,7 @@ internal fn check_answer(survey: Survey, rule: Answer, edit faults: Faults) {
       suspects = [cell] + if backs.size == 1 { backs } else { doubtful(backs, structure, faults) }
       answers = backs.map(back => structure.contents(back)).join(" and ")
       message = "{structure.place(cell)} leads to {structure.name(link.to)}, but {answers}"
-      faults.add(Fault { kind: :wrong_back_link, slot, message, suspects })
+      faults.add(Fault { kind: :wrong_back_link, slot, message, subject: cell, suspects })
     }
   }
 }
@@ -102,5 +102,6 @@ fn disagreement(structure: Structure, back: Size, step: Cell, target: Size) -> F
 
   difference = "{structure.contents(here)} and {structure.contents(there)}"
   message = "{structure.place(step)} leads to {structure.name(target)}, but {difference}"
-  Fault { kind: :wrong_back_link, slot: step.slot, message, suspects: [there, here, step] }
+  suspects: List<Cell> = [there, here, step]
+  Fault { kind: :wrong_back_link, slot: step.slot, message, subject: there, suspects }
 }

@@ -155,6 +155,7 @@ fn own_fault(
     kind: :wrong_count,
     slot,
     message,
+    subject: cell,
     field: proof_only(rule.field),
     suspects: [cell],
   }

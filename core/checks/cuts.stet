@@ -66,7 +66,7 @@ internal fn report_severed(survey: Survey, severed: Map<Cell, Cell>, edit faults
   cuts = Set.of(severed.values())
   for link, number in bad {
     if likeliest.has(link) or survey.is_contested(link.slot) { continue }
-    if cuts.has(link) { faults.add_guesses(number, [link]) }
+    if cuts.has(link) { faults.blame_for_garbage(number, link) }
   }
 
   for link in dangling_links(survey) {
@@ -90,7 +90,7 @@ fn bad_links(survey: Survey, faults: Faults) -> Map<Cell, Size> {
 
   var links = faults.likeliest_suspects()
   for number, fault in faults.all {
-    if fault.kind == :wrong_back_link and fault.suspects is [link, ..] {
+    if fault.kind == :wrong_back_link and fault.subject is some(link) {
       _ = links.get_or_insert(link, number)
     }
   }
@@ -147,7 +147,7 @@ fn references_to_garbage(survey: Survey, faults: Faults) -> List<Cell> {
 
   var seen = Set<Cell>(), cells = List<Cell>()
   for fault in faults.all {
-    if fault.kind == :dangling_link and fault.suspects is [cell] and seen.add(cell) {
+    if fault.kind == :dangling_link and fault.subject is some(cell) and seen.add(cell) {
       if survey.structure.links_in(cell).any(link => survey.is_garbage(link.to)) {
         cells.push(cell)
       }

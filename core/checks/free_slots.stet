@@ -133,16 +133,12 @@ internal fn check_mismarked(survey: Survey, slots: [Size], edit faults: Faults) 
     var cause: Size? = none
     for slot in cluster {
       mark = structure.free_mark(slot) else continue
+      fault = Fault { ..unlisted_fault(survey, slot), is_mismark: true, suspects: [mark] }
       if cause is none {
         guesses = if would_leak(survey, slot) { skippers(cluster, survey, ends, []) } else { [] }
-        cause = faults.add(Fault { ..unlisted_fault(survey, slot), suspects: [mark], guesses })
+        cause = faults.add(Fault { ..fault, guesses })
       } else {
-        faults.add(Fault {
-          ..unlisted_fault(survey, slot),
-          suspects: [mark],
-          guesses: [mark],
-          cause,
-        })
+        faults.add(Fault { ..fault, guesses: [mark], cause })
       }
     }
   }

@@ -1,7 +1,7 @@
 // Finds links that lead nowhere.
 import ../dangling { dangling_links }
 import ../faults { Fault, Faults, Kind }
-import ../structure { BrokenAt, BrokenLink, Cell, Pool, Structure }
+import ../structure { BrokenLink, Cell, Pool, Structure }
 import ../survey { Survey }
 
 internal fn check_targets(survey: Survey, edit faults: Faults) {
@@ -20,8 +20,9 @@ internal fn check_targets(survey: Survey, edit faults: Faults) {
         kind,
         slot: cell.slot,
         message: "{place} {problem}",
+        subject: cell,
+        broken_position: position,
         other_slot: if broken.link is :stale(stale) { stale.slot } else { none },
-        broken_link: BrokenAt { cell, position },
         suspects: [cell],
       })
     }

@@ -1,7 +1,7 @@
 // Checks the order of keys. sorted_lists.stet and search_trees.stet choose the pairs to compare,
 // and this decides which keys to suspect.
 import ../faults { Fault, Faults }
-import ../structure { Cell }
+import ../structure { Cell, Structure }
 import ../survey { Survey }
 import ../trail { Accused }
 import ./orders { Ordering, Pair }
@@ -39,24 +39,33 @@ internal fn check_order(
   }
 
   for pair in wrong {
-    earlier = Cell { slot: pair.earlier, field: rule.key }
-    later = Cell { slot: pair.later, field: rule.key }
-    found = "{structure.place(earlier)} is {structure.value(earlier)}"
-    bound = "{rule.order.wording} {structure.place(later)}, which is {structure.value(later)}"
-    mendable = [earlier, later].filter(cell => has_room[cell.slot])
-    fault = Fault {
-      kind: :out_of_order,
-      slot: pair.earlier,
-      other_slot: pair.later,
-      message: "{found}, but has to be {bound}",
-      suspects: if mendable.is_empty() { [earlier, later] } else { mendable },
-    }
-
+    fault = disorder(structure, rule, pair, has_room)
     if pair.ring_break is some(link) and suspected.get(link) is some(cause) {
       faults.add(Fault { ..fault, suspects: [], cause })
     } else {
       accused.report(fault, pair.trail, edit faults)
     }
+  }
+}
+
+fn disorder(structure: Structure, rule: Ordering, pair: Pair, has_room: [Bool]) -> Fault {
+  proved require structure.has_numbers(rule.key) and pair.has_keys(structure, rule.key)
+  proved require has_room.size == structure.links.size
+  claim never panics
+  claim result.is_new_in(structure)
+
+  earlier = Cell { slot: pair.earlier, field: rule.key }
+  later = Cell { slot: pair.later, field: rule.key }
+  found = "{structure.place(earlier)} is {structure.value(earlier)}"
+  bound = "{rule.order.wording} {structure.place(later)}, which is {structure.value(later)}"
+  mendable = [earlier, later].filter(cell => has_room[cell.slot])
+  Fault {
+    kind: :out_of_order,
+    slot: pair.earlier,
+    other_slot: pair.later,
+    message: "{found}, but has to be {bound}",
+    subject: mendable.first() else earlier,
+    suspects: if mendable.is_empty() { [earlier, later] } else { mendable },
   }
 }
 

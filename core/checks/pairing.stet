@@ -30,7 +30,7 @@ internal fn pair_losses(survey: Survey, edit faults: Faults) {
   faulty = if has_names { faults.suspects_apart_from_losses() } else { Set<Cell>() }
   var taken = Set<Cell>(), unexplained = List<Size>(), named_only = List<Size>()
   for number, fault in faults.all {
-    if not fault.is_loss() or fault.is_mismark() or fault.cause is not none { continue }
+    if not fault.is_loss() or fault.is_mismark or fault.cause is not none { continue }
     if has_only_names(fault, structure) and not fault.suspects.any(cell => faulty.has(cell)) {
       named_only.push(number)
       continue

@@ -79,6 +79,7 @@ internal fn check_ref_count(
       kind: :wrong_ref_count,
       slot,
       message,
+      subject: cell,
       field: proof_only(rule.field),
       suspects: [cell],
     }

@@ -216,5 +216,5 @@ internal fn Rules.wrong_records(self, survey: Survey) -> Set<Cell> {
 
   var trial = Faults(survey.structure)
   @check_records(survey, Accused(trial), edit trial)
-  Set.of(trial.all.filter_map(fault => fault.suspects.first()))
+  Set.of(trial.all.filter_map(fault => if fault.cause is none { fault.subject } else { none }))
 }

@@ -56,7 +56,7 @@ internal fn check_tail(
     }
 
     message = "{structure.contents(cell)}, but the {shape} from {structure.place(entry)} {ending}"
-    var fault = Fault { kind: :wrong_tail, slot, message, suspects: [cell] }
+    var fault = Fault { kind: :wrong_tail, slot, message, subject: cell, suspects: [cell] }
     if tail is some(lost) and survey.census.classes[lost] == :leaked and not is_endless {
       fault.loose_ends = [
         if end is some(last) { Cell { slot: last, field: rule.next } } else { entry },

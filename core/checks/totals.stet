@@ -303,7 +303,14 @@ fn check_slot(
   value = expected else stored
   progress.true_totals[slot - progress.first_slot] = value
   message = "{structure.place(cell)} is {stored}, but {correction(expected)}"
-  var fault = Fault { kind: :wrong_total, slot, message, field: proof_only(rule.field) }
+  var fault = Fault {
+    kind: :wrong_total,
+    slot,
+    message,
+    subject: cell,
+    field: proof_only(rule.field),
+  }
+
   number = if verdict is :inherited(position) {
     child = children[position]
     fault.message.add(worked_out_from(Cell { slot: child, field: rule.field }, structure))
