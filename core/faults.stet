@@ -161,6 +161,16 @@ internal fn Faults.add(edit self, take fault: Fault) -> ignorable Size {
   @all.size - 1
 }
 
+// Adds a fault under its cause, if it has one, in which case it needs no suspects.
+internal fn Faults.add_under(edit self, take fault: Fault, cause: Size?) -> ignorable Size {
+  proved require @extent.has_fault(fault) and fault.cause is none and (cause else -1) < @all.size
+  claim never panics
+  claim @keep(old @all) and result == old @all.size and @all.size == result + 1
+  claim @all[result].kind == fault.kind and @all[result].slot == fault.slot
+
+  @add(if cause is none { fault } else { Fault { ..fault, suspects: [], cause } })
+}
+
 // Gives more suspects to a fault that has no known cause.
 internal fn Faults.add_suspects(edit self, number: Size, cells: [Cell]) {
   require number < @all.size

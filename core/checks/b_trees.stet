@@ -1,6 +1,6 @@
 // Checks a B-tree: how much each slot holds, and how deep its leaves are. separators.stet checks
 // the order of its keys.
-import ../blame { Blame, earliest, is_among, report }
+import ../blame { Blame, earliest, is_among }
 import ../edges { Edges }
 import ../faults { Fault, Faults, Kind }
 import ../structure { Cell, Structure }
@@ -99,7 +99,7 @@ fn check_key_count(
   // A slot that only its parent keeps in use was never a root.
   may_be_root = is_short and survey.census.in_use.via(slot)?.field != rule.children
   cause = if may_be_root and standing is :doubtful(fault) { fault } else { none }
-  report(Fault { kind, slot, message, suspects: [cell] }, cause, edit faults)
+  faults.add_under(Fault { kind, slot, message, suspects: [cell] }, cause)
 }
 
 fn check_child_count(
@@ -130,7 +130,7 @@ fn check_child_count(
   message =
     "{found}, but with {key_count.with_noun("key", "keys")} it needs {key_count + 1} or none"
   fault = Fault { kind: :wrong_child_count, slot, message, suspects: [keys, children] }
-  report(fault, blame.of(children) else lost, edit faults)
+  faults.add_under(fault, blame.of(children) else lost)
 }
 
 // The leaves under a slot, which are all equally deep.
@@ -190,7 +190,7 @@ fn check_depths(
       // A leaf that's too near may have had its list emptied.
       lost = if near.depth == 1 { structure.keys_in(rule.keys_of(near.child)).size + 1 } else { 0 }
       cause = suspect else blame.take_leaks(survey, rule.children_of(near.child), lost, edit faults)
-      report(uneven(structure, cell, near, far), cause, edit faults)
+      faults.add_under(uneven(structure, cell, near, far), cause)
     } else {
       leaves[slot] = Leaves {
         depth: if structure.is_empty(cell) { 0 } else { deep?.depth },

@@ -1,11 +1,11 @@
 // Checks the numbers that slots cache. One may be worked out from another, as when a header adds up
 // the lengths of its lists, so each is checked after the one that it comes from.
+import ../blame { Blame }
 import ../corrections { Corrections, are_among, are_blamed }
 import ../edges { Edges, divides_up }
 import ../faults { Faults }
 import ../structure { Structure }
 import ../survey { Survey }
-import ../trail { Accused }
 import ./counts { Count, check_count }
 import ./ref_counts { RefCount, check_ref_count }
 import ./totals { Total, Truth, check_total }
@@ -47,8 +47,8 @@ fn Cache.source(self, caches: [Cache]) -> Size? {
   caches.find_where(other => other.field() == @amount())
 }
 
-internal fn check_caches(survey: Survey, caches: [Cache], accused: Accused, edit faults: Faults) {
-  proved require faults.are_about(survey.structure) and accused.fits(faults)
+internal fn check_caches(survey: Survey, caches: [Cache], blame: Blame, edit faults: Faults) {
+  proved require faults.are_about(survey.structure) and blame.fits(faults)
   proved require every cache in caches { cache.fits(survey.structure) }
   claim never panics
   claim faults.keep(old faults.all)
@@ -78,9 +78,9 @@ internal fn check_caches(survey: Survey, caches: [Cache], accused: Accused, edit
     }
 
     found[at] = match caches[at] {
-      :total(rule) => check_total(survey, rule, amounts, accused, edit faults)
-      :count(rule) => check_count(survey, rule, amounts, accused, edit faults)
-      :ref_count(rule) => check_ref_count(survey, rule, accused, edit faults)
+      :total(rule) => check_total(survey, rule, amounts, blame, edit faults)
+      :count(rule) => check_count(survey, rule, amounts, blame, edit faults)
+      :ref_count(rule) => check_ref_count(survey, rule, blame, edit faults)
     }
   }
 }

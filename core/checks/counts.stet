@@ -1,11 +1,11 @@
 // Checks the length or the sum that the holder of a list, a ring or a tree keeps.
+import ../blame { Blame }
 import ../corrections { Correction, Corrections, are_among, are_blamed, worked_out_from }
 import ../descent { children_first }
 import ../faults { Extent, Fault, Faults }
 import ../structure { Cell, Structure, header_pool, header_slot }
 import ../sums { Sum }
 import ../survey { Survey }
-import ../trail { Accused }
 import ./summaries { Part, Route, Summaries, Summary, members_pool }
 import ./totals { correction }
 
@@ -31,10 +31,10 @@ pub fn Count.fits(self, structure: Structure) -> Bool {
 // What the holders of a count lead to.
 type Tally = each_way(Summaries) | each_once(Summary)
 
-spec fn Tally.fits(self, size: Int, accused: Accused) -> Bool {
+spec fn Tally.fits(self, size: Int, blame: Blame) -> Bool {
   match self {
-    :each_way(summaries) => summaries.fit(size, accused)
-    :each_once(summary) => summary.fits(size, accused)
+    :each_way(summaries) => summaries.fit(size, blame)
+    :each_once(summary) => summary.fits(size, blame)
   }
 }
 
@@ -45,31 +45,31 @@ spec fn Tally.has_no_last(self) -> Bool {
   }
 }
 
-fn Count.tally(self, survey: Survey, along: [Size], parts: [Part]?, accused: Accused) -> Tally {
+fn Count.tally(self, survey: Survey, along: [Size], parts: [Part]?, blame: Blame) -> Tally {
   proved require survey.structure.has_links(@entry)
     and along.all(field => survey.structure.has_links(field))
   proved require if parts is some(all) { all.size == members_pool(survey.structure, @entry).size }
   claim never panics
-  claim result.fits(survey.structure.links.size, accused)
+  claim result.fits(survey.structure.links.size, blame)
   claim along.size == 1 or result.has_no_last()
 
   route = Route(survey, @entry, along, parts)
   if @each_once {
-    :each_once(route.summarize_once(survey, Cell { slot: header_slot, field: @entry }, accused))
+    :each_once(route.summarize_once(survey, Cell { slot: header_slot, field: @entry }, blame))
   } else {
-    :each_way(route.summarize_all(accused))
+    :each_way(route.summarize_all(blame))
   }
 }
 
-fn Tally.from_entry(self, survey: Survey, entry: Cell, accused: Accused) -> Summary {
+fn Tally.from_entry(self, survey: Survey, entry: Cell, blame: Blame) -> Summary {
   proved require entry.slot < survey.structure.links.size
-    and @fits(survey.structure.links.size, accused)
+    and @fits(survey.structure.links.size, blame)
   claim never panics
-  claim result.fits(survey.structure.links.size, accused)
+  claim result.fits(survey.structure.links.size, blame)
   claim result.last is none or not @has_no_last()
 
   match self {
-    :each_way(summaries) => summaries.from_entry(survey, entry, accused)
+    :each_way(summaries) => summaries.from_entry(survey, entry, blame)
     :each_once(summary) => summary
   }
 }
@@ -79,18 +79,18 @@ internal fn check_count(
   survey: Survey,
   rule: Count,
   amounts: Corrections,
-  accused: Accused,
+  blame: Blame,
   edit faults: Faults,
 ) -> Corrections {
-  proved require faults.are_about(survey.structure) and accused.fits(faults)
+  proved require faults.are_about(survey.structure) and blame.fits(faults)
   proved require rule.fits(survey.structure) and are_among(amounts, faults)
   claim never panics
   claim faults.keep(old faults.all) and are_among(result, faults)
   claim are_blamed(result, rule.field, faults)
 
   structure = survey.structure
-  wrong = wrong_counts(survey, rule, amounts, accused, edit faults)
-  sources = sources_of(wrong, survey, rule, amounts, accused)
+  wrong = wrong_counts(survey, rule, amounts, blame, edit faults)
+  sources = sources_of(wrong, survey, rule, amounts, blame)
   pool = members_pool(structure, rule.entry)
   first_loss = faults.all.find_where(fault => fault.is_loss() and pool.has(fault.slot))
   var corrections = Corrections()
@@ -112,7 +112,7 @@ internal fn check_count(
         cause: cause.fault,
       })
     } else {
-      accused.report(own_fault(structure, rule, slot, found, first_loss), found.trail, edit faults)
+      blame.report(own_fault(structure, rule, slot, found, first_loss), found.trail, edit faults)
     }
 
     value = found.sum?.to_i128() else structure.number(Cell { slot, field: rule.field })
@@ -189,7 +189,7 @@ fn wrong_counts(
   survey: Survey,
   rule: Count,
   amounts: Corrections,
-  accused: Accused,
+  blame: Blame,
   edit faults: Faults,
 ) -> Map<Size, Summary> {
   proved require rule.fits(survey.structure)
@@ -197,20 +197,20 @@ fn wrong_counts(
   claim identical(faults.all, old faults.all)
   claim every slot, found in result {
     survey.structure.has_field(slot, rule.field)
-      and found.fits(survey.structure.links.size, accused)
+      and found.fits(survey.structure.links.size, blame)
       and (rule.along.size == 1 or found.last is none)
   }
 
   structure = survey.structure
   tally = if rule.amount is some(field) {
-    rule.tally(survey, rule.along, true_parts(structure, field, amounts), accused)
+    rule.tally(survey, rule.along, true_parts(structure, field, amounts), blame)
   } else {
-    rule.tally(survey, rule.along, none, accused)
+    rule.tally(survey, rule.along, none, blame)
   }
 
   var wrong = Map<Size, Summary>()
   for slot in survey.slots_with(rule.field) {
-    found = tally.from_entry(survey, Cell { slot, field: rule.entry }, accused)
+    found = tally.from_entry(survey, Cell { slot, field: rule.entry }, blame)
     if found.sum?.to_i128() != structure.number(Cell { slot, field: rule.field }) {
       wrong[slot] = found
     } else if rule.amount is none and found.trail is :one(link, _) {
@@ -228,7 +228,7 @@ fn sources_of(
   survey: Survey,
   rule: Count,
   amounts: Corrections,
-  accused: Accused,
+  blame: Blame,
 ) -> Map<Size, Cell> {
   proved require rule.fits(survey.structure)
   proved require every slot, _ in wrong { survey.structure.has_field(slot, rule.field) }
@@ -241,9 +241,9 @@ fn sources_of(
   structure = survey.structure
   steps = rule.along.filter(field => field != rule.entry)
   parts = cached_parts(structure, rule, amounts, wrong)
-  cached = rule.tally(survey, steps, parts, accused)
+  cached = rule.tally(survey, steps, parts, blame)
   for slot, _ in wrong {
-    found = cached.from_entry(survey, Cell { slot, field: rule.entry }, accused)
+    found = cached.from_entry(survey, Cell { slot, field: rule.entry }, blame)
     if found.sum?.to_i128() != structure.number(Cell { slot, field: rule.field }) { continue }
     source = found.source else continue
     field = if rule.amount is some(amount) and amounts.has(source) { amount } else { rule.field }

@@ -1,6 +1,6 @@
 // Checks that a tree is balanced by height, as an AVL tree is. It goes by the links alone, and
 // reads no cached height.
-import ../blame { Blame, earliest, is_among, report }
+import ../blame { Blame, earliest, is_among }
 import ../edges { is_above }
 import ../faults { Fault, Faults }
 import ../structure { Cell, Structure }
@@ -146,7 +146,7 @@ fn check_slot(
       link = blame.take_leaks(survey, short.link, 1, edit faults)
     }
 
-    imbalance = report(fault, link else tall.damage.imbalance, edit faults)
+    imbalance = faults.add_under(fault, link else tall.damage.imbalance)
   }
 
   if rule.factor is some(field) and structure.number(Cell { slot, field }) != lean {
@@ -159,7 +159,7 @@ fn check_slot(
       link = blame.take_leaks(survey, missing, 1, edit faults)
     }
 
-    factor = report(fault, link else source, edit faults)
+    factor = faults.add_under(fault, link else source)
   }
 
   Damage {

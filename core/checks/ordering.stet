@@ -1,9 +1,9 @@
 // Checks the order of keys. sorted_lists.stet and search_trees.stet choose the pairs to compare,
 // and this decides which keys to suspect.
+import ../blame { Blame }
 import ../faults { Fault, Faults }
 import ../structure { Cell, Structure }
 import ../survey { Survey }
-import ../trail { Accused }
 import ./orders { Ordering, Pair }
 import ./search_trees { neighbors_in_tree }
 import ./sorted_lists { linked_pairs }
@@ -12,10 +12,10 @@ internal fn check_order(
   survey: Survey,
   rule: Ordering,
   rings: [Size],
-  accused: Accused,
+  blame: Blame,
   edit faults: Faults,
 ) {
-  proved require faults.are_about(survey.structure) and accused.fits(faults)
+  proved require faults.are_about(survey.structure) and blame.fits(faults)
   proved require rule.fits(survey.structure)
   proved require every field in rings { survey.structure.has_links(field) }
   claim never panics
@@ -23,13 +23,13 @@ internal fn check_order(
 
   structure = survey.structure
   pairs = match rule.shape {
-    :along(fields) => linked_pairs(survey, rule, fields, rings, accused)
-    :search_tree(left, right) => neighbors_in_tree(survey, rule, left, right, accused)
+    :along(fields) => linked_pairs(survey, rule, fields, rings, blame)
+    :search_tree(left, right) => neighbors_in_tree(survey, rule, left, right, blame)
   }
 
-  prove every pair in pairs { pair.fits(structure, rule.key, accused) }
+  prove every pair in pairs { pair.fits(structure, rule.key, blame) }
   wrong = pairs.filter(pair => not rule.allows(survey, pair.earlier, pair.later))
-  prove every pair in wrong { pair.fits(structure, rule.key, accused) }
+  prove every pair in wrong { pair.fits(structure, rule.key, blame) }
   if wrong.is_empty() { return }
   has_room = room_for_keys(survey, rule, pairs.filter(pair => pair.ring_break is none))
   suspected = if wrong.any(pair => pair.ring_break is not none) {
@@ -41,9 +41,9 @@ internal fn check_order(
   for pair in wrong {
     fault = disorder(structure, rule, pair, has_room)
     if pair.ring_break is some(link) and suspected.get(link) is some(cause) {
-      faults.add(Fault { ..fault, suspects: [], cause })
+      faults.add_under(fault, cause)
     } else {
-      accused.report(fault, pair.trail, edit faults)
+      blame.report(fault, pair.trail, edit faults)
     }
   }
 }

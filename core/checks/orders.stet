@@ -1,7 +1,8 @@
 // The rules of order, and the pairs of keys that they compare.
+import ../blame { Blame }
 import ../structure { Cell, Structure }
 import ../survey { Survey }
-import ../trail { Accused, Trail }
+import ../trail { Trail }
 
 pub table Order  | wording: Str {
   increasing     | "less than"
@@ -60,6 +61,6 @@ pub spec fn Pair.has_keys(self, structure: Structure, key: Size) -> Bool {
   structure.has_field(@earlier, key) and structure.has_field(@later, key)
 }
 
-pub spec fn Pair.fits(self, structure: Structure, key: Size, accused: Accused) -> Bool {
-  @has_keys(structure, key) and accused.cover(@trail)
+pub spec fn Pair.fits(self, structure: Structure, key: Size, blame: Blame) -> Bool {
+  @has_keys(structure, key) and blame.covers(@trail)
 }

@@ -2,7 +2,7 @@
 //
 // A changed color can only upset its own slot, its parent and its children. Each of those faults
 // suspects it, so they make one finding.
-import ../blame { Blame, earliest, is_among, report }
+import ../blame { Blame, earliest, is_among }
 import ../faults { Fault, Faults }
 import ../structure { Cell, Structure }
 import ../survey { Survey }
@@ -62,7 +62,7 @@ internal fn check_red_black(
     } else {
       short = Cell { slot, field: if left.blacks < right.blacks { rule.left } else { rule.right } }
       cause = suspect else blame.take_leaks(survey, short, 1, edit faults)
-      report(uneven(survey, rule, slot, left.blacks, right.blacks), cause, edit faults)
+      faults.add_under(uneven(survey, rule, slot, left.blacks, right.blacks), cause)
     }
   }
 }
@@ -83,7 +83,7 @@ fn report_root(survey: Survey, rule: RedBlack, slot: Size, blame: Blame, edit fa
   message = "{survey.structure.name(slot)} is red, but a root has to be black"
   fault = Fault { kind: :red_root, slot, message, suspects: [rule.color_of(slot)] }
   cause = if survey.census.in_use.via(slot) is some(holder) { blame.of(holder) } else { none }
-  report(fault, cause, edit faults)
+  faults.add_under(fault, cause)
 }
 
 // The link is a red slot's.
@@ -106,7 +106,7 @@ fn check_child(survey: Survey, rule: RedBlack, link: Cell, blame: Blame, edit fa
     suspects: [rule.color_of(link.slot), rule.color_of(child)],
   }
 
-  report(fault, blame.of(link), edit faults)
+  faults.add_under(fault, blame.of(link))
 }
 
 // A color that's further down than a child's can't even the sides without upsetting its own parent.

@@ -1,9 +1,10 @@
 // Checks that a slot knows how many links lead to it.
+import ../blame { Blame }
 import ../corrections { Correction, Corrections, are_among, are_blamed, corrected }
 import ../faults { Fault, Faults }
 import ../structure { Cell, Structure }
 import ../survey { Survey }
-import ../trail { Accused, Trail }
+import ../trail { Trail }
 
 // Only the links of slots that are in use count.
 pub data RefCount { field: Size, links: List<Size> }
@@ -35,22 +36,22 @@ data Incoming {
 internal fn check_ref_count(
   survey: Survey,
   rule: RefCount,
-  accused: Accused,
+  blame: Blame,
   edit faults: Faults,
 ) -> Corrections {
-  proved require faults.are_about(survey.structure) and accused.fits(faults)
+  proved require faults.are_about(survey.structure) and blame.fits(faults)
   proved require rule.fits(survey.structure)
   claim never panics
   claim faults.keep(old faults.all) and are_among(result, faults)
   claim are_blamed(result, rule.field, faults) and rule.is_mended(survey, result)
 
   structure = survey.structure
-  incoming = incoming_links(survey, rule, accused, faults.leaked_or_mismarked())
+  incoming = incoming_links(survey, rule, blame, faults.leaked_or_mismarked())
 
   // A link that was overwritten no longer shows where it led.
   var stray: Size? = none
-  for cell, fault in accused.faults {
-    invariant (stray else -1) < accused.known
+  for cell, fault in blame.suspected {
+    invariant (stray else -1) < blame.known
 
     if stray is none and rule.links.has(cell.field) { stray = fault }
   }
@@ -85,7 +86,7 @@ internal fn check_ref_count(
     }
 
     number = if stored < found.count {
-      accused.report(fault, found.trail, edit faults)
+      blame.report(fault, found.trail, edit faults)
     } else {
       faults.add(Fault { ..fault, cause: found.leak else stray })
     }
@@ -99,14 +100,14 @@ internal fn check_ref_count(
 fn incoming_links(
   survey: Survey,
   rule: RefCount,
-  accused: Accused,
+  blame: Blame,
   leaks: Map<Size, Size>,
 ) -> List<Incoming> {
   claim never panics
   claim result.size == survey.structure.links.size
   claim every slot in 0..result.size { result[slot].count == rule.true_count(survey, slot) }
   claim every found in result {
-    accused.cover(found.trail)
+    blame.covers(found.trail)
       and if found.leak is some(leak) {
         any _, number in leaks { number == leak }
       }
@@ -127,7 +128,7 @@ fn incoming_links(
       if not rule.links.has(link.field) { continue }
       edit found = incoming[link.to]
       if survey.census.in_use.has(slot) {
-        found.trail = found.trail.join(accused.trail(slot, [link.field]))
+        found.trail = found.trail.join(blame.trail(slot, [link.field]))
       } else if found.leak is none {
         found.leak = leaks.get(slot)
       }

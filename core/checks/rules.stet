@@ -1,8 +1,8 @@
 // The rules that a user has declared, and the order in which they're checked.
+import ../blame { Blame }
 import ../faults { Faults }
 import ../structure { Cell, Structure }
 import ../survey { Survey }
-import ../trail { Accused }
 import ./b_trees
 import ./back_links { Agreement, Answer }
 import ./caches { Cache, check_caches }
@@ -173,26 +173,26 @@ fn Rules.check_losses_and_values(self, survey: Survey, is_from_use: [Bool], edit
   leaks.check_leaks(survey, @answers, @rings, @tails, @counts, is_from_use, edit faults)
   free_slots.check_unlisted(survey, edit faults)
 
-  accused = Accused(faults, @wrong_anyway(survey, faults))
-  @check_records(survey, accused, edit faults)
+  blame = Blame(survey, faults, @wrong_anyway(survey, faults))
+  @check_records(survey, blame, edit faults)
   for rule in @orderings {
-    ordering.check_order(survey, rule, @rings, accused, edit faults)
+    ordering.check_order(survey, rule, @rings, blame, edit faults)
   }
 
   pair_losses(survey, edit faults)
 }
 
 // Checks the tails, the counts and the totals.
-fn Rules.check_records(self, survey: Survey, accused: Accused, edit faults: Faults) {
+fn Rules.check_records(self, survey: Survey, blame: Blame, edit faults: Faults) {
   proved require @fit(survey.structure) and faults.are_about(survey.structure)
-  proved require accused.fits(faults)
+  proved require blame.fits(faults)
   claim never panics
   claim faults.keep(old faults.all)
   claim totals_are_reported(@caches(), survey, faults)
 
-  for rule in @tails { tails.check_tail(survey, rule, @rings, accused, edit faults) }
+  for rule in @tails { tails.check_tail(survey, rule, @rings, blame, edit faults) }
 
-  check_caches(survey, @caches(), accused, edit faults)
+  check_caches(survey, @caches(), blame, edit faults)
 }
 
 // Returns the records that would be wrong even if the lost slots were in use. That only matters if
@@ -215,6 +215,6 @@ internal fn Rules.wrong_records(self, survey: Survey) -> Set<Cell> {
   claim never panics
 
   var trial = Faults(survey.structure)
-  @check_records(survey, Accused(trial), edit trial)
+  @check_records(survey, Blame(survey, trial), edit trial)
   Set.of(trial.all.filter_map(fault => if fault.cause is none { fault.subject } else { none }))
 }

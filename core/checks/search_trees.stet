@@ -1,21 +1,17 @@
 // Chooses the pairs of keys to compare in a search tree.
+import ../blame { Blame }
 import ../edges { Edges }
 import ../structure { Structure }
 import ../survey { Survey }
-import ../trail { Accused, Trail }
+import ../trail { Trail }
 import ./orders { Ordering, Pair }
 
 // The first or the last slot of a subtree, and the suspect links on the way down to it.
 data Extreme { slot: Size, trail: Trail = :clear }
 
-spec fn are_extremes(
-  extremes: [Extreme],
-  structure: Structure,
-  key: Size,
-  accused: Accused,
-) -> Bool {
+spec fn are_extremes(extremes: [Extreme], structure: Structure, key: Size, blame: Blame) -> Bool {
   extremes.size == structure.links.size and every slot in 0..extremes.size {
-    accused.cover(extremes[slot].trail)
+    blame.covers(extremes[slot].trail)
       and (extremes[slot].slot == slot or structure.has_field(extremes[slot].slot, key))
   }
 }
@@ -27,30 +23,30 @@ internal fn neighbors_in_tree(
   rule: Ordering,
   left: Size,
   right: Size,
-  accused: Accused,
+  blame: Blame,
 ) -> List<Pair> {
   proved require survey.structure.has_numbers(rule.key)
     and survey.structure.leads_to(left, rule.key)
     and survey.structure.leads_to(right, rule.key)
   claim never panics
-  claim every pair in result { pair.fits(survey.structure, rule.key, accused) }
+  claim every pair in result { pair.fits(survey.structure, rule.key, blame) }
 
   var firsts = List.filled_by(survey.structure.links.size, slot => Extreme { slot })
   var lasts = copy firsts, pairs = List<Pair>()
   var is_done = List.filled(firsts.size, false), cycles: Trail? = none
   edges = survey.graph_of([left, right])
   for slot in survey.children_first(edges, [left, right], rule.key) {
-    invariant are_extremes(firsts, survey.structure, rule.key, accused)
-      and are_extremes(lasts, survey.structure, rule.key, accused)
-    invariant every pair in pairs { pair.fits(survey.structure, rule.key, accused) }
-    invariant accused.cover(cycles else :clear)
+    invariant are_extremes(firsts, survey.structure, rule.key, blame)
+      and are_extremes(lasts, survey.structure, rule.key, blame)
+    invariant every pair in pairs { pair.fits(survey.structure, rule.key, blame) }
+    invariant blame.covers(cycles else :clear)
 
     for link in survey.structure.links[slot] {
       if (link.field != left and link.field != right) or not survey.is_current(slot, link) {
         continue
       }
 
-      step = accused.trail(slot, [link.field])
+      step = blame.trail(slot, [link.field])
       if not is_done[link.to] { cycles = step.join(cycles else :clear) }
       first = Extreme { slot: firsts[link.to].slot, trail: step.join(firsts[link.to].trail) }
       last = Extreme { slot: lasts[link.to].slot, trail: step.join(lasts[link.to].trail) }

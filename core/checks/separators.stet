@@ -1,6 +1,6 @@
 // Checks the order of a B-tree's keys. Each of a slot's keys separates two of its children, and is
 // only compared with the greatest key under the first and the least under the second.
-import ../blame { Blame, earliest, is_among, report }
+import ../blame { Blame, earliest, is_among }
 import ../faults { Fault, Faults }
 import ../structure { Structure }
 import ../survey { Survey }
@@ -158,7 +158,7 @@ fn check_separator(
     var fault = disorder(structure, rule, key, order, separator)
     if not has_room { fault.suspects = [rule.keys_of(key.slot)] }
     if is_high and is_low { fault.suspects.push(rule.children_of(separator.slot)) }
-    report(fault, key.suspect, edit faults)
+    faults.add_under(fault, key.suspect)
   }
 }
 

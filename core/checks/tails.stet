@@ -1,10 +1,10 @@
 // Checks that the holder of a chain or a ring knows its last slot.
+import ../blame { Blame }
 import ../edges { Edges }
 import ../faults { Fault, Faults }
 import ../structure { Cell, Structure }
 import ../sums { Sum }
 import ../survey { Survey }
-import ../trail { Accused }
 import ./summaries { Route }
 
 // `field` leads to the last slot of the chain or the ring that starts at `entry`.
@@ -18,21 +18,21 @@ internal fn check_tail(
   survey: Survey,
   rule: Tail,
   rings: [Size],
-  accused: Accused,
+  blame: Blame,
   edit faults: Faults,
 ) {
-  proved require faults.are_about(survey.structure) and accused.fits(faults)
+  proved require faults.are_about(survey.structure) and blame.fits(faults)
   proved require rule.fits(survey.structure)
   claim never panics
   claim faults.keep(old faults.all)
 
   structure = survey.structure
-  summaries = Route(survey, rule.entry, [rule.next], none).summarize_all(accused)
+  summaries = Route(survey, rule.entry, [rule.next], none).summarize_all(blame)
   previous = if rings.has(rule.next) { survey.graph_of([rule.next]).reversed() } else { none }
   for slot in survey.slots_with(rule.field) {
     cell = Cell { slot, field: rule.field }
     entry = Cell { slot, field: rule.entry }
-    found = summaries.from_entry(survey, entry, accused)
+    found = summaries.from_entry(survey, entry, blame)
     tail = structure.target(cell)
 
     // A ring that never leads back to its head is judged as a chain.
@@ -66,7 +66,7 @@ internal fn check_tail(
       fault.suspects.push(entry)
     }
 
-    accused.report(fault, found.trail, edit faults)
+    blame.report(fault, found.trail, edit faults)
   }
 }
 

@@ -1,11 +1,11 @@
 // Checks the totals that each slot caches of its subtree, such as sizes and heights.
+import ../blame { Blame }
 import ../corrections { Correction, Corrections, are_among, are_blamed, corrected, worked_out_from }
 import ../edges { is_above }
 import ../faults { Fault, Faults }
 import ../structure { Cell, Structure }
 import ../sums { Sum, fits }
 import ../survey { Survey }
-import ../trail { Accused }
 import ./back_links { doubtful }
 
 // How a total comes from a slot's own amount and its children's totals.
@@ -177,10 +177,10 @@ internal fn check_total(
   survey: Survey,
   rule: Total,
   amounts: Corrections,
-  accused: Accused,
+  blame: Blame,
   edit faults: Faults,
 ) -> Corrections {
-  proved require faults.are_about(survey.structure) and accused.fits(faults)
+  proved require faults.are_about(survey.structure) and blame.fits(faults)
   proved require rule.fits(survey.structure) and are_among(amounts, faults)
   proved require rule.own is not none or amounts.is_empty()
   claim never panics
@@ -229,7 +229,7 @@ internal fn check_total(
       }
     }
 
-    check_slot(survey, rule, amounts.get(slot), accused, slot, children, edit progress, edit faults)
+    check_slot(survey, rule, amounts.get(slot), blame, slot, children, edit progress, edit faults)
   }
 
   progress.corrections
@@ -239,13 +239,13 @@ fn check_slot(
   survey: Survey,
   rule: Total,
   amount: Correction?,
-  accused: Accused,
+  blame: Blame,
   slot: Size,
   children: [Size],
   edit progress: Progress,
   edit faults: Faults,
 ) {
-  proved require faults.are_about(survey.structure) and accused.fits(faults)
+  proved require faults.are_about(survey.structure) and blame.fits(faults)
   proved require rule.fits(survey.structure) and progress.fits(survey, rule, faults)
   proved require survey.structure.has_field(slot, rule.field)
     and children == survey.children(slot, rule.children)
@@ -331,7 +331,7 @@ fn check_slot(
         doubtful(rule.children.map(field => Cell { slot, field }), structure, faults)
     }
 
-    accused.report(fault, accused.trail(slot, rule.children), edit faults)
+    blame.report(fault, blame.trail(slot, rule.children), edit faults)
   }
 
   progress.corrections[slot] = Correction { value, fault: number }

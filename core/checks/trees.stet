@@ -1,5 +1,5 @@
 // The rules that a balanced tree keeps.
-import ../blame { Blame, earliest, is_among, report }
+import ../blame { Blame, earliest, is_among }
 import ../descent { children_first }
 import ../edges { Edges }
 import ../faults { Fault, Faults }
@@ -64,11 +64,7 @@ fn report_cycles(survey: Survey, fields: [Size], edit faults: Faults) {
     // If the closing link is suspected already, the cycle is more evidence against it.
     cause = if blame.of(cell) is none { suspected[cycle_of[to]] } else { none }
     message = "{structure.place(cell)} leads back to {structure.name(to)}, but a tree has no cycles"
-    report(
-      Fault { kind: :tree_cycle, slot: cell.slot, message, suspects: [cell] },
-      cause,
-      edit faults,
-    )
+    faults.add_under(Fault { kind: :tree_cycle, slot: cell.slot, message, suspects: [cell] }, cause)
   }
 }
 
