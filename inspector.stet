@@ -20,6 +20,7 @@ import ./core/checks/ref_counts { RefCount }
 import ./core/checks/rules { Rules }
 import ./core/checks/tails { Tail }
 import ./core/checks/totals { Total }
+import ./core/inspection { find_faults }
 import ./core/spans { Spans }
 import ./core/structure { Cell, Field, Structure }
 import ./core/survey { Survey }
@@ -560,7 +561,7 @@ pub fn Snapshot.inspect(take self) -> Report {
 
   Snapshot { structure, rules } = take self
   survey = Survey(structure)
-  faults = rules.check(survey)
+  faults = find_faults(survey, rules)
   Report.new(survey, faults)
 }
 

@@ -75,7 +75,7 @@ internal fn Blame.new(
     open_leaks,
     wrong_anyway,
     known: proof_only(faults.all.size),
-    extent: faults.extent,
+    extent: proof_only(faults.extent),
   }
 }
 

@@ -98,7 +98,7 @@ pub type Faults {
   pub readonly vouched: Set<Cell> = Set(),
   // Links that were outvoted, but are known to have lost garbage, each with its fault.
   pub readonly lost_garbage: Map<Cell, Size> = Map(),
-  pub readonly extent: ProofOnly<Extent>,
+  pub readonly extent: Extent,
 }
   claim every number, fault in @all {
     if fault.cause is some(cause) { cause < number }
@@ -118,9 +118,7 @@ pub type Faults {
 pub fn Faults.new(structure: Structure) -> Faults {
   claim result.all.size == 0 and result.are_about(structure)
 
-  Faults {
-    extent: proof_only(Extent { slots: structure.links.size, fields: structure.fields.size }),
-  }
+  Faults { extent: Extent { slots: structure.links.size, fields: structure.fields.size } }
 }
 
 // Whether the earlier faults are all still here, and those that had a cause still have one.
@@ -140,7 +138,7 @@ pub spec fn Faults.have(self, kind: Kind, slot: Size, is_consequence: Bool) -> B
   }
 }
 
-pub spec fn Faults.are_about(self, structure: Structure) -> Bool {
+pub fn Faults.are_about(self, structure: Structure) -> Bool {
   @extent.slots == structure.links.size and @extent.fields == structure.fields.size
 }
 

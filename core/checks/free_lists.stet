@@ -6,8 +6,8 @@ import ./counts { Count }
 // A list is known by the header's field that starts it.
 pub type FreeLists { list_of: Map<Size, Size>, right: Set<Size>, right_pools: Set<Size> }
 
-internal fn FreeLists.new(survey: Survey, counts: [Count]) -> FreeLists {
-  proved require every rule in counts { rule.fits(survey.structure) }
+pub fn FreeLists.new(survey: Survey, counts: [Count]) -> FreeLists {
+  require counts.all(rule => rule.fits(survey.structure))
   claim never panics
 
   structure = survey.structure
@@ -43,9 +43,9 @@ pub fn FreeLists.is_counted(self, slot: Size) -> Bool {
 pub fn FreeLists.are_right(self, pool: Size) -> Bool { @right_pools.has(pool) }
 
 // Returns how many of a pool's leaked slots its free lists are short of, if marks or counts say.
-internal fn free_shortfall(survey: Survey, counts: [Count], pool: Size) -> Int? {
+pub fn free_shortfall(survey: Survey, counts: [Count], pool: Size) -> Int? {
   require pool < survey.structure.pools.size
-  proved require every rule in counts { rule.fits(survey.structure) }
+  require counts.all(rule => rule.fits(survey.structure))
   claim never panics
 
   structure = survey.structure

@@ -157,8 +157,8 @@ fn would_leak(survey: Survey, slot: Size) -> Bool {
 }
 
 // Finds the other slots that are marked free, but that their pool's free lists have lost.
-internal fn check_unlisted(survey: Survey, edit faults: Faults) {
-  proved require faults.are_about(survey.structure)
+pub fn check_unlisted(survey: Survey, edit faults: Faults) {
+  require faults.are_about(survey.structure)
   claim never panics
   claim faults.keep(old faults.all)
 

@@ -79,8 +79,8 @@ internal fn check_references(
 }
 
 // Returns, for each slot, the cells whose handles would hold it if they weren't stale.
-internal fn stale_holders(structure: Structure, faults: Faults) -> Map<Size, List<Cell>> {
-  proved require faults.are_about(structure)
+pub fn stale_holders(structure: Structure, faults: Faults) -> Map<Size, List<Cell>> {
+  require faults.are_about(structure)
   claim never panics
   claim every _, cells in result { structure.has_cells(cells) }
 

@@ -134,9 +134,8 @@ fn suspected_cycles(survey: Survey, fields: [Size], cycle_of: [Size], blame: Bla
 }
 
 // This comes after every other check, so that it knows all of the links that those suspect.
-internal fn check_balances(survey: Survey, balances: [Balance], edit faults: Faults) {
-  proved require faults.are_about(survey.structure)
-    and every balance in balances { balance.fits(survey.structure) }
+pub fn check_balances(survey: Survey, balances: [Balance], edit faults: Faults) {
+  require faults.are_about(survey.structure), balances.all(rule => rule.fits(survey.structure))
   claim never panics
   claim faults.keep(old faults.all)
   claim imbalances_are_reported(balances, survey, faults)

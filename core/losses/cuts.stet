@@ -3,16 +3,30 @@
 // A leaked slot's own links would show what lost it, but garbage is no clue. So this goes by what's
 // still in use: the records that are measured through the link, and the links that refer to
 // garbage.
+import ../checks/passes { check_links }
+import ../checks/rules { Rules }
 import ../dangling { dangling_links }
 import ../faults { Fault, Faults }
 import ../structure { Cell, Structure }
 import ../survey { Survey }
 import ./readings { Readings }
-import ./rules { Rules }
+
+// A link that refers to garbage may turn out to follow from a later fault, and then has no vote. So
+// if there are any such, this checks the links afresh without them, and adds them at the end.
+internal fn explain_garbage(survey: Survey, rules: Rules, edit faults: Faults) {
+  proved require rules.fit(survey.structure) and faults.are_about(survey.structure)
+  claim never panics
+  claim faults.are_about(survey.structure)
+
+  severed = severed_links(survey, rules, faults)
+  if severed.is_empty() { return }
+  faults = check_links(survey, rules, severed)
+  report_severed(survey, severed, edit faults)
+}
 
 // Returns the links that refer to garbage because of a bad link, each with that link. `faults` has
 // those of the checks of links.
-internal fn severed_links(survey: Survey, rules: Rules, faults: Faults) -> Map<Cell, Cell> {
+fn severed_links(survey: Survey, rules: Rules, faults: Faults) -> Map<Cell, Cell> {
   proved require rules.fit(survey.structure) and faults.are_about(survey.structure)
   claim never panics
 
@@ -57,7 +71,7 @@ internal fn severed_links(survey: Survey, rules: Rules, faults: Faults) -> Map<C
 
 // Reports each severed link under the bad one, which is suspected even if it has been outvoted.
 // `faults` has those of the checks of links, less the severed links' own.
-internal fn report_severed(survey: Survey, severed: Map<Cell, Cell>, edit faults: Faults) {
+fn report_severed(survey: Survey, severed: Map<Cell, Cell>, edit faults: Faults) {
   proved require faults.are_about(survey.structure)
   claim never panics
 

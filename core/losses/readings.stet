@@ -1,8 +1,10 @@
 // Tells what the tails, the counts and the totals say about some links that they're measured
 // through.
+import ../checks/passes { wrong_records }
+import ../checks/rules { Rules }
+import ../faults { Faults }
 import ../structure { Cell }
 import ../survey { Survey }
-import ./rules { Rules }
 
 pub data Readings {
   wrong: Set<Cell> = Set(),    // The links that a wrong record is measured through.
@@ -16,7 +18,7 @@ internal fn Readings.new(survey: Survey, rules: Rules, links: [Cell]) -> Reading
   proved require rules.fit(survey.structure) and survey.structure.has_cells(links)
   claim never panics
 
-  wrong = rules.wrong_records(survey)
+  wrong = wrong_records(survey, rules)
   var readings = Readings {}
   for rule in rules.tails {
     for (tail, link) in ways(survey, rule.field, rule.entry, [rule.next], wrong, links) {
@@ -91,4 +93,18 @@ fn ways(
   }
 
   found
+}
+
+// Returns the records that would be wrong even if the lost slots were in use. That only matters if
+// one is measured through a link that refers to such a slot.
+internal fn wrong_anyway(survey: Survey, rules: Rules, faults: Faults) -> Set<Cell> {
+  proved require rules.fit(survey.structure) and faults.are_about(survey.structure)
+  claim never panics
+
+  gauged = rules.gauged()
+  is_needed = faults.explained_references()
+    .any((cell, cause) => gauged.has(cell.field) and faults.all[cause].is_loss())
+  if not is_needed { return Set() }
+
+  wrong_records(survey.with_in_use(faults.leaked_or_mismarked().keys()), rules)
 }

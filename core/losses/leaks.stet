@@ -1,15 +1,14 @@
 // Reports the leaked slots, in clusters, and suspects the links that their own fields point to.
+import ../checks/back_links { Answer, doubtful }
+import ../checks/links { stale_holders }
+import ../checks/rules { Rules }
 import ../clusters { clusters }
 import ../dangling { report_references_to }
 import ../faults { Fault, Faults }
 import ../rings { Rings }
 import ../structure { Cell, Link, Structure }
 import ../survey { Survey }
-import ./back_links { Answer, doubtful }
-import ./counts { Count }
-import ./links { stale_holders }
 import ./lost_lists { LostLists }
-import ./tails { Tail }
 
 // What a lost slot's old links can be compared with.
 data Clues {
@@ -26,21 +25,9 @@ spec fn Clues.fit(self, structure: Structure) -> Bool {
 
 // The free links of the slots in `is_from_use` are leftovers, and no cluster mixes those slots
 // with others.
-internal fn check_leaks(
-  survey: Survey,
-  answers: [Answer],
-  rings: [Size],
-  tails: [Tail],
-  counts: [Count],
-  is_from_use: [Bool],
-  edit faults: Faults,
-) {
-  proved require faults.are_about(survey.structure)
-    and is_from_use.size == survey.structure.links.size
-  proved require every rule in answers { rule.fits(survey.structure) }
-  proved require every rule in tails { rule.fits(survey.structure) }
-  proved require every rule in counts { rule.fits(survey.structure) }
-  proved require every field in rings { survey.structure.has_links(field) }
+internal fn check_leaks(survey: Survey, rules: Rules, is_from_use: [Bool], edit faults: Faults) {
+  proved require rules.fit(survey.structure) and faults.are_about(survey.structure)
+  proved require is_from_use.size == survey.structure.links.size
   claim never panics
   claim faults.keep(old faults.all)
 
@@ -51,8 +38,13 @@ internal fn check_leaks(
   lost = leaked_clusters(survey, is_from_use)
   if lost.is_empty() { return }
 
-  clues = Clues { answers, rings, ring_entries: ring_entries(survey, rings) }
-  var lists = LostLists(survey, tails, counts, answers)
+  clues = Clues {
+    answers: rules.answers,
+    rings: rules.rings,
+    ring_entries: ring_entries(survey, rules.rings),
+  }
+
+  var lists = LostLists(survey, rules.tails, rules.counts, rules.answers)
   stale = stale_holders(structure, faults)
   unkept = kept_by_mismarked(structure, faults)
   for cluster in lost {

@@ -2,11 +2,11 @@
 //
 // Either of them may have been meant for one of those. That slot's leftovers can swing the vote to
 // the other, so each is added as a guess unless there's better evidence.
+import ../checks/counts { Count }
+import ../checks/free_lists { FreeLists }
 import ../faults { Faults }
 import ../survey { Survey }
-import ./counts { Count }
-import ./free_lists { FreeLists }
-import ./heads { Records }
+import ./coverage { Records }
 
 internal fn suspect_stale_links(
   survey: Survey,

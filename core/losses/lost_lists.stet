@@ -1,9 +1,9 @@
 // Recognizes the slots that a head has lost, by the tail or the length that its holder still keeps.
+import ../checks/back_links { Answer }
+import ../checks/counts { Count }
+import ../checks/tails { Tail }
 import ../structure { Cell, Structure }
 import ../survey { Survey }
-import ./back_links { Answer }
-import ./counts { Count }
-import ./tails { Tail }
 
 // The heads that lead to no slot.
 pub type LostLists {

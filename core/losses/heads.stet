@@ -3,20 +3,12 @@
 //
 // An empty head usually looks just as it would if it had never held anything. So it gets no votes,
 // and is added to a finding as a guess, beside whatever the votes chose.
+import ../checks/free_lists { free_list_ends, freed_by }
 import ../clusters { clusters }
 import ../faults { Faults }
 import ../structure { Cell, Structure, header_pool, header_slot }
 import ../survey { Survey }
-import ./free_lists { free_list_ends, freed_by }
-
-// What the declared rules would show, if a link or a free list had lost slots.
-pub data Records {
-  measured: Set<Size>,  // The fields of the heads that have a tail or a length.
-  named: Set<Size>,     // The fields of the heads whose slots have a link back.
-  gauged: Set<Size>,    // The fields that a tail, a count or a total is measured through.
-  // For each pool, how many leaked slots its free lists are short of, if that's known.
-  free_shortfalls: List<Int?>,
-}
+import ./coverage { Records }
 
 // A cluster of leaked slots.
 data Leak {

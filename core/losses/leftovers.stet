@@ -3,10 +3,10 @@
 // A slot that's taken from a free list usually keeps its old link. If it's then lost, that link
 // makes it look as if the free list had skipped it. So the leaks are first put to a trial in which
 // their free links are ignored, and those that other faults bear out go on being treated so.
+import ../checks/back_links { Answer }
 import ../faults { Fault, Faults }
 import ../structure { Cell, Structure }
 import ../survey { Survey }
-import ./back_links { Answer }
 
 pub fn needs_trial(survey: Survey) -> Bool {
   claim never panics
