@@ -40,8 +40,8 @@ pub data Fault {
   kind: Kind,
   slot: Size,
   message: Text,
-  // The link or the value that was found wrong, whatever is then blamed for it. A check only has to
-  // give this if a later step asks for it.
+  // The link or the value that was found wrong, whatever is then blamed for it. Later steps ask for
+  // it of a broken or dangling link, a wrong back link, and any fault that's given to Blame.report.
   subject: Cell? = none,
   broken_position: Size? = none,  // Which of the subject's broken links it's about, if any.
   other_slot: Size? = none,       // One that the message names, and that a drawing should show.

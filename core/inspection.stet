@@ -18,7 +18,7 @@ pub fn find_faults(survey: Survey, rules: Rules) -> Faults {
   claim totals_are_reported(rules.caches(), survey, result)
   claim imbalances_are_reported(rules.balances, survey, result)
 
-  var faults = check_links(survey, rules, severed: Map())
+  var faults = check_links(survey, rules, stranded: Map())
   trace_losses_and_check_values(survey, rules, edit faults)
   check_balances(survey, rules.balances, edit faults)
   faults

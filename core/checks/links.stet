@@ -1,4 +1,4 @@
-// Finds links that lead nowhere.
+// Finds the links that lead nowhere, are missing, or refer to a slot that isn't in use.
 import ../dangling { dangling_links }
 import ../faults { Fault, Faults, Kind }
 import ../structure { BrokenLink, Cell, Pool, Structure }
@@ -56,12 +56,12 @@ internal fn check_required(survey: Survey, field: Size, edit faults: Faults) {
 }
 
 // Finds the links that refer to a slot that's free, or is garbage. One that refers to any other
-// leaked slot, or to one that's `mismarked`, is reported with that slot. One that's `severed`
+// leaked slot, or to one that's `mismarked`, is reported with that slot. One that's `stranded`
 // is reported with the link that lost its garbage.
 internal fn check_references(
   survey: Survey,
   mismarked: Set<Size>,
-  severed: Map<Cell, Cell>,
+  stranded: Map<Cell, Cell>,
   edit faults: Faults,
 ) {
   proved require faults.are_about(survey.structure)
@@ -69,7 +69,7 @@ internal fn check_references(
 
   for link in dangling_links(survey) {
     is_at_fault = if survey.is_garbage(link.to) {
-      not severed.has(link.cell)
+      not stranded.has(link.cell)
     } else {
       survey.census.classes[link.to] == :free and not mismarked.has(link.to)
     }

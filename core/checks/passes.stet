@@ -17,8 +17,9 @@ import ./tails
 import ./trees { check_cycles }
 import ./truths { totals_are_reported }
 
-// Leaves out the references to garbage that are in the `severed` cells.
-pub fn check_links(survey: Survey, rules: Rules, severed: Map<Cell, Cell>) -> Faults {
+// Leaves out the references to garbage that are in the `stranded` cells. The search for what lost
+// a slot reports those, under the bad links that explain them.
+pub fn check_links(survey: Survey, rules: Rules, stranded: Map<Cell, Cell>) -> Faults {
   require rules.fit(survey.structure)
   claim never panics
   claim result.are_about(survey.structure)
@@ -27,7 +28,7 @@ pub fn check_links(survey: Survey, rules: Rules, severed: Map<Cell, Cell>) -> Fa
   var faults = Faults(survey.structure)
   free_slots.check_contested(survey, edit faults)
   links.check_targets(survey, edit faults)
-  links.check_references(survey, Set.of(mismarked), severed, edit faults)
+  links.check_references(survey, Set.of(mismarked), stranded, edit faults)
   for field in rules.required { links.check_required(survey, field, edit faults) }
   for balance in rules.balances {
     if balance is :b_tree(rule) { b_trees.check_holes(survey, rule, edit faults) }
@@ -45,8 +46,8 @@ pub fn check_links(survey: Survey, rules: Rules, severed: Map<Cell, Cell>) -> Fa
   faults
 }
 
-// Checks the records, and then the order of keys. `wrong_anyway` has the records that no leak
-// excuses.
+// Checks the records, and then the order of keys. `wrong_anyway` has the records that would be
+// wrong even if no slot were lost.
 pub fn check_values(
   survey: Survey,
   rules: Rules,
@@ -64,7 +65,7 @@ pub fn check_values(
   }
 }
 
-// Checks the tails, the counts and the totals.
+// A record is a tail, a count or a total.
 fn check_records(survey: Survey, rules: Rules, blame: Blame, edit faults: Faults) {
   proved require rules.fit(survey.structure) and faults.are_about(survey.structure)
   proved require blame.fits(faults)

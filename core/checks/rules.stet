@@ -54,7 +54,7 @@ pub fn Rules.caches(self) -> List<Cache> {
 }
 
 // Returns the fields that a tail, a count or a total is measured through.
-pub fn Rules.gauged(self) -> Set<Size> {
+pub fn Rules.measured_through(self) -> Set<Size> {
   Set.of(
     @tails.flat_map(rule => [rule.entry, rule.next])
       + @counts.flat_map(rule => [rule.entry] + rule.along)

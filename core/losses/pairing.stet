@@ -6,15 +6,16 @@ import ../faults { Fault, Faults }
 import ../structure { Cell, Structure }
 import ../survey { Survey }
 
-// The cuts in the links that lead into one pool. A cut is the cells that one fault suspects.
-data Cuts {
+// The bad links into one pool that explain no loss yet. Each item is the cells that one fault
+// suspects.
+data Spares {
   in_use: Deque<List<Cell>> = Deque(),
   in_free_list: Deque<List<Cell>> = Deque(),
   // An empty list of links that a count disagrees with. It can have lost any number of clusters.
   emptied_list: List<Cell> = [],
 }
 
-spec fn Cuts.fit(self, structure: Structure) -> Bool {
+spec fn Spares.fit(self, structure: Structure) -> Bool {
   (every cells in @in_use { structure.has_cells(cells) })
     and (every cells in @in_free_list { structure.has_cells(cells) })
     and structure.has_cells(@emptied_list)
@@ -42,20 +43,20 @@ internal fn pair_losses(survey: Survey, edit faults: Faults) {
   }
 
   if unexplained.is_empty() and named_only.is_empty() { return }
-  var cuts = spare_cuts(structure, faults, taken), paired = Set<Cell>()
+  var spares = spare_links(structure, faults, taken), paired = Set<Cell>()
   for number in unexplained {
-    invariant faults.keep(old faults.all) and every each in cuts { each.fit(structure) }
+    invariant faults.keep(old faults.all) and every each in spares { each.fit(structure) }
 
     loss = faults.all[number]
-    cells = cuts[structure.pool_of(loss.slot)].take_for(loss, structure)
+    cells = spares[structure.pool_of(loss.slot)].take_for(loss, structure)
     faults.add_suspects(number, cells)
     paired.extend(cells)
   }
 
   for number in named_only {
-    invariant faults.keep(old faults.all) and every each in cuts { each.fit(structure) }
+    invariant faults.keep(old faults.all) and every each in spares { each.fit(structure) }
 
-    cells = cuts[structure.pool_of(faults.all[number].slot)].in_use.pop_front() else continue
+    cells = spares[structure.pool_of(faults.all[number].slot)].in_use.pop_front() else continue
     faults.replace_suspects(number, cells)
     paired.extend(cells)
   }
@@ -77,15 +78,15 @@ fn has_only_names(fault: Fault, structure: Structure) -> Bool {
   })
 }
 
-// Returns each pool's cuts, apart from those with a cell that already explains a loss.
-fn spare_cuts(structure: Structure, faults: Faults, take taken: Set<Cell>) -> List<Cuts> {
+// Returns each pool's bad links, apart from those with a cell that already explains a loss.
+fn spare_links(structure: Structure, faults: Faults, take taken: Set<Cell>) -> List<Spares> {
   proved require faults.are_about(structure)
   claim never panics
-  claim result.size == structure.pools.size and every cuts in result { cuts.fit(structure) }
+  claim result.size == structure.pools.size and every spares in result { spares.fit(structure) }
 
-  var cuts = List.filled(structure.pools.size, Cuts {})
+  var spares = List.filled(structure.pools.size, Spares {})
   for fault in faults.all {
-    invariant cuts.size == structure.pools.size and every each in cuts { each.fit(structure) }
+    invariant spares.size == structure.pools.size and every each in spares { each.fit(structure) }
 
     if fault.is_loss() or fault.cause is not none { continue }
     suspects = faults.likeliest(fault) + fault.loose_ends
@@ -93,27 +94,27 @@ fn spare_cuts(structure: Structure, faults: Faults, take taken: Set<Cell>) -> Li
     cells = suspects.filter(cell => held_pool(cell, structure) == pool)
     prove structure.has_cells(cells)
     if fault.kind == :wrong_count and cells is [cell] and is_emptied_list(cell, structure) {
-      cuts[pool].emptied_list = cells
+      spares[pool].emptied_list = cells
     }
 
     if cells.any(cell => taken.has(cell)) { continue }
 
     taken.extend(cells)
     if cells.any(cell => structure.frees(cell)) {
-      cuts[pool].in_free_list.push_back(cells)
+      spares[pool].in_free_list.push_back(cells)
     } else {
-      cuts[pool].in_use.push_back(cells)
+      spares[pool].in_use.push_back(cells)
     }
   }
 
-  cuts
+  spares
 }
 
 fn is_emptied_list(cell: Cell, structure: Structure) -> Bool {
   structure.fields[cell.field].is_list and structure.is_empty_head(cell)
 }
 
-fn Cuts.take_for(edit self, loss: Fault, structure: Structure) -> List<Cell> {
+fn Spares.take_for(edit self, loss: Fault, structure: Structure) -> List<Cell> {
   proved require @fit(structure)
   claim never panics
   claim @fit(structure) and structure.has_cells(result)

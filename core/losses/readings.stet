@@ -1,5 +1,5 @@
-// Tells what the tails, the counts and the totals say about some links that they're measured
-// through.
+// Tries the tails, the counts and the totals without reporting them, to learn what they say about
+// the links that they're measured through.
 import ../checks/passes { wrong_records }
 import ../checks/rules { Rules }
 import ../faults { Faults }
@@ -101,9 +101,9 @@ internal fn wrong_anyway(survey: Survey, rules: Rules, faults: Faults) -> Set<Ce
   proved require rules.fit(survey.structure) and faults.are_about(survey.structure)
   claim never panics
 
-  gauged = rules.gauged()
+  fields = rules.measured_through()
   is_needed = faults.explained_references()
-    .any((cell, cause) => gauged.has(cell.field) and faults.all[cause].is_loss())
+    .any((cell, cause) => fields.has(cell.field) and faults.all[cause].is_loss())
   if not is_needed { return Set() }
 
   wrong_records(survey.with_in_use(faults.leaked_or_mismarked().keys()), rules)

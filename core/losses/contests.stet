@@ -6,13 +6,13 @@ import ../checks/counts { Count }
 import ../checks/free_lists { FreeLists }
 import ../faults { Faults }
 import ../survey { Survey }
-import ./coverage { Records }
+import ./coverage { Coverage }
 
-internal fn suspect_stale_links(
+internal fn weigh_contests(
   survey: Survey,
   counts: [Count],
   rings: [Size],
-  records: Records,
+  coverage: Coverage,
   edit faults: Faults,
 ) {
   proved require faults.are_about(survey.structure)
@@ -38,7 +38,7 @@ internal fn suspect_stale_links(
   }
 
   misfit_pools = pools_of_misfits(survey, rings, leaked)
-  suspect_links_in_use(survey, records, counted, misfit_pools, edit faults)
+  suspect_links_in_use(survey, coverage, counted, misfit_pools, edit faults)
   suspect_free_links(survey, contests, edit faults)
   adopt_leaks(survey, lists, counted, edit faults)
 }
@@ -46,7 +46,7 @@ internal fn suspect_stale_links(
 // Each of the contests is for a slot whose free list's count is right.
 fn suspect_links_in_use(
   survey: Survey,
-  records: Records,
+  coverage: Coverage,
   contests: [Size],
   misfit_pools: Set<Size>,
   edit faults: Faults,
@@ -65,11 +65,11 @@ fn suspect_links_in_use(
     if survey.is_contested(link.slot) or confirmed.has(slot) { continue }
 
     // If the link has a back link, then a slot that it lost still names it, and has voted for it.
-    if records.named.has(link.field) { continue }
+    if coverage.with_back_link.has(link.field) { continue }
 
     // A right tail, count or total would be just as right with a leaked slot in this one's place.
-    is_gauged = records.gauged.has(link.field) and not has_wrong_record
-    if is_gauged and misfit_pools.has(survey.structure.pool_of(slot)) { continue }
+    is_measured = coverage.measured_through.has(link.field) and not has_wrong_record
+    if is_measured and misfit_pools.has(survey.structure.pool_of(slot)) { continue }
 
     faults.add_guesses(number, [link])
   }

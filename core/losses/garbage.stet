@@ -2,7 +2,7 @@
 //
 // A leaked slot's own links would show what lost it, but garbage is no clue. So this goes by what's
 // still in use: the records that are measured through the link, and the links that refer to
-// garbage.
+// garbage. Such a link is *stranded* if a bad link explains it.
 import ../checks/passes { check_links }
 import ../checks/rules { Rules }
 import ../dangling { dangling_links }
@@ -11,29 +11,28 @@ import ../structure { Cell, Structure }
 import ../survey { Survey }
 import ./readings { Readings }
 
-// A link that refers to garbage may turn out to follow from a later fault, and then has no vote. So
-// if there are any such, this checks the links afresh without them, and adds them at the end.
+// A stranded link has to come after its cause, and has no vote. So if there are any, this checks
+// the links afresh without them, and adds them at the end.
 internal fn explain_garbage(survey: Survey, rules: Rules, edit faults: Faults) {
   proved require rules.fit(survey.structure) and faults.are_about(survey.structure)
   claim never panics
   claim faults.are_about(survey.structure)
 
-  severed = severed_links(survey, rules, faults)
-  if severed.is_empty() { return }
-  faults = check_links(survey, rules, severed)
-  report_severed(survey, severed, edit faults)
+  stranded = stranded_links(survey, rules, faults)
+  if stranded.is_empty() { return }
+  faults = check_links(survey, rules, stranded)
+  report_stranded(survey, stranded, edit faults)
 }
 
-// Returns the links that refer to garbage because of a bad link, each with that link. `faults` has
-// those of the checks of links.
-fn severed_links(survey: Survey, rules: Rules, faults: Faults) -> Map<Cell, Cell> {
+// Returns the stranded links, each with its bad link. `faults` has those of the checks of links.
+fn stranded_links(survey: Survey, rules: Rules, faults: Faults) -> Map<Cell, Cell> {
   proved require rules.fit(survey.structure) and faults.are_about(survey.structure)
   claim never panics
 
   structure = survey.structure
-  var severed = Map<Cell, Cell>()
+  var stranded = Map<Cell, Cell>()
   references = references_to_garbage(survey, faults)
-  if references.is_empty() { return severed }
+  if references.is_empty() { return stranded }
 
   bad = bad_links(survey, faults)
   readings = Readings(survey, rules, bad.keys() + references)
@@ -48,45 +47,45 @@ fn severed_links(survey: Survey, rules: Rules, faults: Faults) -> Map<Cell, Cell
     } else if not forwards.is_empty() and entries.get(cell.slot) is some(link) {
       // The link that now leads to a back link's slot has skipped the garbage, unless none is
       // missing.
-      if readings.wrong.has(link) or not readings.counted.has(link) { severed[cell] = link }
+      if readings.wrong.has(link) or not readings.counted.has(link) { stranded[cell] = link }
     } else if not has_sole_owner(survey, cell.slot, forwards, rules.rings) {
       others.push(cell)
     }
   }
 
-  by_pool = first_in_each_pool(structure, severed.values() + losers(faults, bad, readings))
+  by_pool = first_in_each_pool(structure, stranded.values() + losers(faults, bad, readings))
   for cell in others {
     :links(_, pool) = structure.fields[cell.field].content else continue
-    severed[cell] = by_pool.get(pool) else continue
+    stranded[cell] = by_pool.get(pool) else continue
   }
 
   // A tail is only explained by what's on the way from its own head.
   for (tail, link) in readings.ways_to_tails {
-    cut = if bad.has(link) { link } else { severed.get(link) else continue }
-    if tails.has(tail) { _ = severed.get_or_insert(tail, cut) }
+    culprit = if bad.has(link) { link } else { stranded.get(link) else continue }
+    if tails.has(tail) { _ = stranded.get_or_insert(tail, culprit) }
   }
 
-  severed
+  stranded
 }
 
-// Reports each severed link under the bad one, which is suspected even if it has been outvoted.
-// `faults` has those of the checks of links, less the severed links' own.
-fn report_severed(survey: Survey, severed: Map<Cell, Cell>, edit faults: Faults) {
+// Reports each stranded link under the bad one, which is suspected even if it has been outvoted.
+// `faults` has those of the checks of links, less the stranded links' own.
+fn report_stranded(survey: Survey, stranded: Map<Cell, Cell>, edit faults: Faults) {
   proved require faults.are_about(survey.structure)
   claim never panics
 
   bad = bad_links(survey, faults)
   likeliest = faults.likeliest_suspects()
-  cuts = Set.of(severed.values())
+  culprits = Set.of(stranded.values())
   for link, number in bad {
     if likeliest.has(link) or survey.is_contested(link.slot) { continue }
-    if cuts.has(link) { faults.blame_for_garbage(number, link) }
+    if culprits.has(link) { faults.blame_for_garbage(number, link) }
   }
 
   for link in dangling_links(survey) {
-    cut = severed.get(link.cell) else continue
+    culprit = stranded.get(link.cell) else continue
     if survey.is_garbage(link.to) {
-      faults.add(Fault { ..link.fault(survey), cause: bad.get(cut) })
+      faults.add(Fault { ..link.fault(survey), cause: bad.get(culprit) })
     }
   }
 }

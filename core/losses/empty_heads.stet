@@ -8,7 +8,7 @@ import ../clusters { clusters }
 import ../faults { Faults }
 import ../structure { Cell, Structure, header_pool, header_slot }
 import ../survey { Survey }
-import ./coverage { Records }
+import ./coverage { Coverage }
 
 // A cluster of leaked slots.
 data Leak {
@@ -23,8 +23,8 @@ spec fn Leak.fits(self, structure: Structure, faults: Faults) -> Bool {
   @number < faults.all.size and @top < structure.links.size and structure.has_slots(@slots)
 }
 
-internal fn suspect_empty_heads(survey: Survey, records: Records, edit faults: Faults) {
-  require records.free_shortfalls.size == survey.structure.pools.size
+internal fn suspect_empty_heads(survey: Survey, coverage: Coverage, edit faults: Faults) {
+  require coverage.free_shortfalls.size == survey.structure.pools.size
   proved require faults.are_about(survey.structure)
   claim never panics
   claim faults.keep(old faults.all)
@@ -36,7 +36,7 @@ internal fn suspect_empty_heads(survey: Survey, records: Records, edit faults: F
   faulty = faults.suspects_apart_from_losses()
   by_pool = grouped_by_pool(open_leaks(survey, faults, faulty), structure)
   for _, leaks in by_pool {
-    suspect_in_pool(survey, records, leaks, leaked, faulty, edit faults)
+    suspect_in_pool(survey, coverage, leaks, leaked, faulty, edit faults)
   }
 }
 
@@ -62,13 +62,13 @@ fn grouped_by_pool(leaks: [Leak], structure: Structure) -> Map<Size, List<Leak>>
 // The leaks are all in one pool.
 fn suspect_in_pool(
   survey: Survey,
-  records: Records,
+  coverage: Coverage,
   leaks: [Leak],
   leaked: [Size],
   faulty: Set<Cell>,
   edit faults: Faults,
 ) {
-  require records.free_shortfalls.size == survey.structure.pools.size
+  require coverage.free_shortfalls.size == survey.structure.pools.size
   proved require faults.are_about(survey.structure)
   proved require leaks.size > 0 and every leak in leaks { leak.fits(survey.structure, faults) }
   claim never panics
@@ -76,7 +76,7 @@ fn suspect_in_pool(
 
   structure = survey.structure
   pool = structure.pool_of(leaks[0].top)
-  shortfall = records.free_shortfalls[pool]
+  shortfall = coverage.free_shortfalls[pool]
   lost = leaked.count(slot => structure.pools[pool].has(slot))
   if shortfall is some(count) and count >= lost { return }
 
@@ -85,13 +85,14 @@ fn suspect_in_pool(
     invariant faults.keep(old faults.all)
 
     named = faults.all[leak.number].suspects.filter(cell => {
-      structure.is_empty_head(cell) and (faulty.has(cell) or not records.measured.has(cell.field))
+      structure.is_empty_head(cell)
+        and (faulty.has(cell) or not coverage.with_tail_or_length.has(cell.field))
     })
 
     faults.add_guesses(leak.number, named)
   }
 
-  heads = unpaired_heads(structure, pool, faults, faulty) + unrecorded_heads(survey, pool, records)
+  heads = unpaired_heads(structure, pool, faults, faulty) + unrecorded_heads(survey, pool, coverage)
   unexplained =
     leaks.filter(leak => not faults.all[leak.number].suspects.any(cell => faulty.has(cell)))
   if unexplained.is_empty() {
@@ -149,7 +150,7 @@ fn guess_heads(
   }
 
   faults.add_guesses(first, heads)
-  if may_be_free and clues.is_empty() { faults.add_guesses(first, cut_free_list(survey, leaks)) }
+  if may_be_free and clues.is_empty() { faults.add_guesses(first, end_of_free_list(survey, leaks)) }
 }
 
 // Returns the leaks that may have begun at a head.
@@ -239,12 +240,15 @@ fn unpaired_heads(
 }
 
 // Returns the empty heads into a pool that could have lost slots without breaking another rule.
-fn unrecorded_heads(survey: Survey, pool: Size, records: Records) -> List<Cell> {
+fn unrecorded_heads(survey: Survey, pool: Size, coverage: Coverage) -> List<Cell> {
   claim never panics
   claim survey.structure.has_cells(result)
 
   survey.structure.head_fields(pool)
-    .filter(field => not records.measured.has(field) and not records.named.has(field))
+    .filter(
+      field => not coverage.with_tail_or_length.has(field)
+        and not coverage.with_back_link.has(field)
+    )
     .flat_map(field => survey.slots_with(field).map(slot => Cell { slot, field }))
     .filter(cell => survey.structure.is_empty(cell))
 }
@@ -261,7 +265,7 @@ fn emptied_roots(structure: Structure, pool: Size) -> List<Cell> {
 }
 
 // Returns the end of the pool's only free list, if all of these slots could have been cut from it.
-fn cut_free_list(survey: Survey, leaks: [Leak]) -> List<Cell> {
+fn end_of_free_list(survey: Survey, leaks: [Leak]) -> List<Cell> {
   proved require leaks.size > 0 and leaks[0].top < survey.structure.links.size
   proved require every leak in leaks { survey.structure.has_slots(leak.slots) }
   claim never panics

@@ -16,7 +16,7 @@ pub fn needs_trial(survey: Survey) -> Bool {
 
 // Says for each slot whether the trial's faults show that it was lost from use, or its pool's free
 // lists are known to be short of none.
-internal fn lost_from_use(
+internal fn judge_trial(
   survey: Survey,
   answers: [Answer],
   free_shortfalls: [Int?],
@@ -28,12 +28,12 @@ internal fn lost_from_use(
   claim result.size == survey.structure.links.size
 
   structure = survey.structure
-  cuts = cuts_in_use(structure, trial)
+  holders = bad_holders(structure, trial)
   origins = trial.origins()
   var is_borne_out = List.filled(origins.size, false)
   for number, fault in trial.all {
     // A fault of another kind only follows from a leak if something in use misses the slots.
-    if fault.kind != :leaked or fell_from_cut(structure, answers, cuts, fault) {
+    if fault.kind != :leaked or was_held_by(structure, answers, holders, fault) {
       is_borne_out[origins[number]] = true
     }
   }
@@ -50,37 +50,37 @@ internal fn lost_from_use(
 }
 
 // Returns the links that are suspected for something other than a leak, and may have lost slots.
-fn cuts_in_use(structure: Structure, trial: Faults) -> Set<Cell> {
+fn bad_holders(structure: Structure, trial: Faults) -> Set<Cell> {
   proved require trial.are_about(structure)
   claim never panics
 
-  var cuts = Set<Cell>()
+  var holders = Set<Cell>()
   for fault in trial.all {
     if fault.is_loss() or fault.suspects.any(cell => structure.frees(cell)) { continue }
     shows_loss = fault.kind is :wrong_tail | :wrong_count
     for cell in fault.suspects {
       :links(:owns | :shares, _) = structure.fields[cell.field].content else continue
-      if shows_loss or not trial.vouched.has(cell) { cuts.add(cell) }
+      if shows_loss or not trial.vouched.has(cell) { holders.add(cell) }
     }
   }
 
-  cuts
+  holders
 }
 
-// Whether a leaked slot was held by one of the cuts. If that link has a back link, then the slot
-// still names its holder, and otherwise it's enough that the link is suspected for the leak.
-fn fell_from_cut(structure: Structure, answers: [Answer], cuts: Set<Cell>, leak: Fault) -> Bool {
+// Whether a leaked slot was held by one of these bad links. If that link has a back link, then the
+// slot still names its holder, and otherwise it's enough that the link is suspected for the leak.
+fn was_held_by(structure: Structure, answers: [Answer], holders: Set<Cell>, leak: Fault) -> Bool {
   require leak.slot < structure.links.size
   claim never panics
 
   is_named = structure.links[leak.slot].any(link => {
     answers.any(answer => {
       answer.backs.has(link.field)
-        and answer.forwards.any(field => cuts.has(Cell { slot: link.to, field }))
+        and answer.forwards.any(field => holders.has(Cell { slot: link.to, field }))
     })
   })
 
   is_named or leak.suspects.any(cell => {
-    cuts.has(cell) and not answers.any(answer => answer.forwards.has(cell.field))
+    holders.has(cell) and not answers.any(answer => answer.forwards.has(cell.field))
   })
 }
