@@ -124,8 +124,8 @@ internal fn Blame.report(
 pub fn Blame.of(self, cell: Cell) -> Size? {
   claim is_among(result, @known)
 
-  if not @suspected.is_empty() and @suspected.get(cell) is some(fault) { return fault }
-  if @references.is_empty() { none } else { @references.get(cell)?.cause }
+  if @suspected.is_empty() and @references.is_empty() { return none }
+  @suspected.get(cell) else @references.get(cell)?.cause
 }
 
 // Suspects a cell that's short of some links of having lost as many open leaks, and returns the
