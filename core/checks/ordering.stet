@@ -19,15 +19,27 @@ internal fn check_order(
   proved require rule.fits(survey.structure)
   proved require every field in rings { survey.structure.has_links(field) }
   claim never panics
+  claim terminates
   claim faults.keep(old faults.all)
 
-  structure = survey.structure
   pairs = match rule.shape {
     :along(fields) => linked_pairs(survey, rule, fields, rings, blame)
     :search_tree(left, right) => neighbors_in_tree(survey, rule, left, right, blame)
   }
 
-  prove every pair in pairs { pair.fits(structure, rule.key, blame) }
+  report_pairs(survey, rule, pairs, blame, edit faults)
+}
+
+// Reports those of the pairs whose keys are out of order.
+fn report_pairs(survey: Survey, rule: Ordering, pairs: [Pair], blame: Blame, edit faults: Faults) {
+  proved require faults.are_about(survey.structure) and blame.fits(faults)
+  proved require survey.structure.has_numbers(rule.key)
+  proved require every pair in pairs { pair.fits(survey.structure, rule.key, blame) }
+  claim never panics
+  claim terminates
+  claim faults.keep(old faults.all)
+
+  structure = survey.structure
   wrong = pairs.filter(pair => not rule.allows(survey, pair.earlier, pair.later))
   prove every pair in wrong { pair.fits(structure, rule.key, blame) }
   if wrong.is_empty() { return }
